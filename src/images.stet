@@ -1,0 +1,132 @@
+// A program image: code, constants and the names of both, checked and divided into blocks.
+//
+// A block is a run of instructions that's entered only at its first and left only at its last. What
+// a test touched is a set of *units*. Each block is a unit, numbered in the order of the code, and
+// after those comes one for each word of each constant.
+import ./instructions { Flaw, Instruction, Place, Word }
+
+pub data Constant { name: Text, words: List<Word> }
+
+// A name for an address in the code. A test starts at its label.
+pub data Label { name: Text, address: u32, is_test: Bool = false }
+
+pub type Image {
+  pub readonly code: List<Instruction>,
+  pub readonly constants: List<Constant>,
+  pub readonly labels: List<Label>,       // in order of address
+  pub readonly places: Map<Text, Place>,  // by the name of a label or a constant
+  pub readonly block_at: List<u32>,       // for each instruction
+  block_starts: List<u32>,                // for each block, and then the end of the code
+  first_units: List<Size>,                // for each constant, and then the number of units
+}
+
+pub type Invalid =
+  | flawed(address: Size, Flaw)
+  | points_outside
+  | runs_off_the_end
+  | bad_name
+  | repeated_name(Text)
+  | labels_out_of_order
+  | too_large
+
+Invalid is Shown {
+  fn text(self) -> Text {
+    match self {
+      :flawed(address, flaw) => "the instruction at address {address} is invalid: {flaw.message}"
+      :points_outside => "an address is outside the image"
+      :runs_off_the_end => "the last instruction has to be a ret or a jump"
+      :bad_name => "a name is empty, or has more than letters, digits, dots and underscores"
+      :repeated_name(name) => "the name {name} is used twice"
+      :labels_out_of_order => "the labels aren't in order of address"
+      :too_large => "it doesn't fit in the machine's flash"
+    }
+  }
+}
+
+// The most instructions, and the most constants, that the machine can address.
+const max_count = 1 << 31
+
+const name_bytes = ascii_set_where(c => c is 'a'..='z' | 'A'..='Z' | '0'..='9' | '_' | '.')
+
+pub fn Image.new(
+  take code: List<Instruction>,
+  take constants: List<Constant>,
+  take labels: List<Label>,
+) -> Image fails Invalid {
+  if code.size > max_count or constants.size > max_count { fail :too_large }
+  for address, instruction in code {
+    if instruction.flaw() is some(flaw) { fail :flawed(address, flaw) }
+  }
+
+  if code.last() is some(last) and last.op.flow is not :leaves { fail :runs_off_the_end }
+  if not labels.is_sorted_by(label => label.address) { fail :labels_out_of_order }
+
+  var block_starts = List<u32>(), block_at = List<u32>()
+  for address, is_start in find_block_starts(code, constants, labels) {
+    if is_start { block_starts.push(u32(address)) }
+    block_at.push(u32(block_starts.size - 1))
+  }
+
+  var first_units: List<Size> = [block_starts.size]
+  for index, constant in constants { first_units.push(first_units[index] + constant.words.size) }
+  block_starts.push(u32(code.size))
+
+  places = index_names(constants, labels)
+  Image { code, constants, labels, places, block_at, block_starts, first_units }
+}
+
+// Returns whether a block starts at each instruction. This looks at every address in the image, so
+// it's also where they're checked.
+fn find_block_starts(code: [Instruction], constants: [Constant], labels: [Label]) -> List<Bool>
+    fails Invalid {
+  var is_start = List.filled_by(code.size, at => at == 0 or code[at - 1].op.flow is not :continues)
+  for instruction in code { mark_target(instruction.word, constants.size, edit is_start) }
+  for constant in constants {
+    for word in constant.words { mark_target(word, constants.size, edit is_start) }
+  }
+
+  for label in labels {
+    mark_target(:address(:code(label.address)), constants.size, edit is_start)
+  }
+
+  is_start
+}
+
+fn mark_target(word: Word, constant_count: Size, edit is_start: [Bool]) fails Invalid {
+  match word {
+    :number(_) => {}
+    :address(:constant(index)) => if index >= constant_count { fail :points_outside }
+    :address(:code(address)) => {
+      if address >= is_start.size { fail :points_outside }
+      is_start[address] = true
+    }
+  }
+}
+
+fn index_names(constants: [Constant], labels: [Label]) -> Map<Text, Place> fails Invalid {
+  var places = Map<Text, Place>()
+  for label in labels { add_name(edit places, label.name, :code(label.address)) }
+  for index, constant in constants { add_name(edit places, constant.name, :constant(u32(index))) }
+  places
+}
+
+// Names are printed as they are, so one can't hold anything that a terminal or a shell acts on.
+fn add_name(edit places: Map<Text, Place>, name: Str, place: Place) fails Invalid {
+  if name.is_empty() or name.skip(0, name_bytes) < name.size { fail :bad_name }
+  if places.has(name) { fail :repeated_name(name) }
+  places[name] = place
+}
+
+pub fn Image.tests(self) -> List<Label> { @labels.filter(label => label.is_test) }
+
+pub fn Image.block_count(self) -> Size { @block_starts.size - 1 }
+
+pub fn Image.unit_count(self) -> Size { @first_units[@constants.size] }
+
+pub fn Image.block_start(self, block: Int) -> u32 { @block_starts[block] }
+
+// Returns the address after the block's last instruction.
+pub fn Image.block_end(self, block: Int) -> u32 { @block_starts[block + 1] }
+
+// Returns the unit of the constant's first word.
+pub fn Image.first_unit(self, constant: Int) -> Size { @first_units[constant] }

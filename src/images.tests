@@ -1,0 +1,48 @@
+const ret = Instruction { op: :ret }
+const set = Instruction { op: :set, a: 1 }
+
+fn with_address(op: instructions.Op, address: u32) -> Instruction {
+  Instruction { op, word: :address(:code(address)) }
+}
+
+test "a block starts after a way out, at a label, and wherever an address points" {
+  code = [set, set, with_address(:call, 4), set, set, set, set, set, ret]
+  handlers = Constant { name: "handlers", words: [:number(1), :address(:code(6))] }
+  image = Image(code, [handlers], [Label { name: "end", address: 8 }])
+
+  expect image.block_at == [0, 0, 0, 1, 2, 2, 3, 3, 4]
+  expect image.block_count() == 5
+  expect image.block_start(2) == 4 and image.block_end(2) == 6 and image.block_end(4) == 9
+}
+
+test "the words of constants are numbered after the blocks" {
+  constants = [
+    Constant { name: "a", words: [:number(1), :number(2)] },
+    Constant { name: "empty", words: [] },
+    Constant { name: "b", words: [:number(3)] },
+  ]
+  image = Image([ret, ret], constants, [])
+
+  expect [0, 1, 2].map(index => image.first_unit(index)) == [2, 4, 4]
+  expect image.unit_count() == 5
+  expect Image([], [], []).unit_count() == 0
+}
+
+test "code that the machine couldn't run is refused" {
+  expect Image([ret, Instruction { op: :pop }, ret], [], []) fails :flawed(1, :writes_zero)
+  expect Image([each(set, with_address(:call, 0))], [], []) fails :runs_off_the_end
+}
+
+test "every address has to be inside the image" {
+  outside = each(Word.address(:code(2)), Word.address(:constant(1)))
+  expect Image([Instruction { ..set, word: outside }, ret], [], []) fails :points_outside
+  expect Image([ret, ret], [Constant { name: "a", words: [outside] }], []) fails :points_outside
+  expect Image([ret], [], [Label { name: "a", address: 1 }]) fails :points_outside
+}
+
+test "names are plain, different and in order" {
+  a = Label { name: "a", address: 1 }
+  expect Image([ret, ret], [], [Label { ..a, name: each("", "a b", "a\n") }]) fails :bad_name
+  expect Image([ret, ret], [Constant { name: "a", words: [] }], [a]) fails :repeated_name("a")
+  expect Image([ret, ret], [], [a, Label { name: "b", address: 0 }]) fails :labels_out_of_order
+}
