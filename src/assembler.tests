@@ -1,0 +1,49 @@
+const thermostat: Str = embed "../examples/thermostat.s"
+
+test "names can be used before they're declared, and local ones belong to the label above" {
+  image = assemble("""
+    test first:
+      set r1, #table
+    .end: jump second.end
+    const table: word limit, .end
+      word table
+    second:
+      jump .end
+    .end: ret
+    define limit 7
+    """)
+
+  expect image.code.map(instruction => instruction.word)
+    == [:number(3), :address(:code(3)), :address(:code(3)), :number(0)]
+  expect image.constants
+    == [Constant { name: "table", words: [:number(7), :address(:code(1)), :address(:constant(0))] }]
+  expect image.labels == [
+    Label { name: "first", address: 0, is_test: true },
+    Label { name: "first.end", address: 1 },
+    Label { name: "second", address: 2 },
+    Label { name: "second.end", address: 3 },
+  ]
+}
+
+test "the example assembles" {
+  image = assemble(thermostat)
+  expect image.tests().size == 8 and image.constants.size == 3
+}
+
+test "a mistake is reported with its line" {
+  (source, line, message) = each(
+    ("ret\nmov r1, 1", 2, "there's no instruction mov"),
+    ("a: ret\ndefine a 1", 2, "a is already declared"),
+    ("a: ret\n.b: ret\n.b: ret", 3, "a.b is already declared"),
+    ("ret\njump nowhere\nret", 2, "nowhere isn't declared"),
+    ("a: push #a\nret", 1, "a isn't a constant"),
+    (".a: ret", 1, "a local label has to follow another label"),
+    ("ret\na:\n", 2, "no instruction follows this label"),
+    ("word 1", 1, "word has to follow a const"),
+    ("const a:\nret\nword 1", 3, "word has to follow a const"),
+    ("\nset r0, 1\nret", 2, "r0 is always 0, and can't be written"),
+    ("jump 4", 1, "the target has to be a label of code, or a register other than r0"),
+    ("ret\npush 1\n; end", 2, "the last instruction has to be a ret or a jump"),
+  )
+  expect assemble(source) fails SourceError(error) and error == SourceError { line, message }
+}
