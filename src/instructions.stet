@@ -10,8 +10,6 @@
 must not panic
 
 pub const register_count = 16
-pub const instruction_size = 8
-pub const word_size = 5
 
 pub type Register = u8 where it < register_count
 

@@ -1,0 +1,82 @@
+// An image as a file. Inside its envelope are three lists, each after its length as a LEB128
+// number:
+//
+//   the code       8 bytes for each instruction, as in instructions.stet
+//   the constants  each is a name, and a list of words: a byte for the kind, and 4 for the bits
+//   the labels     each is a name, 4 bytes for the address, and a byte that's 1 for a test or else 0
+//
+// A name is its length as a LEB128 number, and then its bytes. Other numbers are lowest byte first.
+import cursor { Cursor }
+import leb128
+import ./envelope { Unreadable }
+import ./images { Constant, Image, Label }
+import ./instructions { Instruction, Word }
+
+type Malformed {}
+
+pub fn encode(image: Image) -> List<u8> {
+  var body = List<u8>()
+  leb128.put(edit body, u64(image.code.size))
+  body.put_le64s(image.code, instruction => instruction.encode())
+
+  leb128.put(edit body, u64(image.constants.size))
+  for constant in image.constants {
+    cursor.put_length_prefixed(edit body, constant.name)
+    leb128.put(edit body, u64(constant.words.size))
+    for word in constant.words {
+      (kind, bits) = word.encode()
+      body.push(kind)
+      body.put_le32(bits)
+    }
+  }
+
+  leb128.put(edit body, u64(image.labels.size))
+  for label in image.labels {
+    cursor.put_length_prefixed(edit body, label.name)
+    body.put_le32(label.address)
+    body.push(if label.is_test { 1 } else { 0 })
+  }
+
+  envelope.wrap(:image, body)
+}
+
+pub fn decode(file: [u8]) -> Image fails Unreadable {
+  body = envelope.unwrap(:image, file)
+  decode_body(body) catch _ { fail :damaged(:image) }
+}
+
+fn decode_body(body: [u8]) -> Image {
+  var input = cursor.new(body)
+
+  // The lists grow as they're read, so a length that's too large can't use up the memory.
+  var code = List<Instruction>(), constants = List<Constant>(), labels = List<Label>()
+  for _ in 0..input.varint_size() {
+    code.push(instructions.decode(input.le64()) else fail Malformed {})
+  }
+
+  for _ in 0..input.varint_size() { constants.push(read_constant(edit input)) }
+  for _ in 0..input.varint_size() { labels.push(read_label(edit input)) }
+  if not input.is_at_end() { fail Malformed {} }
+  Image(code, constants, labels)
+}
+
+fn read_constant(edit input: Cursor) -> Constant {
+  name = read_name(edit input)
+  var words = List<Word>()
+  for _ in 0..input.varint_size() {
+    kind = input.u8()
+    words.push(instructions.decode_word(kind, input.le32()) else fail Malformed {})
+  }
+
+  Constant { name, words }
+}
+
+fn read_label(edit input: Cursor) -> Label {
+  name = read_name(edit input)
+  address = input.le32()
+  flag = input.u8()
+  if flag > 1 { fail Malformed {} }
+  Label { name, address, is_test: flag == 1 }
+}
+
+fn read_name(edit input: Cursor) -> Text { input.length_prefixed().utf8() else fail Malformed {} }
