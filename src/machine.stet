@@ -1,0 +1,229 @@
+// Runs a test on the invented machine, and notes each unit that it touches.
+//
+// The machine never lets a program see where its code or constants are. A value is marked as a
+// number or an address, an address can only be stored, followed or moved within its constant, and
+// return addresses have a stack of their own. That's why moving things can't change how a test
+// ends.
+import bitset { BitSet }
+import ./images { Image }
+import ./instructions { Op, Register, Word, register_count }
+
+const ram_words = 1 << 16
+const stack_words = 1 << 16  // for values, and again for return addresses
+
+pub table Crash     | message: Str {
+  divided_by_zero   | "it divided by zero"
+  address_as_number | "it used an address as a number"
+  outside_ram       | "it reached outside RAM"
+  outside_constant  | "it read outside a constant"
+  not_ram           | "it wrote to something that isn't RAM"
+  not_code          | "it jumped to something that isn't code"
+  stack_full        | "a stack overflowed"
+  stack_empty       | "it popped an empty stack"
+}
+
+// In `failed`, a value that's an address is none.
+pub type Outcome =
+  | passed
+  | failed(address: u32, found: u32?, expected: u32?)
+  | crashed(address: u32, Crash)
+  | out_of_steps
+
+pub data Run { outcome: Outcome, touched: BitSet }
+
+// The high half of a value is its tag, and the low half is a number, an address in the code or an
+// offset in a constant.
+type Value = u64
+
+const number_tag = 0
+const code_tag = 1
+const first_constant_tag = 2
+
+// An instruction that's ready to run. Register 0 and an unused word are both zero, so its last
+// operand is `registers[c] | word` with no test of which it has.
+type Step { op: Op, a: Register, b: Register, c: Register, block: u32, word: Value }
+
+// Where a constant's words are in `Flash.words`.
+type Extent { start: Size, size: Size }
+
+// An image in the form that's quickest to run. Any number of tests can share one.
+pub type Flash { steps: List<Step>, words: List<Value>, extents: List<Extent>, block_count: Size }
+
+pub fn Flash.new(image: Image) -> Flash {
+  steps = List.filled_by(image.code.size, address => {
+    it = image.code[address]
+    Step {
+      op: it.op,
+      a: it.a,
+      b: it.b,
+      c: it.c,
+      block: image.block_at[address],
+      word: value_of(it.word),
+    }
+  })
+
+  var words = List<Value>(), extents = List<Extent>()
+  for constant in image.constants {
+    extents.push(Extent { start: words.size, size: constant.words.size })
+    for word in constant.words { words.push(value_of(word)) }
+  }
+
+  Flash { steps, words, extents, block_count: image.block_count() }
+}
+
+// Starts with zeros in the registers and RAM. The test passes when it returns from `entry`. It's
+// stopped at the first branch that it takes after running more than `max_steps` instructions.
+pub fn Flash.run(self, entry: u32, max_steps: Size) -> Run {
+  var touched = List.filled((@block_count + @words.size).ceil_div(64), u64(0))
+  outcome = @execute(entry, max_steps, edit touched)
+  Run { outcome, touched: BitSet.of_words(touched) }
+}
+
+fn Flash.execute(self, entry: u32, max_steps: Size, edit touched: [u64]) -> Outcome {
+  steps = @steps[..]
+  var registers = [Value(0); register_count]
+  var ram = List<Value>(), stack = List<Value>(), returns = List<Int>()
+  var next = Int(entry), steps_left: Int = max_steps
+
+  // Each pass runs as far as a branch that's taken, which is the only place that steps are counted.
+  {
+    while steps_left >= 0 {
+      start = next
+      var target = 0
+      loop {
+        step = steps[next]
+        next += 1
+        mark(edit touched, step.block)
+        b = registers[step.b]
+        x = registers[step.c] | step.word
+        match step.op {
+          :set => registers[step.a] = x
+          :add => registers[step.a] = add(b, x)
+          :subtract => registers[step.a] = add(b, u32(0) -% number(x))
+          :multiply => registers[step.a] = number(b) *% number(x)
+          :divide => registers[step.a] = number(b) / divisor(x)
+          :remainder => registers[step.a] = number(b) % divisor(x)
+          :bit_and => registers[step.a] = number(b) & number(x)
+          :bit_or => registers[step.a] = number(b) | number(x)
+          :bit_xor => registers[step.a] = number(b) ^ number(x)
+          :shift_left => registers[step.a] = u32.wrap(u64(number(b)) <<% min(number(x), 32))
+          :shift_right => registers[step.a] = u64(number(b)) >> min(number(x), 32)
+          :load => registers[step.a] = @load(add(b, x), ram, edit touched)
+          :store => store(edit ram, add(b, x), registers[step.a])
+          :push => push(edit stack, x)
+          :pop => registers[step.a] = stack.pop() else fail Crash.stack_empty
+          :if_equal => if is_equal(registers[step.a], b) {
+            target = code_address(x)
+            break
+          }
+          :if_not_equal => if not is_equal(registers[step.a], b) {
+            target = code_address(x)
+            break
+          }
+          :if_below => if number(registers[step.a]) < number(b) {
+            target = code_address(x)
+            break
+          }
+          :if_not_below => if number(registers[step.a]) >= number(b) {
+            target = code_address(x)
+            break
+          }
+          :jump => {
+            target = code_address(x)
+            break
+          }
+          :call => {
+            target = code_address(x)
+            push(edit returns, next)
+            break
+          }
+          :ret => {
+            target = returns.pop() else return :passed
+            break
+          }
+          :assert_equal => if not is_equal(registers[step.a], x) {
+            return :failed(u32(next - 1), u32.of(registers[step.a]), u32.of(x))
+          }
+        }
+      }
+
+      steps_left -= next - start
+      next = target
+    }
+  } catch crash {
+    return :crashed(u32(next - 1), crash)
+  }
+
+  :out_of_steps
+}
+
+inline fn Flash.load(self, from: Value, ram: [Value], edit touched: [u64]) -> Value fails Crash {
+  offset = Int(u32.wrap(from))
+  if tag(from) == number_tag {
+    if offset >= ram_words { fail :outside_ram }
+    return ram.get(offset) else 0  // The list only reaches as far as the test has written.
+  }
+
+  extent = @extents[tag(from) - first_constant_tag]
+  if offset >= extent.size { fail :outside_constant }
+  mark(edit touched, @block_count + extent.start + offset)
+  @words[extent.start + offset]
+}
+
+inline fn store(edit ram: List<Value>, to: Value, value: Value) fails Crash {
+  if tag(to) != number_tag { fail :not_ram }
+  if to >= ram_words { fail :outside_ram }
+  if Int(to) >= ram.size { ram.grow_to(Int(to) + 1, 0) }
+  ram[Int(to)] = value
+}
+
+inline fn push<T: Plain>(edit stack: List<T>, item: T) fails Crash {
+  if stack.size == stack_words { fail :stack_full }
+  stack.push(item)
+}
+
+inline fn mark(edit touched: [u64], unit: Int) { touched[unit >> 6] |= u64(1) << (unit & 63) }
+
+fn value_of(word: Word) -> Value {
+  match word {
+    :number(bits) => bits
+    :address(:code(address)) => (u64(code_tag) << 32) | address
+    :address(:constant(index)) => (u64(index) + first_constant_tag) << 32
+  }
+}
+
+inline fn tag(value: Value) -> Int { Int(value >> 32) }
+
+// Adds two numbers, or a number and the address of a constant.
+inline fn add(left: Value, right: Value) -> Value fails Crash {
+  // An address never turns into a number, into code, or into the address of another constant.
+  claim if succeeds {
+    tag(result) == max(tag(left), tag(right)) and tag(result) != code_tag
+  }
+
+  tags = (left | right) >> 32
+  if tags != number_tag and (tags == code_tag or min(tag(left), tag(right)) != number_tag) {
+    fail :address_as_number
+  }
+
+  (tags << 32) | u64(u32.wrap(left) +% u32.wrap(right))
+}
+
+// An address is never equal to a number, which allows a test for 0. Two addresses can't be
+// compared.
+inline fn is_equal(left: Value, right: Value) -> Bool fails Crash {
+  if min(tag(left), tag(right)) != number_tag { fail :address_as_number }
+  left == right
+}
+
+inline fn number(value: Value) -> u32 fails Crash { u32.of(value) else fail :address_as_number }
+
+inline fn divisor(value: Value) -> u32 fails Crash {
+  if value == 0 { fail :divided_by_zero }
+  number(value)
+}
+
+inline fn code_address(value: Value) -> Int fails Crash {
+  if tag(value) != code_tag { fail :not_code }
+  u32.wrap(value)
+}

@@ -1,0 +1,103 @@
+import ./assembler { assemble }
+
+const thermostat: Str = embed "../examples/thermostat.s"
+
+// Runs a program from its first instruction. A bar separates its lines.
+fn run(source: Str, max_steps: Size = 1_000_000) -> Run {
+  Flash(assemble(source.replace("|", "\n"))).run(0, max_steps)
+}
+
+test "the example's tests pass" {
+  image = assemble(thermostat)
+  for label in image.tests() {
+    expect Flash(image).run(label.address, 1000).outcome == :passed
+  }
+}
+
+test "arithmetic is unsigned, and wraps at 32 bits" (b: u32, x: u32) {
+  modulus = i128(1) << 32
+  (left, right) = (i128(b), i128(x))
+  scale = i128(1) << min(Int(x), 32)
+  var answers: List<(Text, i128)> = [
+    ("add", left + right),
+    ("sub", left - right + modulus),
+    ("mul", left * right),
+    ("and", b & x),
+    ("or", b | x),
+    ("xor", b ^ x),
+    ("shl", left * scale),
+    ("shr", left / scale),
+  ]
+  if x != 0 {
+    answers.extend([("div", left / right), ("rem", left % right)])
+  }
+
+  for (op, answer) in answers {
+    check = "expect r1, {answer % modulus} | ret"
+    expect run("set r2, {b} | {op} r1, r2, {x} | {check}").outcome == :passed
+    expect run("set r2, {b} | set r3, {x} | {op} r1, r2, r3 | {check}").outcome == :passed
+  }
+}
+
+test "a branch is taken just when its comparison holds" {
+  (a, b) = (each(0, 1, 0xffffffff), each(0, 1, 0xffffffff))
+  (op, is_taken) = each(("beq", a == b), ("bne", a != b), ("blt", a < b), ("bge", a >= b))
+  outcome = run("set r1, {a} | set r2, {b} | {op} r1, r2, end | expect r0, 1 | end: ret").outcome
+  expect outcome == if is_taken { :passed } else { :failed(3, 0, 1) }
+}
+
+test "RAM and the stack keep numbers and addresses" {
+  source = each(
+    "load r1, r0, 65535 | expect r1, 0 | ret",
+    "set r1, 7 | store r1, r1, 65528 | load r2, r0, 65535 | expect r2, 7 | ret",
+    "push 1 | push 2 | pop r1 | pop r2 | expect r1, 2 | expect r2, 1 | ret",
+    "set r1, k | store r1, r0, 5 | load r2, r0, 5 | load r2, r2, 1 | expect r2, 9 | ret",
+    "set r1, k | add r1, r1, 5 | sub r1, r1, 4 | load r1, r1, 0 | expect r1, 9 | ret",
+    "push f | pop r2 | call r2 | expect r1, 3 | ret | f: set r1, 3 | ret",
+  )
+  expect run("{source} | const k: word 8, 9").outcome == :passed
+}
+
+test "a program can't find out where anything is" {
+  address = each("k", "f")
+  use = each(
+    "mul r2, r1, 1",
+    "xor r2, r0, r1",
+    "sub r2, r0, r1",
+    "add r2, r1, r1",
+    "blt r1, r0, f",
+    "beq r1, r1, f",
+    "expect r1, r1",
+  )
+  expect run("f: set r1, {address} | {use} | ret | const k:").outcome
+    == :crashed(1, :address_as_number)
+  expect run("f: set r1, {address} | expect r1, 0 | ret | const k:").outcome == :failed(1, none, 0)
+}
+
+test "each crash says where it happened" {
+  (source, crash) = each(
+    ("div r1, r1, 0", Crash.divided_by_zero),
+    ("rem r1, r1, r0", Crash.divided_by_zero),
+    ("add r1, r0, f", Crash.address_as_number),
+    ("load r1, r0, f", Crash.address_as_number),
+    ("load r1, r0, 65536", Crash.outside_ram),
+    ("store r1, r0, -1", Crash.outside_ram),
+    ("load r1, r1, k", Crash.outside_constant),
+    ("store r1, r0, k", Crash.not_ram),
+    ("jump r1", Crash.not_code),
+    ("call f", Crash.stack_full),
+    ("pop r1", Crash.stack_empty),
+  )
+  expect run("f: set r1, 1 | {source} | ret | const k: word 1 | const next: word 2").outcome
+    == :crashed(1, crash)
+}
+
+test "a test that never ends is stopped" {
+  expect run("again: jump again", 1000).outcome == :out_of_steps
+  expect run("again: push 1 | jump again").outcome == :crashed(0, :stack_full)
+}
+
+test "a run touches the blocks that it enters and the words that it reads" {
+  source = "beq r0, r0, a | ret | a: set r1, 1 | b: load r1, r1, k | ret | const j: word 1 | const k: word 2, 3, 4"
+  expect run(source).touched.list() == [0, 2, 3, 6]
+}
