@@ -6,6 +6,7 @@ must not panic
 
 pub table Kind | magic: Str {
   image        | "RRI1"
+  history      | "RRH1"
 }
 
 pub type Unreadable = is_not(Kind) | damaged(Kind)

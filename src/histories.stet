@@ -1,0 +1,89 @@
+// What each test touched on its last run, kept with the image that its units belong to. So a record
+// can never be read against some other build.
+import bitset { BitSet }
+import bytes { Bytes }
+import parallel
+import ./envelope { Unreadable }
+import ./image_file
+import ./images { Image, Label }
+import ./machine { Flash, Outcome }
+import ./packed
+
+pub data Record { has_passed: Bool, packed_units: List<u8> }
+
+pub type History {
+  pub readonly image: Image,
+  pub readonly records: Map<Text, Record>,  // by the name of a test
+}
+
+// The body of a history's file.
+data Saved { image: List<u8>, records: Map<Text, Record> }
+
+Saved is Bytes { is_saved = true }
+
+pub fn History.new(take image: Image) -> History { History { image, records: Map() } }
+
+pub fn History.touched(self, record: Record) -> BitSet {
+  packed.unpack(record.packed_units, @image.unit_count())
+    else panic("a record is checked when it's read")
+}
+
+// Runs these tests of the image on all cores, replaces their records, and returns how each ended.
+pub fn History.run(edit self, tests: [Label], max_steps: Size) -> Map<Text, Outcome> {
+  flash = Flash(@image)
+  runs = parallel.map(tests, label => {
+    run = flash.run(label.address, max_steps)
+    (run.outcome, record_of(run))
+  })
+
+  var outcomes = Map<Text, Outcome>()
+  for index, (outcome, record) in take runs {
+    name = tests[index].name
+    outcomes[name] = outcome
+    if record is some(complete) {
+      @records[name] = complete
+    } else {
+      _ = @records.swap_remove(name)
+    }
+  }
+
+  outcomes
+}
+
+// A run that was cut short depends on more than it touched, such as the size of a constant that it
+// read past, so it gets no record.
+fn record_of(run: machine.Run) -> Record? {
+  claim (result is none) == (run.outcome is :crashed(_, _) | :out_of_steps)
+
+  match run.outcome {
+    :passed | :failed(_, _, _) => Record {
+      has_passed: run.outcome is :passed,
+      packed_units: packed.pack(run.touched),
+    }
+    :crashed(_, _) | :out_of_steps => none
+  }
+}
+
+pub fn History.encode(self) -> List<u8> {
+  saved = Saved { image: image_file.encode(@image), records: @records }
+  envelope.wrap(:history, bytes.encode(saved))
+}
+
+pub fn decode(file: [u8]) -> History fails Unreadable {
+  saved = bytes.try_decode<Saved>(envelope.unwrap(:history, file)) else fail :damaged(:history)
+  image = image_file.decode(saved.image) catch _ { fail :damaged(:history) }
+  names = saved.records.keys()
+  if parallel.find_where(names, name => not is_possible(image, name, saved.records[name]))
+      is not none {
+    fail :damaged(:history)
+  }
+
+  History { image, records: saved.records }
+}
+
+// Returns whether the record could have come from a run that started at this label.
+fn is_possible(image: Image, name: Str, record: Record) -> Bool {
+  some(:code(entry)) = image.places.get(name) else return false
+  touched = packed.unpack(record.packed_units, image.unit_count()) else return false
+  touched.has(image.block_at[entry])
+}

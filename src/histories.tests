@@ -1,0 +1,57 @@
+import ./assembler { assemble }
+
+const source = """
+  const k: word 1, 2
+  test passes: load r1, r0, k
+    ret
+  test fails: expect r0, 1
+    ret
+  test crashes: pop r1
+    ret
+  test spins: jump spins
+  """
+
+fn recorded() -> History {
+  var history = History(assemble(source))
+  _ = history.run(history.image.tests(), 100)
+  history
+}
+
+test "a run that ends is recorded, and one that's cut short isn't" {
+  history = recorded()
+  expect history.records.keys() == ["passes", "fails"]
+  expect history.records.values().map(record => record.has_passed) == [true, false]
+  expect history.records.values().map(record => history.touched(record).list()) == [[0, 5], [1]]
+}
+
+test "a run that's cut short removes the test's earlier record" {
+  var history = History(assemble("test t: jump end\nend: ret"))
+  expect history.run(history.image.tests(), 1)["t"] == :passed
+  expect history.run(history.image.tests(), 0)["t"] == :out_of_steps
+  expect history.records.is_empty()
+}
+
+test "decoding undoes encoding" { expect decode(recorded().encode()) == recorded() }
+
+test "a changed byte or a missing end is noticed" {
+  file = recorded().encode()
+  for at in 0..file.size {
+    var damaged = copy file
+    damaged[at] ^= 1
+    expect decode(damaged) fails _
+    expect decode(file[..at]) fails _
+  }
+}
+
+test "a record that no run could have left is refused, even under a right checksum" {
+  (name, units) = each(
+    ("passes", packed.pack(BitSet.new())),
+    ("passes", packed.pack(BitSet.of([0, 7]))),
+    ("passes", concat(["\0"])),
+    ("k", packed.pack(BitSet.of([0]))),
+    ("nobody", packed.pack(BitSet.of([0]))),
+  )
+  var history = recorded()
+  history.records[name] = Record { has_passed: true, packed_units: units }
+  expect decode(history.encode()) fails :damaged(:history)
+}
