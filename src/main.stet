@@ -3,13 +3,26 @@ import cli
 import io
 import system
 import ./assembler
+import ./envelope { Unreadable }
+import ./histories { History }
 import ./image_file
+import ./images { Image, Label }
+import ./report
 
 // Remembers what each firmware test touched, and picks the tests that a change could affect.
 type Command =
   | build(source: cli.File, image: cli.File)  // assemble a source file into an image
+  // run tests, and record what they touch
+  | record(image: cli.File, history: cli.File, tests: List<Text>, RecordOptions)
+  | show(history: cli.File, test_name: Text)  // list the code and constants that a test touched
+
+data RecordOptions {
+  all: Bool,                      // run even the tests that have a record
+  max_steps: Size = 100_000_000,  // give up on a test after about this many instructions
+}
 
 Command is cli.Cli
+RecordOptions is cli.Cli
 
 // Why a command couldn't do its job, in words for the user.
 data Refusal { message: Text }
@@ -27,9 +40,67 @@ fn build(source: Path, image: Path) -> u8 {
   0
 }
 
+// Runs the named tests, or else those that have no record. Returns 1 if any that was asked about
+// isn't known to pass.
+fn record(image_path: Path, history_path: Path, names: [Text], options: RecordOptions) -> u8 {
+  image = read_image(image_path)
+  wanted = if names.is_empty() { image.tests() } else { tests_named(image, names) }
+  reruns_all = options.all or not names.is_empty()
+
+  var tally = report.Tally {}
+  io.update(history_path, saved => {
+    var history = if saved is some(file) {
+      decode_history(history_path, file)
+    } else {
+      History(image)
+    }
+
+    if history.image != image { history = History(image) }
+
+    due = wanted.filter(label => reruns_all or not history.records.has(label.name))
+    outcomes = history.run(due, options.max_steps)
+    tally = report.tally(history, wanted, outcomes)
+    history.encode()
+  })
+
+  io.write_stdout(tally.text)
+  if tally.failures == 0 { 0 } else { 1 }
+}
+
+// Returns the tests in the image's order, each once.
+fn tests_named(image: Image, names: [Text]) -> List<Label> {
+  tests = image.tests()
+  known = Set.of(tests.map(label => label.name))
+  if names.first_where(name => not known.has(name)) is some(name) {
+    fail Refusal { message: "the image has no test {name}" }
+  }
+
+  wanted = Set.of(names)
+  tests.filter(label => wanted.has(label.name))
+}
+
+fn show(path: Path, name: Str) -> u8 {
+  history = decode_history(path, io.read(path))
+  found = history.records.get(name) else fail Refusal { message: "{name} has no recorded run" }
+  io.write_stdout(report.touched_text(history.image, history.touched(found)))
+  0
+}
+
+fn read_image(path: Path) -> Image {
+  image_file.decode(io.read(path)) catch Unreadable(why) {
+    fail Refusal { message: "{path}: {why}" }
+  }
+}
+
+fn decode_history(path: Path, file: [u8]) -> History {
+  histories.decode(file) catch why { fail Refusal { message: "{path}: {why}" } }
+}
+
 fn run(command: Command) -> u8 {
   match command {
     :build(source, image) => build(source.path(), image.path())
+    :record(image, history, names, options) => record(image.path(), history.path(), names, options)
+    :show(history, name) => show(history.path(), name)
   }
 }
 

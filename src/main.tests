@@ -1,10 +1,23 @@
 // These tests run the real main on a simulated machine.
-import server/scenarios { CommandResult, read_file, read_file_bytes, run_command, write_file }
+import server/scenarios {
+  CommandResult, check_all_or_nothing, check_concurrent, read_file, read_file_bytes, run_command,
+  write_file,
+}
 
 const thermostat: Str = embed "../examples/thermostat.s"
 
 fn with_tool(scene: fn()) {
   scenarios.run(main, autostart: false, files: [("fw.s", thermostat)], scene)
+}
+
+// Builds a source as fw.img.
+fn build_image(source: Str) {
+  write_file("fw.s", source)
+  expect run_command("build fw.s fw.img") == CommandResult {}
+}
+
+fn printed(lines: [Text], exit_code: u8 = 0) -> CommandResult {
+  CommandResult { exit_code, stdout: lines.map(line => "{line}\n").join("") }
 }
 
 fn refused(message: Str) -> CommandResult {
@@ -27,5 +40,86 @@ test "a build that's refused writes nothing" with scenarios {
 
     expect run_command("build fw.s ./fw.s") == refused("the image would replace its source")
     expect read_file("fw.s") == thermostat
+  })
+}
+
+test "record runs the tests that have no record, or those that it's told to" with scenarios {
+  with_tool(() => {
+    build_image("test a: ret\ntest b: ret\ntest c: ret")
+    expect run_command("record fw.img runs b b")
+      == printed(["b: passed", "ran 1 of 1 test, 0 failing"])
+    expect run_command("record fw.img runs")
+      == printed(["a: passed", "c: passed", "ran 2 of 3 tests, 0 failing"])
+    expect run_command("record fw.img runs") == printed(["ran 0 of 3 tests, 0 failing"])
+    expect run_command("record fw.img runs b")
+      == printed(["b: passed", "ran 1 of 1 test, 0 failing"])
+    expect run_command("record fw.img runs --all")
+      == printed(["a: passed", "b: passed", "c: passed", "ran 3 of 3 tests, 0 failing"])
+  })
+}
+
+test "a test that doesn't pass makes record exit with 1, even when it isn't run again"
+    with scenarios {
+  with_tool(() => {
+    build_image("test a: expect r0, 1\nret\ntest b: push 1\ndiv r1, r1, 0\nret\ntest c: jump c")
+    cut_short: List<Text> = [
+      "b: crashed at b+1: it divided by zero",
+      "c: didn't end within --max-steps",
+    ]
+    expect run_command("record fw.img runs --max-steps 100") == printed(
+      ["a: failed at a: expected 1, but found 0"] + cut_short + ["ran 3 of 3 tests, 3 failing"],
+      1,
+    )
+    expect run_command("record fw.img runs --max-steps 100") == printed(
+      ["a: failed on its last run, and nothing that it touched has changed"]
+        + cut_short
+        + ["ran 2 of 3 tests, 3 failing"],
+      1,
+    )
+    expect run_command("show runs b") == refused("b has no recorded run")
+  })
+}
+
+test "show lists what a test touched" with scenarios {
+  with_tool(() => {
+    build_image(thermostat)
+    expect run_command("record fw.img runs").exit_code == 0
+    expect run_command("show runs highest_reading") == printed([
+      "ran to_degrees (3 instructions)",
+      "ran highest_reading (2 instructions)",
+      "ran highest_reading+2 (1 instruction)",
+      "ran highest_reading+3 (1 instruction)",
+      "read degrees[7]",
+    ])
+  })
+}
+
+test "record leaves alone a file that isn't a sound history" with scenarios {
+  with_tool(() => {
+    build_image(thermostat)
+    write_file("runs", "RRH1 and then junk")
+    expect run_command("record fw.img runs") == refused("runs: the history is damaged")
+    expect run_command("record fw.img fw.s") == refused("fw.s: it isn't a rerun history")
+    expect run_command("record fw.s new") == refused("fw.s: it isn't a rerun image")
+    expect run_command("record fw.img new crc8") == refused("the image has no test crc8")
+    expect read_file("runs") == "RRH1 and then junk" and read_file("fw.s") == thermostat
+    expect read_file_bytes("new") is none
+  })
+}
+
+test "two commands that record at once both keep their runs" with scenarios {
+  with_tool(() => {
+    build_image("test a: ret\ntest b: ret")
+    check_concurrent("record fw.img runs a", "record fw.img runs b", reads: [
+      "show runs a", "show runs b",
+    ])
+  })
+}
+
+test "whatever fails, the history is the old one or the new one" with scenarios {
+  with_tool(() => {
+    build_image("test a: ret\ntest b: ret")
+    expect run_command("record fw.img runs a").exit_code == 0
+    check_all_or_nothing("record fw.img runs", reads: ["show runs a", "show runs b"])
   })
 }
