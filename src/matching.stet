@@ -1,0 +1,69 @@
+// Decides whether a word or an instruction of the new image says what one of the old image said.
+//
+// Addresses can't be compared by their bits, since those change whenever something moves. Two that
+// match here still have to lead to the same code or data, which is for the walk to find out.
+import ./images { Image }
+import ./instructions { Instruction, Place, Word }
+
+// What the names that are in both images say about their places.
+pub type Matcher { namesakes: Set<(Place, Place)>, old_kept: Set<Place>, new_kept: Set<Place> }
+
+pub fn Matcher.new(old_image: Image, new_image: Image) -> Matcher {
+  var matcher = Matcher { namesakes: Set(), old_kept: Set(), new_kept: Set() }
+  for name, old_place in old_image.places {
+    new_place = new_image.places.get(name) else continue
+    matcher.namesakes.add((old_place, new_place))
+    matcher.old_kept.add(old_place)
+    matcher.new_kept.add(new_place)
+  }
+
+  matcher
+}
+
+// Returns true if a reference to one thing has become a reference to another, even to a twin of it.
+// Where the old name is gone and the new one is new, the thing is taken to have been renamed.
+fn Matcher.is_redirected(self, old_place: Place, new_place: Place) -> Bool {
+  not @namesakes.has((old_place, new_place))
+    and (@old_kept.has(old_place) or @new_kept.has(new_place))
+}
+
+pub fn Matcher.is_same_word(self, old_word: Word, new_word: Word) -> Bool {
+  // A number matches itself, and nothing else.
+  claim if old_word is :number(_) or new_word is :number(_) { result == (old_word == new_word) }
+
+  match (old_word, new_word) {
+    (:address(from), :address(to)) =>
+      (from is :code(_)) == (to is :code(_)) and not @is_redirected(from, to)
+    else => old_word == new_word
+  }
+}
+
+// Returns the offset of the first old instruction that the new code doesn't have in its place.
+pub fn Matcher.first_difference(self, old_code: [Instruction], new_code: [Instruction]) -> Size? {
+  // Nothing before that offset has changed. The instruction at it has, or else holds an address.
+  claim every at in 0..(result else old_code.size) {
+    at < new_code.size and is_same_but_for_address(old_code[at], new_code[at])
+  }
+
+  claim if result is some(at) {
+    at < old_code.size
+      and (at >= new_code.size or old_code[at] != new_code[at] or old_code[at].word is :address(_))
+  }
+
+  for at, was in old_code {
+    now = new_code.get(at) else return at
+    if Instruction { ..now, word: was.word } != was or not @is_same_word(was.word, now.word) {
+      return at
+    }
+  }
+
+  none
+}
+
+spec fn is_same_but_for_address(was: Instruction, now: Instruction) -> Bool {
+  was.op == now.op and was.a == now.a and was.b == now.b and was.c == now.c and match was.word {
+    :number(bits) => now.word == :number(bits)
+    :address(:code(_)) => now.word is :address(:code(_))
+    :address(:constant(_)) => now.word is :address(:constant(_))
+  }
+}
