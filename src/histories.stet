@@ -81,9 +81,9 @@ pub fn decode(file: [u8]) -> History fails Unreadable {
   History { image, records: saved.records }
 }
 
-// Returns whether the record could have come from a run that started at this label.
+// Returns whether the record could have come from a run of this test.
 fn is_possible(image: Image, name: Str, record: Record) -> Bool {
-  some(:code(entry)) = image.places.get(name) else return false
+  entry = image.test_entry(name) else return false
   touched = packed.unpack(record.packed_units, image.unit_count()) else return false
   touched.has(image.block_at[entry])
 }

@@ -16,8 +16,9 @@ pub type Image {
   pub readonly labels: List<Label>,       // in order of address
   pub readonly places: Map<Text, Place>,  // by the name of a label or a constant
   pub readonly block_at: List<u32>,       // for each instruction
-  block_starts: List<u32>,                // for each block, and then the end of the code
-  first_units: List<Size>,                // for each constant, and then the number of units
+  test_entries: Map<Text, u32>,
+  block_starts: List<u32>,  // for each block, and then the end of the code
+  first_units: List<Size>,  // for each constant, and then the number of units
 }
 
 pub type Invalid =
@@ -72,7 +73,8 @@ pub fn Image.new(
   block_starts.push(u32(code.size))
 
   places = index_names(constants, labels)
-  Image { code, constants, labels, places, block_at, block_starts, first_units }
+  test_entries = Map.of(labels.filter(label => label.is_test), label => (label.name, label.address))
+  Image { code, constants, labels, places, block_at, test_entries, block_starts, first_units }
 }
 
 // Returns whether a block starts at each instruction. This looks at every address in the image, so
@@ -118,6 +120,8 @@ fn add_name(edit places: Map<Text, Place>, name: Str, place: Place) fails Invali
 }
 
 pub fn Image.tests(self) -> List<Label> { @labels.filter(label => label.is_test) }
+
+pub fn Image.test_entry(self, name: Str) -> u32? { try @test_entries.get(name) }
 
 pub fn Image.block_count(self) -> Size { @block_starts.size - 1 }
 

@@ -1,0 +1,158 @@
+// Walks two images side by side from each test's entry, and stops each path at its first
+// difference.
+//
+// The result is a graph of *pairs*. A pair is a block or a constant of the old image, and the place
+// that the new image has in its stead. It links to the pairs that the machine could come to next:
+// by falling through, by returning from a call, or by any address that it holds. Following every
+// address where it's written covers the jumps and loads that go through a register, since a program
+// has no other way to come by one.
+import ./images { Image }
+import ./instructions { Place, Word }
+import ./matching { Matcher }
+
+pub type Change =
+  | instruction(old_address: u32, new_address: u32)
+  | word(old_constant: u32, new_constant: u32, offset: Size)
+  | split(old_place: Place)  // it stands for more than `max_partners` places in the new image
+
+// A place usually has one partner, but repetitive code could pair each with thousands. Calling the
+// rest changes keeps the walk linear, and can only select more tests.
+const max_partners = 16
+
+// What a word comes to in the new image.
+type Link = same | differs | leads_to(u32)
+
+type Pair { old_place: Place, new_place: Place }
+
+// What comparing a pair found. Unless it's a change, a block has a link for each address in it and
+// then one for the block after it, and a constant has a link for each word.
+type Finding { change: Change?, first_link: Size, end_link: Size }
+
+pub type Walk {
+  old_image: read Image,
+  new_image: read Image,
+  entries: Map<Text, u32> = Map(),  // the first pair of each test that's in both images
+  pairs: List<Pair> = [],
+  findings: List<Finding> = [],  // for each pair
+  links: List<Link> = [],
+}
+
+// What's only needed while the graph is built.
+type Walker {
+  walk: Walk,
+  matcher: Matcher,
+  pair_ids: Map<Pair, u32> = Map(),
+  partner_counts: Map<Place, Int> = Map(),
+}
+
+pub fn Walk.new(old_image: Image, new_image: Image) -> Walk {
+  var walker = Walker {
+    walk: Walk { old_image, new_image },
+    matcher: Matcher(old_image, new_image),
+  }
+
+  for label in new_image.tests() {
+    old_entry = old_image.test_entry(label.name) else continue
+    id = walker.pair_id(:code(old_entry), :code(label.address))
+    walker.walk.entries[label.name] = id
+  }
+
+  // Comparing a pair adds those that it leads to, so the list is its own queue.
+  while walker.walk.findings.size < walker.walk.pairs.size {
+    first_link = walker.walk.links.size
+    change = walker.compare(walker.walk.pairs[walker.walk.findings.size])
+    walker.walk.findings.push(Finding { change, first_link, end_link: walker.walk.links.size })
+  }
+
+  take walker.walk
+}
+
+fn Walker.pair_id(edit self, old_place: Place, new_place: Place) -> u32 {
+  pair = Pair { old_place, new_place }
+  id = @pair_ids.get_or_insert(pair, u32(@walk.pairs.size))
+  if id == @walk.pairs.size { @walk.pairs.push(pair) }
+  id
+}
+
+// Adds the pair's links, or returns the change that ends the walk there.
+fn Walker.compare(edit self, pair: Pair) -> Change? {
+  @partner_counts.increment(pair.old_place)
+  if @partner_counts[pair.old_place] > max_partners { return :split(pair.old_place) }
+
+  match (pair.old_place, pair.new_place) {
+    (:code(old_start), :code(new_start)) => @compare_block(old_start, new_start)
+    (:constant(old_index), :constant(new_index)) => {
+      @compare_constant(old_index, new_index)
+      none
+    }
+    else => panic("code is only paired with code, and a constant with a constant")
+  }
+}
+
+// The new code is read straight on, wherever its own blocks end.
+fn Walker.compare_block(edit self, old_start: u32, new_start: u32) -> Change? {
+  old_image = @walk.old_image
+  old_end = old_image.block_end(old_image.block_at[old_start])
+  old_code = old_image.code[old_start..old_end]
+  new_code = @walk.new_image.code[new_start..]
+  if @matcher.first_difference(old_code, new_code) is some(offset) {
+    return :instruction(old_start + u32(offset), new_start + u32(offset))
+  }
+
+  for offset, instruction in old_code {
+    if instruction.word is :address(_) { @add_link(instruction.word, new_code[offset].word) }
+  }
+
+  if old_code[old_code.size - 1].op.flow is not :leaves {
+    id = @pair_id(:code(old_end), :code(new_start + u32(old_code.size)))
+    @walk.links.push(:leads_to(id))
+  }
+
+  none
+}
+
+// Words that have been added at the end don't matter, since a run that reads past the end has no
+// record.
+fn Walker.compare_constant(edit self, old_index: u32, new_index: u32) {
+  new_words = @walk.new_image.constants[new_index].words
+  for offset, was in @walk.old_image.constants[old_index].words {
+    if new_words.get(offset) is some(now) and @matcher.is_same_word(was, now) {
+      @add_link(was, now)
+    } else {
+      @walk.links.push(:differs)
+    }
+  }
+}
+
+// Adds the link for two words that match.
+fn Walker.add_link(edit self, was: Word, now: Word) {
+  link: Link = match (was, now) {
+    (:address(from), :address(to)) => :leads_to(@pair_id(from, to))
+    else => :same
+  }
+
+  @walk.links.push(link)
+}
+
+// Returns every first difference that some test could come to, in the order of the old image.
+pub fn Walk.changes(self) -> List<Change> {
+  var changes = Set<Change>()
+  for id, finding in @findings {
+    if finding.change is some(change) { changes.add(change) }
+    for offset, link in @links[finding.first_link..finding.end_link] {
+      if link is :differs { changes.add(@pairs[id].word_change(offset)) }
+    }
+  }
+
+  changes.keys().sorted_by(change => match change {
+    :instruction(address, _) | :split(:code(address)) => (0, address, 0)
+    :word(index, _, offset) => (1, index, Int(offset))
+    :split(:constant(index)) => (1, index, 0)
+  })
+}
+
+fn Pair.word_change(self, offset: Size) -> Change {
+  (:constant(old_index), :constant(new_index)) =
+    (@old_place, @new_place) else panic("only a constant has a link that differs")
+  :word(old_index, new_index, offset)
+}

@@ -1,0 +1,55 @@
+import ./assembler { assemble }
+
+// A bar separates the lines of these programs.
+fn image_of(source: Str) -> Image { assemble(source.replace("|", "\n")) }
+
+fn changes(old_source: Str, new_source: Str) -> List<Change> {
+  (old_image, new_image) = (image_of(old_source), image_of(new_source))
+  Walk(old_image, new_image).changes()
+}
+
+test "routines and constants that move or are renamed aren't changes" {
+  original = "test t: call f | ret | f: load r1, r0, k | jump r1 | g: ret | const k: word g"
+  moved = each(
+    original,
+    "const pad: word 1 | g: ret | const k: word g | f: load r1, r0, k | jump r1 | test t: call f | ret",
+    "test t: call a | ret | ret | a: load r1, r0, c | unused: jump r1 | b: ret | const c: word b",
+  )
+  expect changes(original, moved).is_empty()
+}
+
+test "each path stops at its first difference" {
+  expect changes(
+    "test t: beq r1, r2, .b | push 1 | push 2 | ret | .b: push 3 | jump .c | .c: push 4 | ret",
+    "ret | test t: beq r1, r2, .b | push 1 | push 5 | ret | .b: push 6 | jump .c | .c: push 7 | ret",
+  ) == [:instruction(2, 3), :instruction(4, 5)]
+}
+
+test "the walk goes on after a call, even to something that changed" {
+  expect changes(
+    "test t: call f | push 1 | ret | f: ret",
+    "test t: call f | push 2 | ret | f: push 3 | ret",
+  ) == [:instruction(1, 1), :instruction(3, 3)]
+}
+
+test "the walk follows addresses through constants, even in a circle" {
+  start = "test t: push a | ret | const a: word b | const b: word a, f"
+  expect changes("{start}, 1, 2 | f: ret", "{start}, 9 | f: pop r1 | ret")
+    == [:instruction(2, 2), :word(1, 1, 2), :word(1, 1, 3)]
+}
+
+test "what no test could reach isn't compared" {
+  expect changes(
+    "test t: ret | f: ret | const k: word 1",
+    "test t: ret | f: jump f | const k: word 2",
+  ).is_empty()
+}
+
+test "two rings of different lengths don't pair every block with every other" {
+  expect changes(ring("a", 300), ring("b", 301)) == [:split(:code(1))]
+}
+
+fn ring(prefix: Str, size: Size) -> Text {
+  jumps = List.filled_by(size, i => "{prefix}{i}: jump {prefix}{(i + 1) % size}")
+  "test t: jump {prefix}0 | {jumps.join("|")}"
+}
