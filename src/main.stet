@@ -8,6 +8,7 @@ import ./histories { History }
 import ./image_file
 import ./images { Image, Label }
 import ./report
+import ./walk { Walk }
 
 // Remembers what each firmware test touched, and picks the tests that a change could affect.
 type Command =
@@ -15,6 +16,7 @@ type Command =
   // run tests, and record what they touch
   | record(image: cli.File, history: cli.File, tests: List<Text>, RecordOptions)
   | show(history: cli.File, test_name: Text)  // list the code and constants that a test touched
+  | diff(old_image: cli.File, new_image: cli.File)  // list the first differences between two images
 
 data RecordOptions {
   all: Bool,                      // run even the tests that have a record
@@ -86,6 +88,25 @@ fn show(path: Path, name: Str) -> u8 {
   0
 }
 
+fn diff(old_path: Path, new_path: Path) -> u8 {
+  (old_image, new_image) = (read_image(old_path), read_image(new_path))
+  var text = ""
+  for change in Walk(old_image, new_image).changes() {
+    text.add("{report.change_text(old_image, new_image, change)}\n")
+  }
+
+  for label in old_image.tests() {
+    if new_image.test_entry(label.name) is none { text.add("test {label.name} is gone\n") }
+  }
+
+  for label in new_image.tests() {
+    if old_image.test_entry(label.name) is none { text.add("test {label.name} is new\n") }
+  }
+
+  io.write_stdout(text)
+  0
+}
+
 fn read_image(path: Path) -> Image {
   image_file.decode(io.read(path)) catch Unreadable(why) {
     fail Refusal { message: "{path}: {why}" }
@@ -101,6 +122,7 @@ fn run(command: Command) -> u8 {
     :build(source, image) => build(source.path(), image.path())
     :record(image, history, names, options) => record(image.path(), history.path(), names, options)
     :show(history, name) => show(history.path(), name)
+    :diff(old_image, new_image) => diff(old_image.path(), new_image.path())
   }
 }
 

@@ -123,3 +123,23 @@ test "whatever fails, the history is the old one or the new one" with scenarios 
     check_all_or_nothing("record fw.img runs", reads: ["show runs a", "show runs b"])
   })
 }
+
+test "diff lists the first differences, and the tests that came and went" with scenarios {
+  with_tool(() => {
+    expect run_command("build fw.s old.img") == CommandResult {}
+    expect run_command("diff old.img old.img") == CommandResult {}
+
+    build_image(
+      thermostat
+        .replace("33, 45", "33, 46")
+        .replace("0x107", "0x11d")
+        .replace("unknown_command", "bad_letter")
+    )
+    expect run_command("diff old.img fw.img") == printed([
+      "crc8.bit+3 was `xor r2, r2, 0x107` and is now `xor r2, r2, 0x11d`",
+      "degrees[7] was 45 and is now 46",
+      "test unknown_command is gone",
+      "test bad_letter is new",
+    ])
+  })
+}

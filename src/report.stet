@@ -1,8 +1,10 @@
-// Puts addresses, outcomes and records into words.
+// Puts addresses, outcomes, records and changes into words.
 import bitset { BitSet }
 import ./histories { History }
 import ./images { Image, Label }
+import ./instructions { Instruction, Place, Word }
 import ./machine { Outcome }
+import ./walk { Change }
 
 // Names an address by the label at or before it, as in `crc8.bit+3`. With none, it's a number.
 pub fn location(image: Image, address: u32) -> Text {
@@ -73,4 +75,49 @@ pub fn touched_text(image: Image, touched: BitSet) -> Text {
 
 fn words_text(name: Str, first: Int, last: Int) -> Text {
   if first == last { "{name}[{first}]" } else { "{name}[{first} to {last}]" }
+}
+
+// The change is placed by its name in the old image.
+pub fn change_text(old_image: Image, new_image: Image, change: Change) -> Text {
+  match change {
+    :instruction(old_address, new_address) => {
+      was = instruction_text(old_image, old_image.code[old_address])
+      now = instruction_text(new_image, new_image.code[new_address])
+      "{location(old_image, old_address)} was `{was}` and is now `{now}`"
+    }
+    :word(old_index, new_index, offset) => {
+      constant = old_image.constants[old_index]
+      was = word_text(old_image, constant.words[offset])
+      now = new_image.constants[new_index].words.get(offset).map(word => word_text(new_image, word))
+      "{constant.name}[{offset}] was {was} and is now {now else "past the end"}"
+    }
+    :split(place) => "{place_text(old_image, place)} now has too many versions to compare"
+  }
+}
+
+// Writes an instruction as the assembler reads it.
+fn instruction_text(image: Image, instruction: Instruction) -> Text {
+  form = instruction.op.form
+  var operands = [instruction.a, instruction.b][..form.register_count].map(number => "r{number}")
+  if form.has_last {
+    operands.push(
+      if instruction.c != 0 { "r{instruction.c}" } else { word_text(image, instruction.word) }
+    )
+  }
+
+  "{instruction.op.mnemonic} {operands.join(", ")}".trim_end()
+}
+
+fn word_text(image: Image, word: Word) -> Text {
+  match word {
+    :number(number) => if number < 256 { "{number}" } else { "0x{Int(number).hex(1)}" }
+    :address(place) => place_text(image, place)
+  }
+}
+
+fn place_text(image: Image, place: Place) -> Text {
+  match place {
+    :code(address) => location(image, address)
+    :constant(index) => image.constants[index].name
+  }
 }
