@@ -132,5 +132,5 @@ pub fn Image.block_start(self, block: Int) -> u32 { @block_starts[block] }
 // Returns the address after the block's last instruction.
 pub fn Image.block_end(self, block: Int) -> u32 { @block_starts[block + 1] }
 
-// Returns the unit of the constant's first word.
+// Returns the unit of the constant's first word. One past the last constant gives the end.
 pub fn Image.first_unit(self, constant: Int) -> Size { @first_units[constant] }

@@ -4,6 +4,7 @@ import ./histories { History }
 import ./images { Image, Label }
 import ./instructions { Instruction, Place, Word }
 import ./machine { Outcome }
+import ./selection { Reason }
 import ./walk { Change }
 
 // Names an address by the label at or before it, as in `crc8.bit+3`. With none, it's a number.
@@ -75,6 +76,13 @@ pub fn touched_text(image: Image, touched: BitSet) -> Text {
 
 fn words_text(name: Str, first: Int, last: Int) -> Text {
   if first == last { "{name}[{first}]" } else { "{name}[{first} to {last}]" }
+}
+
+pub fn reason_text(old_image: Image, new_image: Image, reason: Reason) -> Text {
+  match reason {
+    :no_recorded_run => "no recorded run"
+    :touched(change) => change_text(old_image, new_image, change)
+  }
 }
 
 // The change is placed by its name in the old image.

@@ -6,6 +6,7 @@
 // by falling through, by returning from a call, or by any address that it holds. Following every
 // address where it's written covers the jumps and loads that go through a register, since a program
 // has no other way to come by one.
+import bitset { BitSet }
 import ./images { Image }
 import ./instructions { Place, Word }
 import ./matching { Matcher }
@@ -149,6 +150,47 @@ pub fn Walk.changes(self) -> List<Change> {
     :word(index, _, offset) => (1, index, Int(offset))
     :split(:constant(index)) => (1, index, 0)
   })
+}
+
+// Returns a change that the test came to, or none if it would run just as before on the new image.
+// `touched` is from its run on the old image, and the test has to be in both.
+//
+// The search enters only what the test touched, and goes into a call before going past it, so the
+// change is usually the first that the test met.
+pub fn Walk.change_for(self, test_name: Str, touched: BitSet) -> Change? {
+  var pending: List<u32> = [@entries[test_name]], seen = BitSet.new()
+  while pending.pop() is some(id) {
+    pair = @pairs[id]
+    if pair.old_place is :code(start) and not touched.has(@old_image.block_at[start]) { continue }
+    if not seen.add(id) { continue }
+
+    finding = @findings[id]
+    if finding.change is some(change) { return change }
+
+    links = @links[finding.first_link..finding.end_link]
+    match pair.old_place {
+      :code(_) => for link in reverse links {
+        if link is :leads_to(next) { pending.push(next) }
+      }
+      :constant(index) => for offset in @words_read(index, touched) {
+        match links[offset] {
+          :same => {}
+          :differs => return pair.word_change(offset)
+          :leads_to(next) => pending.push(next)
+        }
+      }
+    }
+  }
+
+  none
+}
+
+// Returns the offsets that were read in a constant of the old image.
+fn Walk.words_read(self, constant: u32, touched: BitSet) -> List<Size> {
+  first = @old_image.first_unit(constant)
+  var offsets = List<Size>()
+  touched.each_in(first, @old_image.first_unit(constant + 1), unit => offsets.push(unit - first))
+  offsets
 }
 
 fn Pair.word_change(self, offset: Size) -> Change {
