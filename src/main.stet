@@ -8,6 +8,7 @@ import ./histories { History }
 import ./image_file
 import ./images { Image, Label }
 import ./report
+import ./selection
 import ./walk { Walk }
 
 // Remembers what each firmware test touched, and picks the tests that a change could affect.
@@ -15,6 +16,8 @@ type Command =
   | build(source: cli.File, image: cli.File)  // assemble a source file into an image
   // run tests, and record what they touch
   | record(image: cli.File, history: cli.File, tests: List<Text>, RecordOptions)
+  // list the tests to rerun on a new image, and why
+  | select(image: cli.File, history: cli.File, SelectOptions)
   | show(history: cli.File, test_name: Text)  // list the code and constants that a test touched
   | diff(old_image: cli.File, new_image: cli.File)  // list the first differences between two images
 
@@ -23,7 +26,12 @@ data RecordOptions {
   max_steps: Size = 100_000_000,  // give up on a test after about this many instructions
 }
 
+data SelectOptions {
+  names: Bool,  // print only the names of the tests
+}
+
 Command is cli.Cli
+SelectOptions is cli.Cli
 RecordOptions is cli.Cli
 
 // Why a command couldn't do its job, in words for the user.
@@ -81,6 +89,35 @@ fn tests_named(image: Image, names: [Text]) -> List<Label> {
   tests.filter(label => wanted.has(label.name))
 }
 
+fn select(image_path: Path, history_path: Path, options: SelectOptions) -> u8 {
+  // Asking which tests to run changes nothing.
+  claim never uses files except [files.read]
+
+  image = read_image(image_path)
+  history = decode_history(
+    history_path,
+    io.read(history_path),
+  ) catch io.Error { reason: :missing, .. } {
+    io.print_error("rerun: there's no history at {history_path} yet")
+    History(image)
+  }
+
+  selected = selection.select(history, image)
+  var text = ""
+  for chosen in selected {
+    text.add(chosen.name)
+    if not options.names {
+      text.add(": {report.reason_text(history.image, image, chosen.reason)}")
+    }
+
+    text.add("\n")
+  }
+
+  io.write_stdout(text)
+  io.print_error(report.selection_summary(history, image, selected))
+  0
+}
+
 fn show(path: Path, name: Str) -> u8 {
   history = decode_history(path, io.read(path))
   found = history.records.get(name) else fail Refusal { message: "{name} has no recorded run" }
@@ -121,6 +158,7 @@ fn run(command: Command) -> u8 {
   match command {
     :build(source, image) => build(source.path(), image.path())
     :record(image, history, names, options) => record(image.path(), history.path(), names, options)
+    :select(image, history, options) => select(image.path(), history.path(), options)
     :show(history, name) => show(history.path(), name)
     :diff(old_image, new_image) => diff(old_image.path(), new_image.path())
   }

@@ -143,3 +143,48 @@ test "diff lists the first differences, and the tests that came and went" with s
     ])
   })
 }
+
+test "select lists each test to rerun with the change responsible" with scenarios {
+  with_tool(() => {
+    build_image(thermostat)
+    expect run_command("record fw.img runs").exit_code == 0
+    expect run_command("select fw.img runs") == CommandResult { stderr: "selected 0 of 8 tests\n" }
+
+    build_image(
+      "test added: ret\n" + thermostat.replace("33, 45", "33, 46").replace("0x107", "0x11d")
+    )
+    stderr = "selected 3 of 9 tests\n"
+    lines = printed([
+      "added: no recorded run",
+      "highest_reading: degrees[7] was 45 and is now 46",
+      "crc_check_value: crc8.bit+3 was `xor r2, r2, 0x107` and is now `xor r2, r2, 0x11d`",
+    ])
+    expect run_command("select fw.img runs") == CommandResult { ..lines, stderr }
+    expect run_command("select --names fw.img runs")
+      == CommandResult { stdout: "added\nhighest_reading\ncrc_check_value\n", stderr }
+  })
+}
+
+test "select lists every test if there's no history, and refuses a damaged one" with scenarios {
+  with_tool(() => {
+    build_image("test a: ret")
+    expect run_command("select fw.img runs") == CommandResult {
+      stdout: "a: no recorded run\n",
+      stderr: "rerun: there's no history at runs yet\nselected 1 of 1 test\n",
+    }
+
+    write_file("runs", "RRH1 and then junk")
+    expect run_command("select fw.img runs") == refused("runs: the history is damaged")
+    write_file("runs", "")
+    expect run_command("select fw.img runs") == refused("runs: it isn't a rerun history")
+  })
+}
+
+test "select mentions the failing tests that it leaves out" with scenarios {
+  with_tool(() => {
+    build_image("test a: expect r0, 1\nret")
+    expect run_command("record fw.img runs").exit_code == 1
+    expect run_command("select fw.img runs").stderr
+      == "selected 0 of 1 test, and left out 1 that would fail as before\n"
+  })
+}

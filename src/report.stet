@@ -4,7 +4,7 @@ import ./histories { History }
 import ./images { Image, Label }
 import ./instructions { Instruction, Place, Word }
 import ./machine { Outcome }
-import ./selection { Reason }
+import ./selection { Reason, Selected }
 import ./walk { Change }
 
 // Names an address by the label at or before it, as in `crc8.bit+3`. With none, it's a number.
@@ -76,6 +76,20 @@ pub fn touched_text(image: Image, touched: BitSet) -> Text {
 
 fn words_text(name: Str, first: Int, last: Int) -> Text {
   if first == last { "{name}[{first}]" } else { "{name}[{first} to {last}]" }
+}
+
+// Being left out doesn't mean that a test passes, so this says how many of those don't.
+pub fn selection_summary(history: History, new_image: Image, selected: [Selected]) -> Text {
+  tests = new_image.tests()
+  names = Set.of(selected.map(chosen => chosen.name))
+  failures =
+    tests.count(label => not names.has(label.name) and not history.records[label.name].has_passed)
+  summary = "selected {selected.size} of {tests.size.with_noun("test", "tests")}"
+  if failures == 0 {
+    summary
+  } else {
+    "{summary}, and left out {failures} that would fail as before"
+  }
 }
 
 pub fn reason_text(old_image: Image, new_image: Image, reason: Reason) -> Text {
