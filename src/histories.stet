@@ -8,6 +8,7 @@ import ./image_file
 import ./images { Image, Label }
 import ./machine { Flash, Outcome }
 import ./packed
+import ./walk { Walk }
 
 pub data Record { has_passed: Bool, packed_units: List<u8> }
 
@@ -26,6 +27,25 @@ pub fn History.new(take image: Image) -> History { History { image, records: Map
 pub fn History.touched(self, record: Record) -> BitSet {
   packed.unpack(record.packed_units, @image.unit_count())
     else panic("a record is checked when it's read")
+}
+
+// Returns a history of the new image, with a record for each test that no change affects. The
+// others have none, so they stay selected until they're run.
+pub fn History.carried_to(self, new_image: Image) -> History {
+  walk = Walk(@image, new_image)
+  tests = new_image.tests()
+  carried = parallel.map(tests, label => {
+    record = try @records.get(label.name)
+    touched = try walk.touched_in_new(label.name, @touched(record))
+    some(Record { has_passed: record.has_passed, packed_units: packed.pack(touched) })
+  })
+
+  var records = Map<Text, Record>()
+  for index, record in take carried {
+    if record is some(kept) { records[tests[index].name] = kept }
+  }
+
+  History { image: new_image, records }
 }
 
 // Runs these tests of the image on all cores, replaces their records, and returns how each ended.

@@ -55,3 +55,22 @@ test "a record that no run could have left is refused, even under a right checks
   history.records[name] = Record { has_passed: true, packed_units: units }
   expect decode(history.encode()) fails :damaged(:history)
 }
+
+test "a record is carried to where its blocks and words have moved, split or merged" {
+  routine = "f: push 1\n{each("", "middle:")} load r1, r0, k\nret"
+  moved =
+    "const j: word 0\nconst k: word 5\nret\nf: push 1\n{each("", "half:")} load r1, r0, k\nret"
+  var history = History(assemble("test t: call f\nret\n{routine}\nconst k: word 5"))
+  var fresh = History(assemble("{moved}\ntest t: call f\nret"))
+  _ = history.run(history.image.tests(), 100)
+  _ = fresh.run(fresh.image.tests(), 100)
+  expect history.carried_to(fresh.image) == fresh
+}
+
+test "a record isn't carried past a change, or for a test that's gone" {
+  history = recorded()
+  expect history.carried_to(assemble(source.replace("word 1", "word 3"))).records.keys()
+    == ["fails"]
+  expect history.carried_to(assemble(source.replace("test fails", "fails"))).records.keys()
+    == ["passes"]
+}

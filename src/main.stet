@@ -22,7 +22,7 @@ type Command =
   | diff(old_image: cli.File, new_image: cli.File)  // list the first differences between two images
 
 data RecordOptions {
-  all: Bool,                      // run even the tests that have a record
+  all: Bool,                      // run every test, and not only those that select would list
   max_steps: Size = 100_000_000,  // give up on a test after about this many instructions
 }
 
@@ -50,8 +50,8 @@ fn build(source: Path, image: Path) -> u8 {
   0
 }
 
-// Runs the named tests, or else those that have no record. Returns 1 if any that was asked about
-// isn't known to pass.
+// Runs the named tests, or else those that `select` would list. Returns 1 if any that was asked
+// about isn't known to pass.
 fn record(image_path: Path, history_path: Path, names: [Text], options: RecordOptions) -> u8 {
   image = read_image(image_path)
   wanted = if names.is_empty() { image.tests() } else { tests_named(image, names) }
@@ -65,7 +65,7 @@ fn record(image_path: Path, history_path: Path, names: [Text], options: RecordOp
       History(image)
     }
 
-    if history.image != image { history = History(image) }
+    if history.image != image { history = history.carried_to(image) }
 
     due = wanted.filter(label => reruns_all or not history.records.has(label.name))
     outcomes = history.run(due, options.max_steps)

@@ -188,3 +188,35 @@ test "select mentions the failing tests that it leaves out" with scenarios {
       == "selected 0 of 1 test, and left out 1 that would fail as before\n"
   })
 }
+
+test "after each edit, record runs just the tests that select lists" with scenarios {
+  with_tool(() => {
+    build_image(thermostat)
+    expect run_command("record fw.img runs").exit_code == 0
+
+    first_edit = "const pad: word 0\nunused: ret\n" + thermostat.replace("33, 45", "33, 46")
+    build_image(first_edit)
+    expect run_command("record fw.img runs") == printed(
+      [
+        "highest_reading: failed at highest_reading+2: expected 45, but found 46",
+        "ran 1 of 8 tests, 1 failing",
+      ],
+      1,
+    )
+
+    // This test hasn't run since everything moved.
+    build_image(first_edit.replace("'-', cooler", "'-', warmer"))
+    expect run_command("select fw.img runs").stdout
+      == "minus_lowers_the_setpoint: commands[3] was cooler and is now warmer\n"
+  })
+}
+
+test "a selected test stays selected while others are recorded" with scenarios {
+  with_tool(() => {
+    build_image("test a: push 1\nret\ntest b: ret")
+    expect run_command("record fw.img runs").exit_code == 0
+    build_image("test a: push 2\nret\ntest b: ret")
+    expect run_command("record fw.img runs b").exit_code == 0
+    expect run_command("select fw.img runs").stdout == "a: no recorded run\n"
+  })
+}

@@ -154,10 +154,33 @@ pub fn Walk.changes(self) -> List<Change> {
 
 // Returns a change that the test came to, or none if it would run just as before on the new image.
 // `touched` is from its run on the old image, and the test has to be in both.
-//
-// The search enters only what the test touched, and goes into a call before going past it, so the
-// change is usually the first that the test met.
 pub fn Walk.change_for(self, test_name: Str, touched: BitSet) -> Change? {
+  @retrace(test_name, touched, _ => {})
+}
+
+// Returns the units that the test would touch in the new image, or none if it came to a change.
+// Where an old place has several partners, that may include one that the test wouldn't use.
+pub fn Walk.touched_in_new(self, test_name: Str, touched: BitSet) -> BitSet? {
+  var moved = BitSet.new()
+  change = @retrace(test_name, touched, pair => match (pair.old_place, pair.new_place) {
+    (:code(old_start), :code(new_start)) => {
+      size = @old_image.block_end(@old_image.block_at[old_start]) - old_start
+      blocks = @new_image.block_at[new_start..new_start + size]
+      for block in blocks[0]..=blocks[size - 1] { moved.add(block) }
+    }
+    (:constant(old_index), :constant(new_index)) => {
+      first = @new_image.first_unit(new_index)
+      for offset in @words_read(old_index, touched) { moved.add(first + offset) }
+    }
+    else => panic("code is only paired with code, and a constant with a constant")
+  })
+
+  if change is none { moved } else { none }
+}
+
+// Searches the pairs that the test touched for a change, and calls `visit` with each that has none.
+// It goes into a call before going past it, so the change is usually the first that the test met.
+fn Walk.retrace(self, test_name: Str, touched: BitSet, visit: fn(Pair)) -> Change? {
   var pending: List<u32> = [@entries[test_name]], seen = BitSet.new()
   while pending.pop() is some(id) {
     pair = @pairs[id]
@@ -180,6 +203,8 @@ pub fn Walk.change_for(self, test_name: Str, touched: BitSet) -> Change? {
         }
       }
     }
+
+    visit(pair)
   }
 
   none
