@@ -1,0 +1,210 @@
+// A plain model of firmware for other tests: made-up programs, edits to them, and a slow machine
+// that runs their source. It has no addresses, blocks or bit sets, and calls none of the real code.
+import random { Rng }
+
+pub const max_steps = 300
+
+const routine_count = 9
+const test_count = 4  // the first routines
+
+// Lines and constants have ids, which moving them doesn't change.
+pub type Operand = register(Int) | number(Int) | line(Int) | constant(Int, offset: Int)
+
+pub data Line { id: Int, op: Text, registers: List<Int>, last: Operand? }
+
+// Constants 0 to 2 hold numbers, 3 holds routines, and 4 holds the first three.
+pub data Program { routines: List<List<Line>>, constants: List<List<Operand>>, next_id: Int }
+
+// Line `n` of routine `r` starts with the id 10 * r + n. These lines have labels.
+fn has_label(id: Int) -> Bool { id < 10 * routine_count and id % 10 is 0 | 3 | 6 }
+
+pub fn Program.new(edit rng: Rng) -> Program {
+  var routines = List<List<Line>>()
+  for r in 0..routine_count {
+    var lines = List.filled_by(8, n => Line { ..any_line(edit rng, r), id: 10 * r + n })
+    if r < test_count {
+      lines[1] = Line { id: 10 * r + 1, op: "set", registers: [3], last: any_word(edit rng, 4) }
+      lines[2] = Line { id: 10 * r + 2, op: "set", registers: [4], last: any_word(edit rng, 3) }
+    }
+
+    lines.push(Line { id: 10 * r + 8, op: "ret", registers: [], last: none })
+    routines.push(lines)
+  }
+
+  constants = List.filled_by(5, id => List.filled_by(4, _ => any_word(edit rng, id)))
+  Program { routines, constants, next_id: 10 * routine_count }
+}
+
+fn any_word(edit rng: Rng, constant: Int) -> Operand {
+  match constant {
+    3 => :line(10 * (routine_count - 1 - rng.below(2)))
+    4 => :constant(rng.below(3), offset: 0)
+    else => :number(rng.below(8))
+  }
+}
+
+// So that most runs end well, r1 is a number, r2 an index, r3 a constant and r4 a routine.
+fn any_line(edit rng: Rng, routine: Int) -> Line {
+  nearby = Operand.line(10 * routine + [0, 3, 6, 6, 6, 6][rng.below(6)])
+  later = Operand.line(10 * min(routine + 1 + rng.below(5), routine_count - 1))
+  is_leaf = routine >= routine_count - 2
+  choices: List<(Text, List<Int>, Operand)> = [
+    ("add", [1, 1], :number(1 + rng.below(5))),
+    ("add", [1, 1], :register(2)),
+    ("and", [2, 1], :number(3)),
+    ("set", [3], any_word(edit rng, 4)),
+    ("set", [4], any_word(edit rng, 3)),
+    ("load", [1, 3], :register(2)),
+    ("load", [3, 2], :constant(4, offset: 0)),
+    ("load", [4, 2], :constant(3, offset: 0)),
+    ("store", [1, 2], :number(0)),
+    ("load", [1, 2], :number(0)),
+    ("blt", [2, 1], nearby),
+    ("beq", [2, 0], nearby),
+    ("expect", [2], :number(0)),
+    ("call", [], later),
+    ("call", [], :register(4)),
+    ("jump", [], later),
+  ]
+  (op, registers, last) = choices[rng.below(choices.size - if is_leaf { 3 } else { 0 })]
+  Line { id: 0, op, registers, last }
+}
+
+// Replaces an instruction or a word, perhaps with the same again.
+pub fn Program.replace_something(edit self, edit rng: Rng) {
+  if rng.below(3) == 0 {
+    id = rng.below(5)
+    if not @constants[id].is_empty() {
+      @constants[id][rng.below(@constants[id].size)] = any_word(edit rng, id)
+    }
+  } else {
+    routine = rng.below(routine_count)
+    edit line = @routines[routine][rng.below(@routines[routine].size - 1)]
+    line = Line { ..any_line(edit rng, routine), id: line.id }
+  }
+}
+
+pub fn Program.insert_or_remove_something(edit self, edit rng: Rng) {
+  routine = rng.below(routine_count)
+  at = 1 + rng.below(@routines[routine].size - 1)
+  constant = rng.below(5)
+  match rng.below(4) {
+    0 => {
+      @routines[routine].insert(at, Line { ..any_line(edit rng, routine), id: @next_id })
+      @next_id += 1
+    }
+    1 => {
+      line = @routines[routine][at]
+      if line.op != "ret" and not has_label(line.id) { @routines[routine].remove(at) }
+    }
+    2 => @constants[constant].push(any_word(edit rng, constant))
+    else => _ = @constants[constant].pop()
+  }
+}
+
+// Lays the routines and constants out in any order. All names but the tests' start with `prefix`.
+pub fn Program.source(self, edit rng: Rng, prefix: Str) -> Text {
+  var pieces: List<Text> = ["ret\n".repeat(rng.below(4))]
+  for index, routine in @routines {
+    var text = if index < test_count { "test t{index}:\n" } else { "" }
+    for line in routine {
+      if has_label(line.id) { text.add("{prefix}_line{line.id}: ") }
+      var operands = line.registers.map(number => "r{number}")
+      if line.last is some(last) { operands.push(operand_text(last, prefix)) }
+      text.add("{line.op} {operands.join(", ")}\n")
+    }
+
+    pieces.push(text)
+  }
+
+  for id, words in @constants {
+    lines = words.map(word => "word {operand_text(word, prefix)}\n")
+    pieces.push("const {prefix}_constant{id}:\n{lines.join("")}")
+  }
+
+  rng.shuffle(edit pieces)
+  pieces.join("")
+}
+
+fn operand_text(operand: Operand, prefix: Str) -> Text {
+  match operand {
+    :register(number) => "r{number}"
+    :number(number) => "{number}"
+    :line(id) => "{prefix}_line{id}"
+    :constant(id, _) => "{prefix}_constant{id}"
+  }
+}
+
+pub type Ending = passed | failed | cut_short
+
+pub data Trace { name: Text, ending: Ending, lines: List<Line>, words: List<(Int, Int)> }
+
+pub fn Program.traces(self) -> List<Trace> {
+  List.filled_by(test_count, index => {
+    var trace = Trace { name: "t{index}", ending: :cut_short, lines: [], words: [] }
+    trace.ending = @run(index, edit trace) else :cut_short
+    trace
+  })
+}
+
+// Returns none for a crash, or for too many steps.
+fn Program.run(self, entry: Int, edit trace: Trace) -> Ending? {
+  lines = @routines.flatten()
+  var registers = List.filled(5, Operand.number(0))
+  var ram = Map<Int, Operand>()
+  var returns = List<Int>()
+  var at = try lines.find_where(line => line.id == 10 * entry)
+  loop {
+    line = lines[at]
+    trace.lines.push(line)
+    at += 1
+
+    values = line.registers.map(number => registers[number])
+    x: Operand = match line.last {
+      some(:register(number)) => registers[number]
+      some(other) => other
+      none => :number(0)
+    }
+
+    var is_taken = false
+    match line.op {
+      "set" => registers[line.registers[0]] = x
+      "add" => registers[line.registers[0]] = try sum(values[1], x)
+      "and" => registers[line.registers[0]] = :number(try number_in(values[1]) & try number_in(x))
+      "store" => ram[try number_in(values[1])] = values[0]
+      "load" => registers[line.registers[0]] = match try sum(values[1], x) {
+        :number(address) => ram.get(address) else :number(0)
+        :constant(id, offset) => {
+          trace.words.push((id, offset))
+          try @constants[id].get(offset)
+        }
+        else => return none
+      }
+      "expect" => if values[0] != x { return :failed }
+      "beq" => is_taken = values[0] == values[1]
+      "blt" => is_taken = (try number_in(values[0])) < (try number_in(values[1]))
+      "jump" => is_taken = true
+      "call" => {
+        returns.push(at)
+        is_taken = true
+      }
+      "ret" => at = returns.pop() else return :passed
+      else => panic("the model has no {line.op}")
+    }
+
+    if is_taken { at = try lines.find_where(other => x == :line(other.id)) }
+    if (is_taken or line.op == "ret") and trace.lines.size > max_steps { return none }
+  }
+}
+
+fn number_in(value: Operand) -> Int? {
+  if value is :number(number) { number } else { none }
+}
+
+fn sum(left: Operand, right: Operand) -> Operand? {
+  match (left, right) {
+    (:number(a), :number(b)) => :number((a + b) % (1 << 32))
+    (:number(a), :constant(id, b)) | (:constant(id, b), :number(a)) => :constant(id, offset: a + b)
+    else => none
+  }
+}
