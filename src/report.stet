@@ -30,7 +30,7 @@ pub fn tally(history: History, tests: [Label], outcomes: Map<Text, Outcome>) -> 
     }
   }
 
-  text.add("ran {outcomes.size} of {tests.size.with_noun("test", "tests")}, {failures} failing\n")
+  text.add("ran {outcomes.size} of {counted(tests.size, "test")}, {failures} failing\n")
   Tally { text, failures }
 }
 
@@ -44,6 +44,11 @@ fn outcome_text(image: Image, outcome: Outcome) -> Text {
   }
 }
 
+// There are no commas in the number, since scripts read it.
+fn counted(count: Int, noun: Str) -> Text {
+  if count == 1 { "1 {noun}" } else { "{count} {noun}s" }
+}
+
 fn value(number: u32?) -> Text {
   if number is some(known) { "{known}" } else { "an address" }
 }
@@ -54,7 +59,7 @@ pub fn touched_text(image: Image, touched: BitSet) -> Text {
   touched.each_in(0, image.block_count(), block => {
     start = image.block_start(block)
     size = Int(image.block_end(block) - start)
-    text.add("ran {location(image, start)} ({size.with_noun("instruction", "instructions")})\n")
+    text.add("ran {location(image, start)} ({counted(size, "instruction")})\n")
   })
 
   for index, constant in image.constants {
@@ -84,7 +89,7 @@ pub fn selection_summary(history: History, new_image: Image, selected: [Selected
   names = Set.of(selected.map(chosen => chosen.name))
   failures =
     tests.count(label => not names.has(label.name) and not history.records[label.name].has_passed)
-  summary = "selected {selected.size} of {tests.size.with_noun("test", "tests")}"
+  summary = "selected {selected.size} of {counted(tests.size, "test")}"
   if failures == 0 {
     summary
   } else {
