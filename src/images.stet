@@ -47,7 +47,7 @@ Invalid is Shown {
 // The most instructions, and the most constants, that the machine can address.
 const max_count = 1 << 31
 
-const name_bytes = ascii_set_where(c => c is 'a'..='z' | 'A'..='Z' | '0'..='9' | '_' | '.')
+pub const name_bytes = ascii_set_where(c => c is 'a'..='z' | 'A'..='Z' | '0'..='9' | '_' | '.')
 
 pub fn Image.new(
   take code: List<Instruction>,

@@ -1,5 +1,6 @@
 // Reads one line of assembly language. README.md describes the language.
 import scan { Scanner }
+import ./images { name_bytes }
 import ./instructions { Op, Register }
 
 // A word as it's written, before names have been looked up.
@@ -17,17 +18,15 @@ pub data Written { op: Op, a: Register, b: Register, c: Register, term: Term }
 
 pub data Mistake { message: Text }
 
-const word_bytes = ascii_set_where(c => c is 'a'..='z' | 'A'..='Z' | '0'..='9' | '_' | '.')
-
 // A line has any number of labels, and then at most one other statement.
 pub fn parse_line(line: Str) -> List<Statement> fails Mistake {
   var scanner = scan.new(line, scan.Comments { line: ";" }), statements = List<Statement>()
   while scanner.skip_to_token() is not none {
-    word = scanner.eat_word(word_bytes)
+    word = scanner.eat_word(name_bytes)
     if scanner.eat_token(":") {
       statements.push(:label(checked_name(word, may_be_local: true)))
     } else if word == "test" or word == "const" {
-      name = checked_name(scanner.eat_word(word_bytes))
+      name = checked_name(scanner.eat_word(name_bytes))
       skip(edit scanner, ":")
       statements.push(if word == "test" { :test_label(name) } else { :constant(name) })
     } else {
@@ -42,7 +41,7 @@ pub fn parse_line(line: Str) -> List<Statement> fails Mistake {
 fn parse_statement(edit scanner: Scanner, word: Str) -> Statement fails Mistake {
   if word == "word" { return :words(parse_words(edit scanner)) }
   if word == "define" {
-    name = checked_name(scanner.eat_word(word_bytes))
+    name = checked_name(scanner.eat_word(name_bytes))
     :number(number) = parse_term(edit scanner) else fail expected("a number")
     return :define(name, number)
   }
@@ -58,7 +57,7 @@ fn parse_operands(edit scanner: Scanner, op: Op) -> Written fails Mistake {
   for index in 0..op.form.register_count {
     if index > 0 { skip(edit scanner, ",") }
     registers[index] =
-      register_named(scanner.eat_word(word_bytes)) else fail expected("a register from r0 to r15")
+      register_named(scanner.eat_word(name_bytes)) else fail expected("a register from r0 to r15")
   }
 
   written = Written { op, a: registers[0], b: registers[1], c: 0, term: :number(0) }
@@ -88,10 +87,10 @@ fn parse_term(edit scanner: Scanner) -> Term fails Mistake {
     return :number(byte)
   }
 
-  if scanner.eat_token("#") { return :size_of(checked_name(scanner.eat_word(word_bytes))) }
+  if scanner.eat_token("#") { return :size_of(checked_name(scanner.eat_word(name_bytes))) }
 
   is_negative = scanner.eat_token("-")
-  word = scanner.eat_word(word_bytes)
+  word = scanner.eat_word(name_bytes)
   first = word.get(0) else fail expected("a number or a name")
   if not is_negative and not first.is_digit() { return :name(word) }
   :number(parse_number(word, is_negative) else fail expected("a number that fits in 32 bits"))
