@@ -1,15 +1,15 @@
 # The machine
-It has 16 registers, 65,536 words of RAM, and flash that holds code and constants. A word is a 32-bit
-unsigned number or an address, and arithmetic wraps. r0 is always 0. There's a stack for values, and
-another for return addresses, each 65,536 deep.
+It has 16 registers, 65,536 words of RAM, and flash that holds code and constants. A word is a
+32-bit unsigned number or an address, and arithmetic wraps. r0 is always 0. There's a stack for
+values, and another for return addresses, each 65,536 deep.
 
 Each test starts at its label, with zeros in the registers and RAM, and passes when it returns.
 
 ## Addresses
 A plain number addresses RAM. The address of code or of a constant is marked as one, and a program
-can't see its bits, which is why moving things can't change a test's result. It may be copied, stored,
-followed, or compared for equality with a number, which it never equals. A number may be added to or
-subtracted from a constant's address.
+can't see its bits, which is why moving things can't change a test's result. It may be copied,
+stored, followed, or compared for equality with a number, which it never equals. A number may be
+added to or subtracted from a constant's address.
 
 Any other use of an address crashes the test, even comparing two of them. So does dividing by zero,
 reaching outside RAM or outside a constant, writing to flash, or overrunning a stack.
@@ -52,7 +52,7 @@ The last instruction in a program has to be `ret` or `jump`.
       expect r1, 9
       ret
 
-A word is written as `12`, `-1`, `0xff`, `'a'`, `#constant` or a name, which may be declared later. A
-string gives a word for each of its bytes, and can have `\n`, `\r`, `\t`, `\\`, `\"` and `\'`.
+A word is written as `12`, `-1`, `0xff`, `'a'`, `#constant` or a name, which may be declared later.
+A string gives a word for each of its bytes, and can have `\n`, `\r`, `\t`, `\\`, `\"` and `\'`.
 
 The format of an image is at the top of src/image_file.stet.

@@ -23,13 +23,15 @@
 - A test is known by its name, so a renamed test has no recorded run. One that's gone isn't listed.
 - Renaming a label or a constant selects nothing, if the old name is gone and the new one is new.
   Otherwise the reference now means something else, which is a change even if the two are alike.
-- Words added to the end of a constant select nothing, but an instruction that uses its size changes.
+- Words added to the end of a constant select nothing, but an instruction that uses its size
+  changes.
 - RAM addresses are plain numbers, so moving a variable changes the instructions that use it.
 - A test that met several changes is listed with one of them, usually the first that it met.
 - If one old block or constant stands for more than 16 places in the new build, the rest count as
   changes.
-- Where an old place stands for several new ones, a carried record may hold one that the test doesn't
-  use. That can select it once too often, and its next run puts the record right.
-- With no history file, `select` lists every test. A file that isn't a sound history is never replaced.
-- A `record` that has named tests reports on those alone. The other affected tests lose their records,
-  and are listed as having no recorded run.
+- Where an old place stands for several new ones, a carried record may hold one that the test
+  doesn't use. That can select it once too often, and its next run puts the record right.
+- With no history file, `select` lists every test. A file that isn't a sound history is never
+  replaced.
+- A `record` that has named tests reports on those alone. The other affected tests lose their
+  records, and are listed as having no recorded run.

@@ -48,11 +48,12 @@ Proved:
 - `select` writes no file.
 
 Tested against a plain model, on generated programs and edits (src/rules.tests):
-- Replacing instructions or words selects exactly the recorded tests that ran or read them.
+- Replacing instructions or words selects exactly the recorded tests that ran or read them, and the
+  change that's named is one of those.
 - Moving and renaming everything selects no test that has a record.
 - Over a series of edits, a test that's left out would have ended the same way, and its carried
   record has all that a fresh one would.
 
-Also tested: that a bit set, an image and a history read back as they were written; the change that's
-named for a test; and that a history survives a kill, a power cut or a second `record` at the same
-time. An image's checksum and addresses, and a history's records, are checked whenever they're read.
+Also tested: that a bit set, an image and a history read back as they were written, and that a
+history survives a kill, a power cut or a second `record` at the same time. An image's checksum and
+addresses, and a history's records, are checked whenever they're read.

@@ -4,6 +4,7 @@ import ./assembler { assemble }
 import ./histories { History }
 import ./images { Image }
 import ./plain { Ending, Program, Trace }
+import ./report
 import ./selection
 
 fn recorded(take image: Image) -> History {
@@ -55,6 +56,40 @@ test "exactly the tests that ran a changed instruction or read a changed word ar
 test "the made-up edits often select a test, and often leave one out" {
   counts = List.filled_by(100, seed => check_replacements(u64(seed)))
   expect counts.sum(count => count.0) >= 50 and counts.sum(count => count.1) >= 100
+}
+
+test "the change that's named is one that the test ran or read" (seed: u64) {
+  var rng = random.new(seed)
+  original = Program(edit rng)
+  var edited = copy original
+  for _ in 0..8 { edited.replace_something(edit rng) }
+
+  history = recorded(assemble(original.source(edit rng, "a")))
+  for chosen in selection.select(history, assemble(edited.source(edit rng, "a"))) {
+    :touched(change) = chosen.reason else continue
+    trace = original.traces().first_where(trace => trace.name == chosen.name) else panic("no trace")
+
+    // This is the part of the trace that the change names.
+    var named = Trace { ..trace, lines: [], words: [] }
+    match change {
+      :instruction(address, _) => {
+        (label, offset) = report.location(history.image, address).cut('+')
+        id = number_after("a_line", label) + number_after("", offset else "0")
+        named.lines = trace.lines.filter(line => line.id == id)
+      }
+      :word(index, _, offset) => {
+        id = number_after("a_constant", history.image.constants[index].name)
+        named.words = trace.words.filter(word => word == (id, Int(offset)))
+      }
+      :split(_) => {}
+    }
+
+    expect met_a_change(named, original, edited)
+  }
+}
+
+fn number_after(prefix: Str, text: Str) -> Int {
+  text.trim_prefix(prefix).to_int() else panic("the model's names end with an id")
 }
 
 test "moving and renaming everything selects no test that has a record" (seed: u64) {
