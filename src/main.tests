@@ -220,3 +220,99 @@ test "a selected test stays selected while others are recorded" with scenarios {
     expect run_command("select fw.img runs").stdout == "a: no recorded run\n"
   })
 }
+
+const search = """
+  const keys: word 5, 7, 0
+  find:
+    set r2, keys
+  .next:
+    load r3, r2, 0
+    beq r3, r0, .done
+    add r2, r2, 1
+    bne r3, r1, .next
+  .done:
+    set r1, r3
+    ret
+  """
+
+const range_check = """
+  accept:
+    set r2, 100
+    bge r1, r2, .error
+  .done:
+    ret
+  .error:
+    set r1, 0
+    jump .done
+  """
+
+const their_tests = """
+  test found:
+    set r1, 7
+    call find
+    expect r1, 7
+    ret
+  test missing:
+    set r1, 9
+    call find
+    expect r1, 0
+    ret
+  test good:
+    set r1, 3
+    call accept
+    expect r1, 3
+    ret
+  test bad:
+    set r1, 200
+    call accept
+    expect r1, 0
+    ret
+  test bad_then_good:
+    set r1, 200
+    call accept
+    expect r1, 0
+    set r1, 3
+    call accept
+    expect r1, 3
+    ret
+  """
+
+test "a line that's added before a label selects only the tests that fall into it" with scenarios {
+  with_tool(() => {
+    original = "{search}\n{range_check}\n{their_tests}"
+    build_image(original)
+    expect run_command("record fw.img runs") == printed([
+      "found: passed",
+      "missing: passed",
+      "good: passed",
+      "bad: passed",
+      "bad_then_good: passed",
+      "ran 5 of 5 tests, 0 failing",
+    ])
+
+    // The records are either fresh, or carried to a build in which everything has moved.
+    if each(false, true) {
+      build_image("{their_tests}\n{range_check}\nconst pad: word 1, 2\n{search}")
+      expect run_command("record fw.img runs") == printed(["ran 0 of 5 tests, 0 failing"])
+    }
+
+    build_image(
+      original
+        .replace("r1, .next", "r1, .next\nstore r3, r0, 16")
+        .replace("r2, .error", "r2, .error\nadd r5, r5, 1")
+    )
+    lines = printed([
+      "found: find.done was `set r1, r3` and is now `store r3, r0, 16`",
+      "good: accept.done was `ret` and is now `add r5, r5, 1`",
+      "bad_then_good: accept.done was `ret` and is now `add r5, r5, 1`",
+    ])
+    expect run_command("select fw.img runs")
+      == CommandResult { ..lines, stderr: "selected 3 of 5 tests\n" }
+    expect run_command("record fw.img runs") == printed([
+      "found: passed",
+      "good: passed",
+      "bad_then_good: passed",
+      "ran 3 of 5 tests, 0 failing",
+    ])
+  })
+}
