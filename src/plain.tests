@@ -12,7 +12,7 @@ pub type Operand = register(Int) | number(Int) | line(Int) | constant(Int, offse
 
 pub data Line { id: Int, op: Text, registers: List<Int>, last: Operand? }
 
-// Constants 0 to 2 hold numbers, 3 holds routines, and 4 holds the first three.
+// Constants 0 to 2 hold numbers, 3 holds labels to call, and 4 holds the first three.
 pub data Program { routines: List<List<Line>>, constants: List<List<Operand>>, next_id: Int }
 
 // Line `n` of routine `r` starts with the id 10 * r + n. These lines have labels.
@@ -27,6 +27,11 @@ pub fn Program.new(edit rng: Rng) -> Program {
       lines[2] = Line { id: 10 * r + 2, op: "set", registers: [4], last: any_word(edit rng, 3) }
     }
 
+    // Often a branch comes to the next line whether it's taken or not.
+    if rng.below(2) == 0 {
+      lines[5] = Line { id: 10 * r + 5, op: "beq", registers: [2, 0], last: :line(10 * r + 6) }
+    }
+
     lines.push(Line { id: 10 * r + 8, op: "ret", registers: [], last: none })
     routines.push(lines)
   }
@@ -37,13 +42,13 @@ pub fn Program.new(edit rng: Rng) -> Program {
 
 fn any_word(edit rng: Rng, constant: Int) -> Operand {
   match constant {
-    3 => :line(10 * (routine_count - 1 - rng.below(2)))
+    3 => :line(10 * (routine_count - 1 - rng.below(2)) + [0, 0, 3, 6][rng.below(4)])
     4 => :constant(rng.below(3), offset: 0)
     else => :number(rng.below(8))
   }
 }
 
-// So that most runs end well, r1 is a number, r2 an index, r3 a constant and r4 a routine.
+// So that most runs end well, r1 is a number, r2 an index, r3 a constant and r4 a label.
 fn any_line(edit rng: Rng, routine: Int) -> Line {
   nearby = Operand.line(10 * routine + [0, 3, 6, 6, 6, 6][rng.below(6)])
   later = Operand.line(10 * min(routine + 1 + rng.below(5), routine_count - 1))
@@ -102,13 +107,39 @@ pub fn Program.insert_or_remove_something(edit self, edit rng: Rng) {
   }
 }
 
+// Adds a line that's unlike the others in its routine, since a copy can't be told from a line that
+// moved. With `is_harmless`, it writes its id to r5, which nothing reads.
+pub fn Program.add_line(edit self, edit rng: Rng, is_harmless: Bool) {
+  routine = rng.below(routine_count)
+  edit lines = @routines[routine]
+  var added = Line { id: @next_id, op: "set", registers: [5], last: :number(@next_id) }
+  if not is_harmless {
+    drawn = any_line(edit rng, routine)
+    if lines.all(line => Line { ..line, id: drawn.id } != drawn) {
+      added = Line { ..drawn, id: @next_id }
+    }
+  }
+
+  // Half of them go just before a label, where there's more than one way to the next line.
+  label = 10 * routine + [3, 6][rng.below(2)]
+  labeled = lines.find_where(line => line.id == label) else panic("a label is never removed")
+  lines.insert(if rng.below(2) == 0 { labeled } else { 1 + rng.below(lines.size - 1) }, added)
+  @next_id += 1
+}
+
 // Lays the routines and constants out in any order. All names but the tests' start with `prefix`.
-pub fn Program.source(self, edit rng: Rng, prefix: Str) -> Text {
+// Spare labels, which nothing uses, divide the code differently each time.
+pub fn Program.source(self, edit rng: Rng, prefix: Str, has_spare_labels: Bool = false) -> Text {
   var pieces: List<Text> = ["ret\n".repeat(rng.below(4))]
   for index, routine in @routines {
     var text = if index < test_count { "test t{index}:\n" } else { "" }
     for line in routine {
-      if has_label(line.id) { text.add("{prefix}_line{line.id}: ") }
+      if has_label(line.id) {
+        text.add("{prefix}_line{line.id}: ")
+      } else if has_spare_labels and rng.below(4) == 0 {
+        text.add("{prefix}_spare{line.id}: ")
+      }
+
       var operands = line.registers.map(number => "r{number}")
       if line.last is some(last) { operands.push(operand_text(last, prefix)) }
       text.add("{line.op} {operands.join(", ")}\n")
@@ -150,7 +181,7 @@ pub fn Program.traces(self) -> List<Trace> {
 // Returns none for a crash, or for too many steps.
 fn Program.run(self, entry: Int, edit trace: Trace) -> Ending? {
   lines = @routines.flatten()
-  var registers = List.filled(5, Operand.number(0))
+  var registers = List.filled(6, Operand.number(0))
   var ram = Map<Int, Operand>()
   var returns = List<Int>()
   var at = try lines.find_where(line => line.id == 10 * entry)

@@ -1,5 +1,5 @@
 // Tries the rules in NOTES.md on made-up programs and edits, against the plain model.
-import random
+import random { Rng }
 import ./assembler { assemble }
 import ./histories { History }
 import ./images { Image }
@@ -123,5 +123,72 @@ test "over a series of edits, a test that's left out would have ended the same w
     }
 
     _ = history.run(image.tests().filter(label => selected.has(label.name)), plain.max_steps)
+  }
+}
+
+// A history and the program that it's of, through a series of builds.
+type Project { rng: Rng, program: Program, history: History }
+
+fn Project.new(seed: u64) -> Project {
+  var rng = random.new(seed)
+  program = Program(edit rng)
+  history = recorded(assemble(program.source(edit rng, "a")))
+  Project { rng, program, history }
+}
+
+// Everything moves in each build, and may be renamed.
+fn Project.build(edit self) -> Image {
+  prefix = ["a", "b"][@rng.below(2)]
+  assemble(@program.source(edit @rng, prefix, has_spare_labels: true))
+}
+
+// Does as the record command does, and returns the names of the tests that it ran.
+fn Project.record(edit self, image: Image) -> List<Text> {
+  @history = @history.carried_to(image)
+  due = image.tests().filter(label => not @history.records.has(label.name))
+  @history.run(due, plain.max_steps).keys().sorted()
+}
+
+test "over a series of builds, an added line selects exactly the tests that come to it" (
+  seed: u64,
+) {
+  var project = Project(seed)
+  for _ in 0..8 {
+    added = project.program.next_id
+    project.program.add_line(edit project.rng, is_harmless: project.rng.below(2) == 0)
+    due = project.program.traces()
+      .filter(
+        trace => not project.history.records.has(trace.name)
+          or trace.lines.any(line => line.id == added)
+      )
+      .map(trace => trace.name)
+
+    image = project.build()
+    expect selected_names(project.history, image) == due
+    expect project.record(image) == due
+    for name, fresh in recorded(image).records { expect project.history.records.get(name) == fresh }
+  }
+}
+
+test "of several added lines, the one that's named is one that the test comes to" (seed: u64) {
+  var project = Project(seed)
+  for _ in 0..4 {
+    first_added = project.program.next_id
+    for _ in 0..6 {
+      project.program.add_line(edit project.rng, is_harmless: true)
+    }
+
+    image = project.build()
+    traces = project.program.traces()
+    for chosen in selection.select(project.history, image) {
+      if chosen.reason is :no_recorded_run { continue }
+      text = report.reason_text(project.history.image, image, chosen.reason)
+      trace = traces.first_where(trace => trace.name == chosen.name) else panic("no trace")
+      expect trace.lines.any(
+        line => line.id >= first_added and text.ends_with("is now `set r5, {line.id}`")
+      )
+    }
+
+    _ = project.record(image)
   }
 }
