@@ -10,7 +10,19 @@ import ./machine { Flash, Outcome }
 import ./packed
 import ./walk { Walk }
 
-pub data Record { has_passed: Bool, packed_units: List<u8> }
+pub data Record {
+  has_passed: Bool,
+  packed_units: List<u8>,
+  has_edges: Bool = false,  // older histories have only blocks and words
+}
+
+fn Record.new(has_passed: Bool, touched: BitSet) -> Record {
+  Record { has_passed, packed_units: packed.pack(touched), has_edges: true }
+}
+
+fn Record.unpack(self, image: Image) -> BitSet? {
+  packed.unpack(@packed_units, if @has_edges { image.unit_count() } else { image.edges_start() })
+}
 
 pub type History {
   pub readonly image: Image,
@@ -24,9 +36,14 @@ Saved is Bytes { is_saved = true }
 
 pub fn History.new(take image: Image) -> History { History { image, records: Map() } }
 
+// A run whose edges weren't recorded could have taken any of them.
 pub fn History.touched(self, record: Record) -> BitSet {
-  packed.unpack(record.packed_units, @image.unit_count())
-    else panic("a record is checked when it's read")
+  var touched = record.unpack(@image) else panic("a record is checked when it's read")
+  if not record.has_edges {
+    _ = touched.add_range(@image.edges_start(), @image.unit_count())
+  }
+
+  touched
 }
 
 // Returns a history of the new image, with a record for each test that no change affects. The
@@ -37,7 +54,7 @@ pub fn History.carried_to(self, new_image: Image) -> History {
   carried = parallel.map(tests, label => {
     record = try @records.get(label.name)
     touched = try walk.touched_in_new(label.name, @touched(record))
-    some(Record { has_passed: record.has_passed, packed_units: packed.pack(touched) })
+    some(Record(record.has_passed, touched))
   })
 
   var records = Map<Text, Record>()
@@ -76,10 +93,7 @@ fn record_of(run: machine.Run) -> Record? {
   claim (result is none) == (run.outcome is :crashed(_, _) | :out_of_steps)
 
   match run.outcome {
-    :passed | :failed(_, _, _) => Record {
-      has_passed: run.outcome is :passed,
-      packed_units: packed.pack(run.touched),
-    }
+    :passed | :failed(_, _, _) => Record(run.outcome is :passed, run.touched)
     :crashed(_, _) | :out_of_steps => none
   }
 }
@@ -104,6 +118,6 @@ pub fn decode(file: [u8]) -> History fails Unreadable {
 // Returns whether the record could have come from a run of this test.
 fn is_possible(image: Image, name: Str, record: Record) -> Bool {
   entry = image.test_entry(name) else return false
-  touched = packed.unpack(record.packed_units, image.unit_count()) else return false
+  touched = record.unpack(image) else return false
   touched.has(image.block_at[entry])
 }

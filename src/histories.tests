@@ -1,3 +1,4 @@
+import codec
 import ./assembler { assemble }
 
 const source = """
@@ -44,15 +45,16 @@ test "a changed byte or a missing end is noticed" {
 }
 
 test "a record that no run could have left is refused, even under a right checksum" {
+  has_edges = each(false, true)
   (name, units) = each(
     ("passes", packed.pack(BitSet.new())),
-    ("passes", packed.pack(BitSet.of([0, 7]))),
+    ("passes", packed.pack(BitSet.of([0, if has_edges { 9 } else { 7 }]))),
     ("passes", concat(["\0"])),
     ("k", packed.pack(BitSet.of([0]))),
     ("nobody", packed.pack(BitSet.of([0]))),
   )
   var history = recorded()
-  history.records[name] = Record { has_passed: true, packed_units: units }
+  history.records[name] = Record { has_passed: true, packed_units: units, has_edges }
   expect decode(history.encode()) fails :damaged(:history)
 }
 
@@ -73,4 +75,25 @@ test "a record isn't carried past a change, or for a test that's gone" {
     == ["fails"]
   expect history.carried_to(assemble(source.replace("test fails", "fails"))).records.keys()
     == ["passes"]
+}
+
+const two_ways = "test jumps: set r1, 1\ntest falls: bne r1, r0, end\nend: ret"
+
+// What the program saved for `two_ways` before it recorded edges.
+fn older_history() -> History {
+  hex = "5252483182ab86b6925842525249310300010000010000001001000102000000150000000000000000"
+    + "03056a756d707300000000010566616c6c73010000000103656e640200000000d1002df164456a756d70"
+    + "7382db24c4dc43000107014566616c6c7382db24c4dc4300010601ee6fddd5"
+  decode(codec.from_hex(hex) else panic("it's hex"))
+}
+
+test "a record from an older history has every edge that it could have taken, until its test runs" {
+  var history = older_history()
+  expect history.image == assemble(two_ways)
+  if each(false, true) { history = history.carried_to(history.image) }
+
+  _ = history.run(history.image.tests()[..1], 100)
+  history = decode(history.encode())
+  expect history.touched(history.records["jumps"]).list() == [0, 1, 2, 3]
+  expect history.touched(history.records["falls"]).list() == [1, 2, 3, 4]
 }

@@ -1,8 +1,12 @@
 // A program image: code, constants and the names of both, checked and divided into blocks.
 //
 // A block is a run of instructions that's entered only at its first and left only at its last. What
-// a test touched is a set of *units*. Each block is a unit, numbered in the order of the code, and
-// after those comes one for each word of each constant.
+// a test touched is a set of *units*. Each block is a unit, numbered in the order of the code.
+// After those comes one for each word of each constant, and then one for each edge.
+//
+// An *edge* is a way into a block that a run may or may not take. Each address of code is one, in
+// the instruction or the constant where it's written. So is going on to the next instruction after
+// a branch, a call or an `expect`. Histories hold these numbers, so their order can't change.
 import ./instructions { Flaw, Instruction, Place, Word }
 
 pub data Constant { name: Text, words: List<Word> }
@@ -18,7 +22,8 @@ pub type Image {
   pub readonly block_at: List<u32>,       // for each instruction
   test_entries: Map<Text, u32>,
   block_starts: List<u32>,  // for each block, and then the end of the code
-  first_units: List<Size>,  // for each constant, and then the number of units
+  first_units: List<Size>,  // for each constant, and then the unit of the first edge
+  first_edges: List<u32>,   // for each instruction and each word, and then the number of units
 }
 
 pub type Invalid =
@@ -72,9 +77,20 @@ pub fn Image.new(
   for index, constant in constants { first_units.push(first_units[index] + constant.words.size) }
   block_starts.push(u32(code.size))
 
+  first_edges = number_edges(code, constants, u32(first_units[constants.size]))
   places = index_names(constants, labels)
   test_entries = Map.of(labels.filter(label => label.is_test), label => (label.name, label.address))
-  Image { code, constants, labels, places, block_at, test_entries, block_starts, first_units }
+  Image {
+    code,
+    constants,
+    labels,
+    places,
+    block_at,
+    test_entries,
+    block_starts,
+    first_units,
+    first_edges,
+  }
 }
 
 // Returns whether a block starts at each instruction. This looks at every address in the image, so
@@ -105,6 +121,24 @@ fn mark_target(word: Word, constant_count: Size, edit is_start: [Bool]) fails In
   }
 }
 
+fn number_edges(code: [Instruction], constants: [Constant], first: u32) -> List<u32> {
+  var first_edges: List<u32> = [first], next = first
+  for instruction in code {
+    if instruction.word is :address(:code(_)) { next += 1 }
+    if instruction.op.flow is :may_continue { next += 1 }
+    first_edges.push(next)
+  }
+
+  for constant in constants {
+    for word in constant.words {
+      if word is :address(:code(_)) { next += 1 }
+      first_edges.push(next)
+    }
+  }
+
+  first_edges
+}
+
 fn index_names(constants: [Constant], labels: [Label]) -> Map<Text, Place> fails Invalid {
   var places = Map<Text, Place>()
   for label in labels { add_name(edit places, label.name, :code(label.address)) }
@@ -125,7 +159,7 @@ pub fn Image.test_entry(self, name: Str) -> u32? { try @test_entries.get(name) }
 
 pub fn Image.block_count(self) -> Size { @block_starts.size - 1 }
 
-pub fn Image.unit_count(self) -> Size { @first_units[@constants.size] }
+pub fn Image.unit_count(self) -> Size { @first_edges[@first_edges.size - 1] }
 
 pub fn Image.block_start(self, block: Int) -> u32 { @block_starts[block] }
 
@@ -134,3 +168,18 @@ pub fn Image.block_end(self, block: Int) -> u32 { @block_starts[block + 1] }
 
 // Returns the unit of the constant's first word. One past the last constant gives the end.
 pub fn Image.first_unit(self, constant: Int) -> Size { @first_units[constant] }
+
+// Returns the unit after the blocks and the words.
+pub fn Image.edges_start(self) -> Size { @first_edges[0] }
+
+// Returns the unit of the first edge at or after this instruction. If it holds an address of code,
+// that's the one.
+pub fn Image.first_edge(self, address: Int) -> u32 { @first_edges[address] }
+
+// Returns the unit for going on after this instruction, which has to be one that `may_continue`.
+pub fn Image.onward_edge(self, address: Int) -> u32 { @first_edges[address + 1] - 1 }
+
+// Returns the unit for jumping by this word, if it's an address of code.
+pub fn Image.word_edge(self, constant: Int, offset: Int) -> u32 {
+  @first_edges[@code.size + @first_units[constant] - @block_count() + offset]
+}

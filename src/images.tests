@@ -28,6 +28,16 @@ test "the words of constants are numbered after the blocks" {
   expect Image([], [], []).unit_count() == 0
 }
 
+test "the edges are numbered after the words" {
+  code = [with_address(:call, 1), set, Instruction { op: :assert_equal }, with_address(:jump, 0)]
+  image = Image(code, [Constant { name: "a", words: [:number(1), :address(:code(0))] }], [])
+
+  expect image.edges_start() == 5 and image.unit_count() == 10
+  expect image.first_edge(0) == 5 and image.onward_edge(0) == 6
+  expect image.onward_edge(2) == 7 and image.first_edge(3) == 8
+  expect image.word_edge(0, 1) == 9
+}
+
 test "code that the machine couldn't run is refused" {
   expect Image([ret, Instruction { op: :pop }, ret], [], []) fails :flawed(1, :writes_zero)
   expect Image([each(set, with_address(:call, 0))], [], []) fails :runs_off_the_end

@@ -31,8 +31,9 @@ pub type Outcome =
 
 pub data Run { outcome: Outcome, touched: BitSet }
 
-// The high half of a value is its tag, and the low half is a number, an address in the code or an
-// offset in a constant.
+// The high half of a value is its tag, and the low half is a number, an edge or an offset in a
+// constant. An address of code is held as its edge, so a jump through a register can tell where the
+// address was written.
 type Value = u64
 
 const number_tag = 0
@@ -41,40 +42,66 @@ const first_constant_tag = 2
 
 // An instruction that's ready to run. Register 0 and an unused word are both zero, so its last
 // operand is `registers[c] | word` with no test of which it has.
-type Step { op: Op, a: Register, b: Register, c: Register, block: u32, word: Value }
+type Step {
+  op: Op,
+  a: Register,
+  b: Register,
+  c: Register,
+  block: u32,
+  word: Value,
+  onward: u32?,  // the edge to the next instruction
+}
 
 // Where a constant's words are in `Flash.words`.
 type Extent { start: Size, size: Size }
 
 // An image in the form that's quickest to run. Any number of tests can share one.
-pub type Flash { steps: List<Step>, words: List<Value>, extents: List<Extent>, block_count: Size }
+pub type Flash {
+  steps: List<Step>,
+  words: List<Value>,
+  extents: List<Extent>,
+  block_count: Size,
+  edges_start: Size,
+  targets: List<u32>,  // for each edge, the address that it leads to
+}
 
 pub fn Flash.new(image: Image) -> Flash {
+  edges_start = image.edges_start()
+  var targets = List.filled(image.unit_count() - edges_start, u32(0))
   steps = List.filled_by(image.code.size, address => {
     it = image.code[address]
+    edge = image.first_edge(address)
+    onward: u32? = if it.op.flow is :may_continue { image.onward_edge(address) } else { none }
+    if it.word is :address(:code(target)) { targets[edge - edges_start] = target }
+    if onward is some(unit) { targets[unit - edges_start] = u32(address + 1) }
     Step {
       op: it.op,
       a: it.a,
       b: it.b,
       c: it.c,
       block: image.block_at[address],
-      word: value_of(it.word),
+      word: value_of(it.word, edge),
+      onward,
     }
   })
 
   var words = List<Value>(), extents = List<Extent>()
-  for constant in image.constants {
+  for index, constant in image.constants {
     extents.push(Extent { start: words.size, size: constant.words.size })
-    for word in constant.words { words.push(value_of(word)) }
+    for offset, word in constant.words {
+      edge = image.word_edge(index, offset)
+      if word is :address(:code(target)) { targets[edge - edges_start] = target }
+      words.push(value_of(word, edge))
+    }
   }
 
-  Flash { steps, words, extents, block_count: image.block_count() }
+  Flash { steps, words, extents, block_count: image.block_count(), edges_start, targets }
 }
 
 // Starts with zeros in the registers and RAM. The test passes when it returns from `entry`. It's
 // stopped at the first branch that it takes after running more than `max_steps` instructions.
 pub fn Flash.run(self, entry: u32, max_steps: Size) -> Run {
-  var touched = List.filled((@block_count + @words.size).ceil_div(64), u64(0))
+  var touched = List.filled((@edges_start + @targets.size).ceil_div(64), u64(0))
   outcome = @execute(entry, max_steps, edit touched)
   Run { outcome, touched: BitSet.of_words(touched) }
 }
@@ -82,14 +109,14 @@ pub fn Flash.run(self, entry: u32, max_steps: Size) -> Run {
 fn Flash.execute(self, entry: u32, max_steps: Size, edit touched: [u64]) -> Outcome {
   steps = @steps[..]
   var registers = [Value(0); register_count]
-  var ram = List<Value>(), stack = List<Value>(), returns = List<Int>()
+  var ram = List<Value>(), stack = List<Value>(), returns = List<u32>()
   var next = Int(entry), steps_left: Int = max_steps
 
   // Each pass runs as far as a branch that's taken, which is the only place that steps are counted.
   {
     while steps_left >= 0 {
       start = next
-      var target = 0
+      var taken = 0
       loop {
         step = steps[next]
         next += 1
@@ -113,42 +140,45 @@ fn Flash.execute(self, entry: u32, max_steps: Size, edit touched: [u64]) -> Outc
           :push => push(edit stack, x)
           :pop => registers[step.a] = stack.pop() else fail Crash.stack_empty
           :if_equal => if is_equal(registers[step.a], b) {
-            target = code_address(x)
+            taken = edge_of(x)
             break
           }
           :if_not_equal => if not is_equal(registers[step.a], b) {
-            target = code_address(x)
+            taken = edge_of(x)
             break
           }
           :if_below => if number(registers[step.a]) < number(b) {
-            target = code_address(x)
+            taken = edge_of(x)
             break
           }
           :if_not_below => if number(registers[step.a]) >= number(b) {
-            target = code_address(x)
+            taken = edge_of(x)
             break
           }
           :jump => {
-            target = code_address(x)
+            taken = edge_of(x)
             break
           }
           :call => {
-            target = code_address(x)
-            push(edit returns, next)
+            taken = edge_of(x)
+            push(edit returns, step.onward else panic("a call may continue"))
             break
           }
           :ret => {
-            target = returns.pop() else return :passed
+            taken = returns.pop() else return :passed
             break
           }
           :assert_equal => if not is_equal(registers[step.a], x) {
             return :failed(u32(next - 1), u32.of(registers[step.a]), u32.of(x))
           }
         }
+
+        if step.onward is some(edge) { mark(edit touched, edge) }
       }
 
       steps_left -= next - start
-      next = target
+      mark(edit touched, taken)
+      next = @targets[taken - @edges_start]
     }
   } catch crash {
     return :crashed(u32(next - 1), crash)
@@ -184,10 +214,10 @@ inline fn push<T: Plain>(edit stack: List<T>, item: T) fails Crash {
 
 inline fn mark(edit touched: [u64], unit: Int) { touched[unit >> 6] |= u64(1) << (unit & 63) }
 
-fn value_of(word: Word) -> Value {
+fn value_of(word: Word, edge: u32) -> Value {
   match word {
     :number(bits) => bits
-    :address(:code(address)) => (u64(code_tag) << 32) | address
+    :address(:code(_)) => (u64(code_tag) << 32) | edge
     :address(:constant(index)) => (u64(index) + first_constant_tag) << 32
   }
 }
@@ -223,7 +253,7 @@ inline fn divisor(value: Value) -> u32 fails Crash {
   number(value)
 }
 
-inline fn code_address(value: Value) -> Int fails Crash {
+inline fn edge_of(value: Value) -> Int fails Crash {
   if tag(value) != code_tag { fail :not_code }
   u32.wrap(value)
 }

@@ -97,7 +97,21 @@ test "a test that never ends is stopped" {
   expect run("again: push 1 | jump again").outcome == :crashed(0, :stack_full)
 }
 
-test "a run touches the blocks that it enters and the words that it reads" {
+test "a run touches the blocks that it enters, the words that it reads and the edges that it takes" {
   source = "beq r0, r0, a | ret | a: set r1, 1 | b: load r1, r1, k | ret | const j: word 1 | const k: word 2, 3, 4"
-  expect run(source).touched.list() == [0, 2, 3, 6]
+  expect run(source).touched.list() == [0, 2, 3, 6, 8]
+}
+
+test "a run takes an edge by jumping to an address or by going on, and not by holding an address" {
+  (source, edges) = each<(Str, List<Int>)>(
+    ("beq r0, r0, a | a: ret", [0]),
+    ("bne r0, r0, a | a: ret", [1]),
+    ("call a | ret | a: ret", [0, 1]),
+    ("call a | ret | a: expect r0, 1 | ret", [0]),
+    ("expect r0, 0 | ret", [0]),
+    ("push a | push a | pop r1 | jump r1 | a: ret", [1]),
+    ("load r1, r0, k | set r2, 1 | load r2, r2, k | jump r2 | a: ret | const k: word a, a", [1]),
+  )
+  start = assemble(source.replace("|", "\n")).edges_start()
+  expect run(source).touched.iter_from(start).map(unit => unit - start) == edges
 }

@@ -167,10 +167,22 @@ pub fn Walk.touched_in_new(self, test_name: Str, touched: BitSet) -> BitSet? {
       size = @old_image.block_end(@old_image.block_at[old_start]) - old_start
       blocks = @new_image.block_at[new_start..new_start + size]
       for block in blocks[0]..=blocks[size - 1] { moved.add(block) }
+
+      // The instructions match, so they have the same edges in the same order.
+      (from, to) = (@old_image.first_edge(old_start), @new_image.first_edge(new_start))
+      touched.each_in(from, @old_image.first_edge(old_start + size), edge => {
+        moved.add(edge - from + to)
+      })
     }
     (:constant(old_index), :constant(new_index)) => {
       first = @new_image.first_unit(new_index)
-      for offset in @words_read(old_index, touched) { moved.add(first + offset) }
+      for offset in @words_read(old_index, touched) {
+        moved.add(first + offset)
+        if @old_image.constants[old_index].words[offset] is :address(:code(_))
+            and touched.has(@old_image.word_edge(old_index, offset)) {
+          moved.add(@new_image.word_edge(new_index, offset))
+        }
+      }
     }
     else => panic("code is only paired with code, and a constant with a constant")
   })
