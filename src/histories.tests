@@ -1,5 +1,6 @@
 import codec
 import ./assembler { assemble }
+import ./selection
 
 const source = """
   const k: word 1, 2
@@ -96,4 +97,23 @@ test "a record from an older history has every edge that it could have taken, un
   history = decode(history.encode())
   expect history.touched(history.records["jumps"]).list() == [0, 1, 2, 3]
   expect history.touched(history.records["falls"]).list() == [1, 2, 3, 4]
+}
+
+test "a test from an older history is selected by any way into a block that it ran, until it runs" {
+  var history = older_history()
+  if each(false, true) { history = history.carried_to(assemble("ret\n{two_ways}")) }
+  expect selection.select(history, assemble(two_ways)).is_empty()
+
+  edited = assemble(two_ways.replace("end:", "push 1\nend:"))
+  expect selection.select(history, edited).map(chosen => chosen.name) == ["jumps", "falls"]
+  _ = history.run(history.image.tests(), 100)
+  expect selection.select(history, edited).map(chosen => chosen.name) == ["falls"]
+}
+
+test "a record is carried only to the copy of a block that its test comes to" {
+  var history = History(assemble(two_ways))
+  var fresh = History(assemble(two_ways.replace("end:", "ret\nend:")))
+  _ = history.run(history.image.tests(), 100)
+  _ = fresh.run(fresh.image.tests(), 100)
+  expect history.carried_to(fresh.image) == fresh
 }

@@ -172,14 +172,21 @@ pub fn Image.first_unit(self, constant: Int) -> Size { @first_units[constant] }
 // Returns the unit after the blocks and the words.
 pub fn Image.edges_start(self) -> Size { @first_edges[0] }
 
-// Returns the unit of the first edge at or after this instruction. If it holds an address of code,
-// that's the one.
+// Returns the unit of the first edge at or after this instruction.
 pub fn Image.first_edge(self, address: Int) -> u32 { @first_edges[address] }
 
-// Returns the unit for going on after this instruction, which has to be one that `may_continue`.
-pub fn Image.onward_edge(self, address: Int) -> u32 { @first_edges[address + 1] - 1 }
+// Returns the unit for jumping to the address in this instruction, if it holds one of code.
+pub fn Image.address_edge(self, address: Int) -> u32? {
+  if @code[address].word is :address(:code(_)) { @first_edges[address] } else { none }
+}
 
-// Returns the unit for jumping by this word, if it's an address of code.
-pub fn Image.word_edge(self, constant: Int, offset: Int) -> u32 {
+// Returns the unit for going on after this instruction, if a run may or may not.
+pub fn Image.onward_edge(self, address: Int) -> u32? {
+  if @code[address].op.flow is :may_continue { @first_edges[address + 1] - 1 } else { none }
+}
+
+// Returns the unit for jumping to the address in this word, if it's one of code.
+pub fn Image.word_edge(self, constant: Int, offset: Int) -> u32? {
+  if @constants[constant].words[offset] is not :address(:code(_)) { return none }
   @first_edges[@code.size + @first_units[constant] - @block_count() + offset]
 }

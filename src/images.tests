@@ -33,9 +33,10 @@ test "the edges are numbered after the words" {
   image = Image(code, [Constant { name: "a", words: [:number(1), :address(:code(0))] }], [])
 
   expect image.edges_start() == 5 and image.unit_count() == 10
-  expect image.first_edge(0) == 5 and image.onward_edge(0) == 6
-  expect image.onward_edge(2) == 7 and image.first_edge(3) == 8
+  expect image.address_edge(0) == 5 and image.onward_edge(0) == 6
+  expect image.onward_edge(2) == 7 and image.address_edge(3) == 8
   expect image.word_edge(0, 1) == 9
+  expect [image.address_edge(2), image.onward_edge(1), image.word_edge(0, 0)] == [none, none, none]
 }
 
 test "code that the machine couldn't run is refused" {

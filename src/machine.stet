@@ -70,17 +70,15 @@ pub fn Flash.new(image: Image) -> Flash {
   var targets = List.filled(image.unit_count() - edges_start, u32(0))
   steps = List.filled_by(image.code.size, address => {
     it = image.code[address]
-    edge = image.first_edge(address)
-    onward: u32? = if it.op.flow is :may_continue { image.onward_edge(address) } else { none }
-    if it.word is :address(:code(target)) { targets[edge - edges_start] = target }
-    if onward is some(unit) { targets[unit - edges_start] = u32(address + 1) }
+    onward = image.onward_edge(address)
+    if onward is some(edge) { targets[edge - edges_start] = u32(address + 1) }
     Step {
       op: it.op,
       a: it.a,
       b: it.b,
       c: it.c,
       block: image.block_at[address],
-      word: value_of(it.word, edge),
+      word: value_of(it.word, image.address_edge(address), edges_start, edit targets),
       onward,
     }
   })
@@ -89,9 +87,7 @@ pub fn Flash.new(image: Image) -> Flash {
   for index, constant in image.constants {
     extents.push(Extent { start: words.size, size: constant.words.size })
     for offset, word in constant.words {
-      edge = image.word_edge(index, offset)
-      if word is :address(:code(target)) { targets[edge - edges_start] = target }
-      words.push(value_of(word, edge))
+      words.push(value_of(word, image.word_edge(index, offset), edges_start, edit targets))
     }
   }
 
@@ -214,10 +210,15 @@ inline fn push<T: Plain>(edit stack: List<T>, item: T) fails Crash {
 
 inline fn mark(edit touched: [u64], unit: Int) { touched[unit >> 6] |= u64(1) << (unit & 63) }
 
-fn value_of(word: Word, edge: u32) -> Value {
+// For an address of code, this also notes where its edge leads.
+fn value_of(word: Word, edge: u32?, edges_start: Size, edit targets: [u32]) -> Value {
   match word {
     :number(bits) => bits
-    :address(:code(_)) => (u64(code_tag) << 32) | edge
+    :address(:code(target)) => {
+      unit = edge else panic("an address of code is an edge")
+      targets[unit - edges_start] = target
+      (u64(code_tag) << 32) | unit
+    }
     :address(:constant(index)) => (u64(index) + first_constant_tag) << 32
   }
 }

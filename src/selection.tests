@@ -60,6 +60,44 @@ test "code that's put before a label doesn't select a test that jumps to the lab
     == ["falls"]
 }
 
+test "a line that's added before a label selects a test that ran the code above only if it went on" {
+  tests = "test falls: jump f | test jumps: set r1, 1 | jump f"
+  above =
+    each("bne r1, r0, .end", "set r2, .end | bne r1, r0, r2", "load r2, r0, k | bne r1, r0, r2")
+  rest = ".end: ret | const k: word f.end"
+  expect reasons("{tests} | f: {above} | {rest}", "{tests} | f: {above} | push 1 | {rest}")
+    == [("falls", "f.end was `ret` and is now `push 1`")]
+}
+
+test "a line that's added after an expect or a call doesn't select a test that failed in it" {
+  start = "f: expect r0, 1 | ret | test t: call end | {each("expect r0, 1", "call f")}"
+  expect names("{start} | end: ret", "{start} | push 1 | end: ret").is_empty()
+}
+
+test "a test that holds an address without jumping to it isn't sent to a line that's added there" {
+  start = "test t: {each("bne r0, r0, end", "push end", "load r1, r0, k")} | const k: word end"
+  expect reasons("{start} | end: push 1 | ret", "{start} | ret | end: push 2 | push 1 | ret")
+    == [("t", "end was `push 1` and is now `ret`")]
+}
+
+test "a line that's added between two labels selects only a test that jumped to the first" {
+  start = "test first: jump f | test second: set r1, 1 | f: set r2, a | bne r1, r0, b | jump r2"
+  one_label = "{start.replace(", a", ", c").replace(", b", ", c")} | c: ret"
+  expect names(each("{start} | a: b: ret", one_label), "{start} | a: push 1 | b: ret") == ["first"]
+}
+
+test "parting two labels and renaming one selects a test that only ran a branch to it" {
+  expect reasons(
+    "test t: bne r0, r0, b | ret | a: b: ret",
+    "test t: bne r0, r0, c | ret | a: push 1 | c: ret",
+  ) == [("t", "t was `bne r0, r0, b` and is now `bne r0, r0, c`")]
+}
+
+test "a copy of the code after a label counts as that code, moved" {
+  start = "test t: bne r0, r0, end"
+  expect names("{start} | end: ret", "{start} | ret | end: ret").is_empty()
+}
+
 test "a routine that moves away from the one that fell into it is a change" {
   expect names(
     "test t: push 1 | f: pop r1 | ret | g: ret",

@@ -6,6 +6,10 @@
 // by falling through, by returning from a call, or by any address that it holds. Following every
 // address where it's written covers the jumps and loads that go through a register, since a program
 // has no other way to come by one.
+//
+// An old block can be in several pairs. If a line is added before its label, falling into the block
+// comes to that line, and jumping to it doesn't. So it isn't enough that a test ran the block: it
+// comes to a pair only by the edges that it took.
 import bitset { BitSet }
 import ./images { Image }
 import ./instructions { Place, Word }
@@ -20,8 +24,9 @@ pub type Change =
 // rest changes keeps the walk linear, and can only select more tests.
 const max_partners = 16
 
-// What a word comes to in the new image.
-type Link = same | differs | leads_to(u32)
+// What a word comes to in the new image. The edge is the old image's. There's none for the address
+// of a constant, or for a block that always runs on into the next.
+type Link = same | differs | leads_to(pair: u32, edge: u32?)
 
 type Pair { old_place: Place, new_place: Place }
 
@@ -101,12 +106,14 @@ fn Walker.compare_block(edit self, old_start: u32, new_start: u32) -> Change? {
   }
 
   for offset, instruction in old_code {
-    if instruction.word is :address(_) { @add_link(instruction.word, new_code[offset].word) }
+    if instruction.word is :address(_) {
+      @add_link(instruction.word, new_code[offset].word, old_image.address_edge(old_start + offset))
+    }
   }
 
   if old_code[old_code.size - 1].op.flow is not :leaves {
     id = @pair_id(:code(old_end), :code(new_start + u32(old_code.size)))
-    @walk.links.push(:leads_to(id))
+    @walk.links.push(:leads_to(id, old_image.onward_edge(old_end - 1)))
   }
 
   none
@@ -118,7 +125,7 @@ fn Walker.compare_constant(edit self, old_index: u32, new_index: u32) {
   new_words = @walk.new_image.constants[new_index].words
   for offset, was in @walk.old_image.constants[old_index].words {
     if new_words.get(offset) is some(now) and @matcher.is_same_word(was, now) {
-      @add_link(was, now)
+      @add_link(was, now, @walk.old_image.word_edge(old_index, offset))
     } else {
       @walk.links.push(:differs)
     }
@@ -126,9 +133,9 @@ fn Walker.compare_constant(edit self, old_index: u32, new_index: u32) {
 }
 
 // Adds the link for two words that match.
-fn Walker.add_link(edit self, was: Word, now: Word) {
+fn Walker.add_link(edit self, was: Word, now: Word, edge: u32?) {
   link: Link = match (was, now) {
-    (:address(from), :address(to)) => :leads_to(@pair_id(from, to))
+    (:address(from), :address(to)) => :leads_to(@pair_id(from, to), edge)
     else => :same
   }
 
@@ -159,7 +166,7 @@ pub fn Walk.change_for(self, test_name: Str, touched: BitSet) -> Change? {
 }
 
 // Returns the units that the test would touch in the new image, or none if it came to a change.
-// Where an old place has several partners, that may include one that the test wouldn't use.
+// If it comes to several partners of one old place, each is given all that it did in that place.
 pub fn Walk.touched_in_new(self, test_name: Str, touched: BitSet) -> BitSet? {
   var moved = BitSet.new()
   change = @retrace(test_name, touched, pair => match (pair.old_place, pair.new_place) {
@@ -178,9 +185,8 @@ pub fn Walk.touched_in_new(self, test_name: Str, touched: BitSet) -> BitSet? {
       first = @new_image.first_unit(new_index)
       for offset in @words_read(old_index, touched) {
         moved.add(first + offset)
-        if @old_image.constants[old_index].words[offset] is :address(:code(_))
-            and touched.has(@old_image.word_edge(old_index, offset)) {
-          moved.add(@new_image.word_edge(new_index, offset))
+        if @old_image.word_edge(old_index, offset) is some(edge) and touched.has(edge) {
+          moved.add(@new_image.word_edge(new_index, offset) else panic("the words match"))
         }
       }
     }
@@ -205,14 +211,11 @@ fn Walk.retrace(self, test_name: Str, touched: BitSet, visit: fn(Pair)) -> Chang
     links = @links[finding.first_link..finding.end_link]
     match pair.old_place {
       :code(_) => for link in reverse links {
-        if link is :leads_to(next) { pending.push(next) }
+        if link.followed_in(touched) is some(next) { pending.push(next) }
       }
       :constant(index) => for offset in @words_read(index, touched) {
-        match links[offset] {
-          :same => {}
-          :differs => return pair.word_change(offset)
-          :leads_to(next) => pending.push(next)
-        }
+        if links[offset] is :differs { return pair.word_change(offset) }
+        if links[offset].followed_in(touched) is some(next) { pending.push(next) }
       }
     }
 
@@ -220,6 +223,12 @@ fn Walk.retrace(self, test_name: Str, touched: BitSet, visit: fn(Pair)) -> Chang
   }
 
   none
+}
+
+// Returns the pair that the link leads to, unless that's by an edge that the run didn't take.
+fn Link.followed_in(self, touched: BitSet) -> u32? {
+  :leads_to(pair, edge) = self else return none
+  if edge is some(unit) and not touched.has(unit) { none } else { pair }
 }
 
 // Returns the offsets that were read in a constant of the old image.
