@@ -29,6 +29,7 @@ pub type Outcome =
   | crashed(address: u32, Crash)
   | out_of_steps
 
+// A run that's cut short may be given blocks that it was about to enter.
 pub data Run { outcome: Outcome, touched: BitSet }
 
 // The high half of a value is its tag, and the low half is a number, an edge or an offset in a
@@ -42,24 +43,20 @@ const first_constant_tag = 2
 
 // An instruction that's ready to run. Register 0 and an unused word are both zero, so its last
 // operand is `registers[c] | word` with no test of which it has.
-type Step {
-  op: Op,
-  a: Register,
-  b: Register,
-  c: Register,
-  block: u32,
-  word: Value,
-  onward: u32?,  // the edge to the next instruction
-}
+type Step { op: Op, a: Register, b: Register, c: Register, onward: u32, word: Value }
+
+// The `onward` edge of a step that has none. Unit 0 is a block, and an optional would be larger.
+const no_edge = 0
 
 // Where a constant's words are in `Flash.words`.
 type Extent { start: Size, size: Size }
 
 // An image in the form that's quickest to run. Any number of tests can share one.
 pub type Flash {
-  steps: List<Step>,
-  words: List<Value>,
-  extents: List<Extent>,
+  image: read Image,
+  steps: List<Step> = [],
+  words: List<Value> = [],
+  extents: List<Extent> = [],
   block_count: Size,
   edges_start: Size,
   targets: List<u32>,  // for each edge, the address that it leads to
@@ -67,39 +64,68 @@ pub type Flash {
 
 pub fn Flash.new(image: Image) -> Flash {
   edges_start = image.edges_start()
-  var targets = List.filled(image.unit_count() - edges_start, u32(0))
-  steps = List.filled_by(image.code.size, address => {
-    it = image.code[address]
+  targets = List.filled(image.unit_count() - edges_start, u32(0))
+  var flash = Flash { image, block_count: image.block_count(), edges_start, targets }
+  for address, it in image.code {
+    word = flash.value_of(it.word, image.address_edge(address))
     onward = image.onward_edge(address)
-    if onward is some(edge) { targets[edge - edges_start] = u32(address + 1) }
-    Step {
+    if onward is some(edge) { flash.targets[edge - edges_start] = u32(address + 1) }
+    flash.steps.push(Step {
       op: it.op,
       a: it.a,
       b: it.b,
       c: it.c,
-      block: image.block_at[address],
-      word: value_of(it.word, image.address_edge(address), edges_start, edit targets),
-      onward,
-    }
-  })
+      onward: onward else no_edge,
+      word,
+    })
+  }
 
-  var words = List<Value>(), extents = List<Extent>()
   for index, constant in image.constants {
-    extents.push(Extent { start: words.size, size: constant.words.size })
+    flash.extents.push(Extent { start: flash.words.size, size: constant.words.size })
     for offset, word in constant.words {
-      words.push(value_of(word, image.word_edge(index, offset), edges_start, edit targets))
+      value = flash.value_of(word, image.word_edge(index, offset))
+      flash.words.push(value)
     }
   }
 
-  Flash { steps, words, extents, block_count: image.block_count(), edges_start, targets }
+  flash
+}
+
+// For an address of code, this also notes where its edge leads.
+fn Flash.value_of(edit self, word: Word, edge: u32?) -> Value {
+  match word {
+    :number(bits) => bits
+    :address(:code(target)) => {
+      unit = edge else panic("an address of code is an edge")
+      @targets[unit - @edges_start] = target
+      (u64(code_tag) << 32) | unit
+    }
+    :address(:constant(index)) => (u64(index) + first_constant_tag) << 32
+  }
 }
 
 // Starts with zeros in the registers and RAM. The test passes when it returns from `entry`. It's
 // stopped at the first branch that it takes after running more than `max_steps` instructions.
 pub fn Flash.run(self, entry: u32, max_steps: Size) -> Run {
-  var touched = List.filled((@edges_start + @targets.size).ceil_div(64), u64(0))
-  outcome = @execute(entry, max_steps, edit touched)
-  Run { outcome, touched: BitSet.of_words(touched) }
+  var marks = List.filled(@image.unit_count().ceil_div(64), u64(0))
+  outcome = @execute(entry, max_steps, edit marks)
+
+  // The blocks follow from the edges, which is quicker than marking one at every step.
+  var touched = BitSet.of_words(marks)
+  @add_blocks(entry, edit touched)
+  for edge in touched.iter_from(@edges_start).list() {
+    @add_blocks(@targets[edge - @edges_start], edit touched)
+  }
+
+  Run { outcome, touched }
+}
+
+// Adds the block at this address, and those that it always runs on into.
+fn Flash.add_blocks(self, address: u32, edit touched: BitSet) {
+  var block = Int(@image.block_at[address])
+  while touched.add(block) and @image.code[@image.block_end(block) - 1].op.flow is :continues {
+    block += 1
+  }
 }
 
 fn Flash.execute(self, entry: u32, max_steps: Size, edit touched: [u64]) -> Outcome {
@@ -116,7 +142,6 @@ fn Flash.execute(self, entry: u32, max_steps: Size, edit touched: [u64]) -> Outc
       loop {
         step = steps[next]
         next += 1
-        mark(edit touched, step.block)
         b = registers[step.b]
         x = registers[step.c] | step.word
         match step.op {
@@ -157,7 +182,7 @@ fn Flash.execute(self, entry: u32, max_steps: Size, edit touched: [u64]) -> Outc
           }
           :call => {
             taken = edge_of(x)
-            push(edit returns, step.onward else panic("a call may continue"))
+            push(edit returns, step.onward)
             break
           }
           :ret => {
@@ -169,7 +194,7 @@ fn Flash.execute(self, entry: u32, max_steps: Size, edit touched: [u64]) -> Outc
           }
         }
 
-        if step.onward is some(edge) { mark(edit touched, edge) }
+        if step.onward != no_edge { mark(edit touched, step.onward) }
       }
 
       steps_left -= next - start
@@ -209,19 +234,6 @@ inline fn push<T: Plain>(edit stack: List<T>, item: T) fails Crash {
 }
 
 inline fn mark(edit touched: [u64], unit: Int) { touched[unit >> 6] |= u64(1) << (unit & 63) }
-
-// For an address of code, this also notes where its edge leads.
-fn value_of(word: Word, edge: u32?, edges_start: Size, edit targets: [u32]) -> Value {
-  match word {
-    :number(bits) => bits
-    :address(:code(target)) => {
-      unit = edge else panic("an address of code is an edge")
-      targets[unit - edges_start] = target
-      (u64(code_tag) << 32) | unit
-    }
-    :address(:constant(index)) => (u64(index) + first_constant_tag) << 32
-  }
-}
 
 inline fn tag(value: Value) -> Int { Int(value >> 32) }
 
