@@ -36,7 +36,18 @@ build needn't be kept. The exit code is 1 if `record` leaves a test failing, and
 couldn't do its job. [MACHINE.md](MACHINE.md) describes the machine and its assembly language.
 
 With a million instructions, a million words of constants and 10,000 tests, each command takes under
-a second on four cores, and the records take 4 MB.
+a second on four cores, and the records take 8 MB.
+
+## Added lines
+A record also says which way each branch went, so an added line selects exactly the tests that would
+come to it. One that's put before a label selects those that fall into it, and not those that jump
+to the label. A test may be selected once too often in these cases:
+- Several labels shared an address, and the new build parts them and also renames one. That counts
+  as a change to each instruction or word that names it.
+- The test goes through two copies of code that was one when it last ran. A copy counts as code that
+  moved, and the record can't say which way the test goes in which copy.
+- Its record was saved by a version of rerun that didn't note the branches. Until the test next runs,
+  it's taken to have used every way between the blocks that it ran.
 
 ## What's proved, and what's tested
 Proved:
@@ -50,10 +61,14 @@ Proved:
 Tested against a plain model, on generated programs and edits (src/rules.tests):
 - Replacing instructions or words selects exactly the recorded tests that ran or read them, and the
   change that's named is one of those.
+- Over a series of builds, an added line that isn't a copy selects exactly the recorded tests that
+  come to it, and a carried record equals a fresh one. Of several added lines that don't alter a
+  test's path, the one that's named is one that it comes to.
 - Moving and renaming everything selects no test that has a record.
 - Over a series of edits, a test that's left out would have ended the same way, and its carried
   record has all that a fresh one would.
 
-Also tested: that a bit set, an image and a history read back as they were written, and that a
-history survives a kill, a power cut or a second `record` at the same time. An image's checksum and
-addresses, and a history's records, are checked whenever they're read.
+Also tested: that a bit set, an image and a history read back as they were written, that an older
+history still opens, and that a history survives a kill, a power cut or a second `record` at the
+same time. An image's checksum and addresses, and a history's records, are checked whenever they're
+read.
