@@ -4,8 +4,13 @@ import random { Rng }
 
 pub const max_steps = 300
 
-const routine_count = 9
+const routine_count = 10
 const test_count = 4  // the first routines
+const setup = 4       // the routine that each test calls first
+
+// Words of RAM. Those before them hold numbers.
+const label_slot = 8
+const constant_slot = 9
 
 // Lines and constants have ids, which moving them doesn't change.
 pub type Operand = register(Int) | number(Int) | line(Int) | constant(Int, offset: Int)
@@ -23,8 +28,7 @@ pub fn Program.new(edit rng: Rng) -> Program {
   for r in 0..routine_count {
     var lines = List.filled_by(8, n => Line { ..any_line(edit rng, r), id: 10 * r + n })
     if r < test_count {
-      lines[1] = Line { id: 10 * r + 1, op: "set", registers: [3], last: any_word(edit rng, 4) }
-      lines[2] = Line { id: 10 * r + 2, op: "set", registers: [4], last: any_word(edit rng, 3) }
+      lines[0] = Line { id: 10 * r, op: "call", registers: [], last: :line(10 * setup) }
     }
 
     // Often a branch comes to the next line whether it's taken or not.
@@ -32,12 +36,31 @@ pub fn Program.new(edit rng: Rng) -> Program {
       lines[5] = Line { id: 10 * r + 5, op: "beq", registers: [2, 0], last: :line(10 * r + 6) }
     }
 
+    if r == setup { lines = setup_lines(edit rng) }
     lines.push(Line { id: 10 * r + 8, op: "ret", registers: [], last: none })
     routines.push(lines)
   }
 
   constants = List.filled_by(5, id => List.filled_by(4, _ => any_word(edit rng, id)))
   Program { routines, constants, next_id: 10 * routine_count }
+}
+
+// Puts addresses in the registers, in RAM and on the stack, for other lines to use.
+fn setup_lines(edit rng: Rng) -> List<Line> {
+  parts: List<(Text, List<Int>, Operand)> = [
+    ("set", [3], any_word(edit rng, 4)),
+    ("store", [3, 0], :number(constant_slot)),
+    ("set", [4], any_word(edit rng, 3)),
+    ("store", [4, 0], :number(label_slot)),
+    ("push", [], any_word(edit rng, 3)),
+    ("push", [], any_word(edit rng, 3)),
+    ("push", [], any_word(edit rng, 3)),
+    ("set", [4], any_word(edit rng, 3)),
+  ]
+  List.filled_by(parts.size, n => {
+    (op, registers, last) = parts[n]
+    Line { id: 10 * setup + n, op, registers, last }
+  })
 }
 
 fn any_word(edit rng: Rng, constant: Int) -> Operand {
@@ -48,30 +71,43 @@ fn any_word(edit rng: Rng, constant: Int) -> Operand {
   }
 }
 
-// So that most runs end well, r1 is a number, r2 an index, r3 a constant and r4 a label.
+// So that most runs end well, r1 is a number, r2 an index, r3 a constant and r4 a label, and the
+// stack holds labels.
 fn any_line(edit rng: Rng, routine: Int) -> Line {
   nearby = Operand.line(10 * routine + [0, 3, 6, 6, 6, 6][rng.below(6)])
   later = Operand.line(10 * min(routine + 1 + rng.below(5), routine_count - 1))
   is_leaf = routine >= routine_count - 2
-  choices: List<(Text, List<Int>, Operand)> = [
+  arithmetic = ["sub", "mul", "div", "rem", "or", "xor", "shl", "shr"][rng.below(8)]
+  choices: List<(Text, List<Int>, Operand?)> = [
     ("add", [1, 1], :number(1 + rng.below(5))),
     ("add", [1, 1], :register(2)),
+    (arithmetic, [1, 1], :number([1, 2, 3, 31, 32][rng.below(5)])),
+    (arithmetic, [1, 1], :register(2)),
     ("and", [2, 1], :number(3)),
     ("set", [3], any_word(edit rng, 4)),
     ("set", [4], any_word(edit rng, 3)),
+    (["add", "sub"][rng.below(2)], [3, 3], :register(2)),
     ("load", [1, 3], :register(2)),
     ("load", [3, 2], :constant(4, offset: 0)),
     ("load", [4, 2], :constant(3, offset: 0)),
     ("store", [1, 2], :number(0)),
     ("load", [1, 2], :number(0)),
-    ("blt", [2, 1], nearby),
-    ("beq", [2, 0], nearby),
+    (["store", "load"][rng.below(2)], [3, 0], :number(constant_slot)),
+    ("store", [4, 0], :number(label_slot)),
+    ("load", [4, 0], :number(label_slot)),
+    ("push", [], [Operand.register(4), any_word(edit rng, 3)][rng.below(2)]),
+    ("pop", [4], none),
+    (["blt", "bge"][rng.below(2)], [2, 1], nearby),
+    (["beq", "bne"][rng.below(2)], [2, 0], nearby),
     ("expect", [2], :number(0)),
+    // The rest leave the routine.
     ("call", [], later),
     ("call", [], :register(4)),
+    ("call", [], :register(4)),
     ("jump", [], later),
+    if rng.below(2) == 0 { ("jump", [], :register(4)) } else { ("bne", [2, 0], :register(4)) },
   ]
-  (op, registers, last) = choices[rng.below(choices.size - if is_leaf { 3 } else { 0 })]
+  (op, registers, last) = choices[rng.below(choices.size - if is_leaf { 5 } else { 0 })]
   Line { id: 0, op, registers, last }
 }
 
@@ -183,7 +219,7 @@ fn Program.run(self, entry: Int, edit trace: Trace) -> Ending? {
   lines = @routines.flatten()
   var registers = List.filled(6, Operand.number(0))
   var ram = Map<Int, Operand>()
-  var returns = List<Int>()
+  var stack = List<Operand>(), returns = List<Int>()
   var at = try lines.find_where(line => line.id == 10 * entry)
   loop {
     line = lines[at]
@@ -201,18 +237,26 @@ fn Program.run(self, entry: Int, edit trace: Trace) -> Ending? {
     match line.op {
       "set" => registers[line.registers[0]] = x
       "add" => registers[line.registers[0]] = try sum(values[1], x)
-      "and" => registers[line.registers[0]] = :number(try number_in(values[1]) & try number_in(x))
-      "store" => ram[try number_in(values[1])] = values[0]
+      "sub" => registers[line.registers[0]] = try sum(values[1], :number(-(try number_in(x))))
+      "mul" | "div" | "rem" | "and" | "or" | "xor" | "shl" | "shr" => {
+        answer = try calculate(line.op, try number_in(values[1]), try number_in(x))
+        registers[line.registers[0]] = :number(Int(answer % (1 << 32)))
+      }
+      "store" => ram[try in_ram(try number_in(try sum(values[1], x)))] = values[0]
+      "push" => stack.push(x)
+      "pop" => registers[line.registers[0]] = try stack.pop()
       "load" => registers[line.registers[0]] = match try sum(values[1], x) {
-        :number(address) => ram.get(address) else :number(0)
+        :number(address) => ram.get(try in_ram(address)) else :number(0)
         :constant(id, offset) => {
           trace.words.push((id, offset))
           try @constants[id].get(offset)
         }
         else => return none
       }
-      "expect" => if values[0] != x { return :failed }
-      "beq" => is_taken = values[0] == values[1]
+      "expect" => if not try is_equal(values[0], x) { return :failed }
+      "beq" => is_taken = try is_equal(values[0], values[1])
+      "bne" => is_taken = not try is_equal(values[0], values[1])
+      "bge" => is_taken = (try number_in(values[0])) >= (try number_in(values[1]))
       "blt" => is_taken = (try number_in(values[0])) < (try number_in(values[1]))
       "jump" => is_taken = true
       "call" => {
@@ -232,10 +276,33 @@ fn number_in(value: Operand) -> Int? {
   if value is :number(number) { number } else { none }
 }
 
+fn in_ram(address: Int) -> Int? {
+  if address < 65_536 { address } else { none }
+}
+
+fn is_equal(left: Operand, right: Operand) -> Bool? {
+  if left is :number(_) or right is :number(_) { left == right } else { none }
+}
+
+fn calculate(op: Str, left: i128, right: i128) -> i128? {
+  if op is "div" | "rem" and right == 0 { return none }
+  match op {
+    "mul" => left * right
+    "div" => left / right
+    "rem" => left % right
+    "and" => left & right
+    "or" => left | right
+    "xor" => left ^ right
+    "shl" => if right < 32 { left << Int(right) } else { 0 }
+    "shr" => if right < 32 { left >> Int(right) } else { 0 }
+    else => panic("the model has no {op}")
+  }
+}
+
 fn sum(left: Operand, right: Operand) -> Operand? {
   match (left, right) {
-    (:number(a), :number(b)) => :number((a + b) % (1 << 32))
-    (:number(a), :constant(id, b)) | (:constant(id, b), :number(a)) => :constant(id, offset: a + b)
+    (:number(a), :number(b)) => :number((a + b).floor_mod(1 << 32))
+    (:number(a), :constant(id, b)) | (:constant(id, b), :number(a)) => :constant(id, offset: (a + b).floor_mod(1 << 32))
     else => none
   }
 }

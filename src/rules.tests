@@ -3,6 +3,7 @@ import random { Rng }
 import ./assembler { assemble }
 import ./histories { History }
 import ./images { Image }
+import ./instructions { Op }
 import ./plain { Ending, Program, Trace }
 import ./report
 import ./selection
@@ -56,6 +57,32 @@ test "exactly the tests that ran a changed instruction or read a changed word ar
 test "the made-up edits often select a test, and often leave one out" {
   counts = List.filled_by(100, seed => check_replacements(u64(seed)))
   expect counts.sum(count => count.0) >= 50 and counts.sum(count => count.1) >= 100
+}
+
+test "the made-up runs that end use every operation, and call labels from RAM and the stack" {
+  var ops = Set<Text>(), sources = List<Text>()
+  for seed in 0..100 {
+    var rng = random.new(u64(seed))
+    for trace in Program(edit rng).traces().filter(trace => trace.ending is not :cut_short) {
+      var source = ""  // of the label in r4
+      for line in trace.lines {
+        ops.add(line.op)
+        match (line.op, line.registers.first(), line.last) {
+          ("set", some(4), _) => source = "code"
+          ("pop", some(4), _) => source = "stack"
+          ("load", some(4), some(:number(_))) => source = "RAM"
+          ("load", some(4), _) => source = "constant"
+          ("call" | "jump", _, some(:register(4))) => sources.push(source)
+          else => {}
+        }
+      }
+    }
+  }
+
+  expect ops == Set.of(Op.all.map(op => "{op.mnemonic}"))
+  for source in ["code", "stack", "RAM", "constant"] {
+    expect sources.count(each => each == source) >= 10
+  }
 }
 
 test "the change that's named is one that the test ran or read" (seed: u64) {
