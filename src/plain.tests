@@ -12,28 +12,31 @@ const setup = 4       // the routine that each test calls first
 const label_slot = 8
 const constant_slot = 9
 
-// Lines and constants have ids, which moving them doesn't change.
-pub type Operand = register(Int) | number(Int) | line(Int) | constant(Int, offset: Int)
+// Lines, labels and constants have ids, which moving them doesn't change.
+pub type Operand = register(Int) | number(Int) | label(Int) | constant(Int, offset: Int)
 
 pub data Line { id: Int, op: Text, registers: List<Int>, last: Operand? }
 
 // Constants 0 to 2 hold numbers, 3 holds labels to call, and 4 holds the first three.
-pub data Program { routines: List<List<Line>>, constants: List<List<Operand>>, next_id: Int }
+pub data Program {
+  routines: List<List<Line>>,
+  constants: List<List<Operand>>,
+  labels: Map<Int, Int>,  // the id of each one's line
+  next_id: Int,
+}
 
-// Line `n` of routine `r` starts with the id 10 * r + n. These lines have labels.
-fn has_label(id: Int) -> Bool { id < 10 * routine_count and id % 10 is 0 | 3 | 6 }
-
+// Line `n` of routine `r` has the id 10 * r + n. Lines 0, 3 and 6 get a label with the same id.
 pub fn Program.new(edit rng: Rng) -> Program {
   var routines = List<List<Line>>()
   for r in 0..routine_count {
     var lines = List.filled_by(8, n => Line { ..any_line(edit rng, r), id: 10 * r + n })
     if r < test_count {
-      lines[0] = Line { id: 10 * r, op: "call", registers: [], last: :line(10 * setup) }
+      lines[0] = Line { id: 10 * r, op: "call", registers: [], last: :label(10 * setup) }
     }
 
     // Often a branch comes to the next line whether it's taken or not.
     if rng.below(2) == 0 {
-      lines[5] = Line { id: 10 * r + 5, op: "beq", registers: [2, 0], last: :line(10 * r + 6) }
+      lines[5] = Line { id: 10 * r + 5, op: "beq", registers: [2, 0], last: :label(10 * r + 6) }
     }
 
     if r == setup { lines = setup_lines(edit rng) }
@@ -42,7 +45,9 @@ pub fn Program.new(edit rng: Rng) -> Program {
   }
 
   constants = List.filled_by(5, id => List.filled_by(4, _ => any_word(edit rng, id)))
-  Program { routines, constants, next_id: 10 * routine_count }
+  labeled = routines.flatten().filter(line => line.id % 10 is 0 | 3 | 6)
+  labels = Map.of(labeled, line => (line.id, line.id))
+  Program { routines, constants, labels, next_id: 10 * routine_count }
 }
 
 // Puts addresses in the registers, in RAM and on the stack, for other lines to use.
@@ -65,7 +70,7 @@ fn setup_lines(edit rng: Rng) -> List<Line> {
 
 fn any_word(edit rng: Rng, constant: Int) -> Operand {
   match constant {
-    3 => :line(10 * (routine_count - 1 - rng.below(2)) + [0, 0, 3, 6][rng.below(4)])
+    3 => :label(10 * (routine_count - 1 - rng.below(2)) + [0, 0, 3, 6][rng.below(4)])
     4 => :constant(rng.below(3), offset: 0)
     else => :number(rng.below(8))
   }
@@ -74,8 +79,8 @@ fn any_word(edit rng: Rng, constant: Int) -> Operand {
 // So that most runs end well, r1 is a number, r2 an index, r3 a constant and r4 a label, and the
 // stack holds labels.
 fn any_line(edit rng: Rng, routine: Int) -> Line {
-  nearby = Operand.line(10 * routine + [0, 3, 6, 6, 6, 6][rng.below(6)])
-  later = Operand.line(10 * min(routine + 1 + rng.below(5), routine_count - 1))
+  nearby = Operand.label(10 * routine + [0, 3, 6, 6, 6, 6][rng.below(6)])
+  later = Operand.label(10 * min(routine + 1 + rng.below(5), routine_count - 1))
   is_leaf = routine >= routine_count - 2
   arithmetic = ["sub", "mul", "div", "rem", "or", "xor", "shl", "shr"][rng.below(8)]
   choices: List<(Text, List<Int>, Operand?)> = [
@@ -129,18 +134,68 @@ pub fn Program.insert_or_remove_something(edit self, edit rng: Rng) {
   routine = rng.below(routine_count)
   at = 1 + rng.below(@routines[routine].size - 1)
   constant = rng.below(5)
-  match rng.below(4) {
+  match rng.below(5) {
     0 => {
       @routines[routine].insert(at, Line { ..any_line(edit rng, routine), id: @next_id })
       @next_id += 1
     }
-    1 => {
-      line = @routines[routine][at]
-      if line.op != "ret" and not has_label(line.id) { @routines[routine].remove(at) }
-    }
-    2 => @constants[constant].push(any_word(edit rng, constant))
+    1 => if at < @routines[routine].size - 1 { @remove_at(routine, at) }
+    2 => @labels[any_label(edit rng, routine)] = @routines[routine][at].id
+    3 => @constants[constant].push(any_word(edit rng, constant))
     else => _ = @constants[constant].pop()
   }
+}
+
+fn any_label(edit rng: Rng, routine: Int) -> Int { 10 * routine + 3 * rng.below(3) }
+
+// The line's labels pass to the next.
+fn Program.remove_at(edit self, routine: Int, at: Int) {
+  removed = @routines[routine][at].id
+  @routines[routine].remove(at)
+  for label in @labels.keys() {
+    if @labels[label] == removed { @labels[label] = @routines[routine][at].id }
+  }
+}
+
+// Code that takes the place of such a line can't be told from that line, moved and renamed.
+fn Line.is_like(self, other: Line) -> Bool {
+  @op == other.op and @registers == other.registers and match (@last, other.last) {
+    (some(:label(_)), some(:label(_))) | (some(:constant(_, _)), some(:constant(_, _))) => true
+    else => @last == other.last
+  }
+}
+
+// Removes a line that's unlike the next, and returns its id.
+pub fn Program.remove_line(edit self, edit rng: Rng) -> Int {
+  loop {
+    routine = rng.below(routine_count)
+    lines = @routines[routine]
+    at = rng.below(lines.size)
+    if at == lines.size - 1 or lines[at].is_like(lines[at + 1]) { continue }
+    id = lines[at].id
+    @remove_at(routine, at)
+    return id
+  }
+}
+
+// Moves a label to an unlike line of its routine, and returns the label's id.
+pub fn Program.move_label(edit self, edit rng: Rng) -> Int {
+  loop {
+    routine = rng.below(routine_count)
+    lines = @routines[routine]
+    label = any_label(edit rng, routine)
+    to = lines[rng.below(lines.size)]
+    if lines.any(line => line.id == @labels[label] and line.is_like(to)) { continue }
+    @labels[label] = to.id
+    return label
+  }
+}
+
+// Returns the labels that share a line with the start of a test, whose name never changes.
+pub fn Program.labels_at_tests(self) -> List<(Int, Int)> {
+  List.filled_by(test_count, index => 10 * index).flat_map(entry => {
+    @labels.keys().filter(label => @labels[label] == @labels[entry]).map(label => (entry, label))
+  })
 }
 
 // Adds a line that's unlike the others in its routine, since a copy can't be told from a line that
@@ -158,7 +213,7 @@ pub fn Program.add_line(edit self, edit rng: Rng, is_harmless: Bool) {
 
   // Half of them go just before a label, where there's more than one way to the next line.
   label = 10 * routine + [3, 6][rng.below(2)]
-  labeled = lines.find_where(line => line.id == label) else panic("a label is never removed")
+  labeled = lines.find_where(line => line.id == @labels[label]) else panic("a label has a line")
   lines.insert(if rng.below(2) == 0 { labeled } else { 1 + rng.below(lines.size - 1) }, added)
   @next_id += 1
 }
@@ -168,11 +223,12 @@ pub fn Program.add_line(edit self, edit rng: Rng, is_harmless: Bool) {
 pub fn Program.source(self, edit rng: Rng, prefix: Str, has_spare_labels: Bool = false) -> Text {
   var pieces: List<Text> = ["ret\n".repeat(rng.below(4))]
   for index, routine in @routines {
-    var text = if index < test_count { "test t{index}:\n" } else { "" }
+    var text = ""
     for line in routine {
-      if has_label(line.id) {
-        text.add("{prefix}_line{line.id}: ")
-      } else if has_spare_labels and rng.below(4) == 0 {
+      labels = [0, 3, 6].map(n => 10 * index + n).filter(label => @labels[label] == line.id)
+      if index < test_count and labels.has(10 * index) { text.add("test t{index}:\n") }
+      for label in labels { text.add("{prefix}_line{label}: ") }
+      if labels.is_empty() and has_spare_labels and rng.below(4) == 0 {
         text.add("{prefix}_spare{line.id}: ")
       }
 
@@ -197,18 +253,24 @@ fn operand_text(operand: Operand, prefix: Str) -> Text {
   match operand {
     :register(number) => "r{number}"
     :number(number) => "{number}"
-    :line(id) => "{prefix}_line{id}"
+    :label(id) => "{prefix}_line{id}"
     :constant(id, _) => "{prefix}_constant{id}"
   }
 }
 
 pub type Ending = passed | failed | cut_short
 
-pub data Trace { name: Text, ending: Ending, lines: List<Line>, words: List<(Int, Int)> }
+pub data Trace {
+  name: Text,
+  ending: Ending,
+  lines: List<Line> = [],
+  words: List<(Int, Int)> = [],
+  labels: List<Int> = [],  // that it started at or jumped to
+}
 
 pub fn Program.traces(self) -> List<Trace> {
   List.filled_by(test_count, index => {
-    var trace = Trace { name: "t{index}", ending: :cut_short, lines: [], words: [] }
+    var trace = Trace { name: "t{index}", ending: :cut_short }
     trace.ending = @run(index, edit trace) else :cut_short
     trace
   })
@@ -220,7 +282,8 @@ fn Program.run(self, entry: Int, edit trace: Trace) -> Ending? {
   var registers = List.filled(6, Operand.number(0))
   var ram = Map<Int, Operand>()
   var stack = List<Operand>(), returns = List<Int>()
-  var at = try lines.find_where(line => line.id == 10 * entry)
+  var at = try lines.find_where(line => line.id == @labels[10 * entry])
+  trace.labels.push(10 * entry)
   loop {
     line = lines[at]
     trace.lines.push(line)
@@ -267,7 +330,12 @@ fn Program.run(self, entry: Int, edit trace: Trace) -> Ending? {
       else => panic("the model has no {line.op}")
     }
 
-    if is_taken { at = try lines.find_where(other => x == :line(other.id)) }
+    if is_taken {
+      :label(label) = x else return none
+      trace.labels.push(label)
+      at = try lines.find_where(other => other.id == @labels[label])
+    }
+
     if (is_taken or line.op == "ret") and trace.lines.size > max_steps { return none }
   }
 }
@@ -302,7 +370,8 @@ fn calculate(op: Str, left: i128, right: i128) -> i128? {
 fn sum(left: Operand, right: Operand) -> Operand? {
   match (left, right) {
     (:number(a), :number(b)) => :number((a + b).floor_mod(1 << 32))
-    (:number(a), :constant(id, b)) | (:constant(id, b), :number(a)) => :constant(id, offset: (a + b).floor_mod(1 << 32))
+    (:number(a), :constant(id, b)) | (:constant(id, b), :number(a)) =>
+      :constant(id, offset: (a + b).floor_mod(1 << 32))
     else => none
   }
 }

@@ -154,7 +154,7 @@ test "over a series of edits, a test that's left out would have ended the same w
 }
 
 // A history and the program that it's of, through a series of builds.
-type Project { rng: Rng, program: Program, history: History }
+type Project { rng: Rng, program: Program, history: History, prefix: Text = "a" }
 
 fn Project.new(seed: u64) -> Project {
   var rng = random.new(seed)
@@ -164,9 +164,9 @@ fn Project.new(seed: u64) -> Project {
 }
 
 // Everything moves in each build, and may be renamed.
-fn Project.build(edit self) -> Image {
-  prefix = ["a", "b"][@rng.below(2)]
-  assemble(@program.source(edit @rng, prefix, has_spare_labels: true))
+fn Project.build(edit self, may_rename: Bool = true) -> Image {
+  if may_rename { @prefix = ["a", "b"][@rng.below(2)] }
+  assemble(@program.source(edit @rng, @prefix, has_spare_labels: true))
 }
 
 // Does as the record command does, and returns the names of the tests that it ran.
@@ -176,25 +176,73 @@ fn Project.record(edit self, image: Image) -> List<Text> {
   @history.run(due, plain.max_steps).keys().sorted()
 }
 
+type Edit = add_line | remove_line | move_label
+
+// Makes the edit, and checks that it selects the tests that it should and no others. Returns how
+// many of those had a record.
+fn Project.check(edit self, kind: Edit) -> Int {
+  original = copy @program
+  affected = match kind {
+    :add_line => {
+      @program.add_line(edit @rng, is_harmless: @rng.below(2) == 0)
+      @program.traces().map(trace => trace.lines.any(line => line.id == original.next_id))
+    }
+    :remove_line => {
+      removed = @program.remove_line(edit @rng)
+      original.traces().map(trace => trace.lines.any(line => line.id == removed))
+    }
+    :move_label => {
+      moved = @program.move_label(edit @rng)
+      original.traces().map(trace => trace.labels.has(moved))
+    }
+  }
+
+  var due = List<Text>()
+  for index, trace in original.traces() {
+    if affected[index] or not @history.records.has(trace.name) { due.push(trace.name) }
+  }
+
+  // README.md makes an exception of labels that are joined or parted, and also renamed.
+  image = @build(may_rename: @program.labels_at_tests() == original.labels_at_tests())
+  count = due.count(name => @history.records.has(name))
+  expect selected_names(@history, image) == due
+  expect @record(image) == due
+  for name, fresh in recorded(image).records { expect @history.records.get(name) == fresh }
+  count
+}
+
 test "over a series of builds, an added line selects exactly the tests that come to it" (
   seed: u64,
 ) {
   var project = Project(seed)
-  for _ in 0..8 {
-    added = project.program.next_id
-    project.program.add_line(edit project.rng, is_harmless: project.rng.below(2) == 0)
-    due = project.program.traces()
-      .filter(
-        trace => not project.history.records.has(trace.name)
-          or trace.lines.any(line => line.id == added)
-      )
-      .map(trace => trace.name)
+  for _ in 0..8 { _ = project.check(:add_line) }
+}
 
-    image = project.build()
-    expect selected_names(project.history, image) == due
-    expect project.record(image) == due
-    for name, fresh in recorded(image).records { expect project.history.records.get(name) == fresh }
-  }
+test "over a series of builds, a removed line selects exactly the tests that ran it" (seed: u64) {
+  var project = Project(seed)
+  for _ in 0..8 { _ = project.check(:remove_line) }
+}
+
+test "over a series of builds, a label that moves selects exactly the tests that went to it" (
+  seed: u64,
+) {
+  var project = Project(seed)
+  for _ in 0..8 { _ = project.check(:move_label) }
+}
+
+test "the selection stays exact when those edits are mixed" (seed: u64) {
+  var project = Project(seed)
+  for _ in 0..8 { _ = project.check(Edit.all[project.rng.below(3)]) }
+}
+
+test "each of those edits often selects a test that has a record" {
+  kind = each(Edit.all)
+  counts = List.filled_by(50, seed => {
+    var project = Project(u64(seed))
+    project.check(kind)
+  })
+
+  expect counts.count(count => count > 0) >= 10
 }
 
 test "of several added lines, the one that's named is one that the test comes to" (seed: u64) {

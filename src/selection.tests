@@ -93,6 +93,19 @@ test "parting two labels and renaming one selects a test that only ran a branch 
   ) == [("t", "t was `bne r0, r0, b` and is now `bne r0, r0, c`")]
 }
 
+test "joining two labels and renaming one selects a test that only ran a branch to it" {
+  original = "test t: bne r0, r0, b | ret | a: push 1 | b: ret"
+  expect names(original, "test t: bne r0, r0, b | ret | a: b: ret").is_empty()
+  expect names(original, "test t: bne r0, r0, c | ret | a: c: ret") == ["t"]
+}
+
+test "a removed line selects the tests that ran it, and a moved label those that went to it" {
+  tests = "test falls: jump f | test jumps: jump f.end"
+  original = "{tests} | f: push 1 | push 2 | .end: ret"
+  expect names(original, "{tests} | f: push 1 | .end: ret") == ["falls"]
+  expect names(original, "{tests} | f: push 1 | .end: push 2 | ret") == ["jumps"]
+}
+
 test "a copy of the code after a label counts as that code, moved" {
   start = "test t: bne r0, r0, end"
   expect names("{start} | end: ret", "{start} | ret | end: ret").is_empty()
