@@ -9,6 +9,8 @@
 // a branch, a call or an `expect`. Histories hold these numbers, so their order can't change.
 import ./instructions { Flaw, Instruction, Place, Word }
 
+part proofs/numbering
+
 pub data Constant { name: Text, words: List<Word> }
 
 // A name for an address in the code. A test starts at its label.
@@ -24,6 +26,89 @@ pub type Image {
   block_starts: List<u32>,  // for each block, and then the end of the code
   first_units: List<Size>,  // for each constant, and then the unit of the first edge
   first_edges: List<u32>,   // for each instruction and each word, and then the number of units
+}
+  claim has_no_flaw(@code)
+  claim is_divided(@code, @block_at, @block_starts)
+  claim are_words_numbered(@constants, @first_units, @block_starts.size - 1)
+  claim are_edges_numbered(@code, @constants, @first_edges, @block_starts.size - 1)
+
+// An edge, by where it's written.
+pub spec type Edge =
+  | by_instruction(address: Int)
+  | onward(address: Int)
+  | by_word(constant: Int, offset: Int)
+
+// Something that a run can touch.
+pub spec type Part = instruction(address: Int) | word(constant: Int, offset: Int) | edge(Edge)
+
+pub spec fn Image.word_at(self, constant: Int, offset: Int) -> Word? {
+  (try @constants.get(constant)).words.get(offset)
+}
+
+pub spec fn Image.has(self, part: Part) -> Bool {
+  match part {
+    :instruction(address) => 0 <= address < @code.size
+    :word(constant, offset) => @word_at(constant, offset) is not none
+    :edge(edge) => @target_of(edge) is not none
+  }
+}
+
+// The address that an edge leads to, or none if the image has no such edge.
+pub spec fn Image.target_of(self, edge: Edge) -> Int? {
+  match edge {
+    :by_instruction(address) => code_address((try @code.get(address)).word)
+    :onward(address) => if (try @code.get(address)).op.flow is :may_continue {
+      address + 1
+    } else {
+      none
+    }
+    :by_word(constant, offset) => code_address(try @word_at(constant, offset))
+  }
+}
+
+spec fn code_address(word: Word) -> Int? {
+  if word is :address(:code(address)) { Int(address) } else { none }
+}
+
+// The number that stands for this part in a record.
+pub spec fn Image.unit_of(self, part: Part) -> Int {
+  claim 0 <= result <= 1 << 56
+
+  match part {
+    :instruction(address) => @block_at.get(address) else 0
+    :word(constant, offset) => ((@first_units.get(constant) else 0) + offset).clamp(0, 1 << 56)
+    :edge(:by_instruction(address)) => @first_edges.get(address) else 0
+    :edge(:onward(address)) => max((@first_edges.get(address + 1) else 0) - 1, 0)
+    :edge(:by_word(constant, offset)) =>
+      @first_edges.get(@code.size + words_before(@constants, constant) + offset) else 0
+  }
+}
+
+// Whether `unit` is this edge's number, or is none because there's no such edge.
+pub spec fn Image.is_unit_of(self, edge: Edge, unit: u32?) -> Bool {
+  if unit is some(number) {
+    @has(:edge(edge)) and number == @unit_of(:edge(edge))
+  } else {
+    not @has(:edge(edge))
+  }
+}
+
+// Each edge and each word has a number of its own. Only the instructions of one block share theirs.
+pub proof fn units_are_distinct(image: Image, a: Part, b: Part) {
+  require image.has(a), image.has(b), image.unit_of(a) == image.unit_of(b)
+
+  claim a == b or (a is :instruction(_) and b is :instruction(_))
+
+  unit_is_in_its_range(image, a)
+  unit_is_in_its_range(image, b)
+  match (a, b) {
+    (:word(first, _), :word(second, _)) => {
+      words_are_in_order(image.constants, first, second)
+      words_are_in_order(image.constants, second, first)
+    }
+    (:edge(first), :edge(second)) => edges_are_distinct(image, first, second)
+    else => {}
+  }
 }
 
 pub type Invalid =
@@ -67,16 +152,8 @@ pub fn Image.new(
   if code.last() is some(last) and last.op.flow is not :leaves { fail :runs_off_the_end }
   if not labels.is_sorted_by(label => label.address) { fail :labels_out_of_order }
 
-  var block_starts = List<u32>(), block_at = List<u32>()
-  for address, is_start in find_block_starts(code, constants, labels) {
-    if is_start { block_starts.push(u32(address)) }
-    block_at.push(u32(block_starts.size - 1))
-  }
-
-  var first_units: List<Size> = [block_starts.size]
-  for index, constant in constants { first_units.push(first_units[index] + constant.words.size) }
-  block_starts.push(u32(code.size))
-
+  (block_at, block_starts) = divide(code, find_block_starts(code, constants, labels))
+  first_units = number_words(constants, block_starts.size - 1)
   first_edges = number_edges(code, constants, u32(first_units[constants.size]))
   places = index_names(constants, labels)
   test_entries = Map.of(labels.filter(label => label.is_test), label => (label.name, label.address))
@@ -97,6 +174,8 @@ pub fn Image.new(
 // it's also where they're checked.
 fn find_block_starts(code: [Instruction], constants: [Constant], labels: [Label]) -> List<Bool>
     fails Invalid {
+  claim if succeeds { has_forced_starts(code, result) }
+
   var is_start = List.filled_by(code.size, at => at == 0 or code[at - 1].op.flow is not :continues)
   for instruction in code { mark_target(instruction.word, constants.size, edit is_start) }
   for constant in constants {
@@ -121,16 +200,76 @@ fn mark_target(word: Word, constant_count: Size, edit is_start: [Bool]) fails In
   }
 }
 
+// Returns each instruction's block, and where each block starts.
+fn divide(code: [Instruction], is_start: [Bool]) -> (List<u32>, List<u32>) {
+  proved require has_forced_starts(code, is_start)
+  claim is_divided(code, result.0, result.1)
+
+  var block_starts = List<u32>(), block_at = List<u32>()
+  for address, starts_here in is_start {
+    invariant block_at.size == address
+    invariant every at in 0..address { is_in_block(code, block_at, block_starts, address, at) }
+    invariant if address > 0 { block_at[address - 1] == block_starts.size - 1 }
+
+    if starts_here { block_starts.push(u32(address)) }
+    block_at.push(u32(block_starts.size - 1))
+  }
+
+  block_starts.push(u32(code.size))
+  (block_at, block_starts)
+}
+
+fn number_words(constants: [Constant], first: Size) -> List<Size> {
+  claim are_words_numbered(constants, result, first)
+
+  var first_units: List<Size> = [first]
+  for index, constant in constants {
+    invariant first_units.size == index + 1
+    invariant every at in 0..=index { first_units[at] == first + words_before(constants, at) }
+
+    first_units.push(first_units[index] + constant.words.size)
+  }
+
+  first_units
+}
+
 fn number_edges(code: [Instruction], constants: [Constant], first: u32) -> List<u32> {
+  claim are_edges_numbered(code, constants, result, first - words_before(constants, constants.size))
+
   var first_edges: List<u32> = [first], next = first
-  for instruction in code {
+  for address, instruction in code {
+    invariant first_edges.size == address + 1
+      and first_edges[0] == first
+      and first_edges[address] == next
+    invariant first_edges.is_sorted()
+    invariant every at in 0..address { counts_instruction(code, first_edges, at) }
+
     if instruction.word is :address(:code(_)) { next += 1 }
     if instruction.op.flow is :may_continue { next += 1 }
     first_edges.push(next)
   }
 
-  for constant in constants {
-    for word in constant.words {
+  spec of_code = first_edges
+  for index, constant in constants {
+    invariant first_edges.size == code.size + words_before(constants, index) + 1
+    invariant of_code.is_prefix_of(first_edges)
+      and first_edges.last() == next
+      and first_edges.is_sorted()
+    invariant every earlier in 0..index {
+      counts_words(constants, first_edges, code.size, earlier, constants[earlier].words.size)
+    }
+
+    for offset, word in constant.words {
+      invariant first_edges.size == code.size + words_before(constants, index) + offset + 1
+      invariant of_code.is_prefix_of(first_edges)
+        and first_edges.last() == next
+        and first_edges.is_sorted()
+      invariant every earlier in 0..index {
+        counts_words(constants, first_edges, code.size, earlier, constants[earlier].words.size)
+      }
+
+      invariant counts_words(constants, first_edges, code.size, index, offset)
+
       if word is :address(:code(_)) { next += 1 }
       first_edges.push(next)
     }
@@ -177,16 +316,22 @@ pub fn Image.first_edge(self, address: Int) -> u32 { @first_edges[address] }
 
 // Returns the unit for jumping to the address in this instruction, if it holds one of code.
 pub fn Image.address_edge(self, address: Int) -> u32? {
+  claim @is_unit_of(:by_instruction(address), result)
+
   if @code[address].word is :address(:code(_)) { @first_edges[address] } else { none }
 }
 
 // Returns the unit for going on after this instruction, if a run may or may not.
 pub fn Image.onward_edge(self, address: Int) -> u32? {
+  claim @is_unit_of(:onward(address), result)
+
   if @code[address].op.flow is :may_continue { @first_edges[address + 1] - 1 } else { none }
 }
 
 // Returns the unit for jumping to the address in this word, if it's one of code.
 pub fn Image.word_edge(self, constant: Int, offset: Int) -> u32? {
+  claim @is_unit_of(:by_word(constant, offset), result)
+
   if @constants[constant].words[offset] is not :address(:code(_)) { return none }
   @first_edges[@code.size + @first_units[constant] - @block_count() + offset]
 }

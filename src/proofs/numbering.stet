@@ -1,0 +1,173 @@
+// What an image's tables hold, and what follows about its units.
+part of images
+
+spec fn has_no_flaw(code: [Instruction]) -> Bool {
+  opaque
+  every instruction in code { instruction.flaw() is none }
+}
+
+spec fn has_forced_starts(code: [Instruction], is_start: [Bool]) -> Bool {
+  is_start.size == code.size and every at in 0..code.size {
+    if at == 0 or code[at - 1].op.flow is not :continues { is_start[at] }
+  }
+}
+
+// The last block that `starts` has ends at `end`, unless `starts` says where.
+spec fn is_in_block(
+  code: [Instruction],
+  block_at: [u32],
+  starts: [u32],
+  end: Int,
+  at: Int,
+) -> Bool {
+  block = block_at.get(at) else return false
+  start = starts.get(block) else return false
+  block_end = if block + 1 < starts.size { Int(starts[block + 1]) } else { end }
+  start <= at < block_end <= end <= code.size
+    and if at + 1 < block_end {
+      block_at.get(at + 1) == block and code[at].op.flow is :continues
+    } else {
+      at + 1 == end or (at + 1 < block_at.size and block_at[at + 1] == block + 1)
+    }
+}
+
+spec fn is_divided(code: [Instruction], block_at: [u32], starts: [u32]) -> Bool {
+  opaque
+  block_at.size == code.size and starts.size > 0 and every at in 0..code.size {
+    block_at[at] < starts.size - 1 and is_in_block(code, block_at, starts, code.size, at)
+  }
+}
+
+spec fn words_before(constants: [Constant], index: Int) -> Int {
+  claim result >= 0
+  decreases index
+
+  if not (0 < index <= constants.size) { return 0 }
+  words_before(constants, index - 1) + constants[index - 1].words.size
+}
+
+spec fn are_words_numbered(constants: [Constant], first_units: [Size], block_count: Int) -> Bool {
+  opaque
+  first_units.size == constants.size + 1 and every at in 0..=constants.size {
+    first_units[at] == block_count + words_before(constants, at)
+  }
+}
+
+spec fn address_count(word: Word) -> Int {
+  if word is :address(:code(_)) { 1 } else { 0 }
+}
+
+spec fn edge_count(instruction: Instruction) -> Int {
+  address_count(instruction.word) + if instruction.op.flow is :may_continue { 1 } else { 0 }
+}
+
+spec fn counts_instruction(code: [Instruction], first_edges: [u32], at: Int) -> Bool {
+  0 <= at < code.size
+    and at + 1 < first_edges.size
+    and first_edges[at + 1] == first_edges[at] + edge_count(code[at])
+}
+
+// Whether `first_edges` counts the edges in a constant's first `size` words.
+spec fn counts_words(
+  constants: [Constant],
+  first_edges: [u32],
+  code_size: Int,
+  index: Int,
+  size: Int,
+) -> Bool {
+  constant = constants.get(index) else return false
+  start = code_size + words_before(constants, index)
+  start >= 0
+    and size <= constant.words.size
+    and start + size < first_edges.size
+    and every offset in 0..size {
+      first_edges[start + offset + 1]
+        == first_edges[start + offset] + address_count(constant.words[offset])
+    }
+}
+
+spec fn are_edges_numbered(
+  code: [Instruction],
+  constants: [Constant],
+  first_edges: [u32],
+  block_count: Int,
+) -> Bool {
+  opaque
+  word_count = words_before(constants, constants.size)
+  first_edges.size == code.size + word_count + 1
+    and first_edges[0] == block_count + word_count
+    and first_edges.is_sorted()
+    and every at in 0..code.size { counts_instruction(code, first_edges, at) }
+    and every index in 0..constants.size {
+      counts_words(constants, first_edges, code.size, index, constants[index].words.size)
+    }
+}
+
+proof fn words_are_in_order(constants: [Constant], earlier: Int, later: Int) {
+  decreases later
+  claim if 0 <= earlier < later <= constants.size {
+    words_before(constants, earlier) + constants[earlier].words.size
+      <= words_before(constants, later)
+  }
+
+  if 0 <= earlier < later - 1 { words_are_in_order(constants, earlier, later - 1) }
+}
+
+// The blocks come first, then the words, and then the edges.
+pub proof fn unit_is_in_its_range(image: Image, part: Part) {
+  require image.has(part)
+
+  spec unit = image.unit_of(part)
+  claim match part {
+    :instruction(_) => unit < image.block_count()
+    :word(constant, offset) => image.block_count() <= unit < image.edges_start()
+      and unit == image.block_count() + words_before(image.constants, constant) + offset
+    :edge(_) => image.edges_start() <= unit
+  }
+
+  claim image.block_count() <= image.edges_start() and unit < image.unit_count()
+
+  match part {
+    :instruction(_) => {}
+    :word(constant, _) => words_are_in_order(image.constants, constant, image.constants.size)
+    :edge(edge) => edge_is_at_its_site(image, edge)
+  }
+}
+
+// An edge's position in `first_edges`.
+spec fn Image.site_of(self, edge: Edge) -> Int {
+  match edge {
+    :by_instruction(address) | :onward(address) => address
+    :by_word(constant, offset) => @code.size + words_before(@constants, constant) + offset
+  }
+}
+
+proof fn edge_is_at_its_site(image: Image, edge: Edge) {
+  require image.has(:edge(edge))
+
+  spec site = image.site_of(edge)
+  claim 0 <= site < image.first_edges.size - 1
+    and image.first_edges[site] <= image.unit_of(:edge(edge)) < image.first_edges[site + 1]
+
+  match edge {
+    :by_instruction(address) | :onward(address) => prove counts_instruction(image.code, image.first_edges, address)
+    :by_word(index, _) => prove counts_words(image.constants, image.first_edges, image.code.size, index, image.constants[index].words.size)
+  }
+}
+
+proof fn edges_are_distinct(image: Image, a: Edge, b: Edge) {
+  require image.has(:edge(a)), image.has(:edge(b))
+  require image.unit_of(:edge(a)) == image.unit_of(:edge(b))
+  claim a == b
+
+  edge_is_at_its_site(image, a)
+  edge_is_at_its_site(image, b)
+  prove image.first_edges.is_sorted()
+  prove image.site_of(a) == image.site_of(b)
+  if (a, b) is (:by_word(first, _), :by_word(second, _)) {
+    words_are_in_order(image.constants, first, second)
+    words_are_in_order(image.constants, second, first)
+  } else {
+    prove counts_instruction(image.code, image.first_edges, image.site_of(a))
+  }
+}
