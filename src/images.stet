@@ -66,7 +66,7 @@ pub spec fn Image.target_of(self, edge: Edge) -> Int? {
   }
 }
 
-spec fn code_address(word: Word) -> Int? {
+pub spec fn code_address(word: Word) -> Int? {
   if word is :address(:code(address)) { Int(address) } else { none }
 }
 

@@ -5,8 +5,11 @@
 // return addresses have a stack of their own. That's why moving things can't change how a test
 // ends.
 import bitset { BitSet }
-import ./images { Image }
+import ./images { Edge, Image, Part }
 import ./instructions { Op, Register, Word, register_count }
+import ./semantics { State, Steps, state_after }
+
+part proofs/loading
 
 const ram_words = 1 << 16
 const stack_words = 1 << 16  // for values, and again for return addresses
@@ -63,13 +66,24 @@ pub type Flash {
 }
 
 pub fn Flash.new(image: Image) -> Flash {
+  claim result.is_of(image)
+
   edges_start = image.edges_start()
   targets = List.filled(image.unit_count() - edges_start, u32(0))
   var flash = Flash { image, block_count: image.block_count(), edges_start, targets }
   for address, it in image.code {
-    word = flash.value_of(it.word, image.address_edge(address))
+    invariant flash.steps.size == address
+    invariant every at, step in flash.steps { is_step_at(image, at, step) }
+    invariant knows_targets(image, flash.targets, address, 0, 0)
+
+    word =
+      flash.value_of(it.word, image.address_edge(address), proof_only(:by_instruction(address)))
     onward = image.onward_edge(address)
-    if onward is some(edge) { flash.targets[edge - edges_start] = u32(address + 1) }
+    if onward is some(edge) {
+      flash.note_target(edge, u32(address + 1), proof_only(:onward(address)))
+    }
+
+    prove knows_target(image, flash.targets, :onward(address))
     flash.steps.push(Step {
       op: it.op,
       a: it.a,
@@ -81,9 +95,24 @@ pub fn Flash.new(image: Image) -> Flash {
   }
 
   for index, constant in image.constants {
+    invariant flash.extents.size == index
+      and flash.words.size == images.words_before(image.constants, index)
+    invariant every at, extent in flash.extents {
+      extent.size == image.constants[at].words.size
+        and holds_words(image, flash.words, at, extent.start, extent.size)
+    }
+
+    invariant knows_targets(image, flash.targets, image.code.size, index, 0)
+
+    spec earlier = flash.words
     flash.extents.push(Extent { start: flash.words.size, size: constant.words.size })
     for offset, word in constant.words {
-      value = flash.value_of(word, image.word_edge(index, offset))
+      invariant flash.words.size == earlier.size + offset and earlier.is_prefix_of(flash.words)
+      invariant holds_words(image, flash.words, index, earlier.size, offset)
+      invariant knows_targets(image, flash.targets, image.code.size, index, offset)
+
+      value =
+        flash.value_of(word, image.word_edge(index, offset), proof_only(:by_word(index, offset)))
       flash.words.push(value)
     }
   }
@@ -91,13 +120,35 @@ pub fn Flash.new(image: Image) -> Flash {
   flash
 }
 
+fn Flash.note_target(edit self, unit: u32, target: u32, edge: ProofOnly<Edge>) {
+  proved require @edges_start == @image.edges_start()
+  proved require @image.is_unit_of(edge, unit) and @image.target_of(edge) == Int(target)
+  claim @learned_target(old @targets, edge)
+
+  @targets[unit - @edges_start] = target
+  prove every other: Edge {
+    if other == edge or knows_target(@image, old @targets, other) {
+      knows_target(@image, @targets, other)
+    }
+  } by {
+    if @image.has(:edge(other)) and @image.unit_of(:edge(other)) == unit {
+      images.units_are_distinct(@image, :edge(other), :edge(edge))
+    }
+  }
+}
+
 // For an address of code, this also notes where its edge leads.
-fn Flash.value_of(edit self, word: Word, edge: u32?) -> Value {
+fn Flash.value_of(edit self, word: Word, edge: u32?, site: ProofOnly<Edge>) -> Value {
+  proved require @edges_start == @image.edges_start() and @image.is_unit_of(site, edge)
+  proved require @image.target_of(site) == images.code_address(word)
+  claim result == bits_of(@image, semantics.value_of(word, site))
+  claim @learned_target(old @targets, site)
+
   match word {
     :number(bits) => bits
     :address(:code(target)) => {
       unit = edge else panic("an address of code is an edge")
-      @targets[unit - @edges_start] = target
+      @note_target(unit, target, site)
       (u64(code_tag) << 32) | unit
     }
     :address(:constant(index)) => (u64(index) + first_constant_tag) << 32

@@ -38,7 +38,7 @@ spec fn is_divided(code: [Instruction], block_at: [u32], starts: [u32]) -> Bool 
   }
 }
 
-spec fn words_before(constants: [Constant], index: Int) -> Int {
+pub spec fn words_before(constants: [Constant], index: Int) -> Int {
   claim result >= 0
   decreases index
 
