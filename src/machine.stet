@@ -7,9 +7,9 @@
 import bitset { BitSet }
 import ./images { Edge, Image, Part }
 import ./instructions { Op, Register, Word, register_count }
-import ./semantics { State, Steps, state_after }
+import ./semantics { Action, State, Steps, state_after }
 
-part proofs/loading
+part proofs/loading, proofs/running, proofs/blocks
 
 const ram_words = 1 << 16
 const stack_words = 1 << 16  // for values, and again for return addresses
@@ -158,14 +158,43 @@ fn Flash.value_of(edit self, word: Word, edge: u32?, site: ProofOnly<Edge>) -> V
 // Starts with zeros in the registers and RAM. The test passes when it returns from `entry`. It's
 // stopped at the first branch that it takes after running more than `max_steps` instructions.
 pub fn Flash.run(self, entry: u32, max_steps: Size) -> Run {
+  proved require @is_of(@image)
+
+  // Every instruction that ran, word that was read and edge that was taken is in the record.
+  claim if result.outcome is :passed | :failed(_, _, _) {
+    semantics.is_record_of(result.touched, result.outcome is :passed, @image, entry)
+  }
+
   var marks = List.filled(@image.unit_count().ceil_div(64), u64(0))
   outcome = @execute(entry, max_steps, edit marks)
 
   // The blocks follow from the edges, which is quicker than marking one at every step.
-  var touched = BitSet.of_words(marks)
+  spec marked = marks
+  var touched = BitSet.of_words(marks), done = @edges_start
+  spec has_result = outcome is :passed | :failed(_, _, _)
+  prove every unit: Int { touched.has(unit) == is_marked(marked, unit) }
+  proof if has_result {
+    starts_with_no_blocks(@image, entry, outcome is :passed, marked, touched)
+  }
+
   @add_blocks(entry, edit touched)
-  for edge in touched.iter_from(@edges_start).list() {
+  while touched.first_from(done) is some(edge) {
+    invariant if has_result { has_whole_runs(@image, touched) }
+    invariant touched.has(@image.unit_of(:instruction(entry)))
+    invariant every unit: Int {
+      if is_marked(marked, unit) { touched.has(unit) }
+    }
+
+    invariant every unit in @edges_start..done {
+      if is_marked(marked, unit) { @has_target(touched, unit) }
+    }
+
     @add_blocks(@targets[edge - @edges_start], edit touched)
+    done = edge + 1
+  }
+
+  proof if has_result {
+    blocks_complete_the_record(self, entry, outcome is :passed, marked, touched)
   }
 
   Run { outcome, touched }
@@ -173,25 +202,68 @@ pub fn Flash.run(self, entry: u32, max_steps: Size) -> Run {
 
 // Adds the block at this address, and those that it always runs on into.
 fn Flash.add_blocks(self, address: u32, edit touched: BitSet) {
+  claim touched.has(@image.unit_of(:instruction(address)))
+  claim every unit: Int {
+    if (old touched).has(unit) { touched.has(unit) }
+  }
+
+  claim if has_whole_runs(@image, old touched) { has_whole_runs(@image, touched) }
+
   var block = Int(@image.block_at[address])
   while touched.add(block) and @image.code[@image.block_end(block) - 1].op.flow is :continues {
+    invariant block == @image.block_at[address] or touched.has(@image.block_at[address])
+    invariant every unit: Int {
+      if (old touched).has(unit) { touched.has(unit) }
+    }
+
+    invariant if has_whole_runs(@image, old touched) { lacks_only(@image, touched, block) }
+
     block += 1
   }
 }
 
 fn Flash.execute(self, entry: u32, max_steps: Size, edit touched: [u64]) -> Outcome {
+  proved require @is_of(@image) and every word in touched { word == 0 }
+  claim if result is :passed | :failed(_, _, _) {
+    has_ended(@image, entry, result is :passed, touched)
+  }
+
   steps = @steps[..]
   var registers = [Value(0); register_count]
-  var ram = List<Value>(), stack = List<Value>(), returns = List<u32>()
+  var ram = List<Value>(), stack = List<Value>(), callers = List<u32>()
   var next = Int(entry), steps_left: Int = max_steps
+  spec var count = 0
+  spec var was = Core { next, registers, ram, stack, callers, marks: touched }
+  proof starts_in_step(@image, entry, was)
 
   // Each pass runs as far as a branch that's taken, which is the only place that steps are counted.
   {
     while steps_left >= 0 {
+      invariant is_in_step(@image, entry, count, Core {
+        next,
+        registers,
+        ram,
+        stack,
+        callers,
+        marks: touched,
+      })
+
       start = next
       var taken = 0
       loop {
+        invariant is_in_step(@image, entry, count, Core {
+          next,
+          registers,
+          ram,
+          stack,
+          callers,
+          marks: touched,
+        })
+
         step = steps[next]
+        spec was = Core { next, registers, ram, stack, callers, marks: touched }
+        proof operands_are_held(self, entry, count, was)
+        proof ends_in_step(@image, entry, count, was)
         next += 1
         b = registers[step.b]
         x = registers[step.c] | step.word
@@ -233,11 +305,11 @@ fn Flash.execute(self, entry: u32, max_steps: Size, edit touched: [u64]) -> Outc
           }
           :call => {
             taken = edge_of(x)
-            push(edit returns, step.onward)
+            push(edit callers, step.onward)
             break
           }
           :ret => {
-            taken = returns.pop() else return :passed
+            taken = callers.pop() else return :passed
             break
           }
           :assert_equal => if not is_equal(registers[step.a], x) {
@@ -246,11 +318,31 @@ fn Flash.execute(self, entry: u32, max_steps: Size, edit touched: [u64]) -> Outc
         }
 
         if step.onward != no_edge { mark(edit touched, step.onward) }
+        proof stays_in_step(self, entry, count, was, Core {
+          next,
+          registers,
+          ram,
+          stack,
+          callers,
+          marks: touched,
+        })
+
+        spec count += 1
       }
 
       steps_left -= next - start
       mark(edit touched, taken)
       next = @targets[taken - @edges_start]
+      proof stays_in_step(self, entry, count, was, Core {
+        next,
+        registers,
+        ram,
+        stack,
+        callers,
+        marks: touched,
+      })
+
+      spec count += 1
     }
   } catch crash {
     return :crashed(u32(next - 1), crash)
@@ -273,6 +365,8 @@ inline fn Flash.load(self, from: Value, ram: [Value], edit touched: [u64]) -> Va
 }
 
 inline fn store(edit ram: List<Value>, to: Value, value: Value) fails Crash {
+  claim if succeeds { to < ram_words and stores(old ram, ram, to, value) }
+
   if tag(to) != number_tag { fail :not_ram }
   if to >= ram_words { fail :outside_ram }
   if Int(to) >= ram.size { ram.grow_to(Int(to) + 1, 0) }
@@ -284,7 +378,11 @@ inline fn push<T: Plain>(edit stack: List<T>, item: T) fails Crash {
   stack.push(item)
 }
 
-inline fn mark(edit touched: [u64], unit: Int) { touched[unit >> 6] |= u64(1) << (unit & 63) }
+inline fn mark(edit touched: [u64], unit: Int) {
+  claim adds_mark(old touched, touched, unit)
+
+  touched[unit >> 6] |= u64(1) << (unit & 63)
+}
 
 inline fn tag(value: Value) -> Int { Int(value >> 32) }
 

@@ -15,7 +15,7 @@ pub spec data State {
   registers: List<Value>,
   ram: List<Value>,
   stack: List<Value>,
-  returns: List<Value>,
+  callers: List<Value>,  // return addresses
 }
 
 // What an instruction does, once its operands are known.
@@ -33,7 +33,16 @@ pub spec type Action =
   | fail_test
   | crash
 
-// Whether a run from `entry` passes or fails as `has_passed` says, on this step.
+// Whether this is a true record of the test that starts at `entry`: the test passes or fails as
+// `has_passed` says, and the set has every block, word and edge that it touches on the way.
+pub spec fn is_record_of(set: BitSet, has_passed: Bool, image: Image, entry: Int) -> Bool {
+  opaque
+  any steps: Steps {
+    ends(image, entry, steps.count, has_passed) and covers(set, image, entry, steps.count)
+  }
+}
+
+// Whether a run from `entry` passes or fails as `has_passed` says, within this many steps.
 pub spec fn ends(image: Image, entry: Int, steps: Int, has_passed: Bool) -> Bool {
   state_after(image, entry, steps).status == if has_passed { :passed } else { :failed }
 }
@@ -80,7 +89,7 @@ pub spec fn start(entry: Int) -> State {
     registers: zeros(16),
     ram: zeros(65_536),
     stack: [],
-    returns: [],
+    callers: [],
   }
 }
 
@@ -129,17 +138,17 @@ pub spec fn act(image: Image, state: State, instruction: Instruction, action: Ac
     :go_on => next
     :jump(edge) => follow(image, state, edge)
     :call(edge) => {
-      if state.returns.size == 65_536 { return crashed }
+      if state.callers.size == 65_536 { return crashed }
       follow(
         image,
-        State { ..state, returns: state.returns + [Value.code(:onward(state.address))] },
+        State { ..state, callers: state.callers + [Value.code(:onward(state.address))] },
         edge,
       )
     }
     :ret => {
-      top = state.returns.last() else return State { ..state, status: :passed }
+      top = state.callers.last() else return State { ..state, status: :passed }
       :code(edge) = top else return crashed
-      follow(image, State { ..state, returns: state.returns[..state.returns.size - 1] }, edge)
+      follow(image, State { ..state, callers: state.callers[..state.callers.size - 1] }, edge)
     }
     :fail_test => State { ..state, status: :failed }
     :crash => crashed
@@ -155,7 +164,7 @@ pub spec fn edge_taken(state: State, action: Action) -> Edge? {
   match action {
     :go_on => Edge.onward(state.address)
     :jump(edge) | :call(edge) => edge
-    :ret => if state.returns.last() is some(:code(edge)) { edge } else { none }
+    :ret => if state.callers.last() is some(:code(edge)) { edge } else { none }
     else => none
   }
 }

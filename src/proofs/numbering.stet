@@ -171,3 +171,19 @@ proof fn edges_are_distinct(image: Image, a: Edge, b: Edge) {
     prove counts_instruction(image.code, image.first_edges, image.site_of(a))
   }
 }
+
+// Whether a run that comes to the end of this block always goes on into the next.
+pub spec fn Image.runs_on(self, block: Int) -> Bool {
+  end = @block_starts.get(block + 1) else return false
+  @code.get(end - 1) is some(last) and last.op.flow is :continues
+}
+
+pub proof fn block_after(image: Image, address: Int) {
+  require 0 <= address < image.code.size - 1, image.code[address].op.flow is :continues
+
+  spec (block, next) =
+    (image.unit_of(:instruction(address)), image.unit_of(:instruction(address + 1)))
+  claim next == block or (next == block + 1 and image.runs_on(block))
+
+  prove is_in_block(image.code, image.block_at, image.block_starts, image.code.size, address)
+}
