@@ -60,10 +60,19 @@ pub fn Matcher.first_difference(self, old_code: [Instruction], new_code: [Instru
   none
 }
 
-spec fn is_same_but_for_address(was: Instruction, now: Instruction) -> Bool {
-  was.op == now.op and was.a == now.a and was.b == now.b and was.c == now.c and match was.word {
-    :number(bits) => now.word == :number(bits)
-    :address(:code(_)) => now.word is :address(:code(_))
-    :address(:constant(_)) => now.word is :address(:constant(_))
+pub spec fn is_same_but_for_address(was: Instruction, now: Instruction) -> Bool {
+  was.op == now.op
+    and was.a == now.a
+    and was.b == now.b
+    and was.c == now.c
+    and is_alike(was.word, now.word)
+}
+
+// Whether two words are the same number, or addresses of the same kind.
+pub spec fn is_alike(was: Word, now: Word) -> Bool {
+  match was {
+    :number(bits) => now == :number(bits)
+    :address(:code(_)) => now is :address(:code(_))
+    :address(:constant(_)) => now is :address(:constant(_))
   }
 }

@@ -187,3 +187,27 @@ pub proof fn block_after(image: Image, address: Int) {
 
   prove is_in_block(image.code, image.block_at, image.block_starts, image.code.size, address)
 }
+
+// The address after the last instruction of the block that has this one.
+pub spec fn Image.end_of_block_at(self, address: Int) -> u32 {
+  @block_starts.get(@unit_of(:instruction(address)) + 1) else 0
+}
+
+// From any instruction, a run goes straight on to the end of its block.
+pub proof fn block_goes_on(image: Image, start: Int, address: Int) {
+  spec end = image.end_of_block_at(start)
+
+  require image.has(:instruction(start)), address == start or start < address < end
+  decreases address
+
+  claim address < end <= image.code.size
+  claim image.unit_of(:instruction(address)) == image.unit_of(:instruction(start))
+  claim address + 1 == end or image.code[address].op.flow is :continues
+
+  if address > start {
+    block_goes_on(image, start, address - 1)
+    prove is_in_block(image.code, image.block_at, image.block_starts, image.code.size, address - 1)
+  }
+
+  prove is_in_block(image.code, image.block_at, image.block_starts, image.code.size, address)
+}
