@@ -28,6 +28,7 @@ pub type Image {
   first_edges: List<u32>,   // for each instruction and each word, and then the number of units
 }
   claim has_no_flaw(@code)
+  claim are_tests_indexed(@labels, @test_entries)
   claim is_divided(@code, @block_at, @block_starts)
   claim are_words_numbered(@constants, @first_units, @block_starts.size - 1)
   claim are_edges_numbered(@code, @constants, @first_edges, @block_starts.size - 1)
@@ -156,7 +157,7 @@ pub fn Image.new(
   first_units = number_words(constants, block_starts.size - 1)
   first_edges = number_edges(code, constants, u32(first_units[constants.size]))
   places = index_names(constants, labels)
-  test_entries = Map.of(labels.filter(label => label.is_test), label => (label.name, label.address))
+  test_entries = index_tests(labels)
   Image {
     code,
     constants,
@@ -279,10 +280,31 @@ fn number_edges(code: [Instruction], constants: [Constant], first: u32) -> List<
 }
 
 fn index_names(constants: [Constant], labels: [Label]) -> Map<Text, Place> fails Invalid {
+  claim if succeeds { have_own_names(labels) }
+
   var places = Map<Text, Place>()
-  for label in labels { add_name(edit places, label.name, :code(label.address)) }
+  for at, label in labels {
+    invariant have_own_names(labels[..at])
+      and every earlier in 0..at { places.has(labels[earlier].name) }
+
+    add_name(edit places, label.name, :code(label.address))
+  }
+
   for index, constant in constants { add_name(edit places, constant.name, :constant(u32(index))) }
   places
+}
+
+fn index_tests(labels: [Label]) -> Map<Text, u32> {
+  claim if have_own_names(labels) { are_tests_indexed(labels, result) }
+
+  var entries = Map<Text, u32>()
+  for at, label in labels {
+    invariant if have_own_names(labels) { are_tests_indexed(labels[..at], entries) }
+
+    if label.is_test { entries[label.name] = label.address }
+  }
+
+  entries
 }
 
 // Names are printed as they are, so one can't hold anything that a terminal or a shell acts on.
@@ -292,7 +314,11 @@ fn add_name(edit places: Map<Text, Place>, name: Str, place: Place) fails Invali
   places[name] = place
 }
 
-pub fn Image.tests(self) -> List<Label> { @labels.filter(label => label.is_test) }
+pub fn Image.tests(self) -> List<Label> {
+  claim every label in result { @test_entry(label.name) == label.address }
+
+  @labels.filter(label => label.is_test)
+}
 
 pub fn Image.test_entry(self, name: Str) -> u32? { try @test_entries.get(name) }
 

@@ -11,9 +11,12 @@
 // comes to that line, and jumping to it doesn't. So it isn't enough that a test ran the block: it
 // comes to a pair only by the edges that it took.
 import bitset { BitSet }
-import ./images { Image }
+import ./images { Edge, Image }
 import ./instructions { Place, Word }
+import ./lockstep { Pair }
 import ./matching { Matcher }
+
+part proofs/graph
 
 pub type Change =
   | instruction(old_address: u32, new_address: u32)
@@ -27,8 +30,6 @@ const max_partners = 16
 // What a word comes to in the new image. The edge is the old image's. There's none for the address
 // of a constant, or for a block that always runs on into the next.
 type Link = same | differs | leads_to(pair: u32, edge: u32?)
-
-type Pair { old_place: Place, new_place: Place }
 
 // What comparing a pair found. Unless it's a change, a block has a link for each address in it and
 // then one for the block after it, and a constant has a link for each word.
@@ -50,14 +51,21 @@ type Walker {
   pair_ids: Map<Pair, u32> = Map(),
   partner_counts: Map<Place, Int> = Map(),
 }
+  claim every pair, id in @pair_ids { @walk.pairs.get(id) == pair }
 
 pub fn Walk.new(old_image: Image, new_image: Image) -> Walk {
+  claim result.is_of(old_image, new_image)
+
   var walker = Walker {
     walk: Walk { old_image, new_image },
     matcher: Matcher(old_image, new_image),
   }
 
   for label in new_image.tests() {
+    invariant identical(walker.walk.old_image, old_image)
+      and identical(walker.walk.new_image, new_image)
+    invariant walker.walk.findings.is_empty() and walker.walk.has_true_entries()
+
     old_entry = old_image.test_entry(label.name) else continue
     id = walker.pair_id(:code(old_entry), :code(label.address))
     walker.walk.entries[label.name] = id
@@ -65,15 +73,28 @@ pub fn Walk.new(old_image: Image, new_image: Image) -> Walk {
 
   // Comparing a pair adds those that it leads to, so the list is its own queue.
   while walker.walk.findings.size < walker.walk.pairs.size {
+    invariant identical(walker.walk.old_image, old_image)
+      and identical(walker.walk.new_image, new_image)
+    invariant walker.walk.has_true_entries() and walker.walk.has_true_findings()
+
+    spec earlier = walker.walk
     first_link = walker.walk.links.size
     change = walker.compare(walker.walk.pairs[walker.walk.findings.size])
     walker.walk.findings.push(Finding { change, first_link, end_link: walker.walk.links.size })
+    proof findings_stay_true(earlier, walker.walk)
+    prove walker.walk.is_true(
+      walker.walk.findings[earlier.findings.size],
+      earlier.pairs[earlier.findings.size],
+    )
   }
 
   take walker.walk
 }
 
 fn Walker.pair_id(edit self, old_place: Place, new_place: Place) -> u32 {
+  claim @walk.extends(old @walk) and @walk.links == old @walk.links
+  claim @walk.pairs.get(result) == Pair { old_place, new_place }
+
   pair = Pair { old_place, new_place }
   id = @pair_ids.get_or_insert(pair, u32(@walk.pairs.size))
   if id == @walk.pairs.size { @walk.pairs.push(pair) }
@@ -82,6 +103,12 @@ fn Walker.pair_id(edit self, old_place: Place, new_place: Place) -> u32 {
 
 // Adds the pair's links, or returns the change that ends the walk there.
 fn Walker.compare(edit self, pair: Pair) -> Change? {
+  claim @walk.extends(old @walk)
+  claim @walk.is_true(
+    Finding { change: result, first_link: old @walk.links.size, end_link: @walk.links.size },
+    pair,
+  )
+
   @partner_counts.increment(pair.old_place)
   if @partner_counts[pair.old_place] > max_partners { return :split(pair.old_place) }
 
@@ -97,33 +124,71 @@ fn Walker.compare(edit self, pair: Pair) -> Change? {
 
 // The new code is read straight on, wherever its own blocks end.
 fn Walker.compare_block(edit self, old_start: u32, new_start: u32) -> Change? {
+  spec first_link = (old @walk).links.size
+  claim @walk.extends(old @walk)
+  claim @walk.is_true(
+    Finding { change: result, first_link, end_link: @walk.links.size },
+    Pair { old_place: :code(old_start), new_place: :code(new_start) },
+  )
+
   old_image = @walk.old_image
   old_end = old_image.block_end(old_image.block_at[old_start])
   old_code = old_image.code[old_start..old_end]
   new_code = @walk.new_image.code[new_start..]
+  proof images.block_goes_on(old_image, old_start, old_start)
   if @matcher.first_difference(old_code, new_code) is some(offset) {
     return :instruction(old_start + u32(offset), new_start + u32(offset))
   }
 
   for offset, instruction in old_code {
+    invariant @walk.extends(old @walk)
+      and @walk.explains_start(first_link, old_start, new_start, offset)
+
+    spec earlier = @walk
     if instruction.word is :address(_) {
       @add_link(instruction.word, new_code[offset].word, old_image.address_edge(old_start + offset))
     }
+
+    proof start_stays_explained(earlier, @walk, first_link, old_start, new_start, offset)
+    proof instruction_is_explained(@walk, first_link, old_start + offset, new_start + offset)
   }
 
   if old_code[old_code.size - 1].op.flow is not :leaves {
+    spec earlier = @walk
     id = @pair_id(:code(old_end), :code(new_start + u32(old_code.size)))
     @walk.links.push(:leads_to(id, old_image.onward_edge(old_end - 1)))
+    proof start_stays_explained(earlier, @walk, first_link, old_start, new_start, old_code.size)
   }
 
+  proof block_is_explained(@walk, first_link, old_start, new_start)
   none
 }
 
 // Words that have been added at the end don't matter, since a run that reads past the end has no
 // record.
 fn Walker.compare_constant(edit self, old_index: u32, new_index: u32) {
+  spec first_link = (old @walk).links.size
+  claim @walk.extends(old @walk)
+  claim explains(@walk.old_image, @walk.new_image, @walk.pairs, @walk.links[first_link..], Pair {
+    old_place: :constant(old_index),
+    new_place: :constant(new_index),
+  })
+
   new_words = @walk.new_image.constants[new_index].words
   for offset, was in @walk.old_image.constants[old_index].words {
+    invariant @walk.extends(old @walk) and @walk.links.size == first_link + offset
+    invariant every at in 0..offset {
+      explains_word(
+        @walk.old_image,
+        @walk.new_image,
+        @walk.pairs,
+        @walk.links[first_link + at],
+        old_index,
+        new_index,
+        at,
+      )
+    }
+
     if new_words.get(offset) is some(now) and @matcher.is_same_word(was, now) {
       @add_link(was, now, @walk.old_image.word_edge(old_index, offset))
     } else {
@@ -134,6 +199,13 @@ fn Walker.compare_constant(edit self, old_index: u32, new_index: u32) {
 
 // Adds the link for two words that match.
 fn Walker.add_link(edit self, was: Word, now: Word, edge: u32?) {
+  claim @walk.extends(old @walk) and @walk.links.size == old @walk.links.size + 1
+  claim if (was, now) is (:address(old_place), :address(new_place)) {
+    @walk.links.last() is some(:leads_to(id, unit))
+      and unit == edge
+      and @walk.pairs.get(id) == Pair { old_place, new_place }
+  }
+
   link: Link = match (was, now) {
     (:address(from), :address(to)) => :leads_to(@pair_id(from, to), edge)
     else => :same
@@ -148,7 +220,7 @@ pub fn Walk.changes(self) -> List<Change> {
   for id, finding in @findings {
     if finding.change is some(change) { changes.add(change) }
     for offset, link in @links[finding.first_link..finding.end_link] {
-      if link is :differs { changes.add(@pairs[id].word_change(offset)) }
+      if link is :differs { changes.add(word_change(@pairs[id], offset)) }
     }
   }
 
@@ -214,7 +286,7 @@ fn Walk.retrace(self, test_name: Str, touched: BitSet, visit: fn(Pair)) -> Chang
         if link.followed_in(touched) is some(next) { pending.push(next) }
       }
       :constant(index) => for offset in @words_read(index, touched) {
-        if links[offset] is :differs { return pair.word_change(offset) }
+        if links[offset] is :differs { return word_change(pair, offset) }
         if links[offset].followed_in(touched) is some(next) { pending.push(next) }
       }
     }
@@ -239,8 +311,8 @@ fn Walk.words_read(self, constant: u32, touched: BitSet) -> List<Size> {
   offsets
 }
 
-fn Pair.word_change(self, offset: Size) -> Change {
+fn word_change(pair: Pair, offset: Size) -> Change {
   (:constant(old_index), :constant(new_index)) =
-    (@old_place, @new_place) else panic("only a constant has a link that differs")
+    (pair.old_place, pair.new_place) else panic("only a constant has a link that differs")
   :word(old_index, new_index, offset)
 }

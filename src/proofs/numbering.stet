@@ -6,6 +6,19 @@ spec fn has_no_flaw(code: [Instruction]) -> Bool {
   every instruction in code { instruction.flaw() is none }
 }
 
+spec fn have_own_names(labels: [Label]) -> Bool {
+  every later in 0..labels.size {
+    every earlier in 0..later { labels[earlier].name != labels[later].name }
+  }
+}
+
+spec fn are_tests_indexed(labels: [Label], entries: Map<Text, u32>) -> Bool {
+  opaque
+  every label in labels {
+    if label.is_test { entries.get(label.name) == label.address }
+  }
+}
+
 spec fn has_forced_starts(code: [Instruction], is_start: [Bool]) -> Bool {
   is_start.size == code.size and every at in 0..code.size {
     if at == 0 or code[at - 1].op.flow is not :continues { is_start[at] }

@@ -1,0 +1,242 @@
+// What the graph says about the two images.
+part of walk
+
+pub spec fn Walk.is_of(self, old_image: Image, new_image: Image) -> Bool {
+  opaque
+  identical(@old_image, old_image)
+    and identical(@new_image, new_image)
+    and @findings.size == @pairs.size
+    and @has_true_entries()
+    and @has_true_findings()
+}
+
+spec fn Walk.has_true_entries(self) -> Bool {
+  every name, id in @entries {
+    @old_image.test_entry(name) is some(old_entry)
+      and @new_image.test_entry(name) is some(new_entry)
+      and @pairs.get(id) == Pair { old_place: :code(old_entry), new_place: :code(new_entry) }
+  }
+}
+
+spec fn Walk.has_true_findings(self) -> Bool {
+  @findings.size <= @pairs.size and every id, finding in @findings { @is_true(finding, @pairs[id]) }
+}
+
+spec fn Walk.is_true(self, finding: Finding, pair: Pair) -> Bool {
+  opaque
+  finding.first_link <= finding.end_link <= @links.size and match finding.change {
+    none =>
+      explains(@old_image, @new_image, @pairs, @links[finding.first_link..finding.end_link], pair)
+    some(:instruction(address, _)) => pair.old_place is :code(start)
+      and start < @old_image.code.size
+      and start <= address < @old_image.end_of_block_at(start)
+    some(:split(place)) => place == pair.old_place
+    some(:word(_, _, _)) => false
+  }
+}
+
+// Whether a pair's places match, and these links have all that they lead to.
+spec fn explains(
+  old_image: Image,
+  new_image: Image,
+  pairs: [Pair],
+  links: [Link],
+  pair: Pair,
+) -> Bool {
+  opaque
+  match (pair.old_place, pair.new_place) {
+    (:code(old_start), :code(new_start)) => {
+      old_end = old_image.end_of_block_at(old_start)
+      last = old_image.code.get(old_end - 1) else return false
+      old_start < old_image.code.size
+        and every at in Int(old_start)..old_end {
+          explains_instruction(old_image, new_image, pairs, links, at, at - old_start + new_start)
+        }
+        and if last.op.flow is not :leaves {
+          u32.of(new_start + old_end - old_start) is some(next) and any link in links {
+            is_link(old_image, pairs, link, :code(old_end), :code(next), :onward(old_end - 1))
+          }
+        }
+    }
+    (:constant(old_index), :constant(new_index)) => old_image.constants.get(old_index)
+        is some(constant)
+      and links.size == constant.words.size
+      and every offset, link in links {
+        explains_word(old_image, new_image, pairs, link, old_index, new_index, offset)
+      }
+    else => false
+  }
+}
+
+spec fn explains_instruction(
+  old_image: Image,
+  new_image: Image,
+  pairs: [Pair],
+  links: [Link],
+  old_address: Int,
+  new_address: Int,
+) -> Bool {
+  opaque
+  was = old_image.code.get(old_address) else return false
+  now = new_image.code.get(new_address) else return false
+  matching.is_same_but_for_address(was, now)
+    and if (was.word, now.word) is (:address(from), :address(to)) {
+      any link in links {
+        is_link(old_image, pairs, link, from, to, :by_instruction(old_address))
+      }
+    }
+}
+
+spec fn explains_word(
+  old_image: Image,
+  new_image: Image,
+  pairs: [Pair],
+  link: Link,
+  old_index: Int,
+  new_index: Int,
+  offset: Int,
+) -> Bool {
+  if link is :differs { return true }
+  was = old_image.word_at(old_index, offset) else return false
+  now = new_image.word_at(new_index, offset) else return false
+  matching.is_alike(was, now)
+    and if (was, now) is (:address(from), :address(to)) {
+      is_link(old_image, pairs, link, from, to, :by_word(old_index, offset))
+    }
+}
+
+spec fn is_link(
+  old_image: Image,
+  pairs: [Pair],
+  link: Link,
+  from: Place,
+  to: Place,
+  edge: Edge,
+) -> Bool {
+  link is :leads_to(id, unit)
+    and pairs.get(id) == Pair { old_place: from, new_place: to }
+    and old_image.is_unit_of(edge, unit)
+}
+
+// Whether pairs and links have been added, and nothing else has changed.
+spec fn Walk.extends(self, earlier: Walk) -> Bool {
+  identical(self, Walk { ..earlier, pairs: @pairs, links: @links })
+    and earlier.pairs.is_prefix_of(@pairs)
+    and earlier.links.is_prefix_of(@links)
+}
+
+// Whether the links from `first_link` on explain the first `size` instructions of a block.
+spec fn Walk.explains_start(
+  self,
+  first_link: Int,
+  old_start: u32,
+  new_start: u32,
+  size: Int,
+) -> Bool {
+  0 <= first_link <= @links.size and every at in Int(old_start)..old_start + size {
+    explains_instruction(
+      @old_image,
+      @new_image,
+      @pairs,
+      @links[first_link..],
+      at,
+      at - old_start + new_start,
+    )
+  }
+}
+
+proof fn start_stays_explained(
+  earlier: Walk,
+  walk: Walk,
+  first_link: Int,
+  old_start: u32,
+  new_start: u32,
+  size: Int,
+) {
+  require walk.extends(earlier), earlier.explains_start(first_link, old_start, new_start, size)
+  claim walk.explains_start(first_link, old_start, new_start, size)
+
+  prove every at, link in earlier.links[first_link..] { walk.links[first_link..][at] == link }
+}
+
+proof fn instruction_is_explained(walk: Walk, first_link: Int, old_address: Int, new_address: Int) {
+  require 0 <= first_link <= walk.links.size
+  require walk.old_image.code.get(old_address) is some(was)
+    and walk.new_image.code.get(new_address) is some(now)
+    and matching.is_same_but_for_address(was, now)
+    and if (was.word, now.word) is (:address(from), :address(to)) {
+      walk.ends_with_link(first_link, from, to, :by_instruction(old_address))
+    }
+
+  claim explains_instruction(
+    walk.old_image,
+    walk.new_image,
+    walk.pairs,
+    walk.links[first_link..],
+    old_address,
+    new_address,
+  )
+
+  prove if first_link < walk.links.size { walk.links[first_link..].last() == walk.links.last() }
+}
+
+spec fn Walk.ends_with_link(self, first_link: Int, from: Place, to: Place, edge: Edge) -> Bool {
+  first_link < @links.size
+    and @links.last() is some(link)
+    and is_link(@old_image, @pairs, link, from, to, edge)
+}
+
+proof fn block_is_explained(walk: Walk, first_link: Int, old_start: u32, new_start: u32) {
+  spec old_end = walk.old_image.end_of_block_at(old_start)
+
+  require old_start < walk.old_image.code.size,
+    walk.explains_start(first_link, old_start, new_start, old_end - old_start)
+  require walk.old_image.code.get(old_end - 1) is some(last)
+    and if last.op.flow is not :leaves {
+      u32.of(new_start + old_end - old_start) is some(next)
+        and walk.ends_with_link(first_link, :code(old_end), :code(next), :onward(old_end - 1))
+    }
+
+  claim explains(walk.old_image, walk.new_image, walk.pairs, walk.links[first_link..], Pair {
+    old_place: :code(old_start),
+    new_place: :code(new_start),
+  })
+
+  prove if first_link < walk.links.size { walk.links[first_link..].last() == walk.links.last() }
+}
+
+proof fn stays_explained(
+  old_image: Image,
+  new_image: Image,
+  pairs: [Pair],
+  more: [Pair],
+  links: [Link],
+  pair: Pair,
+) {
+  require pairs.is_prefix_of(more), explains(old_image, new_image, pairs, links, pair)
+  claim explains(old_image, new_image, more, links, pair)
+}
+
+proof fn findings_stay_true(earlier: Walk, walk: Walk) {
+  require earlier.has_true_findings(),
+    earlier.pairs.is_prefix_of(walk.pairs),
+    earlier.links.is_prefix_of(walk.links)
+  require identical(walk.old_image, earlier.old_image), identical(walk.new_image, earlier.new_image)
+  claim every id, finding in earlier.findings { walk.is_true(finding, walk.pairs[id]) }
+
+  prove every id, finding in earlier.findings { walk.is_true(finding, walk.pairs[id]) } by {
+    prove earlier.is_true(finding, earlier.pairs[id])
+    links = earlier.links[finding.first_link..finding.end_link]
+    prove walk.links[finding.first_link..finding.end_link] == links
+    if finding.change is none {
+      stays_explained(
+        walk.old_image,
+        walk.new_image,
+        earlier.pairs,
+        walk.pairs,
+        links,
+        earlier.pairs[id],
+      )
+    }
+  }
+}
