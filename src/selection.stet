@@ -29,6 +29,8 @@ pub fn select(history: History, new_image: Image) -> List<Selected> {
 }
 
 fn reason_for(label: Label, history: History, walk: Walk) -> Reason? {
+  proved require walk.is_of(history.image, walk.new_image)
+
   if not label.is_test { return none }
   record = history.records.get(label.name) else return :no_recorded_run
   :touched(try walk.change_for(label.name, history.touched(record)))

@@ -13,10 +13,11 @@
 import bitset { BitSet }
 import ./images { Edge, Image }
 import ./instructions { Place, Word }
-import ./lockstep { Pair }
+import ./lockstep { Pair, Pairing }
 import ./matching { Matcher }
+import ./semantics
 
-part proofs/graph
+part proofs/graph, proofs/retracing
 
 pub type Change =
   | instruction(old_address: u32, new_address: u32)
@@ -36,8 +37,8 @@ type Link = same | differs | leads_to(pair: u32, edge: u32?)
 type Finding { change: Change?, first_link: Size, end_link: Size }
 
 pub type Walk {
-  old_image: read Image,
-  new_image: read Image,
+  pub readonly old_image: read Image,
+  pub readonly new_image: read Image,
   entries: Map<Text, u32> = Map(),  // the first pair of each test that's in both images
   pairs: List<Pair> = [],
   findings: List<Finding> = [],  // for each pair
@@ -234,64 +235,192 @@ pub fn Walk.changes(self) -> List<Change> {
 // Returns a change that the test came to, or none if it would run just as before on the new image.
 // `touched` is from its run on the old image, and the test has to be in both.
 pub fn Walk.change_for(self, test_name: Str, touched: BitSet) -> Change? {
-  @retrace(test_name, touched, _ => {})
+  proved require @is_of(@old_image, @new_image)
+
+  // A test that ran a changed instruction or read a changed word is never given none.
+  claim if result is none {
+    every has_passed: Bool {
+      if is_record(@old_image, test_name, touched, has_passed) {
+        is_unaffected(@old_image, @new_image, test_name, has_passed)
+      }
+    }
+  }
+
+  claim if result is some(change) { change.is_in(@old_image, touched) }
+
+  var seen = BitSet.new()
+  change = @retrace(test_name, touched, edit seen)
+  proof if change is none { pairing_is_enough(self, test_name, touched, seen, touched) }
+  change
+}
+
+// Whether this is a true record of the image's test of that name.
+pub spec fn is_record(image: Image, test_name: Str, touched: BitSet, has_passed: Bool) -> Bool {
+  image.test_entry(test_name) is some(entry)
+    and semantics.is_record_of(touched, has_passed, image, entry)
+}
+
+pub spec fn is_unaffected(
+  old_image: Image,
+  new_image: Image,
+  test_name: Str,
+  has_passed: Bool,
+) -> Bool {
+  old_image.test_entry(test_name) is some(old_entry)
+    and new_image.test_entry(test_name) is some(new_entry)
+    and lockstep.is_unaffected(old_image, old_entry, new_image, new_entry, has_passed)
+}
+
+// Whether the record has the block or the word that the change is in.
+pub spec fn Change.is_in(self, old_image: Image, touched: BitSet) -> Bool {
+  match self {
+    :instruction(address, _) | :split(:code(address)) =>
+      touched.has(old_image.unit_of(:instruction(address)))
+    :word(index, _, offset) => has_read(old_image, touched, index, offset)
+    :split(:constant(_)) => true
+  }
 }
 
 // Returns the units that the test would touch in the new image, or none if it came to a change.
 // If it comes to several partners of one old place, each is given all that it did in that place.
 pub fn Walk.touched_in_new(self, test_name: Str, touched: BitSet) -> BitSet? {
-  var moved = BitSet.new()
-  change = @retrace(test_name, touched, pair => match (pair.old_place, pair.new_place) {
-    (:code(old_start), :code(new_start)) => {
-      size = @old_image.block_end(@old_image.block_at[old_start]) - old_start
-      blocks = @new_image.block_at[new_start..new_start + size]
-      for block in blocks[0]..=blocks[size - 1] { moved.add(block) }
+  proved require @is_of(@old_image, @new_image)
 
-      // The instructions match, so they have the same edges in the same order.
-      (from, to) = (@old_image.first_edge(old_start), @new_image.first_edge(new_start))
-      touched.each_in(from, @old_image.first_edge(old_start + size), edge => {
-        moved.add(edge - from + to)
-      })
-    }
-    (:constant(old_index), :constant(new_index)) => {
-      first = @new_image.first_unit(new_index)
-      for offset in @words_read(old_index, touched) {
-        moved.add(first + offset)
-        if @old_image.word_edge(old_index, offset) is some(edge) and touched.has(edge) {
-          moved.add(@new_image.word_edge(new_index, offset) else panic("the words match"))
-        }
-      }
-    }
-    else => panic("code is only paired with code, and a constant with a constant")
-  })
+  var seen = BitSet.new(), moved = BitSet.new()
+  if @retrace(test_name, touched, edit seen) is not none { return none }
 
-  if change is none { moved } else { none }
+  bits = touched.key()
+  for id in seen.list() {
+    match (@pairs[id].old_place, @pairs[id].new_place) {
+      (:code(old_start), :code(new_start)) =>
+        @carry_block(old_start, new_start, touched, edit moved)
+      (:constant(old_index), :constant(new_index)) =>
+        @carry_constant(old_index, new_index, touched, bits, edit moved)
+      else => panic("code is only paired with code, and a constant with a constant")
+    }
+  }
+
+  moved
 }
 
-// Searches the pairs that the test touched for a change, and calls `visit` with each that has none.
-// It goes into a call before going past it, so the change is usually the first that the test met.
-fn Walk.retrace(self, test_name: Str, touched: BitSet, visit: fn(Pair)) -> Change? {
-  var pending: List<u32> = [@entries[test_name]], seen = BitSet.new()
-  while pending.pop() is some(id) {
+fn Walk.carry_block(self, old_start: u32, new_start: u32, touched: BitSet, edit moved: BitSet) {
+  size = @old_image.block_end(@old_image.block_at[old_start]) - old_start
+  blocks = @new_image.block_at[new_start..new_start + size]
+  for block in blocks[0]..=blocks[size - 1] { moved.add(block) }
+
+  // The instructions match, so they have the same edges in the same order.
+  (from, to) = (@old_image.first_edge(old_start), @new_image.first_edge(new_start))
+  for edge in Int(from)..@old_image.first_edge(old_start + size) {
+    if touched.has(edge) { moved.add(edge - from + to) }
+  }
+}
+
+fn Walk.carry_constant(
+  self,
+  old_index: u32,
+  new_index: u32,
+  touched: BitSet,
+  bits: [u64],
+  edit moved: BitSet,
+) {
+  first = @new_image.first_unit(new_index)
+  for offset in @words_read(old_index, bits) {
+    moved.add(first + offset)
+    if @old_image.word_edge(old_index, offset) is some(edge) and touched.has(edge) {
+      moved.add(@new_image.word_edge(new_index, offset) else panic("the words match"))
+    }
+  }
+}
+
+// Searches the pairs that the test touched for a change, and adds their ids to `seen`. It goes into
+// a call before going past it, so the change is usually the first that the test met.
+fn Walk.retrace(self, test_name: Str, touched: BitSet, edit seen: BitSet) -> Change? {
+  proved require @is_of(@old_image, @new_image) and every id: Int { not seen.has(id) }
+  claim match result {
+    some(change) => change.is_in(@old_image, touched)
+    none => @pairs_off(test_name, touched, seen)
+  }
+
+  (entry, bits) = (@entries[test_name], touched.key())
+  var pending: List<u32> = [entry]
+  loop {
+    invariant @is_under_way(Search { touched, seen, pending }, entry)
+
+    spec was = Search { touched, seen, pending }
+    id = pending.pop() else break
     pair = @pairs[id]
-    if pair.old_place is :code(start) and not touched.has(@old_image.block_at[start]) { continue }
-    if not seen.add(id) { continue }
+    is_reached = match pair.old_place {
+      :code(start) => touched.has(@old_image.block_at[start])
+      :constant(_) => true
+    }
 
-    finding = @findings[id]
-    if finding.change is some(change) { return change }
-
-    links = @links[finding.first_link..finding.end_link]
-    match pair.old_place {
-      :code(_) => for link in reverse links {
-        if link.followed_in(touched) is some(next) { pending.push(next) }
+    if is_reached and seen.add(id) {
+      if @search(id, touched, bits, proof_only(seen), edit pending) is some(change) {
+        return change
       }
-      :constant(index) => for offset in @words_read(index, touched) {
+    }
+
+    proof search_goes_on(self, was, Search { touched, seen, pending }, entry, id)
+  }
+
+  proof search_is_complete(self, test_name, Search { touched, seen, pending })
+  none
+}
+
+// Returns a change that the test met in this pair, or else adds the pairs that it went on to.
+fn Walk.search(
+  self,
+  id: u32,
+  touched: BitSet,
+  bits: [u64],
+  seen: ProofOnly<BitSet>,
+  edit pending: List<u32>,
+) -> Change? {
+  proved require @has_true_findings() and bits == touched.key() and id < @pairs.size
+  proved require if @pairs[id].old_place is :code(start) {
+    touched.has(@old_image.unit_of(:instruction(start)))
+  }
+
+  claim (old pending).is_prefix_of(pending)
+  claim match result {
+    some(change) => change.is_in(@old_image, touched)
+    none => @is_searched(Search { touched, seen, pending }, id)
+  }
+
+  (pair, finding) = (@pairs[id], @findings[id])
+  prove @is_true(finding, pair)
+  proof if (pair.old_place, finding.change) is (:code(start), some(:instruction(address, _))) {
+    images.block_goes_on(@old_image, start, address)
+  }
+
+  if finding.change is some(change) { return change }
+
+  links = @links[finding.first_link..finding.end_link]
+  match pair.old_place {
+    :code(_) => for at, link in reverse links {
+      invariant (old pending).is_prefix_of(pending)
+      invariant every later in at..links.size { is_pending(links[later], touched, pending) }
+
+      if link.followed_in(touched) is some(next) { pending.push(next) }
+    }
+    :constant(index) => {
+      offsets = @words_read(index, bits)
+      prove every offset: Size {
+        offsets.has(offset) == has_read(@old_image, touched, index, offset)
+      }
+
+      for at, offset in offsets {
+        invariant (old pending).is_prefix_of(pending)
+        invariant every earlier in 0..at {
+          links.get(offsets[earlier]) is some(link)
+            and link is not :differs
+            and is_pending(link, touched, pending)
+        }
+
         if links[offset] is :differs { return word_change(pair, offset) }
         if links[offset].followed_in(touched) is some(next) { pending.push(next) }
       }
     }
-
-    visit(pair)
   }
 
   none
@@ -303,11 +432,38 @@ fn Link.followed_in(self, touched: BitSet) -> u32? {
   if edge is some(unit) and not touched.has(unit) { none } else { pair }
 }
 
-// Returns the offsets that were read in a constant of the old image.
-fn Walk.words_read(self, constant: u32, touched: BitSet) -> List<Size> {
-  first = @old_image.first_unit(constant)
+// Returns the offsets that were read in a constant of the old image. `bits` is the record's
+// `key()`.
+fn Walk.words_read(self, constant: u32, bits: [u64]) -> List<Size> {
+  claim every offset: Size {
+    result.has(offset)
+      == (@old_image.has(:word(constant, offset))
+        and has_bit(bits, @old_image.unit_of(:word(constant, offset))))
+  }
+
+  offsets_set(bits, @old_image.first_unit(constant), @old_image.first_unit(constant + 1))
+}
+
+// Returns which bits are set in this range, counted from its start.
+fn offsets_set(bits: [u64], from: Size, to: Size) -> List<Size> {
+  claim lists_bits(result, bits, from, to, to)
+
   var offsets = List<Size>()
-  touched.each_in(first, @old_image.first_unit(constant + 1), unit => offsets.push(unit - first))
+  for index in from / 64..min(to.ceil_div(64), bits.size) {
+    invariant lists_bits(offsets, bits, from, to, 64 * index)
+
+    var rest = bits[index]
+    while rest != 0 {
+      invariant is_top_of(rest, bits[index])
+      invariant lists_bits(offsets, bits, from, to, 64 * index + rest.trailing_zeros())
+
+      proof next_bit(rest, bits[index])
+      number = 64 * index + rest.trailing_zeros()
+      if from <= number < to { offsets.push(number - from) }
+      rest &= rest - 1
+    }
+  }
+
   offsets
 }
 
