@@ -224,3 +224,49 @@ pub proof fn block_goes_on(image: Image, start: Int, address: Int) {
 
   prove is_in_block(image.code, image.block_at, image.block_starts, image.code.size, address)
 }
+
+pub proof fn blocks_are_in_order(image: Image, earlier: Int, later: Int) {
+  require 0 <= earlier <= later < image.code.size
+  decreases later
+  claim image.unit_of(:instruction(earlier)) <= image.unit_of(:instruction(later))
+
+  if earlier < later {
+    blocks_are_in_order(image, earlier, later - 1)
+    prove is_in_block(image.code, image.block_at, image.block_starts, image.code.size, later - 1)
+  }
+}
+
+// The unit of the first edge at or after this instruction.
+pub spec fn Image.edges_before(self, address: Int) -> u32 { @first_edges.get(address) else 0 }
+
+pub spec fn has_same_edges(a: Image, a_address: Int, b: Image, b_address: Int) -> Bool {
+  was = a.code.get(a_address) else return false
+  now = b.code.get(b_address) else return false
+  was.op == now.op and address_count(was.word) == address_count(now.word)
+}
+
+pub spec fn have_same_edges(a: Image, a_start: Int, b: Image, b_start: Int, size: Int) -> Bool {
+  every offset in 0..size { has_same_edges(a, a_start + offset, b, b_start + offset) }
+}
+
+// In two runs of code that have the same edges, their units differ by one amount.
+pub proof fn edges_line_up(a: Image, a_start: u32, b: Image, b_start: u32, size: Int, offset: Int) {
+  require have_same_edges(a, a_start, b, b_start, size), 0 <= offset < size
+  decreases offset
+
+  spec (a_at, b_at) = (a_start + offset, b_start + offset)
+  spec shift = b.edges_before(b_start) - a.edges_before(a_start)
+  claim has_same_edges(a, a_at, b, b_at)
+  claim b.edges_before(b_at) == a.edges_before(a_at) + shift
+  claim b.edges_before(b_at + 1) == a.edges_before(a_at + 1) + shift
+  claim a.edges_before(a_at + 1) == a.edges_before(a_at) + edge_count(a.code[a_at])
+  claim a.edges_before(a_start) <= a.edges_before(a_at)
+    and a.edges_before(a_at + 1) <= a.edges_before(a_start + size)
+
+  prove has_same_edges(a, a_start + offset, b, b_start + offset)
+  prove has_same_edges(a, a_start + (size - 1), b, b_start + (size - 1))
+  prove counts_instruction(a.code, a.first_edges, a_at)
+    and counts_instruction(b.code, b.first_edges, b_at)
+  prove a.first_edges.is_sorted()
+  if offset > 0 { edges_line_up(a, a_start, b, b_start, size, offset - 1) }
+}
