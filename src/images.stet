@@ -94,6 +94,10 @@ pub spec fn Image.is_unit_of(self, edge: Edge, unit: u32?) -> Bool {
   }
 }
 
+pub spec fn Image.is_edge_unit(self, unit: Int) -> Bool {
+  (@first_edges.first() else 0) <= unit < (@first_edges.last() else 0)
+}
+
 // Each edge and each word has a number of its own. Only the instructions of one block share theirs.
 pub proof fn units_are_distinct(image: Image, a: Part, b: Part) {
   require image.has(a), image.has(b), image.unit_of(a) == image.unit_of(b)

@@ -56,7 +56,7 @@ type Extent { start: Size, size: Size }
 
 // An image in the form that's quickest to run. Any number of tests can share one.
 pub type Flash {
-  image: read Image,
+  pub readonly image: read Image,
   steps: List<Step> = [],
   words: List<Value> = [],
   extents: List<Extent> = [],

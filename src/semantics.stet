@@ -42,6 +42,21 @@ pub spec fn is_record_of(set: BitSet, has_passed: Bool, image: Image, entry: Int
   }
 }
 
+pub proof fn larger_record_is_true(
+  set: BitSet,
+  larger: BitSet,
+  has_passed: Bool,
+  image: Image,
+  entry: Int,
+) {
+  require is_record_of(set, has_passed, image, entry)
+  require every unit: Int {
+    if set.has(unit) { larger.has(unit) }
+  }
+
+  claim is_record_of(larger, has_passed, image, entry)
+}
+
 // Whether a run from `entry` passes or fails as `has_passed` says, within this many steps.
 pub spec fn ends(image: Image, entry: Int, steps: Int, has_passed: Bool) -> Bool {
   state_after(image, entry, steps).status == if has_passed { :passed } else { :failed }
