@@ -271,14 +271,17 @@ pub spec fn is_unaffected(
     and lockstep.is_unaffected(old_image, old_entry, new_image, new_entry, has_passed)
 }
 
-// Whether the record has the block or the word that the change is in.
-pub spec fn Change.is_in(self, old_image: Image, touched: BitSet) -> Bool {
+// The block or the word that the change is in. A constant that's split has no one such word.
+pub spec fn Change.unit(self, old_image: Image) -> Int? {
   match self {
-    :instruction(address, _) | :split(:code(address)) =>
-      touched.has(old_image.unit_of(:instruction(address)))
-    :word(index, _, offset) => has_read(old_image, touched, index, offset)
-    :split(:constant(_)) => true
+    :instruction(address, _) | :split(:code(address)) => old_image.unit_of(:instruction(address))
+    :word(index, _, offset) => old_image.unit_of(:word(index, offset))
+    :split(:constant(_)) => none
   }
+}
+
+pub spec fn Change.is_in(self, old_image: Image, touched: BitSet) -> Bool {
+  if @unit(old_image) is some(unit) { touched.has(unit) }
 }
 
 // Returns the units that the test would touch in the new image, or none if it came to a change.
