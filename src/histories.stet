@@ -132,11 +132,23 @@ fn History.carry(self, name: Str, walk: Walk) -> Record? {
   carried
 }
 
+pub spec fn History.agrees_with(self, name: Str, outcome: Outcome) -> Bool {
+  match outcome {
+    :passed | :failed(_, _, _) =>
+      @records.get(name) is some(record) and record.has_passed == (outcome is :passed)
+    :crashed(_, _) | :out_of_steps => not @records.has(name)
+  }
+}
+
 // Runs these tests of the image on all cores, replaces their records, and returns how each ended.
 pub fn History.run(edit self, tests: [Label], max_steps: Size) -> Map<Text, Outcome> {
   require tests.all(label => @image.test_entry(label.name) == label.address)
   claim identical(@image, old @image)
   claim if (old self).is_true() { @is_true() }
+
+  // Each test is run, and keeps no earlier record.
+  claim every label in tests { result.has(label.name) }
+  claim every name, outcome in result { @agrees_with(name, outcome) }
 
   flash = Flash(@image)
   runs = parallel.map(tests, label => run_test(flash, label, max_steps))
@@ -144,6 +156,8 @@ pub fn History.run(edit self, tests: [Label], max_steps: Size) -> Map<Text, Outc
   var outcomes = Map<Text, Outcome>()
   for index, (outcome, record) in take runs {
     invariant if (old self).is_true() { @is_true() }
+    invariant every earlier in 0..index { outcomes.has(tests[earlier].name) }
+    invariant every done, ending in outcomes { @agrees_with(done, ending) }
 
     name = tests[index].name
     outcomes[name] = outcome

@@ -319,6 +319,7 @@ fn add_name(edit places: Map<Text, Place>, name: Str, place: Place) fails Invali
 }
 
 pub fn Image.tests(self) -> List<Label> {
+  claim every label in @labels { result.has(label) == label.is_test }
   claim every label in result { @test_entry(label.name) == label.address }
 
   @labels.filter(label => label.is_test)

@@ -37,6 +37,11 @@ RecordOptions is cli.Cli
 // Why a command couldn't do its job, in words for the user.
 data Refusal { message: Text }
 
+// Every history that's written is true, unless one that was read wasn't.
+claim before History.encode(history) {
+  history.is_true() or any histories.decode(_) returned loaded { not loaded.is_true() }
+}
+
 fn build(source: Path, image: Path) -> u8 {
   if io.is_same_file(source, image) {
     fail Refusal { message: "the image would replace its source" }
