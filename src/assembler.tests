@@ -47,3 +47,7 @@ test "a mistake is reported with its line" {
   )
   expect assemble(source) fails SourceError(error) and error == SourceError { line, message }
 }
+
+test "each escape in a string gives its byte" {
+  expect assemble(`const k: word "\n\r\t\\\"\'"`) == assemble("const k: word 10, 13, 9, 92, 34, 39")
+}

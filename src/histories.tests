@@ -59,6 +59,11 @@ test "a record that no run could have left is refused, even under a right checks
   expect decode(history.encode()) fails :damaged(:history)
 }
 
+test "a history whose body or image is wrong is refused, even under a right checksum" {
+  body = each(concat(["junk"]), bytes.encode(Saved { image: concat(["junk"]), records: Map() }))
+  expect decode(envelope.wrap(:history, body)) fails :damaged(:history)
+}
+
 test "a record is carried to where its blocks and words have moved, split or merged" {
   routine = "f: push 1\n{each("", "middle:")} load r1, r0, k\nret"
   moved =

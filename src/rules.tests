@@ -2,6 +2,7 @@
 import random { Rng }
 import ./assembler { assemble }
 import ./histories { History }
+import ./image_file
 import ./images { Image }
 import ./instructions { Op }
 import ./plain { Ending, Program, Trace }
@@ -166,14 +167,18 @@ fn Project.new(seed: u64) -> Project {
 // Everything moves in each build, and may be renamed.
 fn Project.build(edit self, may_rename: Bool = true) -> Image {
   if may_rename { @prefix = ["a", "b"][@rng.below(2)] }
-  assemble(@program.source(edit @rng, @prefix, has_spare_labels: true))
+  image = assemble(@program.source(edit @rng, @prefix, has_spare_labels: true))
+  expect image_file.decode(image_file.encode(image)) == image
+  image
 }
 
 // Does as the record command does, and returns the names of the tests that it ran.
 fn Project.record(edit self, image: Image) -> List<Text> {
   @history = @history.carried_to(image)
   due = image.tests().filter(label => not @history.records.has(label.name))
-  @history.run(due, plain.max_steps).keys().sorted()
+  outcomes = @history.run(due, plain.max_steps)
+  expect histories.decode(@history.encode()) == @history
+  outcomes.keys().sorted()
 }
 
 type Edit = add_line | remove_line | move_label

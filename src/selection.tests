@@ -36,6 +36,12 @@ test "a changed word selects the tests that read it, and not those that read its
   expect after_replacing("33, 45", "33, 45, 60").is_empty()
 }
 
+test "a word that's added to a constant selects only a test that uses its size" {
+  original = "test counts: push #k | ret | test reads: load r1, r0, k | ret | const k: word 1"
+  expect reasons(original, "{original}, 2")
+    == [("counts", "counts was `push 1` and is now `push 2`")]
+}
+
 test "a handler that's called through a table" {
   expect after_replacing("sub r1, r1, 1", "sub r1, r1, 2") == ["minus_lowers_the_setpoint"]
   expect after_replacing("'+', warmer", "'+', cooler") == ["plus_raises_the_setpoint"]
@@ -109,6 +115,22 @@ test "a removed line selects the tests that ran it, and a moved label those that
 test "a copy of the code after a label counts as that code, moved" {
   start = "test t: bne r0, r0, end"
   expect names("{start} | end: ret", "{start} | ret | end: ret").is_empty()
+}
+
+// Returns what's selected when each use of one routine or constant is given a copy of its own.
+fn after_copying(use: Str, declaration: Str, count: Size) -> List<(Text, Text)> {
+  uses = List.filled_by(count, n => use.replace("one", "copy{n}")).join("|")
+  copies = List.filled_by(count, n => declaration.replace("one", "copy{n}")).join("|")
+  reasons(
+    "test t: {"{use} |".repeat(count)} ret | {declaration}",
+    "test t: {uses} | ret | {copies}",
+  )
+}
+
+test "a routine or a constant may become 16 copies, but 17 count as a change" {
+  (use, declaration) = each(("call one", "one: ret"), ("load r1, r0, one", "const one: word 1"))
+  expect after_copying(use, declaration, 16).is_empty()
+  expect after_copying(use, declaration, 17) == [("t", "one now has too many versions to compare")]
 }
 
 test "a routine that moves away from the one that fell into it is a change" {
