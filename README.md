@@ -35,40 +35,63 @@ A history holds a compressed bit set for each test, and the image that they belo
 build needn't be kept. The exit code is 1 if `record` leaves a test failing, and 2 if a command
 couldn't do its job. [MACHINE.md](MACHINE.md) describes the machine and its assembly language.
 
-With a million instructions, a million words of constants and 10,000 tests, each command takes under
+With a million instructions, a million words of constants and 10,000 tests, each command takes about
 a second on four cores, and the records take 8 MB.
 
 ## Added lines
 A record also says which way each branch went, so an added line selects exactly the tests that would
 come to it. One that's put before a label selects those that fall into it, and not those that jump
 to the label. A test may be selected once too often in these cases:
-- Several labels shared an address, and the new build parts them and also renames one. That counts
-  as a change to each instruction or word that names it.
+- The new build parts labels that shared an address, or joins some that didn't, and also renames one.
+  That counts as a change to each instruction or word that names it.
 - The test goes through two copies of code that was one when it last ran. A copy counts as code that
   moved, and the record can't say which way the test goes in which copy.
 - Its record was saved by a version of rerun that didn't note the branches. Until the test next runs,
   it's taken to have used every way between the blocks that it ran.
 
 ## What's proved, and what's tested
-Proved:
-- The selection includes every test that has no record. Printing it is only tested.
-- When a block is compared, every instruction before the reported difference has the same operation,
-  registers and number in both builds. Pairing the blocks and following addresses are only tested.
+The proofs are about runs as src/semantics.stet defines them, which restates MACHINE.md. A record is
+*true* if its test passes or fails as it says, and it has every block, word and branch that the test
+uses. It may have more. The main claims are in src/selection.stet, and most lemmas in src/proofs/.
+
+Proved, for calls that don't panic:
+- If the records are true, a test that's left out runs the same instructions and reads the same words
+  on the new build, but for where their addresses point, and passes or fails as before. So one that
+  would come to a changed instruction, or read a changed word, is selected.
+- The selection includes every test that has no record.
+- A run that passes or fails follows the machine's rules, and leaves a true record.
+- A true record is still true once it's carried to a new build. So the history that `record` encodes
+  is true, if the one that it read was.
+- The instruction or word that's named beside a test is in that test's record. That it changed is
+  only tested.
+- A packed bit set unpacks to itself. Each word and each edge has a number of its own.
 - An instruction reads back as it was encoded.
 - No bytes can make unpacking a bit set, or checking a file's checksum, panic.
 - `select` writes no file.
 
-Tested against a plain model, on generated programs and edits (src/rules.tests):
+Where the proofs stop:
+- They never say that a test is left out, or keeps its record, so selecting everything could meet
+  them. That moved code selects nothing is only tested.
+- They start from a decoded image and history, and end before anything is printed or encoded. The
+  assembler, the file formats, the reports, `show` and `diff` are only tested.
+- They say nothing of a run that crashes or is stopped, except that it leaves no record.
+- The records in a file are trusted to be true, since only running their tests could tell.
+
+Tested against a plain model, on generated programs and edits (src/rules.tests). The programs use all
+23 operations, and pass addresses of code through constants, RAM and the stack.
 - Replacing instructions or words selects exactly the recorded tests that ran or read them, and the
   change that's named is one of those.
-- Over a series of builds, an added line that isn't a copy selects exactly the recorded tests that
-  come to it, and a carried record equals a fresh one. Of several added lines that don't alter a
-  test's path, the one that's named is one that it comes to.
+- Over a series of builds, an added line selects exactly the recorded tests that come to it, a removed
+  line those that ran it, and a label that moves within its routine those that went to it. A carried
+  record equals a fresh one, and each image and history reads back as it was written. These edits
+  never put a line in the place of one just like it, which would count as that line, moved.
+- Of several added lines that don't alter a test's path, the one that's named is one that it comes to.
 - Moving and renaming everything selects no test that has a record.
-- Over a series of edits, a test that's left out would have ended the same way, and its carried
-  record has all that a fresh one would.
+- Over a series of edits of any kind, a test that's left out would have ended the same way, and its
+  carried record has all that a fresh one would.
 
-Also tested: that a bit set, an image and a history read back as they were written, that an older
-history still opens, and that a history survives a kill, a power cut or a second `record` at the
-same time. An image's checksum and addresses, and a history's records, are checked whenever they're
-read.
+Also tested: that a damaged file is refused, that an older history still opens, and that a history
+survives a kill, a power cut or a second `record` at the same time.
+
+Checked at run time, whenever a file is read: its checksum, an image's instructions and addresses, and
+that each record is of a test, fits the image and has that test's first block.
