@@ -50,16 +50,6 @@ pub spec fn Record.is_true(self, image: Image, name: Str) -> Bool {
 proof fn packed_record_is_true(record: Record, image: Image, name: Str, touched: BitSet) {
   require record.holds(record.has_passed, touched)
   claim if walk.is_record(image, name, touched, record.has_passed) { record.is_true(image, name) }
-
-  prove every set: BitSet {
-    if walk.is_record(image, name, touched, record.has_passed) and record.is_within(image, set) {
-      walk.is_record(image, name, set, record.has_passed)
-    }
-  } by {
-    if image.test_entry(name) is some(entry) {
-      semantics.larger_record_is_true(touched, set, record.has_passed, image, entry)
-    }
-  }
 }
 
 fn Record.unpack(self, image: Image) -> BitSet? {
@@ -111,10 +101,6 @@ pub fn History.carried_to(self, new_image: Image) -> History {
 
   var records = Map<Text, Record>()
   for index, record in take carried {
-    invariant if @is_true() {
-      every name, kept in records { kept.is_true(new_image, name) }
-    }
-
     if record is some(kept) { records[tests[index].name] = kept }
   }
 
@@ -178,12 +164,7 @@ fn run_test(flash: Flash, label: Label, max_steps: Size) -> (Outcome, Record?) {
   }
 
   run = flash.run(label.address, max_steps)
-  record = record_of(run)
-  proof if record is some(complete) {
-    packed_record_is_true(complete, flash.image, label.name, run.touched)
-  }
-
-  (run.outcome, record)
+  (run.outcome, record_of(run))
 }
 
 // A run that was cut short depends on more than it touched, such as the size of a constant that it

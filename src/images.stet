@@ -104,16 +104,10 @@ pub proof fn units_are_distinct(image: Image, a: Part, b: Part) {
 
   claim a == b or (a is :instruction(_) and b is :instruction(_))
 
+  // Blocks, words and edges have separate ranges, so the two are of one kind.
   unit_is_in_its_range(image, a)
   unit_is_in_its_range(image, b)
-  match (a, b) {
-    (:word(first, _), :word(second, _)) => {
-      words_are_in_order(image.constants, first, second)
-      words_are_in_order(image.constants, second, first)
-    }
-    (:edge(first), :edge(second)) => edges_are_distinct(image, first, second)
-    else => {}
-  }
+  if (a, b) is (:edge(first), :edge(second)) { edges_are_distinct(image, first, second) }
 }
 
 pub type Invalid =
@@ -214,7 +208,6 @@ fn divide(code: [Instruction], is_start: [Bool]) -> (List<u32>, List<u32>) {
   for address, starts_here in is_start {
     invariant block_at.size == address
     invariant every at in 0..address { is_in_block(code, block_at, block_starts, address, at) }
-    invariant if address > 0 { block_at[address - 1] == block_starts.size - 1 }
 
     if starts_here { block_starts.push(u32(address)) }
     block_at.push(u32(block_starts.size - 1))
@@ -228,12 +221,7 @@ fn number_words(constants: [Constant], first: Size) -> List<Size> {
   claim are_words_numbered(constants, result, first)
 
   var first_units: List<Size> = [first]
-  for index, constant in constants {
-    invariant first_units.size == index + 1
-    invariant every at in 0..=index { first_units[at] == first + words_before(constants, at) }
-
-    first_units.push(first_units[index] + constant.words.size)
-  }
+  for index, constant in constants { first_units.push(first_units[index] + constant.words.size) }
 
   first_units
 }
@@ -246,8 +234,6 @@ fn number_edges(code: [Instruction], constants: [Constant], first: u32) -> List<
     invariant first_edges.size == address + 1
       and first_edges[0] == first
       and first_edges[address] == next
-    invariant first_edges.is_sorted()
-    invariant every at in 0..address { counts_instruction(code, first_edges, at) }
 
     if instruction.word is :address(:code(_)) { next += 1 }
     if instruction.op.flow is :may_continue { next += 1 }
@@ -257,21 +243,12 @@ fn number_edges(code: [Instruction], constants: [Constant], first: u32) -> List<
   spec of_code = first_edges
   for index, constant in constants {
     invariant first_edges.size == code.size + words_before(constants, index) + 1
-    invariant of_code.is_prefix_of(first_edges)
-      and first_edges.last() == next
-      and first_edges.is_sorted()
-    invariant every earlier in 0..index {
-      counts_words(constants, first_edges, code.size, earlier, constants[earlier].words.size)
-    }
 
     for offset, word in constant.words {
       invariant first_edges.size == code.size + words_before(constants, index) + offset + 1
       invariant of_code.is_prefix_of(first_edges)
         and first_edges.last() == next
         and first_edges.is_sorted()
-      invariant every earlier in 0..index {
-        counts_words(constants, first_edges, code.size, earlier, constants[earlier].words.size)
-      }
 
       invariant counts_words(constants, first_edges, code.size, index, offset)
 
@@ -302,9 +279,7 @@ fn index_tests(labels: [Label]) -> Map<Text, u32> {
   claim if have_own_names(labels) { are_tests_indexed(labels, result) }
 
   var entries = Map<Text, u32>()
-  for at, label in labels {
-    invariant if have_own_names(labels) { are_tests_indexed(labels[..at], entries) }
-
+  for label in labels {
     if label.is_test { entries[label.name] = label.address }
   }
 

@@ -179,7 +179,6 @@ pub proof fn runs_go_in_step(
     }
   } by {
     stay_alike(pairing, old_entry, new_entry, steps.count)
-    prove ends(new_image, new_entry, steps.count, has_passed)
     prove if every pair in pairing.pairs { pairing.is_carried_to(pair, moved) } {
       covers(moved, new_image, new_entry, steps.count)
     }

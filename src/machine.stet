@@ -83,7 +83,6 @@ pub fn Flash.new(image: Image) -> Flash {
       flash.note_target(edge, u32(address + 1), proof_only(:onward(address)))
     }
 
-    prove knows_target(image, flash.targets, :onward(address))
     flash.steps.push(Step {
       op: it.op,
       a: it.a,
@@ -97,12 +96,6 @@ pub fn Flash.new(image: Image) -> Flash {
   for index, constant in image.constants {
     invariant flash.extents.size == index
       and flash.words.size == images.words_before(image.constants, index)
-    invariant every at, extent in flash.extents {
-      extent.size == image.constants[at].words.size
-        and holds_words(image, flash.words, at, extent.start, extent.size)
-    }
-
-    invariant knows_targets(image, flash.targets, image.code.size, index, 0)
 
     spec earlier = flash.words
     flash.extents.push(Extent { start: flash.words.size, size: constant.words.size })
@@ -172,15 +165,10 @@ pub fn Flash.run(self, entry: u32, max_steps: Size) -> Run {
   spec marked = marks
   var touched = BitSet.of_words(marks), done = @edges_start
   spec has_result = outcome is :passed | :failed(_, _, _)
-  prove every unit: Int { touched.has(unit) == is_marked(marked, unit) }
-  proof if has_result {
-    starts_with_no_blocks(@image, entry, outcome is :passed, marked, touched)
-  }
 
   @add_blocks(entry, edit touched)
   while touched.first_from(done) is some(edge) {
     invariant if has_result { has_whole_runs(@image, touched) }
-    invariant touched.has(@image.unit_of(:instruction(entry)))
     invariant every unit: Int {
       if is_marked(marked, unit) { touched.has(unit) }
     }
@@ -212,9 +200,6 @@ fn Flash.add_blocks(self, address: u32, edit touched: BitSet) {
   var block = Int(@image.block_at[address])
   while touched.add(block) and @image.code[@image.block_end(block) - 1].op.flow is :continues {
     invariant block == @image.block_at[address] or touched.has(@image.block_at[address])
-    invariant every unit: Int {
-      if (old touched).has(unit) { touched.has(unit) }
-    }
 
     invariant if has_whole_runs(@image, old touched) { lacks_only(@image, touched, block) }
 
@@ -234,23 +219,14 @@ fn Flash.execute(self, entry: u32, max_steps: Size, edit touched: [u64]) -> Outc
   var next = Int(entry), steps_left: Int = max_steps
   spec var count = 0
   spec var was = Core { next, registers, ram, stack, callers, marks: touched }
-  proof starts_in_step(@image, entry, was)
 
   // Each pass runs as far as a branch that's taken, which is the only place that steps are counted.
   {
     while steps_left >= 0 {
-      invariant is_in_step(@image, entry, count, Core {
-        next,
-        registers,
-        ram,
-        stack,
-        callers,
-        marks: touched,
-      })
-
       start = next
       var taken = 0
       loop {
+        // The machine is where semantics.stet has it after `count` steps, and has marked its way.
         invariant is_in_step(@image, entry, count, Core {
           next,
           registers,

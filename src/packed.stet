@@ -58,7 +58,7 @@ pub fn pack(set: BitSet) -> List<u8> {
       at += 1
     }
 
-    prove written + packing(rest) == output + packing(words[at..]) by { unfold packing(rest) }
+    prove written + packing(rest) == output + packing(words[at..])
   }
 
   prove output == packing(words)
@@ -74,8 +74,6 @@ fn put_word(edit output: List<u8>, word: u64) {
   prove mask == mask_from(word, 0)
   output.push(mask)
   for index, byte in word.le_bytes() {
-    invariant output + bytes_from(word, index) == old output + [mask] + bytes_from(word, 0)
-
     prove byte == byte_of(word, index)
     if byte != 0 { output.push(byte) }
   }

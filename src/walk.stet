@@ -63,8 +63,6 @@ pub fn Walk.new(old_image: Image, new_image: Image) -> Walk {
   }
 
   for label in new_image.tests() {
-    invariant identical(walker.walk.old_image, old_image)
-      and identical(walker.walk.new_image, new_image)
     invariant walker.walk.findings.is_empty() and walker.walk.has_true_entries()
 
     old_entry = old_image.test_entry(label.name) else continue
@@ -74,8 +72,7 @@ pub fn Walk.new(old_image: Image, new_image: Image) -> Walk {
 
   // Comparing a pair adds those that it leads to, so the list is its own queue.
   while walker.walk.findings.size < walker.walk.pairs.size {
-    invariant identical(walker.walk.old_image, old_image)
-      and identical(walker.walk.new_image, new_image)
+    // Adding pairs and links never spoils what was found for an earlier pair.
     invariant walker.walk.has_true_entries() and walker.walk.has_true_findings()
 
     spec earlier = walker.walk
@@ -136,12 +133,12 @@ fn Walker.compare_block(edit self, old_start: u32, new_start: u32) -> Change? {
   old_end = old_image.block_end(old_image.block_at[old_start])
   old_code = old_image.code[old_start..old_end]
   new_code = @walk.new_image.code[new_start..]
-  proof images.block_goes_on(old_image, old_start, old_start)
   if @matcher.first_difference(old_code, new_code) is some(offset) {
     return :instruction(old_start + u32(offset), new_start + u32(offset))
   }
 
   for offset, instruction in old_code {
+    // Each address before `offset` has a link to the pair that it leads to.
     invariant @walk.extends(old @walk)
       and @walk.explains_start(first_link, old_start, new_start, offset)
 
@@ -151,7 +148,6 @@ fn Walker.compare_block(edit self, old_start: u32, new_start: u32) -> Change? {
     }
 
     proof start_stays_explained(earlier, @walk, first_link, old_start, new_start, offset)
-    proof instruction_is_explained(@walk, first_link, old_start + offset, new_start + offset)
   }
 
   if old_code[old_code.size - 1].op.flow is not :leaves {
@@ -161,7 +157,6 @@ fn Walker.compare_block(edit self, old_start: u32, new_start: u32) -> Change? {
     proof start_stays_explained(earlier, @walk, first_link, old_start, new_start, old_code.size)
   }
 
-  proof block_is_explained(@walk, first_link, old_start, new_start)
   none
 }
 
@@ -339,12 +334,9 @@ fn Walk.carry_block(self, old_start: u32, new_start: u32, touched: BitSet, edit 
     moved.add(block)
   }
 
-  spec with_blocks = moved
-
   // The instructions match, so they have the same edges in the same order.
   (from, to) = (@old_image.first_edge(old_start), @new_image.first_edge(new_start))
   for edge in Int(from)..@old_image.first_edge(old_start + size) {
-    invariant includes(moved, with_blocks)
     invariant every earlier in Int(from)..edge {
       if touched.has(earlier) { moved.has(earlier - from + to) }
     }
@@ -447,7 +439,6 @@ fn Walk.search(
   }
 
   (pair, finding) = (@pairs[id], @findings[id])
-  prove @is_true(finding, pair)
   proof if (pair.old_place, finding.change) is (:code(start), some(:instruction(address, _))) {
     images.block_goes_on(@old_image, start, address)
   }
@@ -457,7 +448,6 @@ fn Walk.search(
   links = @links[finding.first_link..finding.end_link]
   match pair.old_place {
     :code(_) => for at, link in reverse links {
-      invariant (old pending).is_prefix_of(pending)
       invariant every later in at..links.size { is_pending(links[later], touched, pending) }
 
       if link.followed_in(touched) is some(next) { pending.push(next) }
@@ -469,7 +459,6 @@ fn Walk.search(
       }
 
       for at, offset in offsets {
-        invariant (old pending).is_prefix_of(pending)
         invariant every earlier in 0..at {
           links.get(offsets[earlier]) is some(link)
             and link is not :differs
@@ -509,11 +498,8 @@ fn offsets_set(bits: [u64], from: Size, to: Size) -> List<Size> {
 
   var offsets = List<Size>()
   for index in from / 64..min(to.ceil_div(64), bits.size) {
-    invariant lists_bits(offsets, bits, from, to, 64 * index)
-
     var rest = bits[index]
     while rest != 0 {
-      invariant is_top_of(rest, bits[index])
       invariant lists_bits(offsets, bits, from, to, 64 * index + rest.trailing_zeros())
 
       proof next_bit(rest, bits[index])

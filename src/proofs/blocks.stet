@@ -17,18 +17,6 @@ spec fn Flash.has_target(self, set: BitSet, unit: Int) -> Bool {
     and set.has(@image.unit_of(:instruction(target)))
 }
 
-proof fn starts_with_no_blocks(
-  image: Image,
-  entry: Int,
-  has_passed: Bool,
-  marks: [u64],
-  set: BitSet,
-) {
-  require has_ended(image, entry, has_passed, marks)
-  require every unit: Int { set.has(unit) == is_marked(marks, unit) }
-  claim has_whole_runs(image, set)
-}
-
 // A step comes to its instruction by an edge, or else from the instruction before.
 proof fn how_a_step_moves(image: Image, state: State) {
   spec next = semantics.step(image, state)
@@ -72,8 +60,8 @@ proof fn blocks_follow(image: Image, entry: Int, steps: Int, set: BitSet) {
       if semantics.edge_taken(before, semantics.next_action(image, before)) is some(edge) {
         prove semantics.run_touches(image, entry, steps, :edge(edge))
       } else {
+        // With no edge, it stays in its block, or comes to the one that its block runs on into.
         images.block_after(image, before.address)
-        images.unit_is_in_its_range(image, :instruction(before.address))
       }
     }
   }
@@ -104,17 +92,6 @@ proof fn blocks_complete_the_record(
       semantics.covers(set, image, entry, steps.count)
     }
   } by {
-    prove every edge: Edge {
-      if semantics.run_touches(image, entry, steps.count, :edge(edge))
-          and image.target_of(edge) is some(target) {
-        set.has(image.unit_of(:instruction(target)))
-      }
-    } by {
-      images.unit_is_in_its_range(image, :edge(edge))
-      prove knows_target(image, flash.targets, edge)
-        and is_marked(marks, image.unit_of(:edge(edge)))
-    }
-
     blocks_follow(image, entry, steps.count, set)
   }
 }

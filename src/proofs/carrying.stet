@@ -74,12 +74,6 @@ proof fn block_is_carried(
   prove every part: Part {
     if new_image.has(part) and pairing.carries(pair, part) { moved.has(new_image.unit_of(part)) }
   } by {
-    prove images.has_same_edges(
-      old_image,
-      old_start + (size - 1),
-      new_image,
-      new_start + (size - 1),
-    )
     match part {
       :instruction(at) => {
         images.blocks_are_in_order(new_image, new_start, at)
@@ -132,16 +126,4 @@ proof fn constant_is_carried(
 
   spec pair = Pair { old_place: :constant(old_index), new_place: :constant(new_index) }
   claim walk.has_carried(pair, touched, moved)
-
-  pairing = Pairing { old_image: walk.old_image, new_image: walk.new_image, touched, pairs: [] }
-  prove every part: Part {
-    if walk.new_image.has(part) and pairing.carries(pair, part) {
-      moved.has(walk.new_image.unit_of(part))
-    }
-  } by {
-    if part is :word(_, offset) | :edge(:by_word(_, offset)) {
-      prove has_read(walk.old_image, touched, old_index, offset)
-      prove walk.has_carried_word(old_index, new_index, offset, touched, moved)
-    }
-  }
 }

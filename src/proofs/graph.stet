@@ -155,54 +155,6 @@ proof fn start_stays_explained(
 ) {
   require walk.extends(earlier), earlier.explains_start(first_link, old_start, new_start, size)
   claim walk.explains_start(first_link, old_start, new_start, size)
-
-  prove every at, link in earlier.links[first_link..] { walk.links[first_link..][at] == link }
-}
-
-proof fn instruction_is_explained(walk: Walk, first_link: Int, old_address: Int, new_address: Int) {
-  require 0 <= first_link <= walk.links.size
-  require walk.old_image.code.get(old_address) is some(was)
-    and walk.new_image.code.get(new_address) is some(now)
-    and matching.is_same_but_for_address(was, now)
-    and if (was.word, now.word) is (:address(from), :address(to)) {
-      walk.ends_with_link(first_link, from, to, :by_instruction(old_address))
-    }
-
-  claim explains_instruction(
-    walk.old_image,
-    walk.new_image,
-    walk.pairs,
-    walk.links[first_link..],
-    old_address,
-    new_address,
-  )
-
-  prove if first_link < walk.links.size { walk.links[first_link..].last() == walk.links.last() }
-}
-
-spec fn Walk.ends_with_link(self, first_link: Int, from: Place, to: Place, edge: Edge) -> Bool {
-  first_link < @links.size
-    and @links.last() is some(link)
-    and is_link(@old_image, @pairs, link, from, to, edge)
-}
-
-proof fn block_is_explained(walk: Walk, first_link: Int, old_start: u32, new_start: u32) {
-  spec old_end = walk.old_image.end_of_block_at(old_start)
-
-  require old_start < walk.old_image.code.size,
-    walk.explains_start(first_link, old_start, new_start, old_end - old_start)
-  require walk.old_image.code.get(old_end - 1) is some(last)
-    and if last.op.flow is not :leaves {
-      u32.of(new_start + old_end - old_start) is some(next)
-        and walk.ends_with_link(first_link, :code(old_end), :code(next), :onward(old_end - 1))
-    }
-
-  claim explains(walk.old_image, walk.new_image, walk.pairs, walk.links[first_link..], Pair {
-    old_place: :code(old_start),
-    new_place: :code(new_start),
-  })
-
-  prove if first_link < walk.links.size { walk.links[first_link..].last() == walk.links.last() }
 }
 
 proof fn stays_explained(
@@ -225,10 +177,8 @@ proof fn findings_stay_true(earlier: Walk, walk: Walk) {
   claim every id, finding in earlier.findings { walk.is_true(finding, walk.pairs[id]) }
 
   prove every id, finding in earlier.findings { walk.is_true(finding, walk.pairs[id]) } by {
-    prove earlier.is_true(finding, earlier.pairs[id])
-    links = earlier.links[finding.first_link..finding.end_link]
-    prove walk.links[finding.first_link..finding.end_link] == links
     if finding.change is none {
+      links = earlier.links[finding.first_link..finding.end_link]
       stays_explained(
         walk.old_image,
         walk.new_image,

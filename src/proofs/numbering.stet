@@ -173,16 +173,10 @@ proof fn edges_are_distinct(image: Image, a: Edge, b: Edge) {
   require image.unit_of(:edge(a)) == image.unit_of(:edge(b))
   claim a == b
 
+  // The units of two sites don't overlap.
   edge_is_at_its_site(image, a)
   edge_is_at_its_site(image, b)
-  prove image.first_edges.is_sorted()
   prove image.site_of(a) == image.site_of(b)
-  if (a, b) is (:by_word(first, _), :by_word(second, _)) {
-    words_are_in_order(image.constants, first, second)
-    words_are_in_order(image.constants, second, first)
-  } else {
-    prove counts_instruction(image.code, image.first_edges, image.site_of(a))
-  }
 }
 
 // Whether a run that comes to the end of this block always goes on into the next.
@@ -197,8 +191,6 @@ pub proof fn block_after(image: Image, address: Int) {
   spec (block, next) =
     (image.unit_of(:instruction(address)), image.unit_of(:instruction(address + 1)))
   claim next == block or (next == block + 1 and image.runs_on(block))
-
-  prove is_in_block(image.code, image.block_at, image.block_starts, image.code.size, address)
 }
 
 // The address after the last instruction of the block that has this one.
@@ -217,12 +209,7 @@ pub proof fn block_goes_on(image: Image, start: Int, address: Int) {
   claim image.unit_of(:instruction(address)) == image.unit_of(:instruction(start))
   claim address + 1 == end or image.code[address].op.flow is :continues
 
-  if address > start {
-    block_goes_on(image, start, address - 1)
-    prove is_in_block(image.code, image.block_at, image.block_starts, image.code.size, address - 1)
-  }
-
-  prove is_in_block(image.code, image.block_at, image.block_starts, image.code.size, address)
+  if address > start { block_goes_on(image, start, address - 1) }
 }
 
 pub proof fn blocks_are_in_order(image: Image, earlier: Int, later: Int) {
@@ -230,10 +217,7 @@ pub proof fn blocks_are_in_order(image: Image, earlier: Int, later: Int) {
   decreases later
   claim image.unit_of(:instruction(earlier)) <= image.unit_of(:instruction(later))
 
-  if earlier < later {
-    blocks_are_in_order(image, earlier, later - 1)
-    prove is_in_block(image.code, image.block_at, image.block_starts, image.code.size, later - 1)
-  }
+  if earlier < later { blocks_are_in_order(image, earlier, later - 1) }
 }
 
 // The unit of the first edge at or after this instruction.
@@ -263,10 +247,7 @@ pub proof fn edges_line_up(a: Image, a_start: u32, b: Image, b_start: u32, size:
   claim a.edges_before(a_start) <= a.edges_before(a_at)
     and a.edges_before(a_at + 1) <= a.edges_before(a_start + size)
 
-  prove has_same_edges(a, a_start + offset, b, b_start + offset)
-  prove has_same_edges(a, a_start + (size - 1), b, b_start + (size - 1))
   prove counts_instruction(a.code, a.first_edges, a_at)
     and counts_instruction(b.code, b.first_edges, b_at)
-  prove a.first_edges.is_sorted()
   if offset > 0 { edges_line_up(a, a_start, b, b_start, size, offset - 1) }
 }

@@ -133,24 +133,13 @@ proof fn spread_step(word: u64, mask: u8, bytes: [u8]) {
 
 proof fn or_regroups(a: u64, b: u64, c: u64) { claim a | (b | c) == (a | b) | c }
 
-proof fn run_reads_back(gap: u64, count: u64, rest: [u8]) {
-  spec written = leb128.encoding(gap) + [0] + leb128.encoding(count)
-  claim first_piece(written + rest) == Piece { gap, count, word: full, size: written.size }
-
-  leb128.reads_back(written + rest, gap)
-  leb128.reads_back(leb128.encoding(count) + rest, count)
-  prove (written + rest)[leb128.encoding(gap).size + 1..] == leb128.encoding(count) + rest
-}
-
 proof fn one_word_reads_back(gap: u64, word: u64, rest: [u8]) {
   require word != 0
 
   spec written = leb128.encoding(gap) + [mask_from(word, 0)] + bytes_from(word, 0)
   claim first_piece(written + rest) == Piece { gap, count: 1, word, size: written.size }
 
-  leb128.reads_back(written + rest, gap)
   word_reads_back(word, 0, rest)
-  prove (written + rest)[leb128.encoding(gap).size + 1..] == bytes_from(word, 0) + rest
 }
 
 proof fn piece_reads_back(words: [u64]) {
@@ -164,21 +153,8 @@ proof fn piece_reads_back(words: [u64]) {
       words[index] == if index < piece.gap { 0 } else { piece.word }
     }
 
-  if words.find_where(word => word != 0) is some(gap) {
-    if words[gap] == full {
-      count = words[gap..].find_where(other => other != full) else words.size - gap
-      rest = packing(words[gap + count..])
-      prove packing(words) == leb128.encoding(gap) + [0] + leb128.encoding(count) + rest by {
-        unfold packing(words)
-      }
-
-      run_reads_back(u64(gap), u64(count), rest)
-      prove every index in gap..gap + count { words[index] == full } by {
-        prove words[gap..][index - gap] == full
-      }
-    } else {
-      one_word_reads_back(u64(gap), words[gap], packing(words[gap + 1..]))
-    }
+  if words.find_where(word => word != 0) is some(gap) and words[gap] != full {
+    one_word_reads_back(u64(gap), words[gap], packing(words[gap + 1..]))
   }
 }
 
@@ -192,8 +168,6 @@ proof fn packing_reads_back(words: [u64], index: Int) {
     if first_piece(packing(words)) is some(piece) and index >= piece.gap + piece.count {
       packing_reads_back(words[piece.gap + piece.count..], index - piece.gap - piece.count)
     }
-  } else {
-    prove packing(words).is_empty()
   }
 }
 
@@ -208,8 +182,6 @@ proof fn packing_fits(words: [u64], room: Int) {
       prove words[piece.gap + piece.count - 1] != 0
       packing_fits(words[piece.gap + piece.count..], room - piece.gap - piece.count)
     }
-  } else {
-    prove packing(words).is_empty()
   }
 }
 

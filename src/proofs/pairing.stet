@@ -71,15 +71,6 @@ spec fn Pairing.all_match(self) -> Bool {
 proof fn comes_to_a_block(pairing: Pairing, old_start: u32, new_start: u32) {
   require pairing.leads_to(:code(old_start), :code(new_start))
   claim pairing.arrives(old_start, new_start)
-
-  if pairing.old_image.has(:instruction(old_start)) {
-    images.block_goes_on(pairing.old_image, old_start, old_start)
-    prove pairing.lines_up(
-      Pair { old_place: :code(old_start), new_place: :code(new_start) },
-      old_start,
-      new_start,
-    )
-  }
 }
 
 spec fn Pairing.are_lines_alike(self, old_address: Int, new_address: Int) -> Bool {
@@ -106,18 +97,13 @@ proof fn lines_are_alike(pairing: Pairing, pair: Pair, old_address: Int, new_add
 
   if (pair.old_place, pair.new_place) is (:code(old_start), :code(new_start)) {
     prove pairing.instructions_match(old_address, new_address)
-    images.block_goes_on(pairing.old_image, old_start, old_address)
     (was, now) = (pairing.old_image.code[old_address], pairing.new_image.code[new_address])
-    prove pairing.carries(pair, :instruction(new_address))
-    prove pairing.carries(pair, :edge(:by_instruction(new_address)))
-      == pairing.has(:edge(:by_instruction(old_address)))
-    prove pairing.carries(pair, :edge(:onward(new_address)))
-      == pairing.has(:edge(:onward(old_address)))
     if (was.word, now.word) is (:address(:code(from)), :address(:code(to))) {
       if pairing.has(:edge(:by_instruction(old_address))) { comes_to_a_block(pairing, from, to) }
       prove pairing.are_edges_alike(:by_instruction(old_address), :by_instruction(new_address))
     }
 
+    // The next instruction is in this pair, or else starts the one that this pair goes on to.
     old_end = pairing.old_image.end_of_block_at(old_start)
     if old_address + 1 < old_end {
       prove pairing.lines_up(pair, old_address + 1, new_address + 1)
@@ -148,7 +134,6 @@ proof fn words_are_alike(pairing: Pairing, old_index: u32, new_index: u32, offse
       and pairing.new_image.word_at(new_index, offset) is some(:address(:code(to)))
       and pairing.has(:edge(:by_word(old_index, offset))) {
     comes_to_a_block(pairing, from, to)
-    prove pairing.carries(pair, :edge(:by_word(new_index, offset)))
   }
 }
 
@@ -216,7 +201,6 @@ proof fn step_keeps_them_alike(pairing: Pairing, was: State, now: State) {
     )
     prove semantics.step(old_image, was) == old_next and semantics.step(new_image, now) == new_next
     if (old_action, new_action) is (:load_word(old_index, offset), :load_word(new_index, _)) {
-      prove semantics.touches(old_image, was, :word(old_index, offset))
       words_are_alike(pairing, old_index, new_index, offset)
     }
 
@@ -226,7 +210,7 @@ proof fn step_keeps_them_alike(pairing: Pairing, was: State, now: State) {
         and pairing.are_edges_alike(old_edge, new_edge)
     }
 
-    prove pairing.are_states_alike(old_next, new_next) by { cases old_action }
+    prove pairing.are_states_alike(old_next, new_next)
   }
 }
 
@@ -262,15 +246,6 @@ proof fn stay_alike(pairing: Pairing, old_entry: u32, new_entry: u32, steps: Int
   } else {
     (was, now) =
       (state_after(old_image, old_entry, steps - 1), state_after(new_image, new_entry, steps - 1))
-    prove every part: Part {
-      if run_touches(old_image, old_entry, steps - 1, part)
-          or semantics.touches(old_image, was, part) {
-        pairing.has(part)
-      }
-    } by {
-      prove run_touches(old_image, old_entry, steps, part)
-    }
-
     stay_alike(pairing, old_entry, new_entry, steps - 1)
     step_keeps_them_alike(pairing, was, now)
   }

@@ -91,10 +91,6 @@ proof fn search_goes_on(walk: Walk, was: Search, now: Search, entry: u32, id: u3
   prove every other: u32 {
     if walk.awaits(was, other) { walk.awaits(now, other) }
   }
-
-  prove every other: Int {
-    if walk.is_searched(was, other) { walk.is_searched(now, other) }
-  }
 }
 
 proof fn link_is_paired(
@@ -129,7 +125,6 @@ proof fn searched_pair_matches(walk: Walk, search: Search, id: Int) {
   links = walk.links[finding.first_link..finding.end_link]
   prove walk.is_true(finding, pair) and explains(old_image, new_image, walk.pairs, links, pair)
   if (pair.old_place, pair.new_place) is (:code(old_start), :code(new_start)) {
-    prove every link in links { walk.is_followed(search, link) }
     old_end = old_image.end_of_block_at(old_start)
     prove every at in Int(old_start)..old_end {
       pairing.instructions_match(at, at - old_start + new_start)
@@ -166,16 +161,6 @@ proof fn searched_pair_matches(walk: Walk, search: Search, id: Int) {
           and pairing.words_match(was, now, :by_word(old_index, offset))
       }
     } by {
-      prove links[offset] is not :differs and walk.is_followed(search, links[offset])
-      prove explains_word(
-        old_image,
-        new_image,
-        walk.pairs,
-        links[offset],
-        old_index,
-        new_index,
-        offset,
-      )
       if (old_image.word_at(old_index, offset), new_image.word_at(new_index, offset))
           is (some(:address(from)), some(:address(to))) {
         link_is_paired(walk, search, links[offset], from, to, :by_word(old_index, offset))
@@ -199,11 +184,6 @@ proof fn some_link_is_paired(
 
   claim pairing.leads_to(from, to)
     or (walk.old_image.has(:edge(edge)) and not pairing.has(:edge(edge)))
-
-  if links.first_where(link => is_link(walk.old_image, walk.pairs, link, from, to, edge))
-      is some(link) {
-    link_is_paired(walk, search, link, from, to, edge)
-  }
 }
 
 spec fn Walk.pairs_off(self, test_name: Str, touched: BitSet, ids: BitSet) -> Bool {

@@ -115,13 +115,6 @@ spec fn stores(before: [Value], after: [Value], at: Int, value: Value) -> Bool {
   }
 }
 
-proof fn starts_in_step(image: Image, entry: Int, core: Core) {
-  require core.next == entry, core.ram.is_empty(), core.stack.is_empty(), core.callers.is_empty()
-  require core.registers.size == 16, every bits in core.registers { bits == 0 }
-  require every word in core.marks { word == 0 }
-  claim is_in_step(image, entry, 0, core)
-}
-
 proof fn operands_are_held(flash: Flash, entry: Int, steps: Int, core: Core) {
   require flash.is_of(flash.image), is_in_step(flash.image, entry, steps, core)
   require 0 <= core.next < flash.steps.size
@@ -139,7 +132,6 @@ proof fn operands_are_held(flash: Flash, entry: Int, steps: Int, core: Core) {
 
   prove is_step_at(image, core.next, step)
   prove image.code[core.next].flaw() is none
-  images.unit_is_in_its_range(image, :instruction(core.next))
   if step.op.flow is :may_continue {
     images.unit_is_in_its_range(image, :edge(:onward(core.next)))
   }
@@ -195,7 +187,7 @@ proof fn stays_in_step(flash: Flash, entry: Int, steps: Int, was: Core, now: Cor
 
   next = semantics.act(image, state, instruction, action)
   prove state_after(image, entry, steps + 1) == next
-  prove mirrors(image, next, now) by { cases action }
+  prove mirrors(image, next, now)
   step_is_marked(image, entry, steps, was.marks, now.marks)
 }
 
@@ -236,7 +228,6 @@ proof fn ends_in_step(image: Image, entry: Int, steps: Int, core: Core) {
   claim if action is :ret and core.callers.is_empty() { has_ended(image, entry, true, core.marks) }
 
   if action is :fail_test or (action is :ret and core.callers.is_empty()) {
-    step_is_marked(image, entry, steps, core.marks, core.marks)
     last = Steps { count: steps + 1 }
     prove semantics.ends(image, entry, last.count, action is :ret)
       and has_marks(image, entry, last.count, core.marks)
