@@ -80,6 +80,28 @@ test "a test that doesn't pass makes record exit with 1, even when it isn't run 
   })
 }
 
+test "a failure that involves an address doesn't show its bits" with scenarios {
+  with_tool(() => {
+    build_image("test a: expect r0, a\nret\ntest b: set r1, k\nexpect r1, 0\nret\nconst k:")
+    expect run_command("record fw.img runs") == printed(
+      [
+        "a: failed at a: expected an address, but found 0",
+        "b: failed at b+1: expected 0, but found an address",
+        "ran 2 of 2 tests, 2 failing",
+      ],
+      1,
+    )
+  })
+}
+
+test "a wrong command line is refused, so it can't pass for an empty selection" with scenarios {
+  with_tool(() => {
+    build_image("test a: ret")
+    result = run_command(each("select fw.img", "select fw.img runs --name", "selec fw.img runs"))
+    expect result.exit_code == 2 and result.stdout.is_empty() and not result.stderr.is_empty()
+  })
+}
+
 test "show lists what a test touched" with scenarios {
   with_tool(() => {
     build_image(thermostat)

@@ -49,6 +49,16 @@ test "two rings of different lengths don't pair every block with every other" {
   expect changes(ring("a", 300), ring("b", 301)) == [:split(:code(1))]
 }
 
+test "a constant that's split is listed once, in order among the changes to others" {
+  copies = List.filled_by(18, n => "copy{n}")
+  uses = copies.map(name => "push {name}").join("|")
+  declarations = copies.map(name => "const {name}:").join("|")
+  expect changes(
+    "test t: push b | {"push one |".repeat(18)} push a | ret | const a: word 1 | const one: | const b: word 2",
+    "test t: push b | {uses} | push a | ret | const a: word 3 | const b: word 4 | {declarations}",
+  ) == [:word(0, 0, 0), :split(:constant(1)), :word(2, 1, 0)]
+}
+
 fn ring(prefix: Str, size: Size) -> Text {
   jumps = List.filled_by(size, i => "{prefix}{i}: jump {prefix}{(i + 1) % size}")
   "test t: jump {prefix}0 | {jumps.join("|")}"
