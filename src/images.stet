@@ -207,7 +207,6 @@ fn divide(code: [Instruction], is_start: [Bool]) -> (List<u32>, List<u32>) {
   var block_starts = List<u32>(), block_at = List<u32>()
   for address, starts_here in is_start {
     invariant block_at.size == address
-    invariant every at in 0..address { is_in_block(code, block_at, block_starts, address, at) }
 
     if starts_here { block_starts.push(u32(address)) }
     block_at.push(u32(block_starts.size - 1))

@@ -73,7 +73,6 @@ pub fn Flash.new(image: Image) -> Flash {
   var flash = Flash { image, block_count: image.block_count(), edges_start, targets }
   for address, it in image.code {
     invariant flash.steps.size == address
-    invariant every at, step in flash.steps { is_step_at(image, at, step) }
     invariant knows_targets(image, flash.targets, address, 0, 0)
 
     word =

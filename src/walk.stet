@@ -63,8 +63,6 @@ pub fn Walk.new(old_image: Image, new_image: Image) -> Walk {
   }
 
   for label in new_image.tests() {
-    invariant walker.walk.findings.is_empty() and walker.walk.has_true_entries()
-
     old_entry = old_image.test_entry(label.name) else continue
     id = walker.pair_id(:code(old_entry), :code(label.address))
     walker.walk.entries[label.name] = id

@@ -103,8 +103,9 @@ proof fn lines_are_alike(pairing: Pairing, pair: Pair, old_address: Int, new_add
       prove pairing.are_edges_alike(:by_instruction(old_address), :by_instruction(new_address))
     }
 
-    // The next instruction is in this pair, or else starts the one that this pair goes on to.
     old_end = pairing.old_image.end_of_block_at(old_start)
+
+    // The next instruction is in this pair, or else starts the one that this pair goes on to.
     if old_address + 1 < old_end {
       prove pairing.lines_up(pair, old_address + 1, new_address + 1)
     } else if was.op.flow is :continues
@@ -173,7 +174,6 @@ proof fn step_keeps_them_alike(pairing: Pairing, was: State, now: State) {
   }
 
   if was.status is :running {
-    prove semantics.touches(old_image, was, :instruction(was.address))
     if pairing.pairs.first_where(pair => pairing.lines_up(pair, was.address, now.address))
         is some(pair) {
       lines_are_alike(pairing, pair, was.address, now.address)
