@@ -57,7 +57,7 @@ uses. It may have more. The main claims are in src/selection.stet, and most lemm
 Proved, for calls that don't panic:
 - If the records are true, a test that's left out runs the same instructions and reads the same words
   on the new build, but for where their addresses point, and passes or fails as before. So one that
-  would come to a changed instruction, or read a changed word, is selected.
+  would come to an instruction or read a word that has changed in any other way is selected.
 - The selection includes every test that has no record.
 - A run that passes or fails follows the machine's rules, and leaves a true record.
 - A true record is still true once it's carried to a new build. So the history that `record` encodes
@@ -66,12 +66,17 @@ Proved, for calls that don't panic:
   only tested.
 - A packed bit set unpacks to itself. Each word and each edge has a number of its own.
 - An instruction reads back as it was encoded.
-- No bytes can make unpacking a bit set, or checking a file's checksum, panic.
 - `select` writes no file.
+
+`stet release` also proves that no bytes can make unpacking a bit set, or checking a file's checksum,
+panic.
 
 Where the proofs stop:
 - They never say that a test is left out, or keeps its record, so selecting everything could meet
   them. That moved code selects nothing is only tested.
+- An address that now points elsewhere is proved to select a test only if that alters what it runs or
+  reads. That a branch's new target counts even if it isn't taken, or is a twin of the old one, is
+  only tested.
 - They start from a decoded image and history, and end before anything is printed or encoded. The
   assembler, the file formats, the reports, `show` and `diff` are only tested.
 - They say nothing of a run that crashes or is stopped, except that it leaves no record.
