@@ -133,6 +133,15 @@ test "a routine or a constant may become 16 copies, but 17 count as a change" {
   expect after_copying(use, declaration, 17) == [("t", "one now has too many versions to compare")]
 }
 
+test "giving 19 of 20 interrupts their own handlers doesn't select the test of the last" {
+  labels = List.filled_by(20, n => "irq{n}")
+  start = "const vectors: word {labels.join(", ")} | test t: set r1, 19 | load r1, r1, vectors"
+    + "| call r1 | ret"
+  stubs = labels.map(name => "{name}:").join("|")
+  handlers = labels[..19].map(name => "{name}: push 1 | ret").join("|")
+  expect reasons("{start} | {stubs} ret", "{start} | {handlers} | irq19: ret").is_empty()
+}
+
 test "a routine that moves away from the one that fell into it is a change" {
   expect names(
     "test t: push 1 | f: pop r1 | ret | g: ret",
