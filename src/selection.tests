@@ -1,3 +1,4 @@
+import random { Rng }
 import ./assembler { assemble }
 import ./report
 
@@ -167,4 +168,62 @@ test "a test that failed is selected only by what it touched, and one that's gon
   expect names(source, source.replace("5", "6")).is_empty()
   expect names(source, source.replace("1", "0")) == ["t"]
   expect names(source, "t: ret").is_empty()
+}
+
+// What a new build does with one of several labels that shared a routine.
+type Fate =
+  | stays
+  | gets_a_copy
+  | gets_a_longer_copy(added_at: Size)
+  | gets_a_line  // of its own, and then jumps to the shared routine
+
+// Each label has a test, which calls it by name or through a table.
+type Sharing { routine: List<Text>, fates: List<Fate> }
+
+fn Sharing.new(edit rng: Rng) -> Sharing {
+  lines: List<Text> = ["push log", "call log", "expect r0, 0", "load r1, r0, k", "bne r0, r0, log"]
+  routine = List.filled_by(rng.below(6), _ => lines[rng.below(lines.size)]) + ["ret"]
+  fates = List.filled_by(1 + rng.below(100), _ => match rng.below(4) {
+    0 => Fate.stays
+    1 => Fate.gets_a_copy
+    2 => Fate.gets_a_longer_copy(rng.below(routine.size))
+    else => Fate.gets_a_line
+  })
+
+  Sharing { routine, fates }
+}
+
+// The line that's added for label `n` is `set r5, n`.
+fn Sharing.source(self, is_parted: Bool) -> Text {
+  var others = "log: ret | const k: word 1 |", vectors = "const vectors: |", labels = ""
+  for n, fate in @fates {
+    call = if n % 2 == 0 { "call irq{n}" } else { "set r1, {n} | load r1, r1, vectors | call r1" }
+    others.add("test t{n}: {call} | ret |")
+    vectors.add("word irq{n} |")
+    added: Text = "set r5, {n}"
+    match if is_parted { fate } else { Fate.stays } {
+      :stays => labels.add("irq{n}: |")
+      :gets_a_copy => others.add("irq{n}: {@routine.join("|")} |")
+      :gets_a_longer_copy(at) =>
+        others.add("irq{n}: {(@routine[..at] + [added] + @routine[at..]).join("|")} |")
+      :gets_a_line => others.add("irq{n}: {added} | jump shared |")
+    }
+  }
+
+  "{others} {vectors} {labels} shared: {@routine.join("|")}"
+}
+
+test "however many labels are parted, each test is selected for its own added line or not at all" (
+  seed: u64,
+) {
+  var rng = random.new(seed)
+  sharing = Sharing(edit rng)
+  var due = List<(Text, Text)>()
+  for n, fate in sharing.fates {
+    if fate is :gets_a_longer_copy(_) | :gets_a_line { due.push(("t{n}", "`set r5, {n}`")) }
+  }
+
+  selected = reasons(sharing.source(is_parted: false), sharing.source(is_parted: true))
+  expect selected.size == due.size
+  for at, (name, reason) in selected { expect name == due[at].0 and reason.ends_with(due[at].1) }
 }
