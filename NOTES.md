@@ -32,8 +32,8 @@
 - Words added to the end of a constant select nothing, but an instruction that uses its size
   changes.
 - RAM addresses are plain numbers, so moving a variable changes the instructions that use it.
-- If one old block or constant stands for more than 16 places in the new build, the rest count as
-  changes.
+- Comparing two builds may go over them 16 times, which only very repetitive code needs. After that,
+  a block or constant that stands for more than 16 places in the new build counts as a change.
 - Where a constant stands for several new ones, a carried record may hold a word that the test
   doesn't read. That can select it once too often, and its next run puts the record right.
 - With no history file, `select` lists every test. A file that isn't a sound history is never

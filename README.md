@@ -46,6 +46,8 @@ to the label. A test may be selected once too often in these cases:
   That counts as a change to each instruction or word that names it.
 - The test goes through two copies of code that was one when it last ran. A copy counts as code that
   moved, and the record can't say which way the test goes in which copy.
+- The code is so repetitive that comparing it would go over both builds more than 16 times. The reason
+  then says "too many versions to compare".
 - Its record was saved by a version of rerun that didn't note the branches. Until the test next runs,
   it's taken to have used every way between the blocks that it ran.
 

@@ -301,6 +301,9 @@ pub fn Image.tests(self) -> List<Label> {
 
 pub fn Image.test_entry(self, name: Str) -> u32? { try @test_entries.get(name) }
 
+// Returns how many instructions and words it holds.
+pub fn Image.size(self) -> Int { @code.size + @constants.sum(constant => constant.words.size) }
+
 pub fn Image.block_count(self) -> Size { @block_starts.size - 1 }
 
 pub fn Image.unit_count(self) -> Size { @first_edges[@first_edges.size - 1] }

@@ -128,10 +128,21 @@ fn after_copying(use: Str, declaration: Str, count: Size) -> List<(Text, Text)> 
   )
 }
 
-test "a routine or a constant may become 16 copies, but 17 count as a change" {
+test "a routine or a constant may become any number of copies" {
   (use, declaration) = each(("call one", "one: ret"), ("load r1, r0, one", "const one: word 1"))
-  expect after_copying(use, declaration, 16).is_empty()
-  expect after_copying(use, declaration, 17) == [("t", "one now has too many versions to compare")]
+  expect after_copying(use, declaration, each(16, 17, 500)).is_empty()
+}
+
+// The test goes once round a ring of 300 constants.
+fn ring(prefix: Str, size: Size) -> Text {
+  links = List.filled_by(size, n => "const {prefix}{n}: word {prefix}{(n + 1) % size}")
+  "test t: set r1, {prefix}0 | set r2, 300 | .next: load r1, r1, 0 | sub r2, r2, 1"
+    + "| bne r2, r0, .next | ret | {links.join("|")}"
+}
+
+test "a test is selected if it comes to where the walk gave up" {
+  expect reasons(ring("a", 300), ring("b", 301))
+    == [("t", "a100 now has too many versions to compare")]
 }
 
 test "giving 19 of 20 interrupts their own handlers doesn't select the test of the last" {

@@ -22,11 +22,13 @@ part proofs/graph, proofs/retracing, proofs/carrying
 pub type Change =
   | instruction(old_address: u32, new_address: u32)
   | word(old_constant: u32, new_constant: u32, offset: Size)
-  | split(old_place: Place)  // it stands for more than `max_partners` places in the new image
+  | split(old_place: Place)  // it has many partners, and the walk gave up on this one
 
-// A place usually has one partner, but repetitive code could pair each with thousands. Calling the
-// rest changes keeps the walk linear, and can only select more tests.
-const max_partners = 16
+// A place usually has one partner, or one for each label that shared it. But repetitive code could
+// pair every place with every other. So once the walk has compared this many times what the images
+// hold, it calls a place's partners changes after this many. That keeps it linear, and can only
+// select more tests.
+const max_passes = 16
 
 // What a word comes to in the new image. The edge is the old image's. There's none for the address
 // of a constant, or for a block that always runs on into the next.
@@ -51,6 +53,7 @@ type Walker {
   matcher: Matcher,
   pair_ids: Map<Pair, u32> = Map(),
   partner_counts: Map<Place, Int> = Map(),
+  allowance: Int,  // goes down by one for each pair, and each instruction or word that's compared
 }
   claim every pair, id in @pair_ids { @walk.pairs.get(id) == pair }
 
@@ -60,6 +63,7 @@ pub fn Walk.new(old_image: Image, new_image: Image) -> Walk {
   var walker = Walker {
     walk: Walk { old_image, new_image },
     matcher: Matcher(old_image, new_image),
+    allowance: max_passes * (old_image.size() + new_image.size()),
   }
 
   for label in new_image.tests() {
@@ -106,8 +110,11 @@ fn Walker.compare(edit self, pair: Pair) -> Change? {
   )
 
   @partner_counts.increment(pair.old_place)
-  if @partner_counts[pair.old_place] > max_partners { return :split(pair.old_place) }
+  if @allowance <= 0 and @partner_counts[pair.old_place] > max_passes {
+    return :split(pair.old_place)
+  }
 
+  @allowance -= 1
   match (pair.old_place, pair.new_place) {
     (:code(old_start), :code(new_start)) => @compare_block(old_start, new_start)
     (:constant(old_index), :constant(new_index)) => {
@@ -131,7 +138,9 @@ fn Walker.compare_block(edit self, old_start: u32, new_start: u32) -> Change? {
   old_end = old_image.block_end(old_image.block_at[old_start])
   old_code = old_image.code[old_start..old_end]
   new_code = @walk.new_image.code[new_start..]
-  if @matcher.first_difference(old_code, new_code) is some(offset) {
+  difference = @matcher.first_difference(old_code, new_code)
+  @allowance -= difference else old_code.size
+  if difference is some(offset) {
     return :instruction(old_start + u32(offset), new_start + u32(offset))
   }
 
@@ -183,6 +192,7 @@ fn Walker.compare_constant(edit self, old_index: u32, new_index: u32) {
       )
     }
 
+    @allowance -= 1
     if new_words.get(offset) is some(now) and @matcher.is_same_word(was, now) {
       @add_link(was, now, @walk.old_image.word_edge(old_index, offset))
     } else {

@@ -46,17 +46,22 @@ test "what no test could reach isn't compared" {
 }
 
 test "two rings of different lengths don't pair every block with every other" {
-  expect changes(ring("a", 300), ring("b", 301)) == [:split(:code(1))]
+  // The allowance of 16 * 603 pays for the entry, 16 rounds and 23 more pairs, at 2 each.
+  expect changes(ring("a", 300), ring("b", 301)) == [:split(:code(24))]
 }
 
 test "a constant that's split is listed once, in order among the changes to others" {
-  copies = List.filled_by(18, n => "copy{n}")
-  uses = copies.map(name => "push {name}").join("|")
-  declarations = copies.map(name => "const {name}:").join("|")
+  // The allowance runs out with both ways into the ring at a73.
+  was = "const y: word 1 | {ring_of_constants("a", 300)} | const z: word 2, 0, 0"
+  now = "const y: word 3 | const z: word 4, 0, 0 | {ring_of_constants("b", 301)}"
   expect changes(
-    "test t: push b | {"push one |".repeat(18)} push a | ret | const a: word 1 | const one: | const b: word 2",
-    "test t: push b | {uses} | push a | ret | const a: word 3 | const b: word 4 | {declarations}",
-  ) == [:word(0, 0, 0), :split(:constant(1)), :word(2, 1, 0)]
+    "test t: push z | push a0 | push a0 | push y | ret | {was}",
+    "test t: push z | push b0 | push b9 | push y | ret | {now}",
+  ) == [:word(0, 0, 0), :split(:constant(74)), :word(301, 1, 0)]
+}
+
+fn ring_of_constants(prefix: Str, size: Size) -> Text {
+  List.filled_by(size, i => "const {prefix}{i}: word {prefix}{(i + 1) % size}").join("|")
 }
 
 fn ring(prefix: Str, size: Size) -> Text {
