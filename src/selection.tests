@@ -154,6 +154,12 @@ test "giving 19 of 20 interrupts their own handlers doesn't select the test of t
   expect reasons("{start} | {stubs} ret", "{start} | {handlers} | irq19: ret").is_empty()
 }
 
+test "a change is named by the label that leads to it, and not another that shared its address" {
+  start = "test t: call timer | ret"
+  expect reasons("{start} | timer: uart: ret", "{start} | timer: push 1 | ret | uart: ret")
+    == [("t", "timer was `ret` and is now `push 1`")]
+}
+
 test "a routine that moves away from the one that fell into it is a change" {
   expect names(
     "test t: push 1 | f: pop r1 | ret | g: ret",
