@@ -237,10 +237,15 @@ test "however many labels are parted, each test is selected for its own added li
   sharing = Sharing(edit rng)
   var due = List<(Text, Text)>()
   for n, fate in sharing.fates {
-    if fate is :gets_a_longer_copy(_) | :gets_a_line { due.push(("t{n}", "`set r5, {n}`")) }
+    at = match fate {
+      :stays | :gets_a_copy => continue
+      :gets_a_longer_copy(added_at) => added_at
+      :gets_a_line => 0
+    }
+
+    place: Text = if at == 0 { "irq{n}" } else { "irq{n}+{at}" }
+    due.push(("t{n}", "{place} was `{sharing.routine[at]}` and is now `set r5, {n}`"))
   }
 
-  selected = reasons(sharing.source(is_parted: false), sharing.source(is_parted: true))
-  expect selected.size == due.size
-  for at, (name, reason) in selected { expect name == due[at].0 and reason.ends_with(due[at].1) }
+  expect reasons(sharing.source(is_parted: false), sharing.source(is_parted: true)) == due
 }
