@@ -31,6 +31,8 @@
   Otherwise the reference now means something else, which is a change even if the two are alike.
 - Words added to the end of a constant select nothing, but an instruction that uses its size
   changes.
+- A change is placed by its name in the old build. Where labels shared an address, that's one which
+  leads to the change in the new build too, if any does. Other output uses the last of them.
 - RAM addresses are plain numbers, so moving a variable changes the instructions that use it.
 - Comparing two builds may go over them 16 times, which only very repetitive code needs. After that,
   a block or constant that stands for more than 16 places in the new build counts as a change.

@@ -9,9 +9,30 @@ import ./walk { Change }
 
 // Names an address by the label at or before it, as in `crc8.bit+3`. With none, it's a number.
 pub fn location(image: Image, address: u32) -> Text {
-  count = image.labels.partition_point(label => label.address <= address)
-  label = image.labels[..count].last() else return "@{address}"
-  if label.address == address { label.name } else { "{label.name}+{address - label.address}" }
+  label = labels_up_to(image, address).last() else return "@{address}"
+  offset_text(label.name, address - label.address)
+}
+
+// Names a changed instruction by its place in the old image. Of several labels that shared an
+// address there, it prefers one that leads to the new instruction too.
+fn change_location(old_image: Image, new_image: Image, old_address: u32, new_address: u32) -> Text {
+  nearest = labels_up_to(old_image, old_address).last() else return location(old_image, old_address)
+  offset = old_address - nearest.address
+  kept = labels_at(new_image, Int(new_address) - offset)
+    .last_where(label => old_image.places.get(label.name) == Place.code(nearest.address))
+  offset_text((kept else nearest).name, offset)
+}
+
+fn labels_up_to(image: Image, address: Int) -> [Label] {
+  image.labels[..image.labels.partition_point(label => label.address <= address)]
+}
+
+fn labels_at(image: Image, address: Int) -> [Label] {
+  labels_up_to(image, address)[labels_up_to(image, address - 1).size..]
+}
+
+fn offset_text(name: Str, offset: u32) -> Text {
+  if offset == 0 { name } else { "{name}+{offset}" }
 }
 
 pub data Tally { text: Text = "", failures: Size = 0 }
@@ -110,7 +131,8 @@ pub fn change_text(old_image: Image, new_image: Image, change: Change) -> Text {
     :instruction(old_address, new_address) => {
       was = instruction_text(old_image, old_image.code[old_address])
       now = instruction_text(new_image, new_image.code[new_address])
-      "{location(old_image, old_address)} was `{was}` and is now `{now}`"
+      place = change_location(old_image, new_image, old_address, new_address)
+      "{place} was `{was}` and is now `{now}`"
     }
     :word(old_index, new_index, offset) => {
       constant = old_image.constants[old_index]
