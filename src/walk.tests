@@ -25,6 +25,13 @@ test "each path stops at its first difference" {
   ) == [:instruction(2, 3), :instruction(4, 5)]
 }
 
+test "a changed word that's read just before a changed instruction is a first difference" {
+  expect changes(
+    "test t: load r1, r0, k | expect r1, 5 | ret | const k: word 5",
+    "test t: load r1, r0, k | expect r1, 6 | ret | const k: word 6",
+  ) == [:instruction(1, 1), :word(0, 0, 0)]
+}
+
 test "the walk goes on after a call, even to something that changed" {
   expect changes(
     "test t: call f | push 1 | ret | f: ret",
