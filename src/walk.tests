@@ -1,3 +1,4 @@
+import random
 import ./assembler { assemble }
 
 // A bar separates the lines of these programs.
@@ -30,6 +31,33 @@ test "a changed word that's read just before a changed instruction is a first di
     "test t: load r1, r0, k | expect r1, 5 | ret | const k: word 5",
     "test t: load r1, r0, k | expect r1, 6 | ret | const k: word 6",
   ) == [:instruction(1, 1), :word(0, 0, 0)]
+}
+
+// Line `n` uses constant `n`, directly or by its address in another, or else calls a routine that
+// does. Only that line leads to the constant, and labels divide the lines into blocks at random.
+test "a path's changed words are listed up to its first changed line, wherever blocks end" (
+  seed: u64,
+) {
+  var rng = random.new(seed)
+  size = 1 + rng.below(12)
+  changed_line = rng.below(size)
+  var was = "test t:", now = "test t:", old_words = "", new_words = "", others = ""
+  var due: List<Change> = [:instruction(u32(changed_line), u32(changed_line))]
+  for n in 0..size {
+    label: Text = if rng.below(4) == 0 { "spare{n}:" } else { "" }
+    uses: List<Text> = ["load r1, r0, k{n}", "set r2, k{n}", "push table{n}", "call f{n}"]
+    line = uses[rng.below(uses.size)]
+    was.add("{label} {line} |")
+    now.add("{label} {if n == changed_line { "pop r1" } else { line }} |")
+    others.add("const table{n}: word k{n} | f{n}: load r1, r0, k{n} | ret |")
+
+    word = rng.below(2)
+    old_words.add("const k{n}: word 0 |")
+    new_words.add("const k{n}: word {word} |")
+    if word != 0 and n < changed_line { due.push(:word(u32(n), u32(n), 0)) }
+  }
+
+  expect changes("{was} ret | {old_words} {others}", "{now} ret | {new_words} {others}") == due
 }
 
 test "the walk goes on after a call, even to something that changed" {
