@@ -34,8 +34,8 @@ const max_passes = 16
 // of a constant, or for a block that always runs on into the next.
 type Link = same | differs | leads_to(pair: u32, edge: u32?)
 
-// What comparing a pair found. Unless it's a change, a block has a link for each address in it and
-// then one for the block after it, and a constant has a link for each word.
+// What comparing a pair found. A block has a link for each address before its change, and with no
+// change, then one for the block after it. A constant has a link for each word, unless it's split.
 type Finding { change: Change?, first_link: Size, end_link: Size }
 
 pub type Walk {
@@ -101,7 +101,7 @@ fn Walker.pair_id(edit self, old_place: Place, new_place: Place) -> u32 {
   id
 }
 
-// Adds the pair's links, or returns the change that ends the walk there.
+// Adds the pair's links, and returns any change that ends the walk there.
 fn Walker.compare(edit self, pair: Pair) -> Change? {
   claim @walk.extends(old @walk)
   claim @walk.is_true(
@@ -139,12 +139,9 @@ fn Walker.compare_block(edit self, old_start: u32, new_start: u32) -> Change? {
   old_code = old_image.code[old_start..old_end]
   new_code = @walk.new_image.code[new_start..]
   difference = @matcher.first_difference(old_code, new_code)
-  @allowance -= difference else old_code.size
-  if difference is some(offset) {
-    return :instruction(old_start + u32(offset), new_start + u32(offset))
-  }
-
-  for offset, instruction in old_code {
+  matched = difference else old_code.size
+  @allowance -= matched
+  for offset, instruction in old_code[..matched] {
     // Each address before `offset` has a link to the pair that it leads to.
     invariant @walk.extends(old @walk)
       and @walk.explains_start(first_link, old_start, new_start, offset)
@@ -155,6 +152,10 @@ fn Walker.compare_block(edit self, old_start: u32, new_start: u32) -> Change? {
     }
 
     proof start_stays_explained(earlier, @walk, first_link, old_start, new_start, offset)
+  }
+
+  if difference is some(offset) {
+    return :instruction(old_start + u32(offset), new_start + u32(offset))
   }
 
   if old_code[old_code.size - 1].op.flow is not :leaves {
