@@ -146,6 +146,16 @@ test "whatever fails, the history is the old one or the new one" with scenarios 
   })
 }
 
+test "diff lists a word that's added to a constant" with scenarios {
+  with_tool(() => {
+    too_short = "test t: set r1, 1\nload r1, r1, k\nret\nconst k: word 5"
+    write_file("old.s", too_short)
+    expect run_command("build old.s old.img") == CommandResult {}
+    build_image("{too_short}, 6, 7")
+    expect run_command("diff old.img fw.img") == printed(["k[1] was past the end and is now 6"])
+  })
+}
+
 test "diff lists the first differences, and the tests that came and went" with scenarios {
   with_tool(() => {
     expect run_command("build fw.s old.img") == CommandResult {}
