@@ -130,6 +130,12 @@ pub fn Program.replace_something(edit self, edit rng: Rng) {
   }
 }
 
+pub fn Program.shorten_constants(edit self, edit rng: Rng) {
+  for edit words in @constants {
+    if rng.below(4) == 0 { words.truncate(rng.below(words.size)) }
+  }
+}
+
 pub fn Program.insert_or_remove_something(edit self, edit rng: Rng) {
   routine = rng.below(routine_count)
   at = 1 + rng.below(@routines[routine].size - 1)
@@ -265,6 +271,7 @@ pub data Trace {
   ending: Ending,
   lines: List<Line> = [],
   words: List<(Int, Int)> = [],
+  read_by: List<Size> = [],  // for each word, the position in `lines` of the one that read it
   labels: List<Int> = [],  // that it started at or jumped to
 }
 
@@ -312,6 +319,7 @@ fn Program.run(self, entry: Int, edit trace: Trace) -> Ending? {
         :number(address) => ram.get(try in_ram(address)) else :number(0)
         :constant(id, offset) => {
           trace.words.push((id, offset))
+          trace.read_by.push(trace.lines.size - 1)
           try @constants[id].get(offset)
         }
         else => return none

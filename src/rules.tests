@@ -8,6 +8,7 @@ import ./instructions { Op }
 import ./plain { Ending, Program, Trace }
 import ./report
 import ./selection
+import ./walk { Change, Walk }
 
 fn recorded(take image: Image) -> History {
   var history = History(image)
@@ -98,21 +99,64 @@ test "the change that's named is one that the test ran or read" (seed: u64) {
     trace = original.traces().first_where(trace => trace.name == chosen.name) else panic("no trace")
 
     // This is the part of the trace that the change names.
-    var named = Trace { ..trace, lines: [], words: [] }
-    match change {
-      :instruction(address, _) => {
-        (label, offset) = report.location(history.image, address).cut('+')
-        id = number_after("a_line", label) + number_after("", offset else "0")
-        named.lines = trace.lines.filter(line => line.id == id)
-      }
-      :word(index, _, offset) => {
-        id = number_after("a_constant", history.image.constants[index].name)
-        named.words = trace.words.filter(word => word == (id, Int(offset)))
-      }
-      :split(_) => {}
+    site = site_of(change, history.image)
+    named = Trace {
+      ..trace,
+      lines: trace.lines.filter(line => site == Site.line(line.id)),
+      words: trace.words.filter(((id, offset)) => site == Site.word(id, offset)),
     }
 
     expect met_a_change(named, original, edited)
+  }
+}
+
+// A line or a word of the model, by its id.
+type Site = line(Int) | word(Int, offset: Int)
+
+fn site_of(change: Change, old_image: Image) -> Site {
+  match change {
+    :instruction(address, _) => {
+      (label, offset) = report.location(old_image, address).cut('+')
+      :line(number_after("a_line", label) + number_after("", offset else "0"))
+    }
+    :word(index, _, offset) =>
+      :word(number_after("a_constant", old_image.constants[index].name), offset)
+    :split(_) => panic("the model's programs aren't that repetitive")
+  }
+}
+
+fn first_change_met(trace: Trace, original: Program, edited: Program) -> Site? {
+  lines = edited.routines.flatten()
+  first_line = trace.lines.find_where(line => not lines.has(line))
+  for at, (id, offset) in trace.words {
+    if trace.read_by[at] < (first_line else trace.lines.size)
+        and original.constants[id].get(offset) != edited.constants[id].get(offset) {
+      return :word(id, offset)
+    }
+  }
+
+  :line(trace.lines[try first_line].id)
+}
+
+test "a diff has the first change that each test meets, even one that crashes" (seed: u64) {
+  var rng = random.new(seed)
+  for _ in 0..8 {
+    var original = Program(edit rng)
+    var edited = copy original
+    for _ in 0..rng.below(10) { edited.replace_something(edit rng) }
+    original.shorten_constants(edit rng)
+    edited.shorten_constants(edit rng)
+
+    old_image = assemble(original.source(edit rng, "a"))
+    new_image = assemble(edited.source(edit rng, "a"))
+    listed = Walk(old_image, new_image).changes().map(change => site_of(change, old_image))
+    for trace in original.traces() {
+      var site = first_change_met(trace, original, edited) else continue
+
+      // The first word that's added to a constant stands for the rest.
+      if site is :word(id, offset) { site = :word(id, min(offset, original.constants[id].size)) }
+      expect listed.has(site)
+    }
   }
 }
 
