@@ -30,7 +30,7 @@
 - Renaming a label or a constant selects nothing, if the old name is gone and the new one is new.
   Otherwise the reference now means something else, which is a change even if the two are alike.
 - Words added to the end of a constant select nothing, but an instruction that uses its size
-  changes.
+  changes. `diff` lists the first of them.
 - A change is placed by its name in the old build. Where labels shared an address, that's one which
   leads to the change in the new build too, if any does. Other output uses the last of them.
 - RAM addresses are plain numbers, so moving a variable changes the instructions that use it.

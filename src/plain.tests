@@ -272,7 +272,7 @@ pub data Trace {
   lines: List<Line> = [],
   words: List<(Int, Int)> = [],
   read_by: List<Size> = [],  // for each word, the position in `lines` of the one that read it
-  labels: List<Int> = [],  // that it started at or jumped to
+  labels: List<Int> = [],    // that it started at or jumped to
 }
 
 pub fn Program.traces(self) -> List<Trace> {

@@ -135,13 +135,17 @@ pub fn change_text(old_image: Image, new_image: Image, change: Change) -> Text {
       "{place} was `{was}` and is now `{now}`"
     }
     :word(old_index, new_index, offset) => {
-      constant = old_image.constants[old_index]
-      was = word_text(old_image, constant.words[offset])
-      now = new_image.constants[new_index].words.get(offset).map(word => word_text(new_image, word))
-      "{constant.name}[{offset}] was {was} and is now {now else "past the end"}"
+      was = contents_text(old_image, old_index, offset)
+      now = contents_text(new_image, new_index, offset)
+      "{old_image.constants[old_index].name}[{offset}] was {was} and is now {now}"
     }
     :split(place) => "{place_text(old_image, place)} now has too many versions to compare"
   }
+}
+
+fn contents_text(image: Image, constant: u32, offset: Size) -> Text {
+  word = image.constants[constant].words.get(offset) else return "past the end"
+  word_text(image, word)
 }
 
 // Writes an instruction as the assembler reads it.

@@ -168,7 +168,7 @@ fn Walker.compare_block(edit self, old_start: u32, new_start: u32) -> Change? {
   none
 }
 
-// Words that have been added at the end don't matter, since a run that reads past the end has no
+// Words that have been added at the end select nothing, since a run that reads past the end has no
 // record.
 fn Walker.compare_constant(edit self, old_index: u32, new_index: u32) {
   spec first_link = (old @walk).links.size
@@ -227,6 +227,10 @@ pub fn Walk.changes(self) -> List<Change> {
     for offset, link in @links[finding.first_link..finding.end_link] {
       if link is :differs { changes.add(word_change(@pairs[id], offset)) }
     }
+
+    if finding.change is none and @first_added_word(@pairs[id]) is some(added) {
+      changes.add(added)
+    }
   }
 
   changes.keys().sorted_by(change => match change {
@@ -234,6 +238,14 @@ pub fn Walk.changes(self) -> List<Change> {
     :word(index, _, offset) => (1, index, Int(offset))
     :split(:constant(index)) => (1, index, 0)
   })
+}
+
+// Only a run that crashed on the old image can come to such a word, so it has no link.
+fn Walk.first_added_word(self, pair: Pair) -> Change? {
+  (:constant(old_index), :constant(new_index)) = (pair.old_place, pair.new_place) else return none
+  size = @old_image.constants[old_index].words.size
+  if @new_image.constants[new_index].words.size <= size { return none }
+  :word(old_index, new_index, size)
 }
 
 // Returns a change that the test came to, or none if it would run just as before on the new image.
