@@ -6,7 +6,16 @@
   images can't say which `ret` is new. It's taken as moved, so it selects nothing.
 - **Which of several changes would a test "really meet"?** Any on the path of its recorded run, and
   usually the first. A record doesn't keep the order, so an earlier change may turn the test away
-  before it gets to the one that's named.
+  before it gets to the one that's named. Say a word becomes 0, and the test reads it, divides by it
+  and then runs a changed line of the same block. The line is named, and `diff` lists both.
+- **Has a branch changed if its target is deleted, and it's pointed at new code under a new name?**
+  Two images can't tell that from renaming the target and editing it, so it's taken as that. A test
+  that takes the branch is selected, and one that only passes it isn't.
+- **Should `build` refuse to replace a file that isn't an image?** It refuses only its own source.
+  So `rerun build main.s util.s` overwrites util.s, and naming a history there overwrites that.
+- **Is an image with no tests a mistake?** It's allowed: `record` exits with 0, and drops every
+  record. A source whose lines end in a bare CR builds one if it starts with a comment, since only
+  LF and CR LF end a line.
 
 ## Rules that must always hold
 1. A test that would come to a changed or added instruction, or that read a changed constant, is

@@ -78,7 +78,8 @@ Where the proofs stop:
   them. That moved code selects nothing is only tested.
 - An address that now points elsewhere is proved to select a test only if that alters what it runs or
   reads. That a branch's new target counts even if it isn't taken, or is a twin of the old one, is
-  only tested.
+  only tested. It doesn't count where it looks like a renaming, with the old name gone and a new one
+  in its place.
 - They start from a decoded image and history, and end before anything is printed or encoded. The
   assembler, the file formats, the reports, `show` and `diff` are only tested.
 - They say nothing of a run that crashes or is stopped, except that it leaves no record.
@@ -94,11 +95,14 @@ Tested against a plain model, on generated programs and edits (src/rules.tests).
   never put a line in the place of one just like it, which would count as that line, moved.
 - Of several added lines that don't alter a test's path, the one that's named is one that it comes to.
 - Moving and renaming everything selects no test that has a record.
+- When lines or words are replaced, or constants grow or shrink, `diff` has the first change that each
+  test meets. The first word that's added to a constant stands for the rest.
 - Over a series of edits of any kind, a test that's left out would have ended the same way, and its
   carried record has all that a fresh one would.
 
-Also tested: that a damaged file is refused, that an older history still opens, and that a history
-survives a kill, a power cut or a second `record` at the same time.
+Also tested: that parting up to 100 labels which shared a routine selects just the tests whose code
+changed, each under its own label; that a damaged file is refused; that an older history still opens;
+and that a history survives a kill, a power cut or a second `record` at the same time.
 
 Checked at run time, whenever a file is read: its checksum, an image's instructions and addresses, and
 that each record is of a test, fits the image and has that test's first block.

@@ -1,4 +1,4 @@
-// Reads one line of assembly language. README.md describes the language.
+// Reads one line of assembly language. MACHINE.md describes the language.
 import scan { Scanner }
 import ./images { name_bytes }
 import ./instructions { Op, Register }
