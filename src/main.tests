@@ -43,6 +43,19 @@ test "a build that's refused writes nothing" with scenarios {
   })
 }
 
+test "build leaves alone a source or a history that's named as its image" with scenarios {
+  with_tool(() => {
+    build_image("test a: ret")
+    expect run_command("record fw.img runs").exit_code == 0
+    write_file("util.s", "helper:\n  ret\n")
+
+    name = each("util.s", "runs")
+    original = read_file_bytes(name)
+    expect run_command("build fw.s {name}") == refused("{name}: it isn't a rerun image")
+    expect read_file_bytes(name) == original
+  })
+}
+
 test "record runs the tests that have no record, or those that it's told to" with scenarios {
   with_tool(() => {
     build_image("test a: ret\ntest b: ret\ntest c: ret")
