@@ -1,7 +1,8 @@
 // These tests run the real main on a simulated machine.
+import random
 import server/scenarios {
-  CommandResult, check_all_or_nothing, check_concurrent, read_file, read_file_bytes, run_command,
-  write_file,
+  CommandResult, check_all_or_nothing, check_concurrent, main_host, read_file, read_file_bytes,
+  run_command, write_file,
 }
 
 const thermostat: Str = embed "../examples/thermostat.s"
@@ -53,6 +54,69 @@ test "build leaves alone a source or a history that's named as its image" with s
     original = read_file_bytes(name)
     expect run_command("build fw.s {name}") == refused("{name}: it isn't a rerun image")
     expect read_file_bytes(name) == original
+  })
+}
+
+// Fills the folder with a file of each kind, and returns their names and one that's free. Only
+// those that end in .img may be built over.
+fn files_of_each_kind(edit rng: random.Rng) -> List<Text> {
+  build_image("test a: ret")
+  expect run_command("record fw.img runs").exit_code == 0
+
+  image = read_file_bytes("fw.img") else panic("it was just built")
+  var flipped = copy image
+  flipped[rng.below(4)] ^= u8(1 + rng.below(255))
+  files: List<(Text, List<u8>)> = [
+    ("other.s", concat(["{["b", "RRI", "RRI1", "RRI1_b"][rng.below(4)]}: ret\ntest b: ret"])),
+    ("bad.s", concat(["jump away"])),
+    ("short", image[..1 + rng.below(3)]),
+    ("flipped", flipped),
+    ("damaged.img", image[..4 + rng.below(image.size - 4)]),
+    ("empty.img", []),
+  ]
+  for (name, contents) in files { write_file(name, contents) }
+
+  files.map(((name, _)) => name) + ["fw.s", "fw.img", "runs", "new.img"]
+}
+
+fn all_files() -> Map<Text, List<u8>> { main_host().edit_disk(disk => copy disk.files) }
+
+test "build replaces an image, even a damaged one, or an empty file, and nothing else" (seed: u64)
+    with scenarios {
+  with_tool(() => {
+    var rng = random.new(seed)
+    names = files_of_each_kind(edit rng)
+    write_file("main.s", "test main: ret")
+
+    var due = all_files()
+    for name in names {
+      result = run_command("build main.s {name}")
+      if name.ends_with(".img") {
+        expect result == CommandResult {}
+        due[name] = image_file.encode(assembler.assemble("test main: ret"))
+      } else {
+        expect result == refused("{name}: it isn't a rerun image")
+      }
+
+      expect all_files() == due
+    }
+  })
+}
+
+test "whichever files a command is given, if it refuses them it changes none" (seed: u64)
+    with scenarios {
+  with_tool(() => {
+    var rng = random.new(seed)
+    names = files_of_each_kind(edit rng)
+    for _ in 0..10 {
+      command = ["build", "record", "record --all", "select", "show", "diff"][rng.below(6)]
+      files = all_files()
+      result =
+        run_command("{command} {names[rng.below(names.size)]} {names[rng.below(names.size)]}")
+      if result.exit_code != 0 {
+        expect result.exit_code == 2 and result.stdout.is_empty() and all_files() == files
+      }
+    }
   })
 }
 
