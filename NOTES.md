@@ -11,8 +11,9 @@
 - **Has a branch changed if its target is deleted, and it's pointed at new code under a new name?**
   Two images can't tell that from renaming the target and editing it, so it's taken as that. A test
   that takes the branch is selected, and one that only passes it isn't.
-- **Should `build` refuse to replace a file that isn't an image?** It refuses only its own source.
-  So `rerun build main.s util.s` overwrites util.s, and naming a history there overwrites that.
+- **Is a source that starts with `RRI1`, as every image does, a damaged image?** Its first label can
+  be `RRI1:`. `build` must never destroy a source, so it won't replace such a file if it assembles.
+  One with a mistake in it can't be told from a damaged image, and is replaced.
 - **Is an image with no tests a mistake?** It's allowed: `record` exits with 0, and drops every
   record. A source whose lines end in a bare CR builds one if it starts with a comment, since only
   LF and CR LF end a line.
@@ -29,6 +30,8 @@
 7. A damaged image or history is refused, and never read as "nothing to rerun".
 8. An added instruction selects no recorded test that wouldn't come to it, whether the record is
    fresh or carried. README.md gives the exceptions.
+9. A command that refuses its input leaves every file as it was.
+10. `build` never destroys a source or a history.
 
 ## Other rules that a user would notice
 - Adding or removing a `jump` is a change. Reordering routines, constants, or blocks that already

@@ -25,7 +25,7 @@ Build it with `stet release -o out/rerun`, and put out/ on your PATH. Then:
 
 | Command | What it does |
 |-|-|
-| `build SOURCE IMAGE` | Assembles a source file. |
+| `build SOURCE IMAGE` | Assembles a source file. It replaces an ordinary file, even through a link, only if that's empty or an image. A damaged image counts if it still starts with `RRI1`. |
 | `select IMAGE HISTORY` | Lists the tests to rerun, and why. `--names` leaves out why. The total goes to standard error. |
 | `record IMAGE HISTORY [TEST...]` | Runs those tests, or the named ones, or `--all`, and records what they touch. The records of tests that no change affects are carried to the new build. `--max-steps N` limits each run, by default to 100 million instructions. |
 | `show HISTORY TEST` | Lists the blocks and words that a test touched. |

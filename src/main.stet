@@ -3,7 +3,7 @@ import cli
 import io
 import system
 import ./assembler
-import ./envelope { Unreadable }
+import ./envelope { Kind, Unreadable }
 import ./histories { History }
 import ./image_file
 import ./images { Image, Label }
@@ -51,8 +51,39 @@ fn build(source: Path, image: Path) -> u8 {
     fail Refusal { message: "{source}:{error.line}: {error.message}" }
   }
 
-  io.save(image, image_file.encode(built))
+  save_image(image, image_file.encode(built))
   0
+}
+
+fn save_image(path: Path, file: [u8]) {
+  if io.stat(path) is not none {
+    check_replaceable(path)
+    io.save(path, file)
+  } else {
+    // `record` may be creating a history of this name, so take turns with it.
+    io.update(path, _ => {
+      check_replaceable(path)
+      copy file
+    })
+  }
+}
+
+// Refuses an ordinary file unless it's empty or an image, which may be damaged.
+fn check_replaceable(path: Path) {
+  found = io.stat(path) else return
+  if found.kind is not :file or found.size == 0 { return }
+
+  // A source can start with those bytes too, if its first label does.
+  magic = Kind.image.magic
+  if io.open(path).read_exact(0, magic.size) != magic.bytes or is_source(io.read(path)) {
+    fail Refusal { message: "{path}: {Unreadable.is_not(:image)}" }
+  }
+}
+
+fn is_source(file: [u8]) -> Bool {
+  text = file.utf8() else return false
+  _ = assembler.assemble(text) catch _ { return false }
+  true
 }
 
 // Runs the named tests, or else those that `select` would list. Returns 1 if any that was asked

@@ -215,6 +215,16 @@ test "two commands that record at once both keep their runs" with scenarios {
   })
 }
 
+test "a build takes turns with another command that creates the same file" with scenarios {
+  with_tool(() => {
+    build_image("test a: ret")
+    write_file("other.s", "test b: ret")
+    (build, other) = ("build fw.s new", each("record fw.img new", "build other.s new"))
+    (first, second) = each((build, other), (other, build))
+    check_concurrent(first, second)
+  })
+}
+
 test "whatever fails, the history is the old one or the new one" with scenarios {
   with_tool(() => {
     build_image("test a: ret\ntest b: ret")
