@@ -206,6 +206,20 @@ test "record leaves alone a file that isn't a sound history" with scenarios {
   })
 }
 
+test "an image with no tests isn't a clean run, and costs no record" with scenarios {
+  with_tool(() => {
+    build_image(thermostat)
+    expect run_command("record fw.img runs").exit_code == 0
+
+    build_image("helper: ret")
+    expect run_command("{each("record", "select")} fw.img runs")
+      == refused("fw.img: it has no tests")
+
+    build_image(thermostat)
+    expect run_command("select fw.img runs") == CommandResult { stderr: "selected 0 of 8 tests\n" }
+  })
+}
+
 test "two commands that record at once both keep their runs" with scenarios {
   with_tool(() => {
     build_image("test a: ret\ntest b: ret")
