@@ -299,6 +299,8 @@ pub fn Image.tests(self) -> List<Label> {
   @labels.filter(label => label.is_test)
 }
 
+pub fn Image.has_tests(self) -> Bool { @labels.any(label => label.is_test) }
+
 pub fn Image.test_entry(self, name: Str) -> u32? { try @test_entries.get(name) }
 
 // Returns how many instructions and words it holds.

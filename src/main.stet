@@ -42,6 +42,10 @@ claim before History.encode(history) {
   history.is_true() or any histories.decode(_) returned loaded { not loaded.is_true() }
 }
 
+// An image with no tests would pass for a clean run, and leave the history with no records.
+claim before selection.select(_, image) { image.has_tests() }
+claim before History.encode(history) { history.image.has_tests() }
+
 fn build(source: Path, image: Path) -> u8 {
   if io.is_same_file(source, image) {
     fail Refusal { message: "the image would replace its source" }

@@ -220,6 +220,35 @@ test "an image with no tests isn't a clean run, and costs no record" with scenar
   })
 }
 
+test "only build and diff accept a program with no tests, whatever the options" with scenarios {
+  with_tool(() => {
+    build_image("test a: ret")
+    expect run_command("build fw.s old.img") == CommandResult {}
+    expect run_command("record fw.img runs").exit_code == 0
+    write_file("junk", "RRH1 and then junk")
+
+    build_image(each("", "; test a: ret", "a: ret", "const a: word 1"))
+    expect run_command("diff old.img fw.img") == printed(["test a is gone"])
+    expect run_command("diff fw.img old.img") == printed(["test a is new"])
+
+    files = all_files()
+    for history in ["runs", "junk", "none"] {
+      for (command, options) in [
+        ("select", ""),
+        ("select", "--names"),
+        ("record", ""),
+        ("record", "--all"),
+        ("record", "a"),
+        ("record", "--max-steps 0"),
+      ] {
+        expect run_command("{command} fw.img {history} {options}")
+          == refused("fw.img: it has no tests")
+        expect all_files() == files
+      }
+    }
+  })
+}
+
 test "two commands that record at once both keep their runs" with scenarios {
   with_tool(() => {
     build_image("test a: ret\ntest b: ret")
