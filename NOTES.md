@@ -14,9 +14,6 @@
 - **Is a source that starts with `RRI1`, as every image does, a damaged image?** Its first label can
   be `RRI1:`. `build` must never destroy a source, so it won't replace such a file if it assembles.
   One with a mistake in it can't be told from a damaged image, and is replaced.
-- **Is an image with no tests a mistake?** It's allowed: `record` exits with 0, and drops every
-  record. A source whose lines end in a bare CR builds one if it starts with a comment, since only
-  LF and CR LF end a line.
 
 ## Rules that must always hold
 1. A test that would come to a changed or added instruction, or that read a changed constant, is

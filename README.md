@@ -33,7 +33,8 @@ Build it with `stet release -o out/rerun`, and put out/ on your PATH. Then:
 
 A history holds a compressed bit set for each test, and the image that they belong to, so the old
 build needn't be kept. The exit code is 1 if `record` leaves a test failing, and 2 if a command
-couldn't do its job. [MACHINE.md](MACHINE.md) describes the machine and its assembly language.
+couldn't do its job. `select` and `record` refuse an image with no tests, which `build` and `diff`
+accept. [MACHINE.md](MACHINE.md) describes the machine and its assembly language.
 
 With a million instructions, a million words of constants and 10,000 tests, each command takes about
 a second on four cores, and the records take 8 MB.
@@ -69,6 +70,8 @@ Proved, for calls that don't panic:
 - A packed bit set unpacks to itself. Each word and each edge has a number of its own.
 - An instruction reads back as it was encoded.
 - `select` writes no file.
+- `select` never picks from an image with no tests, and `record` never encodes a history of one. The
+  refusal's exit code and message are only tested.
 
 `stet release` also proves that no bytes can make unpacking a bit set, or checking a file's checksum,
 panic.

@@ -93,7 +93,7 @@ fn is_source(file: [u8]) -> Bool {
 // Runs the named tests, or else those that `select` would list. Returns 1 if any that was asked
 // about isn't known to pass.
 fn record(image_path: Path, history_path: Path, names: [Text], options: RecordOptions) -> u8 {
-  image = read_image(image_path)
+  image = read_image_with_tests(image_path)
   wanted = if names.is_empty() { image.tests() } else { tests_named(image, names) }
   reruns_all = options.all or not names.is_empty()
 
@@ -133,7 +133,7 @@ fn select(image_path: Path, history_path: Path, options: SelectOptions) -> u8 {
   // Asking which tests to run changes nothing.
   claim never uses files except [files.read]
 
-  image = read_image(image_path)
+  image = read_image_with_tests(image_path)
   history = decode_history(
     history_path,
     io.read(history_path),
@@ -188,6 +188,14 @@ fn read_image(path: Path) -> Image {
   image_file.decode(io.read(path)) catch Unreadable(why) {
     fail Refusal { message: "{path}: {why}" }
   }
+}
+
+fn read_image_with_tests(path: Path) -> Image {
+  claim if succeeds { result.has_tests() }
+
+  image = read_image(path)
+  if not image.has_tests() { fail Refusal { message: "{path}: it has no tests" } }
+  image
 }
 
 fn decode_history(path: Path, file: [u8]) -> History {
