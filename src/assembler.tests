@@ -51,3 +51,13 @@ test "a mistake is reported with its line" {
 test "each escape in a string gives its byte" {
   expect assemble(`const k: word "\n\r\t\\\"\'"`) == assemble("const k: word 10, 13, 9, 92, 34, 39")
 }
+
+test "a carriage return doesn't hide code in a comment" {
+  (source, line) = each(
+    ("test a:\n  set r1, 1 ; c\r  expect r1, 2\n  ret\n", 2),
+    ("; the tests\rtest a:\r  ret\r", 1),
+  )
+  expect assemble(source) fails SourceError(error)
+    and error.line == line
+    and error.message.contains("carriage return")
+}
