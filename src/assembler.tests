@@ -1,3 +1,5 @@
+import random
+
 const thermostat: Str = embed "../examples/thermostat.s"
 
 test "names can be used before they're declared, and local ones belong to the label above" {
@@ -60,4 +62,31 @@ test "a carriage return doesn't hide code in a comment" {
   expect assemble(source) fails SourceError(error)
     and error.line == line
     and error.message.contains("carriage return")
+}
+
+const every_construct = """
+  ; a comment
+
+  define limit 0x10
+  const k: word "a;\\r", 'b', '\\r', #k ; and another
+  test t: set r1, limit
+  .end: ret
+  """
+
+test "a CR before an LF changes nothing, and one anywhere else is a mistake on its line" (
+  seed: u64,
+) {
+  var rng = random.new(seed)
+  lines = every_construct.lines().map(line => "{line}{["\n", "\r\n"][rng.below(2)]}")
+  source = if rng.below(2) == 0 { lines.join("") } else { lines.join("").trim_end() }
+  for at in 0..=source.size {
+    (start, rest) = (source[..at], source[at..])
+    if rest.starts_with("\n") and not start.ends_with("\r") {
+      expect assemble("{start}\r{rest}") == assemble(every_construct)
+    } else {
+      expect assemble("{start}\r{rest}") fails SourceError(error)
+        and error.line == 1 + start.count("\n")
+        and error.message.contains("carriage return")
+    }
+  }
 }
