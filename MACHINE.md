@@ -55,4 +55,6 @@ The last instruction in a program has to be `ret` or `jump`.
 A word is written as `12`, `-1`, `0xff`, `'a'`, `#constant` or a name, which may be declared later.
 A string gives a word for each of its bytes, and can have `\n`, `\r`, `\t`, `\\`, `\"` and `\'`.
 
+A line ends with LF or CR LF. Any other carriage return is a mistake, even in a comment or in quotes.
+
 The format of an image is at the top of src/image_file.stet.

@@ -36,6 +36,9 @@ test "a build that's refused writes nothing" with scenarios {
   with_tool(() => {
     write_file("bad.s", "ret\njump away")
     expect run_command("build bad.s fw.img") == refused("bad.s:2: away isn't declared")
+    write_file("cr.s", "test a:\n  set r1, 1 ; c\r  expect r1, 2\n  ret\n")
+    expect run_command("build cr.s fw.img")
+      == refused("cr.s:2: expected a line feed after the carriage return")
     expect run_command("build none.s fw.img") == refused("none.s: no such file or folder")
     expect read_file_bytes("fw.img") is none
 

@@ -18,8 +18,12 @@ pub data Written { op: Op, a: Register, b: Register, c: Register, term: Term }
 
 pub data Mistake { message: Text }
 
-// A line has any number of labels, and then at most one other statement.
+// A line has any number of labels, and then at most one other statement. It comes without its LF or
+// CR LF.
 pub fn parse_line(line: Str) -> List<Statement> fails Mistake {
+  // An editor may show a new line there, while a comment would run on over it.
+  if line.has('\r') { fail expected("a line feed after the carriage return") }
+
   var scanner = scan.new(line, scan.Comments { line: ";" }), statements = List<Statement>()
   while scanner.skip_to_token() is not none {
     word = scanner.eat_word(name_bytes)
