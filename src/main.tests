@@ -330,6 +330,29 @@ test "select lists each test to rerun with the change responsible" with scenario
   })
 }
 
+test "a label that becomes a constant of the same name is reported as that" with scenarios {
+  with_tool(() => {
+    tests = "test a:\n push f\n ret\ntest b:\n load r1, r0, menu\n expect r1, 7\n ret\n"
+      + "test c:\n set r1, 1\n load r1, r1, menu\n ret\n"
+    build_image("const menu: word 7, f\nf:\n ret\n{tests}")
+    expect run_command("build fw.s old.img") == CommandResult {}
+    expect run_command("record fw.img runs")
+      == printed(["a: passed", "b: passed", "c: passed", "ran 3 of 3 tests, 0 failing"])
+
+    build_image("const menu: word 7, f\nconst f: word 1\n{tests}".replace("\n", "\r\n"))
+    lines = printed([
+      "a: a was `push f` and is now `push f` (f was a label and is now a constant)",
+      "c: menu[1] was f and is now f (f was a label and is now a constant)",
+    ])
+    expect run_command("select fw.img runs")
+      == CommandResult { ..lines, stderr: "selected 2 of 3 tests\n" }
+    expect run_command("diff fw.img old.img") == printed([
+      "a was `push f` and is now `push f` (f was a constant and is now a label)",
+      "menu[1] was f and is now f (f was a constant and is now a label)",
+    ])
+  })
+}
+
 test "select lists every test if there's no history, and refuses a damaged one" with scenarios {
   with_tool(() => {
     build_image("test a: ret")
