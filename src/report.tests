@@ -1,4 +1,7 @@
+import random { Rng }
 import ./assembler { assemble }
+import ./images { Constant }
+import ./walk { Walk }
 
 test "an address is named by the nearest label before it" {
   image = assemble("ret\nf: push 1\npush 2\n.end: ret")
@@ -28,4 +31,80 @@ test "each kind of change" {
     (Change.split(:constant(0)), "k now has too many versions to compare"),
   )
   expect change_text(old_image, new_image, change) == text
+}
+
+// The last operand of an instruction or a word: how it reads, and what it is.
+type Operand { text: Text, kind: Text }
+
+// An image from another assembler can have a name that reads like a number or a register.
+fn Operand.new(edit rng: Rng, may_be_register: Bool) -> Operand {
+  kind = ["label", "constant", "number", "register"][rng.below(if may_be_register { 4 } else { 3 })]
+  texts: List<Text> = match kind {
+    "number" => ["7", "0x100"]
+    "register" => ["r1", "r2"]
+    else => ["f", "g", "7", "r1"]
+  }
+
+  Operand { text: texts[rng.below(texts.size)], kind }
+}
+
+// Returns an image whose test `t` has the operand after `start`, which may be that of constant `k`.
+fn Operand.image(self, edit rng: Rng, start: Str) -> Image {
+  (written, declaration): (Str, Str) = match @kind {
+    "label" => ("x", ["x: ret", "alias: x: ret"][rng.below(2)])
+    "constant" => ("x", "const x: word 1")
+    else => (@text, "")
+  }
+
+  var pieces: List<Text> = [declaration, "const pad:\npad_code: ret"]
+  pieces.push(
+    if start == "word" {
+      "test t: push k\nret\nconst k: word {written}"
+    } else {
+      "test t: {start} {written}\nret"
+    }
+  )
+
+  rng.shuffle(edit pieces)
+  image = assemble(pieces.join("\n"))
+  Image(
+    image.code,
+    image.constants.map(constant => Constant { ..constant, name: @renamed(constant.name) }),
+    image.labels.map(label => Label { ..label, name: @renamed(label.name) }),
+  )
+}
+
+fn Operand.renamed(self, name: Str) -> Text {
+  if name == "x" { @text } else { name }
+}
+
+test "whatever an operand becomes, the words for the change show a difference" (seed: u64) {
+  var rng = random.new(seed)
+  for _ in 0..20 {
+    is_word = rng.below(3) == 0
+    starts =
+      List.filled_by(2, _ => if is_word { "word" } else { ["push", "set r3,"][rng.below(2)] })
+    (was, now) = (Operand(edit rng, not is_word), Operand(edit rng, not is_word))
+    (old_image, new_image) = (was.image(edit rng, starts[0]), now.image(edit rng, starts[1]))
+    lines =
+      Walk(old_image, new_image).changes().map(change => change_text(old_image, new_image, change))
+
+    is_renamed = was.kind == now.kind and was.kind is "label" | "constant"
+    if starts[0] == starts[1] and (was == now or is_renamed) {
+      expect lines.is_empty()
+      continue
+    }
+
+    var due: Text = if is_word {
+      "k[0] was {was.text} and is now {now.text}"
+    } else {
+      "t was `{starts[0]} {was.text}` and is now `{starts[1]} {now.text}`"
+    }
+
+    if starts[0] == starts[1] and was.text == now.text {
+      due.add(" ({was.text} was a {was.kind} and is now a {now.kind})")
+    }
+
+    expect lines == [due]
+  }
 }
