@@ -29,6 +29,7 @@
    fresh or carried. README.md gives the exceptions.
 9. A command that refuses its input leaves every file as it was.
 10. `build` never destroys a source or a history.
+11. A change is never reported in words that show no difference.
 
 ## Other rules that a user would notice
 - Adding or removing a `jump` is a change. Reordering routines, constants, or blocks that already
@@ -42,6 +43,9 @@
   changes. `diff` lists the first of them.
 - A change is placed by its name in the old build. Where labels shared an address, that's one which
   leads to the change in the new build too, if any does. Other output uses the last of them.
+- Where both sides of a change read alike, its line ends with what the name was and is now, as in
+  `(f was a label and is now a constant)`. In an image from another assembler, a name such as `7` or
+  `r1` can also have been a number or a register.
 - RAM addresses are plain numbers, so moving a variable changes the instructions that use it.
 - Comparing two builds may go over them 16 times, which only very repetitive code needs. After that,
   a block or constant that stands for more than 16 places in the new build counts as a change.

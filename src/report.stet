@@ -129,36 +129,58 @@ pub fn reason_text(old_image: Image, new_image: Image, reason: Reason) -> Text {
 pub fn change_text(old_image: Image, new_image: Image, change: Change) -> Text {
   match change {
     :instruction(old_address, new_address) => {
-      was = instruction_text(old_image, old_image.code[old_address])
-      now = instruction_text(new_image, new_image.code[new_address])
+      (before, after) = (old_image.code[old_address], new_image.code[new_address])
+      (was, now) = (instruction_text(old_image, before), instruction_text(new_image, after))
       place = change_location(old_image, new_image, old_address, new_address)
-      "{place} was `{was}` and is now `{now}`"
+      line: Text = "{place} was `{was}` and is now `{now}`"
+      if was != now { return line }
+      line + kinds_text(operand_text(old_image, before), operand_kind(before), operand_kind(after))
     }
     :word(old_index, new_index, offset) => {
-      was = contents_text(old_image, old_index, offset)
-      now = contents_text(new_image, new_index, offset)
-      "{old_image.constants[old_index].name}[{offset}] was {was} and is now {now}"
+      before = old_image.constants[old_index].words.get(offset)
+      after = new_image.constants[new_index].words.get(offset)
+      (was, now) = (contents_text(old_image, before), contents_text(new_image, after))
+      line: Text = "{old_image.constants[old_index].name}[{offset}] was {was} and is now {now}"
+      if was == now and (before, after) is (some(old_word), some(new_word)) {
+        line + kinds_text(was, word_kind(old_word), word_kind(new_word))
+      } else {
+        line
+      }
     }
     :split(place) => "{place_text(old_image, place)} now has too many versions to compare"
   }
 }
 
-fn contents_text(image: Image, constant: u32, offset: Size) -> Text {
-  word = image.constants[constant].words.get(offset) else return "past the end"
-  word_text(image, word)
+// Where both sides of a change read alike, one name has become another kind of thing.
+fn kinds_text(name: Str, old_kind: Str, new_kind: Str) -> Text {
+  " ({name} was a {old_kind} and is now a {new_kind})"
+}
+
+fn operand_kind(instruction: Instruction) -> Str {
+  if instruction.c != 0 { "register" } else { word_kind(instruction.word) }
+}
+
+table word_kind(word: Word) -> Str {
+  :number(_)             => "number"
+  :address(:code(_))     => "label"
+  :address(:constant(_)) => "constant"
+}
+
+fn contents_text(image: Image, word: Word?) -> Text {
+  word_text(image, word else return "past the end")
 }
 
 // Writes an instruction as the assembler reads it.
 fn instruction_text(image: Image, instruction: Instruction) -> Text {
   form = instruction.op.form
   var operands = [instruction.a, instruction.b][..form.register_count].map(number => "r{number}")
-  if form.has_last {
-    operands.push(
-      if instruction.c != 0 { "r{instruction.c}" } else { word_text(image, instruction.word) }
-    )
-  }
-
+  if form.has_last { operands.push(operand_text(image, instruction)) }
   "{instruction.op.mnemonic} {operands.join(", ")}".trim_end()
+}
+
+// Writes its last operand.
+fn operand_text(image: Image, instruction: Instruction) -> Text {
+  if instruction.c != 0 { "r{instruction.c}" } else { word_text(image, instruction.word) }
 }
 
 fn word_text(image: Image, word: Word) -> Text {
