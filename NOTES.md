@@ -1,16 +1,6 @@
 # Notes
 
 ## Open questions about the spec
-- **Is a copy of the code after a label "added", or has that code "merely moved"?** Say a `ret` is
-  put before `.done: ret`. A test that falls into it runs the same instructions as before, and two
-  images can't say which `ret` is new. It's taken as moved, so it selects nothing.
-- **Which of several changes would a test "really meet"?** Any on the path of its recorded run, and
-  usually the first. A record doesn't keep the order, so an earlier change may turn the test away
-  before it gets to the one that's named. Say a word becomes 0, and the test reads it, divides by it
-  and then runs a changed line of the same block. The line is named, and `diff` lists both.
-- **Has a branch changed if its target is deleted, and it's pointed at new code under a new name?**
-  Two images can't tell that from renaming the target and editing it, so it's taken as that. A test
-  that takes the branch is selected, and one that only passes it isn't.
 - **Is a source that starts with `RRI1`, as every image does, a damaged image?** Its first label can
   be `RRI1:`. `build` must never destroy a source, so it won't replace such a file if it assembles.
   One with a mistake in it can't be told from a damaged image, and is replaced.
@@ -21,7 +11,7 @@
 2. A test that's left out would have ended the same way on the new build.
 3. Code or constants that merely moved to another address select nothing.
 4. A test with no recorded run is always selected.
-5. The change that's named beside a test is one that it would really meet.
+5. The change that's named beside a test is on the path of its recorded run.
 6. What a test touched is never forgotten: not by compressing it, by carrying it to a new build, or
    by a crash or a second command while it's saved.
 7. A damaged image or history is refused, and never read as "nothing to rerun".
@@ -34,11 +24,17 @@
 ## Other rules that a user would notice
 - Adding or removing a `jump` is a change. Reordering routines, constants, or blocks that already
   end in a jump selects nothing.
+- An added copy of the code after a label counts as that code, moved. So a `ret` that's put before
+  `.done: ret` selects nothing.
+- The change that's named may be any on the path of the test's recorded run, and is usually the
+  first. An earlier one may now turn the test away before it gets there.
 - A failing test that no change affects isn't selected, but counts as failing until a run passes.
 - A run that crashed or never ended has no record, so its test is selected every time.
 - A test is known by its name, so a renamed test has no recorded run. One that's gone isn't listed.
 - Renaming a label or a constant selects nothing, if the old name is gone and the new one is new.
   Otherwise the reference now means something else, which is a change even if the two are alike.
+- A branch whose target is gone, and which now leads to a name that's new, counts as renamed. If the
+  code there differs, a test that takes the branch is selected, and one that only passes it isn't.
 - Words added to the end of a constant select nothing, but an instruction that uses its size
   changes. `diff` lists the first of them.
 - A change is placed by its name in the old build. Where labels shared an address, that's one which
