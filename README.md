@@ -107,5 +107,12 @@ Also tested: that parting up to 100 labels which shared a routine selects just t
 changed, each under its own label; that a damaged file is refused; that an older history still opens;
 and that a history survives a kill, a power cut or a second `record` at the same time.
 
+Tested on generated files and sources, and not proved:
+- `build` replaces no source and no history, even one that `record` is creating at that moment.
+  NOTES.md has the one exception, a source with a mistake in it that starts with `RRI1`.
+- A command that refuses its input changes no file.
+- A carriage return with no line feed after it is reported on its line, wherever it stands.
+- A change's words show a difference, whatever kind of thing its operand was and is now.
+
 Checked at run time, whenever a file is read: its checksum, an image's instructions and addresses, and
 that each record is of a test, fits the image and has that test's first block.
