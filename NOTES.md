@@ -1,15 +1,15 @@
 # Notes
 
 ## Open questions about the spec
-- **Is a source that starts with `RRI1`, as every image does, a damaged image?** Its first label can
-  be `RRI1:`. `build` must never destroy a source, so it won't replace such a file if it assembles.
-  One with a mistake in it can't be told from a damaged image, and is replaced.
+- **Does `#NAME` name a variable?** An instruction that now names another variable has changed. But
+  `#NAME` is taken as just a number, as it is for a constant, so `#a` that becomes `#b` is a change
+  only if their sizes differ.
 
 ## Rules that must always hold
-1. A test that would come to a changed or added instruction, or that read a changed constant, is
-   always selected.
-2. A test that's left out would have ended the same way on the new build.
-3. Code or constants that merely moved to another address select nothing.
+1. A test that would come to a changed or added instruction, or that read a changed constant or
+   first value, is always selected.
+2. A test that's left out would have ended the same way on the new build, with variables too.
+3. Code, constants or variables that merely moved to another address select nothing.
 4. A test with no recorded run is always selected.
 5. The change that's named beside a test is on the path of its recorded run.
 6. What a test touched is never forgotten: not by compressing it, by carrying it to a new build, or
@@ -18,8 +18,12 @@
 8. An added instruction selects no recorded test that wouldn't come to it, whether the record is
    fresh or carried. README.md gives the exceptions.
 9. A command that refuses its input leaves every file as it was.
-10. `build` never destroys a source or a history.
+10. `build` never destroys a source or a history. A file that starts like an image, with `RRI1`, and
+    doesn't assemble counts as a damaged image, and may be replaced.
 11. A change is never reported in words that show no difference.
+12. Where a variable lies, and what lies beside it, never changes how a test ends or whether it's
+    selected.
+13. No test sees what another test stored.
 
 ## Other rules that a user would notice
 - Adding or removing a `jump` is a change. Reordering routines, constants, or blocks that already
@@ -32,19 +36,31 @@
 - A run that crashed or never ended has no record, so its test is selected every time.
 - A test is known by its name, so a renamed test has no recorded run. One that's gone isn't listed.
 - Renaming a label or a constant selects nothing, if the old name is gone and the new one is new.
-  Otherwise the reference now means something else, which is a change even if the two are alike.
+  Otherwise the reference now means something else, which is a change even if the two are alike. A
+  name that a variable has taken over isn't gone, and one that a variable had isn't new.
 - A branch whose target is gone, and which now leads to a name that's new, counts as renamed. If the
   code there differs, a test that takes the branch is selected, and one that only passes it isn't.
-- Words added to the end of a constant select nothing, but an instruction that uses its size
-  changes. `diff` lists the first of them.
+- Words added to the end of a constant or a variable select nothing, but an instruction that uses
+  its size changes. `diff` lists the first of them.
+- A changed first value selects exactly the recorded tests that loaded that word before storing to
+  it. If it's an address, a change in what it points to selects the tests that come to that change.
+- A variable's word that's gone selects the tests that loaded it or stored to it, and the reason
+  gives its old first value.
+- A variable is known by its name. An instruction or a word that now names another variable has
+  changed, even if it was only renamed. So has one whose name went from a variable to a constant or a
+  label, or back. Adding or removing a variable that nothing names selects nothing.
+- `diff` lists the words of variables after those of the constants. `show` ends with each variable
+  in the order declared: the first values that the test loaded, and then the words that it stored to.
 - A change is placed by its name in the old build. Where labels shared an address, that's one which
   leads to the change in the new build too, if any does. Other output uses the last of them.
 - Where both sides of a change read alike, its line ends with what the name was and is now, as in
   `(f was a label and is now a constant)`. In an image from another assembler, a name such as `7` or
   `r1` can also have been a number or a register.
-- RAM addresses are plain numbers, so moving a variable changes the instructions that use it.
+- RAM addresses are plain numbers, so moving data that's laid out by hand, and not with `var`, changes
+  the instructions that use it.
 - Comparing two builds may go over them 16 times, which only very repetitive code needs. After that,
   a block or constant that stands for more than 16 places in the new build counts as a change.
+  The words of variables count neither for that limit nor against it.
 - Where a constant stands for several new ones, a carried record may hold a word that the test
   doesn't read. That can select it once too often, and its next run puts the record right.
 - With no history file, `select` lists every test. A file that isn't a sound history is never
