@@ -1,9 +1,11 @@
-// An image as a file. Inside its envelope are three lists, each after its length as a LEB128
+// An image as a file. Inside its envelope are these lists, each after its length as a LEB128
 // number:
 //
 //   the code       8 bytes for each instruction, as in instructions.stet
 //   the constants  each is a name, and a list of words: a byte for the kind, and 4 for the bits
 //   the labels     each is a name, 4 bytes for the address, and a byte that's 1 for a test or else 0
+//   the variables  4 bytes for each: the position of the constant that holds its first values. With
+//                  no variables, the list and its length are left out
 //
 // A name is its length as a LEB128 number, and then its bytes. Other numbers are lowest byte first.
 import cursor { Cursor }
@@ -37,6 +39,16 @@ pub fn encode(image: Image) -> List<u8> {
     body.push(if label.is_test { 1 } else { 0 })
   }
 
+  var variables = List<u32>()
+  for index, constant in image.constants {
+    if constant.is_variable { variables.push(u32(index)) }
+  }
+
+  if not variables.is_empty() {
+    leb128.put(edit body, u64(variables.size))
+    for index in variables { body.put_le32(index) }
+  }
+
   envelope.wrap(:image, body)
 }
 
@@ -56,6 +68,7 @@ fn decode_body(body: [u8]) -> Image {
 
   for _ in 0..input.varint_size() { constants.push(read_constant(edit input)) }
   for _ in 0..input.varint_size() { labels.push(read_label(edit input)) }
+  if not input.is_at_end() { mark_variables(edit input, edit constants) }
   if not input.is_at_end() { fail Malformed {} }
   Image(code, constants, labels)
 }
@@ -77,6 +90,16 @@ fn read_label(edit input: Cursor) -> Label {
   flag = input.u8()
   if flag > 1 { fail Malformed {} }
   Label { name, address, is_test: flag == 1 }
+}
+
+fn mark_variables(edit input: Cursor, edit constants: [Constant]) {
+  count = input.varint_size()
+  if count == 0 { fail Malformed {} }
+  for _ in 0..count {
+    index = input.le32()
+    if index >= constants.size or constants[index].is_variable { fail Malformed {} }
+    constants[index].is_variable = true
+  }
 }
 
 fn read_name(edit input: Cursor) -> Text { input.length_prefixed().utf8() else fail Malformed {} }

@@ -10,6 +10,26 @@ test "the format, worked by hand" {
   expect envelope.unwrap(:image, encode(assemble(small))) == code + constants + labels
 }
 
+test "variables are listed after the labels, each once" {
+  image = Image(
+    [],
+    [Constant { name: "k", words: [] }, Constant { name: "v", words: [], is_variable: true }],
+    [],
+  )
+  start: List<u8> = [0, 2, 1, 'k', 0, 1, 'v', 0, 0]
+  expect envelope.unwrap(:image, encode(image)) == start + [1, 1, 0, 0, 0]
+  expect decode(encode(image)) == image
+
+  wrong = each<List<u8>>(
+    [0],
+    [1, 2, 0, 0, 0],
+    [2, 1, 0, 0, 0],
+    [2, 1, 0, 0, 0, 1, 0, 0, 0],
+    [1, 1, 0, 0, 0, 0],
+  )
+  expect decode(envelope.wrap(:image, start + wrong)) fails :damaged(:image)
+}
+
 test "decoding undoes encoding" {
   image = assemble(each("", small, thermostat))
   expect decode(encode(image)) == image

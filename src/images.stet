@@ -2,7 +2,11 @@
 //
 // A block is a run of instructions that's entered only at its first and left only at its last. What
 // a test touched is a set of *units*. Each block is a unit, numbered in the order of the code.
-// After those comes one for each word of each constant, and then one for each edge.
+// After those comes one for reading each word of each constant, one for storing to each word of
+// each variable, and then one for each edge.
+//
+// A *variable* is held as a constant of its first values, which is marked `is_variable`. What a run
+// stores lies over those, so it only reads such a word if it hasn't stored there yet.
 //
 // An *edge* is a way into a block that a run may or may not take. Each address of code is one, in
 // the instruction or the constant where it's written. So is going on to the next instruction after
@@ -11,7 +15,7 @@ import ./instructions { Flaw, Instruction, Place, Word }
 
 part proofs/numbering
 
-pub data Constant { name: Text, words: List<Word> }
+pub data Constant { name: Text, words: List<Word>, is_variable: Bool = false }
 
 // A name for an address in the code. A test starts at its label.
 pub data Label { name: Text, address: u32, is_test: Bool = false }
@@ -23,14 +27,16 @@ pub type Image {
   pub readonly places: Map<Text, Place>,  // by the name of a label or a constant
   pub readonly block_at: List<u32>,       // for each instruction
   test_entries: Map<Text, u32>,
-  block_starts: List<u32>,  // for each block, and then the end of the code
-  first_units: List<Size>,  // for each constant, and then the unit of the first edge
-  first_edges: List<u32>,   // for each instruction and each word, and then the number of units
+  block_starts: List<u32>,   // for each block, and then the end of the code
+  first_units: List<Size>,   // for each constant, and then the unit of the first store
+  first_stores: List<Size>,  // for each constant, and then the unit of the first edge
+  first_edges: List<u32>,    // for each instruction and each word, and then the number of units
 }
   claim has_no_flaw(@code)
   claim are_tests_indexed(@labels, @test_entries)
   claim is_divided(@code, @block_at, @block_starts)
   claim are_words_numbered(@constants, @first_units, @block_starts.size - 1)
+  claim are_stores_numbered(@constants, @first_stores, @block_starts.size - 1)
   claim are_edges_numbered(@code, @constants, @first_edges, @block_starts.size - 1)
 
 // An edge, by where it's written.
@@ -118,6 +124,7 @@ pub type Invalid =
   | repeated_name(Text)
   | labels_out_of_order
   | too_large
+  | too_many_variable_words
 
 Invalid is Shown {
   fn text(self) -> Text {
@@ -129,12 +136,15 @@ Invalid is Shown {
       :repeated_name(name) => "the name {name} is used twice"
       :labels_out_of_order => "the labels aren't in order of address"
       :too_large => "it doesn't fit in the machine's flash"
+      :too_many_variable_words => "too many words in variables"
     }
   }
 }
 
 // The most instructions, and the most constants, that the machine can address.
 const max_count = 1 << 31
+
+pub const max_variable_words = 1 << 16  // in all variables together
 
 pub const name_bytes = ascii_set_where(c => c is 'a'..='z' | 'A'..='Z' | '0'..='9' | '_' | '.')
 
@@ -153,7 +163,12 @@ pub fn Image.new(
 
   (block_at, block_starts) = divide(code, find_block_starts(code, constants, labels))
   first_units = number_words(constants, block_starts.size - 1)
-  first_edges = number_edges(code, constants, u32(first_units[constants.size]))
+  first_stores = number_stores(constants, first_units[constants.size])
+  if first_stores[constants.size] - first_stores[0] > max_variable_words {
+    fail :too_many_variable_words
+  }
+
+  first_edges = number_edges(code, constants, u32(first_stores[constants.size]))
   places = index_names(constants, labels)
   test_entries = index_tests(labels)
   Image {
@@ -165,6 +180,7 @@ pub fn Image.new(
     test_entries,
     block_starts,
     first_units,
+    first_stores,
     first_edges,
   }
 }
@@ -225,8 +241,21 @@ fn number_words(constants: [Constant], first: Size) -> List<Size> {
   first_units
 }
 
+fn number_stores(constants: [Constant], first: Size) -> List<Size> {
+  claim are_stores_numbered(constants, result, first - words_before(constants, constants.size))
+
+  var first_stores: List<Size> = [first]
+  for index, constant in constants {
+    first_stores.push(
+      first_stores[index] + if constant.is_variable { constant.words.size } else { 0 }
+    )
+  }
+
+  first_stores
+}
+
 fn number_edges(code: [Instruction], constants: [Constant], first: u32) -> List<u32> {
-  claim are_edges_numbered(code, constants, result, first - words_before(constants, constants.size))
+  claim are_edges_numbered(code, constants, result, first - data_units(constants))
 
   var first_edges: List<u32> = [first], next = first
   for address, instruction in code {
@@ -318,7 +347,11 @@ pub fn Image.block_end(self, block: Int) -> u32 { @block_starts[block + 1] }
 // Returns the unit of the constant's first word. One past the last constant gives the end.
 pub fn Image.first_unit(self, constant: Int) -> Size { @first_units[constant] }
 
-// Returns the unit after the blocks and the words.
+// Returns the unit for storing to a variable's first word. One past the last constant gives the
+// end.
+pub fn Image.first_store(self, constant: Int) -> Size { @first_stores[constant] }
+
+// Returns the unit after the blocks, the words and the stores.
 pub fn Image.edges_start(self) -> Size { @first_edges[0] }
 
 // Returns the unit of the first edge at or after this instruction.

@@ -39,6 +39,25 @@ test "the edges are numbered after the words" {
   expect [image.address_edge(2), image.onward_edge(1), image.word_edge(0, 0)] == [none, none, none]
 }
 
+fn variable(name: Str, size: Size) -> Constant {
+  Constant { name, words: List.filled(size, Word.number(0)), is_variable: true }
+}
+
+test "the stores to variables are numbered between the words and the edges" {
+  constants = [variable("a", 2), Constant { name: "k", words: [:number(1)] }, variable("b", 1)]
+  image = Image([with_address(:jump, 0)], constants, [])
+
+  expect [0, 1, 2].map(index => image.first_unit(index)) == [1, 3, 4]
+  expect [0, 1, 2].map(index => image.first_store(index)) == [5, 7, 7]
+  expect image.address_edge(0) == 8 and image.unit_count() == 9
+}
+
+test "all variables together may have 65,536 words" {
+  full = [variable("a", 65_535), Constant { name: "k", words: [:number(1)] }, variable("b", 1)]
+  expect Image([], full, []).constants == full
+  expect Image([], full + [variable("c", 1)], []) fails :too_many_variable_words
+}
+
 test "code that the machine couldn't run is refused" {
   expect Image([ret, Instruction { op: :pop }, ret], [], []) fails :flawed(1, :writes_zero)
   expect Image([each(set, with_address(:call, 0))], [], []) fails :runs_off_the_end

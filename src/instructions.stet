@@ -13,7 +13,8 @@ pub const register_count = 16
 
 pub type Register = u8 where it < register_count
 
-// Something that has an address: an instruction or a constant, by its position in the image.
+// Something that has an address: an instruction or a constant, by its position in the image. A
+// variable goes by the constant that holds its first values.
 pub type Place = code(u32) | constant(u32)
 
 // What a constant is made of, and what an instruction can carry. An address is marked as one, which

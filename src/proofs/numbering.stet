@@ -66,6 +66,29 @@ spec fn are_words_numbered(constants: [Constant], first_units: [Size], block_cou
   }
 }
 
+// How many words the variables before this constant have.
+pub spec fn stores_before(constants: [Constant], index: Int) -> Int {
+  claim result >= 0
+  decreases index
+
+  if not (0 < index <= constants.size) { return 0 }
+  last = constants[index - 1]
+  stores_before(constants, index - 1) + if last.is_variable { last.words.size } else { 0 }
+}
+
+spec fn are_stores_numbered(constants: [Constant], first_stores: [Size], block_count: Int) -> Bool {
+  opaque
+  first_stores.size == constants.size + 1 and every at in 0..=constants.size {
+    first_stores[at]
+      == block_count + words_before(constants, constants.size) + stores_before(constants, at)
+  }
+}
+
+// How many units lie between the blocks and the edges.
+spec fn data_units(constants: [Constant]) -> Int {
+  words_before(constants, constants.size) + stores_before(constants, constants.size)
+}
+
 spec fn address_count(word: Word) -> Int {
   if word is :address(:code(_)) { 1 } else { 0 }
 }
@@ -108,7 +131,7 @@ spec fn are_edges_numbered(
   opaque
   word_count = words_before(constants, constants.size)
   first_edges.size == code.size + word_count + 1
-    and first_edges[0] == block_count + word_count
+    and first_edges[0] == block_count + data_units(constants)
     and first_edges.is_sorted()
     and every at in 0..code.size { counts_instruction(code, first_edges, at) }
     and every index in 0..constants.size {
