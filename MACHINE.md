@@ -36,6 +36,8 @@ The last instruction in a program has to be `ret` or `jump`.
     const squares:              ; a constant, made of the `word` lines after it
       word 0, 1, 0x4, 9
     const menu: word "hi", 0, square, squares
+    var log: word 7             ; a variable, and its first values
+      zeros 15
 
     square:                     ; a label
       set r2, #squares          ; the number of words in a constant
@@ -52,8 +54,12 @@ The last instruction in a program has to be `ret` or `jump`.
       expect r1, 9
       ret
 
-A word is written as `12`, `-1`, `0xff`, `'a'`, `#constant` or a name, which may be declared later.
+A word is written as `12`, `-1`, `0xff`, `'a'`, `#name` or a name, which may be declared later.
 A string gives a word for each of its bytes, and can have `\n`, `\r`, `\t`, `\\`, `\"` and `\'`.
+
+`var NAME:` is followed by `word` and `zeros` lines, in any mix. `zeros N` gives N zeros, where N is
+a written number, 1 or more, and belongs only in a variable. All variables together may have 65,536
+words. A variable's name and `#NAME` can be used wherever a constant's can.
 
 A line ends with LF or CR LF. Any other carriage return is a mistake, even in a comment or in quotes.
 

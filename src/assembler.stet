@@ -19,8 +19,9 @@ type Assembly {
   labels: List<Label> = [],
   meanings: Map<Text, Word> = Map(),
   references: List<Reference> = [],
-  scope: Text = "",  // the latest label that isn't local
-  is_in_constant: Bool = false,
+  scope: Text = "",              // the latest label that isn't local
+  is_in_constant: Bool = false,  // or in a variable
+  variable_words: Size = 0,
   waiting_label_line: Size? = none,  // of a label that no instruction has followed yet
 }
 
@@ -58,18 +59,31 @@ fn Assembly.add(edit self, statement: Statement, line: Size) fails Mistake {
     :label(name) => @add_label(name, line, is_test: false)
     :test_label(name) => @add_label(name, line, is_test: true)
     :define(name, number) => @declare(name, :number(number))
-    :constant(name) => {
+    :constant(name) | :variable(name) => {
       @declare(name, :address(:constant(position(@constants.size))))
-      @constants.push(Constant { name, words: [] })
+      @constants.push(Constant { name, words: [], is_variable: statement is :variable(_) })
       @is_in_constant = true
     }
     :words(terms) => {
-      if not @is_in_constant { fail Mistake { message: "word has to follow a const" } }
+      if not @is_in_constant {
+        fail Mistake { message: "word has to follow a const or a var" }
+      }
+
       index = @constants.size - 1
+      if @constants[index].is_variable { @count_variable_words(terms.size) }
       for term in terms {
         word = @word_for(term, :in_constant(index, @constants[index].words.size), line)
         @constants[index].words.push(word)
       }
+    }
+    :zeros(count) => {
+      index = @constants.size - 1
+      if not @is_in_constant or not @constants[index].is_variable {
+        fail Mistake { message: "zeros has to follow a var" }
+      }
+
+      @count_variable_words(count)
+      @constants[index].words.grow_by(count, :number(0))
     }
     :instruction(written) => {
       word = @word_for(written.term, :operand(@code.size), line)
@@ -78,6 +92,13 @@ fn Assembly.add(edit self, statement: Statement, line: Size) fails Mistake {
       @is_in_constant = false
       @waiting_label_line = none
     }
+  }
+}
+
+fn Assembly.count_variable_words(edit self, count: Size) fails Mistake {
+  @variable_words += count
+  if @variable_words > images.max_variable_words {
+    fail Mistake { message: "{images.Invalid.too_many_variable_words}" }
   }
 }
 
@@ -138,7 +159,8 @@ fn Assembly.look_up(self, reference: Reference) -> Word fails Mistake {
   meaning = @meanings.get(name) else fail Mistake { message: "{name} isn't declared" }
   if not reference.is_size { return meaning }
 
-  :address(:constant(index)) = meaning else fail Mistake { message: "{name} isn't a constant" }
+  :address(:constant(index)) = meaning
+    else fail Mistake { message: "{name} isn't a constant or a variable" }
   :number(position(@constants[index].words.size))
 }
 

@@ -27,6 +27,57 @@ test "names can be used before they're declared, and local ones belong to the la
   ]
 }
 
+test "a variable is made of words and zeros, and is named as a constant is" {
+  image = assemble("""
+    f: push #v
+      jump f
+    const k: word v
+    var v: zeros 2
+      word "a", f, k, #v
+      zeros 1
+    """)
+
+  zero = Word.number(0)
+  expect image.code[0].word == :number(7)
+  expect image.constants == [
+    Constant { name: "k", words: [:address(:constant(1))] },
+    Constant {
+      name: "v",
+      words: [
+        zero,
+        zero,
+        :number('a'),
+        :address(:code(0)),
+        :address(:constant(0)),
+        :number(7),
+        zero,
+      ],
+      is_variable: true,
+    },
+  ]
+}
+
+test "the line that takes the variables over 65,536 words is a mistake" {
+  start = "var a: zeros 65000\nconst k: word 1, 2\nvar b: word 1\nzeros 534\n"
+  expect assemble("{start}{each("zeros 1", "word 1")}\nvar empty:").constants[2].words.size == 536
+
+  over = each("zeros 2", "word 1, 2", `word "ab"`, "var c: zeros 2", "zeros 4294967295")
+  expect assemble("{start}{over}\nword 1\nret") fails SourceError(error)
+    and error == SourceError { line: 5, message: "too many words in variables" }
+}
+
+test "anything can still be called var or zeros" {
+  name = each("var", "zeros")
+  source = each(
+    "x: jump x",
+    "test x : push x\nret",
+    "const x: word x, #x",
+    "define x 1\npush x\nret",
+    "var x: zeros 1\nword x",
+  )
+  expect assemble(source.replace("x", name)).code == assemble(source).code
+}
+
 test "the example assembles" {
   image = assemble(thermostat)
   expect image.tests().size == 8 and image.constants.size == 3
@@ -38,11 +89,15 @@ test "a mistake is reported with its line" {
     ("a: ret\ndefine a 1", 2, "a is already declared"),
     ("a: ret\n.b: ret\n.b: ret", 3, "a.b is already declared"),
     ("ret\njump nowhere\nret", 2, "nowhere isn't declared"),
-    ("a: push #a\nret", 1, "a isn't a constant"),
+    ("a: push #a\nret", 1, "a isn't a constant or a variable"),
     (".a: ret", 1, "a local label has to follow another label"),
     ("ret\na:\n", 2, "no instruction follows this label"),
-    ("word 1", 1, "word has to follow a const"),
-    ("const a:\nret\nword 1", 3, "word has to follow a const"),
+    ("word 1", 1, "word has to follow a const or a var"),
+    ("const a:\nret\nword 1", 3, "word has to follow a const or a var"),
+    ("zeros 1", 1, "zeros has to follow a var"),
+    ("var a:\nconst b:\nzeros 1", 3, "zeros has to follow a var"),
+    ("var a:\nret\nzeros 1", 3, "zeros has to follow a var"),
+    ("const a:\nvar a:", 2, "a is already declared"),
     ("\nset r0, 1\nret", 2, "r0 is always 0, and can't be written"),
     ("jump 4", 1, "the target has to be a label of code, or a register other than r0"),
     ("ret\npush 1\n; end", 2, "the last instruction has to be a ret or a jump"),
@@ -69,6 +124,7 @@ const every_construct = """
 
   define limit 0x10
   const k: word "a;\\r", 'b', '\\r', #k ; and another
+  var v: zeros 2
   test t: set r1, limit
   .end: ret
   """

@@ -10,8 +10,10 @@ pub type Statement =
   | label(Str)
   | test_label(Str)
   | constant(Str)
+  | variable(Str)
   | define(Str, u32)
   | words(List<Term>)
+  | zeros(u32)
   | instruction(Written)
 
 pub data Written { op: Op, a: Register, b: Register, c: Register, term: Term }
@@ -29,10 +31,14 @@ pub fn parse_line(line: Str) -> List<Statement> fails Mistake {
     word = scanner.eat_word(name_bytes)
     if scanner.eat_token(":") {
       statements.push(:label(checked_name(word, may_be_local: true)))
-    } else if word == "test" or word == "const" {
+    } else if word is "test" | "const" | "var" {
       name = checked_name(scanner.eat_word(name_bytes))
       skip(edit scanner, ":")
-      statements.push(if word == "test" { :test_label(name) } else { :constant(name) })
+      statements.push(match word {
+        "test" => :test_label(name)
+        "const" => :constant(name)
+        else => :variable(name)
+      })
     } else {
       statements.push(parse_statement(edit scanner, word))
       if scanner.skip_to_token() is not none { fail expected("the end of the line") }
@@ -44,6 +50,7 @@ pub fn parse_line(line: Str) -> List<Statement> fails Mistake {
 
 fn parse_statement(edit scanner: Scanner, word: Str) -> Statement fails Mistake {
   if word == "word" { return :words(parse_words(edit scanner)) }
+  if word == "zeros" { return :zeros(parse_count(edit scanner)) }
   if word == "define" {
     name = checked_name(scanner.eat_word(name_bytes))
     :number(number) = parse_term(edit scanner) else fail expected("a number")
@@ -83,6 +90,14 @@ fn parse_words(edit scanner: Scanner) -> List<Term> fails Mistake {
 
     if not scanner.eat_token(",") { return terms }
   }
+}
+
+fn parse_count(edit scanner: Scanner) -> u32 fails Mistake {
+  if not scanner.eat_token("-") and parse_term(edit scanner) is :number(count) and count > 0 {
+    return count
+  }
+
+  fail expected("a number, 1 or more")
 }
 
 fn parse_term(edit scanner: Scanner) -> Term fails Mistake {

@@ -9,6 +9,7 @@ test "labels may share a line with a statement and a comment" {
   ]
   expect parse_line("const t: word f.x, #t")
     == [:constant("t"), :words([:name("f.x"), :size_of("t")])]
+  expect parse_line("var v: zeros 0x10") == [:variable("v"), :zeros(16)]
   expect parse_line("define limit 0x10") == [:define("limit", 16)]
 }
 
@@ -43,6 +44,12 @@ test "each mistake says what was expected" {
     (`word "ab`, "expected a closing quote"),
     (`word "\q"`, "expected n, r, t, a quote or a backslash after the backslash"),
     ("define a b", "expected a number"),
+    ("zeros 0", "expected a number, 1 or more"),
+    ("zeros -1", "expected a number, 1 or more"),
+    ("zeros limit", "expected a number, 1 or more"),
+    ("zeros #k", "expected a number, 1 or more"),
+    ("zeros 1, 2", "expected the end of the line"),
+    ("var .a:", "expected a name"),
     ("test a", "expected ':'"),
     ("test .a:", "expected a name"),
     ("a.b:", "expected a name"),
