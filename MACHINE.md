@@ -3,7 +3,8 @@ It has 16 registers, 65,536 words of RAM, and flash that holds code and constant
 32-bit unsigned number or an address, and arithmetic wraps. r0 is always 0. There's a stack for
 values, and another for return addresses, each 65,536 deep.
 
-Each test starts at its label, with zeros in the registers and RAM, and passes when it returns.
+Each test starts at its label, with zeros in the registers and RAM and each variable holding its
+first values, and passes when it returns.
 
 ## Addresses
 A plain number addresses RAM. The address of code or of a constant is marked as one, and a program
@@ -11,8 +12,11 @@ can't see its bits, which is why moving things can't change a test's result. It 
 stored, followed, or compared for equality with a number, which it never equals. A number may be
 added to or subtracted from a constant's address.
 
+A variable's address follows the rules for a constant's, except that `store` may write any word
+through it. Variables lie apart from the RAM that plain numbers address.
+
 Any other use of an address crashes the test, even comparing two of them. So does dividing by zero,
-reaching outside RAM or outside a constant, writing to flash, or overrunning a stack.
+reaching outside RAM, a constant or a variable, writing to flash, or overrunning a stack.
 
 ## Instructions
 `a` and `b` are registers. `x` is a register or a word, and `target` is a label or a register.
@@ -21,8 +25,8 @@ reaching outside RAM or outside a constant, writing to flash, or overrunning a s
 |-|-|
 | `set a, x` | a = x |
 | `add`, `sub`, `mul`, `div`, `rem`, `and`, `or`, `xor`, `shl`, `shr` `a, b, x` | a = b with x. Shifting by 32 or more gives 0 |
-| `load a, b, x` | a = the word at b + x, in RAM or in a constant |
-| `store a, b, x` | the word of RAM at b + x = a |
+| `load a, b, x` | a = the word at b + x, in RAM, a constant or a variable |
+| `store a, b, x` | the word at b + x, in RAM or a variable, = a |
 | `push x`, `pop a` | use the stack of values |
 | `beq`, `bne`, `blt`, `bge` `a, b, target` | go to the target if a is =, ≠, < or ≥ b |
 | `jump target`, `call target`, `ret` | go, call and return |

@@ -33,6 +33,27 @@ test "a run that's cut short removes the test's earlier record" {
   expect history.records.is_empty()
 }
 
+test "no test sees what another stored, even when they run at the same time" {
+  tests = List.filled_by(200, n => "test t{n}: set r2, {n + 1}\njump check\n").join("")
+  var history = History(assemble("""
+    var v: word 0
+    check: load r1, r0, v
+      expect r1, 0
+      set r3, 100
+    .again: store r2, r0, v
+      load r1, r0, v
+      expect r1, r2
+      sub r3, r3, 1
+      bne r3, r0, .again
+      ret
+    {tests}
+    """))
+
+  for _ in 0..2 {
+    expect history.run(history.image.tests(), 1000).count((_, outcome) => outcome is :passed) == 200
+  }
+}
+
 test "decoding undoes encoding" { expect decode(recorded().encode()) == recorded() }
 
 test "a changed byte or a missing end is noticed" {

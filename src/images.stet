@@ -46,7 +46,15 @@ pub spec type Edge =
   | by_word(constant: Int, offset: Int)
 
 // Something that a run can touch.
-pub spec type Part = instruction(address: Int) | word(constant: Int, offset: Int) | edge(Edge)
+pub spec type Part =
+  | instruction(address: Int)
+  | word(constant: Int, offset: Int)
+  | store(constant: Int, offset: Int)
+  | edge(Edge)
+
+pub spec fn Image.is_variable(self, constant: Int) -> Bool {
+  @constants.get(constant) is some(found) and found.is_variable
+}
 
 pub spec fn Image.word_at(self, constant: Int, offset: Int) -> Word? {
   (try @constants.get(constant)).words.get(offset)
@@ -56,6 +64,7 @@ pub spec fn Image.has(self, part: Part) -> Bool {
   match part {
     :instruction(address) => 0 <= address < @code.size
     :word(constant, offset) => @word_at(constant, offset) is not none
+    :store(constant, offset) => @is_variable(constant) and @word_at(constant, offset) is not none
     :edge(edge) => @target_of(edge) is not none
   }
 }
@@ -84,6 +93,7 @@ pub spec fn Image.unit_of(self, part: Part) -> Int {
   match part {
     :instruction(address) => @block_at.get(address) else 0
     :word(constant, offset) => ((@first_units.get(constant) else 0) + offset).clamp(0, 1 << 56)
+    :store(constant, offset) => ((@first_stores.get(constant) else 0) + offset).clamp(0, 1 << 56)
     :edge(:by_instruction(address)) => @first_edges.get(address) else 0
     :edge(:onward(address)) => max((@first_edges.get(address + 1) else 0) - 1, 0)
     :edge(:by_word(constant, offset)) =>
@@ -104,13 +114,14 @@ pub spec fn Image.is_edge_unit(self, unit: Int) -> Bool {
   (@first_edges.first() else 0) <= unit < (@first_edges.last() else 0)
 }
 
-// Each edge and each word has a number of its own. Only the instructions of one block share theirs.
+// Each edge, word and store has a number of its own. Only the instructions of one block share
+// theirs.
 pub proof fn units_are_distinct(image: Image, a: Part, b: Part) {
   require image.has(a), image.has(b), image.unit_of(a) == image.unit_of(b)
 
   claim a == b or (a is :instruction(_) and b is :instruction(_))
 
-  // Blocks, words and edges have separate ranges, so the two are of one kind.
+  // Blocks, words, stores and edges have separate ranges, so the two are of one kind.
   unit_is_in_its_range(image, a)
   unit_is_in_its_range(image, b)
   if (a, b) is (:edge(first), :edge(second)) { edges_are_distinct(image, first, second) }

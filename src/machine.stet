@@ -1,9 +1,9 @@
 // Runs a test on the invented machine, and notes each unit that it touches.
 //
-// The machine never lets a program see where its code or constants are. A value is marked as a
-// number or an address, an address can only be stored, followed or moved within its constant, and
-// return addresses have a stack of their own. That's why moving things can't change how a test
-// ends.
+// The machine never lets a program see where its code, constants or variables are. A value is
+// marked as a number or an address, an address can only be stored, followed or moved within its
+// constant or variable, and return addresses have a stack of their own. That's why moving things
+// can't change how a test ends.
 import bitset { BitSet }
 import ./images { Edge, Image, Part }
 import ./instructions { Op, Register, Word, register_count }
@@ -19,6 +19,7 @@ pub table Crash     | message: Str {
   address_as_number | "it used an address as a number"
   outside_ram       | "it reached outside RAM"
   outside_constant  | "it read outside a constant"
+  outside_variable  | "it reached outside a variable"
   not_ram           | "it wrote to something that isn't RAM"
   not_code          | "it jumped to something that isn't code"
   stack_full        | "a stack overflowed"
@@ -51,8 +52,9 @@ type Step { op: Op, a: Register, b: Register, c: Register, onward: u32, word: Va
 // The `onward` edge of a step that has none. Unit 0 is a block, and an optional would be larger.
 const no_edge = 0
 
-// Where a constant's words are in `Flash.words`.
-type Extent { start: Size, size: Size }
+// Where a constant's words are in `Flash.words`. Each word of a variable also has a *slot*, which
+// holds what a run has stored there.
+type Extent { start: Size, size: Size, first_slot: Size? }
 
 // An image in the form that's quickest to run. Any number of tests can share one.
 pub type Flash {
@@ -61,6 +63,7 @@ pub type Flash {
   words: List<Value> = [],
   extents: List<Extent> = [],
   block_count: Size,
+  stores_start: Size,  // the unit of the first slot
   edges_start: Size,
   targets: List<u32>,  // for each edge, the address that it leads to
 }
@@ -70,7 +73,14 @@ pub fn Flash.new(image: Image) -> Flash {
 
   edges_start = image.edges_start()
   targets = List.filled(image.unit_count() - edges_start, u32(0))
-  var flash = Flash { image, block_count: image.block_count(), edges_start, targets }
+  var flash = Flash {
+    image,
+    block_count: image.block_count(),
+    stores_start: image.first_store(0),
+    edges_start,
+    targets,
+  }
+
   for address, it in image.code {
     invariant flash.steps.size == address
     invariant knows_targets(image, flash.targets, address, 0, 0)
@@ -97,7 +107,13 @@ pub fn Flash.new(image: Image) -> Flash {
       and flash.words.size == images.words_before(image.constants, index)
 
     spec earlier = flash.words
-    flash.extents.push(Extent { start: flash.words.size, size: constant.words.size })
+    first_slot: Size? = if constant.is_variable {
+      image.first_store(index) - flash.stores_start
+    } else {
+      none
+    }
+
+    flash.extents.push(Extent { start: flash.words.size, size: constant.words.size, first_slot })
     for offset, word in constant.words {
       invariant flash.words.size == earlier.size + offset and earlier.is_prefix_of(flash.words)
       invariant holds_words(image, flash.words, index, earlier.size, offset)
@@ -147,12 +163,14 @@ fn Flash.value_of(edit self, word: Word, edge: u32?, site: ProofOnly<Edge>) -> V
   }
 }
 
-// Starts with zeros in the registers and RAM. The test passes when it returns from `entry`. It's
-// stopped at the first branch that it takes after running more than `max_steps` instructions.
+// Starts with zeros in the registers and RAM, and each variable's first values. The test passes
+// when it returns from `entry`. It's stopped at the first branch that it takes after running more
+// than `max_steps` instructions.
 pub fn Flash.run(self, entry: u32, max_steps: Size) -> Run {
   proved require @is_of(@image)
 
-  // Every instruction that ran, word that was read and edge that was taken is in the record.
+  // Every instruction that ran, word that was read or stored to and edge that was taken is in the
+  // record.
   claim if result.outcome is :passed | :failed(_, _, _) {
     semantics.is_record_of(result.touched, result.outcome is :passed, @image, entry)
   }
@@ -215,9 +233,10 @@ fn Flash.execute(self, entry: u32, max_steps: Size, edit touched: [u64]) -> Outc
   steps = @steps[..]
   var registers = [Value(0); register_count]
   var ram = List<Value>(), stack = List<Value>(), callers = List<u32>()
+  var slots = List<Value?>()
   var next = Int(entry), steps_left: Int = max_steps
   spec var count = 0
-  spec var was = Core { next, registers, ram, stack, callers, marks: touched }
+  spec var was = Core { next, registers, ram, slots, stack, callers, marks: touched }
 
   // Each pass runs as far as a branch that's taken, which is the only place that steps are counted.
   {
@@ -230,13 +249,14 @@ fn Flash.execute(self, entry: u32, max_steps: Size, edit touched: [u64]) -> Outc
           next,
           registers,
           ram,
+          slots,
           stack,
           callers,
           marks: touched,
         })
 
         step = steps[next]
-        spec was = Core { next, registers, ram, stack, callers, marks: touched }
+        spec was = Core { next, registers, ram, slots, stack, callers, marks: touched }
         proof operands_are_held(self, entry, count, was)
         proof ends_in_step(@image, entry, count, was)
         next += 1
@@ -254,8 +274,15 @@ fn Flash.execute(self, entry: u32, max_steps: Size, edit touched: [u64]) -> Outc
           :bit_xor => registers[step.a] = number(b) ^ number(x)
           :shift_left => registers[step.a] = u32.wrap(u64(number(b)) <<% min(number(x), 32))
           :shift_right => registers[step.a] = u64(number(b)) >> min(number(x), 32)
-          :load => registers[step.a] = @load(add(b, x), ram, edit touched)
-          :store => store(edit ram, add(b, x), registers[step.a])
+          :load => registers[step.a] = @load(add(b, x), ram, slots, edit touched)
+          :store => {
+            to = add(b, x)
+            if tag(to) == number_tag {
+              store(edit ram, to, registers[step.a])
+            } else {
+              @store_word(edit slots, to, registers[step.a], edit touched)
+            }
+          }
           :push => push(edit stack, x)
           :pop => registers[step.a] = stack.pop() else fail Crash.stack_empty
           :if_equal => if is_equal(registers[step.a], b) {
@@ -297,6 +324,7 @@ fn Flash.execute(self, entry: u32, max_steps: Size, edit touched: [u64]) -> Outc
           next,
           registers,
           ram,
+          slots,
           stack,
           callers,
           marks: touched,
@@ -312,6 +340,7 @@ fn Flash.execute(self, entry: u32, max_steps: Size, edit touched: [u64]) -> Outc
         next,
         registers,
         ram,
+        slots,
         stack,
         callers,
         marks: touched,
@@ -326,7 +355,8 @@ fn Flash.execute(self, entry: u32, max_steps: Size, edit touched: [u64]) -> Outc
   :out_of_steps
 }
 
-inline fn Flash.load(self, from: Value, ram: [Value], edit touched: [u64]) -> Value fails Crash {
+inline fn Flash.load(self, from: Value, ram: [Value], slots: [Value?], edit touched: [u64]) -> Value
+    fails Crash {
   offset = Int(u32.wrap(from))
   if tag(from) == number_tag {
     if offset >= ram_words { fail :outside_ram }
@@ -334,6 +364,11 @@ inline fn Flash.load(self, from: Value, ram: [Value], edit touched: [u64]) -> Va
   }
 
   extent = @extents[tag(from) - first_constant_tag]
+  if extent.first_slot is some(first) {
+    if offset >= extent.size { fail :outside_variable }
+    if first + offset < slots.size and slots[first + offset] is some(stored) { return stored }
+  }
+
   if offset >= extent.size { fail :outside_constant }
   mark(edit touched, @block_count + extent.start + offset)
   @words[extent.start + offset]
@@ -342,10 +377,20 @@ inline fn Flash.load(self, from: Value, ram: [Value], edit touched: [u64]) -> Va
 inline fn store(edit ram: List<Value>, to: Value, value: Value) fails Crash {
   claim if succeeds { to < ram_words and stores(old ram, ram, to, value) }
 
-  if tag(to) != number_tag { fail :not_ram }
   if to >= ram_words { fail :outside_ram }
   if Int(to) >= ram.size { ram.grow_to(Int(to) + 1, 0) }
   ram[Int(to)] = value
+}
+
+fn Flash.store_word(self, edit slots: List<Value?>, to: Value, value: Value, edit touched: [u64])
+    fails Crash {
+  (extent, offset) = (@extents[tag(to) - first_constant_tag], Int(u32.wrap(to)))
+  first = extent.first_slot else fail :not_ram
+  if offset >= extent.size { fail :outside_variable }
+  slot = first + offset
+  if slot >= slots.size { slots.grow_to(slot + 1, none) }
+  slots[slot] = value
+  mark(edit touched, @stores_start + slot)
 }
 
 inline fn push<T: Plain>(edit stack: List<T>, item: T) fails Crash {

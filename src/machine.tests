@@ -58,8 +58,36 @@ test "RAM and the stack keep numbers and addresses" {
   expect run("{source} | const k: word 8, 9").outcome == :passed
 }
 
+test "a variable holds its first values until they're stored over, apart from RAM and the others" {
+  source = each(
+    "set r1, 1 | load r2, r1, v | expect r2, 6 | ret",
+    "set r1, 1 | store r1, r1, v | load r2, r1, v | expect r2, 1 | load r2, r0, v | expect r2, 5 | ret",
+    "store r0, r0, v | load r2, r0, v | expect r2, 0 | load r2, r0, u | expect r2, 4 | ret",
+    "set r1, 7 | store r1, r0, u | load r2, r0, 0 | expect r2, 0 | ret",
+    "set r1, 7 | store r1, r0, 0 | load r2, r0, u | expect r2, 4 | ret",
+    "set r1, v | add r1, r1, 5 | store r1, r0, u | load r2, r0, u | load r2, r2, -4 | expect r2, 6 | ret",
+    "set r1, f | store r1, r0, v | load r2, r0, v | call r2 | expect r1, 3 | ret | f: set r1, 3 | ret",
+  )
+  expect run("{source} | var u: word 4 | const k: word 8 | var v: word 5, 6").outcome == :passed
+}
+
+test "a store just before a variable doesn't reach the one that lies there" {
+  expect run("set r1, v | store r0, r1, -1 | ret | var u: zeros 1 | var v: zeros 1").outcome
+    == :crashed(1, :outside_variable)
+}
+
+test "a run reads a first value only if it hasn't stored there" {
+  (source, units) = each<(Str, List<Int>)>(
+    ("load r1, r0, v", [0, 1]),
+    ("store r1, r0, v | load r1, r0, v", [0, 3]),
+    ("load r1, r0, v | store r1, r0, v", [0, 1, 3]),
+    ("set r2, 1 | store r1, r2, v | load r1, r0, v", [0, 1, 4]),
+  )
+  expect run("{source} | ret | var v: zeros 2").touched.list() == units
+}
+
 test "a program can't find out where anything is" {
-  address = each("k", "f")
+  address = each("k", "v", "f")
   use = each(
     "mul r2, r1, 1",
     "xor r2, r0, r1",
@@ -69,9 +97,10 @@ test "a program can't find out where anything is" {
     "beq r1, r1, f",
     "expect r1, r1",
   )
-  expect run("f: set r1, {address} | {use} | ret | const k:").outcome
+  expect run("f: set r1, {address} | {use} | ret | const k: | var v:").outcome
     == :crashed(1, :address_as_number)
-  expect run("f: set r1, {address} | expect r1, 0 | ret | const k:").outcome == :failed(1, none, 0)
+  expect run("f: set r1, {address} | expect r1, 0 | ret | const k: | var v:").outcome
+    == :failed(1, none, 0)
 }
 
 test "each crash says where it happened" {
@@ -84,12 +113,15 @@ test "each crash says where it happened" {
     ("store r1, r0, -1", Crash.outside_ram),
     ("load r1, r1, k", Crash.outside_constant),
     ("store r1, r0, k", Crash.not_ram),
+    ("load r1, r1, v", Crash.outside_variable),
+    ("store r1, r1, v", Crash.outside_variable),
+    ("store r1, r0, empty", Crash.outside_variable),
     ("jump r1", Crash.not_code),
     ("call f", Crash.stack_full),
     ("pop r1", Crash.stack_empty),
   )
-  expect run("f: set r1, 1 | {source} | ret | const k: word 1 | const next: word 2").outcome
-    == :crashed(1, crash)
+  declared = "const k: word 1 | const next: word 2 | var v: word 3 | var empty: | var last: word 4"
+  expect run("f: set r1, 1 | {source} | ret | {declared}").outcome == :crashed(1, crash)
 }
 
 test "a test that never ends is stopped" {

@@ -14,6 +14,7 @@ pub spec data State {
   address: Int,
   registers: List<Value>,
   ram: List<Value>,
+  stored: SpecMap<(Int, Int), Value>,  // in variables, by index and offset
   stack: List<Value>,
   callers: List<Value>,  // return addresses
 }
@@ -24,6 +25,7 @@ pub spec type Action =
   | load_ram(Int)
   | load_word(index: u32, offset: u32)
   | store(Int)
+  | store_word(index: u32, offset: u32)
   | push
   | pop
   | go_on  // after a branch or an `expect`
@@ -34,7 +36,7 @@ pub spec type Action =
   | crash
 
 // Whether this is a true record of the test that starts at `entry`: the test passes or fails as
-// `has_passed` says, and the set has every block, word and edge that it touches on the way.
+// `has_passed` says, and the set has every block, word, store and edge that it touches.
 pub spec fn is_record_of(set: BitSet, has_passed: Bool, image: Image, entry: Int) -> Bool {
   opaque
   any steps: Steps {
@@ -81,12 +83,17 @@ pub spec fn run_touches(image: Image, entry: Int, steps: Int, part: Part) -> Boo
       or touches(image, state_after(image, entry, steps - 1), part))
 }
 
-// Whether the next step runs this instruction, reads this word or takes this edge.
+// Whether the next step runs this instruction, reads this word, makes this store or takes this
+// edge. Loading what the run stored in a variable doesn't read its first value.
 pub spec fn touches(image: Image, state: State, part: Part) -> Bool {
   state.status is :running and image.has(part) and match part {
     :instruction(address) => address == state.address
-    :word(constant, at) =>
-      next_action(image, state) is :load_word(index, offset) and index == constant and offset == at
+    :word(constant, at) => next_action(image, state) is :load_word(index, offset)
+      and index == constant
+      and offset == at
+      and not state.stored.has((constant, at))
+    :store(constant, at) =>
+      next_action(image, state) is :store_word(index, offset) and index == constant and offset == at
     :edge(edge) => edge_taken(state, next_action(image, state)) == edge
   }
 }
@@ -103,6 +110,7 @@ pub spec fn start(entry: Int) -> State {
     address: entry,
     registers: zeros(16),
     ram: zeros(65_536),
+    stored: SpecMap<(Int, Int), Value>(),
     stack: [],
     callers: [],
   }
@@ -132,12 +140,18 @@ pub spec fn act(image: Image, state: State, instruction: Instruction, action: Ac
     :load_ram(at) => State { ..next, registers: written(state.registers, a, cell(state.ram, at)) }
     :load_word(index, offset) => {
       word = image.word_at(index, offset) else return crashed
-      State {
-        ..next,
-        registers: written(state.registers, a, value_of(word, :by_word(index, offset))),
-      }
+      value =
+        state.stored.get((Int(index), Int(offset))) else value_of(word, :by_word(index, offset))
+      State { ..next, registers: written(state.registers, a, value) }
     }
     :store(at) => State { ..next, ram: written(state.ram, at, cell(state.registers, a)) }
+    :store_word(index, offset) => {
+      if not image.has(:store(index, offset)) { return crashed }
+      State {
+        ..next,
+        stored: state.stored.with_entry((Int(index), Int(offset)), cell(state.registers, a)),
+      }
+    }
     :push => {
       if state.stack.size == 65_536 { return crashed }
       State { ..next, stack: state.stack + [last_operand(state, instruction)] }
@@ -215,7 +229,11 @@ pub spec fn action_of(op: Op, a: Value, b: Value, x: Value) -> Action {
       some(:constant(index, offset)) => :load_word(index, offset)
       else => :crash
     }
-    :store => if sum(b, x) is some(:number(at)) and at < 65_536 { :store(at) } else { :crash }
+    :store => match sum(b, x) {
+      some(:number(at)) if at < 65_536 => :store(at)
+      some(:constant(index, offset)) => :store_word(index, offset)
+      else => :crash
+    }
     :push => :push
     :pop => :pop
     :if_equal | :if_not_equal => {

@@ -149,23 +149,37 @@ proof fn words_are_in_order(constants: [Constant], earlier: Int, later: Int) {
   if 0 <= earlier < later - 1 { words_are_in_order(constants, earlier, later - 1) }
 }
 
-// The blocks come first, then the words, and then the edges.
+proof fn stores_are_in_order(constants: [Constant], earlier: Int, later: Int) {
+  decreases later
+  claim if 0 <= earlier < later <= constants.size and constants[earlier].is_variable {
+    stores_before(constants, earlier) + constants[earlier].words.size
+      <= stores_before(constants, later)
+  }
+
+  if 0 <= earlier < later - 1 { stores_are_in_order(constants, earlier, later - 1) }
+}
+
+// The blocks come first, then the words, the stores and the edges.
 pub proof fn unit_is_in_its_range(image: Image, part: Part) {
   require image.has(part)
 
   spec unit = image.unit_of(part)
   claim match part {
     :instruction(_) => unit < image.block_count()
-    :word(constant, offset) => image.block_count() <= unit < image.edges_start()
+    :word(constant, offset) => image.block_count() <= unit < image.first_store(0)
       and unit == image.block_count() + words_before(image.constants, constant) + offset
+    :store(constant, offset) => image.first_store(0) <= unit < image.edges_start()
+      and unit == image.first_store(0) + stores_before(image.constants, constant) + offset
     :edge(_) => image.edges_start() <= unit
   }
 
-  claim image.block_count() <= image.edges_start() and unit < image.unit_count()
+  claim image.block_count() <= image.first_store(0) <= image.edges_start()
+    and unit < image.unit_count()
 
   match part {
     :instruction(_) => {}
     :word(constant, _) => words_are_in_order(image.constants, constant, image.constants.size)
+    :store(constant, _) => stores_are_in_order(image.constants, constant, image.constants.size)
     :edge(edge) => edge_is_at_its_site(image, edge)
   }
 }

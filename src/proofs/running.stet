@@ -6,6 +6,7 @@ spec data Core {
   next: Int,
   registers: List<Value>,
   ram: List<Value>,
+  slots: List<Value?>,
   stack: List<Value>,
   callers: List<u32>,
   marks: List<u64>,
@@ -83,6 +84,12 @@ spec fn Flash.did(self, action: Action, was: Core, now: Core) -> Bool {
       and adds_mark(was.marks, now.marks, @block_count + extent.start + offset)
     :store(at) => now == Core { ..moved_on, ram: now.ram }
       and stores(was.ram, now.ram, at, was.registers[step.a])
+    :store_word(index, offset) => now == Core { ..moved_on, slots: now.slots, marks: now.marks }
+      and @extents.get(index) is some(extent)
+      and offset < extent.size
+      and extent.first_slot is some(first)
+      and fills(was.slots, now.slots, first + offset, was.registers[step.a])
+      and adds_mark(was.marks, now.marks, @stores_start + first + offset)
     :push => now == Core { ..moved_on, stack: was.stack + [was.registers[step.c] | step.word] }
       and was.stack.size != 65_536
     :pop => was.stack.last() == loaded
@@ -112,6 +119,18 @@ spec fn stores(before: [Value], after: [Value], at: Int, value: Value) -> Bool {
   opaque
   after.size <= max(before.size, 65_536) and every other in 0..65_536 {
     (after.get(other) else 0) == if other == at { value } else { before.get(other) else 0 }
+  }
+}
+
+// Those past the end of the list are empty.
+spec fn in_slot(slots: [Value?], slot: Int) -> Value? {
+  if 0 <= slot < slots.size { slots[slot] } else { none }
+}
+
+spec fn fills(before: [Value?], after: [Value?], slot: Int, value: Value) -> Bool {
+  opaque
+  in_slot(after, slot) == value and every other: Int {
+    other == slot or in_slot(after, other) == in_slot(before, other)
   }
 }
 
