@@ -6,10 +6,16 @@ import ./images { Image }
 import ./instructions { Instruction, Place, Word }
 
 // What the names that are in both images say about their places.
-pub type Matcher { namesakes: Set<(Place, Place)>, old_kept: Set<Place>, new_kept: Set<Place> }
+pub type Matcher {
+  pub readonly old_image: read Image,
+  pub readonly new_image: read Image,
+  namesakes: Set<(Place, Place)> = Set(),
+  old_kept: Set<Place> = Set(),
+  new_kept: Set<Place> = Set(),
+}
 
 pub fn Matcher.new(old_image: Image, new_image: Image) -> Matcher {
-  var matcher = Matcher { namesakes: Set(), old_kept: Set(), new_kept: Set() }
+  var matcher = Matcher { old_image, new_image }
   for name, old_place in old_image.places {
     new_place = new_image.places.get(name) else continue
     matcher.namesakes.add((old_place, new_place))
@@ -21,8 +27,15 @@ pub fn Matcher.new(old_image: Image, new_image: Image) -> Matcher {
 }
 
 // Returns true if a reference to one thing has become a reference to another, even to a twin of it.
-// Where the old name is gone and the new one is new, the thing is taken to have been renamed.
+// Where the old name is gone and the new one is new, the thing is taken to have been renamed. But a
+// variable is known by its name, since a run would notice if two became one, or one became two.
 fn Matcher.is_redirected(self, old_place: Place, new_place: Place) -> Bool {
+  if (old_place, new_place) is (:constant(old_index), :constant(new_index)) {
+    (was, now) = (@old_image.constants[old_index], @new_image.constants[new_index])
+    if was.is_variable != now.is_variable { return true }
+    if was.is_variable { return was.name != now.name }
+  }
+
   not @namesakes.has((old_place, new_place))
     and (@old_kept.has(old_place) or @new_kept.has(new_place))
 }

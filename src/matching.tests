@@ -31,6 +31,20 @@ test "a reference to something else is a difference, whichever image lacks the o
   expect difference("jump f | f: ret", "jump g | g: ret | f: ret") == 0
 }
 
+test "a variable matches only the variable of its name, wherever that has moved" {
+  original = "push v | ret | var v:"
+  expect difference(original, "push v | ret | const k: | var u: zeros 9 | var v:") is none
+
+  other = each(
+    "push u | ret | var u:",
+    "push u | ret | var u: | var v:",
+    "push v | ret | const v:",
+    "push k | ret | const k:",
+    "push v | v: ret",
+  )
+  expect difference(original, other) == 0 and difference(other, original) == 0
+}
+
 test "two names for one address can part" {
   expect difference("jump f | f: g: ret", "jump f | g: push 1 | f: ret") is none
 }

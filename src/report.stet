@@ -134,7 +134,11 @@ pub fn change_text(old_image: Image, new_image: Image, change: Change) -> Text {
       place = change_location(old_image, new_image, old_address, new_address)
       line: Text = "{place} was `{was}` and is now `{now}`"
       if was != now { return line }
-      line + kinds_text(operand_text(old_image, before), operand_kind(before), operand_kind(after))
+      line + kinds_text(
+        operand_text(old_image, before),
+        operand_kind(old_image, before),
+        operand_kind(new_image, after),
+      )
     }
     :word(old_index, new_index, offset) => {
       before = old_image.constants[old_index].words.get(offset)
@@ -142,7 +146,7 @@ pub fn change_text(old_image: Image, new_image: Image, change: Change) -> Text {
       (was, now) = (contents_text(old_image, before), contents_text(new_image, after))
       line: Text = "{old_image.constants[old_index].name}[{offset}] was {was} and is now {now}"
       if was == now and (before, after) is (some(old_word), some(new_word)) {
-        line + kinds_text(was, word_kind(old_word), word_kind(new_word))
+        line + kinds_text(was, word_kind(old_image, old_word), word_kind(new_image, new_word))
       } else {
         line
       }
@@ -156,14 +160,17 @@ fn kinds_text(name: Str, old_kind: Str, new_kind: Str) -> Text {
   " ({name} was a {old_kind} and is now a {new_kind})"
 }
 
-fn operand_kind(instruction: Instruction) -> Str {
-  if instruction.c != 0 { "register" } else { word_kind(instruction.word) }
+fn operand_kind(image: Image, instruction: Instruction) -> Str {
+  if instruction.c != 0 { "register" } else { word_kind(image, instruction.word) }
 }
 
-table word_kind(word: Word) -> Str {
-  :number(_)             => "number"
-  :address(:code(_))     => "label"
-  :address(:constant(_)) => "constant"
+fn word_kind(image: Image, word: Word) -> Str {
+  match word {
+    :number(_) => "number"
+    :address(:code(_)) => "label"
+    :address(:constant(index)) if image.constants[index].is_variable => "variable"
+    :address(:constant(_)) => "constant"
+  }
 }
 
 fn contents_text(image: Image, word: Word?) -> Text {

@@ -38,7 +38,9 @@ type Operand { text: Text, kind: Text }
 
 // An image from another assembler can have a name that reads like a number or a register.
 fn Operand.new(edit rng: Rng, may_be_register: Bool) -> Operand {
-  kind = ["label", "constant", "number", "register"][rng.below(if may_be_register { 4 } else { 3 })]
+  kind = ["label", "constant", "variable", "number", "register"][
+    rng.below(if may_be_register { 5 } else { 4 })
+  ]
   texts: List<Text> = match kind {
     "number" => ["7", "0x100"]
     "register" => ["r1", "r2"]
@@ -53,6 +55,7 @@ fn Operand.image(self, edit rng: Rng, start: Str) -> Image {
   (written, declaration): (Str, Str) = match @kind {
     "label" => ("x", ["x: ret", "alias: x: ret"][rng.below(2)])
     "constant" => ("x", "const x: word 1")
+    "variable" => ("x", "var x: word 1")
     else => (@text, "")
   }
 

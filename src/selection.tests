@@ -249,3 +249,22 @@ test "however many labels are parted, each test is selected for its own added li
 
   expect reasons(sharing.source(is_parted: false), sharing.source(is_parted: true)) == due
 }
+
+test "a variable that's parted in two, or two that are joined, is a change" {
+  one = "test t: set r1, 1 | store r1, r0, a | load r1, r0, a | expect r1, 1 | ret | var a: word 0"
+  two = "test t: set r1, 1 | store r1, r0, b | load r1, r0, c | ret | var b: word 0 | var c: word 0"
+  expect reasons(one, two) == [("t", "t+1 was `store r1, r0, a` and is now `store r1, r0, b`")]
+  expect reasons(two, one) == [("t", "t+1 was `store r1, r0, b` and is now `store r1, r0, a`")]
+}
+
+test "a word that names a renamed variable selects only the tests that read it" {
+  source = "test reads: load r1, r0, k | ret | test holds: push k | ret | var old_name:"
+    + "| {each("const", "var")} k: word old_name"
+  expect reasons(source, source.replace("old_name", "new_name"))
+    == [("reads", "k[0] was old_name and is now new_name")]
+}
+
+test "the size of a variable is just a number" {
+  expect names("test t: push #a | ret | var a: zeros 2", "test t: push #b | ret | var b: zeros 2")
+    .is_empty()
+}
