@@ -96,6 +96,15 @@ test "a record is carried to where its blocks and words have moved, split or mer
   expect history.carried_to(fresh.image) == fresh
 }
 
+test "what a test loaded and stored is carried to where its variables have moved" {
+  code = "test t: load r1, r0, a\nset r2, 1\nstore r1, r2, b\nload r1, r2, b\njump r1\nf: ret"
+  var history = History(assemble("{code}\nvar a: word f\nvar b: word 1, 2, 3"))
+  var fresh = History(assemble("var b: zeros 2\nvar c: zeros 70\nvar a: word f, 0\n{code}"))
+  _ = history.run(history.image.tests(), 100)
+  _ = fresh.run(fresh.image.tests(), 100)
+  expect history.carried_to(fresh.image) == fresh and fresh.records.size == 1
+}
+
 test "a record isn't carried past a change, or for a test that's gone" {
   history = recorded()
   expect history.carried_to(assemble(source.replace("word 1", "word 3"))).records.keys()

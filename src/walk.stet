@@ -10,6 +10,9 @@
 // An old block can be in several pairs. If a line is added before its label, falling into the block
 // comes to that line, and jumping to it doesn't. So it isn't enough that a test ran the block: it
 // comes to a pair only by the edges that it took.
+//
+// A variable is paired as a constant is, but only with the variable of the same name. Storing to
+// one of its words comes to a change only if that word is gone.
 import bitset { BitSet }
 import ./images { Edge, Image, Part }
 import ./instructions { Place, Word }
@@ -168,8 +171,8 @@ fn Walker.compare_block(edit self, old_start: u32, new_start: u32) -> Change? {
   none
 }
 
-// Words that have been added at the end select nothing, since a run that reads past the end has no
-// record.
+// Words that have been added at the end select nothing, since a run that reaches past the end has
+// no record.
 fn Walker.compare_constant(edit self, old_index: u32, new_index: u32) {
   spec first_link = (old @walk).links.size
   claim @walk.extends(old @walk)
@@ -401,6 +404,10 @@ fn Walk.carry_constant(
     }
   }
 
+  for offset in @words_stored(old_index, bits) {
+    moved.add(@new_image.first_store(new_index) + offset)
+  }
+
   proof constant_is_carried(self, old_index, new_index, touched, moved)
 }
 
@@ -489,10 +496,21 @@ fn Walk.search(
         if links[offset] is :differs { return word_change(pair, offset) }
         if links[offset].followed_in(touched) is some(next) { pending.push(next) }
       }
+
+      if @first_lost_store(pair, bits) is some(offset) { return word_change(pair, offset) }
     }
   }
 
   none
+}
+
+// Returns the offset of the first word that was stored to in the old variable, and that the new one
+// lacks.
+fn Walk.first_lost_store(self, pair: Pair, bits: [u64]) -> Size? {
+  (:constant(old_index), :constant(new_index)) = (pair.old_place, pair.new_place) else return none
+  size = @new_image.constants[new_index].words.size
+  if size >= @old_image.constants[old_index].words.size { return none }
+  try @words_stored(old_index, bits).first_where(offset => offset >= size)
 }
 
 // Returns the pair that the link leads to, unless that's by an edge that the run didn't take.
@@ -511,6 +529,18 @@ fn Walk.words_read(self, constant: u32, bits: [u64]) -> List<Size> {
   }
 
   offsets_set(bits, @old_image.first_unit(constant), @old_image.first_unit(constant + 1))
+}
+
+// The same, for the offsets that were stored to.
+fn Walk.words_stored(self, constant: u32, bits: [u64]) -> List<Size> {
+  claim every offset: Size {
+    result.has(offset)
+      == (@old_image.has(:store(constant, offset))
+        and has_bit(bits, @old_image.unit_of(:store(constant, offset))))
+  }
+
+  if not @old_image.constants[constant].is_variable { return [] }
+  offsets_set(bits, @old_image.first_store(constant), @old_image.first_store(constant + 1))
 }
 
 // Returns which bits are set in this range, counted from its start.
