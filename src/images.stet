@@ -343,8 +343,11 @@ pub fn Image.has_tests(self) -> Bool { @labels.any(label => label.is_test) }
 
 pub fn Image.test_entry(self, name: Str) -> u32? { try @test_entries.get(name) }
 
-// Returns how many instructions and words it holds.
-pub fn Image.size(self) -> Int { @code.size + @constants.sum(constant => constant.words.size) }
+// Returns how many instructions and words it holds, apart from those of variables.
+pub fn Image.size(self) -> Int {
+  @code.size
+    + @constants.sum(constant => if constant.is_variable { 0 } else { constant.words.size })
+}
 
 pub fn Image.block_count(self) -> Size { @block_starts.size - 1 }
 

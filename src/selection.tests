@@ -145,6 +145,20 @@ test "a test is selected if it comes to where the walk gave up" {
     == [("t", "a100 now has too many versions to compare")]
 }
 
+test "the size of a variable has no say in where the walk gives up" {
+  start = each("", "test other: push spare | ret")
+  (old_size, new_size) = each((65_536, 1), (1, 65_536))
+  with_spare = reasons(
+    "{start} | {ring("a", 300)} | var spare: zeros {old_size}",
+    "{start} | {ring("b", 301)} | var spare: zeros {new_size}",
+  )
+  expect with_spare.size == 1
+    and with_spare == reasons(
+      "{start} | {ring("a", 300)} | var spare:",
+      "{start} | {ring("b", 301)} | var spare:",
+    )
+}
+
 test "giving 19 of 20 interrupts their own handlers doesn't select the test of the last" {
   labels = List.filled_by(20, n => "irq{n}")
   start = "const vectors: word {labels.join(", ")} | test t: set r1, 19 | load r1, r1, vectors"

@@ -30,7 +30,8 @@ pub type Change =
 // A place usually has one partner, or one for each label that shared it. But repetitive code could
 // pair every place with every other. So once the walk has compared this many times what the images
 // hold, it calls a place's partners changes after this many. That keeps it linear, and can only
-// select more tests.
+// select more tests. The words of variables aren't counted: each is compared only once, and making
+// room for one mustn't change what's selected.
 const max_passes = 16
 
 // What a word comes to in the new image. The edge is the old image's. There's none for the address
@@ -182,7 +183,9 @@ fn Walker.compare_constant(edit self, old_index: u32, new_index: u32) {
   })
 
   new_words = @walk.new_image.constants[new_index].words
-  for offset, was in @walk.old_image.constants[old_index].words {
+  old_constant = @walk.old_image.constants[old_index]
+  if not old_constant.is_variable { @allowance -= old_constant.words.size }
+  for offset, was in old_constant.words {
     invariant @walk.extends(old @walk) and @walk.links.size == first_link + offset
     invariant every at in 0..offset {
       explains_word(
@@ -196,7 +199,6 @@ fn Walker.compare_constant(edit self, old_index: u32, new_index: u32) {
       )
     }
 
-    @allowance -= 1
     if new_words.get(offset) is some(now) and @matcher.is_same_word(was, now) {
       @add_link(was, now, @walk.old_image.word_edge(old_index, offset))
     } else {
