@@ -18,7 +18,7 @@ type Command =
   | record(image: cli.File, history: cli.File, tests: List<Text>, RecordOptions)
   // list the tests to rerun on a new image, and why
   | select(image: cli.File, history: cli.File, SelectOptions)
-  | show(history: cli.File, test_name: Text)  // list the code and constants that a test touched
+  | show(history: cli.File, test_name: Text)        // list the code and data that a test touched
   | diff(old_image: cli.File, new_image: cli.File)  // list the first differences between two images
 
 data RecordOptions {

@@ -72,6 +72,7 @@ fn files_of_each_kind(edit rng: random.Rng) -> List<Text> {
   files: List<(Text, List<u8>)> = [
     ("other.s", concat(["{["b", "RRI", "RRI1", "RRI1_b"][rng.below(4)]}: ret\ntest b: ret"])),
     ("bad.s", concat(["jump away"])),
+    ("bad_source.img", concat(["RRI1: jump away"])),
     ("short", image[..1 + rng.below(3)]),
     ("flipped", flipped),
     ("damaged.img", image[..4 + rng.below(image.size - 4)]),
@@ -502,5 +503,157 @@ test "a line that's added before a label selects only the tests that fall into i
       "bad_then_good: passed",
       "ran 3 of 5 tests, 0 failing",
     ])
+  })
+}
+
+const sampler = """
+  push_sample:
+    load r2, r0, count
+    store r1, r2, samples
+    add r2, r2, 1
+    store r2, r0, count
+    ret
+  quiet:
+    set r1, 0
+    ret
+  loud:
+    set r1, 1
+    ret
+  alarm:
+    load r2, r0, hook
+    jump r2
+  test default_setpoint:
+    load r1, r0, setpoint
+    expect r1, 20
+    ret
+  test own_setpoint:
+    set r1, 25
+    store r1, r0, setpoint
+    load r2, r0, setpoint
+    expect r2, 25
+    ret
+  test two_samples:
+    load r1, r0, limit
+    call push_sample
+    call push_sample
+    load r1, r0, count
+    expect r1, 2
+    ret
+  test last_sample:
+    set r2, 3
+    store r2, r2, samples
+    ret
+  test default_alarm:
+    call alarm
+    expect r1, 0
+    ret
+  test own_alarm:
+    set r1, loud
+    store r1, r0, hook
+    call alarm
+    expect r1, 1
+    ret
+  test log_start:
+    load r1, r0, log
+    expect r1, 7
+    ret
+  test log_size:
+    set r1, #log
+    expect r1, 3
+    ret
+  test first_mode:
+    load r1, r0, mode
+    ret
+  test plain_ram:
+    set r1, 9
+    store r1, r0, 0
+    load r1, r0, count
+    expect r1, 0
+    ret
+  """
+
+const first_layout = """
+  var setpoint: word 20
+  var samples: zeros 4
+  var count: zeros 1
+  var hook: word quiet
+  var log: word 7
+    zeros 2
+  const limit: word 30
+  const mode: word 1
+  """
+
+const moved_layout = """
+  var spare: zeros 1000
+  const mode: word 1
+  var log: word 7, 0, 0
+  var count: word 0
+  var samples: zeros 64
+  const limit: word 30
+  """
+
+test "variables move without selecting a test, and a change to one selects those that it affects"
+    with scenarios {
+  with_tool(() => {
+    build_image("{first_layout}\n{sampler}")
+    expect run_command("record fw.img runs") == printed([
+      "default_setpoint: passed",
+      "own_setpoint: passed",
+      "two_samples: passed",
+      "last_sample: passed",
+      "default_alarm: passed",
+      "own_alarm: passed",
+      "log_start: passed",
+      "log_size: passed",
+      "first_mode: passed",
+      "plain_ram: passed",
+      "ran 10 of 10 tests, 0 failing",
+    ])
+
+    // The records are either fresh, or carried to a build in which the variables have moved.
+    if each(false, true) {
+      build_image("{moved_layout}\n{sampler}\nvar hook: word quiet\nvar setpoint: word 20")
+      expect run_command("record fw.img runs") == printed(["ran 0 of 10 tests, 0 failing"])
+      expect run_command("show runs two_samples") == printed([
+        "ran push_sample (5 instructions)",
+        "ran two_samples (2 instructions)",
+        "ran two_samples+2 (1 instruction)",
+        "ran two_samples+3 (2 instructions)",
+        "ran two_samples+5 (1 instruction)",
+        "read limit[0]",
+        "read count[0]",
+        "wrote count[0]",
+        "wrote samples[0 to 1]",
+      ])
+    }
+
+    build_image(
+      "{first_layout}\n{sampler}"
+        .replace("word 20", "word 21")
+        .replace("zeros 4", "zeros 3")
+        .replace("zeros 2", "zeros 4")
+        .replace("const mode", "var mode")
+        .replace("set r1, 0", "set r1, 2")
+    )
+    lines = printed([
+      "default_setpoint: setpoint[0] was 20 and is now 21",
+      "last_sample: samples[3] was 0 and is now past the end",
+      "default_alarm: quiet was `set r1, 0` and is now `set r1, 2`",
+      "log_size: log_size was `set r1, 3` and is now `set r1, 5`",
+      "first_mode: first_mode was `load r1, r0, mode` and is now `load r1, r0, mode` (mode was a constant and is now a variable)",
+    ])
+    expect run_command("select fw.img runs")
+      == CommandResult { ..lines, stderr: "selected 5 of 10 tests\n" }
+    expect run_command("record fw.img runs") == printed(
+      [
+        "default_setpoint: failed at default_setpoint+1: expected 20, but found 21",
+        "last_sample: crashed at last_sample+1: it reached outside a variable",
+        "default_alarm: failed at default_alarm+1: expected 0, but found 2",
+        "log_size: failed at log_size+1: expected 3, but found 5",
+        "first_mode: passed",
+        "ran 5 of 10 tests, 4 failing",
+      ],
+      1,
+    )
   })
 }

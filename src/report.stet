@@ -1,7 +1,7 @@
 // Puts addresses, outcomes, records and changes into words.
 import bitset { BitSet }
 import ./histories { History }
-import ./images { Image, Label }
+import ./images { Constant, Image, Label }
 import ./instructions { Instruction, Place, Word }
 import ./machine { Outcome }
 import ./selection { Reason, Selected }
@@ -74,7 +74,8 @@ fn value(number: u32?) -> Text {
   if number is some(known) { "{known}" } else { "an address" }
 }
 
-// Returns a line for each block, and one for each run of words in a constant.
+// Returns a line for each block, and one for each run of words in a constant, and then in a
+// variable.
 pub fn touched_text(image: Image, touched: BitSet) -> Text {
   var text = ""
   touched.each_in(0, image.block_count(), block => {
@@ -84,20 +85,32 @@ pub fn touched_text(image: Image, touched: BitSet) -> Text {
   })
 
   for index, constant in image.constants {
-    first = image.first_unit(index)
-    var offset = 0
-    while offset < constant.words.size {
-      start = offset
-      while offset < constant.words.size and touched.has(first + offset) { offset += 1 }
-      if offset > start {
-        text.add("read {words_text(constant.name, start, offset - 1)}\n")
-      }
-
-      offset += 1
+    if not constant.is_variable {
+      add_words(edit text, "read", constant, image.first_unit(index), touched)
     }
   }
 
+  for index, variable in image.constants {
+    if not variable.is_variable { continue }
+    add_words(edit text, "read", variable, image.first_unit(index), touched)
+    add_words(edit text, "wrote", variable, image.first_store(index), touched)
+  }
+
   text
+}
+
+// Adds a line for each run of the words that were touched. Their units start at `first`.
+fn add_words(edit text: Text, verb: Str, constant: Constant, first: Size, touched: BitSet) {
+  var offset = 0
+  while offset < constant.words.size {
+    start = offset
+    while offset < constant.words.size and touched.has(first + offset) { offset += 1 }
+    if offset > start {
+      text.add("{verb} {words_text(constant.name, start, offset - 1)}\n")
+    }
+
+    offset += 1
+  }
 }
 
 fn words_text(name: Str, first: Int, last: Int) -> Text {

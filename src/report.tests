@@ -1,6 +1,5 @@
 import random { Rng }
 import ./assembler { assemble }
-import ./images { Constant }
 import ./walk { Walk }
 
 test "an address is named by the nearest label before it" {
@@ -12,6 +11,25 @@ test "words that are next to each other share a line, within one constant" {
   image = assemble("f: push 1\nret\nconst a: word 1, 2, 3, 4\nconst b: word 5, 6")
   expect touched_text(image, BitSet.of([0, 1, 3, 4, 5]))
     == "ran f (2 instructions)\nread a[0]\nread a[2 to 3]\nread b[0]\n"
+}
+
+test "each variable's first values and then its stores are listed, after the constants" {
+  image = assemble("""
+    f: set r1, 1
+      store r0, r0, b
+      load r2, r0, b
+      load r2, r1, b
+      store r0, r1, b
+      store r0, r1, a
+      load r2, r0, k
+      ret
+    var b: zeros 2
+    const k: word 1
+    var unused: zeros 1
+    var a: zeros 2
+    """)
+  expect touched_text(image, machine.Flash(image).run(0, 100).touched)
+    == "ran f (8 instructions)\nread k[0]\nread b[1]\nwrote b[0 to 1]\nwrote a[1]\n"
 }
 
 test "an instruction is written as it was in the source" {

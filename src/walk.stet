@@ -224,7 +224,8 @@ fn Walker.add_link(edit self, was: Word, now: Word, edge: u32?) {
   @walk.links.push(link)
 }
 
-// Returns every first difference that some test could come to, in the order of the old image.
+// Returns every first difference that some test could come to, in the order of the old image, with
+// the variables last.
 pub fn Walk.changes(self) -> List<Change> {
   var changes = Set<Change>()
   for id, finding in @findings {
@@ -240,7 +241,8 @@ pub fn Walk.changes(self) -> List<Change> {
 
   changes.keys().sorted_by(change => match change {
     :instruction(address, _) | :split(:code(address)) => (0, address, 0)
-    :word(index, _, offset) => (1, index, Int(offset))
+    :word(index, _, offset) =>
+      (if @old_image.constants[index].is_variable { 2 } else { 1 }, index, Int(offset))
     :split(:constant(index)) => (1, index, 0)
   })
 }

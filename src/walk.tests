@@ -73,6 +73,14 @@ test "the walk follows addresses through constants, even in a circle" {
     == [:instruction(2, 2), :word(1, 1, 2), :word(1, 1, 3)]
 }
 
+test "the words of variables are listed after those of constants" {
+  start = "test t: push w | push v | push k | ret"
+  expect changes(
+    "{start} | var v: word 1, 2 | var w: word 3 | const k: word 4",
+    "{start} | var w: word 3, 0, 0 | var v: word 9 | const k: word 5",
+  ) == [:word(2, 2, 0), :word(0, 1, 0), :word(0, 1, 1), :word(1, 0, 1)]
+}
+
 test "what no test could reach isn't compared" {
   expect changes(
     "test t: ret | f: ret | const k: word 1",
