@@ -12,16 +12,21 @@ const setup = 4       // the routine that each test calls first
 const label_slot = 8
 const constant_slot = 9
 
-// Lines, labels and constants have ids, which moving them doesn't change.
+// Lines, labels and constants have ids, which moving them doesn't change. A variable is a constant
+// that's in `Program.variables`.
 pub type Operand = register(Int) | number(Int) | label(Int) | constant(Int, offset: Int)
 
 pub data Line { id: Int, op: Text, registers: List<Int>, last: Operand? }
 
-// Constants 0 to 2 hold numbers, 3 holds labels to call, and 4 holds the first three.
+const constant_count = 9
+
+// Constants 0 to 2, 5 and 6 hold numbers, 3 and 7 hold labels to call, and 4 and 8 hold those that
+// hold numbers. At first, 5 to 8 are the variables.
 pub data Program {
   routines: List<List<Line>>,
   constants: List<List<Operand>>,
-  labels: Map<Int, Int>,  // the id of each one's line
+  variables: Map<Int, Text>,  // each one's name
+  labels: Map<Int, Int>,      // the id of each one's line
   next_id: Int,
 }
 
@@ -29,7 +34,8 @@ pub data Program {
 pub fn Program.new(edit rng: Rng) -> Program {
   var routines = List<List<Line>>()
   for r in 0..routine_count {
-    var lines = List.filled_by(8, n => Line { ..any_line(edit rng, r), id: 10 * r + n })
+    var lines = List.filled_by(9, n => Line { ..any_line(edit rng, r), id: 10 * r + n })
+    lines[1] = Line { ..any_variable_line(edit rng), id: 10 * r + 1 }
     if r < test_count {
       lines[0] = Line { id: 10 * r, op: "call", registers: [], last: :label(10 * setup) }
     }
@@ -40,14 +46,15 @@ pub fn Program.new(edit rng: Rng) -> Program {
     }
 
     if r == setup { lines = setup_lines(edit rng) }
-    lines.push(Line { id: 10 * r + 8, op: "ret", registers: [], last: none })
+    lines.push(Line { id: 10 * r + lines.size, op: "ret", registers: [], last: none })
     routines.push(lines)
   }
 
-  constants = List.filled_by(5, id => List.filled_by(4, _ => any_word(edit rng, id)))
+  constants = List.filled_by(constant_count, id => List.filled_by(4, _ => any_word(edit rng, id)))
+  variables = Map.of([5, 6, 7, 8], id => (id, "variable{id}"))
   labeled = routines.flatten().filter(line => line.id % 10 is 0 | 3 | 6)
   labels = Map.of(labeled, line => (line.id, line.id))
-  Program { routines, constants, labels, next_id: 10 * routine_count }
+  Program { routines, constants, variables, labels, next_id: 10 * routine_count }
 }
 
 // Puts addresses in the registers, in RAM and on the stack, for other lines to use.
@@ -70,8 +77,8 @@ fn setup_lines(edit rng: Rng) -> List<Line> {
 
 fn any_word(edit rng: Rng, constant: Int) -> Operand {
   match constant {
-    3 => :label(10 * (routine_count - 1 - rng.below(2)) + [0, 0, 3, 6][rng.below(4)])
-    4 => :constant(rng.below(3), offset: 0)
+    3 | 7 => :label(10 * (routine_count - 1 - rng.below(2)) + [0, 0, 3, 6][rng.below(4)])
+    4 | 8 => :constant([0, 1, 2, 5, 5, 6][rng.below(6)], offset: 0)
     else => :number(rng.below(8))
   }
 }
@@ -83,6 +90,7 @@ fn any_line(edit rng: Rng, routine: Int) -> Line {
   later = Operand.label(10 * min(routine + 1 + rng.below(5), routine_count - 1))
   is_leaf = routine >= routine_count - 2
   arithmetic = ["sub", "mul", "div", "rem", "or", "xor", "shl", "shr"][rng.below(8)]
+  of_variable = any_variable_line(edit rng)
   choices: List<(Text, List<Int>, Operand?)> = [
     ("add", [1, 1], :number(1 + rng.below(5))),
     ("add", [1, 1], :register(2)),
@@ -95,6 +103,7 @@ fn any_line(edit rng: Rng, routine: Int) -> Line {
     ("load", [1, 3], :register(2)),
     ("load", [3, 2], :constant(4, offset: 0)),
     ("load", [4, 2], :constant(3, offset: 0)),
+    (of_variable.op, of_variable.registers, of_variable.last),
     ("store", [1, 2], :number(0)),
     ("load", [1, 2], :number(0)),
     (["store", "load"][rng.below(2)], [3, 0], :number(constant_slot)),
@@ -116,18 +125,54 @@ fn any_line(edit rng: Rng, routine: Int) -> Line {
   Line { id: 0, op, registers, last }
 }
 
+// Loads from a variable or stores to one. What r3 points to may be a constant.
+fn any_variable_line(edit rng: Rng) -> Line {
+  (register, id) = [(1, 5), (1, 5), (1, 6), (4, 7), (4, 7), (3, 8)][rng.below(6)]
+  op = if rng.below(if id == 7 { 4 } else { 2 }) == 0 { "store" } else { "load" }
+  if rng.below(10) == 0 {
+    return Line { id: 0, op, registers: [1, 3], last: :register(2) }
+  }
+
+  Line { id: 0, op, registers: [register, 2], last: :constant(id, offset: 0) }
+}
+
 // Replaces an instruction or a word, perhaps with the same again.
 pub fn Program.replace_something(edit self, edit rng: Rng) {
   if rng.below(3) == 0 {
-    id = rng.below(5)
-    if not @constants[id].is_empty() {
-      @constants[id][rng.below(@constants[id].size)] = any_word(edit rng, id)
-    }
+    @replace_word(edit rng)
   } else {
     routine = rng.below(routine_count)
     edit line = @routines[routine][rng.below(@routines[routine].size - 1)]
     line = Line { ..any_line(edit rng, routine), id: line.id }
   }
+}
+
+fn Program.replace_word(edit self, edit rng: Rng) {
+  id = rng.below(constant_count)
+  if not @constants[id].is_empty() {
+    @constants[id][rng.below(@constants[id].size)] = any_word(edit rng, id)
+  }
+}
+
+// Replaces some words, and gives one constant or variable any size up to 5.
+pub fn Program.edit_words(edit self, edit rng: Rng) {
+  for _ in 0..6 { @replace_word(edit rng) }
+  (id, size) = (rng.below(constant_count), rng.below(6))
+  @constants[id].truncate(size)
+  while @constants[id].size < size { @constants[id].push(any_word(edit rng, id)) }
+}
+
+// Renames a variable, or turns one into a constant or back. Returns its id.
+pub fn Program.redeclare(edit self, edit rng: Rng) -> Int {
+  id = rng.below(constant_count)
+  if @variables.has(id) and rng.below(4) == 0 {
+    _ = @variables.swap_remove(id)
+  } else {
+    @variables[id] = "renamed{@next_id}"
+    @next_id += 1
+  }
+
+  id
 }
 
 pub fn Program.shorten_constants(edit self, edit rng: Rng) {
@@ -139,7 +184,7 @@ pub fn Program.shorten_constants(edit self, edit rng: Rng) {
 pub fn Program.insert_or_remove_something(edit self, edit rng: Rng) {
   routine = rng.below(routine_count)
   at = 1 + rng.below(@routines[routine].size - 1)
-  constant = rng.below(5)
+  constant = rng.below(constant_count)
   match rng.below(5) {
     0 => {
       @routines[routine].insert(at, Line { ..any_line(edit rng, routine), id: @next_id })
@@ -224,10 +269,14 @@ pub fn Program.add_line(edit self, edit rng: Rng, is_harmless: Bool) {
   @next_id += 1
 }
 
-// Lays the routines and constants out in any order. All names but the tests' start with `prefix`.
-// Spare labels, which nothing uses, divide the code differently each time.
+// Lays everything out in any order, with a variable that nothing names. All names but those of
+// tests and variables start with `prefix`. Spare labels, which nothing uses, divide the code
+// differently each time.
 pub fn Program.source(self, edit rng: Rng, prefix: Str, has_spare_labels: Bool = false) -> Text {
-  var pieces: List<Text> = ["ret\n".repeat(rng.below(4))]
+  var pieces: List<Text> = [
+    "ret\n".repeat(rng.below(4)),
+    "var unused{rng.below(2)}: zeros {1 + rng.below(100)}\n",
+  ]
   for index, routine in @routines {
     var text = ""
     for line in routine {
@@ -239,7 +288,7 @@ pub fn Program.source(self, edit rng: Rng, prefix: Str, has_spare_labels: Bool =
       }
 
       var operands = line.registers.map(number => "r{number}")
-      if line.last is some(last) { operands.push(operand_text(last, prefix)) }
+      if line.last is some(last) { operands.push(@operand_text(last, prefix)) }
       text.add("{line.op} {operands.join(", ")}\n")
     }
 
@@ -247,32 +296,52 @@ pub fn Program.source(self, edit rng: Rng, prefix: Str, has_spare_labels: Bool =
   }
 
   for id, words in @constants {
-    lines = words.map(word => "word {operand_text(word, prefix)}\n")
-    pieces.push("const {prefix}_constant{id}:\n{lines.join("")}")
+    keyword = if @variables.has(id) { "var" } else { "const" }
+    lines = words.map(word => "word {@operand_text(word, prefix)}\n")
+    pieces.push("{keyword} {@operand_text(:constant(id, offset: 0), prefix)}:\n{lines.join("")}")
   }
 
   rng.shuffle(edit pieces)
   pieces.join("")
 }
 
-fn operand_text(operand: Operand, prefix: Str) -> Text {
+fn Program.operand_text(self, operand: Operand, prefix: Str) -> Text {
   match operand {
     :register(number) => "r{number}"
     :number(number) => "{number}"
     :label(id) => "{prefix}_line{id}"
-    :constant(id, _) => "{prefix}_constant{id}"
+    :constant(id, _) => @variables.get(id) else "{prefix}_constant{id}"
   }
 }
 
 pub type Ending = passed | failed | cut_short
 
+// A store to a variable, or a load of a word that the run hadn't stored to.
+pub data Access {
+  id: Int,
+  offset: Int,
+  is_store: Bool,
+  line_at: Size,  // the position of its line in the trace
+}
+
+// A store minds only whether the word is there. Labels of one line are one address.
+pub fn Access.has_changed(self, original: Program, edited: Program) -> Bool {
+  (was, now) = (original.constants[@id].get(@offset), edited.constants[@id].get(@offset))
+  if @is_store { return (was is none) != (now is none) }
+  if (was, now) is (some(:label(from)), some(:label(to))) {
+    return original.labels[from] != edited.labels[to]
+  }
+
+  was != now
+}
+
 pub data Trace {
   name: Text,
   ending: Ending,
   lines: List<Line> = [],
-  words: List<(Int, Int)> = [],
-  read_by: List<Size> = [],  // for each word, the position in `lines` of the one that read it
-  labels: List<Int> = [],    // that it started at or jumped to
+  words: List<Access> = [],
+  has_loaded_a_store: Bool = false,
+  labels: List<Int> = [],  // that it started at or jumped to
 }
 
 pub fn Program.traces(self) -> List<Trace> {
@@ -287,7 +356,7 @@ pub fn Program.traces(self) -> List<Trace> {
 fn Program.run(self, entry: Int, edit trace: Trace) -> Ending? {
   lines = @routines.flatten()
   var registers = List.filled(6, Operand.number(0))
-  var ram = Map<Int, Operand>()
+  var ram = Map<Int, Operand>(), words = copy @constants
   var stack = List<Operand>(), returns = List<Int>()
   var at = try lines.find_where(line => line.id == @labels[10 * entry])
   trace.labels.push(10 * entry)
@@ -312,15 +381,27 @@ fn Program.run(self, entry: Int, edit trace: Trace) -> Ending? {
         answer = try calculate(line.op, try number_in(values[1]), try number_in(x))
         registers[line.registers[0]] = :number(Int(answer % (1 << 32)))
       }
-      "store" => ram[try in_ram(try number_in(try sum(values[1], x)))] = values[0]
+      "store" => match try sum(values[1], x) {
+        :number(address) => ram[try in_ram(address)] = values[0]
+        :constant(id, offset) if @variables.has(id) => {
+          trace.words.push(Access { id, offset, is_store: true, line_at: trace.lines.size - 1 })
+          if offset >= words[id].size { return none }
+          words[id][offset] = values[0]
+        }
+        else => return none
+      }
       "push" => stack.push(x)
       "pop" => registers[line.registers[0]] = try stack.pop()
       "load" => registers[line.registers[0]] = match try sum(values[1], x) {
         :number(address) => ram.get(try in_ram(address)) else :number(0)
         :constant(id, offset) => {
-          trace.words.push((id, offset))
-          trace.read_by.push(trace.lines.size - 1)
-          try @constants[id].get(offset)
+          if trace.words.any(it => it.is_store and it.id == id and it.offset == offset) {
+            trace.has_loaded_a_store = true
+          } else {
+            trace.words.push(Access { id, offset, is_store: false, line_at: trace.lines.size - 1 })
+          }
+
+          try words[id].get(offset)
         }
         else => return none
       }

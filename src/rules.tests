@@ -5,7 +5,7 @@ import ./histories { History }
 import ./image_file
 import ./images { Image }
 import ./instructions { Op }
-import ./plain { Ending, Program, Trace }
+import ./plain { Ending, Operand, Program, Trace }
 import ./report
 import ./selection
 import ./walk { Change, Walk }
@@ -28,9 +28,7 @@ fn selected_names(history: History, image: Image) -> List<Text> {
 fn met_a_change(trace: Trace, original: Program, edited: Program) -> Bool {
   lines = edited.routines.flatten()
   trace.lines.any(line => not lines.has(line))
-    or trace.words.any(
-      ((id, offset)) => original.constants[id][offset] != edited.constants[id][offset]
-    )
+    or trace.words.any(access => access.has_changed(original, edited))
 }
 
 // Returns how many tests were selected by a change, and how many were left out.
@@ -73,6 +71,7 @@ test "the made-up runs that end use every operation, and call labels from RAM an
           ("set", some(4), _) => source = "code"
           ("pop", some(4), _) => source = "stack"
           ("load", some(4), some(:number(_))) => source = "RAM"
+          ("load", some(4), some(:constant(7, _))) => source = "variable"
           ("load", some(4), _) => source = "constant"
           ("call" | "jump", _, some(:register(4))) => sources.push(source)
           else => {}
@@ -82,7 +81,7 @@ test "the made-up runs that end use every operation, and call labels from RAM an
   }
 
   expect ops == Set.of(Op.all.map(op => "{op.mnemonic}"))
-  for source in ["code", "stack", "RAM", "constant"] {
+  for source in ["code", "stack", "RAM", "constant", "variable"] {
     expect sources.count(each => each == source) >= 10
   }
 }
@@ -103,7 +102,7 @@ test "the change that's named is one that the test ran or read" (seed: u64) {
     named = Trace {
       ..trace,
       lines: trace.lines.filter(line => site == Site.line(line.id)),
-      words: trace.words.filter(((id, offset)) => site == Site.word(id, offset)),
+      words: trace.words.filter(access => site == Site.word(access.id, access.offset)),
     }
 
     expect met_a_change(named, original, edited)
@@ -119,8 +118,13 @@ fn site_of(change: Change, old_image: Image) -> Site {
       (label, offset) = report.location(old_image, address).cut('+')
       :line(number_after("a_line", label) + number_after("", offset else "0"))
     }
-    :word(index, _, offset) =>
-      :word(number_after("a_constant", old_image.constants[index].name), offset)
+    :word(index, _, offset) => {
+      constant = old_image.constants[index]
+      :word(
+        number_after(if constant.is_variable { "variable" } else { "a_constant" }, constant.name),
+        offset,
+      )
+    }
     :split(_) => panic("the model's programs aren't that repetitive")
   }
 }
@@ -128,10 +132,10 @@ fn site_of(change: Change, old_image: Image) -> Site {
 fn first_change_met(trace: Trace, original: Program, edited: Program) -> Site? {
   lines = edited.routines.flatten()
   first_line = trace.lines.find_where(line => not lines.has(line))
-  for at, (id, offset) in trace.words {
-    if trace.read_by[at] < (first_line else trace.lines.size)
-        and original.constants[id].get(offset) != edited.constants[id].get(offset) {
-      return :word(id, offset)
+  for access in trace.words {
+    if access.line_at < (first_line else trace.lines.size)
+        and access.has_changed(original, edited) {
+      return :word(access.id, access.offset)
     }
   }
 
@@ -225,7 +229,7 @@ fn Project.record(edit self, image: Image) -> List<Text> {
   outcomes.keys().sorted()
 }
 
-type Edit = add_line | remove_line | move_label
+type Edit = add_line | remove_line | move_label | edit_words | redeclare
 
 // Makes the edit, and checks that it selects the tests that it should and no others. Returns how
 // many of those had a record.
@@ -244,6 +248,19 @@ fn Project.check(edit self, kind: Edit) -> Int {
       moved = @program.move_label(edit @rng)
       original.traces().map(trace => trace.labels.has(moved))
     }
+    :edit_words => {
+      @program.edit_words(edit @rng)
+      original.traces().map(trace => met_a_change(trace, original, @program))
+    }
+    :redeclare => {
+      name = Operand.constant(@program.redeclare(edit @rng), offset: 0)
+      original.traces().map(trace => {
+        trace.lines.any(line => line.last == name)
+          or trace.words.any(
+            it => not it.is_store and original.constants[it.id].get(it.offset) == name
+          )
+      })
+    }
   }
 
   var due = List<Text>()
@@ -251,8 +268,11 @@ fn Project.check(edit self, kind: Edit) -> Int {
     if affected[index] or not @history.records.has(trace.name) { due.push(trace.name) }
   }
 
-  // README.md makes an exception of labels that are joined or parted, and also renamed.
-  image = @build(may_rename: @program.labels_at_tests() == original.labels_at_tests())
+  // README.md makes an exception of labels that are joined or parted, and also renamed. A word
+  // that's replaced can't be told from one whose target was renamed.
+  image = @build(
+    may_rename: kind is not :edit_words and @program.labels_at_tests() == original.labels_at_tests()
+  )
   count = due.count(name => @history.records.has(name))
   expect selected_names(@history, image) == due
   expect @record(image) == due
@@ -279,9 +299,46 @@ test "over a series of builds, a label that moves selects exactly the tests that
   for _ in 0..8 { _ = project.check(:move_label) }
 }
 
+test "over a series of builds, edited words select exactly the tests that they matter to" (
+  seed: u64,
+) {
+  var project = Project(seed)
+  for _ in 0..8 { _ = project.check(:edit_words) }
+}
+
+test "over a series of builds, a renamed variable selects exactly the tests that name it" (
+  seed: u64,
+) {
+  var project = Project(seed)
+  for _ in 0..8 { _ = project.check(:redeclare) }
+}
+
+test "the made-up runs that end often load a variable's word and store to it, in either order" {
+  var loaded_first = 0, stored_first = 0
+  for seed in 0..100 {
+    var rng = random.new(u64(seed))
+    for trace in Program(edit rng).traces().filter(trace => trace.ending is not :cut_short) {
+      if trace.words.any(
+        store => store.is_store
+          and trace.words.any(
+            load => not load.is_store and (load.id, load.offset) == (store.id, store.offset)
+          )
+      ) {
+        loaded_first += 1
+      }
+
+      if trace.has_loaded_a_store { stored_first += 1 }
+    }
+  }
+
+  expect loaded_first >= 10 and stored_first >= 10
+}
+
 test "the selection stays exact when those edits are mixed" (seed: u64) {
   var project = Project(seed)
-  for _ in 0..8 { _ = project.check(Edit.all[project.rng.below(3)]) }
+  for _ in 0..8 {
+    _ = project.check(Edit.all[project.rng.below(Edit.all.size)])
+  }
 }
 
 test "each of those edits often selects a test that has a record" {
