@@ -1,0 +1,43 @@
+#!/bin/sh
+# Runs the built program, $PROGRAM, on 65,536 variables of one word each and 10,000 tests, and checks
+# exactly which tests each edit selects. It starts in an empty folder.
+set -eu
+
+variables=65536
+tests=10000
+
+# Writes the firmware. Test t loads variable 6t, stores to the next, and stores to the last of all,
+# which it expects to find as it was at first. With moved=1 the variables are in reverse order. The
+# other settings name the variables to give another first value, and one to leave with no words.
+firmware() {
+  awk -v variables=$variables -v tests=$tests \
+    -v moved="$1" -v changed="$2" -v also_changed="$3" -v emptied="$4" 'BEGIN {
+    for (i = 0; i < variables; i++) {
+      v = moved ? variables - 1 - i : i
+      print "var v" v ":" (v == emptied ? "" : " word " (v == changed || v == also_changed ? 0 : v))
+    }
+    last = variables - 1
+    for (t = 0; t < tests; t++) {
+      print "test t" t ":\n load r1, r0, v" 6 * t "\n store r1, r0, v" 6 * t + 1
+      print " load r2, r0, v" last "\n expect r2, " last "\n store r1, r0, v" last "\n ret"
+    }
+  }' > fw.s
+  "$PROGRAM" build fw.s fw.img
+}
+
+firmware 0 -1 -1 -1
+[ "$("$PROGRAM" record fw.img runs | tail -n 1)" = "ran $tests of $tests tests, 0 failing" ]
+
+echo 'var one_more: zeros 1' >> fw.s
+if "$PROGRAM" build fw.s fw.img 2> message; then exit 1; fi
+grep -q "fw.s:$(grep -c '' fw.s): too many words in variables" message
+
+firmware 1 -1 -1 -1
+[ "$("$PROGRAM" record fw.img runs)" = "ran 0 of $tests tests, 0 failing" ]
+
+firmware 0 600 1201 1801
+"$PROGRAM" select fw.img runs > out
+diff - out << END
+t100: v600[0] was 0x258 and is now 0
+t300: v1801[0] was 0x709 and is now past the end
+END
