@@ -33,6 +33,7 @@ pub type Image {
   first_edges: List<u32>,    // for each instruction and each word, and then the number of units
 }
   claim has_no_flaw(@code)
+  claim are_named_apart(@constants)
   claim are_tests_indexed(@labels, @test_entries)
   claim is_divided(@code, @block_at, @block_starts)
   claim are_words_numbered(@constants, @first_units, @block_starts.size - 1)
@@ -300,7 +301,7 @@ fn number_edges(code: [Instruction], constants: [Constant], first: u32) -> List<
 }
 
 fn index_names(constants: [Constant], labels: [Label]) -> Map<Text, Place> fails Invalid {
-  claim if succeeds { have_own_names(labels) }
+  claim if succeeds { have_own_names(labels) and are_named_apart(constants) }
 
   var places = Map<Text, Place>()
   for at, label in labels {
@@ -310,7 +311,13 @@ fn index_names(constants: [Constant], labels: [Label]) -> Map<Text, Place> fails
     add_name(edit places, label.name, :code(label.address))
   }
 
-  for index, constant in constants { add_name(edit places, constant.name, :constant(u32(index))) }
+  for index, constant in constants {
+    invariant are_named_apart(constants[..index])
+      and every earlier in 0..index { places.has(constants[earlier].name) }
+
+    add_name(edit places, constant.name, :constant(u32(index)))
+  }
+
   places
 }
 

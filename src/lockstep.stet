@@ -3,9 +3,9 @@
 import bitset { BitSet }
 import ./images { Edge, Image, Part }
 import ./instructions { Instruction, Op, Place, Word }
-import ./matching { is_alike, is_same_but_for_address }
+import ./matching { is_alike, is_same_but_for_address, may_stand_for }
 import ./semantics {
-  Action, State, Steps, Value, cell, covers, ends, next_action, run_touches, state_after,
+  Action, State, Steps, Stored, Value, cell, covers, ends, next_action, run_touches, state_after,
 }
 
 part proofs/pairing
@@ -14,7 +14,8 @@ part proofs/pairing
 pub data Pair { old_place: Place, new_place: Place }
 
 // Whether a test runs the same instructions and reads the same words in both images, but for where
-// their addresses point, and in both passes or fails as `has_passed` says.
+// their addresses point, uses the same words of the same variables, and in both passes or fails as
+// `has_passed` says.
 pub spec fn is_unaffected(
   old_image: Image,
   old_entry: Int,
@@ -43,14 +44,22 @@ pub spec fn is_same_step(old_image: Image, was: State, new_image: Image, now: St
   old_instruction = old_image.code.get(was.address) else return false
   new_instruction = new_image.code.get(now.address) else return false
   now.status is :running
-    and is_same_but_for_address(old_instruction, new_instruction)
+    and is_same_but_for_address(old_image, old_instruction, new_image, new_instruction)
     and match (next_action(old_image, was), next_action(new_image, now)) {
       (:load_word(old_index, old_offset), :load_word(new_index, new_offset)) => old_offset
           == new_offset
+        and may_stand_for(old_image, old_index, new_image, new_index)
         and old_image.word_at(old_index, old_offset) is some(old_word)
         and new_image.word_at(new_index, new_offset) is some(new_word)
-        and is_alike(old_word, new_word)
-      (:load_word(_, _), _) | (_, :load_word(_, _)) => false
+        and if was.stored.has((Int(old_index), Int(old_offset))) {
+          now.stored.has((Int(new_index), Int(new_offset)))
+        } else {
+          not now.stored.has((Int(new_index), Int(new_offset)))
+            and is_alike(old_image, old_word, new_image, new_word)
+        }
+      (:store_word(old_index, old_offset), :store_word(new_index, new_offset)) =>
+        old_offset == new_offset and may_stand_for(old_image, old_index, new_image, new_index)
+      (:load_word(_, _) | :store_word(_, _), _) | (_, :load_word(_, _) | :store_word(_, _)) => false
       else => true
     }
 }
@@ -95,6 +104,9 @@ pub spec fn Pairing.matches(self, pair: Pair) -> Bool {
           and @words_match(was, now, :by_word(old_index, offset))
       }
     }
+      and every offset: Size {
+        if @has_stored(old_index, offset) { @new_image.has(:word(new_index, offset)) }
+      }
     else => false
   }
 }
@@ -102,13 +114,13 @@ pub spec fn Pairing.matches(self, pair: Pair) -> Bool {
 pub spec fn Pairing.instructions_match(self, old_address: Int, new_address: Int) -> Bool {
   was = @old_image.code.get(old_address) else return false
   now = @new_image.code.get(new_address) else return false
-  is_same_but_for_address(was, now)
+  is_same_but_for_address(@old_image, was, @new_image, now)
     and @words_match(was.word, now.word, :by_instruction(old_address))
 }
 
 // An address of code needs no partner unless the test jumped by it.
 pub spec fn Pairing.words_match(self, was: Word, now: Word, written_at: Edge) -> Bool {
-  is_alike(was, now)
+  is_alike(@old_image, was, @new_image, now)
     and if (was, now) is (:address(from), :address(to)) {
       @leads_to(from, to) or (from is :code(_) and not @has(:edge(written_at)))
     }
@@ -130,6 +142,7 @@ pub spec fn Pairing.carries(self, pair: Pair, part: Part) -> Bool {
     }
     (:constant(old_index), :constant(new_index)) => match part {
       :word(index, offset) => index == new_index and @has_read(old_index, offset)
+      :store(index, offset) => index == new_index and @has_stored(old_index, offset)
       :edge(:by_word(index, offset)) => index == new_index
         and @has_read(old_index, offset)
         and @has(:edge(:by_word(old_index, offset)))
@@ -141,6 +154,10 @@ pub spec fn Pairing.carries(self, pair: Pair, part: Part) -> Bool {
 
 pub spec fn Pairing.has_read(self, constant: Int, offset: Int) -> Bool {
   @old_image.has(:word(constant, offset)) and @has(:word(constant, offset))
+}
+
+pub spec fn Pairing.has_stored(self, variable: Int, offset: Int) -> Bool {
+  @old_image.has(:store(variable, offset)) and @has(:store(variable, offset))
 }
 
 // Whether the set has each part of the new image that this pair carries.

@@ -7,7 +7,7 @@
 import bitset { BitSet }
 import ./images { Edge, Image, Part }
 import ./instructions { Op, Register, Word, register_count }
-import ./semantics { Action, State, Steps, state_after }
+import ./semantics { Action, State, Steps, Stored, state_after }
 
 part proofs/loading, proofs/running, proofs/blocks
 
@@ -384,6 +384,14 @@ inline fn store(edit ram: List<Value>, to: Value, value: Value) fails Crash {
 
 fn Flash.store_word(self, edit slots: List<Value?>, to: Value, value: Value, edit touched: [u64])
     fails Crash {
+  claim if succeeds {
+    @extents.get(tag(to) - first_constant_tag) is some(extent)
+      and u32.wrap(to) < extent.size
+      and extent.first_slot is some(first)
+      and fills(old slots, slots, first + u32.wrap(to), value)
+      and adds_mark(old touched, touched, @stores_start + first + u32.wrap(to))
+  }
+
   (extent, offset) = (@extents[tag(to) - first_constant_tag], Int(u32.wrap(to)))
   first = extent.first_slot else fail :not_ram
   if offset >= extent.size { fail :outside_variable }

@@ -14,7 +14,13 @@ pub type Matcher {
   new_kept: Set<Place> = Set(),
 }
 
+pub spec fn Matcher.is_of(self, old_image: Image, new_image: Image) -> Bool {
+  identical(@old_image, old_image) and identical(@new_image, new_image)
+}
+
 pub fn Matcher.new(old_image: Image, new_image: Image) -> Matcher {
+  claim result.is_of(old_image, new_image)
+
   var matcher = Matcher { old_image, new_image }
   for name, old_place in old_image.places {
     new_place = new_image.places.get(name) else continue
@@ -43,6 +49,7 @@ fn Matcher.is_redirected(self, old_place: Place, new_place: Place) -> Bool {
 pub fn Matcher.is_same_word(self, old_word: Word, new_word: Word) -> Bool {
   // A number matches itself, and nothing else.
   claim if old_word is :number(_) or new_word is :number(_) { result == (old_word == new_word) }
+  claim if result { is_alike(@old_image, old_word, @new_image, new_word) }
 
   match (old_word, new_word) {
     (:address(from), :address(to)) =>
@@ -55,7 +62,8 @@ pub fn Matcher.is_same_word(self, old_word: Word, new_word: Word) -> Bool {
 pub fn Matcher.first_difference(self, old_code: [Instruction], new_code: [Instruction]) -> Size? {
   // Nothing before that offset has changed. The instruction at it has, or else holds an address.
   claim every at in 0..(result else old_code.size) {
-    at < new_code.size and is_same_but_for_address(old_code[at], new_code[at])
+    at < new_code.size
+      and is_same_but_for_address(@old_image, old_code[at], @new_image, new_code[at])
   }
 
   claim if result is some(at) {
@@ -73,19 +81,37 @@ pub fn Matcher.first_difference(self, old_code: [Instruction], new_code: [Instru
   none
 }
 
-pub spec fn is_same_but_for_address(was: Instruction, now: Instruction) -> Bool {
+pub spec fn is_same_but_for_address(
+  old_image: Image,
+  was: Instruction,
+  new_image: Image,
+  now: Instruction,
+) -> Bool {
   was.op == now.op
     and was.a == now.a
     and was.b == now.b
     and was.c == now.c
-    and is_alike(was.word, now.word)
+    and is_alike(old_image, was.word, new_image, now.word)
 }
 
-// Whether two words are the same number, or addresses of the same kind.
-pub spec fn is_alike(was: Word, now: Word) -> Bool {
+// Whether two words are the same number, addresses of code, of constants or of the same variable.
+pub spec fn is_alike(old_image: Image, was: Word, new_image: Image, now: Word) -> Bool {
   match was {
     :number(bits) => now == :number(bits)
     :address(:code(_)) => now is :address(:code(_))
-    :address(:constant(_)) => now is :address(:constant(_))
+    :address(:constant(from)) =>
+      now is :address(:constant(to)) and may_stand_for(old_image, from, new_image, to)
   }
+}
+
+// Whether both are constants, or both are variables and have one name.
+pub spec fn may_stand_for(
+  old_image: Image,
+  old_index: Int,
+  new_image: Image,
+  new_index: Int,
+) -> Bool {
+  was = old_image.constants.get(old_index) else return false
+  now = new_image.constants.get(new_index) else return false
+  was.is_variable == now.is_variable and if was.is_variable { was.name == now.name }
 }

@@ -13,12 +13,15 @@ pub spec fn may_be_left_out(history: History, new_image: Image, name: Str) -> Bo
     and walk.is_unaffected(history.image, new_image, name, record.has_passed)
 }
 
-// Whether the test has no record, or has one with the block or the word that the change is in.
-pub spec fn Reason.is_true_of(self, history: History, name: Str) -> Bool {
+// Whether the test has no record, or has one with the block or the word that the change is in. A
+// store to the word counts only if the word is gone.
+pub spec fn Reason.is_true_of(self, history: History, new_image: Image, name: Str) -> Bool {
   match self {
     :no_recorded_run => not history.records.has(name)
     :touched(change) => history.records.get(name) is some(record)
-      and if change.unit(history.image) is some(unit) { record.has(history.image, unit) }
+      and ((change.lost_store(history.image, new_image) is some(store)
+          and record.has(history.image, store))
+        or if change.unit(history.image) is some(unit) { record.has(history.image, unit) })
   }
 }
 
@@ -41,7 +44,7 @@ pub fn select(history: History, new_image: Image) -> List<Selected> {
     }
   }
 
-  claim every chosen in result { chosen.reason.is_true_of(history, chosen.name) }
+  claim every chosen in result { chosen.reason.is_true_of(history, new_image, chosen.name) }
 
   walk = Walk(history.image, new_image)
   reasons = parallel.map(new_image.labels, label => reason_for(label, history, walk))
@@ -57,7 +60,7 @@ pub fn select(history: History, new_image: Image) -> List<Selected> {
 fn reason_for(label: Label, history: History, walk: Walk) -> Reason? {
   proved require walk.is_of(history.image, walk.new_image)
   claim match result {
-    some(reason) => reason.is_true_of(history, label.name)
+    some(reason) => reason.is_true_of(history, walk.new_image, label.name)
     none => if history.is_true() and label.is_test {
       may_be_left_out(history, walk.new_image, label.name)
     }

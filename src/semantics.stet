@@ -9,12 +9,15 @@ pub spec type Value = number(u32) | code(Edge) | constant(index: u32, offset: u3
 
 pub spec type Status = running | passed | failed | crashed
 
+// What a run has stored in variables, by index and offset.
+pub type Stored = SpecMap<(Int, Int), Value>
+
 pub spec data State {
   status: Status,
   address: Int,
   registers: List<Value>,
   ram: List<Value>,
-  stored: SpecMap<(Int, Int), Value>,  // in variables, by index and offset
+  stored: Stored,
   stack: List<Value>,
   callers: List<Value>,  // return addresses
 }

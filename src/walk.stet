@@ -59,6 +59,7 @@ type Walker {
   partner_counts: Map<Place, Int> = Map(),
   allowance: Int,  // goes down by one for each pair, and each instruction or word that's compared
 }
+  claim @matcher.is_of(@walk.old_image, @walk.new_image)
   claim every pair, id in @pair_ids { @walk.pairs.get(id) == pair }
 
 pub fn Walk.new(old_image: Image, new_image: Image) -> Walk {
@@ -269,7 +270,7 @@ pub fn Walk.change_for(self, test_name: Str, touched: BitSet) -> Change? {
     }
   }
 
-  claim if result is some(change) { change.is_in(@old_image, touched) }
+  claim if result is some(change) { change.is_in(@old_image, @new_image, touched) }
 
   var seen = BitSet.new()
   change = @retrace(test_name, touched, edit seen)
@@ -303,8 +304,19 @@ pub spec fn Change.unit(self, old_image: Image) -> Int? {
   }
 }
 
-pub spec fn Change.is_in(self, old_image: Image, touched: BitSet) -> Bool {
-  if @unit(old_image) is some(unit) { touched.has(unit) }
+// The unit for storing to the change's word, if that's in a variable and is gone.
+pub spec fn Change.lost_store(self, old_image: Image, new_image: Image) -> Int? {
+  :word(old_index, new_index, offset) = self else return none
+  if not old_image.has(:store(old_index, offset)) or new_image.has(:word(new_index, offset)) {
+    return none
+  }
+
+  old_image.unit_of(:store(old_index, offset))
+}
+
+pub spec fn Change.is_in(self, old_image: Image, new_image: Image, touched: BitSet) -> Bool {
+  (@lost_store(old_image, new_image) is some(store) and touched.has(store))
+    or if @unit(old_image) is some(unit) { touched.has(unit) }
 }
 
 // Returns the units that the test would touch in the new image, or none if it came to a change.
@@ -408,7 +420,14 @@ fn Walk.carry_constant(
     }
   }
 
-  for offset in @words_stored(old_index, bits) {
+  spec with_reads = moved
+  stored = @words_stored(old_index, bits)
+  for at, offset in stored {
+    invariant includes(moved, with_reads)
+    invariant every earlier in 0..at {
+      moved.has(@new_image.unit_of(:store(new_index, stored[earlier])))
+    }
+
     moved.add(@new_image.first_store(new_index) + offset)
   }
 
@@ -420,7 +439,7 @@ fn Walk.carry_constant(
 fn Walk.retrace(self, test_name: Str, touched: BitSet, edit seen: BitSet) -> Change? {
   proved require @is_of(@old_image, @new_image) and every id: Int { not seen.has(id) }
   claim match result {
-    some(change) => change.is_in(@old_image, touched)
+    some(change) => change.is_in(@old_image, @new_image, touched)
     none => @pairs_off(test_name, touched, seen)
   }
 
@@ -466,7 +485,7 @@ fn Walk.search(
 
   claim (old pending).is_prefix_of(pending)
   claim match result {
-    some(change) => change.is_in(@old_image, touched)
+    some(change) => change.is_in(@old_image, @new_image, touched)
     none => @is_searched(Search { touched, seen, pending }, id)
   }
 
@@ -501,7 +520,9 @@ fn Walk.search(
         if links[offset].followed_in(touched) is some(next) { pending.push(next) }
       }
 
-      if @first_lost_store(pair, bits) is some(offset) { return word_change(pair, offset) }
+      if @first_lost_store(pair, proof_only(touched), bits) is some(offset) {
+        return word_change(pair, offset)
+      }
     }
   }
 
@@ -510,7 +531,15 @@ fn Walk.search(
 
 // Returns the offset of the first word that was stored to in the old variable, and that the new one
 // lacks.
-fn Walk.first_lost_store(self, pair: Pair, bits: [u64]) -> Size? {
+fn Walk.first_lost_store(self, pair: Pair, touched: ProofOnly<BitSet>, bits: [u64]) -> Size? {
+  proved require bits == touched.key()
+  claim match result {
+    some(offset) => (pair.old_place, pair.new_place) is (:constant(old_index), :constant(new_index))
+      and has_stored(@old_image, touched, old_index, offset)
+      and not @new_image.has(:word(new_index, offset))
+    none => keeps_stores(@old_image, @new_image, touched, pair)
+  }
+
   (:constant(old_index), :constant(new_index)) = (pair.old_place, pair.new_place) else return none
   size = @new_image.constants[new_index].words.size
   if size >= @old_image.constants[old_index].words.size { return none }

@@ -124,6 +124,12 @@ proof fn constant_is_carried(
     }
   }
 
+  require every offset: Size {
+    if has_stored(walk.old_image, touched, old_index, offset) {
+      moved.has(walk.new_image.unit_of(:store(new_index, offset)))
+    }
+  }
+
   spec pair = Pair { old_place: :constant(old_index), new_place: :constant(new_index) }
   claim walk.has_carried(pair, touched, moved)
 }

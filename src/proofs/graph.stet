@@ -79,7 +79,7 @@ spec fn explains_instruction(
   opaque
   was = old_image.code.get(old_address) else return false
   now = new_image.code.get(new_address) else return false
-  matching.is_same_but_for_address(was, now)
+  matching.is_same_but_for_address(old_image, was, new_image, now)
     and if (was.word, now.word) is (:address(from), :address(to)) {
       any link in links {
         is_link(old_image, pairs, link, from, to, :by_instruction(old_address))
@@ -99,7 +99,7 @@ spec fn explains_word(
   if link is :differs { return true }
   was = old_image.word_at(old_index, offset) else return false
   now = new_image.word_at(new_index, offset) else return false
-  matching.is_alike(was, now)
+  matching.is_alike(old_image, was, new_image, now)
     and if (was, now) is (:address(from), :address(to)) {
       is_link(old_image, pairs, link, from, to, :by_word(old_index, offset))
     }

@@ -17,6 +17,7 @@ pub spec fn Flash.is_of(self, image: Image) -> Bool {
   opaque
   identical(@image, image)
     and @block_count == image.block_count()
+    and @stores_start == image.first_store(0)
     and @edges_start == image.edges_start()
     and @steps.size == image.code.size
     and @extents.size == image.constants.size
@@ -24,6 +25,7 @@ pub spec fn Flash.is_of(self, image: Image) -> Bool {
     and every index, extent in @extents {
       extent.size == image.constants[index].words.size
         and holds_words(image, @words, index, extent.start, extent.size)
+        and has_slots(image, index, extent)
     }
     and every edge: Edge { knows_target(image, @targets, edge) }
 }
@@ -48,6 +50,14 @@ spec fn holds_words(image: Image, words: [Value], index: Int, start: Int, size: 
         and words[start + offset]
           == bits_of(image, semantics.value_of(word, :by_word(index, offset)))
     }
+}
+
+spec fn has_slots(image: Image, index: Int, extent: Extent) -> Bool {
+  match extent.first_slot {
+    some(first) =>
+      image.is_variable(index) and first == images.stores_before(image.constants, index)
+    none => not image.is_variable(index)
+  }
 }
 
 spec fn knows_target(image: Image, targets: [u32], edge: Edge) -> Bool {

@@ -27,12 +27,17 @@ spec fn Pairing.are_edges_alike(self, was: Edge, now: Edge) -> Bool {
   not @has(:edge(was)) or (@arrives(old_target, new_target) and @gives(:edge(now)))
 }
 
+spec fn Pairing.are_partners(self, old_index: u32, new_index: u32) -> Bool {
+  @leads_to(:constant(old_index), :constant(new_index))
+    and may_stand_for(@old_image, old_index, @new_image, new_index)
+}
+
 spec fn Pairing.are_alike(self, was: Value, now: Value) -> Bool {
   match (was, now) {
     (:number(a), :number(b)) => a == b
     (:code(a), :code(b)) => @are_edges_alike(a, b)
     (:constant(a, old_offset), :constant(b, new_offset)) =>
-      old_offset == new_offset and @leads_to(:constant(a), :constant(b))
+      old_offset == new_offset and @are_partners(a, b)
     else => false
   }
 }
@@ -41,12 +46,68 @@ spec fn Pairing.are_all_alike(self, was: [Value], now: [Value]) -> Bool {
   was.size == now.size and every at in 0..was.size { @are_alike(was[at], now[at]) }
 }
 
+// A word of a variable, by its index in each image.
+spec data Spot { old_index: u32, new_index: u32, offset: u32 }
+
+// Whether neither run has stored there, or both have stored values that are alike.
+spec fn Pairing.is_stored_alike(self, was: Stored, now: Stored, spot: Spot) -> Bool {
+  offset = Int(spot.offset)
+  match (was.get((Int(spot.old_index), offset)), now.get((Int(spot.new_index), offset))) {
+    (none, none) => true
+    (some(a), some(b)) => @are_alike(a, b)
+      and @old_image.has(:store(spot.old_index, offset))
+      and @new_image.has(:store(spot.new_index, offset))
+    else => false
+  }
+}
+
+spec fn Pairing.are_stores_alike(self, was: Stored, now: Stored) -> Bool {
+  opaque
+  every spot: Spot {
+    if may_stand_for(@old_image, spot.old_index, @new_image, spot.new_index) {
+      @is_stored_alike(was, now, spot)
+    }
+  }
+}
+
+// This is where it matters that a variable is known by its name: no other can be its partner.
+proof fn stores_stay_alike(
+  pairing: Pairing,
+  was: Stored,
+  now: Stored,
+  to: Spot,
+  old_value: Value,
+  new_value: Value,
+) {
+  spec (old_image, new_image) = (pairing.old_image, pairing.new_image)
+
+  require pairing.are_stores_alike(was, now), pairing.are_alike(old_value, new_value)
+  require may_stand_for(old_image, to.old_index, new_image, to.new_index)
+  require old_image.has(:store(to.old_index, to.offset)),
+    new_image.has(:store(to.new_index, to.offset))
+
+  spec old_next = was.with_entry((Int(to.old_index), Int(to.offset)), old_value)
+  spec new_next = now.with_entry((Int(to.new_index), Int(to.offset)), new_value)
+  claim pairing.are_stores_alike(old_next, new_next)
+
+  prove every spot: Spot {
+    if may_stand_for(old_image, spot.old_index, new_image, spot.new_index) {
+      pairing.is_stored_alike(old_next, new_next, spot)
+    }
+  } by {
+    images.names_are_distinct(old_image, spot.old_index, to.old_index)
+    images.names_are_distinct(new_image, spot.new_index, to.new_index)
+    prove pairing.is_stored_alike(was, now, spot)
+  }
+}
+
 spec fn Pairing.are_states_alike(self, was: State, now: State) -> Bool {
   was.status == now.status
     and if was.status is :running {
       @arrives(was.address, now.address)
         and @are_all_alike(was.registers, now.registers)
         and @are_all_alike(was.ram, now.ram)
+        and @are_stores_alike(was.stored, now.stored)
         and @are_all_alike(was.stack, now.stack)
         and @are_all_alike(was.callers, now.callers)
     }
@@ -55,10 +116,11 @@ spec fn Pairing.are_states_alike(self, was: State, now: State) -> Bool {
 spec fn Pairing.are_actions_alike(self, was: Action, now: Action) -> Bool {
   match (was, now) {
     (:set(a), :set(b)) => @are_alike(a, b)
-    (:load_word(a, old_offset), :load_word(b, new_offset)) =>
-      old_offset == new_offset and @leads_to(:constant(a), :constant(b))
+    (:load_word(a, old_offset), :load_word(b, new_offset))
+      | (:store_word(a, old_offset), :store_word(b, new_offset)) =>
+        old_offset == new_offset and @are_partners(a, b)
     (:jump(a), :jump(b)) | (:call(a), :call(b)) => @are_edges_alike(a, b)
-    (:set(_) | :load_word(_, _) | :jump(_) | :call(_), _) => false
+    (:set(_) | :load_word(_, _) | :store_word(_, _) | :jump(_) | :call(_), _) => false
     else => was == now
   }
 }
@@ -76,7 +138,7 @@ proof fn comes_to_a_block(pairing: Pairing, old_start: u32, new_start: u32) {
 spec fn Pairing.are_lines_alike(self, old_address: Int, new_address: Int) -> Bool {
   was = @old_image.code.get(old_address) else return false
   now = @new_image.code.get(new_address) else return false
-  is_same_but_for_address(was, now)
+  is_same_but_for_address(@old_image, was, @new_image, now)
     and @gives(:instruction(new_address))
     and @are_alike(
       semantics.value_of(was.word, :by_instruction(old_address)),
@@ -121,7 +183,7 @@ proof fn words_are_alike(pairing: Pairing, old_index: u32, new_index: u32, offse
   claim pairing.gives(:word(new_index, offset))
   claim pairing.old_image.word_at(old_index, offset) is some(was)
     and pairing.new_image.word_at(new_index, offset) is some(now)
-    and is_alike(was, now)
+    and is_alike(pairing.old_image, was, pairing.new_image, now)
     and pairing.are_alike(
       semantics.value_of(was, :by_word(old_index, offset)),
       semantics.value_of(now, :by_word(new_index, offset)),
@@ -138,6 +200,18 @@ proof fn words_are_alike(pairing: Pairing, old_index: u32, new_index: u32, offse
   }
 }
 
+proof fn store_has_a_partner(pairing: Pairing, old_index: u32, new_index: u32, offset: u32) {
+  require pairing.all_match(), pairing.are_partners(old_index, new_index)
+  require pairing.has_stored(old_index, offset)
+  claim pairing.new_image.has(:store(new_index, offset))
+    and pairing.gives(:store(new_index, offset))
+
+  pair = Pair { old_place: :constant(old_index), new_place: :constant(new_index) }
+  prove pairing.pairs.has(pair)
+    and pairing.matches(pair)
+    and pairing.carries(pair, :store(new_index, offset))
+}
+
 // This is where it matters that a program can't see an address's bits.
 proof fn actions_are_alike(
   pairing: Pairing,
@@ -152,7 +226,8 @@ proof fn actions_are_alike(
   spec action = semantics.action_of(op, was.0, was.1, was.2)
   claim pairing.are_actions_alike(action, semantics.action_of(op, now.0, now.1, now.2))
   claim match action {
-    :set(_) | :load_ram(_) | :load_word(_, _) | :store(_) | :push | :pop => op.flow is :continues
+    :set(_) | :load_ram(_) | :load_word(_, _) | :store(_) | :store_word(_, _) | :push | :pop =>
+      op.flow is :continues
     :go_on | :call(_) => op.flow is :may_continue
     else => true
   }
@@ -201,7 +276,24 @@ proof fn step_keeps_them_alike(pairing: Pairing, was: State, now: State) {
     )
     prove semantics.step(old_image, was) == old_next and semantics.step(new_image, now) == new_next
     if (old_action, new_action) is (:load_word(old_index, offset), :load_word(new_index, _)) {
-      words_are_alike(pairing, old_index, new_index, offset)
+      prove pairing.is_stored_alike(was.stored, now.stored, Spot { old_index, new_index, offset })
+      if not was.stored.has((Int(old_index), Int(offset))) {
+        prove semantics.touches(old_image, was, :word(old_index, offset))
+        words_are_alike(pairing, old_index, new_index, offset)
+      }
+    }
+
+    if (old_action, new_action) is (:store_word(old_index, offset), :store_word(new_index, _)) {
+      prove semantics.touches(old_image, was, :store(old_index, offset))
+      store_has_a_partner(pairing, old_index, new_index, offset)
+      stores_stay_alike(
+        pairing,
+        was.stored,
+        now.stored,
+        Spot { old_index, new_index, offset },
+        old_operands.0,
+        new_operands.0,
+      )
     }
 
     if semantics.edge_taken(was, old_action) is some(old_edge) {

@@ -54,6 +54,7 @@ spec fn Walk.is_searched(self, search: Search, id: Int) -> Bool {
   finding = @findings.get(id) else return false
   pair = @pairs.get(id) else return false
   finding.change is none
+    and keeps_stores(@old_image, @new_image, search.touched, pair)
     and finding.first_link <= finding.end_link <= @links.size
     and every offset, link in @links[finding.first_link..finding.end_link] {
       match pair.old_place {
@@ -67,6 +68,19 @@ spec fn Walk.is_searched(self, search: Search, id: Int) -> Bool {
 
 spec fn has_read(image: Image, touched: BitSet, constant: Int, offset: Int) -> Bool {
   image.has(:word(constant, offset)) and touched.has(image.unit_of(:word(constant, offset)))
+}
+
+spec fn has_stored(image: Image, touched: BitSet, variable: Int, offset: Int) -> Bool {
+  image.has(:store(variable, offset)) and touched.has(image.unit_of(:store(variable, offset)))
+}
+
+// Whether a pair's new variable has each word that was stored to in its old one.
+spec fn keeps_stores(old_image: Image, new_image: Image, touched: BitSet, pair: Pair) -> Bool {
+  opaque
+  (:constant(old_index), :constant(new_index)) = (pair.old_place, pair.new_place) else return true
+  every offset: Size {
+    if has_stored(old_image, touched, old_index, offset) { new_image.has(:word(new_index, offset)) }
+  }
 }
 
 spec fn Walk.is_under_way(self, search: Search, entry: u32) -> Bool {

@@ -1,4 +1,4 @@
-// Why the machine follows semantics.stet, and marks each word and edge that a run touches.
+// Why the machine follows semantics.stet, and marks each word, store and edge that a run touches.
 part of machine
 
 // The variables of `Flash.execute`.
@@ -29,6 +29,7 @@ spec fn mirrors(image: Image, state: State, core: Core) -> Bool {
     and holds(image, core.registers, state.registers)
     and state.ram.size == 65_536
     and holds(image, core.ram, state.ram)
+    and holds_stores(image, core.slots, state.stored)
     and state.stack.size == core.stack.size
     and holds(image, core.stack, state.stack)
     and holds_callers(image, core.callers, state.callers)
@@ -38,6 +39,29 @@ spec fn mirrors(image: Image, state: State, core: Core) -> Bool {
 spec fn holds(image: Image, bits: [Value], values: [semantics.Value]) -> Bool {
   bits.size <= values.size
     and every at, value in values { (bits.get(at) else 0) == bits_of(image, value) }
+}
+
+// Whether the slots hold just what has been stored, and that's all in variables.
+spec fn holds_stores(image: Image, slots: [Value?], stored: Stored) -> Bool {
+  opaque
+  every index: u32 {
+    every offset: u32 { holds_store(image, slots, stored, index, offset) }
+  }
+}
+
+spec fn holds_store(
+  image: Image,
+  slots: [Value?],
+  stored: Stored,
+  index: Int,
+  offset: Int,
+) -> Bool {
+  if not image.has(:store(index, offset)) { return not stored.has((index, offset)) }
+  held = in_slot(slots, images.stores_before(image.constants, index) + offset)
+  match stored.get((index, offset)) {
+    some(value) => held is some(bits) and bits == bits_of(image, value)
+    none => held is none
+  }
 }
 
 spec fn holds_callers(image: Image, edges: [u32], values: [semantics.Value]) -> Bool {
@@ -50,7 +74,7 @@ spec fn is_marked(marks: [u64], unit: Int) -> Bool {
   0 <= unit < 64 * marks.size and (marks[unit / 64] >> (unit % 64)) & 1 == 1
 }
 
-// Whether each word and edge that the run has touched is marked, and no block is.
+// Whether each word, store and edge that the run has touched is marked, and no block is.
 spec fn has_marks(image: Image, entry: Int, steps: Int, marks: [u64]) -> Bool {
   opaque
   every part: Part {
@@ -80,8 +104,13 @@ spec fn Flash.did(self, action: Action, was: Core, now: Core) -> Bool {
     :load_word(index, offset) => now == Core { ..written, marks: now.marks }
       and @extents.get(index) is some(extent)
       and offset < extent.size
-      and @words.get(extent.start + offset) == loaded
-      and adds_mark(was.marks, now.marks, @block_count + extent.start + offset)
+      and if extent.first_slot is some(first)
+          and in_slot(was.slots, first + offset) is some(stored) {
+            loaded == stored and now.marks == was.marks
+          } else {
+            @words.get(extent.start + offset) == loaded
+              and adds_mark(was.marks, now.marks, @block_count + extent.start + offset)
+          }
     :store(at) => now == Core { ..moved_on, ram: now.ram }
       and stores(was.ram, now.ram, at, was.registers[step.a])
     :store_word(index, offset) => now == Core { ..moved_on, slots: now.slots, marks: now.marks }
@@ -202,6 +231,23 @@ proof fn stays_in_step(flash: Flash, entry: Int, steps: Int, was: Core, now: Cor
         flash.extents[index].size,
       )
     images.unit_is_in_its_range(image, :word(index, offset))
+    prove has_slots(image, index, flash.extents[index])
+      and holds_store(image, was.slots, state.stored, index, offset)
+  }
+
+  if action is :store_word(index, offset) {
+    prove has_slots(image, index, flash.extents[index]) and image.has(:store(index, offset))
+    images.unit_is_in_its_range(image, :store(index, offset))
+    store_is_held(
+      image,
+      was.slots,
+      now.slots,
+      state.stored,
+      index,
+      offset,
+      semantics.cell(state.registers, step.a),
+      was.registers[step.a],
+    )
   }
 
   next = semantics.act(image, state, instruction, action)
@@ -210,10 +256,41 @@ proof fn stays_in_step(flash: Flash, entry: Int, steps: Int, was: Core, now: Cor
   step_is_marked(image, entry, steps, was.marks, now.marks)
 }
 
-// The word or the edge that the next step touches. None touches both.
+// No two words share a slot, so a store leaves all the others as they were.
+proof fn store_is_held(
+  image: Image,
+  before: [Value?],
+  after: [Value?],
+  stored: Stored,
+  index: Int,
+  offset: Int,
+  value: semantics.Value,
+  bits: Value,
+) {
+  require holds_stores(image, before, stored),
+    image.has(:store(index, offset)),
+    bits == bits_of(image, value)
+  require fills(before, after, images.stores_before(image.constants, index) + offset, bits)
+
+  spec now = stored.with_entry((index, offset), value)
+  claim holds_stores(image, after, now)
+
+  prove every other: u32 {
+    every at: u32 { holds_store(image, after, now, other, at) }
+  } by {
+    images.stores_are_in_order(image.constants, index, other)
+    images.stores_are_in_order(image.constants, other, index)
+  }
+}
+
+// The word, the store or the edge that the next step touches. None touches two.
 spec fn marked_part(image: Image, state: State) -> Part? {
   action = semantics.next_action(image, state)
-  if action is :load_word(index, offset) { return Part.word(index, offset) }
+  if action is :load_word(index, offset) {
+    return if state.stored.has((Int(index), Int(offset))) { none } else { Part.word(index, offset) }
+  }
+
+  if action is :store_word(index, offset) { return Part.store(index, offset) }
   Part.edge(try semantics.edge_taken(state, action))
 }
 
