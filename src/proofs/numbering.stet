@@ -19,11 +19,6 @@ spec fn are_named_apart(constants: [Constant]) -> Bool {
   }
 }
 
-pub proof fn names_are_distinct(image: Image, a: Int, b: Int) {
-  require 0 <= a < image.constants.size, 0 <= b < image.constants.size
-  claim (image.constants[a].name == image.constants[b].name) == (a == b)
-}
-
 spec fn are_tests_indexed(labels: [Label], entries: Map<Text, u32>) -> Bool {
   opaque
   every label in labels {
@@ -161,7 +156,7 @@ proof fn words_are_in_order(constants: [Constant], earlier: Int, later: Int) {
   if 0 <= earlier < later - 1 { words_are_in_order(constants, earlier, later - 1) }
 }
 
-pub proof fn stores_are_in_order(constants: [Constant], earlier: Int, later: Int) {
+proof fn stores_are_in_order(constants: [Constant], earlier: Int, later: Int) {
   decreases later
   claim if 0 <= earlier < later <= constants.size and constants[earlier].is_variable {
     stores_before(constants, earlier) + constants[earlier].words.size

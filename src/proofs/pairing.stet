@@ -89,16 +89,6 @@ proof fn stores_stay_alike(
   spec old_next = was.with_entry((Int(to.old_index), Int(to.offset)), old_value)
   spec new_next = now.with_entry((Int(to.new_index), Int(to.offset)), new_value)
   claim pairing.are_stores_alike(old_next, new_next)
-
-  prove every spot: Spot {
-    if may_stand_for(old_image, spot.old_index, new_image, spot.new_index) {
-      pairing.is_stored_alike(old_next, new_next, spot)
-    }
-  } by {
-    images.names_are_distinct(old_image, spot.old_index, to.old_index)
-    images.names_are_distinct(new_image, spot.new_index, to.new_index)
-    prove pairing.is_stored_alike(was, now, spot)
-  }
 }
 
 spec fn Pairing.are_states_alike(self, was: State, now: State) -> Bool {
@@ -205,11 +195,6 @@ proof fn store_has_a_partner(pairing: Pairing, old_index: u32, new_index: u32, o
   require pairing.has_stored(old_index, offset)
   claim pairing.new_image.has(:store(new_index, offset))
     and pairing.gives(:store(new_index, offset))
-
-  pair = Pair { old_place: :constant(old_index), new_place: :constant(new_index) }
-  prove pairing.pairs.has(pair)
-    and pairing.matches(pair)
-    and pairing.carries(pair, :store(new_index, offset))
 }
 
 // This is where it matters that a program can't see an address's bits.
@@ -278,13 +263,11 @@ proof fn step_keeps_them_alike(pairing: Pairing, was: State, now: State) {
     if (old_action, new_action) is (:load_word(old_index, offset), :load_word(new_index, _)) {
       prove pairing.is_stored_alike(was.stored, now.stored, Spot { old_index, new_index, offset })
       if not was.stored.has((Int(old_index), Int(offset))) {
-        prove semantics.touches(old_image, was, :word(old_index, offset))
         words_are_alike(pairing, old_index, new_index, offset)
       }
     }
 
     if (old_action, new_action) is (:store_word(old_index, offset), :store_word(new_index, _)) {
-      prove semantics.touches(old_image, was, :store(old_index, offset))
       store_has_a_partner(pairing, old_index, new_index, offset)
       stores_stay_alike(
         pairing,

@@ -274,13 +274,6 @@ proof fn store_is_held(
 
   spec now = stored.with_entry((index, offset), value)
   claim holds_stores(image, after, now)
-
-  prove every other: u32 {
-    every at: u32 { holds_store(image, after, now, other, at) }
-  } by {
-    images.stores_are_in_order(image.constants, index, other)
-    images.stores_are_in_order(image.constants, other, index)
-  }
 }
 
 // The word, the store or the edge that the next step touches. None touches two.
