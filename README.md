@@ -1,8 +1,8 @@
 # rerun
 
-Remembers which code and constants each firmware test touched on an invented machine. Given a new
-build, it walks the old and new control flow side by side to their first differences, and lists the
-tests to rerun with the change responsible for each.
+Remembers which code, constants and variables each firmware test touched on an invented machine. Given
+a new build, it walks the old and new control flow side by side to their first differences, and lists
+the tests to rerun with the change responsible for each.
 
 ## Try it
 Build it with `stet release -o out/rerun`, and put out/ on your PATH. Then:
@@ -28,7 +28,7 @@ Build it with `stet release -o out/rerun`, and put out/ on your PATH. Then:
 | `build SOURCE IMAGE` | Assembles a source file. It replaces an ordinary file, even through a link, only if that's empty or an image. A damaged image counts if it still starts with `RRI1`. |
 | `select IMAGE HISTORY` | Lists the tests to rerun, and why. `--names` leaves out why. The total goes to standard error. |
 | `record IMAGE HISTORY [TEST...]` | Runs those tests, or the named ones, or `--all`, and records what they touch. The records of tests that no change affects are carried to the new build. `--max-steps N` limits each run, by default to 100 million instructions. |
-| `show HISTORY TEST` | Lists the blocks and words that a test touched. |
+| `show HISTORY TEST` | Lists the blocks that a test ran, and the words that it read or wrote. |
 | `diff OLD NEW` | Lists the first differences between two images that any test could reach. |
 
 A history holds a compressed bit set for each test, and the image that they belong to, so the old
@@ -52,22 +52,33 @@ to the label. A test may be selected once too often in these cases:
 - Its record was saved by a version of rerun that didn't note the branches. Until the test next runs,
   it's taken to have used every way between the blocks that it ran.
 
+## Variables
+Data that's declared with `var` can be moved, reordered or lengthened without selecting a test,
+unless the test uses its size. A changed first value selects the tests that loaded that word before
+storing to it, and a word that's gone selects those that loaded it or stored to it. A variable is known
+by its name, so renaming one changes each instruction or word that names it.
+
 ## What's proved, and what's tested
 The proofs are about runs as src/semantics.stet defines them, which restates MACHINE.md. A record is
-*true* if its test passes or fails as it says, and it has every block, word and branch that the test
-uses. It may have more. The main claims are in src/selection.stet, and most lemmas in src/proofs/.
+*true* if its test passes or fails as it says, and it has every block, word, store and branch that
+the test uses. It may have more. The main claims are in src/selection.stet, and most lemmas in
+src/proofs/.
 
 Proved, for calls that don't panic:
 - If the records are true, a test that's left out runs the same instructions and reads the same words
   on the new build, but for where their addresses point, and passes or fails as before. So one that
-  would come to an instruction or read a word that has changed in any other way is selected.
+  would come to an instruction or read a word that has changed in any other way is selected. That
+  includes a first value that it loads before storing there.
+- Such a test also loads and stores the same words of the variables of the same names. So one that
+  stored to a word that's gone is selected.
 - The selection includes every test that has no record.
-- A run that passes or fails follows the machine's rules, and leaves a true record.
+- A run that passes or fails follows the machine's rules, and leaves a true record. So it starts from
+  each variable's first values, whatever other tests have stored.
 - A true record is still true once it's carried to a new build. So the history that `record` encodes
   is true, if the one that it read was.
-- The instruction or word that's named beside a test is in that test's record. That it changed is
-  only tested.
-- A packed bit set unpacks to itself. Each word and each edge has a number of its own.
+- The instruction or word that's named beside a test is in that test's record. A word that the record
+  has only as stored to is named only if it's gone. Otherwise, that it changed is only tested.
+- A packed bit set unpacks to itself. Each word, store and edge has a number of its own.
 - An instruction reads back as it was encoded.
 - `select` writes no file.
 - `select` never picks from an image with no tests, and `record` never encodes a history of one. The
@@ -78,7 +89,8 @@ panic.
 
 Where the proofs stop:
 - They never say that a test is left out, or keeps its record, so selecting everything could meet
-  them. That moved code selects nothing is only tested.
+  them. That moved code or variables select nothing is only tested. So is that a test which stores to
+  a word before loading it isn't selected by its first value.
 - An address that now points elsewhere is proved to select a test only if that alters what it runs or
   reads. That a branch's new target counts even if it isn't taken, or is a twin of the old one, is
   only tested. It doesn't count where it looks like a renaming, with the old name gone and a new one
@@ -89,22 +101,27 @@ Where the proofs stop:
 - The records in a file are trusted to be true, since only running their tests could tell.
 
 Tested against a plain model, on generated programs and edits (src/rules.tests). The programs use all
-23 operations, and pass addresses of code through constants, RAM and the stack.
+23 operations, and pass addresses of code through constants, variables, RAM and the stack. Each build
+lays its variables out anew, with one that nothing names.
 - Replacing instructions or words selects exactly the recorded tests that ran or read them, and the
   change that's named is one of those.
 - Over a series of builds, an added line selects exactly the recorded tests that come to it, a removed
   line those that ran it, and a label that moves within its routine those that went to it. A carried
   record equals a fresh one, and each image and history reads back as it was written. These edits
   never put a line in the place of one just like it, which would count as that line, moved.
+- Over such a series, replacing, removing or adding words selects exactly the recorded tests that read
+  a changed one or stored to one that's gone. Renaming a variable, or turning one into a constant or
+  back, selects exactly those that ran a line or read a word that names it.
 - Of several added lines that don't alter a test's path, the one that's named is one that it comes to.
-- Moving and renaming everything selects no test that has a record.
-- When lines or words are replaced, or constants grow or shrink, `diff` has the first change that each
-  test meets. The first word that's added to a constant stands for the rest.
+- Moving everything, and renaming all but the variables, selects no test that has a record.
+- When lines or words are replaced, or constants or variables grow or shrink, `diff` has the first
+  change that each test meets. The first word that's added to a constant stands for the rest.
 - Over a series of edits of any kind, a test that's left out would have ended the same way, and its
   carried record has all that a fresh one would.
 
 Also tested: that parting up to 100 labels which shared a routine selects just the tests whose code
 changed, each under its own label; that a damaged file is refused; that an older history still opens;
+that tests which run at the same time don't see each other's stores;
 and that a history survives a kill, a power cut or a second `record` at the same time.
 
 Tested on generated files and sources, and not proved:

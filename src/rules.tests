@@ -168,7 +168,7 @@ fn number_after(prefix: Str, text: Str) -> Int {
   text.trim_prefix(prefix).to_int() else panic("the model's names end with an id")
 }
 
-test "moving and renaming everything selects no test that has a record" (seed: u64) {
+test "moving everything and renaming all but variables selects no recorded test" (seed: u64) {
   var rng = random.new(seed)
   program = Program(edit rng)
   history = recorded(assemble(program.source(edit rng, "a")))
