@@ -1,9 +1,10 @@
 # Notes
 
 ## Open questions about the spec
-- **Does `#NAME` name a variable?** An instruction that now names another variable has changed. But
-  `#NAME` is taken as just a number, as it is for a constant, so `#a` that becomes `#b` is a change
-  only if their sizes differ.
+- **Is it a renaming if one variable takes two new names, or two take one?** Each reference meets the
+  terms for one, but a test that stores by one name and loads by the other would end differently,
+  against rule 2. So a test that comes to both is selected. One that comes to only one of them sees a
+  renaming, as it would with a constant, and isn't.
 
 ## Rules that must always hold
 1. A test that would come to a changed or added instruction, or that read a changed constant or
@@ -24,6 +25,8 @@
 12. Where a variable lies, and what lies beside it, never changes how a test ends or whether it's
     selected.
 13. No test sees what another test stored.
+14. Giving variables new names, and changing nothing else, selects no recorded test.
+15. A record that's carried over a renaming selects the same tests afterwards as a fresh one would.
 
 ## Other rules that a user would notice
 - Adding or removing a `jump` is a change. Reordering routines, constants, or blocks that already
@@ -35,9 +38,12 @@
 - A failing test that no change affects isn't selected, but counts as failing until a run passes.
 - A run that crashed or never ended has no record, so its test is selected every time.
 - A test is known by its name, so a renamed test has no recorded run. One that's gone isn't listed.
-- Renaming a label or a constant selects nothing, if the old name is gone and the new one is new.
-  Otherwise the reference now means something else, which is a change even if the two are alike. A
-  name that a variable has taken over isn't gone, and one that a variable had isn't new.
+- Renaming a label, a constant or a variable selects nothing, if the old name is gone and the new one
+  is new. Otherwise the reference now means something else, which is a change even if the two are
+  alike, as when two names are swapped. A name that another kind of thing has taken over isn't gone,
+  and one that another kind had isn't new.
+- `#NAME` is just a number, for a variable as for a constant. So `#a` that becomes `#b` is a change
+  only if their sizes differ.
 - A branch whose target is gone, and which now leads to a name that's new, counts as renamed. If the
   code there differs, a test that takes the branch is selected, and one that only passes it isn't.
 - Words added to the end of a constant or a variable select nothing, but an instruction that uses
@@ -46,9 +52,13 @@
   it. If it's an address, a change in what it points to selects the tests that come to that change.
 - A variable's word that's gone selects the tests that loaded it or stored to it, and the reason
   gives its old first value.
-- A variable is known by its name. An instruction or a word that now names another variable has
-  changed, even if it was only renamed. So has one whose name went from a variable to a constant or a
-  label, or back. Adding or removing a variable that nothing names selects nothing.
+- A renamed variable is compared as if it had kept its name. Reasons and `diff` give its words under
+  the old name, and `show` gives the new one once `record` has carried the records over.
+- An instruction or a word that went from naming a variable to a constant or a label, or back, has
+  changed. Adding or removing a variable that nothing names selects nothing.
+- Where a variable is parted or joined under new names, `diff` lists the instructions and words that
+  name it, and a test's reason is one of those. If one pair of old and new names is used more often
+  than each of its rivals, that's taken as the renaming, and isn't listed.
 - `diff` lists the words of variables after those of the constants. `show` ends with each variable
   in the order declared: the first values that the test loaded, and then the words that it stored to.
 - A change is placed by its name in the old build. Where labels shared an address, that's one which
@@ -59,8 +69,9 @@
 - RAM addresses are plain numbers, so moving data that's laid out by hand, and not with `var`, changes
   the instructions that use it.
 - Comparing two builds may go over them 16 times, which only very repetitive code needs. After that,
-  a block or constant that stands for more than 16 places in the new build counts as a change.
-  The words of variables count neither for that limit nor against it.
+  a block, constant or variable that stands for more than 16 places in the new build counts as a
+  change. The words of a variable count against that limit only after it has stood for 16, and never
+  for it.
 - Where a constant stands for several new ones, a carried record may hold a word that the test
   doesn't read. That can select it once too often, and its next run puts the record right.
 - With no history file, `select` lists every test. A file that isn't a sound history is never
