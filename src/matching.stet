@@ -33,13 +33,15 @@ pub fn Matcher.new(old_image: Image, new_image: Image) -> Matcher {
 }
 
 // Returns true if a reference to one thing has become a reference to another, even to a twin of it.
-// Where the old name is gone and the new one is new, the thing is taken to have been renamed. But a
-// variable is known by its name, since a run would notice if two became one, or one became two.
+// Where the old name is gone and the new one is new, the thing is taken to have been renamed.
 fn Matcher.is_redirected(self, old_place: Place, new_place: Place) -> Bool {
   if (old_place, new_place) is (:constant(old_index), :constant(new_index)) {
     (was, now) = (@old_image.constants[old_index], @new_image.constants[new_index])
     if was.is_variable != now.is_variable { return true }
-    if was.is_variable { return was.name != now.name }
+    if was.is_variable {
+      return was.name != now.name
+        and (@new_image.places.has(was.name) or @old_image.places.has(now.name))
+    }
   }
 
   not @namesakes.has((old_place, new_place))

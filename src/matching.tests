@@ -31,13 +31,15 @@ test "a reference to something else is a difference, whichever image lacks the o
   expect difference("jump f | f: ret", "jump g | g: ret | f: ret") == 0
 }
 
-test "a variable matches only the variable of its name, wherever that has moved" {
+test "a variable matches only itself, wherever it has moved and under a new name" {
   original = "push v | ret | var v:"
   expect difference(original, "push v | ret | const k: | var u: zeros 9 | var v:") is none
+  expect difference(original, "push u | ret | const k: | var u:") is none
 
   other = each(
-    "push u | ret | var u:",
     "push u | ret | var u: | var v:",
+    "push u | ret | var u: | const v:",
+    "push u | v: ret | var u:",
     "push v | ret | const v:",
     "push k | ret | const k:",
     "push v | v: ret",

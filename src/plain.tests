@@ -162,17 +162,26 @@ pub fn Program.edit_words(edit self, edit rng: Rng) {
   while @constants[id].size < size { @constants[id].push(any_word(edit rng, id)) }
 }
 
-// Renames a variable, or turns one into a constant or back. Returns its id.
-pub fn Program.redeclare(edit self, edit rng: Rng) -> Int {
-  id = rng.below(constant_count)
-  if @variables.has(id) and rng.below(4) == 0 {
-    _ = @variables.swap_remove(id)
+// Turns a variable into a constant or back, or swaps the names of two variables. Returns their ids.
+pub fn Program.redeclare(edit self, edit rng: Rng) -> List<Int> {
+  (id, other) = (rng.below(constant_count), rng.below(constant_count))
+  if not @variables.has(id) {
+    @give_new_name(id)
+  } else if other != id and @variables.has(other) {
+    name = copy @variables[id]
+    @variables[id] = replace(edit @variables[other], name)
+    return [id, other]
   } else {
-    @variables[id] = "renamed{@next_id}"
-    @next_id += 1
+    _ = @variables.swap_remove(id)
   }
 
-  id
+  [id]
+}
+
+// Makes it a variable, with a name that none has had.
+fn Program.give_new_name(edit self, id: Int) {
+  @variables[id] = "renamed{@next_id}"
+  @next_id += 1
 }
 
 pub fn Program.shorten_constants(edit self, edit rng: Rng) {

@@ -110,7 +110,7 @@ test "whatever an operand becomes, the words for the change show a difference" (
     lines =
       Walk(old_image, new_image).changes().map(change => change_text(old_image, new_image, change))
 
-    is_renamed = was.kind == now.kind and was.kind is "label" | "constant"
+    is_renamed = was.kind == now.kind and was.kind is "label" | "constant" | "variable"
     if starts[0] == starts[1] and (was == now or is_renamed) {
       expect lines.is_empty()
       continue

@@ -253,13 +253,13 @@ fn Project.check(edit self, kind: Edit) -> Int {
       original.traces().map(trace => met_a_change(trace, original, @program))
     }
     :redeclare => {
-      name = Operand.constant(@program.redeclare(edit @rng), offset: 0)
-      original.traces().map(trace => {
+      names = @program.redeclare(edit @rng).map(id => Operand.constant(id, offset: 0))
+      original.traces().map(trace => names.any(name => {
         trace.lines.any(line => line.last == name)
           or trace.words.any(
             it => not it.is_store and original.constants[it.id].get(it.offset) == name
           )
-      })
+      }))
     }
   }
 
@@ -306,7 +306,7 @@ test "over a series of builds, edited words select exactly the tests that they m
   for _ in 0..8 { _ = project.check(:edit_words) }
 }
 
-test "over a series of builds, a renamed variable selects exactly the tests that name it" (
+test "over a series of builds, a swapped name or a new kind selects exactly the tests that use it" (
   seed: u64,
 ) {
   var project = Project(seed)

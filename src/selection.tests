@@ -266,16 +266,58 @@ test "however many labels are parted, each test is selected for its own added li
 
 test "a variable that's parted in two, or two that are joined, is a change" {
   one = "test t: set r1, 1 | store r1, r0, a | load r1, r0, a | expect r1, 1 | ret | var a: word 0"
-  two = "test t: set r1, 1 | store r1, r0, b | load r1, r0, c | ret | var b: word 0 | var c: word 0"
+  two = "test t: set r1, 1 | store r1, r0, b | load r1, r0, c | expect r1, 1 | ret"
+    + "| var b: word 0 | var c: word 0"
   expect reasons(one, two) == [("t", "t+1 was `store r1, r0, a` and is now `store r1, r0, b`")]
   expect reasons(two, one) == [("t", "t+1 was `store r1, r0, b` and is now `store r1, r0, a`")]
 }
 
-test "a word that names a renamed variable selects only the tests that read it" {
+test "parting or joining variables selects only a test that comes to both, even through a word" {
+  source = "test first: store r0, r0, FIRST | ret | test second: load r1, r0, k | ret"
+    + "| test both: call second | jump first | test holds: push k | jump first"
+    + "| {each("const", "var")} k: word SECOND"
+  one = source.replace("FIRST", "a").replace("SECOND", "a") + "| var a: word 0"
+  two = source.replace("FIRST", "b").replace("SECOND", "c") + "| var b: word 0 | var c: word 0"
+  expect reasons(one, two) == [("both", "first was `store r0, r0, a` and is now `store r0, r0, b`")]
+  expect reasons(two, one) == [("both", "first was `store r0, r0, b` and is now `store r0, r0, a`")]
+}
+
+test "a variable that's parted between two words is named by one that the test read" {
+  start = "test t: set r2, 1 | load r1, r2, k | set r2, 2 | load r1, r2, k | ret"
+  expect reasons(
+    "{start} | const k: word a, a, a, a | var a:",
+    "{start} | const k: word b, b, c, c | var b: | var c:",
+  ) == [("t", "k[1] was a and is now b")]
+}
+
+test "a line that's added in the build that renames a variable selects none of its other users" {
+  start = "test edited: jump f | test uses_a: push @a | ret | test uses_b: push @b | ret"
+    + "| var @a: | var @b:"
+  expect names(
+    "{start} | f: push @a | ret".replace("@", "old_"),
+    "{start} | f: push @b | push @a | ret".replace("@", "new_"),
+  ) == ["edited"]
+}
+
+test "a word that names a variable selects those that read it, unless that was only renamed" {
   source = "test reads: load r1, r0, k | ret | test holds: push k | ret | var old_name:"
     + "| {each("const", "var")} k: word old_name"
-  expect reasons(source, source.replace("old_name", "new_name"))
+  renamed = source.replace("old_name", "new_name")
+  expect names(source, renamed).is_empty()
+  expect reasons(source, "{renamed} | var old_name:")
     == [("reads", "k[0] was old_name and is now new_name")]
+}
+
+test "swapping the names of two variables is a change, and so is passing one on" {
+  (first, second) = each(("b", "a"), ("b", "c"))
+  expect reasons(
+    "test t: push a | ret | test u: push b | ret | var a: | var b:",
+    "test t: push {first} | ret | test u: push {second} | ret | var {first}: | var {second}:",
+  )
+    == [
+      ("t", "t was `push a` and is now `push {first}`"),
+      ("u", "u was `push b` and is now `push {second}`"),
+    ]
 }
 
 test "the size of a variable is just a number" {
@@ -301,6 +343,13 @@ test "a variable's word that's gone selects the tests that loaded it or stored t
   expect reasons(original, "{uses_of_v} | var v: word 1")
     == [("loads", why), ("stores", why), ("loads_first", why), ("stores_first", why)]
   expect names(original, "{original} | zeros 5").is_empty()
+}
+
+test "a renamed variable is compared as if it had kept its name" {
+  original = "{uses_of_v} | test counts: push #v | ret | var v: word 1, 2"
+  edited = original.replace("1, 2", each("1, 2", "1, 3", "1", "1, 2, 3"))
+  renamed = edited.replace(", v", ", w").replace("#v", "#w").replace("var v", "var w")
+  expect reasons(original, renamed) == reasons(original, edited)
 }
 
 test "a change behind a first value selects only the tests that follow it there" {

@@ -11,13 +11,14 @@
 // comes to that line, and jumping to it doesn't. So it isn't enough that a test ran the block: it
 // comes to a pair only by the edges that it took.
 //
-// A variable is paired as a constant is, but only with the variable of the same name. Storing to
-// one of its words comes to a change only if that word is gone.
+// A variable is paired as a constant is, but a test may come to only one of its pairs, as
+// renaming.stet explains. Storing to one of its words comes to a change only if that word is gone.
 import bitset { BitSet }
 import ./images { Edge, Image, Part }
 import ./instructions { Place, Word }
 import ./lockstep { Pair, Pairing }
 import ./matching { Matcher }
+import ./renaming
 import ./semantics
 
 part proofs/graph, proofs/retracing, proofs/carrying
@@ -42,6 +43,10 @@ type Link = same | differs | leads_to(pair: u32, edge: u32?)
 // change, then one for the block after it. A constant has a link for each word, unless it's split.
 type Finding { change: Change?, first_link: Size, end_link: Size }
 
+// An instruction or a word that holds an address: the pair that it leads to, and the change that it
+// is if that pair is ruled out.
+type Reference { target: u32, change: Change }
+
 pub type Walk {
   pub readonly old_image: read Image,
   pub readonly new_image: read Image,
@@ -49,6 +54,7 @@ pub type Walk {
   pairs: List<Pair> = [],
   findings: List<Finding> = [],  // for each pair
   links: List<Link> = [],
+  has_rivals: Bool = false,  // whether any variable is in two pairs
 }
 
 // What's only needed while the graph is built.
@@ -93,6 +99,8 @@ pub fn Walk.new(old_image: Image, new_image: Image) -> Walk {
     )
   }
 
+  ids: List<Size> = List.filled_by(walker.walk.pairs.size, id => id)
+  walker.walk.has_rivals = renaming.find_rivals(old_image, walker.walk.pairs, ids) is not none
   take walker.walk
 }
 
@@ -465,8 +473,49 @@ fn Walk.retrace(self, test_name: Str, touched: BitSet, edit seen: BitSet) -> Cha
     proof search_goes_on(self, was, Search { touched, seen, pending }, entry, id)
   }
 
+  if @has_rivals and @rival_reference(seen.list(), touched) is some(change) { return change }
+
   proof search_is_complete(self, test_name, Search { touched, seen, pending })
   none
+}
+
+// If two of the pairs that a test came to are rivals, returns a reference by which it came to one.
+fn Walk.rival_reference(self, ids: [Size], touched: BitSet) -> Change? {
+  (blamed, _) = try renaming.find_rivals(@old_image, @pairs, ids)
+  for id in ids {
+    for reference in @references(id, touched) {
+      if reference.target == blamed { return reference.change }
+    }
+  }
+
+  panic("a test comes to a variable only by a reference")
+}
+
+// Returns the references in this pair that a run used, as far as the pair matches.
+fn Walk.references(self, id: Size, touched: BitSet) -> List<Reference> {
+  (pair, finding) = (@pairs[id], @findings[id])
+  links = @links[finding.first_link..finding.end_link]
+  var found = List<Reference>()
+  match (pair.old_place, pair.new_place) {
+    (:code(old_start), :code(new_start)) => {
+      block = @old_image.block_at[old_start]
+      if not touched.has(block) { return [] }
+      for address in old_start..@old_image.block_end(block) {
+        if @old_image.code[address].word is not :address(_) { continue }
+        some(:leads_to(target, _)) = links.get(found.size) else break
+        change = Change.instruction(address, address - old_start + new_start)
+        found.push(Reference { target, change })
+      }
+    }
+    (:constant(index), _) => for offset in @words_read(index, touched.key()) {
+      if links.get(offset) is some(:leads_to(target, _)) {
+        found.push(Reference { target, change: word_change(pair, offset) })
+      }
+    }
+    else => panic("code is only paired with code, and a constant with a constant")
+  }
+
+  found
 }
 
 // Returns a change that the test met in this pair, or else adds the pairs that it went on to.
@@ -598,6 +647,6 @@ fn offsets_set(bits: [u64], from: Size, to: Size) -> List<Size> {
 
 fn word_change(pair: Pair, offset: Size) -> Change {
   (:constant(old_index), :constant(new_index)) =
-    (pair.old_place, pair.new_place) else panic("only a constant has a link that differs")
+    (pair.old_place, pair.new_place) else panic("only a constant has words")
   :word(old_index, new_index, offset)
 }

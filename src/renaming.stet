@@ -1,0 +1,29 @@
+// Tells a variable that was renamed from one that was parted in two, or joined with another.
+//
+// Each reference is matched by itself, so under new names one variable can be paired with several.
+// Two pairs are *rivals* if they share a variable. That does no harm to a constant, but a run that
+// stores by one name and loads by the other would notice. So a test that comes to both is affected.
+// One that doesn't is left alone, or a single edited line could select every user of the variable.
+import ./images { Image }
+import ./lockstep { Pair }
+
+// Returns the ids of two rivals among these, in the order given.
+pub fn find_rivals(old_image: Image, pairs: [Pair], ids: [Size]) -> (Size, Size)? {
+  var by_old = Map<u32, Size>(), by_new = Map<u32, Size>()
+  for id in ids {
+    (old_index, new_index) = variables_of(old_image, pairs[id]) else continue
+    earlier = by_old.get_or_insert(old_index, id)
+    if earlier != id { return (earlier, id) }
+
+    other = by_new.get_or_insert(new_index, id)
+    if other != id { return (other, id) }
+  }
+
+  none
+}
+
+// Returns the indexes in the old image and the new, if it's a pair of variables.
+fn variables_of(old_image: Image, pair: Pair) -> (u32, u32)? {
+  (:constant(old_index), :constant(new_index)) = (pair.old_place, pair.new_place) else return none
+  if old_image.constants[old_index].is_variable { (old_index, new_index) } else { none }
+}
