@@ -4,6 +4,7 @@
 // Two pairs are *rivals* if they share a variable. That does no harm to a constant, but a run that
 // stores by one name and loads by the other would notice. So a test that comes to both is affected.
 // One that doesn't is left alone, or a single edited line could select every user of the variable.
+import bitset { BitSet }
 import ./images { Image }
 import ./lockstep { Pair }
 
@@ -20,6 +21,26 @@ pub fn find_rivals(old_image: Image, pairs: [Pair], ids: [Size]) -> (Size, Size)
   }
 
   none
+}
+
+// Returns the ids of the pairs that have a rival with at least as many references. Any other pair
+// is taken as the renaming. This only decides what's reported, and not which tests are selected.
+pub fn find_disputed(old_image: Image, pairs: [Pair], reference_counts: [Int]) -> BitSet {
+  var disputed = BitSet.new(), by_old = Map<u32, Size>(), by_new = Map<u32, Size>()
+  for id, pair in pairs {
+    (old_index, new_index) = variables_of(old_image, pair) else continue
+    contend(id, edit by_old.get_or_insert(old_index, id), reference_counts, edit disputed)
+    contend(id, edit by_new.get_or_insert(new_index, id), reference_counts, edit disputed)
+  }
+
+  disputed
+}
+
+// `leader` is a pair of the same variable, with the most references so far.
+fn contend(id: Size, edit leader: Size, reference_counts: [Int], edit disputed: BitSet) {
+  if id == leader { return }
+  if reference_counts[id] <= reference_counts[leader] { disputed.add(id) }
+  if reference_counts[id] >= reference_counts[leader] { disputed.add(replace(edit leader, id)) }
 }
 
 // Returns the indexes in the old image and the new, if it's a pair of variables.

@@ -290,6 +290,15 @@ test "a variable that's parted between two words is named by one that the test r
   ) == [("t", "k[1] was a and is now b")]
 }
 
+test "a line that's sent to another variable is named, and not one that was only renamed" {
+  source = "start: store r0, r0, a | ret | test other: push a | jump start | var a: word 0"
+    + "| test t: {each("call start | jump f", "call f | jump start")}"
+  expect reasons(
+    "{source} | f: load r1, r0, a | ret",
+    "{source.replace(" a", " b")} | f: load r1, r0, c | ret | var c: word 0",
+  ) == [("t", "f was `load r1, r0, a` and is now `load r1, r0, c`")]
+}
+
 test "a line that's added in the build that renames a variable selects none of its other users" {
   start = "test edited: jump f | test uses_a: push @a | ret | test uses_b: push @b | ret"
     + "| var @a: | var @b:"

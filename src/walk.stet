@@ -54,7 +54,7 @@ pub type Walk {
   pairs: List<Pair> = [],
   findings: List<Finding> = [],  // for each pair
   links: List<Link> = [],
-  has_rivals: Bool = false,  // whether any variable is in two pairs
+  disputed: BitSet? = none,  // if any pairs are rivals, the ids of those that aren't a renaming
 }
 
 // What's only needed while the graph is built.
@@ -99,9 +99,20 @@ pub fn Walk.new(old_image: Image, new_image: Image) -> Walk {
     )
   }
 
-  ids: List<Size> = List.filled_by(walker.walk.pairs.size, id => id)
-  walker.walk.has_rivals = renaming.find_rivals(old_image, walker.walk.pairs, ids) is not none
+  walker.walk.disputed = walker.walk.find_disputed()
   take walker.walk
+}
+
+fn Walk.find_disputed(self) -> BitSet? {
+  ids: List<Size> = List.filled_by(@pairs.size, id => id)
+  if renaming.find_rivals(@old_image, @pairs, ids) is none { return none }
+
+  var reference_counts = List.filled(@pairs.size, 0)
+  for link in @links {
+    if link is :leads_to(id, _) { reference_counts[id] += 1 }
+  }
+
+  renaming.find_disputed(@old_image, @pairs, reference_counts)
 }
 
 fn Walker.pair_id(edit self, old_place: Place, new_place: Place) -> u32 {
@@ -236,7 +247,7 @@ fn Walker.add_link(edit self, was: Word, now: Word, edge: u32?) {
 // Returns every first difference that some test could come to, in the order of the old image, with
 // the variables last.
 pub fn Walk.changes(self) -> List<Change> {
-  var changes = Set<Change>()
+  var changes = Set.of(@disputed_references())
   for id, finding in @findings {
     if finding.change is some(change) { changes.add(change) }
     for offset, link in @links[finding.first_link..finding.end_link] {
@@ -254,6 +265,19 @@ pub fn Walk.changes(self) -> List<Change> {
       (if @old_image.constants[index].is_variable { 2 } else { 1 }, index, Int(offset))
     :split(:constant(index)) => (1, index, 0)
   })
+}
+
+fn Walk.disputed_references(self) -> List<Change> {
+  disputed = @disputed else return []
+  everything = BitSet.new().complement(@old_image.unit_count())
+  var changes = List<Change>()
+  for id in 0..@pairs.size {
+    for reference in @references(id, everything) {
+      if disputed.has(reference.target) { changes.push(reference.change) }
+    }
+  }
+
+  changes
 }
 
 // Only a run that crashed on the old image can come to such a word, so it has no link.
@@ -473,15 +497,19 @@ fn Walk.retrace(self, test_name: Str, touched: BitSet, edit seen: BitSet) -> Cha
     proof search_goes_on(self, was, Search { touched, seen, pending }, entry, id)
   }
 
-  if @has_rivals and @rival_reference(seen.list(), touched) is some(change) { return change }
+  if @rival_reference(seen, touched) is some(change) { return change }
 
   proof search_is_complete(self, test_name, Search { touched, seen, pending })
   none
 }
 
-// If two of the pairs that a test came to are rivals, returns a reference by which it came to one.
-fn Walk.rival_reference(self, ids: [Size], touched: BitSet) -> Change? {
-  (blamed, _) = try renaming.find_rivals(@old_image, @pairs, ids)
+// If two of the pairs that a test came to are rivals, returns a reference by which it came to one
+// that's disputed.
+fn Walk.rival_reference(self, seen: BitSet, touched: BitSet) -> Change? {
+  disputed = try @disputed
+  ids = seen.list()
+  (first, second) = try renaming.find_rivals(@old_image, @pairs, ids)
+  blamed = if disputed.has(first) { first } else { second }
   for id in ids {
     for reference in @references(id, touched) {
       if reference.target == blamed { return reference.change }

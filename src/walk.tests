@@ -81,6 +81,42 @@ test "the words of variables are listed after those of constants" {
   ) == [:word(2, 2, 0), :word(0, 1, 0), :word(0, 1, 1), :word(1, 0, 1)]
 }
 
+test "a renamed variable is no change, but its changed words are" {
+  original = "test t: push v | push k | ret | const k: word u | var u: word v | var v: word 1, 2"
+  renamed = "test t: push y | push k | ret | var y: word 1, 2 | var x: word y | const k: word x"
+  expect changes(original, renamed).is_empty()
+  expect changes(original, renamed.replace("1, 2", "1, 3")) == [:word(2, 0, 1)]
+}
+
+// Each letter is a variable that a test pushes.
+fn pushes(letters: Str) -> Text {
+  names = letters.char_list()
+  lines = names.map(name => "push {name} |")
+  variables = Set.of(names).keys().map(name => "var {name}: |")
+  "test t: {lines.join("")} ret | {variables.join("")}"
+}
+
+test "of a variable that's parted or joined, all references are listed but to its commonest name" {
+  (parted, lines): (Str, List<u32>) = each(
+    ("bbbb", []),
+    ("cbbb", [0]),
+    ("bbcb", [2]),
+    ("bcdc", [0, 2]),
+    ("bbcc", [0, 1, 2, 3]),
+    ("bcde", [0, 1, 2, 3]),
+  )
+  due = lines.map(line => Change.instruction(line, line))
+  expect changes(pushes("aaaa"), pushes(parted)) == due
+  expect changes(pushes(parted), pushes("aaaa")) == due
+}
+
+test "a variable that's parted is listed in words too, and before a changed instruction" {
+  expect changes(
+    "test t: push 1 | push k | push a | push 2 | ret | const k: word 7, a | var a:",
+    "ret | test t: push 1 | push k | push b | push 3 | ret | const k: word 7, c | var b: | var c:",
+  ) == [:instruction(2, 3), :instruction(3, 4), :word(0, 0, 1)]
+}
+
 test "what no test could reach isn't compared" {
   expect changes(
     "test t: ret | f: ret | const k: word 1",
