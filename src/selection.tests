@@ -159,6 +159,12 @@ test "the size of a variable has no say in where the walk gives up" {
     )
 }
 
+test "each of many tests may be given its own copy of a variable" {
+  tests = List.filled_by(500, n => "test t{n}: store r0, r0, own{n} | ret | var own{n}: word 0")
+  shared_by_all = List.filled_by(500, n => "test t{n}: store r0, r0, one | ret")
+  expect names("{shared_by_all.join("|")} | var one: word 0", tests.join("|")).is_empty()
+}
+
 test "giving 19 of 20 interrupts their own handlers doesn't select the test of the last" {
   labels = List.filled_by(20, n => "irq{n}")
   start = "const vectors: word {labels.join(", ")} | test t: set r1, 19 | load r1, r1, vectors"

@@ -31,8 +31,8 @@ pub type Change =
 // A place usually has one partner, or one for each label that shared it. But repetitive code could
 // pair every place with every other. So once the walk has compared this many times what the images
 // hold, it calls a place's partners changes after this many. That keeps it linear, and can only
-// select more tests. The words of variables aren't counted: each is compared only once, and making
-// room for one mustn't change what's selected.
+// select more tests. A variable's words aren't counted until it has had this many partners, since
+// making room for one mustn't change what's selected.
 const max_passes = 16
 
 // What a word comes to in the new image. The edge is the old image's. There's none for the address
@@ -204,7 +204,10 @@ fn Walker.compare_constant(edit self, old_index: u32, new_index: u32) {
 
   new_words = @walk.new_image.constants[new_index].words
   old_constant = @walk.old_image.constants[old_index]
-  if not old_constant.is_variable { @allowance -= old_constant.words.size }
+  if not old_constant.is_variable or @partner_counts[:constant(old_index)] > max_passes {
+    @allowance -= old_constant.words.size
+  }
+
   for offset, was in old_constant.words {
     invariant @walk.extends(old @walk) and @walk.links.size == first_link + offset
     invariant every at in 0..offset {
@@ -261,10 +264,13 @@ pub fn Walk.changes(self) -> List<Change> {
 
   changes.keys().sorted_by(change => match change {
     :instruction(address, _) | :split(:code(address)) => (0, address, 0)
-    :word(index, _, offset) =>
-      (if @old_image.constants[index].is_variable { 2 } else { 1 }, index, Int(offset))
-    :split(:constant(index)) => (1, index, 0)
+    :word(index, _, offset) => @position_of_word(index, offset)
+    :split(:constant(index)) => @position_of_word(index, 0)
   })
+}
+
+fn Walk.position_of_word(self, index: u32, offset: Int) -> (Int, u32, Int) {
+  (if @old_image.constants[index].is_variable { 2 } else { 1 }, index, offset)
 }
 
 fn Walk.disputed_references(self) -> List<Change> {

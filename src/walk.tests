@@ -139,6 +139,26 @@ test "a constant that's split is listed once, in order among the changes to othe
   ) == [:word(0, 0, 0), :split(:constant(74)), :word(301, 1, 0)]
 }
 
+test "a large variable isn't compared with any number of others" {
+  was = "test t: {"push a |".repeat(100)} push k | ret | var a: zeros 65536 | const k: word 1"
+  uses = List.filled_by(100, n => "push b{n} |").join("")
+  parts = List.filled_by(100, n => "var b{n}: |").join("")
+  (old_image, new_image) =
+    (image_of(was), image_of("test t: {uses} push k | ret | {parts} const k: word 2"))
+  walk = Walk(old_image, new_image)
+  expect walk.links.size == 101 + 17 * 65_536 + 1
+  expect walk.findings.count(finding => finding.change == Change.split(:constant(0))) == 83
+}
+
+test "a variable that's split is listed after the constants" {
+  listed = changes(
+    "test t: {"push a |".repeat(20)} push k | ret | var a: zeros 1000 | const k: word 1",
+    "test t: {List.filled_by(20, n => "push b{n} |").join("")} push k | ret | const k: word 2 |"
+      + List.filled_by(20, n => "var b{n}: zeros 1000").join("|"),
+  )
+  expect listed.last_items(2) == [:word(1, 0, 0), :split(:constant(0))]
+}
+
 fn ring_of_constants(prefix: Str, size: Size) -> Text {
   List.filled_by(size, i => "const {prefix}{i}: word {prefix}{(i + 1) % size}").join("|")
 }
