@@ -657,3 +657,86 @@ test "variables move without selecting a test, and a change to one selects those
     )
   })
 }
+
+const logger = """
+  const channels: word BUFFER
+  log:
+    load r2, r0, COUNT
+    load r3, r0, channels
+    store r1, r3, r2
+    add r2, r2, 1
+    store r2, r0, COUNT
+    ret
+  test default_setpoint:
+    load r1, r0, SETPOINT
+    expect r1, 20
+    ret
+  test new_setpoint:
+    set r1, 25
+    store r1, r0, SETPOINT
+    load r2, r0, SETPOINT
+    expect r2, 25
+    ret
+  test logs_one:
+    set r1, 7
+    call log
+    load r1, r0, BUFFER
+    expect r1, 7
+    ret
+  test starts_empty:
+    load r1, r0, COUNT
+    expect r1, 0
+    ret
+  """
+
+fn logger_using(setpoint: Str, buffer: Str, count: Str) -> Text {
+  logger.replace("SETPOINT", setpoint).replace("BUFFER", buffer).replace("COUNT", count)
+}
+
+test "renamed variables select nothing, and a change to one is given under its old name"
+    with scenarios {
+  with_tool(() => {
+    build_image(
+      "var sp: word 20\nvar buf: zeros 4\nvar n: word 0\nvar spare: word 0\n"
+        + logger_using("sp", "buf", "n")
+    )
+    expect run_command("build fw.s first.img") == CommandResult {}
+    expect run_command("record fw.img runs") == printed([
+      "default_setpoint: passed",
+      "new_setpoint: passed",
+      "logs_one: passed",
+      "starts_empty: passed",
+      "ran 4 of 4 tests, 0 failing",
+    ])
+
+    build_image(
+      "var spare: word 0\nvar count: word 0\nvar samples: zeros 4\nvar setpoint: word 20\n"
+        + logger_using("setpoint", "samples", "count")
+    )
+    expect run_command("build fw.s renamed.img") == CommandResult {}
+    expect run_command("diff first.img renamed.img") == CommandResult {}
+    expect run_command("select fw.img runs") == CommandResult { stderr: "selected 0 of 4 tests\n" }
+    expect run_command("record fw.img runs") == printed(["ran 0 of 4 tests, 0 failing"])
+    expect run_command("show runs logs_one") == printed([
+      "ran log (6 instructions)",
+      "ran logs_one (2 instructions)",
+      "ran logs_one+2 (2 instructions)",
+      "ran logs_one+4 (1 instruction)",
+      "read channels[0]",
+      "read count[0]",
+      "wrote count[0]",
+      "wrote samples[0]",
+    ])
+
+    build_image(
+      "var spare: word 0\nvar count: word 0\nvar readings: zeros 4\nvar target: word 21\n"
+        + logger_using("target", "readings", "count").replace("r1, r0, count", "r1, r0, spare")
+    )
+    word: Text = "setpoint[0] was 20 and is now 21"
+    line: Text = "starts_empty was `load r1, r0, count` and is now `load r1, r0, spare`"
+    lines = printed(["default_setpoint: {word}", "starts_empty: {line}"])
+    expect run_command("select fw.img runs")
+      == CommandResult { ..lines, stderr: "selected 2 of 4 tests\n" }
+    expect run_command("diff renamed.img fw.img") == printed([line, word])
+  })
+}

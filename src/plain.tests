@@ -178,6 +178,17 @@ pub fn Program.redeclare(edit self, edit rng: Rng) -> List<Int> {
   [id]
 }
 
+// Renames any of the variables, up to `limit` of them.
+pub fn Program.rename_variables(edit self, edit rng: Rng, limit: Size = constant_count) {
+  var ids = @variables.keys()
+  rng.shuffle(edit ids)
+  for id in ids.first_items(min(limit, 1 + rng.below(constant_count))) { @give_new_name(id) }
+}
+
+pub fn Program.rename_every_variable(edit self) {
+  for id in @variables.keys() { @give_new_name(id) }
+}
+
 // Makes it a variable, with a name that none has had.
 fn Program.give_new_name(edit self, id: Int) {
   @variables[id] = "renamed{@next_id}"

@@ -168,15 +168,17 @@ fn number_after(prefix: Str, text: Str) -> Int {
   text.trim_prefix(prefix).to_int() else panic("the model's names end with an id")
 }
 
-test "moving everything and renaming all but variables selects no recorded test" (seed: u64) {
+test "moving and renaming everything selects no recorded test" (seed: u64) {
   var rng = random.new(seed)
-  program = Program(edit rng)
+  var program = Program(edit rng)
   history = recorded(assemble(program.source(edit rng, "a")))
+  program.rename_every_variable()
   moved = assemble(program.source(edit rng, "b"))
 
   unrecorded = program.traces().filter(trace => trace.ending is :cut_short)
   expect selected_names(history, moved) == unrecorded.map(trace => trace.name)
   expect history.carried_to(moved).records == recorded(moved).records
+  expect Walk(history.image, moved).changes().is_empty()
 }
 
 test "over a series of edits, a test that's left out would have ended the same way" (seed: u64) {
@@ -186,6 +188,7 @@ test "over a series of edits, a test that's left out would have ended the same w
   for _ in 0..6 {
     if rng.below(2) == 0 { program.replace_something(edit rng) }
     program.insert_or_remove_something(edit rng)
+    if rng.below(2) == 0 { program.rename_variables(edit rng) }
     image = assemble(program.source(edit rng, ["a", "b"][rng.below(2)]))
     selected = selected_names(history, image)
     fresh = recorded(image)
@@ -266,6 +269,14 @@ fn Project.check(edit self, kind: Edit) -> Int {
   var due = List<Text>()
   for index, trace in original.traces() {
     if affected[index] or not @history.records.has(trace.name) { due.push(trace.name) }
+  }
+
+  // Variables are renamed in the same build. With two, a word that went from one to the other would
+  // look like a renaming, and so would names that were swapped.
+  if kind is :edit_words {
+    @program.rename_variables(edit @rng, limit: 1)
+  } else if kind is not :redeclare and @rng.below(2) == 0 {
+    @program.rename_variables(edit @rng)
   }
 
   // README.md makes an exception of labels that are joined or parted, and also renamed. A word
@@ -359,6 +370,7 @@ test "of several added lines, the one that's named is one that the test comes to
       project.program.add_line(edit project.rng, is_harmless: true)
     }
 
+    project.program.rename_variables(edit project.rng)
     image = project.build()
     traces = project.program.traces()
     for chosen in selection.select(project.history, image) {
