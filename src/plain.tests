@@ -189,6 +189,30 @@ pub fn Program.rename_every_variable(edit self) {
   for id in @variables.keys() { @give_new_name(id) }
 }
 
+// Adds a copy of variable 5, and sends some references to it and to 6 to any of the three. Then
+// renames every variable.
+pub fn Program.part_and_join(edit self, edit rng: Rng) {
+  @constants.push(copy @constants[5])
+  @give_new_name(constant_count)
+  for edit lines in @routines {
+    for edit line in lines {
+      if edit line.last is some(last) { redirect(edit last, edit rng) }
+    }
+  }
+
+  for edit words in @constants {
+    for edit word in words { redirect(edit word, edit rng) }
+  }
+
+  @rename_every_variable()
+}
+
+fn redirect(edit operand: Operand, edit rng: Rng) {
+  if operand is :constant(5 | 6, _) and rng.below(3) == 0 {
+    operand = :constant([5, 6, constant_count][rng.below(3)], offset: 0)
+  }
+}
+
 // Makes it a variable, with a name that none has had.
 fn Program.give_new_name(edit self, id: Int) {
   @variables[id] = "renamed{@next_id}"

@@ -385,3 +385,76 @@ test "of several added lines, the one that's named is one that the test comes to
     _ = project.record(image)
   }
 }
+
+// What a run of the original meets, once its references have been sent to other variables.
+type Meeting = a_renaming | two_for_one | another_value
+
+fn meeting_of(trace: Trace, original: Program, edited: Program) -> Meeting {
+  lines = Map.of(edited.routines.flatten(), line => (line.id, line))
+  var partners = Map<Int, Int>()
+  for at, line in trace.lines {
+    if not pair_up(edit partners, line.last, lines[line.id].last) { return :two_for_one }
+    for access in trace.words.filter(it => it.line_at == at and not it.is_store) {
+      was = original.constants[access.id][access.offset]
+      now = edited.constants[partners[access.id]][access.offset]
+      if was is :number(_) and was != now { return :another_value }
+      if not pair_up(edit partners, was, now) { return :two_for_one }
+    }
+  }
+
+  :a_renaming
+}
+
+// Returns false if either already has another partner.
+fn pair_up(edit partners: Map<Int, Int>, was: Operand?, now: Operand?) -> Bool {
+  (some(:constant(from, _)), some(:constant(to, _))) = (was, now) else return true
+  if partners.any((old_id, new_id) => (old_id == from) != (new_id == to)) { return false }
+  partners[from] = to
+  true
+}
+
+// Returns what each recorded test met, and whether it would have ended another way.
+fn check_parting_and_joining(seed: u64) -> List<(Meeting, Bool)> {
+  var rng = random.new(seed)
+  var original = Program(edit rng)
+  if rng.below(2) == 0 { original.constants[6] = original.constants[5] }
+  var edited = copy original
+  edited.part_and_join(edit rng)
+
+  history = recorded(assemble(original.source(edit rng, "a")))
+  image = assemble(edited.source(edit rng, "b"))
+  (selected, listed) = (selection.select(history, image), Walk(history.image, image).changes())
+  for chosen in selected {
+    if chosen.reason is :touched(change) { expect listed.has(change) }
+  }
+
+  (carried, fresh, new_traces) = (history.carried_to(image), recorded(image), edited.traces())
+  var meetings = List<(Meeting, Bool)>()
+  for index, trace in original.traces() {
+    if trace.ending is :cut_short { continue }
+    (meeting, new_trace) = (meeting_of(trace, original, edited), new_traces[index])
+    goes_astray = new_trace.lines.map(line => line.id) != trace.lines.map(line => line.id)
+      or new_trace.ending != trace.ending
+    meetings.push((meeting, goes_astray))
+
+    is_selected = selected.any(chosen => chosen.name == trace.name)
+    expect is_selected == (meeting is not :a_renaming)
+    expect is_selected == not carried.records.has(trace.name)
+    if not is_selected {
+      expect not goes_astray and carried.records[trace.name] == fresh.records[trace.name]
+    }
+  }
+
+  meetings
+}
+
+test "parting and joining variables selects exactly the tests that meet two for one" (seed: u64) {
+  for n in 0..4 { _ = check_parting_and_joining(seed +% u64(n)) }
+}
+
+test "the made-up partings often leave a test out, and sometimes change the way that one goes" {
+  meetings = List.filled_by(300, seed => check_parting_and_joining(u64(seed))).flatten()
+  expect meetings.count(it => it.0 is :a_renaming) >= 100
+  expect meetings.count(it => it.0 is :two_for_one) >= 50
+  expect meetings.count(it => it == (Meeting.two_for_one, true)) >= 3
+}

@@ -9,6 +9,8 @@ tests=10000
 # Writes the firmware. Test t loads variable 6t, stores to the next, and stores to the last of all,
 # which it expects to find as it was at first. With moved=1 the variables are in reverse order. The
 # other settings name the variables to give another first value, and one to leave with no words.
+# $rename is a script for sed that's then run on the source.
+rename=
 firmware() {
   awk -v variables=$variables -v tests=$tests \
     -v moved="$1" -v changed="$2" -v also_changed="$3" -v emptied="$4" 'BEGIN {
@@ -21,7 +23,7 @@ firmware() {
       print "test t" t ":\n load r1, r0, v" 6 * t "\n store r1, r0, v" 6 * t + 1
       print " load r2, r0, v" last "\n expect r2, " last "\n store r1, r0, v" last "\n ret"
     }
-  }' > fw.s
+  }' | sed "$rename" > fw.s
   "$PROGRAM" build fw.s fw.img
 }
 
@@ -40,4 +42,23 @@ firmware 0 600 1201 1801
 diff - out << END
 t100: v600[0] was 0x258 and is now 0
 t300: v1801[0] was 0x709 and is now past the end
+END
+
+# Every variable is renamed, and moves.
+cp fw.img before.img
+rename='s/ v\([0-9]\)/ w\1/'
+firmware 1 600 1201 1801
+[ -z "$("$PROGRAM" diff before.img fw.img)" ]
+"$PROGRAM" select fw.img runs | diff out -
+
+firmware 1 -1 -1 -1
+[ "$("$PROGRAM" record fw.img runs)" = "ran 0 of $tests tests, 0 failing" ]
+"$PROGRAM" show runs t1 | grep -qx 'wrote w7\[0\]'
+
+# They're renamed again, and one test now stores to the variable that every test uses.
+rename='s/ v\([0-9]\)/ x\1/; s/r0, x601$/r0, x65535/'
+firmware 0 -1 -1 -1
+"$PROGRAM" select fw.img runs > out
+diff - out << 'END'
+t100: t100+1 was `store r1, r0, w601` and is now `store r1, r0, x65535`
 END
