@@ -5,7 +5,8 @@
 import ./images { Image }
 import ./instructions { Instruction, Place, Word }
 
-// What the names that are in both images say about their places.
+// What the names that are in both images say about their places. A variable has only one name, so
+// one that has kept it needs no entry.
 pub type Matcher {
   pub readonly old_image: read Image,
   pub readonly new_image: read Image,
@@ -24,12 +25,17 @@ pub fn Matcher.new(old_image: Image, new_image: Image) -> Matcher {
   var matcher = Matcher { old_image, new_image }
   for name, old_place in old_image.places {
     new_place = new_image.places.get(name) else continue
+    if is_variable(old_image, old_place) and is_variable(new_image, new_place) { continue }
     matcher.namesakes.add((old_place, new_place))
     matcher.old_kept.add(old_place)
     matcher.new_kept.add(new_place)
   }
 
   matcher
+}
+
+fn is_variable(image: Image, place: Place) -> Bool {
+  place is :constant(index) and image.constants[index].is_variable
 }
 
 // Returns true if a reference to one thing has become a reference to another, even to a twin of it.
