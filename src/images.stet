@@ -34,6 +34,7 @@ pub type Image {
 }
   claim has_no_flaw(@code)
   claim are_named_apart(@constants)
+  claim are_names_indexed(@labels, @constants, @places)
   claim are_tests_indexed(@labels, @test_entries)
   claim is_divided(@code, @block_at, @block_starts)
   claim are_words_numbered(@constants, @first_units, @block_starts.size - 1)
@@ -55,6 +56,16 @@ pub spec type Part =
 
 pub spec fn Image.is_variable(self, constant: Int) -> Bool {
   @constants.get(constant) is some(found) and found.is_variable
+}
+
+// Whether a label, a constant or a variable has this name.
+pub spec fn Image.has_name(self, name: Str) -> Bool {
+  opaque
+
+  claim if result { @places.has(name) }
+
+  any label in @labels { label.name == name }
+    or any constant in @constants { constant.name == name }
 }
 
 pub spec fn Image.word_at(self, constant: Int, offset: Int) -> Word? {
@@ -302,6 +313,7 @@ fn number_edges(code: [Instruction], constants: [Constant], first: u32) -> List<
 
 fn index_names(constants: [Constant], labels: [Label]) -> Map<Text, Place> fails Invalid {
   claim if succeeds { have_own_names(labels) and are_named_apart(constants) }
+  claim if succeeds { are_names_indexed(labels, constants, result) }
 
   var places = Map<Text, Place>()
   for at, label in labels {
@@ -314,6 +326,7 @@ fn index_names(constants: [Constant], labels: [Label]) -> Map<Text, Place> fails
   for index, constant in constants {
     invariant are_named_apart(constants[..index])
       and every earlier in 0..index { places.has(constants[earlier].name) }
+    invariant every label in labels { places.has(label.name) }
 
     add_name(edit places, constant.name, :constant(u32(index)))
   }

@@ -14,8 +14,8 @@ part proofs/pairing
 pub data Pair { old_place: Place, new_place: Place }
 
 // Whether a test runs the same instructions and reads the same words in both images, but for where
-// their addresses point, uses the same words of the same variables, and in both passes or fails as
-// `has_passed` says.
+// their addresses point, uses the same words of the same variables, which may be renamed but not
+// parted or joined, and in both passes or fails as `has_passed` says.
 pub spec fn is_unaffected(
   old_image: Image,
   old_entry: Int,
@@ -35,6 +35,41 @@ pub spec fn is_unaffected(
           state_after(new_image, new_entry, count),
         )
       }
+      and keeps_variables_apart(old_image, old_entry, new_image, new_entry, steps.count)
+  }
+}
+
+// Whether two steps use one variable in the new image just when they do in the old.
+pub spec fn keeps_variables_apart(
+  old_image: Image,
+  old_entry: Int,
+  new_image: Image,
+  new_entry: Int,
+  steps: Int,
+) -> Bool {
+  opaque
+  every first in 0..steps {
+    every second in 0..steps {
+      if variable_used(old_image, old_entry, first) is some(old_index)
+          and variable_used(new_image, new_entry, first) is some(new_index) {
+        (variable_used(old_image, old_entry, second) == old_index)
+          == (variable_used(new_image, new_entry, second) == new_index)
+      }
+    }
+  }
+}
+
+// The variable that a run loads from or stores to next, after this many steps.
+pub spec fn variable_used(image: Image, entry: Int, steps: Int) -> u32? {
+  variable_used_next(image, state_after(image, entry, steps))
+}
+
+pub spec fn variable_used_next(image: Image, state: State) -> u32? {
+  opaque
+  if state.status is not :running { return none }
+  match next_action(image, state) {
+    :load_word(index, _) | :store_word(index, _) if image.is_variable(index) => index
+    else => none
   }
 }
 
@@ -67,10 +102,33 @@ pub spec fn is_same_step(old_image: Image, was: State, new_image: Image, now: St
 // What a test touched in the old image, and the pairs that were found for it.
 pub spec data Pairing { old_image: Image, new_image: Image, touched: BitSet, pairs: List<Pair> }
 
-// Whether the pairs start at these entries, all match, and lead to no pair but each other.
+// Whether the pairs start at these entries, all match, lead to no pair but each other, and have no
+// rivals among them.
 pub spec fn Pairing.is_complete(self, old_entry: u32, new_entry: u32) -> Bool {
   opaque
-  @leads_to(:code(old_entry), :code(new_entry)) and every pair in @pairs { @matches(pair) }
+  @leads_to(:code(old_entry), :code(new_entry))
+    and every pair in @pairs { @matches(pair) }
+    and have_no_rivals(@old_image, @pairs)
+}
+
+pub spec fn have_no_rivals(old_image: Image, pairs: [Pair]) -> Bool {
+  opaque
+  every first in pairs {
+    every second in pairs { not are_rivals(old_image, first, second) }
+  }
+}
+
+// Whether two pairs of variables share one of them, and not the other.
+pub spec fn are_rivals(old_image: Image, first: Pair, second: Pair) -> Bool {
+  is_of_variables(old_image, first)
+    and is_of_variables(old_image, second)
+    and (first.old_place == second.old_place) != (first.new_place == second.new_place)
+}
+
+pub spec fn is_of_variables(old_image: Image, pair: Pair) -> Bool {
+  pair.old_place is :constant(index)
+    and old_image.is_variable(index)
+    and pair.new_place is :constant(_)
 }
 
 pub spec fn Pairing.has(self, part: Part) -> Bool { @touched.has(@old_image.unit_of(part)) }
@@ -196,6 +254,7 @@ pub proof fn runs_go_in_step(
     }
   } by {
     stay_alike(pairing, old_entry, new_entry, steps.count)
+    variables_stay_apart(pairing, old_entry, new_entry, steps.count)
     prove if every pair in pairing.pairs { pairing.is_carried_to(pair, moved) } {
       covers(moved, new_image, new_entry, steps.count)
     }

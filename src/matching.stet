@@ -102,7 +102,7 @@ pub spec fn is_same_but_for_address(
     and is_alike(old_image, was.word, new_image, now.word)
 }
 
-// Whether two words are the same number, addresses of code, of constants or of the same variable.
+// Whether two words are the same number, addresses of code, of constants or of one variable.
 pub spec fn is_alike(old_image: Image, was: Word, new_image: Image, now: Word) -> Bool {
   match was {
     :number(bits) => now == :number(bits)
@@ -112,7 +112,8 @@ pub spec fn is_alike(old_image: Image, was: Word, new_image: Image, now: Word) -
   }
 }
 
-// Whether both are constants, or both are variables and have one name.
+// Whether both are constants, or both are variables and either have one name, or the old name is
+// gone and the new one is new.
 pub spec fn may_stand_for(
   old_image: Image,
   old_index: Int,
@@ -121,5 +122,6 @@ pub spec fn may_stand_for(
 ) -> Bool {
   was = old_image.constants.get(old_index) else return false
   now = new_image.constants.get(new_index) else return false
-  was.is_variable == now.is_variable and if was.is_variable { was.name == now.name }
+  is_renamed = not new_image.has_name(was.name) and not old_image.has_name(now.name)
+  was.is_variable == now.is_variable and if was.is_variable { was.name == now.name or is_renamed }
 }

@@ -6,12 +6,28 @@
 // One that doesn't is left alone, or a single edited line could select every user of the variable.
 import bitset { BitSet }
 import ./images { Image }
-import ./lockstep { Pair }
+import ./lockstep { Pair, are_rivals }
 
 // Returns the ids of two rivals among these, in the order given.
 pub fn find_rivals(old_image: Image, pairs: [Pair], ids: [Size]) -> (Size, Size)? {
+  claim if result is none {
+    every first in ids {
+      every second in ids { not are_rivals(old_image, pairs[first], pairs[second]) }
+    }
+  }
+
   var by_old = Map<u32, Size>(), by_new = Map<u32, Size>()
-  for id in ids {
+  for at, id in ids {
+    // Each variable that has been met, in either image, is filed under its one pair.
+    invariant every done in ids[..at] {
+      done < pairs.size
+        and if lockstep.is_of_variables(old_image, pairs[done]) {
+          (pairs[done].old_place, pairs[done].new_place) is (:constant(from), :constant(to))
+            and by_old.get(from) == done
+            and by_new.get(to) == done
+        }
+    }
+
     (old_index, new_index) = variables_of(old_image, pairs[id]) else continue
     earlier = by_old.get_or_insert(old_index, id)
     if earlier != id { return (earlier, id) }

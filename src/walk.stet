@@ -104,6 +104,8 @@ pub fn Walk.new(old_image: Image, new_image: Image) -> Walk {
 }
 
 fn Walk.find_disputed(self) -> BitSet? {
+  claim if result is none { lockstep.have_no_rivals(@old_image, @pairs) }
+
   ids: List<Size> = List.filled_by(@pairs.size, id => id)
   if renaming.find_rivals(@old_image, @pairs, ids) is none { return none }
 
@@ -512,6 +514,12 @@ fn Walk.retrace(self, test_name: Str, touched: BitSet, edit seen: BitSet) -> Cha
 // If two of the pairs that a test came to are rivals, returns a reference by which it came to one
 // that's disputed.
 fn Walk.rival_reference(self, seen: BitSet, touched: BitSet) -> Change? {
+  proved require @is_of(@old_image, @new_image)
+  claim match result {
+    some(change) => change.is_in(@old_image, @new_image, touched)
+    none => @has_no_rivals_in(seen)
+  }
+
   disputed = try @disputed
   ids = seen.list()
   (first, second) = try renaming.find_rivals(@old_image, @pairs, ids)
@@ -527,26 +535,70 @@ fn Walk.rival_reference(self, seen: BitSet, touched: BitSet) -> Change? {
 
 // Returns the references in this pair that a run used, as far as the pair matches.
 fn Walk.references(self, id: Size, touched: BitSet) -> List<Reference> {
+  claim @are_used(result, touched)
+
   (pair, finding) = (@pairs[id], @findings[id])
   links = @links[finding.first_link..finding.end_link]
-  var found = List<Reference>()
   match (pair.old_place, pair.new_place) {
-    (:code(old_start), :code(new_start)) => {
-      block = @old_image.block_at[old_start]
-      if not touched.has(block) { return [] }
-      for address in old_start..@old_image.block_end(block) {
-        if @old_image.code[address].word is not :address(_) { continue }
-        some(:leads_to(target, _)) = links.get(found.size) else break
-        change = Change.instruction(address, address - old_start + new_start)
-        found.push(Reference { target, change })
-      }
-    }
-    (:constant(index), _) => for offset in @words_read(index, touched.key()) {
-      if links.get(offset) is some(:leads_to(target, _)) {
-        found.push(Reference { target, change: word_change(pair, offset) })
-      }
-    }
+    (:code(old_start), :code(new_start)) => @block_references(old_start, new_start, links, touched)
+    (:constant(old_index), :constant(new_index)) =>
+      @word_references(old_index, new_index, links, touched, touched.key())
     else => panic("code is only paired with code, and a constant with a constant")
+  }
+}
+
+spec fn Walk.are_used(self, references: [Reference], touched: BitSet) -> Bool {
+  every reference in references { reference.change.is_in(@old_image, @new_image, touched) }
+}
+
+fn Walk.block_references(
+  self,
+  old_start: u32,
+  new_start: u32,
+  links: [Link],
+  touched: BitSet,
+) -> List<Reference> {
+  claim @are_used(result, touched)
+
+  block = @old_image.block_at[old_start]
+  if not touched.has(block) { return [] }
+
+  var found = List<Reference>()
+  for address in old_start..@old_image.block_end(block) {
+    invariant @are_used(found, touched)
+
+    proof images.block_goes_on(@old_image, old_start, address)
+    if @old_image.code[address].word is not :address(_) { continue }
+    some(:leads_to(target, _)) = links.get(found.size) else break
+    found.push(Reference { target, change: :instruction(address, address - old_start + new_start) })
+  }
+
+  found
+}
+
+fn Walk.word_references(
+  self,
+  old_index: u32,
+  new_index: u32,
+  links: [Link],
+  touched: BitSet,
+  bits: [u64],
+) -> List<Reference> {
+  proved require bits == touched.key()
+  claim @are_used(result, touched)
+
+  offsets = @words_read(old_index, bits)
+  prove every offset: Size {
+    offsets.has(offset) == has_read(@old_image, touched, old_index, offset)
+  }
+
+  var found = List<Reference>()
+  for offset in offsets {
+    invariant @are_used(found, touched)
+
+    if links.get(offset) is some(:leads_to(target, _)) {
+      found.push(Reference { target, change: :word(old_index, new_index, offset) })
+    }
   }
 
   found
@@ -681,6 +733,6 @@ fn offsets_set(bits: [u64], from: Size, to: Size) -> List<Size> {
 
 fn word_change(pair: Pair, offset: Size) -> Change {
   (:constant(old_index), :constant(new_index)) =
-    (pair.old_place, pair.new_place) else panic("only a constant has words")
+    (pair.old_place, pair.new_place) else panic("only a constant has a link that differs")
   :word(old_index, new_index, offset)
 }

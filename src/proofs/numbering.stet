@@ -19,6 +19,16 @@ spec fn are_named_apart(constants: [Constant]) -> Bool {
   }
 }
 
+spec fn are_names_indexed(
+  labels: [Label],
+  constants: [Constant],
+  places: Map<Text, Place>,
+) -> Bool {
+  opaque
+  every label in labels { places.has(label.name) }
+    and every constant in constants { places.has(constant.name) }
+}
+
 spec fn are_tests_indexed(labels: [Label], entries: Map<Text, u32>) -> Bool {
   opaque
   every label in labels {

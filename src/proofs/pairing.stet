@@ -64,13 +64,17 @@ spec fn Pairing.is_stored_alike(self, was: Stored, now: Stored, spot: Spot) -> B
 spec fn Pairing.are_stores_alike(self, was: Stored, now: Stored) -> Bool {
   opaque
   every spot: Spot {
-    if may_stand_for(@old_image, spot.old_index, @new_image, spot.new_index) {
-      @is_stored_alike(was, now, spot)
-    }
+    if @are_partners(spot.old_index, spot.new_index) { @is_stored_alike(was, now, spot) }
   }
 }
 
-// This is where it matters that a variable is known by its name: no other can be its partner.
+proof fn partners_are_one_to_one(pairing: Pairing, first: (u32, u32), second: (u32, u32)) {
+  require have_no_rivals(pairing.old_image, pairing.pairs), pairing.old_image.is_variable(first.0)
+  require pairing.are_partners(first.0, first.1), pairing.are_partners(second.0, second.1)
+  claim (first.0 == second.0) == (first.1 == second.1)
+}
+
+// This is where it matters that no pairs are rivals.
 proof fn stores_stay_alike(
   pairing: Pairing,
   was: Stored,
@@ -82,13 +86,21 @@ proof fn stores_stay_alike(
   spec (old_image, new_image) = (pairing.old_image, pairing.new_image)
 
   require pairing.are_stores_alike(was, now), pairing.are_alike(old_value, new_value)
-  require may_stand_for(old_image, to.old_index, new_image, to.new_index)
+  require have_no_rivals(old_image, pairing.pairs), pairing.are_partners(to.old_index, to.new_index)
   require old_image.has(:store(to.old_index, to.offset)),
     new_image.has(:store(to.new_index, to.offset))
 
   spec old_next = was.with_entry((Int(to.old_index), Int(to.offset)), old_value)
   spec new_next = now.with_entry((Int(to.new_index), Int(to.offset)), new_value)
   claim pairing.are_stores_alike(old_next, new_next)
+
+  prove every spot: Spot {
+    if pairing.are_partners(spot.old_index, spot.new_index) {
+      pairing.is_stored_alike(old_next, new_next, spot)
+    }
+  } by {
+    partners_are_one_to_one(pairing, (to.old_index, to.new_index), (spot.old_index, spot.new_index))
+  }
 }
 
 spec fn Pairing.are_states_alike(self, was: State, now: State) -> Bool {
@@ -218,10 +230,36 @@ proof fn actions_are_alike(
   }
 }
 
+// Whether neither run is about to use a variable, or they're about to use partners.
+spec fn Pairing.use_partners(self, was: State, now: State) -> Bool {
+  match (variable_used_next(@old_image, was), variable_used_next(@new_image, now)) {
+    (none, none) => true
+    (some(old_index), some(new_index)) =>
+      @old_image.is_variable(old_index) and @are_partners(old_index, new_index)
+    else => false
+  }
+}
+
+spec fn Pairing.always_use_partners(self, old_entry: Int, new_entry: Int, steps: Int) -> Bool {
+  every count in 0..steps {
+    @use_partners(
+      state_after(@old_image, old_entry, count),
+      state_after(@new_image, new_entry, count),
+    )
+  }
+}
+
+proof fn variables_stay_apart(pairing: Pairing, old_entry: u32, new_entry: u32, steps: Int) {
+  require pairing.is_complete(old_entry, new_entry)
+  require pairing.always_use_partners(old_entry, new_entry, steps)
+  claim keeps_variables_apart(pairing.old_image, old_entry, pairing.new_image, new_entry, steps)
+}
+
 proof fn step_keeps_them_alike(pairing: Pairing, was: State, now: State) {
   spec (old_image, new_image) = (pairing.old_image, pairing.new_image)
 
-  require pairing.all_match(), pairing.are_states_alike(was, now)
+  require pairing.all_match(), have_no_rivals(old_image, pairing.pairs)
+  require pairing.are_states_alike(was, now)
   require semantics.step(old_image, was).status is not :crashed
   require every part: Part {
     if semantics.touches(old_image, was, part) { pairing.has(part) }
@@ -229,6 +267,7 @@ proof fn step_keeps_them_alike(pairing: Pairing, was: State, now: State) {
 
   claim pairing.are_states_alike(semantics.step(old_image, was), semantics.step(new_image, now))
   claim is_same_step(old_image, was, new_image, now)
+  claim pairing.use_partners(was, now)
   claim every part: Part {
     if semantics.touches(new_image, now, part) { pairing.gives(part) }
   }
@@ -310,6 +349,7 @@ proof fn stay_alike(pairing: Pairing, old_entry: u32, new_entry: u32, steps: Int
     )
   }
 
+  claim pairing.always_use_partners(old_entry, new_entry, steps)
   claim every part: Part {
     if run_touches(new_image, new_entry, steps, part) {
       new_image.has(part) and pairing.gives(part)
