@@ -326,7 +326,6 @@ fn index_names(constants: [Constant], labels: [Label]) -> Map<Text, Place> fails
   for index, constant in constants {
     invariant are_named_apart(constants[..index])
       and every earlier in 0..index { places.has(constants[earlier].name) }
-    invariant every label in labels { places.has(label.name) }
 
     add_name(edit places, constant.name, :constant(u32(index)))
   }

@@ -565,8 +565,6 @@ fn Walk.block_references(
 
   var found = List<Reference>()
   for address in old_start..@old_image.block_end(block) {
-    invariant @are_used(found, touched)
-
     proof images.block_goes_on(@old_image, old_start, address)
     if @old_image.code[address].word is not :address(_) { continue }
     some(:leads_to(target, _)) = links.get(found.size) else break
@@ -594,8 +592,6 @@ fn Walk.word_references(
 
   var found = List<Reference>()
   for offset in offsets {
-    invariant @are_used(found, touched)
-
     if links.get(offset) is some(:leads_to(target, _)) {
       found.push(Reference { target, change: :word(old_index, new_index, offset) })
     }

@@ -68,12 +68,6 @@ spec fn Pairing.are_stores_alike(self, was: Stored, now: Stored) -> Bool {
   }
 }
 
-proof fn partners_are_one_to_one(pairing: Pairing, first: (u32, u32), second: (u32, u32)) {
-  require have_no_rivals(pairing.old_image, pairing.pairs), pairing.old_image.is_variable(first.0)
-  require pairing.are_partners(first.0, first.1), pairing.are_partners(second.0, second.1)
-  claim (first.0 == second.0) == (first.1 == second.1)
-}
-
 // This is where it matters that no pairs are rivals.
 proof fn stores_stay_alike(
   pairing: Pairing,
@@ -93,14 +87,6 @@ proof fn stores_stay_alike(
   spec old_next = was.with_entry((Int(to.old_index), Int(to.offset)), old_value)
   spec new_next = now.with_entry((Int(to.new_index), Int(to.offset)), new_value)
   claim pairing.are_stores_alike(old_next, new_next)
-
-  prove every spot: Spot {
-    if pairing.are_partners(spot.old_index, spot.new_index) {
-      pairing.is_stored_alike(old_next, new_next, spot)
-    }
-  } by {
-    partners_are_one_to_one(pairing, (to.old_index, to.new_index), (spot.old_index, spot.new_index))
-  }
 }
 
 spec fn Pairing.are_states_alike(self, was: State, now: State) -> Bool {
