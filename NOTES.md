@@ -57,8 +57,8 @@
 - An instruction or a word that went from naming a variable to a constant or a label, or back, has
   changed. Adding or removing a variable that nothing names selects nothing.
 - Where a variable is parted or joined under new names, `diff` lists the instructions and words that
-  name it, and a test's reason is one of those. If one pair of old and new names is used more often
-  than each of its rivals, that's taken as the renaming, and isn't listed.
+  name it, and a test's reason is one of those. An old and a new name that go together more often
+  than either does with any other are taken as a renaming, and aren't listed.
 - `diff` lists the words of variables after those of the constants. `show` ends with each variable
   in the order declared: the first values that the test loaded, and then the words that it stored to.
 - A change is placed by its name in the old build. Where labels shared an address, that's one which

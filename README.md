@@ -55,8 +55,11 @@ to the label. A test may be selected once too often in these cases:
 ## Variables
 Data that's declared with `var` can be moved, reordered or lengthened without selecting a test,
 unless the test uses its size. A changed first value selects the tests that loaded that word before
-storing to it, and a word that's gone selects those that loaded it or stored to it. A variable is known
-by its name, so renaming one changes each instruction or word that names it.
+storing to it, and a word that's gone selects those that loaded it or stored to it.
+
+Any number of variables can be renamed too, if each old name is gone and each new one is new. A changed
+word is then given under its old name. Parting one variable between two new names, or joining two
+under one, selects the tests that come to both, since those could now end differently.
 
 ## What's proved, and what's tested
 The proofs are about runs as src/semantics.stet defines them, which restates MACHINE.md. A record is
@@ -69,8 +72,9 @@ Proved, for calls that don't panic:
   on the new build, but for where their addresses point, and passes or fails as before. So one that
   would come to an instruction or read a word that has changed in any other way is selected. That
   includes a first value that it loads before storing there.
-- Such a test also loads and stores the same words of the variables of the same names. So one that
-  stored to a word that's gone is selected.
+- Such a test also loads and stores the same words of the same variables. Each has kept its name, or
+  lost it for one that the old build didn't have, and those that it uses are neither parted nor joined.
+  So one that stored to a word that's gone is selected, and so is one that uses swapped names.
 - The selection includes every test that has no record.
 - A run that passes or fails follows the machine's rules, and leaves a true record. So it starts from
   each variable's first values, whatever other tests have stored.
@@ -89,8 +93,9 @@ panic.
 
 Where the proofs stop:
 - They never say that a test is left out, or keeps its record, so selecting everything could meet
-  them. That moved code or variables select nothing is only tested. So is that a test which stores to
-  a word before loading it isn't selected by its first value.
+  them. That moving or renaming selects nothing is only tested. So is that a carried record has no
+  more than a fresh one, and that a test which stores to a word before loading it isn't selected by
+  its first value.
 - An address that now points elsewhere is proved to select a test only if that alters what it runs or
   reads. That a branch's new target counts even if it isn't taken, or is a twin of the old one, is
   only tested. It doesn't count where it looks like a renaming, with the old name gone and a new one
@@ -102,7 +107,7 @@ Where the proofs stop:
 
 Tested against a plain model, on generated programs and edits (src/rules.tests). The programs use all
 23 operations, and pass addresses of code through constants, variables, RAM and the stack. Each build
-lays its variables out anew, with one that nothing names.
+lays its variables out anew, with one that nothing names, and in a series it often renames some.
 - Replacing instructions or words selects exactly the recorded tests that ran or read them, and the
   change that's named is one of those.
 - Over a series of builds, an added line selects exactly the recorded tests that come to it, a removed
@@ -110,10 +115,12 @@ lays its variables out anew, with one that nothing names.
   record equals a fresh one, and each image and history reads back as it was written. These edits
   never put a line in the place of one just like it, which would count as that line, moved.
 - Over such a series, replacing, removing or adding words selects exactly the recorded tests that read
-  a changed one or stored to one that's gone. Renaming a variable, or turning one into a constant or
-  back, selects exactly those that ran a line or read a word that names it.
+  a changed one or stored to one that's gone. Swapping two variables' names, or turning a variable into
+  a constant or back, selects exactly those that ran a line or read a word that names one.
+- Parting and joining variables under new names selects exactly the recorded tests that meet two for
+  one, or another first value, and `diff` has each reason.
 - Of several added lines that don't alter a test's path, the one that's named is one that it comes to.
-- Moving everything, and renaming all but the variables, selects no test that has a record.
+- Moving and renaming everything selects no test that has a record, and `diff` lists nothing.
 - When lines or words are replaced, or constants or variables grow or shrink, `diff` has the first
   change that each test meets. The first word that's added to a constant stands for the rest.
 - Over a series of edits of any kind, a test that's left out would have ended the same way, and its
