@@ -74,7 +74,7 @@ Proved, for calls that don't panic:
   includes a first value that it loads before storing there.
 - Such a test also loads and stores the same words of the same variables. Each has kept its name, or
   lost it for one that the old build didn't have, and those that it uses are neither parted nor joined.
-  So one that stored to a word that's gone is selected, and so is one that uses swapped names.
+  So one that stored to a word that's gone is selected.
 - The selection includes every test that has no record.
 - A run that passes or fails follows the machine's rules, and leaves a true record. So it starts from
   each variable's first values, whatever other tests have stored.
