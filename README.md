@@ -72,21 +72,23 @@ Proved, for calls that don't panic:
   on the new build, but for where their addresses point, and passes or fails as before. So one that
   would come to an instruction or read a word that has changed in any other way is selected. That
   includes a first value that it loads before storing there.
-- Such a test also loads and stores the same words of the same variables. Each has kept its name, or
-  lost it for one that the old build didn't have, and those that it uses are neither parted nor joined.
-  So one that stored to a word that's gone is selected.
+- Such a test also loads and stores the same words of each variable, under the same name or a new one.
+  A new name is one that the old build didn't have, in place of one that's gone. So a test that stored
+  to a word that's gone is selected.
+- Such a test never uses two variables where it used one, or one where it used two. This is about each
+  test alone: one that uses just one part of a parted variable may be left out.
 - The selection includes every test that has no record.
 - A run that passes or fails follows the machine's rules, and leaves a true record. So it starts from
   each variable's first values, whatever other tests have stored.
 - A true record is still true once it's carried to a new build. So the history that `record` encodes
   is true, if the one that it read was.
-- The instruction or word that's named beside a test is in that test's record. A word that the record
-  has only as stored to is named only if it's gone. Otherwise, that it changed is only tested.
-- A packed bit set unpacks to itself. Each word, store and edge has a number of its own.
+- The instruction or word that's named beside a test is in that test's record. If the test only stored
+  to that word, the word is gone. For every other reason, that the thing named changed is only tested.
+- Compressing a record loses nothing and adds nothing. No two words, stores or ways of branching share
+  a bit in it.
 - An instruction reads back as it was encoded.
 - `select` writes no file.
-- `select` never picks from an image with no tests, and `record` never encodes a history of one. The
-  refusal's exit code and message are only tested.
+- `select` never picks from an image with no tests, and `record` never encodes a history of one.
 
 `stet release` also proves that no bytes can make unpacking a bit set, or checking a file's checksum,
 panic.
@@ -96,12 +98,15 @@ Where the proofs stop:
   them. That moving or renaming selects nothing is only tested. So is that a carried record has no
   more than a fresh one, and that a test which stores to a word before loading it isn't selected by
   its first value.
-- An address that now points elsewhere is proved to select a test only if that alters what it runs or
-  reads. That a branch's new target counts even if it isn't taken, or is a twin of the old one, is
-  only tested. It doesn't count where it looks like a renaming, with the old name gone and a new one
-  in its place.
+- Where a line now names another label or constant, they cover only the tests that would run or read
+  something different. That a branch's new target counts even if it isn't taken, or is a twin of the
+  old one, is only tested.
+- They can't tell a renaming from an edit that looks like one, with the old name gone and a new one in
+  its place. If `a` and `b` are both renamed, a line that goes from `a` to `b`'s new name in that build
+  may select nothing. A test that's left out still ends as before.
 - They start from a decoded image and history, and end before anything is printed or encoded. The
-  assembler, the file formats, the reports, `show` and `diff` are only tested.
+  assembler, the file formats, the reports, the exit codes, `show` and `diff` are only tested. So is
+  that `record` runs the tests that `select` lists.
 - They say nothing of a run that crashes or is stopped, except that it leaves no record.
 - The records in a file are trusted to be true, since only running their tests could tell.
 
