@@ -305,6 +305,15 @@ test "a line that's sent to another variable is named, and not one that was only
   ) == [("t", "f was `load r1, r0, a` and is now `load r1, r0, c`")]
 }
 
+test "a line that's sent to another variable is a change, even if it's the test's only use of one" {
+  others = "test first: push @a | push @a | ret | test second: push @b | push @b | ret"
+    + "| var @a: word 0 | var @b: word 0"
+  expect reasons(
+    "test edited: load r1, r0, @a | ret | {others}".replace("@", "old_"),
+    "test edited: load r1, r0, @b | ret | {others}".replace("@", "new_"),
+  ) == [("edited", "edited was `load r1, r0, old_a` and is now `load r1, r0, new_b`")]
+}
+
 test "a line that's added in the build that renames a variable selects none of its other users" {
   start = "test edited: jump f | test uses_a: push @a | ret | test uses_b: push @b | ret"
     + "| var @a: | var @b:"
