@@ -213,6 +213,45 @@ fn redirect(edit operand: Operand, edit rng: Rng) {
   }
 }
 
+// Returns the old and the new id of the variable in each line and word that any test could reach.
+// `edited` may differ only in which variables they name.
+pub fn Program.references(self, edited: Program) -> List<(Int, Int)> {
+  (old_lines, new_lines) = (@routines.flatten(), edited.routines.flatten())
+  var pending = List.filled_by(test_count, index => Operand.label(10 * index))
+  var lines_seen = Set<Int>(), constants_seen = Set<Int>()
+  var operands = List<(Operand, Operand)>()
+  while pending.pop() is some(place) {
+    done = operands.size
+    if place is :constant(id, _) and constants_seen.add(id) {
+      for offset, word in @constants[id] { operands.push((word, edited.constants[id][offset])) }
+    } else if place is :label(id) {
+      var at = old_lines.find_where(line => line.id == @labels[id]) else panic("a label has a line")
+      while lines_seen.add(at) {
+        if (old_lines[at].last, new_lines[at].last) is (some(was), some(now)) {
+          operands.push((was, now))
+        }
+
+        if old_lines[at].op is not "jump" | "ret" { at += 1 }
+      }
+    }
+
+    pending.append(operands[done..].map(((was, _)) => was))
+  }
+
+  operands.filter_map(pair => match pair {
+    (:constant(from, _), :constant(to, _)) if @variables.has(from) => (from, to)
+    else => none
+  })
+}
+
+// Whether these two variables go together more often than either does with any other.
+pub fn is_renaming(references: [(Int, Int)], from: Int, to: Int) -> Bool {
+  together = references.count(it => it == (from, to))
+  together > 0 and references.all(other => {
+    (other.0 == from) == (other.1 == to) or references.count(it => it == other) < together
+  })
+}
+
 // Makes it a variable, with a name that none has had.
 fn Program.give_new_name(edit self, id: Int) {
   @variables[id] = "renamed{@next_id}"

@@ -387,30 +387,38 @@ test "of several added lines, the one that's named is one that the test comes to
 }
 
 // What a run of the original meets, once its references have been sent to other variables.
-type Meeting = a_renaming | two_for_one | another_value
+type Meeting = a_renaming | another_variable | another_value
 
 fn meeting_of(trace: Trace, original: Program, edited: Program) -> Meeting {
   lines = Map.of(edited.routines.flatten(), line => (line.id, line))
+  references = original.references(edited)
   var partners = Map<Int, Int>()
   for at, line in trace.lines {
-    if not pair_up(edit partners, line.last, lines[line.id].last) { return :two_for_one }
+    if not pair_up(edit partners, references, line.last, lines[line.id].last) {
+      return :another_variable
+    }
+
     for access in trace.words.filter(it => it.line_at == at and not it.is_store) {
       was = original.constants[access.id][access.offset]
       now = edited.constants[partners[access.id]][access.offset]
       if was is :number(_) and was != now { return :another_value }
-      if not pair_up(edit partners, was, now) { return :two_for_one }
+      if not pair_up(edit partners, references, was, now) { return :another_variable }
     }
   }
 
   :a_renaming
 }
 
-// Returns false if either already has another partner.
-fn pair_up(edit partners: Map<Int, Int>, was: Operand?, now: Operand?) -> Bool {
+// Returns false if they're variables, and aren't a renaming.
+fn pair_up(
+  edit partners: Map<Int, Int>,
+  references: [(Int, Int)],
+  was: Operand?,
+  now: Operand?,
+) -> Bool {
   (some(:constant(from, _)), some(:constant(to, _))) = (was, now) else return true
-  if partners.any((old_id, new_id) => (old_id == from) != (new_id == to)) { return false }
   partners[from] = to
-  true
+  not references.has((from, to)) or plain.is_renaming(references, from, to)
 }
 
 // Returns what each recorded test met, and whether it would have ended another way.
@@ -448,13 +456,15 @@ fn check_parting_and_joining(seed: u64) -> List<(Meeting, Bool)> {
   meetings
 }
 
-test "parting and joining variables selects exactly the tests that meet two for one" (seed: u64) {
+test "parting and joining variables selects exactly the tests that meet more than a renaming" (
+  seed: u64,
+) {
   for n in 0..4 { _ = check_parting_and_joining(seed +% u64(n)) }
 }
 
 test "the made-up partings often leave a test out, and sometimes change the way that one goes" {
   meetings = List.filled_by(300, seed => check_parting_and_joining(u64(seed))).flatten()
   expect meetings.count(it => it.0 is :a_renaming) >= 100
-  expect meetings.count(it => it.0 is :two_for_one) >= 50
-  expect meetings.count(it => it == (Meeting.two_for_one, true)) >= 3
+  expect meetings.count(it => it.0 is :another_variable) >= 50
+  expect meetings.count(it => it == (Meeting.another_variable, true)) >= 3
 }
