@@ -1,10 +1,13 @@
 # Notes
 
 ## Open questions about the spec
-- **Is it a renaming if one variable takes two new names, or two take one?** Each reference meets the
-  terms for one, but a test that stores by one name and loads by the other would end differently,
-  against rule 2. So a test that comes to both is selected. One that comes to only one of them sees a
-  renaming, as it would with a constant, and isn't.
+- **Should an added line count against a renaming?** Say that `a` and `b` become `x` and `y`, and
+  `push y` is added just before `push x`. That's the same build as changing the line from `a` to `y`
+  and adding another after it, so it counts as `a` going with `y`. If that makes a tie, the other users
+  of both are selected. Rule 1 is kept there, and README.md lists it as an exception to rule 8.
+- **Does a line that goes to or from a variable which keeps its name count against a renaming?** It's
+  taken not to, as `diff` never counted it. That line has changed, but one line that goes from `a` to
+  `x` is a renaming however many go from `a` to a variable that was there before.
 
 ## Rules that must always hold
 1. A test that would come to a changed or added instruction, or that read a changed constant or
@@ -27,6 +30,7 @@
 13. No test sees what another test stored.
 14. Giving variables new names, and changing nothing else, selects no recorded test.
 15. A record that's carried over a renaming selects the same tests afterwards as a fresh one would.
+16. A line that now names another variable, unless by a renaming, selects the tests that reach it.
 
 ## Other rules that a user would notice
 - Adding or removing a `jump` is a change. Reordering routines, constants, or blocks that already
@@ -38,10 +42,10 @@
 - A failing test that no change affects isn't selected, but counts as failing until a run passes.
 - A run that crashed or never ended has no record, so its test is selected every time.
 - A test is known by its name, so a renamed test has no recorded run. One that's gone isn't listed.
-- Renaming a label, a constant or a variable selects nothing, if the old name is gone and the new one
-  is new. Otherwise the reference now means something else, which is a change even if the two are
-  alike, as when two names are swapped. A name that another kind of thing has taken over isn't gone,
-  and one that another kind had isn't new.
+- Renaming a label or a constant selects nothing, if the old name is gone and the new one is new. A
+  variable has to meet README.md's rule as well. Otherwise the reference now means something else,
+  which is a change even if the two are alike, as when two names are swapped. A name that another kind
+  of thing has taken over isn't gone, and one that another kind had isn't new.
 - `#NAME` is just a number, for a variable as for a constant. So `#a` that becomes `#b` is a change
   only if their sizes differ.
 - A branch whose target is gone, and which now leads to a name that's new, counts as renamed. If the
@@ -56,9 +60,9 @@
   the old name, and `show` gives the new one once `record` has carried the records over.
 - An instruction or a word that went from naming a variable to a constant or a label, or back, has
   changed. Adding or removing a variable that nothing names selects nothing.
-- Where a variable is parted or joined under new names, `diff` lists the instructions and words that
-  name it, and a test's reason is one of those. An old and a new name that go together more often
-  than either does with any other are taken as a renaming, and aren't listed.
+- Two variables go together once for each instruction or word that goes from one to the other, and is
+  otherwise the same. It counts if any test could reach it without passing another kind of change,
+  whether or not one did. `diff` lists each that isn't a renaming, even several on one path.
 - `diff` lists the words of variables after those of the constants. `show` ends with each variable
   in the order declared: the first values that the test loaded, and then the words that it stored to.
 - A change is placed by its name in the old build. Where labels shared an address, that's one which

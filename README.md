@@ -45,6 +45,8 @@ come to it. One that's put before a label selects those that fall into it, and n
 to the label. A test may be selected once too often in these cases:
 - The new build parts labels that shared an address, or joins some that didn't, and also renames one.
   That counts as a change to each instruction or word that names it.
+- The new build also renames variables, and the added line takes the place of one like it. It then
+  counts as that line going to another variable, which can tie with a renaming.
 - The test goes through two copies of code that was one when it last ran. A copy counts as code that
   moved, and the record can't say which way the test goes in which copy.
 - The code is so repetitive that comparing it would go over both builds more than 16 times. The reason
@@ -57,9 +59,16 @@ Data that's declared with `var` can be moved, reordered or lengthened without se
 unless the test uses its size. A changed first value selects the tests that loaded that word before
 storing to it, and a word that's gone selects those that loaded it or stored to it.
 
-Any number of variables can be renamed too, if each old name is gone and each new one is new. A changed
-word is then given under its old name. Parting one variable between two new names, or joining two
-under one, selects the tests that come to both, since those could now end differently.
+Any number of variables can be renamed too, if each old name is gone and each new one is new. Two
+builds can't always show which renaming was meant, so one rule decides among such names:
+- An old variable and a new one are a renaming only if they go together, in instructions and words,
+  more often than either does with any other. In a tie, neither pairing is one.
+- Any other instruction or word that goes from one variable to another has changed, and selects the
+  tests that ran or read it.
+
+An edit that can't be told from a renaming still selects nothing, whether it's of a variable, a
+constant or a label. That happens if the only use of `a` becomes one of `b`, with `a` gone and `b` new.
+What `b` holds is then compared with what `a` held, so a test that's left out still ends as before.
 
 ## What's proved, and what's tested
 The proofs are about runs as src/semantics.stet defines them, which restates MACHINE.md. A record is

@@ -2,45 +2,14 @@
 //
 // Each reference is matched by itself, so under new names one variable can be paired with several.
 // Two pairs are *rivals* if they share a variable. That does no harm to a constant, but a run that
-// stores by one name and loads by the other would notice. So a test that comes to both is affected.
-// One that doesn't is left alone, or a single edited line could select every user of the variable.
+// stores by one name and loads by the other would notice. So a pair is a renaming only if it has
+// more references than each of its rivals.
 import bitset { BitSet }
 import ./images { Image }
-import ./lockstep { Pair, are_rivals }
-
-// Returns the ids of two rivals among these, in the order given.
-pub fn find_rivals(old_image: Image, pairs: [Pair], ids: [Size]) -> (Size, Size)? {
-  claim if result is none {
-    every first in ids {
-      every second in ids { not are_rivals(old_image, pairs[first], pairs[second]) }
-    }
-  }
-
-  var by_old = Map<u32, Size>(), by_new = Map<u32, Size>()
-  for at, id in ids {
-    // Each variable that has been met, in either image, is filed under its one pair.
-    invariant every done in ids[..at] {
-      done < pairs.size
-        and if lockstep.is_of_variables(old_image, pairs[done]) {
-          (pairs[done].old_place, pairs[done].new_place) is (:constant(from), :constant(to))
-            and by_old.get(from) == done
-            and by_new.get(to) == done
-        }
-    }
-
-    (old_index, new_index) = variables_of(old_image, pairs[id]) else continue
-    earlier = by_old.get_or_insert(old_index, id)
-    if earlier != id { return (earlier, id) }
-
-    other = by_new.get_or_insert(new_index, id)
-    if other != id { return (other, id) }
-  }
-
-  none
-}
+import ./lockstep { Pair }
 
 // Returns the ids of the pairs that have a rival with at least as many references. Any other pair
-// is taken as the renaming. This only decides what's reported, and not which tests are selected.
+// is taken as the renaming.
 pub fn find_disputed(old_image: Image, pairs: [Pair], reference_counts: [Int]) -> BitSet {
   var disputed = BitSet.new(), by_old = Map<u32, Size>(), by_new = Map<u32, Size>()
   for id, pair in pairs {

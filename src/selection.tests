@@ -159,10 +159,13 @@ test "the size of a variable has no say in where the walk gives up" {
     )
 }
 
-test "each of many tests may be given its own copy of a variable" {
+test "giving each of many tests its own copy of a variable changes each one's line" {
   tests = List.filled_by(500, n => "test t{n}: store r0, r0, own{n} | ret | var own{n}: word 0")
   shared_by_all = List.filled_by(500, n => "test t{n}: store r0, r0, one | ret")
-  expect names("{shared_by_all.join("|")} | var one: word 0", tests.join("|")).is_empty()
+  expect reasons("{shared_by_all.join("|")} | var one: word 0", tests.join("|")) == List.filled_by(
+    500,
+    n => ("t{n}", "t{n} was `store r0, r0, one` and is now `store r0, r0, own{n}`"),
+  )
 }
 
 test "giving 19 of 20 interrupts their own handlers doesn't select the test of the last" {
@@ -278,14 +281,20 @@ test "a variable that's parted in two, or two that are joined, is a change" {
   expect reasons(two, one) == [("t", "t+1 was `store r1, r0, b` and is now `store r1, r0, a`")]
 }
 
-test "parting or joining variables selects only a test that comes to both, even through a word" {
+test "parting or joining variables evenly selects a test that comes to either, even by a word" {
   source = "test first: store r0, r0, FIRST | ret | test second: load r1, r0, k | ret"
-    + "| test both: call second | jump first | test holds: push k | jump first"
+    + "| test both: call second | jump first | test holds: push k | ret"
     + "| {each("const", "var")} k: word SECOND"
   one = source.replace("FIRST", "a").replace("SECOND", "a") + "| var a: word 0"
   two = source.replace("FIRST", "b").replace("SECOND", "c") + "| var b: word 0 | var c: word 0"
-  expect reasons(one, two) == [("both", "first was `store r0, r0, a` and is now `store r0, r0, b`")]
-  expect reasons(two, one) == [("both", "first was `store r0, r0, b` and is now `store r0, r0, a`")]
+  (was, now) = each((one, two), (two, one))
+  (line, word): (Text, Text) = if was == one {
+    ("first was `store r0, r0, a` and is now `store r0, r0, b`", "k[0] was a and is now c")
+  } else {
+    ("first was `store r0, r0, b` and is now `store r0, r0, a`", "k[0] was c and is now a")
+  }
+
+  expect reasons(was, now) == [("first", line), ("second", word), ("both", word)]
 }
 
 test "a variable that's parted between two words is named by one that the test read" {
@@ -314,13 +323,21 @@ test "a line that's sent to another variable is a change, even if it's the test'
   ) == [("edited", "edited was `load r1, r0, old_a` and is now `load r1, r0, new_b`")]
 }
 
-test "a line that's added in the build that renames a variable selects none of its other users" {
-  start = "test edited: jump f | test uses_a: push @a | ret | test uses_b: push @b | ret"
-    + "| var @a: | var @b:"
+test "a line that's added as variables are renamed selects their other users only if it ties" {
+  (uses, due): (Size, List<Text>) = each((2, ["edited"]), (1, ["edited", "uses_a", "uses_b"]))
+  start = "test edited: jump f | var @a: | var @b:"
+    + "| test uses_a: {"push @a |".repeat(uses)} ret | test uses_b: {"push @b |".repeat(uses)} ret"
   expect names(
     "{start} | f: push @a | ret".replace("@", "old_"),
     "{start} | f: push @b | push @a | ret".replace("@", "new_"),
-  ) == ["edited"]
+  ) == due
+}
+
+test "a line that's sent to another variable is named before a later change in its block" {
+  expect reasons(
+    "test t: push a | push a | push a | push 1 | ret | var a:",
+    "test t: push b | push c | push b | push 2 | ret | var b: | var c:",
+  ) == [("t", "t+1 was `push a` and is now `push c`")]
 }
 
 test "a word that names a variable selects those that read it, unless that was only renamed" {

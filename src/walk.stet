@@ -11,8 +11,9 @@
 // comes to that line, and jumping to it doesn't. So it isn't enough that a test ran the block: it
 // comes to a pair only by the edges that it took.
 //
-// A variable is paired as a constant is, but a test may come to only one of its pairs, as
-// renaming.stet explains. Storing to one of its words comes to a change only if that word is gone.
+// A variable is paired as a constant is, but only one of its pairs can be a renaming, as
+// renaming.stet explains. A reference that leads to any other is a change. Storing to one of its
+// words comes to a change only if that word is gone.
 import bitset { BitSet }
 import ./images { Edge, Image, Part }
 import ./instructions { Place, Word }
@@ -43,10 +44,6 @@ type Link = same | differs | leads_to(pair: u32, edge: u32?)
 // change, then one for the block after it. A constant has a link for each word, unless it's split.
 type Finding { change: Change?, first_link: Size, end_link: Size }
 
-// An instruction or a word that holds an address: the pair that it leads to, and the change that it
-// is if that pair is ruled out.
-type Reference { target: u32, change: Change }
-
 pub type Walk {
   pub readonly old_image: read Image,
   pub readonly new_image: read Image,
@@ -54,7 +51,7 @@ pub type Walk {
   pairs: List<Pair> = [],
   findings: List<Finding> = [],  // for each pair
   links: List<Link> = [],
-  disputed: BitSet? = none,  // if any pairs are rivals, the ids of those that aren't a renaming
+  disputed: BitSet = BitSet.new(),  // the ids of the pairs of variables that aren't a renaming
 }
 
 // What's only needed while the graph is built.
@@ -103,12 +100,7 @@ pub fn Walk.new(old_image: Image, new_image: Image) -> Walk {
   take walker.walk
 }
 
-fn Walk.find_disputed(self) -> BitSet? {
-  claim if result is none { lockstep.have_no_rivals(@old_image, @pairs) }
-
-  ids: List<Size> = List.filled_by(@pairs.size, id => id)
-  if renaming.find_rivals(@old_image, @pairs, ids) is none { return none }
-
+fn Walk.find_disputed(self) -> BitSet {
   var reference_counts = List.filled(@pairs.size, 0)
   for link in @links {
     if link is :leads_to(id, _) { reference_counts[id] += 1 }
@@ -252,13 +244,10 @@ fn Walker.add_link(edit self, was: Word, now: Word, edge: u32?) {
 // Returns every first difference that some test could come to, in the order of the old image, with
 // the variables last.
 pub fn Walk.changes(self) -> List<Change> {
-  var changes = Set.of(@disputed_references())
+  var changes = Set<Change>()
   for id, finding in @findings {
+    changes.extend(@changed_links(id))
     if finding.change is some(change) { changes.add(change) }
-    for offset, link in @links[finding.first_link..finding.end_link] {
-      if link is :differs { changes.add(word_change(@pairs[id], offset)) }
-    }
-
     if finding.change is none and @first_added_word(@pairs[id]) is some(added) {
       changes.add(added)
     }
@@ -275,13 +264,35 @@ fn Walk.position_of_word(self, index: u32, offset: Int) -> (Int, u32, Int) {
   (if @old_image.constants[index].is_variable { 2 } else { 1 }, index, offset)
 }
 
-fn Walk.disputed_references(self) -> List<Change> {
-  disputed = @disputed else return []
-  everything = BitSet.new().complement(@old_image.unit_count())
+// Whether the link's word differs, or its instruction or word now names another variable.
+fn Walk.is_change(self, link: Link) -> Bool {
+  match link {
+    :same => false
+    :differs => true
+    :leads_to(id, _) => @disputed.has(id)
+  }
+}
+
+// Returns the instruction or the word for each of the pair's links that's a change.
+fn Walk.changed_links(self, id: Size) -> List<Change> {
+  (pair, finding) = (@pairs[id], @findings[id])
+  links = @links[finding.first_link..finding.end_link]
   var changes = List<Change>()
-  for id in 0..@pairs.size {
-    for reference in @references(id, everything) {
-      if disputed.has(reference.target) { changes.push(reference.change) }
+  if (pair.old_place, pair.new_place) is (:code(old_start), :code(new_start)) {
+    var done = 0
+    for address in old_start..@old_image.block_end(@old_image.block_at[old_start]) {
+      proof images.block_goes_on(@old_image, old_start, address)
+      if @old_image.code[address].word is not :address(_) { continue }
+      link = links.get(done) else break
+      if @is_change(link) {
+        changes.push(:instruction(address, address - old_start + new_start))
+      }
+
+      done += 1
+    }
+  } else {
+    for offset, link in links {
+      if @is_change(link) { changes.push(word_change(pair, offset)) }
     }
   }
 
@@ -505,99 +516,8 @@ fn Walk.retrace(self, test_name: Str, touched: BitSet, edit seen: BitSet) -> Cha
     proof search_goes_on(self, was, Search { touched, seen, pending }, entry, id)
   }
 
-  if @rival_reference(seen, touched) is some(change) { return change }
-
   proof search_is_complete(self, test_name, Search { touched, seen, pending })
   none
-}
-
-// If two of the pairs that a test came to are rivals, returns a reference by which it came to one
-// that's disputed.
-fn Walk.rival_reference(self, seen: BitSet, touched: BitSet) -> Change? {
-  proved require @is_of(@old_image, @new_image)
-  claim match result {
-    some(change) => change.is_in(@old_image, @new_image, touched)
-    none => @has_no_rivals_in(seen)
-  }
-
-  disputed = try @disputed
-  ids = seen.list()
-  (first, second) = try renaming.find_rivals(@old_image, @pairs, ids)
-  blamed = if disputed.has(first) { first } else { second }
-  for id in ids {
-    for reference in @references(id, touched) {
-      if reference.target == blamed { return reference.change }
-    }
-  }
-
-  panic("a test comes to a variable only by a reference")
-}
-
-// Returns the references in this pair that a run used, as far as the pair matches.
-fn Walk.references(self, id: Size, touched: BitSet) -> List<Reference> {
-  claim @are_used(result, touched)
-
-  (pair, finding) = (@pairs[id], @findings[id])
-  links = @links[finding.first_link..finding.end_link]
-  match (pair.old_place, pair.new_place) {
-    (:code(old_start), :code(new_start)) => @block_references(old_start, new_start, links, touched)
-    (:constant(old_index), :constant(new_index)) =>
-      @word_references(old_index, new_index, links, touched, touched.key())
-    else => panic("code is only paired with code, and a constant with a constant")
-  }
-}
-
-spec fn Walk.are_used(self, references: [Reference], touched: BitSet) -> Bool {
-  every reference in references { reference.change.is_in(@old_image, @new_image, touched) }
-}
-
-fn Walk.block_references(
-  self,
-  old_start: u32,
-  new_start: u32,
-  links: [Link],
-  touched: BitSet,
-) -> List<Reference> {
-  claim @are_used(result, touched)
-
-  block = @old_image.block_at[old_start]
-  if not touched.has(block) { return [] }
-
-  var found = List<Reference>()
-  for address in old_start..@old_image.block_end(block) {
-    proof images.block_goes_on(@old_image, old_start, address)
-    if @old_image.code[address].word is not :address(_) { continue }
-    some(:leads_to(target, _)) = links.get(found.size) else break
-    found.push(Reference { target, change: :instruction(address, address - old_start + new_start) })
-  }
-
-  found
-}
-
-fn Walk.word_references(
-  self,
-  old_index: u32,
-  new_index: u32,
-  links: [Link],
-  touched: BitSet,
-  bits: [u64],
-) -> List<Reference> {
-  proved require bits == touched.key()
-  claim @are_used(result, touched)
-
-  offsets = @words_read(old_index, bits)
-  prove every offset: Size {
-    offsets.has(offset) == has_read(@old_image, touched, old_index, offset)
-  }
-
-  var found = List<Reference>()
-  for offset in offsets {
-    if links.get(offset) is some(:leads_to(target, _)) {
-      found.push(Reference { target, change: :word(old_index, new_index, offset) })
-    }
-  }
-
-  found
 }
 
 // Returns a change that the test met in this pair, or else adds the pairs that it went on to.
@@ -625,9 +545,13 @@ fn Walk.search(
     images.block_goes_on(@old_image, start, address)
   }
 
+  links = @links[finding.first_link..finding.end_link]
+  if pair.old_place is :code(_) and links.any(link => @is_change(link)) {
+    return @changed_links(id)[0]
+  }
+
   if finding.change is some(change) { return change }
 
-  links = @links[finding.first_link..finding.end_link]
   match pair.old_place {
     :code(_) => for at, link in reverse links {
       invariant every later in at..links.size { is_pending(links[later], touched, pending) }
@@ -647,7 +571,7 @@ fn Walk.search(
             and is_pending(link, touched, pending)
         }
 
-        if links[offset] is :differs { return word_change(pair, offset) }
+        if @is_change(links[offset]) { return word_change(pair, offset) }
         if links[offset].followed_in(touched) is some(next) { pending.push(next) }
       }
 

@@ -8,7 +8,6 @@ pub spec fn Walk.is_of(self, old_image: Image, new_image: Image) -> Bool {
     and @findings.size == @pairs.size
     and @has_true_entries()
     and @has_true_findings()
-    and if @disputed is none { lockstep.have_no_rivals(@old_image, @pairs) }
 }
 
 spec fn Walk.has_true_entries(self) -> Bool {
