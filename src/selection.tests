@@ -17,6 +17,14 @@ fn names(old_source: Str, new_source: Str) -> List<Text> {
   reasons(old_source, new_source).map(((name, _)) => name)
 }
 
+fn differences(old_source: Str, new_source: Str) -> List<Text> {
+  old_image = assemble(old_source.replace("|", "\n"))
+  new_image = assemble(new_source.replace("|", "\n"))
+  Walk(old_image, new_image)
+    .changes()
+    .map(change => report.change_text(old_image, new_image, change))
+}
+
 fn after_replacing(part: Str, by: Str) -> List<Text> {
   expect thermostat.contains(part)
   names(thermostat, thermostat.replace(part, by))
@@ -321,6 +329,16 @@ test "a line that's sent to another variable is a change, even if it's the test'
     "test edited: load r1, r0, @a | ret | {others}".replace("@", "old_"),
     "test edited: load r1, r0, @b | ret | {others}".replace("@", "new_"),
   ) == [("edited", "edited was `load r1, r0, old_a` and is now `load r1, r0, new_b`")]
+}
+
+test "a line that's sent to another variable doesn't change the first one's values" {
+  original = "test limits: load r1, r0, low | load r2, r0, low | load r3, r0, low | ret"
+    + "| test top: load r1, r0, high | load r2, r0, high | ret | var low: word 10 | var high: word 90"
+  edited =
+    original.replace("r3, r0, low", "r3, r0, high").replace("low", "min").replace("high", "max")
+  why: Text = "limits+2 was `load r3, r0, low` and is now `load r3, r0, max`"
+  expect reasons(original, edited) == [("limits", why)]
+  expect differences(original, edited) == [why]
 }
 
 test "a line that's added as variables are renamed selects their other users only if it ties" {
