@@ -31,6 +31,7 @@
 14. Giving variables new names, and changing nothing else, selects no recorded test.
 15. A record that's carried over a renaming selects the same tests afterwards as a fresh one would.
 16. A line that now names another variable, unless by a renaming, selects the tests that reach it.
+17. A first value is never reported as changed because a line now names another variable.
 
 ## Other rules that a user would notice
 - Adding or removing a `jump` is a change. Reordering routines, constants, or blocks that already
@@ -63,6 +64,8 @@
 - Two variables go together once for each instruction or word that goes from one to the other, and is
   otherwise the same. It counts if any test could reach it without passing another kind of change,
   whether or not one did. `diff` lists each that isn't a renaming, even several on one path.
+- A variable's own words, and what only they lead to, count once the other references have made it a
+  renaming. If they would then overturn that renaming, it isn't one.
 - `diff` lists the words of variables after those of the constants. `show` ends with each variable
   in the order declared: the first values that the test loaded, and then the words that it stored to.
 - A change is placed by its name in the old build. Where labels shared an address, that's one which
@@ -73,9 +76,10 @@
 - RAM addresses are plain numbers, so moving data that's laid out by hand, and not with `var`, changes
   the instructions that use it.
 - Comparing two builds may go over them 16 times, which only very repetitive code needs. After that,
-  a block, constant or variable that stands for more than 16 places in the new build counts as a
-  change. The words of a variable count against that limit only after it has stood for 16, and never
-  for it.
+  a block or constant that stands for more than 16 places in the new build counts as a change. The
+  words of a variable count neither against that limit nor for it.
+- If variables' words overturn a renaming, the comparison starts again, up to 16 times in all. A
+  renaming that's still in doubt then isn't one.
 - Where a constant stands for several new ones, a carried record may hold a word that the test
   doesn't read. That can select it once too often, and its next run puts the record right.
 - With no history file, `select` lists every test. A file that isn't a sound history is never

@@ -65,6 +65,8 @@ builds can't always show which renaming was meant, so one rule decides among suc
   more often than either does with any other. In a tie, neither pairing is one.
 - Any other instruction or word that goes from one variable to another has changed, and selects the
   tests that ran or read it.
+- A variable's words are compared only with those of the variable that has its name, or that it was
+  renamed to. A changed word is given under its old name.
 
 An edit that can't be told from a renaming still selects nothing, whether it's of a variable, a
 constant or a label. That happens if the only use of `a` becomes one of `b`, with `a` gone and `b` new.

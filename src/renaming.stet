@@ -1,35 +1,45 @@
-// Tells a variable that was renamed from one that was parted in two, or joined with another.
+// Tells a variable that was renamed from a line that was sent to another variable.
 //
 // Each reference is matched by itself, so under new names one variable can be paired with several.
 // Two pairs are *rivals* if they share a variable. That does no harm to a constant, but a run that
-// stores by one name and loads by the other would notice. So a pair is a renaming only if it has
-// more references than each of its rivals.
-import bitset { BitSet }
+// stores by one name and loads by the other would notice. So a pair is a renaming only if it
+// *leads*, which is to have more references than each of its rivals.
 import ./images { Image }
 import ./lockstep { Pair }
 
-// Returns the ids of the pairs that have a rival with at least as many references. Any other pair
-// is taken as the renaming.
-pub fn find_disputed(old_image: Image, pairs: [Pair], reference_counts: [Int]) -> BitSet {
-  var disputed = BitSet.new(), by_old = Map<u32, Size>(), by_new = Map<u32, Size>()
-  for id, pair in pairs {
-    (old_index, new_index) = variables_of(old_image, pair) else continue
-    contend(id, edit by_old.get_or_insert(old_index, id), reference_counts, edit disputed)
-    contend(id, edit by_new.get_or_insert(new_index, id), reference_counts, edit disputed)
-  }
+// The most references that a variable has with any one partner, and that partner unless it's a tie.
+type Lead { count: Int = 0, partner: u32? = none }
 
-  disputed
+fn Lead.challenge(edit self, partner: u32, count: Int) {
+  if count > @count { self = Lead { count, partner } } else if count == @count { @partner = none }
 }
 
-// `leader` is a pair of the same variable, with the most references so far.
-fn contend(id: Size, edit leader: Size, reference_counts: [Int], edit disputed: BitSet) {
-  if id == leader { return }
-  if reference_counts[id] <= reference_counts[leader] { disputed.add(id) }
-  if reference_counts[id] >= reference_counts[leader] { disputed.add(replace(edit leader, id)) }
+// Counts how often each old variable goes with each new one, by their indexes in the images.
+pub type Poll { counts: Map<(u32, u32), Int>, old_leads: List<Lead>, new_leads: List<Lead> }
+
+pub fn Poll.new(old_image: Image, new_image: Image) -> Poll {
+  Poll {
+    counts: Map(),
+    old_leads: List.filled(old_image.constants.size, Lead {}),
+    new_leads: List.filled(new_image.constants.size, Lead {}),
+  }
+}
+
+pub fn Poll.add(edit self, old_index: u32, new_index: u32) {
+  edit count = @counts.get_or_insert((old_index, new_index), 0)
+  count += 1
+  @old_leads[old_index].challenge(new_index, count)
+  @new_leads[new_index].challenge(old_index, count)
+}
+
+pub fn Poll.leads(self, pair: Pair) -> Bool {
+  (pair.old_place, pair.new_place) is (:constant(old_index), :constant(new_index))
+    and @old_leads.get(old_index)?.partner == new_index
+    and @new_leads.get(new_index)?.partner == old_index
 }
 
 // Returns the indexes in the old image and the new, if it's a pair of variables.
-fn variables_of(old_image: Image, pair: Pair) -> (u32, u32)? {
+pub fn variables_of(old_image: Image, pair: Pair) -> (u32, u32)? {
   (:constant(old_index), :constant(new_index)) = (pair.old_place, pair.new_place) else return none
   if old_image.constants[old_index].is_variable { (old_index, new_index) } else { none }
 }

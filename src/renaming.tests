@@ -100,8 +100,8 @@ fn new_names(edit rng: Rng) -> List<Text> {
 
 fn in_same_layer(edit rng: Rng, id: Int) -> Int { id - id % layer_size + rng.below(layer_size) }
 
-// A word leads only to a later layer, and an edit stays within one. So the model can settle the
-// variables in order, with all their references known.
+// A word leads only to a later layer, and an edit stays within one. So counting again and again
+// comes to an answer, with no circles.
 test "the reports go by the count of lines and words, and no other variable's words count" (
   seed: u64,
 ) {
@@ -127,22 +127,17 @@ test "the reports go by the count of lines and words, and no other variable's wo
       word = if word is :variable(id) { :variable(in_same_layer(edit rng, id)) } else { :number(9) }
     }
 
-    check_reports(original, edited, partners_by_count(original, edited))
+    var partners = Map<Int, Int>()
+    for _ in 0..variable_count { partners = partners_by_count(original, edited, partners) }
+    expect partners == partners_by_count(original, edited, partners)
+    check_reports(original, edited, partners)
   }
 }
 
-fn partners_by_count(original: Build, edited: Build) -> Map<Int, Int> {
+// Counts the lines, and the words of the variables that the last count paired.
+fn partners_by_count(original: Build, edited: Build, partners: Map<Int, Int>) -> Map<Int, Int> {
   var references = List.filled_by(original.starts.size, n => (original.starts[n], edited.starts[n]))
-  var partners = Map<Int, Int>()
-  for from in 0..variable_count {
-    counted = references.filter(((was, now)) => {
-      was == now
-        or (edited.names[was] != original.names[was] and edited.names[now] != original.names[now])
-    })
-
-    (_, to) = counted.first_where(it => it.0 == from and plain.is_renaming(counted, from, it.1))
-      else continue
-    partners[from] = to
+  for from, to in partners {
     for offset, word in original.words[from] {
       if (word, edited.words[to][offset]) is (:variable(was), :variable(now)) {
         references.push((was, now))
@@ -150,7 +145,12 @@ fn partners_by_count(original: Build, edited: Build) -> Map<Int, Int> {
     }
   }
 
-  partners
+  counted = references.filter(((was, now)) => {
+    was == now
+      or (edited.names[was] != original.names[was] and edited.names[now] != original.names[now])
+  })
+
+  Map.of_pairs(counted.filter(it => plain.is_renaming(counted, it.0, it.1)))
 }
 
 // Here the words lead anywhere, even in circles. Two lines name each variable, and no two edits

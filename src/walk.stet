@@ -12,14 +12,14 @@
 // comes to a pair only by the edges that it took.
 //
 // A variable is paired as a constant is, but only one of its pairs can be a renaming, as
-// renaming.stet explains. A reference that leads to any other is a change. Storing to one of its
-// words comes to a change only if that word is gone.
+// renaming.stet explains. A reference that leads to any other is a change, and its words are left
+// alone. Storing to one of its words comes to a change only if that word is gone.
 import bitset { BitSet }
 import ./images { Edge, Image, Part }
 import ./instructions { Place, Word }
 import ./lockstep { Pair, Pairing }
 import ./matching { Matcher }
-import ./renaming
+import ./renaming { Poll }
 import ./semantics
 
 part proofs/graph, proofs/retracing, proofs/carrying
@@ -32,8 +32,8 @@ pub type Change =
 // A place usually has one partner, or one for each label that shared it. But repetitive code could
 // pair every place with every other. So once the walk has compared this many times what the images
 // hold, it calls a place's partners changes after this many. That keeps it linear, and can only
-// select more tests. A variable's words aren't counted until it has had this many partners, since
-// making room for one mustn't change what's selected.
+// select more tests. A variable's words aren't counted, since making room for one mustn't change
+// what's selected. This also limits how often the walk starts again to settle the renamings.
 const max_passes = 16
 
 // What a word comes to in the new image. The edge is the old image's. There's none for the address
@@ -58,6 +58,8 @@ pub type Walk {
 type Walker {
   walk: Walk,
   matcher: Matcher,
+  poll: Poll,
+  counted: List<u32> = [],  // the pairs of variables that have gained a reference in this round
   pair_ids: Map<Pair, u32> = Map(),
   partner_counts: Map<Place, Int> = Map(),
   allowance: Int,  // goes down by one for each pair, and each instruction or word that's compared
@@ -65,48 +67,103 @@ type Walker {
   claim @matcher.is_of(@walk.old_image, @walk.new_image)
   claim every pair, id in @pair_ids { @walk.pairs.get(id) == pair }
 
+// A renamed variable's words can hold addresses, which count for or against other renamings. If
+// they overturn one whose own words have been counted, the walk starts again, and bars the pairs
+// that lost. That goes in circles if a renaming is overturned by its own words, and then it isn't
+// one.
 pub fn Walk.new(old_image: Image, new_image: Image) -> Walk {
   claim result.is_of(old_image, new_image)
 
-  var walker = Walker {
-    walk: Walk { old_image, new_image },
-    matcher: Matcher(old_image, new_image),
-    allowance: max_passes * (old_image.size() + new_image.size()),
+  var barred = Set<Pair>(), tried = List<Set<Pair>>()
+  loop {
+    var walker = Walker {
+      walk: Walk { old_image, new_image },
+      matcher: Matcher(old_image, new_image),
+      poll: Poll(old_image, new_image),
+      allowance: max_passes * (old_image.size() + new_image.size()),
+    }
+
+    walker.explore(barred)
+    tried.push(barred)
+    barred = walker.losers()
+    if walker.is_settled() or tried.has(barred) or tried.size == max_passes {
+      walker.walk.disputed = walker.find_disputed()
+      return take walker.walk
+    }
   }
-
-  for label in new_image.tests() {
-    old_entry = old_image.test_entry(label.name) else continue
-    id = walker.pair_id(:code(old_entry), :code(label.address))
-    walker.walk.entries[label.name] = id
-  }
-
-  // Comparing a pair adds those that it leads to, so the list is its own queue.
-  while walker.walk.findings.size < walker.walk.pairs.size {
-    // Adding pairs and links never spoils what was found for an earlier pair.
-    invariant walker.walk.has_true_entries() and walker.walk.has_true_findings()
-
-    spec earlier = walker.walk
-    first_link = walker.walk.links.size
-    change = walker.compare(walker.walk.pairs[walker.walk.findings.size])
-    walker.walk.findings.push(Finding { change, first_link, end_link: walker.walk.links.size })
-    proof findings_stay_true(earlier, walker.walk)
-    prove walker.walk.is_true(
-      walker.walk.findings[earlier.findings.size],
-      earlier.pairs[earlier.findings.size],
-    )
-  }
-
-  walker.walk.disputed = walker.walk.find_disputed()
-  take walker.walk
 }
 
-fn Walk.find_disputed(self) -> BitSet {
-  var reference_counts = List.filled(@pairs.size, 0)
-  for link in @links {
-    if link is :leads_to(id, _) { reference_counts[id] += 1 }
+// Builds the graph in rounds. Each counts all the references that it can reach, and then compares
+// the words of the pairs of variables that have come to lead, at most one for each old variable.
+fn Walker.explore(edit self, barred: Set<Pair>) {
+  for label in @walk.new_image.tests() {
+    old_entry = @walk.old_image.test_entry(label.name) else continue
+    id = @pair_id(:code(old_entry), :code(label.address))
+    @walk.entries[label.name] = id
   }
 
-  renaming.find_disputed(@old_image, @pairs, reference_counts)
+  var renamed = BitSet.new()
+  loop {
+    @compare_new_pairs()
+    leaders = replace(edit @counted, []).filter(id => {
+      not @is_compared(id) and @poll.leads(@walk.pairs[id]) and not barred.has(@walk.pairs[id])
+    })
+
+    if leaders.is_empty() { return }
+    for id in leaders {
+      (old_index, new_index) =
+        renaming.variables_of(@walk.old_image, @walk.pairs[id]) else panic("only those are counted")
+      if not renamed.add(old_index) { continue }
+
+      first_link = @walk.links.size
+      @compare_constant(old_index, new_index)
+      @walk.findings[id] = Finding { change: none, first_link, end_link: @walk.links.size }
+    }
+  }
+}
+
+// Comparing a pair adds those that it leads to, so the list is its own queue.
+fn Walker.compare_new_pairs(edit self) {
+  while @walk.findings.size < @walk.pairs.size {
+    // Adding pairs and links never spoils what was found for an earlier pair.
+    invariant @walk.has_true_entries() and @walk.has_true_findings()
+
+    spec earlier = @walk
+    first_link = @walk.links.size
+    change = @compare(@walk.pairs[@walk.findings.size])
+    @walk.findings.push(Finding { change, first_link, end_link: @walk.links.size })
+    proof findings_stay_true(earlier, @walk)
+    prove @walk.is_true(@walk.findings[earlier.findings.size], earlier.pairs[earlier.findings.size])
+  }
+}
+
+// For a pair of variables.
+fn Walker.is_compared(self, id: Size) -> Bool { @walk.findings[id].change is none }
+
+// Whether the variables whose words were compared are just those that lead.
+fn Walker.is_settled(self) -> Bool {
+  for id, pair in @walk.pairs {
+    if @is_of_variables(pair) and @is_compared(id) != @poll.leads(pair) { return false }
+  }
+
+  true
+}
+
+fn Walker.losers(self) -> Set<Pair> {
+  Set.of(@walk.pairs.filter(pair => @is_of_variables(pair) and not @poll.leads(pair)))
+}
+
+fn Walker.find_disputed(self) -> BitSet {
+  var disputed = BitSet.new()
+  for id, pair in @walk.pairs {
+    if @is_of_variables(pair) and not (@is_compared(id) and @poll.leads(pair)) { disputed.add(id) }
+  }
+
+  disputed
+}
+
+fn Walker.is_of_variables(self, pair: Pair) -> Bool {
+  renaming.variables_of(@walk.old_image, pair) is not none
 }
 
 fn Walker.pair_id(edit self, old_place: Place, new_place: Place) -> u32 {
@@ -136,6 +193,9 @@ fn Walker.compare(edit self, pair: Pair) -> Change? {
   match (pair.old_place, pair.new_place) {
     (:code(old_start), :code(new_start)) => @compare_block(old_start, new_start)
     (:constant(old_index), :constant(new_index)) => {
+      // A variable's new name counts as one partner too many, until it's seen to lead.
+      (was, now) = (@walk.old_image.constants[old_index], @walk.new_image.constants[new_index])
+      if was.is_variable and was.name != now.name { return :split(pair.old_place) }
       @compare_constant(old_index, new_index)
       none
     }
@@ -198,9 +258,7 @@ fn Walker.compare_constant(edit self, old_index: u32, new_index: u32) {
 
   new_words = @walk.new_image.constants[new_index].words
   old_constant = @walk.old_image.constants[old_index]
-  if not old_constant.is_variable or @partner_counts[:constant(old_index)] > max_passes {
-    @allowance -= old_constant.words.size
-  }
+  if not old_constant.is_variable { @allowance -= old_constant.words.size }
 
   for offset, was in old_constant.words {
     invariant @walk.extends(old @walk) and @walk.links.size == first_link + offset
@@ -239,13 +297,19 @@ fn Walker.add_link(edit self, was: Word, now: Word, edge: u32?) {
   }
 
   @walk.links.push(link)
+  if link is :leads_to(id, _)
+      and renaming.variables_of(@walk.old_image, @walk.pairs[id]) is some((old_index, new_index)) {
+    @poll.add(old_index, new_index)
+    @counted.push(id)
+  }
 }
 
 // Returns every first difference that some test could come to, in the order of the old image, with
 // the variables last.
 pub fn Walk.changes(self) -> List<Change> {
   var changes = Set<Change>()
-  for id, finding in @findings {
+  for id in @reachable_pairs() {
+    finding = @findings[id]
     changes.extend(@changed_links(id))
     if finding.change is some(change) { changes.add(change) }
     if finding.change is none and @first_added_word(@pairs[id]) is some(added) {
@@ -258,6 +322,25 @@ pub fn Walk.changes(self) -> List<Change> {
     :word(index, _, offset) => @position_of_word(index, offset)
     :split(:constant(index)) => @position_of_word(index, 0)
   })
+}
+
+// Returns the ids of the pairs that a test could come to without passing a disputed one.
+fn Walk.reachable_pairs(self) -> List<u32> {
+  var seen = copy @disputed, ids = List<u32>(), done = 0
+  for _, id in @entries {
+    if seen.add(id) { ids.push(id) }
+  }
+
+  while done < ids.size {
+    finding = @findings[ids[done]]
+    for link in @links[finding.first_link..finding.end_link] {
+      if link is :leads_to(id, _) and seen.add(id) { ids.push(id) }
+    }
+
+    done += 1
+  }
+
+  ids
 }
 
 fn Walk.position_of_word(self, index: u32, offset: Int) -> (Int, u32, Int) {

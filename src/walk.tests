@@ -146,17 +146,40 @@ test "a large variable isn't compared with any number of others" {
   (old_image, new_image) =
     (image_of(was), image_of("test t: {uses} push k | ret | {parts} const k: word 2"))
   walk = Walk(old_image, new_image)
-  expect walk.links.size == 101 + 17 * 65_536 + 1
-  expect walk.findings.count(finding => finding.change == Change.split(:constant(0))) == 83
+  expect walk.links.size == 101 + 1
 }
 
-test "a variable that's split is listed after the constants" {
+test "a variable that's parted many ways is listed by its references alone" {
   listed = changes(
     "test t: {"push a |".repeat(20)} push k | ret | var a: zeros 1000 | const k: word 1",
     "test t: {List.filled_by(20, n => "push b{n} |").join("")} push k | ret | const k: word 2 |"
       + List.filled_by(20, n => "var b{n}: zeros 1000").join("|"),
   )
-  expect listed.last_items(2) == [:word(1, 0, 0), :split(:constant(0))]
+  expect listed == List.filled_by(20, n => Change.instruction(u32(n), u32(n))) + [:word(1, 0, 0)]
+}
+
+test "a renamed variable's words can overturn a renaming, and then that one's words don't count" {
+  expect changes(
+    "test t: push k | push a | ret | var k: word a, a, b, b | var a: word c | var b: word d"
+      + "| var c: word 1 | var d: word 2",
+    "test t: push k2 | push b2 | ret | var k2: word a2, a2, b2, b2 | var a2: word c2 | var b2: word d2"
+      + "| var c2: word 1 | var d2: word 2",
+  ) == [:instruction(1, 1)]
+}
+
+test "a renaming that its own words would overturn isn't one" {
+  expect changes(
+    "test t: push a | ret | var a: word a, a, 1",
+    "test t: push x | ret | var x: word y, y, 2 | var y:",
+  ) == [:instruction(0, 0)]
+}
+
+test "a ring of renamed variables that gains one has a single changed word" {
+  (was, now) = (ring_of_constants("a", 300), ring_of_constants("b", 301))
+  expect changes(
+    "test t: push a0 | push a0 | ret | {was.replace("const", "var")}",
+    "test t: push b0 | push b0 | ret | {now.replace("const", "var")}",
+  ) == [:word(299, 299, 0)]
 }
 
 fn ring_of_constants(prefix: Str, size: Size) -> Text {
