@@ -167,6 +167,22 @@ test "the size of a variable has no say in where the walk gives up" {
     )
 }
 
+// Each of 20 tests loads from `pool`, and calls a handler that has this body, or else shares a
+// `ret`.
+fn with_handlers(declarations: Str, body: Str) -> Text {
+  tests = List.filled_by(20, n => "test t{n}: call setup | call irq{n} | ret | ")
+  handlers = List.filled_by(20, n => "irq{n}: {body} | ")
+  "{declarations} | test setup: load r1, r0, pool | ret | {(tests + handlers).join("")} ret"
+}
+
+test "handlers that get their own ret select nothing, beside a variable that leads to 3,000 more" {
+  pool = List.filled_by(3000, n => "n{n}")
+  declarations =
+    "var pool: word {pool.join(", ")} | " + pool.map(name => "var {name}: word 0").join("|")
+  (was, now) = (with_handlers(declarations, ""), with_handlers(declarations, "ret"))
+  expect reasons(was, now).is_empty() and differences(was, now).is_empty()
+}
+
 test "giving each of many tests its own copy of a variable changes each one's line" {
   tests = List.filled_by(500, n => "test t{n}: store r0, r0, own{n} | ret | var own{n}: word 0")
   shared_by_all = List.filled_by(500, n => "test t{n}: store r0, r0, one | ret")
