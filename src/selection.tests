@@ -183,6 +183,17 @@ test "handlers that get their own ret select nothing, beside a variable that lea
   expect reasons(was, now).is_empty() and differences(was, now).is_empty()
 }
 
+test "whatever data a test can reach, it doesn't use up the limit on comparing" {
+  (holder, kind) = (each("var", "const"), each("var", "const"))
+  (words, prefix) = (each("", "word 0", "word NEXT", "word pool, setup"), each("n", "renamed"))
+  pool = List.filled_by(3000, n => "@{n}")
+  items = List.filled_by(3000, n => "{kind} @{n}: {words.replace("NEXT", pool[(n + 1) % 3000])}")
+  declarations = "{holder} pool: word {pool.join(", ")} | {items.join("|")}"
+  was = with_handlers(declarations.replace("@", "n"), "")
+  now = with_handlers(declarations.replace("@", prefix), "ret")
+  expect reasons(was, now).is_empty() and differences(was, now).is_empty()
+}
+
 test "giving each of many tests its own copy of a variable changes each one's line" {
   tests = List.filled_by(500, n => "test t{n}: store r0, r0, own{n} | ret | var own{n}: word 0")
   shared_by_all = List.filled_by(500, n => "test t{n}: store r0, r0, one | ret")
