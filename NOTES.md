@@ -76,8 +76,8 @@
 - RAM addresses are plain numbers, so moving data that's laid out by hand, and not with `var`, changes
   the instructions that use it.
 - Comparing two builds may go over them 16 times, which only very repetitive code needs. After that,
-  a block or constant that stands for more than 16 places in the new build counts as a change. The
-  words of a variable count neither against that limit nor for it.
+  a block or constant that stands for more than 16 places in the new build counts as a change.
+  Variables and their words count neither against that limit nor for it.
 - If variables' words overturn a renaming, the comparison starts again, up to 16 times in all. A
   renaming that's still in doubt then isn't one.
 - Where a constant stands for several new ones, a carried record may hold a word that the test

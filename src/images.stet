@@ -362,10 +362,11 @@ pub fn Image.has_tests(self) -> Bool { @labels.any(label => label.is_test) }
 
 pub fn Image.test_entry(self, name: Str) -> u32? { try @test_entries.get(name) }
 
-// Returns how many instructions and words it holds, apart from those of variables.
+// Returns how many instructions and words it holds, apart from those of variables. An empty
+// constant counts as one.
 pub fn Image.size(self) -> Int {
   @code.size
-    + @constants.sum(constant => if constant.is_variable { 0 } else { constant.words.size })
+    + @constants.sum(constant => if constant.is_variable { 0 } else { max(constant.words.size, 1) })
 }
 
 pub fn Image.block_count(self) -> Size { @block_starts.size - 1 }

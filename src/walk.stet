@@ -32,8 +32,9 @@ pub type Change =
 // A place usually has one partner, or one for each label that shared it. But repetitive code could
 // pair every place with every other. So once the walk has compared this many times what the images
 // hold, it calls a place's partners changes after this many. That keeps it linear, and can only
-// select more tests. A variable's words aren't counted, since making room for one mustn't change
-// what's selected. This also limits how often the walk starts again to settle the renamings.
+// select more tests. Variables count neither for the limit nor against it, since each is compared
+// once, and making room for one mustn't change what's selected. This also limits how often the walk
+// starts again to settle the renamings.
 const max_passes = 16
 
 // What a word comes to in the new image. The edge is the old image's. There's none for the address
@@ -62,7 +63,7 @@ type Walker {
   counted: List<u32> = [],  // the pairs of variables that have gained a reference in this round
   pair_ids: Map<Pair, u32> = Map(),
   partner_counts: Map<Place, Int> = Map(),
-  allowance: Int,  // goes down by one for each pair, and each instruction or word that's compared
+  allowance: Int,  // goes down by one for each pair, instruction or word, but not a variable's
 }
   claim @matcher.is_of(@walk.old_image, @walk.new_image)
   claim every pair, id in @pair_ids { @walk.pairs.get(id) == pair }
@@ -184,6 +185,16 @@ fn Walker.compare(edit self, pair: Pair) -> Change? {
     pair,
   )
 
+  if renaming.variables_of(@walk.old_image, pair) is some((old_index, new_index)) {
+    // A new name counts as one partner too many, until it's seen to lead.
+    if @walk.old_image.constants[old_index].name != @walk.new_image.constants[new_index].name {
+      return :split(pair.old_place)
+    }
+
+    @compare_constant(old_index, new_index)
+    return none
+  }
+
   @partner_counts.increment(pair.old_place)
   if @allowance <= 0 and @partner_counts[pair.old_place] > max_passes {
     return :split(pair.old_place)
@@ -193,9 +204,7 @@ fn Walker.compare(edit self, pair: Pair) -> Change? {
   match (pair.old_place, pair.new_place) {
     (:code(old_start), :code(new_start)) => @compare_block(old_start, new_start)
     (:constant(old_index), :constant(new_index)) => {
-      // A variable's new name counts as one partner too many, until it's seen to lead.
-      (was, now) = (@walk.old_image.constants[old_index], @walk.new_image.constants[new_index])
-      if was.is_variable and was.name != now.name { return :split(pair.old_place) }
+      @allowance -= @walk.old_image.constants[old_index].words.size
       @compare_constant(old_index, new_index)
       none
     }
@@ -258,8 +267,6 @@ fn Walker.compare_constant(edit self, old_index: u32, new_index: u32) {
 
   new_words = @walk.new_image.constants[new_index].words
   old_constant = @walk.old_image.constants[old_index]
-  if not old_constant.is_variable { @allowance -= old_constant.words.size }
-
   for offset, was in old_constant.words {
     invariant @walk.extends(old @walk) and @walk.links.size == first_link + offset
     invariant every at in 0..offset {
