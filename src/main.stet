@@ -143,12 +143,10 @@ fn select(image_path: Path, history_path: Path, options: SelectOptions) -> u8 {
   }
 
   selected = selection.select(history, image)
-  var text = ""
+  var text = "", wording = report.Wording(history.image, image)
   for chosen in selected {
     text.add(chosen.name)
-    if not options.names {
-      text.add(": {report.reason_text(history.image, image, chosen.reason)}")
-    }
+    if not options.names { text.add(": {wording.reason_text(chosen.reason)}") }
 
     text.add("\n")
   }
@@ -167,10 +165,8 @@ fn show(path: Path, name: Str) -> u8 {
 
 fn diff(old_path: Path, new_path: Path) -> u8 {
   (old_image, new_image) = (read_image(old_path), read_image(new_path))
-  var text = ""
-  for change in Walk(old_image, new_image).changes() {
-    text.add("{report.change_text(old_image, new_image, change)}\n")
-  }
+  var text = "", wording = report.Wording(old_image, new_image)
+  for change in Walk(old_image, new_image).changes() { text.add("{wording.change_text(change)}\n") }
 
   for label in old_image.tests() {
     if new_image.test_entry(label.name) is none { text.add("test {label.name} is gone\n") }

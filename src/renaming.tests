@@ -76,9 +76,8 @@ fn check_reports(original: Build, edited: Build, partners: Map<Int, Int>) {
   }
 
   (old_image, new_image) = (assemble(original.source(original)), assemble(edited.source(original)))
-  expect Walk(old_image, new_image)
-      .changes()
-      .map(it => report.change_text(old_image, new_image, it))
+  var wording = report.Wording(old_image, new_image)
+  expect Walk(old_image, new_image).changes().map(it => wording.change_text(it))
     == lines.values() + words.values()
 
   var due = List<Text>()
@@ -90,7 +89,7 @@ fn check_reports(original: Build, edited: Build, partners: Map<Int, Int>) {
   var history = History(old_image)
   _ = history.run(old_image.tests(), 100)
   expect selection.select(history, new_image)
-      .map(chosen => "{chosen.name}: {report.reason_text(old_image, new_image, chosen.reason)}")
+      .map(chosen => "{chosen.name}: {wording.reason_text(chosen.reason)}")
     == due
 }
 

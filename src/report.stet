@@ -13,14 +13,35 @@ pub fn location(image: Image, address: u32) -> Text {
   offset_text(label.name, address - label.address)
 }
 
+// Puts the changes between two images into words. Any number of labels can share an address, so
+// those at one are looked up only once, when a change first needs them.
+pub type Wording {
+  old_image: read Image,
+  new_image: read Image,
+  indexed: Set<Int> = Set(),               // addresses in the new image
+  names: Map<(Place, Int), Text> = Map(),  // the last label with this old place and new address
+}
+
+pub fn Wording.new(old_image: Image, new_image: Image) -> Wording {
+  Wording { old_image, new_image }
+}
+
 // Names a changed instruction by its place in the old image. Of several labels that shared an
 // address there, it prefers one that leads to the new instruction too.
-fn change_location(old_image: Image, new_image: Image, old_address: u32, new_address: u32) -> Text {
-  nearest = labels_up_to(old_image, old_address).last() else return location(old_image, old_address)
+fn Wording.change_location(edit self, old_address: u32, new_address: u32) -> Text {
+  nearest =
+    labels_up_to(@old_image, old_address).last() else return location(@old_image, old_address)
   offset = old_address - nearest.address
-  kept = labels_at(new_image, Int(new_address) - offset)
-    .last_where(label => old_image.places.get(label.name) == Place.code(nearest.address))
-  offset_text((kept else nearest).name, offset)
+  new_start = Int(new_address) - offset
+  if @indexed.add(new_start) {
+    for label in labels_at(@new_image, new_start) {
+      if @old_image.places.get(label.name) is some(place) {
+        @names[(place, new_start)] = label.name
+      }
+    }
+  }
+
+  offset_text(@names.get((Place.code(nearest.address), new_start)) else nearest.name, offset)
 }
 
 fn labels_up_to(image: Image, address: Int) -> [Label] {
@@ -131,20 +152,21 @@ pub fn selection_summary(history: History, new_image: Image, selected: [Selected
   }
 }
 
-pub fn reason_text(old_image: Image, new_image: Image, reason: Reason) -> Text {
+pub fn Wording.reason_text(edit self, reason: Reason) -> Text {
   match reason {
     :no_recorded_run => "no recorded run"
-    :touched(change) => change_text(old_image, new_image, change)
+    :touched(change) => @change_text(change)
   }
 }
 
 // The change is placed by its name in the old image.
-pub fn change_text(old_image: Image, new_image: Image, change: Change) -> Text {
+pub fn Wording.change_text(edit self, change: Change) -> Text {
+  (old_image, new_image) = (@old_image, @new_image)
   match change {
     :instruction(old_address, new_address) => {
       (before, after) = (old_image.code[old_address], new_image.code[new_address])
       (was, now) = (instruction_text(old_image, before), instruction_text(new_image, after))
-      place = change_location(old_image, new_image, old_address, new_address)
+      place = @change_location(old_address, new_address)
       line: Text = "{place} was `{was}` and is now `{now}`"
       if was != now { return line }
       line + kinds_text(

@@ -48,7 +48,8 @@ test "each kind of change" {
     (Change.word(0, 1, 1), "k[1] was 2 and is now past the end"),
     (Change.split(:constant(0)), "k now has too many versions to compare"),
   )
-  expect change_text(old_image, new_image, change) == text
+  var wording = Wording(old_image, new_image)
+  expect wording.change_text(change) == text
 }
 
 // The last operand of an instruction or a word: how it reads, and what it is.
@@ -107,8 +108,8 @@ test "whatever an operand becomes, the words for the change show a difference" (
       List.filled_by(2, _ => if is_word { "word" } else { ["push", "set r3,"][rng.below(2)] })
     (was, now) = (Operand(edit rng, not is_word), Operand(edit rng, not is_word))
     (old_image, new_image) = (was.image(edit rng, starts[0]), now.image(edit rng, starts[1]))
-    lines =
-      Walk(old_image, new_image).changes().map(change => change_text(old_image, new_image, change))
+    var wording = Wording(old_image, new_image)
+    lines = Walk(old_image, new_image).changes().map(change => wording.change_text(change))
 
     is_renamed = was.kind == now.kind and was.kind is "label" | "constant" | "variable"
     if starts[0] == starts[1] and (was == now or is_renamed) {

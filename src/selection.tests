@@ -9,8 +9,8 @@ fn reasons(old_source: Str, new_source: Str) -> List<(Text, Text)> {
   var history = History(assemble(old_source.replace("|", "\n")))
   _ = history.run(history.image.tests(), 10_000)
   new_image = assemble(new_source.replace("|", "\n"))
-  select(history, new_image)
-    .map(chosen => (chosen.name, report.reason_text(history.image, new_image, chosen.reason)))
+  var wording = report.Wording(history.image, new_image)
+  select(history, new_image).map(chosen => (chosen.name, wording.reason_text(chosen.reason)))
 }
 
 fn names(old_source: Str, new_source: Str) -> List<Text> {
@@ -20,9 +20,8 @@ fn names(old_source: Str, new_source: Str) -> List<Text> {
 fn differences(old_source: Str, new_source: Str) -> List<Text> {
   old_image = assemble(old_source.replace("|", "\n"))
   new_image = assemble(new_source.replace("|", "\n"))
-  Walk(old_image, new_image)
-    .changes()
-    .map(change => report.change_text(old_image, new_image, change))
+  var wording = report.Wording(old_image, new_image)
+  Walk(old_image, new_image).changes().map(change => wording.change_text(change))
 }
 
 fn after_replacing(part: Str, by: Str) -> List<Text> {
