@@ -310,6 +310,22 @@ test "diff lists the first differences, and the tests that came and went" with s
   })
 }
 
+fn diff_of(old_source: Str, new_source: Str) -> CommandResult {
+  build_image(old_source)
+  expect run_command("build fw.s old.img") == CommandResult {}
+  build_image(new_source)
+  run_command("diff old.img fw.img")
+}
+
+test "diff prints an edit once, though it was made in two copies of a routine" with scenarios {
+  with_tool(() => {
+    expect diff_of(
+      "f: set r1, 1\nret\ntest one: call f\nret\ntest two: call f\nret",
+      "g: set r1, 2\nret\nh: set r1, 2\nret\ntest one: call g\nret\ntest two: call h\nret",
+    ) == printed(["f was `set r1, 1` and is now `set r1, 2`"])
+  })
+}
+
 test "select lists each test to rerun with the change responsible" with scenarios {
   with_tool(() => {
     build_image(thermostat)
