@@ -326,6 +326,39 @@ test "diff prints an edit once, though it was made in two copies of a routine" w
   })
 }
 
+// Each test gets its own copy of a routine and of a constant, and each copy gets one of a few
+// edits.
+test "however copies are edited, diff prints each line once, where it first comes" (seed: u64)
+    with scenarios {
+  with_tool(() => {
+    var rng = random.new(seed)
+    var was = "f: push 0\npush 0\nret\nconst k: word 0, 0\n", now = ""
+    var lines = List<(Int, Text)>()  // with the position of each in the old image
+    for n in 0..1 + rng.below(12) {
+      (at, number) = (rng.below(2), 1 + rng.below(2))
+      pushes = List.filled_by(2, offset => "push {if offset == at { number } else { 0 }}\n")
+      lines.push((at, "{["f", "f+1"][at]} was `push 0` and is now `push {number}`"))
+
+      words = List.filled_by(1 + rng.below(3), _ => "{rng.below(3)}")
+      for offset in 0..3 {
+        old_word = if offset < 2 { "0" } else { "past the end" }
+        new_word = words.get(offset) else "past the end"
+        if new_word != old_word {
+          lines.push((2 + offset, "k[{offset}] was {old_word} and is now {new_word}"))
+        }
+      }
+
+      was.add("test t{n}: push k\njump f\n")
+      now.add("test t{n}: push k{n}\njump f{n}\nf{n}: {pushes.join("")}ret\n")
+      now.add("const k{n}: word {words.join(", ")}\n")
+    }
+
+    var due = List<Text>()
+    for (_, line) in lines.sorted_by(it => it.0) { due.push_unique(line) }
+    expect diff_of(was, now) == printed(due)
+  })
+}
+
 test "select lists each test to rerun with the change responsible" with scenarios {
   with_tool(() => {
     build_image(thermostat)
