@@ -32,6 +32,7 @@
 15. A record that's carried over a renaming selects the same tests afterwards as a fresh one would.
 16. A line that now names another variable, unless by a renaming, selects the tests that reach it.
 17. A first value is never reported as changed because a line now names another variable.
+18. `diff` never prints the same line twice.
 
 ## Other rules that a user would notice
 - Adding or removing a `jump` is a change. Reordering routines, constants, or blocks that already
@@ -66,6 +67,7 @@
   whether or not one did. `diff` lists each that isn't a renaming, even several on one path.
 - A variable's own words, and what only they lead to, count once the other references have made it a
   renaming. If they would then overturn that renaming, it isn't one.
+- A line of `diff` that several changes would give is printed where it first comes.
 - `diff` lists the words of variables after those of the constants. `show` ends with each variable
   in the order declared: the first values that the test loaded, and then the words that it stored to.
 - A change is placed by its name in the old build. Where labels shared an address, that's one which
