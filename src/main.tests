@@ -789,3 +789,148 @@ test "renamed variables select nothing, and a change to one is given under its o
     expect run_command("diff renamed.img fw.img") == printed([line, word])
   })
 }
+
+const before_edits = """
+  var a: word 0
+  var b: word 0
+  var low: word 10
+  var high: word 90
+  var buf: zeros 2
+  var left: word 3
+  var right: word 3
+  const ports: word b
+  f: set r1, 1
+    ret
+  test edited: load r1, r0, a
+    ret
+  test first: load r1, r0, a
+    store r1, r0, a
+    ret
+  test second: load r1, r0, b
+    store r1, r0, b
+    ret
+  test port: load r1, r0, ports
+    ret
+  test limits: load r1, r0, low
+    load r2, r0, low
+    load r3, r0, low
+    ret
+  test top: load r1, r0, high
+    load r2, r0, high
+    ret
+  test receive: store r0, r0, buf
+    ret
+  test send: store r0, r0, buf
+    ret
+  test left_side: load r1, r0, left
+    store r1, r0, left
+    ret
+  test right_side: load r1, r0, right
+    ret
+  test one: call f
+    ret
+  test two: call f
+    ret
+  """
+
+const after_edits = """
+  var y: word 0
+  var x: word 0
+  var min: word 10
+  var max: word 90
+  var rx: zeros 1
+  var tx: zeros 1
+  var both: word 3
+  const ports: word x
+  g: set r1, 2
+    ret
+  h: set r1, 2
+    ret
+  test edited: load r1, r0, y
+    ret
+  test first: load r1, r0, x
+    store r1, r0, x
+    ret
+  test second: load r1, r0, y
+    store r1, r0, y
+    ret
+  test port: load r1, r0, ports
+    ret
+  test limits: load r1, r0, min
+    load r2, r0, min
+    load r3, r0, max
+    ret
+  test top: load r1, r0, max
+    load r2, r0, max
+    ret
+  test receive: store r0, r0, rx
+    ret
+  test send: store r0, r0, tx
+    ret
+  test left_side: load r1, r0, both
+    store r1, r0, both
+    ret
+  test right_side: load r1, r0, both
+    ret
+  test one: call g
+    ret
+  test two: call h
+    ret
+  """
+
+test "edits that are made along with renamings are each selected and listed, as what they are"
+    with scenarios {
+  with_tool(() => {
+    expect diff_of(before_edits, after_edits) == printed([
+      "f was `set r1, 1` and is now `set r1, 2`",
+      "edited was `load r1, r0, a` and is now `load r1, r0, y`",
+      "limits+2 was `load r3, r0, low` and is now `load r3, r0, max`",
+      "receive was `store r0, r0, buf` and is now `store r0, r0, rx`",
+      "send was `store r0, r0, buf` and is now `store r0, r0, tx`",
+      "right_side was `load r1, r0, right` and is now `load r1, r0, both`",
+      "ports[0] was b and is now x",
+    ])
+
+    expect run_command("record old.img runs") == printed([
+      "edited: passed",
+      "first: passed",
+      "second: passed",
+      "port: passed",
+      "limits: passed",
+      "top: passed",
+      "receive: passed",
+      "send: passed",
+      "left_side: passed",
+      "right_side: passed",
+      "one: passed",
+      "two: passed",
+      "ran 12 of 12 tests, 0 failing",
+    ])
+
+    lines = printed([
+      "edited: edited was `load r1, r0, a` and is now `load r1, r0, y`",
+      "port: ports[0] was b and is now x",
+      "limits: limits+2 was `load r3, r0, low` and is now `load r3, r0, max`",
+      "receive: receive was `store r0, r0, buf` and is now `store r0, r0, rx`",
+      "send: send was `store r0, r0, buf` and is now `store r0, r0, tx`",
+      "right_side: right_side was `load r1, r0, right` and is now `load r1, r0, both`",
+      "one: f was `set r1, 1` and is now `set r1, 2`",
+      "two: f was `set r1, 1` and is now `set r1, 2`",
+    ])
+    expect run_command("select fw.img runs")
+      == CommandResult { ..lines, stderr: "selected 8 of 12 tests\n" }
+    expect run_command("record fw.img runs") == printed([
+      "edited: passed",
+      "port: passed",
+      "limits: passed",
+      "receive: passed",
+      "send: passed",
+      "right_side: passed",
+      "one: passed",
+      "two: passed",
+      "ran 8 of 12 tests, 0 failing",
+    ])
+    expect run_command("show runs left_side")
+      == printed(["ran left_side (3 instructions)", "read both[0]", "wrote both[0]"])
+  })
+}
