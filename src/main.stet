@@ -165,13 +165,15 @@ fn show(path: Path, name: Str) -> u8 {
 
 fn diff(old_path: Path, new_path: Path) -> u8 {
   (old_image, new_image) = (read_image(old_path), read_image(new_path))
+  walk = Walk(old_image, new_image)
+  var text = "", wording = report.Wording(old_image, new_image)
+  for changes in walk.changes().chunks_by(change => walk.position_of(change)) {
+    // A line starts with its position, so only changes in copies of one thing can read alike.
+    var lines = changes.map(change => wording.change_text(change))
+    if lines.size > 1 { lines = Set.of(lines).keys() }
+    for line in lines { text.add("{line}\n") }
+  }
 
-  // Changes in different copies of one thing can read alike.
-  var lines = Set<Text>(), wording = report.Wording(old_image, new_image)
-  for change in Walk(old_image, new_image).changes() { lines.add(wording.change_text(change)) }
-
-  var text = ""
-  for line in lines { text.add("{line}\n") }
   for label in old_image.tests() {
     if new_image.test_entry(label.name) is none { text.add("test {label.name} is gone\n") }
   }

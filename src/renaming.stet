@@ -14,27 +14,24 @@ fn Lead.challenge(edit self, partner: u32, count: Int) {
   if count > @count { self = Lead { count, partner } } else if count == @count { @partner = none }
 }
 
-// Counts how often each old variable goes with each new one, by their indexes in the images.
-pub type Poll { counts: Map<(u32, u32), Int>, old_leads: List<Lead>, new_leads: List<Lead> }
+// Which partner each variable goes with most often, by their indexes in the images.
+pub type Poll { old_leads: List<Lead>, new_leads: List<Lead> }
 
 pub fn Poll.new(old_image: Image, new_image: Image) -> Poll {
   Poll {
-    counts: Map(),
     old_leads: List.filled(old_image.constants.size, Lead {}),
     new_leads: List.filled(new_image.constants.size, Lead {}),
   }
 }
 
-pub fn Poll.add(edit self, old_index: u32, new_index: u32) {
-  edit count = @counts.get_or_insert((old_index, new_index), 0)
-  count += 1
+// Notes that a pair's references have risen to this many.
+pub fn Poll.raise(edit self, old_index: u32, new_index: u32, count: Int) {
   @old_leads[old_index].challenge(new_index, count)
   @new_leads[new_index].challenge(old_index, count)
 }
 
-pub fn Poll.leads(self, pair: Pair) -> Bool {
-  (pair.old_place, pair.new_place) is (:constant(old_index), :constant(new_index))
-    and @old_leads.get(old_index)?.partner == new_index
+pub fn Poll.has_lead(self, old_index: u32, new_index: u32) -> Bool {
+  @old_leads.get(old_index)?.partner == new_index
     and @new_leads.get(new_index)?.partner == old_index
 }
 

@@ -29,9 +29,12 @@ pub fn Wording.new(old_image: Image, new_image: Image) -> Wording {
 // Names a changed instruction by its place in the old image. Of several labels that shared an
 // address there, it prefers one that leads to the new instruction too.
 fn Wording.change_location(edit self, old_address: u32, new_address: u32) -> Text {
-  nearest =
-    labels_up_to(@old_image, old_address).last() else return location(@old_image, old_address)
+  labels = labels_up_to(@old_image, old_address)
+  nearest = labels.last() else return location(@old_image, old_address)
   offset = old_address - nearest.address
+  is_shared = labels.get(labels.size - 2)?.address == nearest.address
+  if not is_shared { return offset_text(nearest.name, offset) }
+
   new_start = Int(new_address) - offset
   if @indexed.add(new_start) {
     for label in labels_at(@new_image, new_start) {

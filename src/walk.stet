@@ -53,6 +53,8 @@ pub type Walk {
   findings: List<Finding> = [],  // for each pair
   links: List<Link> = [],
   disputed: BitSet = BitSet.new(),  // the ids of the pairs of variables that aren't a renaming
+  // a block's first instruction that leads to one of those
+  redirections: Map<Size, Change> = Map(),
 }
 
 // What's only needed while the graph is built.
@@ -60,7 +62,8 @@ type Walker {
   walk: Walk,
   matcher: Matcher,
   poll: Poll,
-  counted: List<u32> = [],  // the pairs of variables that have gained a reference in this round
+  reference_counts: List<Int> = [],  // for each pair, as of the last round
+  new_counts: List<Int> = [],        // and what this round adds
   pair_ids: Map<Pair, u32> = Map(),
   partner_counts: Map<Place, Int> = Map(),
   allowance: Int,  // goes down by one for each pair, instruction or word, but not a variable's
@@ -68,13 +71,29 @@ type Walker {
   claim @matcher.is_of(@walk.old_image, @walk.new_image)
   claim every pair, id in @pair_ids { @walk.pairs.get(id) == pair }
 
-// A renamed variable's words can hold addresses, which count for or against other renamings. If
-// they overturn one whose own words have been counted, the walk starts again, and bars the pairs
-// that lost. That goes in circles if a renaming is overturned by its own words, and then it isn't
-// one.
 pub fn Walk.new(old_image: Image, new_image: Image) -> Walk {
   claim result.is_of(old_image, new_image)
 
+  var walk = settled_walk(old_image, new_image)
+  walk.redirections = walk.find_redirections()
+  walk
+}
+
+fn Walk.find_redirections(self) -> Map<Size, Change> {
+  var found = Map<Size, Change>()
+  for id, pair in @pairs {
+    if pair.old_place is :code(_) and @links_of(id).any(link => @is_change(link)) {
+      found[id] = @changed_links(id)[0]
+    }
+  }
+
+  found
+}
+
+// A renamed variable's words can hold addresses, which count for or against other renamings. If
+// they overturn one whose own words have been counted, the walk starts again, and bars the pairs
+// that lost. A renaming that its own words overturn goes round in circles, and stays disputed.
+fn settled_walk(old_image: Image, new_image: Image) -> Walk {
   var barred = Set<Pair>(), tried = List<Set<Pair>>()
   loop {
     var walker = Walker {
@@ -85,12 +104,14 @@ pub fn Walk.new(old_image: Image, new_image: Image) -> Walk {
     }
 
     walker.explore(barred)
+    walker.walk.disputed = walker.find_disputed()
+    disputed = walker.walk.disputed.list()
+    is_settled = not disputed.any(id => walker.leads(id) or walker.is_compared(id))
+    if is_settled { return take walker.walk }
+
     tried.push(barred)
-    barred = walker.losers()
-    if walker.is_settled() or tried.has(barred) or tried.size == max_passes {
-      walker.walk.disputed = walker.find_disputed()
-      return take walker.walk
-    }
+    barred = Set.of(disputed.filter(id => not walker.leads(id)).map(id => walker.walk.pairs[id]))
+    if tried.has(barred) or tried.size == max_passes { return take walker.walk }
   }
 }
 
@@ -103,18 +124,14 @@ fn Walker.explore(edit self, barred: Set<Pair>) {
     @walk.entries[label.name] = id
   }
 
-  var renamed = BitSet.new()
-  loop {
+  var renamed = BitSet.new(), counted = 0
+  while counted < @walk.links.size or @walk.findings.size < @walk.pairs.size {
     @compare_new_pairs()
-    leaders = replace(edit @counted, []).filter(id => {
-      not @is_compared(id) and @poll.leads(@walk.pairs[id]) and not barred.has(@walk.pairs[id])
-    })
-
-    if leaders.is_empty() { return }
+    leaders = @count_references(counted)
+    counted = @walk.links.size
     for id in leaders {
-      (old_index, new_index) =
-        renaming.variables_of(@walk.old_image, @walk.pairs[id]) else panic("only those are counted")
-      if not renamed.add(old_index) { continue }
+      (old_index, new_index) = @variables_in(id) else panic("only variables are counted")
+      if @is_compared(id) or barred.has(@walk.pairs[id]) or not renamed.add(old_index) { continue }
 
       first_link = @walk.links.size
       @compare_constant(old_index, new_index)
@@ -138,33 +155,45 @@ fn Walker.compare_new_pairs(edit self) {
   }
 }
 
+// Counts the links from this one on, and returns the pairs of variables that they lead to and that
+// are now in the lead.
+fn Walker.count_references(edit self, first_link: Size) -> List<u32> {
+  @reference_counts.grow_to(@walk.pairs.size, 0)
+  @new_counts.grow_to(@walk.pairs.size, 0)
+  var ids = List<u32>()
+  for link in @walk.links[first_link..] {
+    :leads_to(id, _) = link else continue
+    if @new_counts[id] == 0 { ids.push(id) }
+    @new_counts[id] += 1
+  }
+
+  for id in ids {
+    @reference_counts[id] += replace(edit @new_counts[id], 0)
+    (old_index, new_index) = @variables_in(id) else continue
+    @poll.raise(old_index, new_index, @reference_counts[id])
+  }
+
+  ids.filter(id => @leads(id))
+}
+
+fn Walker.variables_in(self, id: Size) -> (u32, u32)? {
+  renaming.variables_of(@walk.old_image, @walk.pairs[id])
+}
+
+fn Walker.leads(self, id: Size) -> Bool {
+  @variables_in(id) is some((old_index, new_index)) and @poll.has_lead(old_index, new_index)
+}
+
 // For a pair of variables.
 fn Walker.is_compared(self, id: Size) -> Bool { @walk.findings[id].change is none }
 
-// Whether the variables whose words were compared are just those that lead.
-fn Walker.is_settled(self) -> Bool {
-  for id, pair in @walk.pairs {
-    if @is_of_variables(pair) and @is_compared(id) != @poll.leads(pair) { return false }
-  }
-
-  true
-}
-
-fn Walker.losers(self) -> Set<Pair> {
-  Set.of(@walk.pairs.filter(pair => @is_of_variables(pair) and not @poll.leads(pair)))
-}
-
 fn Walker.find_disputed(self) -> BitSet {
   var disputed = BitSet.new()
-  for id, pair in @walk.pairs {
-    if @is_of_variables(pair) and not (@is_compared(id) and @poll.leads(pair)) { disputed.add(id) }
+  for id in 0..@walk.pairs.size {
+    if @variables_in(id) is not none and not (@leads(id) and @is_compared(id)) { disputed.add(id) }
   }
 
   disputed
-}
-
-fn Walker.is_of_variables(self, pair: Pair) -> Bool {
-  renaming.variables_of(@walk.old_image, pair) is not none
 }
 
 fn Walker.pair_id(edit self, old_place: Place, new_place: Place) -> u32 {
@@ -304,31 +333,39 @@ fn Walker.add_link(edit self, was: Word, now: Word, edge: u32?) {
   }
 
   @walk.links.push(link)
-  if link is :leads_to(id, _)
-      and renaming.variables_of(@walk.old_image, @walk.pairs[id]) is some((old_index, new_index)) {
-    @poll.add(old_index, new_index)
-    @counted.push(id)
-  }
 }
 
 // Returns every first difference that some test could come to, in the order of the old image, with
 // the variables last.
 pub fn Walk.changes(self) -> List<Change> {
-  var changes = Set<Change>()
+  var changes = List<Change>(), split = Set<Place>()
   for id in @reachable_pairs() {
     finding = @findings[id]
-    changes.extend(@changed_links(id))
-    if finding.change is some(change) { changes.add(change) }
+    changes.append(@changed_links(id))
+    if finding.change is some(change) {
+      if change is not :split(_) or split.add(@pairs[id].old_place) { changes.push(change) }
+    }
+
     if finding.change is none and @first_added_word(@pairs[id]) is some(added) {
-      changes.add(added)
+      changes.push(added)
     }
   }
 
-  changes.keys().sorted_by(change => match change {
+  changes.sort_by(change => @position_of(change))
+  changes
+}
+
+// Where the change is in the old image.
+pub fn Walk.position_of(self, change: Change) -> (Int, u32, Int) {
+  match change {
     :instruction(address, _) | :split(:code(address)) => (0, address, 0)
     :word(index, _, offset) => @position_of_word(index, offset)
     :split(:constant(index)) => @position_of_word(index, 0)
-  })
+  }
+}
+
+fn Walk.position_of_word(self, index: u32, offset: Int) -> (Int, u32, Int) {
+  (if @old_image.constants[index].is_variable { 2 } else { 1 }, index, offset)
 }
 
 // Returns the ids of the pairs that a test could come to without passing a disputed one.
@@ -339,8 +376,7 @@ fn Walk.reachable_pairs(self) -> List<u32> {
   }
 
   while done < ids.size {
-    finding = @findings[ids[done]]
-    for link in @links[finding.first_link..finding.end_link] {
+    for link in @links_of(ids[done]) {
       if link is :leads_to(id, _) and seen.add(id) { ids.push(id) }
     }
 
@@ -350,8 +386,8 @@ fn Walk.reachable_pairs(self) -> List<u32> {
   ids
 }
 
-fn Walk.position_of_word(self, index: u32, offset: Int) -> (Int, u32, Int) {
-  (if @old_image.constants[index].is_variable { 2 } else { 1 }, index, offset)
+fn Walk.links_of(self, id: Size) -> [Link] {
+  @links[@findings[id].first_link..@findings[id].end_link]
 }
 
 // Whether the link's word differs, or its instruction or word now names another variable.
@@ -365,8 +401,9 @@ fn Walk.is_change(self, link: Link) -> Bool {
 
 // Returns the instruction or the word for each of the pair's links that's a change.
 fn Walk.changed_links(self, id: Size) -> List<Change> {
-  (pair, finding) = (@pairs[id], @findings[id])
-  links = @links[finding.first_link..finding.end_link]
+  (pair, links) = (@pairs[id], @links_of(id))
+  if not links.any(link => @is_change(link)) { return [] }
+
   var changes = List<Change>()
   if (pair.old_place, pair.new_place) is (:code(old_start), :code(new_start)) {
     var done = 0
@@ -635,13 +672,10 @@ fn Walk.search(
     images.block_goes_on(@old_image, start, address)
   }
 
-  links = @links[finding.first_link..finding.end_link]
-  if pair.old_place is :code(_) and links.any(link => @is_change(link)) {
-    return @changed_links(id)[0]
-  }
-
+  if @redirections.get(id) is some(change) { return change }
   if finding.change is some(change) { return change }
 
+  links = @links[finding.first_link..finding.end_link]
   match pair.old_place {
     :code(_) => for at, link in reverse links {
       invariant every later in at..links.size { is_pending(links[later], touched, pending) }
