@@ -80,8 +80,12 @@ pub fn Walk.new(old_image: Image, new_image: Image) -> Walk {
 }
 
 fn Walk.find_redirections(self) -> Map<Size, Change> {
+  claim @are_redirections(result, @pairs.size)
+
   var found = Map<Size, Change>()
   for id, pair in @pairs {
+    invariant @are_redirections(found, id)
+
     if pair.old_place is :code(_) and @links_of(id).any(link => @is_change(link)) {
       found[id] = @changed_links(id)[0]
     }
@@ -94,6 +98,9 @@ fn Walk.find_redirections(self) -> Map<Size, Change> {
 // they overturn one whose own words have been counted, the walk starts again, and bars the pairs
 // that lost. A renaming that its own words overturn goes round in circles, and stays disputed.
 fn settled_walk(old_image: Image, new_image: Image) -> Walk {
+  claim result.is_graph_of(old_image, new_image) and result.findings.size == result.pairs.size
+  claim result.has_true_disputes()
+
   var barred = Set<Pair>(), tried = List<Set<Pair>>()
   loop {
     var walker = Walker {
@@ -118,6 +125,11 @@ fn settled_walk(old_image: Image, new_image: Image) -> Walk {
 // Builds the graph in rounds. Each counts all the references that it can reach, and then compares
 // the words of the pairs of variables that have come to lead, at most one for each old variable.
 fn Walker.explore(edit self, barred: Set<Pair>) {
+  spec old_image = (old @walk).old_image
+  spec new_image = (old @walk).new_image
+  proved require @walk.entries.is_empty() and @walk.findings.is_empty()
+  claim @walk.is_graph_of(old_image, new_image) and @walk.findings.size == @walk.pairs.size
+
   for label in @walk.new_image.tests() {
     old_entry = @walk.old_image.test_entry(label.name) else continue
     id = @pair_id(:code(old_entry), :code(label.address))
@@ -126,25 +138,37 @@ fn Walker.explore(edit self, barred: Set<Pair>) {
 
   var renamed = BitSet.new(), counted = 0
   while counted < @walk.links.size or @walk.findings.size < @walk.pairs.size {
+    invariant @walk.is_graph_of(old_image, new_image)
+
     @compare_new_pairs()
     leaders = @count_references(counted)
     counted = @walk.links.size
     for id in leaders {
+      invariant @walk.is_graph_of(old_image, new_image)
+
       (old_index, new_index) = @variables_in(id) else panic("only variables are counted")
       if @is_compared(id) or barred.has(@walk.pairs[id]) or not renamed.add(old_index) { continue }
 
+      spec earlier = @walk
       first_link = @walk.links.size
       @compare_constant(old_index, new_index)
       @walk.findings[id] = Finding { change: none, first_link, end_link: @walk.links.size }
+      proof findings_stay_true(earlier, @walk)
+      prove @walk.is_true(@walk.findings[id], earlier.pairs[id])
     }
   }
 }
 
 // Comparing a pair adds those that it leads to, so the list is its own queue.
 fn Walker.compare_new_pairs(edit self) {
+  spec old_image = (old @walk).old_image
+  spec new_image = (old @walk).new_image
+  proved require @walk.has_true_entries() and @walk.has_true_findings()
+  claim @walk.is_graph_of(old_image, new_image)
+
   while @walk.findings.size < @walk.pairs.size {
     // Adding pairs and links never spoils what was found for an earlier pair.
-    invariant @walk.has_true_entries() and @walk.has_true_findings()
+    invariant @walk.is_graph_of(old_image, new_image)
 
     spec earlier = @walk
     first_link = @walk.links.size
@@ -158,6 +182,8 @@ fn Walker.compare_new_pairs(edit self) {
 // Counts the links from this one on, and returns the pairs of variables that they lead to and that
 // are now in the lead.
 fn Walker.count_references(edit self, first_link: Size) -> List<u32> {
+  claim identical(@walk, old @walk)
+
   @reference_counts.grow_to(@walk.pairs.size, 0)
   @new_counts.grow_to(@walk.pairs.size, 0)
   var ids = List<u32>()
@@ -188,8 +214,21 @@ fn Walker.leads(self, id: Size) -> Bool {
 fn Walker.is_compared(self, id: Size) -> Bool { @walk.findings[id].change is none }
 
 fn Walker.find_disputed(self) -> BitSet {
+  claim settles_rivals(result, @walk.old_image, @walk.pairs)
+
   var disputed = BitSet.new()
   for id in 0..@walk.pairs.size {
+    invariant every other, pair in @walk.pairs {
+      if pair.old_place is :code(_) { not disputed.has(other) }
+    }
+
+    invariant every done, pair in @walk.pairs[..id] {
+      if lockstep.is_of_variables(@walk.old_image, pair) and not disputed.has(done) {
+        (pair.old_place, pair.new_place) is (:constant(from), :constant(to))
+          and @poll.has_lead(from, to)
+      }
+    }
+
     if @variables_in(id) is not none and not (@leads(id) and @is_compared(id)) { disputed.add(id) }
   }
 
@@ -401,6 +440,10 @@ fn Walk.is_change(self, link: Link) -> Bool {
 
 // Returns the instruction or the word for each of the pair's links that's a change.
 fn Walk.changed_links(self, id: Size) -> List<Change> {
+  claim if @pairs[id].old_place is :code(_) {
+    every change in result { change.is_in_block(@old_image, @pairs[id]) }
+  }
+
   (pair, links) = (@pairs[id], @links_of(id))
   if not links.any(link => @is_change(link)) { return [] }
 
@@ -408,7 +451,6 @@ fn Walk.changed_links(self, id: Size) -> List<Change> {
   if (pair.old_place, pair.new_place) is (:code(old_start), :code(new_start)) {
     var done = 0
     for address in old_start..@old_image.block_end(@old_image.block_at[old_start]) {
-      proof images.block_goes_on(@old_image, old_start, address)
       if @old_image.code[address].word is not :address(_) { continue }
       link = links.get(done) else break
       if @is_change(link) {
@@ -625,6 +667,9 @@ fn Walk.retrace(self, test_name: Str, touched: BitSet, edit seen: BitSet) -> Cha
   var pending: List<u32> = [entry]
   loop {
     invariant @is_under_way(Search { touched, seen, pending }, entry)
+    invariant @are_undisputed(pending) and every id: Int {
+      if seen.has(id) { not @disputed.has(id) }
+    }
 
     spec was = Search { touched, seen, pending }
     id = pending.pop() else break
@@ -657,11 +702,12 @@ fn Walk.search(
   edit pending: List<u32>,
 ) -> Change? {
   proved require @has_true_findings() and bits == touched.key() and id < @pairs.size
+  proved require @are_redirections(@redirections, @pairs.size) and @are_undisputed(pending)
   proved require if @pairs[id].old_place is :code(start) {
     touched.has(@old_image.unit_of(:instruction(start)))
   }
 
-  claim (old pending).is_prefix_of(pending)
+  claim (old pending).is_prefix_of(pending) and @are_undisputed(pending)
   claim match result {
     some(change) => change.is_in(@old_image, @new_image, touched)
     none => @is_searched(Search { touched, seen, pending }, id)
@@ -669,6 +715,11 @@ fn Walk.search(
 
   (pair, finding) = (@pairs[id], @findings[id])
   proof if (pair.old_place, finding.change) is (:code(start), some(:instruction(address, _))) {
+    images.block_goes_on(@old_image, start, address)
+  }
+
+  proof if (pair.old_place, @redirections.get(id))
+      is (:code(start), some(:instruction(address, _))) {
     images.block_goes_on(@old_image, start, address)
   }
 

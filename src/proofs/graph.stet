@@ -3,11 +3,60 @@ part of walk
 
 pub spec fn Walk.is_of(self, old_image: Image, new_image: Image) -> Bool {
   opaque
+  @is_graph_of(old_image, new_image)
+    and @findings.size == @pairs.size
+    and @has_true_disputes()
+    and @are_redirections(@redirections, @pairs.size)
+}
+
+spec fn Walk.is_graph_of(self, old_image: Image, new_image: Image) -> Bool {
   identical(@old_image, old_image)
     and identical(@new_image, new_image)
-    and @findings.size == @pairs.size
     and @has_true_entries()
     and @has_true_findings()
+}
+
+spec fn Walk.has_true_disputes(self) -> Bool { settles_rivals(@disputed, @old_image, @pairs) }
+
+// Whether no code is disputed, and at least one of any two rivals is.
+spec fn settles_rivals(disputed: BitSet, old_image: Image, pairs: [Pair]) -> Bool {
+  opaque
+  every id, pair in pairs {
+    if pair.old_place is :code(_) { not disputed.has(id) }
+  }
+    and every first in 0..pairs.size {
+      every second in 0..pairs.size {
+        if lockstep.are_rivals(old_image, pairs[first], pairs[second]) {
+          disputed.has(first) or disputed.has(second)
+        }
+      }
+    }
+}
+
+// Whether these have an instruction of each block that leads to a disputed pair, as far as `end`.
+spec fn Walk.are_redirections(self, found: Map<Size, Change>, end: Int) -> Bool {
+  every id, change in found {
+    @pairs.get(id) is some(pair) and change.is_in_block(@old_image, pair)
+  }
+    and every id in 0..end {
+      if @pairs.get(id) is some(pair) and pair.old_place is :code(_) and not found.has(id) {
+        @findings.get(id) is some(finding) and has_no_disputed_link(@links, finding, @disputed)
+      }
+    }
+}
+
+spec fn has_no_disputed_link(links: [Link], finding: Finding, disputed: BitSet) -> Bool {
+  finding.first_link <= finding.end_link <= links.size
+    and every link in links[finding.first_link..finding.end_link] {
+      if link is :leads_to(id, _) { not disputed.has(id) }
+    }
+}
+
+spec fn Change.is_in_block(self, old_image: Image, pair: Pair) -> Bool {
+  self is :instruction(address, _)
+    and pair.old_place is :code(start)
+    and start < old_image.code.size
+    and start <= address < old_image.end_of_block_at(start)
 }
 
 spec fn Walk.has_true_entries(self) -> Bool {

@@ -206,14 +206,17 @@ spec fn Walk.pairs_off(self, test_name: Str, touched: BitSet, ids: BitSet) -> Bo
     and @pairing(touched, ids).is_complete(old_entry, new_entry)
 }
 
-spec fn Walk.has_no_rivals_in(self, ids: BitSet) -> Bool {
-  lockstep.have_no_rivals(@old_image, pairs_in(@pairs, ids, @pairs.size))
+spec fn Walk.are_undisputed(self, ids: [u32]) -> Bool {
+  every id in ids { not @disputed.has(id) }
 }
 
 proof fn search_is_complete(walk: Walk, test_name: Str, search: Search) {
   require walk.is_of(walk.old_image, walk.new_image), search.pending.is_empty()
   require walk.entries.get(test_name) is some(entry) and walk.is_under_way(search, entry)
-  require walk.has_no_rivals_in(search.seen)
+  require every id: Int {
+    if search.seen.has(id) { not walk.disputed.has(id) }
+  }
+
   claim walk.pairs_off(test_name, search.touched, search.seen)
 
   prove walk.has_true_entries() and walk.has_true_findings()
