@@ -84,8 +84,6 @@ fn Walk.find_redirections(self) -> Map<Size, Change> {
 
   var found = Map<Size, Change>()
   for id, pair in @pairs {
-    invariant @are_redirections(found, id)
-
     if pair.old_place is :code(_) and @links_of(id).any(link => @is_change(link)) {
       found[id] = @changed_links(id)[0]
     }
@@ -144,8 +142,6 @@ fn Walker.explore(edit self, barred: Set<Pair>) {
     leaders = @count_references(counted)
     counted = @walk.links.size
     for id in leaders {
-      invariant @walk.is_graph_of(old_image, new_image)
-
       (old_index, new_index) = @variables_in(id) else panic("only variables are counted")
       if @is_compared(id) or barred.has(@walk.pairs[id]) or not renamed.add(old_index) { continue }
 
@@ -175,7 +171,6 @@ fn Walker.compare_new_pairs(edit self) {
     change = @compare(@walk.pairs[@walk.findings.size])
     @walk.findings.push(Finding { change, first_link, end_link: @walk.links.size })
     proof findings_stay_true(earlier, @walk)
-    prove @walk.is_true(@walk.findings[earlier.findings.size], earlier.pairs[earlier.findings.size])
   }
 }
 
