@@ -62,3 +62,26 @@ firmware 0 -1 -1 -1
 diff - out << 'END'
 t100: t100+1 was `store r1, r0, w601` and is now `store r1, r0, x65535`
 END
+
+# Writes two rings of variables, each of which holds the address of the next. Their names start with
+# $1, and the last test uses ring $2.
+rings() {
+  awk -v size=$((variables / 2)) -v prefix="$1" -v ring="$2" 'BEGIN {
+    for (i = 0; i < size; i++) {
+      print "var " prefix "a" i ": word " prefix "a" (i + 1) % size
+      print "var " prefix "b" i ": word " prefix "b" (i + 1) % size
+    }
+    for (t = 0; t < 2; t++) print "test t" t ": push " prefix "a0\n push " prefix "b0\n ret"
+    print "test edited: load r1, r0, " prefix ring "0\n ret"
+  }' > fw.s
+  "$PROGRAM" build fw.s fw.img
+}
+
+# Each renaming is found only by way of the one before it.
+rings old_ a
+cp fw.img before.img
+"$PROGRAM" record fw.img runs > out
+rings new_ b
+change='edited was `load r1, r0, old_a0` and is now `load r1, r0, new_b0`'
+[ "$("$PROGRAM" diff before.img fw.img)" = "$change" ]
+[ "$("$PROGRAM" select fw.img runs)" = "edited: $change" ]
