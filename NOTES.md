@@ -8,6 +8,10 @@
 - **Does a line that goes to or from a variable which keeps its name count against a renaming?** It's
   taken not to, as `diff` never counted it. That line has changed, but one line that goes from `a` to
   `x` is a renaming however many go from `a` to a variable that was there before.
+- **May a line's edit make a first value's address count as changed?** If `p` holds the address of
+  `a`, now `x`, and the only line that names `a` goes to `y`, that's a tie. The rule for a renaming
+  then makes both a change, so `p[0] was a and is now x` is reported. Rule 17 is taken to allow that,
+  since the word does name a variable that isn't a renaming.
 
 ## Rules that must always hold
 1. A test that would come to a changed or added instruction, or that read a changed constant or

@@ -29,7 +29,7 @@ Build it with `stet release -o out/rerun`, and put out/ on your PATH. Then:
 | `select IMAGE HISTORY` | Lists the tests to rerun, and why. `--names` leaves out why. The total goes to standard error. |
 | `record IMAGE HISTORY [TEST...]` | Runs those tests, or the named ones, or `--all`, and records what they touch. The records of tests that no change affects are carried to the new build. `--max-steps N` limits each run, by default to 100 million instructions. |
 | `show HISTORY TEST` | Lists the blocks that a test ran, and the words that it read or wrote. |
-| `diff OLD NEW` | Lists the first differences between two images that any test could reach. |
+| `diff OLD NEW` | Lists the first differences between two images that any test could reach, each line once. |
 
 A history holds a compressed bit set for each test, and the image that they belong to, so the old
 build needn't be kept. The exit code is 1 if `record` leaves a test failing, and 2 if a command
@@ -86,8 +86,7 @@ Proved, for calls that don't panic:
 - Such a test also loads and stores the same words of each variable, under the same name or a new one.
   A new name is one that the old build didn't have, in place of one that's gone. So a test that stored
   to a word that's gone is selected.
-- Such a test never uses two variables where it used one, or one where it used two. This is about each
-  test alone: one that uses just one part of a parted variable may be left out.
+- Such a test never uses two variables where it used one, or one where it used two.
 - The selection includes every test that has no record.
 - A run that passes or fails follows the machine's rules, and leaves a true record. So it starts from
   each variable's first values, whatever other tests have stored.
@@ -112,9 +111,9 @@ Where the proofs stop:
 - Where a line now names another label or constant, they cover only the tests that would run or read
   something different. That a branch's new target counts even if it isn't taken, or is a twin of the
   old one, is only tested.
-- They can't tell a renaming from an edit that looks like one, with the old name gone and a new one in
-  its place. If `a` and `b` are both renamed, a line that goes from `a` to `b`'s new name in that build
-  may select nothing. A test that's left out still ends as before.
+- They take any old name that's gone, with a new one in its place, as a renaming, and judge each test
+  alone. The rule that counts which variables go together is only tested. So is that any other line
+  which goes from one such variable to another selects its tests.
 - They start from a decoded image and history, and end before anything is printed or encoded. The
   assembler, the file formats, the reports, the exit codes, `show` and `diff` are only tested. So is
   that `record` runs the tests that `select` lists.
@@ -133,8 +132,8 @@ lays its variables out anew, with one that nothing names, and in a series it oft
 - Over such a series, replacing, removing or adding words selects exactly the recorded tests that read
   a changed one or stored to one that's gone. Swapping two variables' names, or turning a variable into
   a constant or back, selects exactly those that ran a line or read a word that names one.
-- Parting and joining variables under new names selects exactly the recorded tests that meet two for
-  one, or another first value, and `diff` has each reason.
+- Parting and joining variables under new names selects exactly the recorded tests that ran a line or
+  read a word that isn't a renaming, or read another first value, and `diff` has each reason.
 - Of several added lines that don't alter a test's path, the one that's named is one that it comes to.
 - Moving and renaming everything selects no test that has a record, and `diff` lists nothing.
 - When lines or words are replaced, or constants or variables grow or shrink, `diff` has the first
@@ -143,11 +142,17 @@ lays its variables out anew, with one that nothing names, and in a series it oft
   carried record has all that a fresh one would.
 
 Also tested: that parting up to 100 labels which shared a routine selects just the tests whose code
-changed, each under its own label; that a damaged file is refused; that an older history still opens;
-that tests which run at the same time don't see each other's stores;
-and that a history survives a kill, a power cut or a second `record` at the same time.
+changed, each under its own label; that 100,000 tests which share bodies don't stall `select` or
+`diff`; that a damaged file is refused; that an older history still opens; that tests which run at
+the same time don't see each other's stores; and that a history survives a kill, a power cut or a
+second `record` at the same time.
 
 Tested on generated files and sources, and not proved:
+- With renamed variables that hold each other's addresses, `diff` and `select` give exactly the lines
+  that the rule for a renaming does (src/renaming.tests). Where the addresses go in circles, that's
+  tested only for edits to instructions, with more lines for each renaming than against it.
+- `diff` prints each line once, where it first comes.
+- Thousands of variables or constants, of several shapes, don't use up the limit on comparing.
 - `build` replaces no source and no history, even one that `record` is creating at that moment.
   NOTES.md has the one exception, a source with a mistake in it that starts with `RRI1`.
 - A command that refuses its input changes no file.
