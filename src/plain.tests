@@ -299,6 +299,11 @@ fn Line.is_like(self, other: Line) -> Bool {
   }
 }
 
+pub fn Program.is_like_next(self, id: Int) -> Bool {
+  lines = @routines.flatten()
+  lines.find_where(line => line.id == id) is some(at) and lines[at].is_like(lines[at + 1])
+}
+
 // Removes a line that's unlike the next, and returns its id.
 pub fn Program.remove_line(edit self, edit rng: Rng) -> Int {
   loop {

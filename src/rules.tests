@@ -272,8 +272,9 @@ fn Project.check(edit self, kind: Edit) -> Int {
   }
 
   // Variables are renamed in the same build. With two, a word that went from one to the other would
-  // look like a renaming, and so would names that were swapped.
-  if kind is :edit_words {
+  // count for or against a renaming, and so would names that were swapped, or a line that's added
+  // in the place of one like it.
+  if kind is :edit_words or (kind is :add_line and @program.is_like_next(original.next_id)) {
     @program.rename_variables(edit @rng, limit: 1)
   } else if kind is not :redeclare and @rng.below(2) == 0 {
     @program.rename_variables(edit @rng)
