@@ -934,3 +934,83 @@ test "edits that are made along with renamings are each selected and listed, as 
       == printed(["ran left_side (3 instructions)", "read both[0]", "wrote both[0]"])
   })
 }
+
+const borderline_old: Str = embed "../test/programs/borderline_old.s"
+const borderline_new: Str = embed "../test/programs/borderline_new.s"
+
+// An added line ties with the renamings of `a` and `b`, and an edited line with the address of `d`
+// in a first value. Two lines that go to a variable which keeps its name leave `c` a renaming.
+test "renamings that tie select their users, who stay selected until they're recorded"
+    with scenarios {
+  with_tool(() => {
+    expect diff_of(borderline_old, borderline_new) == printed([
+      "added was `push a` and is now `push y`",
+      "added+1 was `ret` and is now `push x`",
+      "uses_a was `push a` and is now `push x`",
+      "uses_b was `push b` and is now `push y`",
+      "leaves was `push c` and is now `push spare`",
+      "leaves_too was `push c` and is now `push spare`",
+      "line was `push d` and is now `push v`",
+      "k[1] was past the end and is now 2",
+      "p[0] was d and is now w",
+      "test before is gone",
+      "test after is new",
+    ])
+
+    expect run_command("record old.img runs --max-steps 100") == printed(
+      [
+        "added: passed",
+        "uses_a: passed",
+        "uses_b: passed",
+        "renamed: passed",
+        "leaves: passed",
+        "leaves_too: passed",
+        "holds: passed",
+        "line: passed",
+        "fails: failed at fails: expected 1, but found 0",
+        "spins: didn't end within --max-steps",
+        "before: passed",
+        "table: passed",
+        "ran 12 of 12 tests, 2 failing",
+      ],
+      1,
+    )
+
+    lines = printed([
+      "added: added was `push a` and is now `push y`",
+      "uses_a: uses_a was `push a` and is now `push x`",
+      "uses_b: uses_b was `push b` and is now `push y`",
+      "leaves: leaves was `push c` and is now `push spare`",
+      "leaves_too: leaves_too was `push c` and is now `push spare`",
+      "holds: p[0] was d and is now w",
+      "line: line was `push d` and is now `push v`",
+      "spins: no recorded run",
+      "after: no recorded run",
+    ])
+    left_out = "and left out 1 that would fail as before"
+    expect run_command("select fw.img runs")
+      == CommandResult { ..lines, stderr: "selected 9 of 12 tests, {left_out}\n" }
+
+    expect run_command("record fw.img runs renamed uses_a")
+      == printed(["uses_a: passed", "renamed: passed", "ran 2 of 2 tests, 0 failing"])
+    names = printed(["added", "uses_b", "leaves", "leaves_too", "holds", "line", "spins", "after"])
+    expect run_command("select fw.img runs --names")
+      == CommandResult { ..names, stderr: "selected 8 of 12 tests, {left_out}\n" }
+
+    expect run_command("record fw.img runs --max-steps 100") == printed(
+      [
+        "added: passed",
+        "uses_b: passed",
+        "leaves: passed",
+        "leaves_too: passed",
+        "holds: passed",
+        "line: passed",
+        "fails: failed on its last run, and nothing that it touched has changed",
+        "spins: didn't end within --max-steps",
+        "after: passed",
+        "ran 8 of 12 tests, 2 failing",
+      ],
+      1,
+    )
+  })
+}
