@@ -1,0 +1,322 @@
+// Builds the graph, by comparing each pair that the tests' entries lead to.
+part of walk
+
+// A place usually has one partner, or one for each label that shared it. But repetitive code could
+// pair every place with every other. So once the walk has compared this many times what the images
+// hold, it calls a place's partners changes after this many. That keeps it linear, and can only
+// select more tests. Variables count neither for the limit nor against it, since each is compared
+// once, and making room for one mustn't change what's selected. This also limits how often the walk
+// starts again to settle the renamings.
+const max_passes = 16
+
+// What's only needed while the graph is built.
+type Walker {
+  walk: Walk,
+  matcher: Matcher,
+  poll: Poll,
+  reference_counts: List<Int> = [],  // for each pair, as of the last round
+  new_counts: List<Int> = [],        // and what this round adds
+  pair_ids: Map<Pair, u32> = Map(),
+  partner_counts: Map<Place, Int> = Map(),
+  allowance: Int,  // goes down by one for each pair, instruction or word, but not a variable's
+}
+  claim @matcher.is_of(@walk.old_image, @walk.new_image)
+  claim every pair, id in @pair_ids { @walk.pairs.get(id) == pair }
+
+pub fn Walk.new(old_image: Image, new_image: Image) -> Walk {
+  claim result.is_of(old_image, new_image)
+
+  var walk = settled_walk(old_image, new_image)
+  walk.redirections = walk.find_redirections()
+  walk
+}
+
+fn Walk.find_redirections(self) -> Map<Size, Change> {
+  claim @are_redirections(result, @pairs.size)
+
+  var found = Map<Size, Change>()
+  for id, pair in @pairs {
+    if pair.old_place is :code(_) and @links_of(id).any(link => @is_change(link)) {
+      found[id] = @changed_links(id)[0]
+    }
+  }
+
+  found
+}
+
+// A renamed variable's words can hold addresses, which count for or against other renamings. If
+// they overturn one whose own words have been counted, the walk starts again, and bars the pairs
+// that lost. A renaming that its own words overturn goes round in circles, and stays disputed.
+fn settled_walk(old_image: Image, new_image: Image) -> Walk {
+  claim result.is_graph_of(old_image, new_image) and result.findings.size == result.pairs.size
+  claim result.has_true_disputes()
+
+  var barred = Set<Pair>(), tried = List<Set<Pair>>()
+  loop {
+    var walker = Walker {
+      walk: Walk { old_image, new_image },
+      matcher: Matcher(old_image, new_image),
+      poll: Poll(old_image, new_image),
+      allowance: max_passes * (old_image.size() + new_image.size()),
+    }
+
+    walker.explore(barred)
+    walker.walk.disputed = walker.find_disputed()
+    disputed = walker.walk.disputed.list()
+    is_settled = not disputed.any(id => walker.leads(id) or walker.is_compared(id))
+    if is_settled { return take walker.walk }
+
+    tried.push(barred)
+    barred = Set.of(disputed.filter(id => not walker.leads(id)).map(id => walker.walk.pairs[id]))
+    if tried.has(barred) or tried.size == max_passes { return take walker.walk }
+  }
+}
+
+// Builds the graph in rounds. Each counts all the references that it can reach, and then compares
+// the words of the pairs of variables that have come to lead, at most one for each old variable.
+fn Walker.explore(edit self, barred: Set<Pair>) {
+  spec old_image = (old @walk).old_image
+  spec new_image = (old @walk).new_image
+  proved require @walk.entries.is_empty() and @walk.findings.is_empty()
+  claim @walk.is_graph_of(old_image, new_image) and @walk.findings.size == @walk.pairs.size
+
+  for label in @walk.new_image.tests() {
+    old_entry = @walk.old_image.test_entry(label.name) else continue
+    id = @pair_id(:code(old_entry), :code(label.address))
+    @walk.entries[label.name] = id
+  }
+
+  var renamed = BitSet.new(), counted = 0
+  while counted < @walk.links.size or @walk.findings.size < @walk.pairs.size {
+    invariant @walk.is_graph_of(old_image, new_image)
+
+    @compare_new_pairs()
+    leaders = @count_references(counted)
+    counted = @walk.links.size
+    for id in leaders {
+      (old_index, new_index) = @variables_in(id) else panic("only variables are counted")
+      if @is_compared(id) or barred.has(@walk.pairs[id]) or not renamed.add(old_index) { continue }
+
+      spec earlier = @walk
+      first_link = @walk.links.size
+      @compare_constant(old_index, new_index)
+      @walk.findings[id] = Finding { change: none, first_link, end_link: @walk.links.size }
+      proof findings_stay_true(earlier, @walk)
+      prove @walk.is_true(@walk.findings[id], earlier.pairs[id])
+    }
+  }
+}
+
+// Comparing a pair adds those that it leads to, so the list is its own queue.
+fn Walker.compare_new_pairs(edit self) {
+  spec old_image = (old @walk).old_image
+  spec new_image = (old @walk).new_image
+  proved require @walk.has_true_entries() and @walk.has_true_findings()
+  claim @walk.is_graph_of(old_image, new_image)
+
+  while @walk.findings.size < @walk.pairs.size {
+    // Adding pairs and links never spoils what was found for an earlier pair.
+    invariant @walk.is_graph_of(old_image, new_image)
+
+    spec earlier = @walk
+    first_link = @walk.links.size
+    change = @compare(@walk.pairs[@walk.findings.size])
+    @walk.findings.push(Finding { change, first_link, end_link: @walk.links.size })
+    proof findings_stay_true(earlier, @walk)
+  }
+}
+
+// Counts the links from this one on, and returns the pairs of variables that they lead to and that
+// are now in the lead.
+fn Walker.count_references(edit self, first_link: Size) -> List<u32> {
+  claim identical(@walk, old @walk)
+
+  @reference_counts.grow_to(@walk.pairs.size, 0)
+  @new_counts.grow_to(@walk.pairs.size, 0)
+  var ids = List<u32>()
+  for link in @walk.links[first_link..] {
+    :leads_to(id, _) = link else continue
+    if @new_counts[id] == 0 { ids.push(id) }
+    @new_counts[id] += 1
+  }
+
+  for id in ids {
+    @reference_counts[id] += replace(edit @new_counts[id], 0)
+    (old_index, new_index) = @variables_in(id) else continue
+    @poll.raise(old_index, new_index, @reference_counts[id])
+  }
+
+  ids.filter(id => @leads(id))
+}
+
+fn Walker.variables_in(self, id: Size) -> (u32, u32)? {
+  renaming.variables_of(@walk.old_image, @walk.pairs[id])
+}
+
+fn Walker.leads(self, id: Size) -> Bool {
+  @variables_in(id) is some((old_index, new_index)) and @poll.has_lead(old_index, new_index)
+}
+
+// For a pair of variables.
+fn Walker.is_compared(self, id: Size) -> Bool { @walk.findings[id].change is none }
+
+fn Walker.find_disputed(self) -> BitSet {
+  claim settles_rivals(result, @walk.old_image, @walk.pairs)
+
+  var disputed = BitSet.new()
+  for id in 0..@walk.pairs.size {
+    invariant every other, pair in @walk.pairs {
+      if pair.old_place is :code(_) { not disputed.has(other) }
+    }
+
+    invariant every done, pair in @walk.pairs[..id] {
+      if lockstep.is_of_variables(@walk.old_image, pair) and not disputed.has(done) {
+        (pair.old_place, pair.new_place) is (:constant(from), :constant(to))
+          and @poll.has_lead(from, to)
+      }
+    }
+
+    if @variables_in(id) is not none and not (@leads(id) and @is_compared(id)) { disputed.add(id) }
+  }
+
+  disputed
+}
+
+fn Walker.pair_id(edit self, old_place: Place, new_place: Place) -> u32 {
+  claim @walk.extends(old @walk) and @walk.links == old @walk.links
+  claim @walk.pairs.get(result) == Pair { old_place, new_place }
+
+  pair = Pair { old_place, new_place }
+  id = @pair_ids.get_or_insert(pair, u32(@walk.pairs.size))
+  if id == @walk.pairs.size { @walk.pairs.push(pair) }
+  id
+}
+
+// Adds the pair's links, and returns any change that ends the walk there.
+fn Walker.compare(edit self, pair: Pair) -> Change? {
+  claim @walk.extends(old @walk)
+  claim @walk.is_true(
+    Finding { change: result, first_link: old @walk.links.size, end_link: @walk.links.size },
+    pair,
+  )
+
+  if renaming.variables_of(@walk.old_image, pair) is some((old_index, new_index)) {
+    // A new name counts as one partner too many, until it's seen to lead.
+    if @walk.old_image.constants[old_index].name != @walk.new_image.constants[new_index].name {
+      return :split(pair.old_place)
+    }
+
+    @compare_constant(old_index, new_index)
+    return none
+  }
+
+  @partner_counts.increment(pair.old_place)
+  if @allowance <= 0 and @partner_counts[pair.old_place] > max_passes {
+    return :split(pair.old_place)
+  }
+
+  @allowance -= 1
+  match (pair.old_place, pair.new_place) {
+    (:code(old_start), :code(new_start)) => @compare_block(old_start, new_start)
+    (:constant(old_index), :constant(new_index)) => {
+      @allowance -= @walk.old_image.constants[old_index].words.size
+      @compare_constant(old_index, new_index)
+      none
+    }
+    else => panic("code is only paired with code, and a constant with a constant")
+  }
+}
+
+// The new code is read straight on, wherever its own blocks end.
+fn Walker.compare_block(edit self, old_start: u32, new_start: u32) -> Change? {
+  spec first_link = (old @walk).links.size
+  claim @walk.extends(old @walk)
+  claim @walk.is_true(
+    Finding { change: result, first_link, end_link: @walk.links.size },
+    Pair { old_place: :code(old_start), new_place: :code(new_start) },
+  )
+
+  old_image = @walk.old_image
+  old_end = old_image.block_end(old_image.block_at[old_start])
+  old_code = old_image.code[old_start..old_end]
+  new_code = @walk.new_image.code[new_start..]
+  difference = @matcher.first_difference(old_code, new_code)
+  matched = difference else old_code.size
+  @allowance -= matched
+  for offset, instruction in old_code[..matched] {
+    // Each address before `offset` has a link to the pair that it leads to.
+    invariant @walk.extends(old @walk)
+      and @walk.explains_start(first_link, old_start, new_start, offset)
+
+    spec earlier = @walk
+    if instruction.word is :address(_) {
+      @add_link(instruction.word, new_code[offset].word, old_image.address_edge(old_start + offset))
+    }
+
+    proof start_stays_explained(earlier, @walk, first_link, old_start, new_start, offset)
+  }
+
+  if difference is some(offset) {
+    return :instruction(old_start + u32(offset), new_start + u32(offset))
+  }
+
+  if old_code[old_code.size - 1].op.flow is not :leaves {
+    spec earlier = @walk
+    id = @pair_id(:code(old_end), :code(new_start + u32(old_code.size)))
+    @walk.links.push(:leads_to(id, old_image.onward_edge(old_end - 1)))
+    proof start_stays_explained(earlier, @walk, first_link, old_start, new_start, old_code.size)
+  }
+
+  none
+}
+
+// Words that have been added at the end select nothing, since a run that reaches past the end has
+// no record.
+fn Walker.compare_constant(edit self, old_index: u32, new_index: u32) {
+  spec first_link = (old @walk).links.size
+  claim @walk.extends(old @walk)
+  claim explains(@walk.old_image, @walk.new_image, @walk.pairs, @walk.links[first_link..], Pair {
+    old_place: :constant(old_index),
+    new_place: :constant(new_index),
+  })
+
+  new_words = @walk.new_image.constants[new_index].words
+  old_constant = @walk.old_image.constants[old_index]
+  for offset, was in old_constant.words {
+    invariant @walk.extends(old @walk) and @walk.links.size == first_link + offset
+    invariant every at in 0..offset {
+      explains_word(
+        @walk.old_image,
+        @walk.new_image,
+        @walk.pairs,
+        @walk.links[first_link + at],
+        old_index,
+        new_index,
+        at,
+      )
+    }
+
+    if new_words.get(offset) is some(now) and @matcher.is_same_word(was, now) {
+      @add_link(was, now, @walk.old_image.word_edge(old_index, offset))
+    } else {
+      @walk.links.push(:differs)
+    }
+  }
+}
+
+// Adds the link for two words that match.
+fn Walker.add_link(edit self, was: Word, now: Word, edge: u32?) {
+  claim @walk.extends(old @walk) and @walk.links.size == old @walk.links.size + 1
+  claim if (was, now) is (:address(old_place), :address(new_place)) {
+    @walk.links.last() is some(:leads_to(id, unit))
+      and unit == edge
+      and @walk.pairs.get(id) == Pair { old_place, new_place }
+  }
+
+  link: Link = match (was, now) {
+    (:address(from), :address(to)) => :leads_to(@pair_id(from, to), edge)
+    else => :same
+  }
+
+  @walk.links.push(link)
+}
