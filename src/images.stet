@@ -362,6 +362,10 @@ pub fn Image.has_tests(self) -> Bool { @labels.any(label => label.is_test) }
 
 pub fn Image.test_entry(self, name: Str) -> u32? { try @test_entries.get(name) }
 
+pub fn Image.is_variable_at(self, place: Place) -> Bool {
+  place is :constant(index) and @constants[index].is_variable
+}
+
 // Returns how many instructions and words it holds, apart from those of variables. An empty
 // constant counts as one.
 pub fn Image.size(self) -> Int {

@@ -25,17 +25,13 @@ pub fn Matcher.new(old_image: Image, new_image: Image) -> Matcher {
   var matcher = Matcher { old_image, new_image }
   for name, old_place in old_image.places {
     new_place = new_image.places.get(name) else continue
-    if is_variable(old_image, old_place) and is_variable(new_image, new_place) { continue }
+    if old_image.is_variable_at(old_place) and new_image.is_variable_at(new_place) { continue }
     matcher.namesakes.add((old_place, new_place))
     matcher.old_kept.add(old_place)
     matcher.new_kept.add(new_place)
   }
 
   matcher
-}
-
-fn is_variable(image: Image, place: Place) -> Bool {
-  place is :constant(index) and image.constants[index].is_variable
 }
 
 // Returns true if a reference to one thing has become a reference to another, even to a twin of it.

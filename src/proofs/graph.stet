@@ -16,21 +16,8 @@ spec fn Walk.is_graph_of(self, old_image: Image, new_image: Image) -> Bool {
     and @has_true_findings()
 }
 
-spec fn Walk.has_true_disputes(self) -> Bool { settles_rivals(@disputed, @old_image, @pairs) }
-
-// Whether no code is disputed, and at least one of any two rivals is.
-spec fn settles_rivals(disputed: BitSet, old_image: Image, pairs: [Pair]) -> Bool {
-  opaque
-  every id, pair in pairs {
-    if pair.old_place is :code(_) { not disputed.has(id) }
-  }
-    and every first in 0..pairs.size {
-      every second in 0..pairs.size {
-        if lockstep.are_rivals(old_image, pairs[first], pairs[second]) {
-          disputed.has(first) or disputed.has(second)
-        }
-      }
-    }
+spec fn Walk.has_true_disputes(self) -> Bool {
+  renaming.settles_rivals(@disputed, @old_image, @pairs)
 }
 
 // Whether these have an instruction of each block that leads to a disputed pair, as far as `end`.

@@ -5,18 +5,16 @@ part of walk
 // pair every place with every other. So once the walk has compared this many times what the images
 // hold, it calls a place's partners changes after this many. That keeps it linear, and can only
 // select more tests. Variables count neither for the limit nor against it, since each is compared
-// once, and making room for one mustn't change what's selected. This also limits how often the walk
-// starts again to settle the renamings.
+// once, and making room for one mustn't change what's selected.
 const max_passes = 16
 
 // What's only needed while the graph is built.
 type Walker {
   walk: Walk,
   matcher: Matcher,
-  poll: Poll,
-  reference_counts: List<Int> = [],  // for each pair, as of the last round
-  new_counts: List<Int> = [],        // and what this round adds
   pair_ids: Map<Pair, u32> = Map(),
+  // for each link to variables that the poll hasn't counted, their pair
+  references: List<u32> = [],
   partner_counts: Map<Place, Int> = Map(),
   allowance: Int,  // goes down by one for each pair, instruction or word, but not a variable's
 }
@@ -44,41 +42,36 @@ fn Walk.find_redirections(self) -> Map<Size, Change> {
   found
 }
 
-// A renamed variable's words can hold addresses, which count for or against other renamings. If
-// they overturn one whose own words have been counted, the walk starts again, and bars the pairs
-// that lost. A renaming that its own words overturn goes round in circles, and stays disputed.
+// Walks the images as many times as the poll needs to settle the renamings, which is usually once.
 fn settled_walk(old_image: Image, new_image: Image) -> Walk {
   claim result.is_graph_of(old_image, new_image) and result.findings.size == result.pairs.size
   claim result.has_true_disputes()
 
-  var barred = Set<Pair>(), tried = List<Set<Pair>>()
+  var poll = Poll(old_image, new_image)
   loop {
+    invariant identical(poll.old_image, old_image)
+
     var walker = Walker {
       walk: Walk { old_image, new_image },
       matcher: Matcher(old_image, new_image),
-      poll: Poll(old_image, new_image),
       allowance: max_passes * (old_image.size() + new_image.size()),
     }
 
-    walker.explore(barred)
-    walker.walk.disputed = walker.find_disputed()
-    disputed = walker.walk.disputed.list()
-    is_settled = not disputed.any(id => walker.leads(id) or walker.is_compared(id))
-    if is_settled { return take walker.walk }
-
-    tried.push(barred)
-    barred = Set.of(disputed.filter(id => not walker.leads(id)).map(id => walker.walk.pairs[id]))
-    if tried.has(barred) or tried.size == max_passes { return take walker.walk }
+    walker.explore(edit poll)
+    var walk = take walker.walk
+    walk.disputed = poll.disputed(walk.pairs)
+    if not poll.start_again(walk.pairs, walk.disputed) { return walk }
   }
 }
 
-// Builds the graph in rounds. Each counts all the references that it can reach, and then compares
-// the words of the pairs of variables that have come to lead, at most one for each old variable.
-fn Walker.explore(edit self, barred: Set<Pair>) {
+// Builds the graph in rounds. Each goes as far as it can, and gives the poll the references that it
+// found. The next starts from the words of the renamed variables that the poll accepts.
+fn Walker.explore(edit self, edit poll: Poll) {
   spec old_image = (old @walk).old_image
   spec new_image = (old @walk).new_image
   proved require @walk.entries.is_empty() and @walk.findings.is_empty()
   claim @walk.is_graph_of(old_image, new_image) and @walk.findings.size == @walk.pairs.size
+  claim identical(poll.old_image, (old poll).old_image)
 
   for label in @walk.new_image.tests() {
     old_entry = @walk.old_image.test_entry(label.name) else continue
@@ -86,16 +79,12 @@ fn Walker.explore(edit self, barred: Set<Pair>) {
     @walk.entries[label.name] = id
   }
 
-  var renamed = BitSet.new(), counted = 0
-  while counted < @walk.links.size or @walk.findings.size < @walk.pairs.size {
+  while not @references.is_empty() or @walk.findings.size < @walk.pairs.size {
     invariant @walk.is_graph_of(old_image, new_image)
 
     @compare_new_pairs()
-    leaders = @count_references(counted)
-    counted = @walk.links.size
-    for id in leaders {
-      (old_index, new_index) = @variables_in(id) else panic("only variables are counted")
-      if @is_compared(id) or barred.has(@walk.pairs[id]) or not renamed.add(old_index) { continue }
+    for id in poll.count_round(@walk.pairs, @references.take()) {
+      (old_index, new_index) = renaming.indexes_of(@walk.pairs[id])
 
       spec earlier = @walk
       first_link = @walk.links.size
@@ -126,62 +115,6 @@ fn Walker.compare_new_pairs(edit self) {
   }
 }
 
-// Counts the links from this one on, and returns the pairs of variables that they lead to and that
-// are now in the lead.
-fn Walker.count_references(edit self, first_link: Size) -> List<u32> {
-  claim identical(@walk, old @walk)
-
-  @reference_counts.grow_to(@walk.pairs.size, 0)
-  @new_counts.grow_to(@walk.pairs.size, 0)
-  var ids = List<u32>()
-  for link in @walk.links[first_link..] {
-    :leads_to(id, _) = link else continue
-    if @new_counts[id] == 0 { ids.push(id) }
-    @new_counts[id] += 1
-  }
-
-  for id in ids {
-    @reference_counts[id] += replace(edit @new_counts[id], 0)
-    (old_index, new_index) = @variables_in(id) else continue
-    @poll.raise(old_index, new_index, @reference_counts[id])
-  }
-
-  ids.filter(id => @leads(id))
-}
-
-fn Walker.variables_in(self, id: Size) -> (u32, u32)? {
-  renaming.variables_of(@walk.old_image, @walk.pairs[id])
-}
-
-fn Walker.leads(self, id: Size) -> Bool {
-  @variables_in(id) is some((old_index, new_index)) and @poll.has_lead(old_index, new_index)
-}
-
-// For a pair of variables.
-fn Walker.is_compared(self, id: Size) -> Bool { @walk.findings[id].change is none }
-
-fn Walker.find_disputed(self) -> BitSet {
-  claim settles_rivals(result, @walk.old_image, @walk.pairs)
-
-  var disputed = BitSet.new()
-  for id in 0..@walk.pairs.size {
-    invariant every other, pair in @walk.pairs {
-      if pair.old_place is :code(_) { not disputed.has(other) }
-    }
-
-    invariant every done, pair in @walk.pairs[..id] {
-      if lockstep.is_of_variables(@walk.old_image, pair) and not disputed.has(done) {
-        (pair.old_place, pair.new_place) is (:constant(from), :constant(to))
-          and @poll.has_lead(from, to)
-      }
-    }
-
-    if @variables_in(id) is not none and not (@leads(id) and @is_compared(id)) { disputed.add(id) }
-  }
-
-  disputed
-}
-
 fn Walker.pair_id(edit self, old_place: Place, new_place: Place) -> u32 {
   claim @walk.extends(old @walk) and @walk.links == old @walk.links
   claim @walk.pairs.get(result) == Pair { old_place, new_place }
@@ -202,7 +135,7 @@ fn Walker.compare(edit self, pair: Pair) -> Change? {
 
   if renaming.variables_of(@walk.old_image, pair) is some((old_index, new_index)) {
     // A new name counts as one partner too many, until it's seen to lead.
-    if @walk.old_image.constants[old_index].name != @walk.new_image.constants[new_index].name {
+    if not renaming.keeps_name(@walk.old_image, old_index, @walk.new_image, new_index) {
       return :split(pair.old_place)
     }
 
@@ -313,10 +246,11 @@ fn Walker.add_link(edit self, was: Word, now: Word, edge: u32?) {
       and @walk.pairs.get(id) == Pair { old_place, new_place }
   }
 
-  link: Link = match (was, now) {
-    (:address(from), :address(to)) => :leads_to(@pair_id(from, to), edge)
-    else => :same
+  if (was, now) is (:address(from), :address(to)) {
+    id = @pair_id(from, to)
+    @walk.links.push(:leads_to(id, edge))
+    if @walk.old_image.is_variable_at(from) { @references.push(id) }
+  } else {
+    @walk.links.push(:same)
   }
-
-  @walk.links.push(link)
 }
