@@ -37,9 +37,15 @@ pub type Change =
 // of a constant, or for a block that always runs on into the next.
 type Link = same | differs | leads_to(pair: u32, edge: u32?)
 
-// What comparing a pair found. A block has a link for each address before its change, and with no
-// change, then one for the block after it. A constant has a link for each word, unless it's split.
-type Finding { change: Change?, first_link: Size, end_link: Size }
+// How far a pair has been compared.
+type Verdict =
+  | compared
+  | stopped(Change)  // at a block's first changed instruction, or before a place that's split
+  | postponed        // for variables with different names, until the poll accepts them
+
+// What comparing a pair found. A block has a link for each address before it stopped, and if it
+// didn't, then one for the block after it. A constant that's compared has a link for each word.
+type Finding { verdict: Verdict, first_link: Size, end_link: Size }
 
 pub type Walk {
   pub readonly old_image: read Image,

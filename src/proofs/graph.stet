@@ -60,14 +60,15 @@ spec fn Walk.has_true_findings(self) -> Bool {
 
 spec fn Walk.is_true(self, finding: Finding, pair: Pair) -> Bool {
   opaque
-  finding.first_link <= finding.end_link <= @links.size and match finding.change {
-    none =>
+  finding.first_link <= finding.end_link <= @links.size and match finding.verdict {
+    :compared =>
       explains(@old_image, @new_image, @pairs, @links[finding.first_link..finding.end_link], pair)
-    some(:instruction(address, _)) => pair.old_place is :code(start)
+    :stopped(:instruction(address, _)) => pair.old_place is :code(start)
       and start < @old_image.code.size
       and start <= address < @old_image.end_of_block_at(start)
-    some(:split(place)) => place == pair.old_place
-    some(:word(_, _, _)) => false
+    :stopped(:split(place)) => place == pair.old_place
+    :stopped(:word(_, _, _)) => false
+    :postponed => true
   }
 }
 
@@ -213,7 +214,7 @@ proof fn findings_stay_true(earlier: Walk, walk: Walk) {
   claim every id, finding in earlier.findings { walk.is_true(finding, walk.pairs[id]) }
 
   prove every id, finding in earlier.findings { walk.is_true(finding, walk.pairs[id]) } by {
-    if finding.change is none {
+    if finding.verdict is :compared {
       links = earlier.links[finding.first_link..finding.end_link]
       stays_explained(
         walk.old_image,

@@ -53,7 +53,7 @@ spec fn Walk.is_searched(self, search: Search, id: Int) -> Bool {
   opaque
   finding = @findings.get(id) else return false
   pair = @pairs.get(id) else return false
-  finding.change is none
+  finding.verdict is :compared
     and keeps_stores(@old_image, @new_image, search.touched, pair)
     and finding.first_link <= finding.end_link <= @links.size
     and every offset, link in @links[finding.first_link..finding.end_link] {

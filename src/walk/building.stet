@@ -89,7 +89,7 @@ fn Walker.explore(edit self, edit poll: Poll) {
       spec earlier = @walk
       first_link = @walk.links.size
       @compare_constant(old_index, new_index)
-      @walk.findings[id] = Finding { change: none, first_link, end_link: @walk.links.size }
+      @walk.findings[id] = Finding { verdict: :compared, first_link, end_link: @walk.links.size }
       proof findings_stay_true(earlier, @walk)
       prove @walk.is_true(@walk.findings[id], earlier.pairs[id])
     }
@@ -109,8 +109,8 @@ fn Walker.compare_new_pairs(edit self) {
 
     spec earlier = @walk
     first_link = @walk.links.size
-    change = @compare(@walk.pairs[@walk.findings.size])
-    @walk.findings.push(Finding { change, first_link, end_link: @walk.links.size })
+    verdict = @compare(@walk.pairs[@walk.findings.size])
+    @walk.findings.push(Finding { verdict, first_link, end_link: @walk.links.size })
     proof findings_stay_true(earlier, @walk)
   }
 }
@@ -125,27 +125,26 @@ fn Walker.pair_id(edit self, old_place: Place, new_place: Place) -> u32 {
   id
 }
 
-// Adds the pair's links, and returns any change that ends the walk there.
-fn Walker.compare(edit self, pair: Pair) -> Change? {
+// Adds the pair's links.
+fn Walker.compare(edit self, pair: Pair) -> Verdict {
   claim @walk.extends(old @walk)
   claim @walk.is_true(
-    Finding { change: result, first_link: old @walk.links.size, end_link: @walk.links.size },
+    Finding { verdict: result, first_link: old @walk.links.size, end_link: @walk.links.size },
     pair,
   )
 
   if renaming.variables_of(@walk.old_image, pair) is some((old_index, new_index)) {
-    // A new name counts as one partner too many, until it's seen to lead.
     if not renaming.keeps_name(@walk.old_image, old_index, @walk.new_image, new_index) {
-      return :split(pair.old_place)
+      return :postponed
     }
 
     @compare_constant(old_index, new_index)
-    return none
+    return :compared
   }
 
   @partner_counts.increment(pair.old_place)
   if @allowance <= 0 and @partner_counts[pair.old_place] > max_passes {
-    return :split(pair.old_place)
+    return :stopped(:split(pair.old_place))
   }
 
   @allowance -= 1
@@ -154,18 +153,18 @@ fn Walker.compare(edit self, pair: Pair) -> Change? {
     (:constant(old_index), :constant(new_index)) => {
       @allowance -= @walk.old_image.constants[old_index].words.size
       @compare_constant(old_index, new_index)
-      none
+      :compared
     }
     else => panic("code is only paired with code, and a constant with a constant")
   }
 }
 
 // The new code is read straight on, wherever its own blocks end.
-fn Walker.compare_block(edit self, old_start: u32, new_start: u32) -> Change? {
+fn Walker.compare_block(edit self, old_start: u32, new_start: u32) -> Verdict {
   spec first_link = (old @walk).links.size
   claim @walk.extends(old @walk)
   claim @walk.is_true(
-    Finding { change: result, first_link, end_link: @walk.links.size },
+    Finding { verdict: result, first_link, end_link: @walk.links.size },
     Pair { old_place: :code(old_start), new_place: :code(new_start) },
   )
 
@@ -190,7 +189,7 @@ fn Walker.compare_block(edit self, old_start: u32, new_start: u32) -> Change? {
   }
 
   if difference is some(offset) {
-    return :instruction(old_start + u32(offset), new_start + u32(offset))
+    return :stopped(:instruction(old_start + u32(offset), new_start + u32(offset)))
   }
 
   if old_code[old_code.size - 1].op.flow is not :leaves {
@@ -200,7 +199,7 @@ fn Walker.compare_block(edit self, old_start: u32, new_start: u32) -> Change? {
     proof start_stays_explained(earlier, @walk, first_link, old_start, new_start, old_code.size)
   }
 
-  none
+  :compared
 }
 
 // Words that have been added at the end select nothing, since a run that reaches past the end has

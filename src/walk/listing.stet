@@ -6,14 +6,12 @@ part of walk
 pub fn Walk.changes(self) -> List<Change> {
   var changes = List<Change>(), split = Set<Place>()
   for id in @reachable_pairs() {
-    finding = @findings[id]
     changes.append(@changed_links(id))
-    if finding.change is some(change) {
-      if change is not :split(_) or split.add(@pairs[id].old_place) { changes.push(change) }
-    }
-
-    if finding.change is none and @first_added_word(@pairs[id]) is some(added) {
-      changes.push(added)
+    match @findings[id].verdict {
+      :compared => if @first_added_word(@pairs[id]) is some(added) { changes.push(added) }
+      :stopped(:split(place)) => if split.add(place) { changes.push(:split(place)) }
+      :stopped(change) => changes.push(change)
+      :postponed => panic("variables that were never accepted are disputed")
     }
   }
 

@@ -83,7 +83,7 @@ fn Walk.search(
   }
 
   (pair, finding) = (@pairs[id], @findings[id])
-  proof if (pair.old_place, finding.change) is (:code(start), some(:instruction(address, _))) {
+  proof if (pair.old_place, finding.verdict) is (:code(start), :stopped(:instruction(address, _))) {
     images.block_goes_on(@old_image, start, address)
   }
 
@@ -93,7 +93,11 @@ fn Walk.search(
   }
 
   if @redirections.get(id) is some(change) { return change }
-  if finding.change is some(change) { return change }
+  match finding.verdict {
+    :compared => {}
+    :stopped(change) => return change
+    :postponed => panic("variables that were never accepted are disputed")
+  }
 
   links = @links[finding.first_link..finding.end_link]
   match pair.old_place {
