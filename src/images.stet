@@ -366,13 +366,6 @@ pub fn Image.is_variable_at(self, place: Place) -> Bool {
   place is :constant(index) and @constants[index].is_variable
 }
 
-// Returns how many instructions and words it holds, apart from those of variables. An empty
-// constant counts as one.
-pub fn Image.size(self) -> Int {
-  @code.size
-    + @constants.sum(constant => if constant.is_variable { 0 } else { max(constant.words.size, 1) })
-}
-
 pub fn Image.block_count(self) -> Size { @block_starts.size - 1 }
 
 pub fn Image.unit_count(self) -> Size { @first_edges[@first_edges.size - 1] }

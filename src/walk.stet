@@ -18,6 +18,7 @@
 // This file defines the graph. The parts in walk/ build it, list its changes, search it for a
 // change that a test came to, and carry a record over it.
 import bitset { BitSet }
+import ./allowance { Allowance }
 import ./images { Edge, Image, Part }
 import ./instructions { Place, Word }
 import ./lockstep { Pair, Pairing }
@@ -31,7 +32,7 @@ part proofs/graph, proofs/retracing, proofs/carrying
 pub type Change =
   | instruction(old_address: u32, new_address: u32)
   | word(old_constant: u32, new_constant: u32, offset: Size)
-  | split(old_place: Place)  // it has many partners, and the walk gave up on this one
+  | split(old_place: Place)  // the allowance is used up, and it has too many partners
 
 // What a word comes to in the new image. The edge is the old image's. There's none for the address
 // of a constant, or for a block that always runs on into the next.

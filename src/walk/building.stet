@@ -1,22 +1,14 @@
 // Builds the graph, by comparing each pair that the tests' entries lead to.
 part of walk
 
-// A place usually has one partner, or one for each label that shared it. But repetitive code could
-// pair every place with every other. So once the walk has compared this many times what the images
-// hold, it calls a place's partners changes after this many. That keeps it linear, and can only
-// select more tests. Variables count neither for the limit nor against it, since each is compared
-// once, and making room for one mustn't change what's selected.
-const max_passes = 16
-
 // What's only needed while the graph is built.
 type Walker {
   walk: Walk,
   matcher: Matcher,
+  allowance: Allowance,
   pair_ids: Map<Pair, u32> = Map(),
   // for each link to variables that the poll hasn't counted, their pair
   references: List<u32> = [],
-  partner_counts: Map<Place, Int> = Map(),
-  allowance: Int,  // goes down by one for each pair, instruction or word, but not a variable's
 }
   claim @matcher.is_of(@walk.old_image, @walk.new_image)
   claim every pair, id in @pair_ids { @walk.pairs.get(id) == pair }
@@ -54,7 +46,7 @@ fn settled_walk(old_image: Image, new_image: Image) -> Walk {
     var walker = Walker {
       walk: Walk { old_image, new_image },
       matcher: Matcher(old_image, new_image),
-      allowance: max_passes * (old_image.size() + new_image.size()),
+      allowance: Allowance(old_image, new_image),
     }
 
     walker.explore(edit poll)
@@ -142,16 +134,12 @@ fn Walker.compare(edit self, pair: Pair) -> Verdict {
     return :compared
   }
 
-  @partner_counts.increment(pair.old_place)
-  if @allowance <= 0 and @partner_counts[pair.old_place] > max_passes {
-    return :stopped(:split(pair.old_place))
-  }
+  if not @allowance.admit(pair.old_place) { return :stopped(:split(pair.old_place)) }
 
-  @allowance -= 1
   match (pair.old_place, pair.new_place) {
     (:code(old_start), :code(new_start)) => @compare_block(old_start, new_start)
     (:constant(old_index), :constant(new_index)) => {
-      @allowance -= @walk.old_image.constants[old_index].words.size
+      @allowance.spend(@walk.old_image.constants[old_index].words.size)
       @compare_constant(old_index, new_index)
       :compared
     }
@@ -174,7 +162,7 @@ fn Walker.compare_block(edit self, old_start: u32, new_start: u32) -> Verdict {
   new_code = @walk.new_image.code[new_start..]
   difference = @matcher.first_difference(old_code, new_code)
   matched = difference else old_code.size
-  @allowance -= matched
+  @allowance.spend(matched)
   for offset, instruction in old_code[..matched] {
     // Each address before `offset` has a link to the pair that it leads to.
     invariant @walk.extends(old @walk)
