@@ -56,8 +56,9 @@ pub type Walk {
   findings: List<Finding> = [],  // for each pair
   links: List<Link> = [],
   disputed: BitSet = BitSet.new(),  // the ids of the pairs of variables that aren't a renaming
-  // a block's first instruction that leads to one of those
-  redirections: Map<Size, Change> = Map(),
+  // The instructions that name such a pair, by the id of each block that has any. Finding them
+  // takes a pass over the block, so it's done once, and not for each test that ran it.
+  disputed_instructions: Map<Size, List<Change>> = Map(),
 }
 
 fn Walk.links_of(self, id: Size) -> [Link] {
@@ -71,12 +72,6 @@ fn Walk.is_change(self, link: Link) -> Bool {
     :differs => true
     :leads_to(id, _) => @disputed.has(id)
   }
-}
-
-fn word_change(pair: Pair, offset: Size) -> Change {
-  (:constant(old_index), :constant(new_index)) =
-    (pair.old_place, pair.new_place) else panic("only a constant has a link that differs")
-  :word(old_index, new_index, offset)
 }
 
 // Whether this is a true record of the image's test of that name.

@@ -17,21 +17,41 @@ pub fn Walk.new(old_image: Image, new_image: Image) -> Walk {
   claim result.is_of(old_image, new_image)
 
   var walk = settled_walk(old_image, new_image)
-  walk.redirections = walk.find_redirections()
+  walk.disputed_instructions = walk.find_disputed_instructions()
   walk
 }
 
-fn Walk.find_redirections(self) -> Map<Size, Change> {
-  claim @are_redirections(result, @pairs.size)
+fn Walk.find_disputed_instructions(self) -> Map<Size, List<Change>> {
+  claim @are_disputed_instructions(result, @pairs.size)
 
-  var found = Map<Size, Change>()
+  var found = Map<Size, List<Change>>()
   for id, pair in @pairs {
     if pair.old_place is :code(_) and @links_of(id).any(link => @is_change(link)) {
-      found[id] = @changed_links(id)[0]
+      found[id] = @disputed_in_block(pair, @links_of(id))
     }
   }
 
   found
+}
+
+// The links are in the order of the block's addresses, and end early if it has a change.
+fn Walk.disputed_in_block(self, pair: Pair, links: [Link]) -> List<Change> {
+  claim every change in result { change.is_in_block(@old_image, pair) }
+
+  (:code(old_start), :code(new_start)) =
+    (pair.old_place, pair.new_place) else panic("code is only paired with code")
+  var changes = List<Change>(), done = 0
+  for address in old_start..@old_image.block_end(@old_image.block_at[old_start]) {
+    if @old_image.code[address].word is not :address(_) { continue }
+    link = links.get(done) else break
+    if @is_change(link) {
+      changes.push(:instruction(address, address - old_start + new_start))
+    }
+
+    done += 1
+  }
+
+  changes
 }
 
 // Walks the images as many times as the poll needs to settle the renamings, which is usually once.

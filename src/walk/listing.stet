@@ -6,9 +6,13 @@ part of walk
 pub fn Walk.changes(self) -> List<Change> {
   var changes = List<Change>(), split = Set<Place>()
   for id in @reachable_pairs() {
-    changes.append(@changed_links(id))
+    if @disputed_instructions.get(id) is some(instructions) { changes.extend(instructions) }
+
     match @findings[id].verdict {
-      :compared => if @first_added_word(@pairs[id]) is some(added) { changes.push(added) }
+      :compared => if (@pairs[id].old_place, @pairs[id].new_place)
+          is (:constant(from), :constant(to)) {
+        @list_words(from, to, @links_of(id), edit changes)
+      }
       :stopped(:split(place)) => if split.add(place) { changes.push(:split(place)) }
       :stopped(change) => changes.push(change)
       :postponed => panic("variables that were never accepted are disputed")
@@ -50,40 +54,21 @@ fn Walk.reachable_pairs(self) -> List<u32> {
   ids
 }
 
-// Returns the instruction or the word for each of the pair's links that's a change.
-fn Walk.changed_links(self, id: Size) -> List<Change> {
-  claim if @pairs[id].old_place is :code(_) {
-    every change in result { change.is_in_block(@old_image, @pairs[id]) }
+// Adds the words that differ or name a disputed variable, and then the first that's been added.
+// Only a run that crashed on the old image can come to that one, so it has no link.
+fn Walk.list_words(
+  self,
+  old_index: u32,
+  new_index: u32,
+  links: [Link],
+  edit changes: List<Change>,
+) {
+  for offset, link in links {
+    if @is_change(link) { changes.push(:word(old_index, new_index, offset)) }
   }
 
-  (pair, links) = (@pairs[id], @links_of(id))
-  if not links.any(link => @is_change(link)) { return [] }
-
-  var changes = List<Change>()
-  if (pair.old_place, pair.new_place) is (:code(old_start), :code(new_start)) {
-    var done = 0
-    for address in old_start..@old_image.block_end(@old_image.block_at[old_start]) {
-      if @old_image.code[address].word is not :address(_) { continue }
-      link = links.get(done) else break
-      if @is_change(link) {
-        changes.push(:instruction(address, address - old_start + new_start))
-      }
-
-      done += 1
-    }
-  } else {
-    for offset, link in links {
-      if @is_change(link) { changes.push(word_change(pair, offset)) }
-    }
-  }
-
-  changes
-}
-
-// Only a run that crashed on the old image can come to such a word, so it has no link.
-fn Walk.first_added_word(self, pair: Pair) -> Change? {
-  (:constant(old_index), :constant(new_index)) = (pair.old_place, pair.new_place) else return none
   size = @old_image.constants[old_index].words.size
-  if @new_image.constants[new_index].words.size <= size { return none }
-  :word(old_index, new_index, size)
+  if @new_image.constants[new_index].words.size > size {
+    changes.push(:word(old_index, new_index, size))
+  }
 }

@@ -71,7 +71,8 @@ fn Walk.search(
   edit pending: List<u32>,
 ) -> Change? {
   proved require @has_true_findings() and bits == touched.key() and id < @pairs.size
-  proved require @are_redirections(@redirections, @pairs.size) and @are_undisputed(pending)
+  proved require @are_disputed_instructions(@disputed_instructions, @pairs.size)
+    and @are_undisputed(pending)
   proved require if @pairs[id].old_place is :code(start) {
     touched.has(@old_image.unit_of(:instruction(start)))
   }
@@ -87,12 +88,12 @@ fn Walk.search(
     images.block_goes_on(@old_image, start, address)
   }
 
-  proof if (pair.old_place, @redirections.get(id))
+  proof if (pair.old_place, @disputed_instructions.get(id)?.first())
       is (:code(start), some(:instruction(address, _))) {
     images.block_goes_on(@old_image, start, address)
   }
 
-  if @redirections.get(id) is some(change) { return change }
+  if @disputed_instructions.get(id) is some(changes) { return changes[0] }
   match finding.verdict {
     :compared => {}
     :stopped(change) => return change
@@ -130,6 +131,12 @@ fn Walk.search(
   }
 
   none
+}
+
+fn word_change(pair: Pair, offset: Size) -> Change {
+  (:constant(old_index), :constant(new_index)) =
+    (pair.old_place, pair.new_place) else panic("only a constant has a link that differs")
+  :word(old_index, new_index, offset)
 }
 
 // Returns the offset of the first word that was stored to in the old variable, and that the new one
