@@ -1,6 +1,18 @@
 // Lists the changes in the graph for `diff`, which has no records to go by.
 part of walk
 
+// In the order that they're listed.
+type Section = code | constants | variables
+
+// Where a change is in the old image. `index` is that of an instruction, a constant or a variable.
+pub type Position { section_number: Int, index: u32, offset: Size }
+
+Position is Ordered
+
+fn Position.new(section: Section, index: u32, offset: Size) -> Position {
+  Position { section_number: Int(section), index, offset }
+}
+
 // Returns every first difference that some test could come to, in the order of the old image, with
 // the variables last.
 pub fn Walk.changes(self) -> List<Change> {
@@ -23,17 +35,16 @@ pub fn Walk.changes(self) -> List<Change> {
   changes
 }
 
-// Where the change is in the old image.
-pub fn Walk.position_of(self, change: Change) -> (Int, u32, Int) {
+pub fn Walk.position_of(self, change: Change) -> Position {
   match change {
-    :instruction(address, _) | :split(:code(address)) => (0, address, 0)
-    :word(index, _, offset) => @position_of_word(index, offset)
-    :split(:constant(index)) => @position_of_word(index, 0)
+    :instruction(address, _) | :split(:code(address)) => Position(:code, address, 0)
+    :word(index, _, offset) => Position(@section_of(index), index, offset)
+    :split(:constant(index)) => Position(@section_of(index), index, 0)
   }
 }
 
-fn Walk.position_of_word(self, index: u32, offset: Int) -> (Int, u32, Int) {
-  (if @old_image.constants[index].is_variable { 2 } else { 1 }, index, offset)
+fn Walk.section_of(self, index: u32) -> Section {
+  if @old_image.constants[index].is_variable { :variables } else { :constants }
 }
 
 // Returns the ids of the pairs that a test could come to without passing a disputed one.
