@@ -9,7 +9,6 @@ import ./image_file
 import ./images { Image, Label }
 import ./report
 import ./selection
-import ./walk { Walk }
 
 // Remembers what each firmware test touched, and picks the tests that a change could affect.
 type Command =
@@ -143,15 +142,14 @@ fn select(image_path: Path, history_path: Path, options: SelectOptions) -> u8 {
   }
 
   selected = selection.select(history, image)
-  var text = "", wording = report.Wording(history.image, image)
-  for chosen in selected {
-    text.add(chosen.name)
-    if not options.names { text.add(": {wording.reason_text(chosen.reason)}") }
+  io.write_stdout(
+    if options.names {
+      report.names_text(selected)
+    } else {
+      report.reasons_text(history.image, image, selected)
+    }
+  )
 
-    text.add("\n")
-  }
-
-  io.write_stdout(text)
   io.print_error(report.selection_summary(history, image, selected))
   0
 }
@@ -165,24 +163,7 @@ fn show(path: Path, name: Str) -> u8 {
 
 fn diff(old_path: Path, new_path: Path) -> u8 {
   (old_image, new_image) = (read_image(old_path), read_image(new_path))
-  walk = Walk(old_image, new_image)
-  var text = "", wording = report.Wording(old_image, new_image)
-  for changes in walk.changes().chunks_by(change => walk.position_of(change)) {
-    // A line starts with its position, so only changes in copies of one thing can read alike.
-    var lines = changes.map(change => wording.change_text(change))
-    if lines.size > 1 { lines = Set.of(lines).keys() }
-    for line in lines { text.add("{line}\n") }
-  }
-
-  for label in old_image.tests() {
-    if new_image.test_entry(label.name) is none { text.add("test {label.name} is gone\n") }
-  }
-
-  for label in new_image.tests() {
-    if old_image.test_entry(label.name) is none { text.add("test {label.name} is new\n") }
-  }
-
-  io.write_stdout(text)
+  io.write_stdout(report.diff_text(old_image, new_image))
   0
 }
 

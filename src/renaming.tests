@@ -6,7 +6,6 @@ import ./histories { History }
 import ./plain
 import ./report
 import ./selection
-import ./walk { Walk }
 
 const layer_size = 3
 const variable_count = 4 * layer_size
@@ -76,8 +75,7 @@ fn check_reports(original: Build, edited: Build, partners: Map<Int, Int>) {
   }
 
   (old_image, new_image) = (assemble(original.source(original)), assemble(edited.source(original)))
-  var wording = report.Wording(old_image, new_image)
-  expect Walk(old_image, new_image).changes().map(it => wording.change_text(it))
+  expect report.diff_text(old_image, new_image).lines().map(line => copy line)
     == lines.values() + words.values()
 
   var due = List<Text>()
@@ -88,9 +86,8 @@ fn check_reports(original: Build, edited: Build, partners: Map<Int, Int>) {
 
   var history = History(old_image)
   _ = history.run(old_image.tests(), 100)
-  expect selection.select(history, new_image)
-      .map(chosen => "{chosen.name}: {wording.reason_text(chosen.reason)}")
-    == due
+  selected = selection.select(history, new_image)
+  expect report.reasons_text(old_image, new_image, selected).lines().map(line => copy line) == due
 }
 
 fn new_names(edit rng: Rng) -> List<Text> {

@@ -1,63 +1,11 @@
-// Puts addresses, outcomes, records and changes into words.
+// Puts into words what `record`, `show`, `select` and `diff` print.
 import bitset { BitSet }
 import ./histories { History }
 import ./images { Constant, Image, Label }
 import ./instructions { Instruction, Place, Word }
 import ./machine { Outcome }
 import ./selection { Reason, Selected }
-import ./walk { Change }
-
-// Names an address by the label at or before it, as in `crc8.bit+3`. With none, it's a number.
-pub fn location(image: Image, address: u32) -> Text {
-  label = labels_up_to(image, address).last() else return "@{address}"
-  offset_text(label.name, address - label.address)
-}
-
-// Puts the changes between two images into words. Any number of labels can share an address, so
-// those at one are looked up only once, when a change first needs them.
-pub type Wording {
-  old_image: read Image,
-  new_image: read Image,
-  indexed: Set<Int> = Set(),               // addresses in the new image
-  names: Map<(Place, Int), Text> = Map(),  // the last label with this old place and new address
-}
-
-pub fn Wording.new(old_image: Image, new_image: Image) -> Wording {
-  Wording { old_image, new_image }
-}
-
-// Names a changed instruction by its place in the old image. Of several labels that shared an
-// address there, it prefers one that leads to the new instruction too.
-fn Wording.change_location(edit self, old_address: u32, new_address: u32) -> Text {
-  labels = labels_up_to(@old_image, old_address)
-  nearest = labels.last() else return location(@old_image, old_address)
-  offset = old_address - nearest.address
-  is_shared = labels.get(labels.size - 2)?.address == nearest.address
-  if not is_shared { return offset_text(nearest.name, offset) }
-
-  new_start = Int(new_address) - offset
-  if @indexed.add(new_start) {
-    for label in labels_at(@new_image, new_start) {
-      if @old_image.places.get(label.name) is some(place) {
-        @names[(place, new_start)] = label.name
-      }
-    }
-  }
-
-  offset_text(@names.get((Place.code(nearest.address), new_start)) else nearest.name, offset)
-}
-
-fn labels_up_to(image: Image, address: Int) -> [Label] {
-  image.labels[..image.labels.partition_point(label => label.address <= address)]
-}
-
-fn labels_at(image: Image, address: Int) -> [Label] {
-  labels_up_to(image, address)[labels_up_to(image, address - 1).size..]
-}
-
-fn offset_text(name: Str, offset: u32) -> Text {
-  if offset == 0 { name } else { "{name}+{offset}" }
-}
+import ./walk { Change, Walk }
 
 pub data Tally { text: Text = "", failures: Size = 0 }
 
@@ -141,6 +89,22 @@ fn words_text(name: Str, first: Int, last: Int) -> Text {
   if first == last { "{name}[{first}]" } else { "{name}[{first} to {last}]" }
 }
 
+// Returns a line for each selected test, with why it was.
+pub fn reasons_text(old_image: Image, new_image: Image, selected: [Selected]) -> Text {
+  var text = "", wording = Wording { old_image, new_image }
+  for chosen in selected {
+    text.add("{chosen.name}: {wording.reason_text(chosen.reason)}\n")
+  }
+
+  text
+}
+
+pub fn names_text(selected: [Selected]) -> Text {
+  var text = ""
+  for chosen in selected { text.add("{chosen.name}\n") }
+  text
+}
+
 // Being left out doesn't mean that a test passes, so this says how many of those don't.
 pub fn selection_summary(history: History, new_image: Image, selected: [Selected]) -> Text {
   tests = new_image.tests()
@@ -155,7 +119,39 @@ pub fn selection_summary(history: History, new_image: Image, selected: [Selected
   }
 }
 
-pub fn Wording.reason_text(edit self, reason: Reason) -> Text {
+// Returns the first differences between two images, each line once, and then the tests that came
+// and went.
+pub fn diff_text(old_image: Image, new_image: Image) -> Text {
+  walk = Walk(old_image, new_image)
+  var text = "", wording = Wording { old_image, new_image }
+  for changes in walk.changes().chunks_by(change => walk.position_of(change)) {
+    // A line starts with its position, so only changes in copies of one thing can read alike.
+    var lines = changes.map(change => wording.change_text(change))
+    if lines.size > 1 { lines = Set.of(lines).keys() }
+    for line in lines { text.add("{line}\n") }
+  }
+
+  for label in old_image.tests() {
+    if new_image.test_entry(label.name) is none { text.add("test {label.name} is gone\n") }
+  }
+
+  for label in new_image.tests() {
+    if old_image.test_entry(label.name) is none { text.add("test {label.name} is new\n") }
+  }
+
+  text
+}
+
+// Puts the changes between two images into words. Any number of labels can share an address, so
+// those at one are looked up only once, when a change first needs them.
+type Wording {
+  old_image: read Image,
+  new_image: read Image,
+  indexed: Set<Int> = Set(),               // addresses in the new image
+  names: Map<(Place, Int), Text> = Map(),  // the last label with this old place and new address
+}
+
+fn Wording.reason_text(edit self, reason: Reason) -> Text {
   match reason {
     :no_recorded_run => "no recorded run"
     :touched(change) => @change_text(change)
@@ -163,7 +159,7 @@ pub fn Wording.reason_text(edit self, reason: Reason) -> Text {
 }
 
 // The change is placed by its name in the old image.
-pub fn Wording.change_text(edit self, change: Change) -> Text {
+fn Wording.change_text(edit self, change: Change) -> Text {
   (old_image, new_image) = (@old_image, @new_image)
   match change {
     :instruction(old_address, new_address) => {
@@ -191,6 +187,27 @@ pub fn Wording.change_text(edit self, change: Change) -> Text {
     }
     :split(place) => "{place_text(old_image, place)} now has too many versions to compare"
   }
+}
+
+// Names a changed instruction by its place in the old image. Of several labels that shared an
+// address there, it prefers one that leads to the new instruction too.
+fn Wording.change_location(edit self, old_address: u32, new_address: u32) -> Text {
+  labels = labels_up_to(@old_image, old_address)
+  nearest = labels.last() else return location(@old_image, old_address)
+  offset = old_address - nearest.address
+  is_shared = labels.get(labels.size - 2)?.address == nearest.address
+  if not is_shared { return offset_text(nearest.name, offset) }
+
+  new_start = Int(new_address) - offset
+  if @indexed.add(new_start) {
+    for label in labels_at(@new_image, new_start) {
+      if @old_image.places.get(label.name) is some(place) {
+        @names[(place, new_start)] = label.name
+      }
+    }
+  }
+
+  offset_text(@names.get((Place.code(nearest.address), new_start)) else nearest.name, offset)
 }
 
 // Where both sides of a change read alike, one name has become another kind of thing.
@@ -240,4 +257,22 @@ fn place_text(image: Image, place: Place) -> Text {
     :code(address) => location(image, address)
     :constant(index) => image.constants[index].name
   }
+}
+
+// Names an address by the label at or before it, as in `crc8.bit+3`. With none, it's a number.
+pub fn location(image: Image, address: u32) -> Text {
+  label = labels_up_to(image, address).last() else return "@{address}"
+  offset_text(label.name, address - label.address)
+}
+
+fn labels_up_to(image: Image, address: Int) -> [Label] {
+  image.labels[..image.labels.partition_point(label => label.address <= address)]
+}
+
+fn labels_at(image: Image, address: Int) -> [Label] {
+  labels_up_to(image, address)[labels_up_to(image, address - 1).size..]
+}
+
+fn offset_text(name: Str, offset: u32) -> Text {
+  if offset == 0 { name } else { "{name}+{offset}" }
 }

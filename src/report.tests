@@ -1,6 +1,5 @@
 import random { Rng }
 import ./assembler { assemble }
-import ./walk { Walk }
 
 test "an address is named by the nearest label before it" {
   image = assemble("ret\nf: push 1\npush 2\n.end: ret")
@@ -48,7 +47,7 @@ test "each kind of change" {
     (Change.word(0, 1, 1), "k[1] was 2 and is now past the end"),
     (Change.split(:constant(0)), "k now has too many versions to compare"),
   )
-  var wording = Wording(old_image, new_image)
+  var wording = Wording { old_image, new_image }
   expect wording.change_text(change) == text
 }
 
@@ -108,12 +107,11 @@ test "whatever an operand becomes, the words for the change show a difference" (
       List.filled_by(2, _ => if is_word { "word" } else { ["push", "set r3,"][rng.below(2)] })
     (was, now) = (Operand(edit rng, not is_word), Operand(edit rng, not is_word))
     (old_image, new_image) = (was.image(edit rng, starts[0]), now.image(edit rng, starts[1]))
-    var wording = Wording(old_image, new_image)
-    lines = Walk(old_image, new_image).changes().map(change => wording.change_text(change))
+    text = diff_text(old_image, new_image)
 
     is_renamed = was.kind == now.kind and was.kind is "label" | "constant" | "variable"
     if starts[0] == starts[1] and (was == now or is_renamed) {
-      expect lines.is_empty()
+      expect text.is_empty()
       continue
     }
 
@@ -127,6 +125,6 @@ test "whatever an operand becomes, the words for the change show a difference" (
       due.add(" ({was.text} was a {was.kind} and is now a {now.kind})")
     }
 
-    expect lines == [due]
+    expect text == "{due}\n"
   }
 }

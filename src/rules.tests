@@ -374,13 +374,12 @@ test "of several added lines, the one that's named is one that the test comes to
     project.program.rename_variables(edit project.rng)
     image = project.build()
     traces = project.program.traces()
-    var wording = report.Wording(project.history.image, image)
     for chosen in selection.select(project.history, image) {
       if chosen.reason is :no_recorded_run { continue }
-      text = wording.reason_text(chosen.reason)
+      text = report.reasons_text(project.history.image, image, [chosen])
       trace = traces.first_where(trace => trace.name == chosen.name) else panic("no trace")
       expect trace.lines.any(
-        line => line.id >= first_added and text.ends_with("is now `set r5, {line.id}`")
+        line => line.id >= first_added and text.ends_with("is now `set r5, {line.id}`\n")
       )
     }
 

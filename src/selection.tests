@@ -9,8 +9,11 @@ fn reasons(old_source: Str, new_source: Str) -> List<(Text, Text)> {
   var history = History(assemble(old_source.replace("|", "\n")))
   _ = history.run(history.image.tests(), 10_000)
   new_image = assemble(new_source.replace("|", "\n"))
-  var wording = report.Wording(history.image, new_image)
-  select(history, new_image).map(chosen => (chosen.name, wording.reason_text(chosen.reason)))
+  text = report.reasons_text(history.image, new_image, select(history, new_image))
+  text.lines().map(line => {
+    (name, some(why)) = line.cut_text(": ") else panic("each line has a reason")
+    (copy name, copy why)
+  })
 }
 
 fn names(old_source: Str, new_source: Str) -> List<Text> {
@@ -20,8 +23,8 @@ fn names(old_source: Str, new_source: Str) -> List<Text> {
 fn differences(old_source: Str, new_source: Str) -> List<Text> {
   old_image = assemble(old_source.replace("|", "\n"))
   new_image = assemble(new_source.replace("|", "\n"))
-  var wording = report.Wording(old_image, new_image)
-  Walk(old_image, new_image).changes().map(change => wording.change_text(change))
+  text = report.diff_text(old_image, new_image)
+  text.lines().map(line => copy line)
 }
 
 fn after_replacing(part: Str, by: Str) -> List<Text> {
