@@ -24,8 +24,8 @@ pub fn Allowance.new(old_image: Image, new_image: Image) -> Allowance {
 
 // Counts the instructions, and the words of the constants. An empty constant counts as one.
 fn cost_of_a_pass(image: Image) -> Int {
-  constants = image.constants.sum(it => if it.is_variable { 0 } else { max(it.words.size, 1) })
-  image.code.size + constants
+  constant_words = image.arrays.sum(it => if it.is_variable { 0 } else { max(it.words.size, 1) })
+  image.code.size + constant_words
 }
 
 // Returns whether this block or constant may be compared with one more partner, and pays for the

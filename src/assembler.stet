@@ -1,13 +1,13 @@
 // Turns assembly language into an image. One pass lays everything out, and a second fills in the
 // names, so a name can be used above the line that declares it.
-import ./images { Constant, Image, Label }
+import ./images { Array, Image, Label }
 import ./instructions { Instruction, Word }
 import ./syntax { Mistake, Statement, Term }
 
 pub data SourceError { line: Size, message: Text }
 
 // Where a word goes once it's known.
-type Slot = operand(address: Size) | in_constant(index: Size, offset: Size)
+type Slot = operand(address: Size) | in_array(index: Size, offset: Size)
 
 // A use of a name, or of the size of what it names.
 type Reference { line: Size, slot: Slot, name: Text, is_size: Bool }
@@ -15,12 +15,12 @@ type Reference { line: Size, slot: Slot, name: Text, is_size: Bool }
 type Assembly {
   code: List<Instruction> = [],
   code_lines: List<Size> = [],  // for each instruction
-  constants: List<Constant> = [],
+  arrays: List<Array> = [],
   labels: List<Label> = [],
   meanings: Map<Text, Word> = Map(),
   references: List<Reference> = [],
-  scope: Text = "",              // the latest label that isn't local
-  is_in_constant: Bool = false,  // or in a variable
+  scope: Text = "",  // the latest label that isn't local
+  is_in_array: Bool = false,
   variable_words: Size = 0,
   waiting_label_line: Size? = none,  // of a label that no instruction has followed yet
 }
@@ -41,8 +41,8 @@ pub fn assemble(source: Str) -> Image fails SourceError {
   }
 
   assembly.fill_in_names()
-  Assembly { code, code_lines, constants, labels, .. } = take assembly
-  Image(code, constants, labels) catch invalid {
+  Assembly { code, code_lines, arrays, labels, .. } = take assembly
+  Image(code, arrays, labels) catch invalid {
     fail match invalid {
       :flawed(address, flaw) => SourceError { line: code_lines[address], message: flaw.message }
       :runs_off_the_end => SourceError {
@@ -60,36 +60,36 @@ fn Assembly.add(edit self, statement: Statement, line: Size) fails Mistake {
     :test_label(name) => @add_label(name, line, is_test: true)
     :define(name, number) => @declare(name, :number(number))
     :constant(name) | :variable(name) => {
-      @declare(name, :address(:constant(position(@constants.size))))
-      @constants.push(Constant { name, words: [], is_variable: statement is :variable(_) })
-      @is_in_constant = true
+      @declare(name, :address(:array(position(@arrays.size))))
+      @arrays.push(Array { name, words: [], is_variable: statement is :variable(_) })
+      @is_in_array = true
     }
     :words(terms) => {
-      if not @is_in_constant {
+      if not @is_in_array {
         fail Mistake { message: "word has to follow a const or a var" }
       }
 
-      index = @constants.size - 1
-      if @constants[index].is_variable { @count_variable_words(terms.size) }
+      index = @arrays.size - 1
+      if @arrays[index].is_variable { @count_variable_words(terms.size) }
       for term in terms {
-        word = @word_for(term, :in_constant(index, @constants[index].words.size), line)
-        @constants[index].words.push(word)
+        word = @word_for(term, :in_array(index, @arrays[index].words.size), line)
+        @arrays[index].words.push(word)
       }
     }
     :zeros(count) => {
-      index = @constants.size - 1
-      if not @is_in_constant or not @constants[index].is_variable {
+      index = @arrays.size - 1
+      if not @is_in_array or not @arrays[index].is_variable {
         fail Mistake { message: "zeros has to follow a var" }
       }
 
       @count_variable_words(count)
-      @constants[index].words.grow_by(count, :number(0))
+      @arrays[index].words.grow_by(count, :number(0))
     }
     :instruction(written) => {
       word = @word_for(written.term, :operand(@code.size), line)
       @code.push(Instruction { op: written.op, a: written.a, b: written.b, c: written.c, word })
       @code_lines.push(line)
-      @is_in_constant = false
+      @is_in_array = false
       @waiting_label_line = none
     }
   }
@@ -111,7 +111,7 @@ fn Assembly.add_label(edit self, written: Str, line: Size, is_test: Bool = false
   label = Label { name: @full_name(written), address: position(@code.size), is_test }
   @declare(label.name, :address(:code(label.address)))
   @labels.push(label)
-  @is_in_constant = false
+  @is_in_array = false
   @waiting_label_line = line
 }
 
@@ -149,7 +149,7 @@ fn Assembly.fill_in_names(edit self) fails SourceError {
 
     match reference.slot {
       :operand(address) => @code[address].word = word
-      :in_constant(index, offset) => @constants[index].words[offset] = word
+      :in_array(index, offset) => @arrays[index].words[offset] = word
     }
   }
 }
@@ -159,9 +159,9 @@ fn Assembly.look_up(self, reference: Reference) -> Word fails Mistake {
   meaning = @meanings.get(name) else fail Mistake { message: "{name} isn't declared" }
   if not reference.is_size { return meaning }
 
-  :address(:constant(index)) = meaning
+  :address(:array(index)) = meaning
     else fail Mistake { message: "{name} isn't a constant or a variable" }
-  :number(position(@constants[index].words.size))
+  :number(position(@arrays[index].words.size))
 }
 
 fn position(count: Size) -> u32 fails Mistake {

@@ -17,8 +17,8 @@ test "names can be used before they're declared, and local ones belong to the la
 
   expect image.code.map(instruction => instruction.word)
     == [:number(3), :address(:code(3)), :address(:code(3)), :number(0)]
-  expect image.constants
-    == [Constant { name: "table", words: [:number(7), :address(:code(1)), :address(:constant(0))] }]
+  expect image.arrays
+    == [Array { name: "table", words: [:number(7), :address(:code(1)), :address(:array(0))] }]
   expect image.labels == [
     Label { name: "first", address: 0, is_test: true },
     Label { name: "first.end", address: 1 },
@@ -39,19 +39,11 @@ test "a variable is made of words and zeros, and is named as a constant is" {
 
   zero = Word.number(0)
   expect image.code[0].word == :number(7)
-  expect image.constants == [
-    Constant { name: "k", words: [:address(:constant(1))] },
-    Constant {
+  expect image.arrays == [
+    Array { name: "k", words: [:address(:array(1))] },
+    Array {
       name: "v",
-      words: [
-        zero,
-        zero,
-        :number('a'),
-        :address(:code(0)),
-        :address(:constant(0)),
-        :number(7),
-        zero,
-      ],
+      words: [zero, zero, :number('a'), :address(:code(0)), :address(:array(0)), :number(7), zero],
       is_variable: true,
     },
   ]
@@ -59,7 +51,7 @@ test "a variable is made of words and zeros, and is named as a constant is" {
 
 test "the line that takes the variables over 65,536 words is a mistake" {
   start = "var a: zeros 65000\nconst k: word 1, 2\nvar b: word 1\nzeros 534\n"
-  expect assemble("{start}{each("zeros 1", "word 1")}\nvar empty:").constants[2].words.size == 536
+  expect assemble("{start}{each("zeros 1", "word 1")}\nvar empty:").arrays[2].words.size == 536
 
   over = each("zeros 2", "word 1, 2", `word "ab"`, "var c: zeros 2", "zeros 4294967295")
   expect assemble("{start}{over}\nword 1\nret") fails SourceError(error)
@@ -80,7 +72,7 @@ test "anything can still be called var or zeros" {
 
 test "the example assembles" {
   image = assemble(thermostat)
-  expect image.tests().size == 8 and image.constants.size == 3
+  expect image.tests().size == 8 and image.arrays.size == 3
 }
 
 test "a mistake is reported with its line" {

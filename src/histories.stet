@@ -167,7 +167,7 @@ fn run_test(flash: Flash, label: Label, max_steps: Size) -> (Outcome, Record?) {
   (run.outcome, record_of(run))
 }
 
-// A run that was cut short depends on more than it touched, such as the size of a constant that it
+// A run that was cut short depends on more than it touched, such as the size of an array that it
 // read past, so it gets no record.
 fn record_of(run: machine.Run) -> Record? {
   claim (result is none) == (run.outcome is :crashed(_, _) | :out_of_steps)

@@ -2,16 +2,17 @@
 // number:
 //
 //   the code       8 bytes for each instruction, as in instructions.stet
-//   the constants  each is a name, and a list of words: a byte for the kind, and 4 for the bits
+//   the arrays     the constants and variables. Each is a name, and a list of words: a byte for the
+//                  kind, and 4 for the bits
 //   the labels     each is a name, 4 bytes for the address, and a byte that's 1 for a test or else 0
-//   the variables  4 bytes for each: the position of the constant that holds its first values. With
-//                  no variables, the list and its length are left out
+//   the variables  4 bytes for each: its position among the arrays. With no variables, the list
+//                  and its length are left out
 //
 // A name is its length as a LEB128 number, and then its bytes. Other numbers are lowest byte first.
 import cursor { Cursor }
 import leb128
 import ./envelope { Unreadable }
-import ./images { Constant, Image, Label }
+import ./images { Array, Image, Label }
 import ./instructions { Instruction, Word }
 
 type Malformed {}
@@ -21,11 +22,11 @@ pub fn encode(image: Image) -> List<u8> {
   leb128.put(edit body, u64(image.code.size))
   body.put_le64s(image.code, instruction => instruction.encode())
 
-  leb128.put(edit body, u64(image.constants.size))
-  for constant in image.constants {
-    cursor.put_length_prefixed(edit body, constant.name)
-    leb128.put(edit body, u64(constant.words.size))
-    for word in constant.words {
+  leb128.put(edit body, u64(image.arrays.size))
+  for array in image.arrays {
+    cursor.put_length_prefixed(edit body, array.name)
+    leb128.put(edit body, u64(array.words.size))
+    for word in array.words {
       (kind, bits) = word.encode()
       body.push(kind)
       body.put_le32(bits)
@@ -40,8 +41,8 @@ pub fn encode(image: Image) -> List<u8> {
   }
 
   var variables = List<u32>()
-  for index, constant in image.constants {
-    if constant.is_variable { variables.push(u32(index)) }
+  for index, array in image.arrays {
+    if array.is_variable { variables.push(u32(index)) }
   }
 
   if not variables.is_empty() {
@@ -61,19 +62,19 @@ fn decode_body(body: [u8]) -> Image {
   var input = cursor.new(body)
 
   // The lists grow as they're read, so a length that's too large can't use up the memory.
-  var code = List<Instruction>(), constants = List<Constant>(), labels = List<Label>()
+  var code = List<Instruction>(), arrays = List<Array>(), labels = List<Label>()
   for _ in 0..input.varint_size() {
     code.push(instructions.decode(input.le64()) else fail Malformed {})
   }
 
-  for _ in 0..input.varint_size() { constants.push(read_constant(edit input)) }
+  for _ in 0..input.varint_size() { arrays.push(read_array(edit input)) }
   for _ in 0..input.varint_size() { labels.push(read_label(edit input)) }
-  if not input.is_at_end() { mark_variables(edit input, edit constants) }
+  if not input.is_at_end() { mark_variables(edit input, edit arrays) }
   if not input.is_at_end() { fail Malformed {} }
-  Image(code, constants, labels)
+  Image(code, arrays, labels)
 }
 
-fn read_constant(edit input: Cursor) -> Constant {
+fn read_array(edit input: Cursor) -> Array {
   name = read_name(edit input)
   var words = List<Word>()
   for _ in 0..input.varint_size() {
@@ -81,7 +82,7 @@ fn read_constant(edit input: Cursor) -> Constant {
     words.push(instructions.decode_word(kind, input.le32()) else fail Malformed {})
   }
 
-  Constant { name, words }
+  Array { name, words }
 }
 
 fn read_label(edit input: Cursor) -> Label {
@@ -92,13 +93,13 @@ fn read_label(edit input: Cursor) -> Label {
   Label { name, address, is_test: flag == 1 }
 }
 
-fn mark_variables(edit input: Cursor, edit constants: [Constant]) {
+fn mark_variables(edit input: Cursor, edit arrays: [Array]) {
   count = input.varint_size()
   if count == 0 { fail Malformed {} }
   for _ in 0..count {
     index = input.le32()
-    if index >= constants.size or constants[index].is_variable { fail Malformed {} }
-    constants[index].is_variable = true
+    if index >= arrays.size or arrays[index].is_variable { fail Malformed {} }
+    arrays[index].is_variable = true
   }
 }
 

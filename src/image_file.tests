@@ -5,15 +5,15 @@ const small = "test t: push k\nret\nconst k: word 258, t"
 
 test "the format, worked by hand" {
   code: List<u8> = [2, 13, 0, 0, 2, 0, 0, 0, 0, 21, 0, 0, 0, 0, 0, 0, 0]
-  constants: List<u8> = [1, 1, 'k', 2, 0, 2, 1, 0, 0, 1, 0, 0, 0, 0]
+  arrays: List<u8> = [1, 1, 'k', 2, 0, 2, 1, 0, 0, 1, 0, 0, 0, 0]
   labels: List<u8> = [1, 1, 't', 0, 0, 0, 0, 1]
-  expect envelope.unwrap(:image, encode(assemble(small))) == code + constants + labels
+  expect envelope.unwrap(:image, encode(assemble(small))) == code + arrays + labels
 }
 
 test "variables are listed after the labels, each once" {
   image = Image(
     [],
-    [Constant { name: "k", words: [] }, Constant { name: "v", words: [], is_variable: true }],
+    [Array { name: "k", words: [] }, Array { name: "v", words: [], is_variable: true }],
     [],
   )
   start: List<u8> = [0, 2, 1, 'k', 0, 1, 'v', 0, 0]

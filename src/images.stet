@@ -1,82 +1,81 @@
-// A program image: code, constants and the names of both, checked and divided into blocks.
+// A program image: code, arrays and the names of both, checked and divided into blocks.
+//
+// An *array* is a constant or a variable. A variable's words are its first values. What a run
+// stores lies over those, so it only reads such a word if it hasn't stored there yet.
 //
 // A block is a run of instructions that's entered only at its first and left only at its last. What
 // a test touched is a set of *units*. Each block is a unit, numbered in the order of the code.
-// After those comes one for reading each word of each constant, one for storing to each word of
-// each variable, and then one for each edge.
-//
-// A *variable* is held as a constant of its first values, which is marked `is_variable`. What a run
-// stores lies over those, so it only reads such a word if it hasn't stored there yet.
+// After those comes one for reading each word of each array, one for storing to each word of each
+// variable, and then one for each edge.
 //
 // An *edge* is a way into a block that a run may or may not take. Each address of code is one, in
-// the instruction or the constant where it's written. So is going on to the next instruction after
+// the instruction or the array where it's written. So is going on to the next instruction after
 // a branch, a call or an `expect`. Histories hold these numbers, so their order can't change.
 import ./instructions { Flaw, Instruction, Place, Word }
 
 part proofs/numbering
 
-pub data Constant { name: Text, words: List<Word>, is_variable: Bool = false }
+pub data Array { name: Text, words: List<Word>, is_variable: Bool = false }
 
 // A name for an address in the code. A test starts at its label.
 pub data Label { name: Text, address: u32, is_test: Bool = false }
 
 pub type Image {
   pub readonly code: List<Instruction>,
-  pub readonly constants: List<Constant>,
+  pub readonly arrays: List<Array>,
   pub readonly labels: List<Label>,       // in order of address
-  pub readonly places: Map<Text, Place>,  // by the name of a label or a constant
+  pub readonly places: Map<Text, Place>,  // by the name of a label or an array
   pub readonly block_at: List<u32>,       // for each instruction
   test_entries: Map<Text, u32>,
   block_starts: List<u32>,   // for each block, and then the end of the code
-  first_units: List<Size>,   // for each constant, and then the unit of the first store
-  first_stores: List<Size>,  // for each constant, and then the unit of the first edge
+  first_units: List<Size>,   // for each array, and then the unit of the first store
+  first_stores: List<Size>,  // for each array, and then the unit of the first edge
   first_edges: List<u32>,    // for each instruction and each word, and then the number of units
 }
   claim has_no_flaw(@code)
-  claim are_named_apart(@constants)
-  claim are_names_indexed(@labels, @constants, @places)
+  claim are_named_apart(@arrays)
+  claim are_names_indexed(@labels, @arrays, @places)
   claim are_tests_indexed(@labels, @test_entries)
   claim is_divided(@code, @block_at, @block_starts)
-  claim are_words_numbered(@constants, @first_units, @block_starts.size - 1)
-  claim are_stores_numbered(@constants, @first_stores, @block_starts.size - 1)
-  claim are_edges_numbered(@code, @constants, @first_edges, @block_starts.size - 1)
+  claim are_words_numbered(@arrays, @first_units, @block_starts.size - 1)
+  claim are_stores_numbered(@arrays, @first_stores, @block_starts.size - 1)
+  claim are_edges_numbered(@code, @arrays, @first_edges, @block_starts.size - 1)
 
 // An edge, by where it's written.
 pub spec type Edge =
   | by_instruction(address: Int)
   | onward(address: Int)
-  | by_word(constant: Int, offset: Int)
+  | by_word(array: Int, offset: Int)
 
 // Something that a run can touch.
 pub spec type Part =
   | instruction(address: Int)
-  | word(constant: Int, offset: Int)
-  | store(constant: Int, offset: Int)
+  | word(array: Int, offset: Int)
+  | store(array: Int, offset: Int)
   | edge(Edge)
 
-pub spec fn Image.is_variable(self, constant: Int) -> Bool {
-  @constants.get(constant) is some(found) and found.is_variable
+pub spec fn Image.is_variable(self, array: Int) -> Bool {
+  @arrays.get(array) is some(found) and found.is_variable
 }
 
-// Whether a label, a constant or a variable has this name.
+// Whether a label or an array has this name.
 pub spec fn Image.has_name(self, name: Str) -> Bool {
   opaque
 
   claim if result { @places.has(name) }
 
-  any label in @labels { label.name == name }
-    or any constant in @constants { constant.name == name }
+  any label in @labels { label.name == name } or any array in @arrays { array.name == name }
 }
 
-pub spec fn Image.word_at(self, constant: Int, offset: Int) -> Word? {
-  (try @constants.get(constant)).words.get(offset)
+pub spec fn Image.word_at(self, array: Int, offset: Int) -> Word? {
+  (try @arrays.get(array)).words.get(offset)
 }
 
 pub spec fn Image.has(self, part: Part) -> Bool {
   match part {
     :instruction(address) => 0 <= address < @code.size
-    :word(constant, offset) => @word_at(constant, offset) is not none
-    :store(constant, offset) => @is_variable(constant) and @word_at(constant, offset) is not none
+    :word(array, offset) => @word_at(array, offset) is not none
+    :store(array, offset) => @is_variable(array) and @word_at(array, offset) is not none
     :edge(edge) => @target_of(edge) is not none
   }
 }
@@ -90,7 +89,7 @@ pub spec fn Image.target_of(self, edge: Edge) -> Int? {
     } else {
       none
     }
-    :by_word(constant, offset) => code_address(try @word_at(constant, offset))
+    :by_word(array, offset) => code_address(try @word_at(array, offset))
   }
 }
 
@@ -104,12 +103,12 @@ pub spec fn Image.unit_of(self, part: Part) -> Int {
 
   match part {
     :instruction(address) => @block_at.get(address) else 0
-    :word(constant, offset) => ((@first_units.get(constant) else 0) + offset).clamp(0, 1 << 56)
-    :store(constant, offset) => ((@first_stores.get(constant) else 0) + offset).clamp(0, 1 << 56)
+    :word(array, offset) => ((@first_units.get(array) else 0) + offset).clamp(0, 1 << 56)
+    :store(array, offset) => ((@first_stores.get(array) else 0) + offset).clamp(0, 1 << 56)
     :edge(:by_instruction(address)) => @first_edges.get(address) else 0
     :edge(:onward(address)) => max((@first_edges.get(address + 1) else 0) - 1, 0)
-    :edge(:by_word(constant, offset)) =>
-      @first_edges.get(@code.size + words_before(@constants, constant) + offset) else 0
+    :edge(:by_word(array, offset)) =>
+      @first_edges.get(@code.size + words_before(@arrays, array) + offset) else 0
   }
 }
 
@@ -164,7 +163,7 @@ Invalid is Shown {
   }
 }
 
-// The most instructions, and the most constants, that the machine can address.
+// The most instructions, and the most arrays, that the machine can address.
 const max_count = 1 << 31
 
 pub const max_variable_words = 1 << 16  // in all variables together
@@ -173,10 +172,10 @@ pub const name_bytes = ascii_set_where(c => c is 'a'..='z' | 'A'..='Z' | '0'..='
 
 pub fn Image.new(
   take code: List<Instruction>,
-  take constants: List<Constant>,
+  take arrays: List<Array>,
   take labels: List<Label>,
 ) -> Image fails Invalid {
-  if code.size > max_count or constants.size > max_count { fail :too_large }
+  if code.size > max_count or arrays.size > max_count { fail :too_large }
   for address, instruction in code {
     if instruction.flaw() is some(flaw) { fail :flawed(address, flaw) }
   }
@@ -184,19 +183,19 @@ pub fn Image.new(
   if code.last() is some(last) and last.op.flow is not :leaves { fail :runs_off_the_end }
   if not labels.is_sorted_by(label => label.address) { fail :labels_out_of_order }
 
-  (block_at, block_starts) = divide(code, find_block_starts(code, constants, labels))
-  first_units = number_words(constants, block_starts.size - 1)
-  first_stores = number_stores(constants, first_units[constants.size])
-  if first_stores[constants.size] - first_stores[0] > max_variable_words {
+  (block_at, block_starts) = divide(code, find_block_starts(code, arrays, labels))
+  first_units = number_words(arrays, block_starts.size - 1)
+  first_stores = number_stores(arrays, first_units[arrays.size])
+  if first_stores[arrays.size] - first_stores[0] > max_variable_words {
     fail :too_many_variable_words
   }
 
-  first_edges = number_edges(code, constants, u32(first_stores[constants.size]))
-  places = index_names(constants, labels)
+  first_edges = number_edges(code, arrays, u32(first_stores[arrays.size]))
+  places = index_names(arrays, labels)
   test_entries = index_tests(labels)
   Image {
     code,
-    constants,
+    arrays,
     labels,
     places,
     block_at,
@@ -210,27 +209,27 @@ pub fn Image.new(
 
 // Returns whether a block starts at each instruction. This looks at every address in the image, so
 // it's also where they're checked.
-fn find_block_starts(code: [Instruction], constants: [Constant], labels: [Label]) -> List<Bool>
+fn find_block_starts(code: [Instruction], arrays: [Array], labels: [Label]) -> List<Bool>
     fails Invalid {
   claim if succeeds { has_forced_starts(code, result) }
 
   var is_start = List.filled_by(code.size, at => at == 0 or code[at - 1].op.flow is not :continues)
-  for instruction in code { mark_target(instruction.word, constants.size, edit is_start) }
-  for constant in constants {
-    for word in constant.words { mark_target(word, constants.size, edit is_start) }
+  for instruction in code { mark_target(instruction.word, arrays.size, edit is_start) }
+  for array in arrays {
+    for word in array.words { mark_target(word, arrays.size, edit is_start) }
   }
 
   for label in labels {
-    mark_target(:address(:code(label.address)), constants.size, edit is_start)
+    mark_target(:address(:code(label.address)), arrays.size, edit is_start)
   }
 
   is_start
 }
 
-fn mark_target(word: Word, constant_count: Size, edit is_start: [Bool]) fails Invalid {
+fn mark_target(word: Word, array_count: Size, edit is_start: [Bool]) fails Invalid {
   match word {
     :number(_) => {}
-    :address(:constant(index)) => if index >= constant_count { fail :points_outside }
+    :address(:array(index)) => if index >= array_count { fail :points_outside }
     :address(:code(address)) => {
       if address >= is_start.size { fail :points_outside }
       is_start[address] = true
@@ -255,30 +254,28 @@ fn divide(code: [Instruction], is_start: [Bool]) -> (List<u32>, List<u32>) {
   (block_at, block_starts)
 }
 
-fn number_words(constants: [Constant], first: Size) -> List<Size> {
-  claim are_words_numbered(constants, result, first)
+fn number_words(arrays: [Array], first: Size) -> List<Size> {
+  claim are_words_numbered(arrays, result, first)
 
   var first_units: List<Size> = [first]
-  for index, constant in constants { first_units.push(first_units[index] + constant.words.size) }
+  for index, array in arrays { first_units.push(first_units[index] + array.words.size) }
 
   first_units
 }
 
-fn number_stores(constants: [Constant], first: Size) -> List<Size> {
-  claim are_stores_numbered(constants, result, first - words_before(constants, constants.size))
+fn number_stores(arrays: [Array], first: Size) -> List<Size> {
+  claim are_stores_numbered(arrays, result, first - words_before(arrays, arrays.size))
 
   var first_stores: List<Size> = [first]
-  for index, constant in constants {
-    first_stores.push(
-      first_stores[index] + if constant.is_variable { constant.words.size } else { 0 }
-    )
+  for index, array in arrays {
+    first_stores.push(first_stores[index] + if array.is_variable { array.words.size } else { 0 })
   }
 
   first_stores
 }
 
-fn number_edges(code: [Instruction], constants: [Constant], first: u32) -> List<u32> {
-  claim are_edges_numbered(code, constants, result, first - data_units(constants))
+fn number_edges(code: [Instruction], arrays: [Array], first: u32) -> List<u32> {
+  claim are_edges_numbered(code, arrays, result, first - data_units(arrays))
 
   var first_edges: List<u32> = [first], next = first
   for address, instruction in code {
@@ -292,16 +289,16 @@ fn number_edges(code: [Instruction], constants: [Constant], first: u32) -> List<
   }
 
   spec of_code = first_edges
-  for index, constant in constants {
-    invariant first_edges.size == code.size + words_before(constants, index) + 1
+  for index, array in arrays {
+    invariant first_edges.size == code.size + words_before(arrays, index) + 1
 
-    for offset, word in constant.words {
-      invariant first_edges.size == code.size + words_before(constants, index) + offset + 1
+    for offset, word in array.words {
+      invariant first_edges.size == code.size + words_before(arrays, index) + offset + 1
       invariant of_code.is_prefix_of(first_edges)
         and first_edges.last() == next
         and first_edges.is_sorted()
 
-      invariant counts_words(constants, first_edges, code.size, index, offset)
+      invariant counts_words(arrays, first_edges, code.size, index, offset)
 
       if word is :address(:code(_)) { next += 1 }
       first_edges.push(next)
@@ -311,9 +308,9 @@ fn number_edges(code: [Instruction], constants: [Constant], first: u32) -> List<
   first_edges
 }
 
-fn index_names(constants: [Constant], labels: [Label]) -> Map<Text, Place> fails Invalid {
-  claim if succeeds { have_own_names(labels) and are_named_apart(constants) }
-  claim if succeeds { are_names_indexed(labels, constants, result) }
+fn index_names(arrays: [Array], labels: [Label]) -> Map<Text, Place> fails Invalid {
+  claim if succeeds { have_own_names(labels) and are_named_apart(arrays) }
+  claim if succeeds { are_names_indexed(labels, arrays, result) }
 
   var places = Map<Text, Place>()
   for at, label in labels {
@@ -323,11 +320,11 @@ fn index_names(constants: [Constant], labels: [Label]) -> Map<Text, Place> fails
     add_name(edit places, label.name, :code(label.address))
   }
 
-  for index, constant in constants {
-    invariant are_named_apart(constants[..index])
-      and every earlier in 0..index { places.has(constants[earlier].name) }
+  for index, array in arrays {
+    invariant are_named_apart(arrays[..index])
+      and every earlier in 0..index { places.has(arrays[earlier].name) }
 
-    add_name(edit places, constant.name, :constant(u32(index)))
+    add_name(edit places, array.name, :array(u32(index)))
   }
 
   places
@@ -363,7 +360,7 @@ pub fn Image.has_tests(self) -> Bool { @labels.any(label => label.is_test) }
 pub fn Image.test_entry(self, name: Str) -> u32? { try @test_entries.get(name) }
 
 pub fn Image.is_variable_at(self, place: Place) -> Bool {
-  place is :constant(index) and @constants[index].is_variable
+  place is :array(index) and @arrays[index].is_variable
 }
 
 pub fn Image.block_count(self) -> Size { @block_starts.size - 1 }
@@ -375,12 +372,11 @@ pub fn Image.block_start(self, block: Int) -> u32 { @block_starts[block] }
 // Returns the address after the block's last instruction.
 pub fn Image.block_end(self, block: Int) -> u32 { @block_starts[block + 1] }
 
-// Returns the unit of the constant's first word. One past the last constant gives the end.
-pub fn Image.first_unit(self, constant: Int) -> Size { @first_units[constant] }
+// Returns the unit of the array's first word. One past the last array gives the end.
+pub fn Image.first_unit(self, array: Int) -> Size { @first_units[array] }
 
-// Returns the unit for storing to a variable's first word. One past the last constant gives the
-// end.
-pub fn Image.first_store(self, constant: Int) -> Size { @first_stores[constant] }
+// Returns the unit for storing to a variable's first word. One past the last array gives the end.
+pub fn Image.first_store(self, array: Int) -> Size { @first_stores[array] }
 
 // Returns the unit after the blocks, the words and the stores.
 pub fn Image.edges_start(self) -> Size { @first_edges[0] }
@@ -403,9 +399,9 @@ pub fn Image.onward_edge(self, address: Int) -> u32? {
 }
 
 // Returns the unit for jumping to the address in this word, if it's one of code.
-pub fn Image.word_edge(self, constant: Int, offset: Int) -> u32? {
-  claim @is_unit_of(:by_word(constant, offset), result)
+pub fn Image.word_edge(self, array: Int, offset: Int) -> u32? {
+  claim @is_unit_of(:by_word(array, offset), result)
 
-  if @constants[constant].words[offset] is not :address(:code(_)) { return none }
-  @first_edges[@code.size + @first_units[constant] - @block_count() + offset]
+  if @arrays[array].words[offset] is not :address(:code(_)) { return none }
+  @first_edges[@code.size + @first_units[array] - @block_count() + offset]
 }

@@ -7,7 +7,7 @@ fn with_address(op: instructions.Op, address: u32) -> Instruction {
 
 test "a block starts after a way out, at a label, and wherever an address points" {
   code = [set, set, with_address(:call, 4), set, set, set, set, set, ret]
-  handlers = Constant { name: "handlers", words: [:number(1), :address(:code(6))] }
+  handlers = Array { name: "handlers", words: [:number(1), :address(:code(6))] }
   image = Image(code, [handlers], [Label { name: "end", address: 8 }])
 
   expect image.block_at == [0, 0, 0, 1, 2, 2, 3, 3, 4]
@@ -15,13 +15,13 @@ test "a block starts after a way out, at a label, and wherever an address points
   expect image.block_start(2) == 4 and image.block_end(2) == 6 and image.block_end(4) == 9
 }
 
-test "the words of constants are numbered after the blocks" {
-  constants = [
-    Constant { name: "a", words: [:number(1), :number(2)] },
-    Constant { name: "empty", words: [] },
-    Constant { name: "b", words: [:number(3)] },
+test "the words of arrays are numbered after the blocks" {
+  arrays = [
+    Array { name: "a", words: [:number(1), :number(2)] },
+    Array { name: "empty", words: [] },
+    Array { name: "b", words: [:number(3)] },
   ]
-  image = Image([ret, ret], constants, [])
+  image = Image([ret, ret], arrays, [])
 
   expect [0, 1, 2].map(index => image.first_unit(index)) == [2, 4, 4]
   expect image.unit_count() == 5
@@ -30,7 +30,7 @@ test "the words of constants are numbered after the blocks" {
 
 test "the edges are numbered after the words" {
   code = [with_address(:call, 1), set, Instruction { op: :assert_equal }, with_address(:jump, 0)]
-  image = Image(code, [Constant { name: "a", words: [:number(1), :address(:code(0))] }], [])
+  image = Image(code, [Array { name: "a", words: [:number(1), :address(:code(0))] }], [])
 
   expect image.edges_start() == 5 and image.unit_count() == 10
   expect image.address_edge(0) == 5 and image.onward_edge(0) == 6
@@ -39,13 +39,13 @@ test "the edges are numbered after the words" {
   expect [image.address_edge(2), image.onward_edge(1), image.word_edge(0, 0)] == [none, none, none]
 }
 
-fn variable(name: Str, size: Size) -> Constant {
-  Constant { name, words: List.filled(size, Word.number(0)), is_variable: true }
+fn variable(name: Str, size: Size) -> Array {
+  Array { name, words: List.filled(size, Word.number(0)), is_variable: true }
 }
 
 test "the stores to variables are numbered between the words and the edges" {
-  constants = [variable("a", 2), Constant { name: "k", words: [:number(1)] }, variable("b", 1)]
-  image = Image([with_address(:jump, 0)], constants, [])
+  arrays = [variable("a", 2), Array { name: "k", words: [:number(1)] }, variable("b", 1)]
+  image = Image([with_address(:jump, 0)], arrays, [])
 
   expect [0, 1, 2].map(index => image.first_unit(index)) == [1, 3, 4]
   expect [0, 1, 2].map(index => image.first_store(index)) == [5, 7, 7]
@@ -53,8 +53,8 @@ test "the stores to variables are numbered between the words and the edges" {
 }
 
 test "all variables together may have 65,536 words" {
-  full = [variable("a", 65_535), Constant { name: "k", words: [:number(1)] }, variable("b", 1)]
-  expect Image([], full, []).constants == full
+  full = [variable("a", 65_535), Array { name: "k", words: [:number(1)] }, variable("b", 1)]
+  expect Image([], full, []).arrays == full
   expect Image([], full + [variable("c", 1)], []) fails :too_many_variable_words
 }
 
@@ -64,15 +64,15 @@ test "code that the machine couldn't run is refused" {
 }
 
 test "every address has to be inside the image" {
-  outside = each(Word.address(:code(2)), Word.address(:constant(1)))
+  outside = each(Word.address(:code(2)), Word.address(:array(1)))
   expect Image([Instruction { ..set, word: outside }, ret], [], []) fails :points_outside
-  expect Image([ret, ret], [Constant { name: "a", words: [outside] }], []) fails :points_outside
+  expect Image([ret, ret], [Array { name: "a", words: [outside] }], []) fails :points_outside
   expect Image([ret], [], [Label { name: "a", address: 1 }]) fails :points_outside
 }
 
 test "names are plain, different and in order" {
   a = Label { name: "a", address: 1 }
   expect Image([ret, ret], [], [Label { ..a, name: each("", "a b", "a\n") }]) fails :bad_name
-  expect Image([ret, ret], [Constant { name: "a", words: [] }], [a]) fails :repeated_name("a")
+  expect Image([ret, ret], [Array { name: "a", words: [] }], [a]) fails :repeated_name("a")
   expect Image([ret, ret], [], [a, Label { name: "b", address: 0 }]) fails :labels_out_of_order
 }

@@ -13,11 +13,11 @@ pub const register_count = 16
 
 pub type Register = u8 where it < register_count
 
-// Something that has an address: an instruction or a constant, by its position in the image. A
-// variable goes by the constant that holds its first values.
-pub type Place = code(u32) | constant(u32)
+// Something that has an address: an instruction or an array, by its position in the image. An
+// array is a constant or a variable.
+pub type Place = code(u32) | array(u32)
 
-// What a constant is made of, and what an instruction can carry. An address is marked as one, which
+// What an array is made of, and what an instruction can carry. An address is marked as one, which
 // is how a comparison tells a reference to something that moved from a number that changed.
 pub type Word = number(u32) | address(Place)
 
@@ -99,7 +99,7 @@ pub fn Word.encode(self) -> (u8, u32) {
   match self {
     :number(number) => (0, number)
     :address(:code(address)) => (1, address)
-    :address(:constant(index)) => (2, index)
+    :address(:array(index)) => (2, index)
   }
 }
 
@@ -107,7 +107,7 @@ pub fn decode_word(kind: u8, bits: u32) -> Word? {
   match kind {
     0 => :number(bits)
     1 => :address(:code(bits))
-    2 => :address(:constant(bits))
+    2 => :address(:array(bits))
     else => none
   }
 }

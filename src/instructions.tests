@@ -1,7 +1,7 @@
 test "the encoding, worked by hand" {
   expect Instruction { op: :add, a: 1, b: 2, c: 3 }.encode() == 0x00000000_00_03_21_01
   expect Instruction { op: :call, word: :address(:code(0x1234)) }.encode() == 0x00001234_01_00_00_14
-  expect Instruction { op: :set, a: 15, word: :address(:constant(7)) }.encode()
+  expect Instruction { op: :set, a: 15, word: :address(:array(7)) }.encode()
     == 0x00000007_02_00_0f_00
 }
 
@@ -21,5 +21,5 @@ test "instructions that the machine doesn't have" {
   expect Instruction { op: :push, c: 1, word: :number(1) }.flaw() == :unused_operand
   expect Instruction { op: :add, b: 1 }.flaw() == :writes_zero
   expect Instruction { op: :jump, word: :number(4) }.flaw() == :bad_target
-  expect Instruction { op: :call, word: :address(:constant(0)) }.flaw() == :bad_target
+  expect Instruction { op: :call, word: :address(:array(0)) }.flaw() == :bad_target
 }

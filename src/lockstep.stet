@@ -10,7 +10,7 @@ import ./semantics {
 
 part proofs/pairing
 
-// A block or a constant of the old image, and the place that the new image has in its stead.
+// A block or an array of the old image, and the place that the new image has in its stead.
 pub data Pair { old_place: Place, new_place: Place }
 
 // Whether a test runs the same instructions and reads the same words in both images, but for where
@@ -126,9 +126,7 @@ pub spec fn are_rivals(old_image: Image, first: Pair, second: Pair) -> Bool {
 }
 
 pub spec fn is_of_variables(old_image: Image, pair: Pair) -> Bool {
-  pair.old_place is :constant(index)
-    and old_image.is_variable(index)
-    and pair.new_place is :constant(_)
+  pair.old_place is :array(index) and old_image.is_variable(index) and pair.new_place is :array(_)
 }
 
 pub spec fn Pairing.has(self, part: Part) -> Bool { @touched.has(@old_image.unit_of(part)) }
@@ -156,7 +154,7 @@ pub spec fn Pairing.matches(self, pair: Pair) -> Bool {
               new_end is some(next) and @leads_to(:code(old_end), :code(next))
             }
     }
-    (:constant(old_index), :constant(new_index)) => every offset: Size {
+    (:array(old_index), :array(new_index)) => every offset: Size {
       if @old_image.word_at(old_index, offset) is some(was) and @has(:word(old_index, offset)) {
         @new_image.word_at(new_index, offset) is some(now)
           and @words_match(was, now, :by_word(old_index, offset))
@@ -198,7 +196,7 @@ pub spec fn Pairing.carries(self, pair: Pair, part: Part) -> Bool {
         else => false
       }
     }
-    (:constant(old_index), :constant(new_index)) => match part {
+    (:array(old_index), :array(new_index)) => match part {
       :word(index, offset) => index == new_index and @has_read(old_index, offset)
       :store(index, offset) => index == new_index and @has_stored(old_index, offset)
       :edge(:by_word(index, offset)) => index == new_index
@@ -210,8 +208,8 @@ pub spec fn Pairing.carries(self, pair: Pair, part: Part) -> Bool {
   }
 }
 
-pub spec fn Pairing.has_read(self, constant: Int, offset: Int) -> Bool {
-  @old_image.has(:word(constant, offset)) and @has(:word(constant, offset))
+pub spec fn Pairing.has_read(self, array: Int, offset: Int) -> Bool {
+  @old_image.has(:word(array, offset)) and @has(:word(array, offset))
 }
 
 pub spec fn Pairing.has_stored(self, variable: Int, offset: Int) -> Bool {

@@ -1,9 +1,8 @@
 // Runs a test on the invented machine, and notes each unit that it touches.
 //
-// The machine never lets a program see where its code, constants or variables are. A value is
-// marked as a number or an address, an address can only be stored, followed or moved within its
-// constant or variable, and return addresses have a stack of their own. That's why moving things
-// can't change how a test ends.
+// The machine never lets a program see where its code or arrays are. A value is marked as a number
+// or an address, an address can only be stored, followed or moved within its array, and return
+// addresses have a stack of their own. That's why moving things can't change how a test ends.
 import bitset { BitSet }
 import ./images { Edge, Image, Part }
 import ./instructions { Op, Register, Word, register_count }
@@ -37,13 +36,13 @@ pub type Outcome =
 pub data Run { outcome: Outcome, touched: BitSet }
 
 // The high half of a value is its tag, and the low half is a number, an edge or an offset in a
-// constant. An address of code is held as its edge, so a jump through a register can tell where the
+// array. An address of code is held as its edge, so a jump through a register can tell where the
 // address was written.
 type Value = u64
 
 const number_tag = 0
 const code_tag = 1
-const first_constant_tag = 2
+const first_array_tag = 2
 
 // An instruction that's ready to run. Register 0 and an unused word are both zero, so its last
 // operand is `registers[c] | word` with no test of which it has.
@@ -52,7 +51,7 @@ type Step { op: Op, a: Register, b: Register, c: Register, onward: u32, word: Va
 // The `onward` edge of a step that has none. Unit 0 is a block, and an optional would be larger.
 const no_edge = 0
 
-// Where a constant's words are in `Flash.words`. Each word of a variable also has a *slot*, which
+// Where an array's words are in `Flash.words`. Each word of a variable also has a *slot*, which
 // holds what a run has stored there.
 type Extent { start: Size, size: Size, first_slot: Size? }
 
@@ -102,19 +101,19 @@ pub fn Flash.new(image: Image) -> Flash {
     })
   }
 
-  for index, constant in image.constants {
+  for index, array in image.arrays {
     invariant flash.extents.size == index
-      and flash.words.size == images.words_before(image.constants, index)
+      and flash.words.size == images.words_before(image.arrays, index)
 
     spec earlier = flash.words
-    first_slot: Size? = if constant.is_variable {
+    first_slot: Size? = if array.is_variable {
       image.first_store(index) - flash.stores_start
     } else {
       none
     }
 
-    flash.extents.push(Extent { start: flash.words.size, size: constant.words.size, first_slot })
-    for offset, word in constant.words {
+    flash.extents.push(Extent { start: flash.words.size, size: array.words.size, first_slot })
+    for offset, word in array.words {
       invariant flash.words.size == earlier.size + offset and earlier.is_prefix_of(flash.words)
       invariant holds_words(image, flash.words, index, earlier.size, offset)
       invariant knows_targets(image, flash.targets, image.code.size, index, offset)
@@ -159,7 +158,7 @@ fn Flash.value_of(edit self, word: Word, edge: u32?, site: ProofOnly<Edge>) -> V
       @note_target(unit, target, site)
       (u64(code_tag) << 32) | unit
     }
-    :address(:constant(index)) => (u64(index) + first_constant_tag) << 32
+    :address(:array(index)) => (u64(index) + first_array_tag) << 32
   }
 }
 
@@ -363,7 +362,7 @@ inline fn Flash.load(self, from: Value, ram: [Value], slots: [Value?], edit touc
     return ram.get(offset) else 0  // The list only reaches as far as the test has written.
   }
 
-  extent = @extents[tag(from) - first_constant_tag]
+  extent = @extents[tag(from) - first_array_tag]
   if extent.first_slot is some(first) {
     if offset >= extent.size { fail :outside_variable }
     if first + offset < slots.size and slots[first + offset] is some(stored) { return stored }
@@ -385,14 +384,14 @@ inline fn store(edit ram: List<Value>, to: Value, value: Value) fails Crash {
 fn Flash.store_word(self, edit slots: List<Value?>, to: Value, value: Value, edit touched: [u64])
     fails Crash {
   claim if succeeds {
-    @extents.get(tag(to) - first_constant_tag) is some(extent)
+    @extents.get(tag(to) - first_array_tag) is some(extent)
       and u32.wrap(to) < extent.size
       and extent.first_slot is some(first)
       and fills(old slots, slots, first + u32.wrap(to), value)
       and adds_mark(old touched, touched, @stores_start + first + u32.wrap(to))
   }
 
-  (extent, offset) = (@extents[tag(to) - first_constant_tag], Int(u32.wrap(to)))
+  (extent, offset) = (@extents[tag(to) - first_array_tag], Int(u32.wrap(to)))
   first = extent.first_slot else fail :not_ram
   if offset >= extent.size { fail :outside_variable }
   slot = first + offset
@@ -414,9 +413,9 @@ inline fn mark(edit touched: [u64], unit: Int) {
 
 inline fn tag(value: Value) -> Int { Int(value >> 32) }
 
-// Adds two numbers, or a number and the address of a constant.
+// Adds two numbers, or a number and the address of an array.
 inline fn add(left: Value, right: Value) -> Value fails Crash {
-  // An address never turns into a number, into code, or into the address of another constant.
+  // An address never turns into a number, into code, or into the address of another array.
   claim if succeeds {
     tag(result) == max(tag(left), tag(right)) and tag(result) != code_tag
   }

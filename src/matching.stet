@@ -37,8 +37,8 @@ pub fn Matcher.new(old_image: Image, new_image: Image) -> Matcher {
 // Returns true if a reference to one thing has become a reference to another, even to a twin of it.
 // Where the old name is gone and the new one is new, the thing is taken to have been renamed.
 fn Matcher.is_redirected(self, old_place: Place, new_place: Place) -> Bool {
-  if (old_place, new_place) is (:constant(old_index), :constant(new_index)) {
-    (was, now) = (@old_image.constants[old_index], @new_image.constants[new_index])
+  if (old_place, new_place) is (:array(old_index), :array(new_index)) {
+    (was, now) = (@old_image.arrays[old_index], @new_image.arrays[new_index])
     if was.is_variable != now.is_variable { return true }
     if was.is_variable {
       return was.name != now.name
@@ -103,8 +103,8 @@ pub spec fn is_alike(old_image: Image, was: Word, new_image: Image, now: Word) -
   match was {
     :number(bits) => now == :number(bits)
     :address(:code(_)) => now is :address(:code(_))
-    :address(:constant(from)) =>
-      now is :address(:constant(to)) and may_stand_for(old_image, from, new_image, to)
+    :address(:array(from)) =>
+      now is :address(:array(to)) and may_stand_for(old_image, from, new_image, to)
   }
 }
 
@@ -116,8 +116,8 @@ pub spec fn may_stand_for(
   new_image: Image,
   new_index: Int,
 ) -> Bool {
-  was = old_image.constants.get(old_index) else return false
-  now = new_image.constants.get(new_index) else return false
+  was = old_image.arrays.get(old_index) else return false
+  now = new_image.arrays.get(new_index) else return false
   is_renamed = not new_image.has_name(was.name) and not old_image.has_name(now.name)
   was.is_variable == now.is_variable and if was.is_variable { was.name == now.name or is_renamed }
 }

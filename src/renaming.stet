@@ -61,9 +61,9 @@ pub fn Poll.new(old_image: Image, new_image: Image) -> Poll {
   Poll {
     old_image,
     new_image,
-    old_leads: List.filled(old_image.constants.size, Lead {}),
-    new_leads: List.filled(new_image.constants.size, Lead {}),
-    accepted: List.filled(old_image.constants.size, none),
+    old_leads: List.filled(old_image.arrays.size, Lead {}),
+    new_leads: List.filled(new_image.arrays.size, Lead {}),
+    accepted: List.filled(old_image.arrays.size, none),
   }
 }
 
@@ -128,7 +128,7 @@ pub fn Poll.disputed(self, pairs: [Pair]) -> BitSet {
 
     invariant every done, pair in pairs[..id] {
       if lockstep.is_of_variables(@old_image, pair) and not disputed.has(done) {
-        (pair.old_place, pair.new_place) is (:constant(from), :constant(to)) and @leads(from, to)
+        (pair.old_place, pair.new_place) is (:array(from), :array(to)) and @leads(from, to)
       }
     }
 
@@ -157,19 +157,19 @@ pub fn Poll.start_again(edit self, pairs: [Pair], disputed: BitSet) -> Bool {
 
 // Returns the indexes in the old image and the new, if it's a pair of variables.
 pub fn variables_of(old_image: Image, pair: Pair) -> (u32, u32)? {
-  (:constant(old_index), :constant(new_index)) = (pair.old_place, pair.new_place) else return none
-  if old_image.constants[old_index].is_variable { (old_index, new_index) } else { none }
+  (:array(old_index), :array(new_index)) = (pair.old_place, pair.new_place) else return none
+  if old_image.arrays[old_index].is_variable { (old_index, new_index) } else { none }
 }
 
 pub fn indexes_of(variables: Pair) -> (u32, u32) {
-  (:constant(old_index), :constant(new_index)) =
+  (:array(old_index), :array(new_index)) =
     (variables.old_place, variables.new_place) else panic("only variables are counted")
   (old_index, new_index)
 }
 
 // Such a pair can have no rivals, so the walk compares its words without waiting for the count.
 pub fn keeps_name(old_image: Image, old_index: u32, new_image: Image, new_index: u32) -> Bool {
-  old_image.constants[old_index].name == new_image.constants[new_index].name
+  old_image.arrays[old_index].name == new_image.arrays[new_index].name
 }
 
 // Whether no code is disputed, and at least one of any two rivals is.

@@ -1,7 +1,7 @@
 // Puts into words what `record`, `show`, `select` and `diff` print.
 import bitset { BitSet }
 import ./histories { History }
-import ./images { Constant, Image, Label }
+import ./images { Array, Image, Label }
 import ./instructions { Instruction, Place, Word }
 import ./machine { Outcome }
 import ./selection { Reason, Selected }
@@ -56,13 +56,12 @@ pub fn touched_text(image: Image, touched: BitSet) -> Text {
     text.add("ran {location(image, start)} ({counted(size, "instruction")})\n")
   })
 
-  for index, constant in image.constants {
-    if not constant.is_variable {
-      add_words(edit text, "read", constant, image.first_unit(index), touched)
-    }
+  for index, constant in image.arrays {
+    if constant.is_variable { continue }
+    add_words(edit text, "read", constant, image.first_unit(index), touched)
   }
 
-  for index, variable in image.constants {
+  for index, variable in image.arrays {
     if not variable.is_variable { continue }
     add_words(edit text, "read", variable, image.first_unit(index), touched)
     add_words(edit text, "wrote", variable, image.first_store(index), touched)
@@ -72,13 +71,13 @@ pub fn touched_text(image: Image, touched: BitSet) -> Text {
 }
 
 // Adds a line for each run of the words that were touched. Their units start at `first`.
-fn add_words(edit text: Text, verb: Str, constant: Constant, first: Size, touched: BitSet) {
+fn add_words(edit text: Text, verb: Str, array: Array, first: Size, touched: BitSet) {
   var offset = 0
-  while offset < constant.words.size {
+  while offset < array.words.size {
     start = offset
-    while offset < constant.words.size and touched.has(first + offset) { offset += 1 }
+    while offset < array.words.size and touched.has(first + offset) { offset += 1 }
     if offset > start {
-      text.add("{verb} {words_text(constant.name, start, offset - 1)}\n")
+      text.add("{verb} {words_text(array.name, start, offset - 1)}\n")
     }
 
     offset += 1
@@ -175,10 +174,10 @@ fn Wording.change_text(edit self, change: Change) -> Text {
       )
     }
     :word(old_index, new_index, offset) => {
-      before = old_image.constants[old_index].words.get(offset)
-      after = new_image.constants[new_index].words.get(offset)
+      before = old_image.arrays[old_index].words.get(offset)
+      after = new_image.arrays[new_index].words.get(offset)
       (was, now) = (contents_text(old_image, before), contents_text(new_image, after))
-      line: Text = "{old_image.constants[old_index].name}[{offset}] was {was} and is now {now}"
+      line: Text = "{old_image.arrays[old_index].name}[{offset}] was {was} and is now {now}"
       if was == now and (before, after) is (some(old_word), some(new_word)) {
         line + kinds_text(was, word_kind(old_image, old_word), word_kind(new_image, new_word))
       } else {
@@ -223,8 +222,8 @@ fn word_kind(image: Image, word: Word) -> Str {
   match word {
     :number(_) => "number"
     :address(:code(_)) => "label"
-    :address(:constant(index)) if image.constants[index].is_variable => "variable"
-    :address(:constant(_)) => "constant"
+    :address(:array(index)) if image.arrays[index].is_variable => "variable"
+    :address(:array(_)) => "constant"
   }
 }
 
@@ -255,7 +254,7 @@ fn word_text(image: Image, word: Word) -> Text {
 fn place_text(image: Image, place: Place) -> Text {
   match place {
     :code(address) => location(image, address)
-    :constant(index) => image.constants[index].name
+    :array(index) => image.arrays[index].name
   }
 }
 

@@ -45,7 +45,7 @@ test "each kind of change" {
     (Change.instruction(0, 1), "f was `push 1` and is now `push 2`"),
     (Change.word(0, 1, 0), "k[0] was f and is now 7"),
     (Change.word(0, 1, 1), "k[1] was 2 and is now past the end"),
-    (Change.split(:constant(0)), "k now has too many versions to compare"),
+    (Change.split(:array(0)), "k now has too many versions to compare"),
   )
   var wording = Wording { old_image, new_image }
   expect wording.change_text(change) == text
@@ -90,7 +90,7 @@ fn Operand.image(self, edit rng: Rng, start: Str) -> Image {
   image = assemble(pieces.join("\n"))
   Image(
     image.code,
-    image.constants.map(constant => Constant { ..constant, name: @renamed(constant.name) }),
+    image.arrays.map(array => Array { ..array, name: @renamed(array.name) }),
     image.labels.map(label => Label { ..label, name: @renamed(label.name) }),
   )
 }

@@ -119,9 +119,9 @@ fn site_of(change: Change, old_image: Image) -> Site {
       :line(number_after("a_line", label) + number_after("", offset else "0"))
     }
     :word(index, _, offset) => {
-      constant = old_image.constants[index]
+      array = old_image.arrays[index]
       :word(
-        number_after(if constant.is_variable { "variable" } else { "a_constant" }, constant.name),
+        number_after(if array.is_variable { "variable" } else { "a_constant" }, array.name),
         offset,
       )
     }

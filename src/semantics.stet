@@ -5,7 +5,7 @@ import ./images { Edge, Image, Part }
 import ./instructions { Instruction, Op, Word }
 
 // An address of code is known by where it was written.
-pub spec type Value = number(u32) | code(Edge) | constant(index: u32, offset: u32)
+pub spec type Value = number(u32) | code(Edge) | array(index: u32, offset: u32)
 
 pub spec type Status = running | passed | failed | crashed
 
@@ -91,12 +91,12 @@ pub spec fn run_touches(image: Image, entry: Int, steps: Int, part: Part) -> Boo
 pub spec fn touches(image: Image, state: State, part: Part) -> Bool {
   state.status is :running and image.has(part) and match part {
     :instruction(address) => address == state.address
-    :word(constant, at) => next_action(image, state) is :load_word(index, offset)
-      and index == constant
+    :word(array, at) => next_action(image, state) is :load_word(index, offset)
+      and index == array
       and offset == at
-      and not state.stored.has((constant, at))
-    :store(constant, at) =>
-      next_action(image, state) is :store_word(index, offset) and index == constant and offset == at
+      and not state.stored.has((array, at))
+    :store(array, at) =>
+      next_action(image, state) is :store_word(index, offset) and index == array and offset == at
     :edge(edge) => edge_taken(state, next_action(image, state)) == edge
   }
 }
@@ -229,12 +229,12 @@ pub spec fn action_of(op: Op, a: Value, b: Value, x: Value) -> Action {
     }
     :load => match sum(b, x) {
       some(:number(at)) if at < 65_536 => :load_ram(at)
-      some(:constant(index, offset)) => :load_word(index, offset)
+      some(:array(index, offset)) => :load_word(index, offset)
       else => :crash
     }
     :store => match sum(b, x) {
       some(:number(at)) if at < 65_536 => :store(at)
-      some(:constant(index, offset)) => :store_word(index, offset)
+      some(:array(index, offset)) => :store_word(index, offset)
       else => :crash
     }
     :push => :push
@@ -268,8 +268,7 @@ spec fn jump_to(target: Value) -> Action {
 pub spec fn sum(left: Value, right: Value) -> Value? {
   match (left, right) {
     (:number(a), :number(b)) => Value.number(a +% b)
-    (:constant(index, a), :number(b)) | (:number(a), :constant(index, b)) =>
-      Value.constant(index, a +% b)
+    (:array(index, a), :number(b)) | (:number(a), :array(index, b)) => Value.array(index, a +% b)
     else => none
   }
 }
@@ -292,7 +291,7 @@ pub spec fn value_of(word: Word, written_at: Edge) -> Value {
   match word {
     :number(number) => :number(number)
     :address(:code(_)) => :code(written_at)
-    :address(:constant(index)) => :constant(index, 0)
+    :address(:array(index)) => :array(index, 0)
   }
 }
 

@@ -1,7 +1,7 @@
 // Walks two images side by side from each test's entry, and stops each path at its first
 // difference.
 //
-// The result is a graph of *pairs*. A pair is a block or a constant of the old image, and the place
+// The result is a graph of *pairs*. A pair is a block or an array of the old image, and the place
 // that the new image has in its stead. It links to the pairs that the machine could come to next:
 // by falling through, by returning from a call, or by any address that it holds. Following every
 // address where it's written covers the jumps and loads that go through a register, since a program
@@ -31,11 +31,11 @@ part proofs/graph, proofs/retracing, proofs/carrying
 
 pub type Change =
   | instruction(old_address: u32, new_address: u32)
-  | word(old_constant: u32, new_constant: u32, offset: Size)
+  | word(old_array: u32, new_array: u32, offset: Size)
   | split(old_place: Place)  // the allowance is used up, and it has too many partners
 
 // What a word comes to in the new image. The edge is the old image's. There's none for the address
-// of a constant, or for a block that always runs on into the next.
+// of an array, or for a block that always runs on into the next.
 type Link = same | differs | leads_to(pair: u32, edge: u32?)
 
 // How far a pair has been compared.
@@ -45,7 +45,7 @@ type Verdict =
   | postponed        // for variables with different names, until the poll accepts them
 
 // What comparing a pair found. A block has a link for each address before it stopped, and if it
-// didn't, then one for the block after it. A constant that's compared has a link for each word.
+// didn't, then one for the block after it. An array that's compared has a link for each word.
 type Finding { verdict: Verdict, first_link: Size, end_link: Size }
 
 pub type Walk {
@@ -96,7 +96,7 @@ pub spec fn Change.unit(self, old_image: Image) -> Int? {
   match self {
     :instruction(address, _) | :split(:code(address)) => old_image.unit_of(:instruction(address))
     :word(index, _, offset) => old_image.unit_of(:word(index, offset))
-    :split(:constant(_)) => none
+    :split(:array(_)) => none
   }
 }
 

@@ -136,7 +136,7 @@ test "a constant that's split is listed once, in order among the changes to othe
   expect changes(
     "test t: push z | push a0 | push a0 | push y | ret | {was}",
     "test t: push z | push b0 | push b9 | push y | ret | {now}",
-  ) == [:word(0, 0, 0), :split(:constant(74)), :word(301, 1, 0)]
+  ) == [:word(0, 0, 0), :split(:array(74)), :word(301, 1, 0)]
 }
 
 test "a large variable isn't compared with any number of others" {

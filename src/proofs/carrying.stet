@@ -31,7 +31,7 @@ proof fn pair_has_same_shape(walk: Walk, test_name: Str, touched: BitSet, ids: B
     walk.has_same_shape(old_start, new_start)
   }
 
-  claim if (pair.old_place, pair.new_place) is (:constant(old_index), :constant(new_index)) {
+  claim if (pair.old_place, pair.new_place) is (:array(old_index), :array(new_index)) {
     walk.has_same_edges(old_index, new_index, touched)
   }
 
@@ -101,7 +101,7 @@ spec fn Walk.has_carried_word(
     and (not (@new_image.has(edge) and was_taken) or moved.has(@new_image.unit_of(edge)))
 }
 
-// Whether each word that was read is an address of code in both constants, or in neither.
+// Whether each word that was read is an address of code in both arrays, or in neither.
 spec fn Walk.has_same_edges(self, old_index: u32, new_index: u32, touched: BitSet) -> Bool {
   every offset: Size {
     if has_read(@old_image, touched, old_index, offset) {
@@ -111,7 +111,7 @@ spec fn Walk.has_same_edges(self, old_index: u32, new_index: u32, touched: BitSe
   }
 }
 
-proof fn constant_is_carried(
+proof fn array_is_carried(
   walk: Walk,
   old_index: u32,
   new_index: u32,
@@ -130,6 +130,6 @@ proof fn constant_is_carried(
     }
   }
 
-  spec pair = Pair { old_place: :constant(old_index), new_place: :constant(new_index) }
+  spec pair = Pair { old_place: :array(old_index), new_place: :array(new_index) }
   claim walk.has_carried(pair, touched, moved)
 }

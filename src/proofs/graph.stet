@@ -96,9 +96,8 @@ spec fn explains(
           }
         }
     }
-    (:constant(old_index), :constant(new_index)) => old_image.constants.get(old_index)
-        is some(constant)
-      and links.size == constant.words.size
+    (:array(old_index), :array(new_index)) => old_image.arrays.get(old_index) is some(array)
+      and links.size == array.words.size
       and every offset, link in links {
         explains_word(old_image, new_image, pairs, link, old_index, new_index, offset)
       }

@@ -9,7 +9,7 @@ spec fn bits_of(image: Image, value: semantics.Value) -> Int {
       unit = image.unit_of(:edge(edge))
       if image.has(:edge(edge)) and unit < 1 << 32 { (1 << 32) + unit } else { -1 }
     }
-    :constant(index, offset) => (index + 2) * (1 << 32) + offset
+    :array(index, offset) => (index + 2) * (1 << 32) + offset
   }
 }
 
@@ -20,10 +20,10 @@ pub spec fn Flash.is_of(self, image: Image) -> Bool {
     and @stores_start == image.first_store(0)
     and @edges_start == image.edges_start()
     and @steps.size == image.code.size
-    and @extents.size == image.constants.size
+    and @extents.size == image.arrays.size
     and every address, step in @steps { is_step_at(image, address, step) }
     and every index, extent in @extents {
-      extent.size == image.constants[index].words.size
+      extent.size == image.arrays[index].words.size
         and holds_words(image, @words, index, extent.start, extent.size)
         and has_slots(image, index, extent)
     }
@@ -41,9 +41,9 @@ spec fn is_step_at(image: Image, address: Int, step: Step) -> Bool {
       == if it.op.flow is :may_continue { image.unit_of(:edge(:onward(address))) } else { no_edge }
 }
 
-// Whether a constant's first `size` words are in `words`, from `start` on.
+// Whether an array's first `size` words are in `words`, from `start` on.
 spec fn holds_words(image: Image, words: [Value], index: Int, start: Int, size: Int) -> Bool {
-  start == images.words_before(image.constants, index)
+  start == images.words_before(image.arrays, index)
     and start + size <= words.size
     and every offset in 0..size {
       image.word_at(index, offset) is some(word)
@@ -54,8 +54,7 @@ spec fn holds_words(image: Image, words: [Value], index: Int, start: Int, size: 
 
 spec fn has_slots(image: Image, index: Int, extent: Extent) -> Bool {
   match extent.first_slot {
-    some(first) =>
-      image.is_variable(index) and first == images.stores_before(image.constants, index)
+    some(first) => image.is_variable(index) and first == images.stores_before(image.arrays, index)
     none => not image.is_variable(index)
   }
 }
@@ -67,12 +66,12 @@ spec fn knows_target(image: Image, targets: [u32], edge: Edge) -> Bool {
 }
 
 // Whether the targets are known of the edges in the first `address` instructions, the first `index`
-// constants, and the first `offset` words of the next.
+// arrays, and the first `offset` words of the next.
 spec fn knows_targets(image: Image, targets: [u32], address: Int, index: Int, offset: Int) -> Bool {
   every edge: Edge {
     knows_target(image, targets, edge) or match edge {
       :by_instruction(at) | :onward(at) => at >= address
-      :by_word(constant, at) => constant > index or (constant == index and at >= offset)
+      :by_word(array, at) => array > index or (array == index and at >= offset)
     }
   }
 }

@@ -12,21 +12,17 @@ spec fn have_own_names(labels: [Label]) -> Bool {
   }
 }
 
-spec fn are_named_apart(constants: [Constant]) -> Bool {
+spec fn are_named_apart(arrays: [Array]) -> Bool {
   opaque
-  every later in 0..constants.size {
-    every earlier in 0..later { constants[earlier].name != constants[later].name }
+  every later in 0..arrays.size {
+    every earlier in 0..later { arrays[earlier].name != arrays[later].name }
   }
 }
 
-spec fn are_names_indexed(
-  labels: [Label],
-  constants: [Constant],
-  places: Map<Text, Place>,
-) -> Bool {
+spec fn are_names_indexed(labels: [Label], arrays: [Array], places: Map<Text, Place>) -> Bool {
   opaque
   every label in labels { places.has(label.name) }
-    and every constant in constants { places.has(constant.name) }
+    and every array in arrays { places.has(array.name) }
 }
 
 spec fn are_tests_indexed(labels: [Label], entries: Map<Text, u32>) -> Bool {
@@ -68,42 +64,40 @@ spec fn is_divided(code: [Instruction], block_at: [u32], starts: [u32]) -> Bool 
   }
 }
 
-pub spec fn words_before(constants: [Constant], index: Int) -> Int {
+pub spec fn words_before(arrays: [Array], index: Int) -> Int {
   claim result >= 0
   decreases index
 
-  if not (0 < index <= constants.size) { return 0 }
-  words_before(constants, index - 1) + constants[index - 1].words.size
+  if not (0 < index <= arrays.size) { return 0 }
+  words_before(arrays, index - 1) + arrays[index - 1].words.size
 }
 
-spec fn are_words_numbered(constants: [Constant], first_units: [Size], block_count: Int) -> Bool {
+spec fn are_words_numbered(arrays: [Array], first_units: [Size], block_count: Int) -> Bool {
   opaque
-  first_units.size == constants.size + 1 and every at in 0..=constants.size {
-    first_units[at] == block_count + words_before(constants, at)
-  }
+  first_units.size == arrays.size + 1
+    and every at in 0..=arrays.size { first_units[at] == block_count + words_before(arrays, at) }
 }
 
-// How many words the variables before this constant have.
-pub spec fn stores_before(constants: [Constant], index: Int) -> Int {
+// How many words the variables before this array have.
+pub spec fn stores_before(arrays: [Array], index: Int) -> Int {
   claim result >= 0
   decreases index
 
-  if not (0 < index <= constants.size) { return 0 }
-  last = constants[index - 1]
-  stores_before(constants, index - 1) + if last.is_variable { last.words.size } else { 0 }
+  if not (0 < index <= arrays.size) { return 0 }
+  last = arrays[index - 1]
+  stores_before(arrays, index - 1) + if last.is_variable { last.words.size } else { 0 }
 }
 
-spec fn are_stores_numbered(constants: [Constant], first_stores: [Size], block_count: Int) -> Bool {
+spec fn are_stores_numbered(arrays: [Array], first_stores: [Size], block_count: Int) -> Bool {
   opaque
-  first_stores.size == constants.size + 1 and every at in 0..=constants.size {
-    first_stores[at]
-      == block_count + words_before(constants, constants.size) + stores_before(constants, at)
+  first_stores.size == arrays.size + 1 and every at in 0..=arrays.size {
+    first_stores[at] == block_count + words_before(arrays, arrays.size) + stores_before(arrays, at)
   }
 }
 
 // How many units lie between the blocks and the edges.
-spec fn data_units(constants: [Constant]) -> Int {
-  words_before(constants, constants.size) + stores_before(constants, constants.size)
+spec fn data_units(arrays: [Array]) -> Int {
+  words_before(arrays, arrays.size) + stores_before(arrays, arrays.size)
 }
 
 spec fn address_count(word: Word) -> Int {
@@ -120,60 +114,58 @@ spec fn counts_instruction(code: [Instruction], first_edges: [u32], at: Int) -> 
     and first_edges[at + 1] == first_edges[at] + edge_count(code[at])
 }
 
-// Whether `first_edges` counts the edges in a constant's first `size` words.
+// Whether `first_edges` counts the edges in an array's first `size` words.
 spec fn counts_words(
-  constants: [Constant],
+  arrays: [Array],
   first_edges: [u32],
   code_size: Int,
   index: Int,
   size: Int,
 ) -> Bool {
-  constant = constants.get(index) else return false
-  start = code_size + words_before(constants, index)
+  array = arrays.get(index) else return false
+  start = code_size + words_before(arrays, index)
   start >= 0
-    and size <= constant.words.size
+    and size <= array.words.size
     and start + size < first_edges.size
     and every offset in 0..size {
       first_edges[start + offset + 1]
-        == first_edges[start + offset] + address_count(constant.words[offset])
+        == first_edges[start + offset] + address_count(array.words[offset])
     }
 }
 
 spec fn are_edges_numbered(
   code: [Instruction],
-  constants: [Constant],
+  arrays: [Array],
   first_edges: [u32],
   block_count: Int,
 ) -> Bool {
   opaque
-  word_count = words_before(constants, constants.size)
+  word_count = words_before(arrays, arrays.size)
   first_edges.size == code.size + word_count + 1
-    and first_edges[0] == block_count + data_units(constants)
+    and first_edges[0] == block_count + data_units(arrays)
     and first_edges.is_sorted()
     and every at in 0..code.size { counts_instruction(code, first_edges, at) }
-    and every index in 0..constants.size {
-      counts_words(constants, first_edges, code.size, index, constants[index].words.size)
+    and every index in 0..arrays.size {
+      counts_words(arrays, first_edges, code.size, index, arrays[index].words.size)
     }
 }
 
-proof fn words_are_in_order(constants: [Constant], earlier: Int, later: Int) {
+proof fn words_are_in_order(arrays: [Array], earlier: Int, later: Int) {
   decreases later
-  claim if 0 <= earlier < later <= constants.size {
-    words_before(constants, earlier) + constants[earlier].words.size
-      <= words_before(constants, later)
+  claim if 0 <= earlier < later <= arrays.size {
+    words_before(arrays, earlier) + arrays[earlier].words.size <= words_before(arrays, later)
   }
 
-  if 0 <= earlier < later - 1 { words_are_in_order(constants, earlier, later - 1) }
+  if 0 <= earlier < later - 1 { words_are_in_order(arrays, earlier, later - 1) }
 }
 
-proof fn stores_are_in_order(constants: [Constant], earlier: Int, later: Int) {
+proof fn stores_are_in_order(arrays: [Array], earlier: Int, later: Int) {
   decreases later
-  claim if 0 <= earlier < later <= constants.size and constants[earlier].is_variable {
-    stores_before(constants, earlier) + constants[earlier].words.size
-      <= stores_before(constants, later)
+  claim if 0 <= earlier < later <= arrays.size and arrays[earlier].is_variable {
+    stores_before(arrays, earlier) + arrays[earlier].words.size <= stores_before(arrays, later)
   }
 
-  if 0 <= earlier < later - 1 { stores_are_in_order(constants, earlier, later - 1) }
+  if 0 <= earlier < later - 1 { stores_are_in_order(arrays, earlier, later - 1) }
 }
 
 // The blocks come first, then the words, the stores and the edges.
@@ -183,10 +175,10 @@ pub proof fn unit_is_in_its_range(image: Image, part: Part) {
   spec unit = image.unit_of(part)
   claim match part {
     :instruction(_) => unit < image.block_count()
-    :word(constant, offset) => image.block_count() <= unit < image.first_store(0)
-      and unit == image.block_count() + words_before(image.constants, constant) + offset
-    :store(constant, offset) => image.first_store(0) <= unit < image.edges_start()
-      and unit == image.first_store(0) + stores_before(image.constants, constant) + offset
+    :word(array, offset) => image.block_count() <= unit < image.first_store(0)
+      and unit == image.block_count() + words_before(image.arrays, array) + offset
+    :store(array, offset) => image.first_store(0) <= unit < image.edges_start()
+      and unit == image.first_store(0) + stores_before(image.arrays, array) + offset
     :edge(_) => image.edges_start() <= unit
   }
 
@@ -195,8 +187,8 @@ pub proof fn unit_is_in_its_range(image: Image, part: Part) {
 
   match part {
     :instruction(_) => {}
-    :word(constant, _) => words_are_in_order(image.constants, constant, image.constants.size)
-    :store(constant, _) => stores_are_in_order(image.constants, constant, image.constants.size)
+    :word(array, _) => words_are_in_order(image.arrays, array, image.arrays.size)
+    :store(array, _) => stores_are_in_order(image.arrays, array, image.arrays.size)
     :edge(edge) => edge_is_at_its_site(image, edge)
   }
 }
@@ -205,7 +197,7 @@ pub proof fn unit_is_in_its_range(image: Image, part: Part) {
 spec fn Image.site_of(self, edge: Edge) -> Int {
   match edge {
     :by_instruction(address) | :onward(address) => address
-    :by_word(constant, offset) => @code.size + words_before(@constants, constant) + offset
+    :by_word(array, offset) => @code.size + words_before(@arrays, array) + offset
   }
 }
 
@@ -218,7 +210,7 @@ proof fn edge_is_at_its_site(image: Image, edge: Edge) {
 
   match edge {
     :by_instruction(address) | :onward(address) => prove counts_instruction(image.code, image.first_edges, address)
-    :by_word(index, _) => prove counts_words(image.constants, image.first_edges, image.code.size, index, image.constants[index].words.size)
+    :by_word(index, _) => prove counts_words(image.arrays, image.first_edges, image.code.size, index, image.arrays[index].words.size)
   }
 }
 

@@ -28,7 +28,7 @@ spec fn Pairing.are_edges_alike(self, was: Edge, now: Edge) -> Bool {
 }
 
 spec fn Pairing.are_partners(self, old_index: u32, new_index: u32) -> Bool {
-  @leads_to(:constant(old_index), :constant(new_index))
+  @leads_to(:array(old_index), :array(new_index))
     and may_stand_for(@old_image, old_index, @new_image, new_index)
 }
 
@@ -36,7 +36,7 @@ spec fn Pairing.are_alike(self, was: Value, now: Value) -> Bool {
   match (was, now) {
     (:number(a), :number(b)) => a == b
     (:code(a), :code(b)) => @are_edges_alike(a, b)
-    (:constant(a, old_offset), :constant(b, new_offset)) =>
+    (:array(a, old_offset), :array(b, new_offset)) =>
       old_offset == new_offset and @are_partners(a, b)
     else => false
   }
@@ -166,7 +166,7 @@ proof fn lines_are_alike(pairing: Pairing, pair: Pair, old_address: Int, new_add
 }
 
 proof fn words_are_alike(pairing: Pairing, old_index: u32, new_index: u32, offset: u32) {
-  require pairing.all_match(), pairing.leads_to(:constant(old_index), :constant(new_index))
+  require pairing.all_match(), pairing.leads_to(:array(old_index), :array(new_index))
   require pairing.has_read(old_index, offset)
   claim pairing.gives(:word(new_index, offset))
   claim pairing.old_image.word_at(old_index, offset) is some(was)
@@ -177,7 +177,7 @@ proof fn words_are_alike(pairing: Pairing, old_index: u32, new_index: u32, offse
       semantics.value_of(now, :by_word(new_index, offset)),
     )
 
-  pair = Pair { old_place: :constant(old_index), new_place: :constant(new_index) }
+  pair = Pair { old_place: :array(old_index), new_place: :array(new_index) }
   prove pairing.pairs.has(pair)
     and pairing.matches(pair)
     and pairing.carries(pair, :word(new_index, offset))

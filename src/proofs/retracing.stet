@@ -59,15 +59,15 @@ spec fn Walk.is_searched(self, search: Search, id: Int) -> Bool {
     and every offset, link in @links[finding.first_link..finding.end_link] {
       match pair.old_place {
         :code(_) => @is_followed(search, link)
-        :constant(index) => if has_read(@old_image, search.touched, index, offset) {
+        :array(index) => if has_read(@old_image, search.touched, index, offset) {
           link is not :differs and @is_followed(search, link)
         }
       }
     }
 }
 
-spec fn has_read(image: Image, touched: BitSet, constant: Int, offset: Int) -> Bool {
-  image.has(:word(constant, offset)) and touched.has(image.unit_of(:word(constant, offset)))
+spec fn has_read(image: Image, touched: BitSet, array: Int, offset: Int) -> Bool {
+  image.has(:word(array, offset)) and touched.has(image.unit_of(:word(array, offset)))
 }
 
 spec fn has_stored(image: Image, touched: BitSet, variable: Int, offset: Int) -> Bool {
@@ -77,7 +77,7 @@ spec fn has_stored(image: Image, touched: BitSet, variable: Int, offset: Int) ->
 // Whether a pair's new variable has each word that was stored to in its old one.
 spec fn keeps_stores(old_image: Image, new_image: Image, touched: BitSet, pair: Pair) -> Bool {
   opaque
-  (:constant(old_index), :constant(new_index)) = (pair.old_place, pair.new_place) else return true
+  (:array(old_index), :array(new_index)) = (pair.old_place, pair.new_place) else return true
   every offset: Size {
     if has_stored(old_image, touched, old_index, offset) { new_image.has(:word(new_index, offset)) }
   }
@@ -167,7 +167,7 @@ proof fn searched_pair_matches(walk: Walk, search: Search, id: Int) {
         :onward(old_end - 1),
       )
     }
-  } else if (pair.old_place, pair.new_place) is (:constant(old_index), :constant(new_index)) {
+  } else if (pair.old_place, pair.new_place) is (:array(old_index), :array(new_index)) {
     prove every offset: Size {
       if old_image.word_at(old_index, offset) is some(was)
           and pairing.has(:word(old_index, offset)) {

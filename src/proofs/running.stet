@@ -57,7 +57,7 @@ spec fn holds_store(
   offset: Int,
 ) -> Bool {
   if not image.has(:store(index, offset)) { return not stored.has((index, offset)) }
-  held = in_slot(slots, images.stores_before(image.constants, index) + offset)
+  held = in_slot(slots, images.stores_before(image.arrays, index) + offset)
   match stored.get((index, offset)) {
     some(value) => held is some(bits) and bits == bits_of(image, value)
     none => held is none
@@ -270,7 +270,7 @@ proof fn store_is_held(
   require holds_stores(image, before, stored),
     image.has(:store(index, offset)),
     bits == bits_of(image, value)
-  require fills(before, after, images.stores_before(image.constants, index) + offset, bits)
+  require fills(before, after, images.stores_before(image.arrays, index) + offset, bits)
 
   spec now = stored.with_entry((index, offset), value)
   claim holds_stores(image, after, now)

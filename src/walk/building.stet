@@ -100,7 +100,7 @@ fn Walker.explore(edit self, edit poll: Poll) {
 
       spec earlier = @walk
       first_link = @walk.links.size
-      @compare_constant(old_index, new_index)
+      @compare_array(old_index, new_index)
       @walk.findings[id] = Finding { verdict: :compared, first_link, end_link: @walk.links.size }
       proof findings_stay_true(earlier, @walk)
       prove @walk.is_true(@walk.findings[id], earlier.pairs[id])
@@ -150,7 +150,7 @@ fn Walker.compare(edit self, pair: Pair) -> Verdict {
       return :postponed
     }
 
-    @compare_constant(old_index, new_index)
+    @compare_array(old_index, new_index)
     return :compared
   }
 
@@ -158,12 +158,12 @@ fn Walker.compare(edit self, pair: Pair) -> Verdict {
 
   match (pair.old_place, pair.new_place) {
     (:code(old_start), :code(new_start)) => @compare_block(old_start, new_start)
-    (:constant(old_index), :constant(new_index)) => {
-      @allowance.spend(@walk.old_image.constants[old_index].words.size)
-      @compare_constant(old_index, new_index)
+    (:array(old_index), :array(new_index)) => {
+      @allowance.spend(@walk.old_image.arrays[old_index].words.size)
+      @compare_array(old_index, new_index)
       :compared
     }
-    else => panic("code is only paired with code, and a constant with a constant")
+    else => panic("code is only paired with code, and an array with an array")
   }
 }
 
@@ -212,17 +212,17 @@ fn Walker.compare_block(edit self, old_start: u32, new_start: u32) -> Verdict {
 
 // Words that have been added at the end select nothing, since a run that reaches past the end has
 // no record.
-fn Walker.compare_constant(edit self, old_index: u32, new_index: u32) {
+fn Walker.compare_array(edit self, old_index: u32, new_index: u32) {
   spec first_link = (old @walk).links.size
   claim @walk.extends(old @walk)
   claim explains(@walk.old_image, @walk.new_image, @walk.pairs, @walk.links[first_link..], Pair {
-    old_place: :constant(old_index),
-    new_place: :constant(new_index),
+    old_place: :array(old_index),
+    new_place: :array(new_index),
   })
 
-  new_words = @walk.new_image.constants[new_index].words
-  old_constant = @walk.old_image.constants[old_index]
-  for offset, was in old_constant.words {
+  new_words = @walk.new_image.arrays[new_index].words
+  old_array = @walk.old_image.arrays[old_index]
+  for offset, was in old_array.words {
     invariant @walk.extends(old @walk) and @walk.links.size == first_link + offset
     invariant every at in 0..offset {
       explains_word(

@@ -28,9 +28,9 @@ pub fn Walk.touched_in_new(self, test_name: Str, touched: BitSet) -> BitSet? {
     match (@pairs[id].old_place, @pairs[id].new_place) {
       (:code(old_start), :code(new_start)) =>
         @carry_block(old_start, new_start, touched, edit moved)
-      (:constant(old_index), :constant(new_index)) =>
-        @carry_constant(old_index, new_index, touched, bits, edit moved)
-      else => panic("code is only paired with code, and a constant with a constant")
+      (:array(old_index), :array(new_index)) =>
+        @carry_array(old_index, new_index, touched, bits, edit moved)
+      else => panic("code is only paired with code, and an array with an array")
     }
   }
 
@@ -69,7 +69,7 @@ fn Walk.carry_block(self, old_start: u32, new_start: u32, touched: BitSet, edit 
   proof block_is_carried(self, old_start, new_start, touched, moved)
 }
 
-fn Walk.carry_constant(
+fn Walk.carry_array(
   self,
   old_index: u32,
   new_index: u32,
@@ -80,7 +80,7 @@ fn Walk.carry_constant(
   proved require bits == touched.key() and @has_same_edges(old_index, new_index, touched)
   claim includes(moved, old moved)
   claim @has_carried(
-    Pair { old_place: :constant(old_index), new_place: :constant(new_index) },
+    Pair { old_place: :array(old_index), new_place: :array(new_index) },
     touched,
     moved,
   )
@@ -113,5 +113,5 @@ fn Walk.carry_constant(
     moved.add(@new_image.first_store(new_index) + offset)
   }
 
-  proof constant_is_carried(self, old_index, new_index, touched, moved)
+  proof array_is_carried(self, old_index, new_index, touched, moved)
 }

@@ -4,7 +4,7 @@ part of walk
 // In the order that they're listed.
 type Section = code | constants | variables
 
-// Where a change is in the old image. `index` is that of an instruction, a constant or a variable.
+// Where a change is in the old image. `index` is that of an instruction or an array.
 pub type Position { section_number: Int, index: u32, offset: Size }
 
 Position is Ordered
@@ -21,8 +21,7 @@ pub fn Walk.changes(self) -> List<Change> {
     if @disputed_instructions.get(id) is some(instructions) { changes.extend(instructions) }
 
     match @findings[id].verdict {
-      :compared => if (@pairs[id].old_place, @pairs[id].new_place)
-          is (:constant(from), :constant(to)) {
+      :compared => if (@pairs[id].old_place, @pairs[id].new_place) is (:array(from), :array(to)) {
         @list_words(from, to, @links_of(id), edit changes)
       }
       :stopped(:split(place)) => if split.add(place) { changes.push(:split(place)) }
@@ -39,12 +38,12 @@ pub fn Walk.position_of(self, change: Change) -> Position {
   match change {
     :instruction(address, _) | :split(:code(address)) => Position(:code, address, 0)
     :word(index, _, offset) => Position(@section_of(index), index, offset)
-    :split(:constant(index)) => Position(@section_of(index), index, 0)
+    :split(:array(index)) => Position(@section_of(index), index, 0)
   }
 }
 
 fn Walk.section_of(self, index: u32) -> Section {
-  if @old_image.constants[index].is_variable { :variables } else { :constants }
+  if @old_image.arrays[index].is_variable { :variables } else { :constants }
 }
 
 // Returns the ids of the pairs that a test could come to without passing a disputed one.
@@ -78,8 +77,8 @@ fn Walk.list_words(
     if @is_change(link) { changes.push(:word(old_index, new_index, offset)) }
   }
 
-  size = @old_image.constants[old_index].words.size
-  if @new_image.constants[new_index].words.size > size {
+  size = @old_image.arrays[old_index].words.size
+  if @new_image.arrays[new_index].words.size > size {
     changes.push(:word(old_index, new_index, size))
   }
 }

@@ -45,7 +45,7 @@ fn Walk.retrace(self, test_name: Str, touched: BitSet, edit seen: BitSet) -> Cha
     pair = @pairs[id]
     is_reached = match pair.old_place {
       :code(start) => touched.has(@old_image.block_at[start])
-      :constant(_) => true
+      :array(_) => true
     }
 
     if is_reached and seen.add(id) {
@@ -107,7 +107,7 @@ fn Walk.search(
 
       if link.followed_in(touched) is some(next) { pending.push(next) }
     }
-    :constant(index) => {
+    :array(index) => {
       offsets = @words_read(index, bits)
       prove every offset: Size {
         offsets.has(offset) == has_read(@old_image, touched, index, offset)
@@ -134,8 +134,8 @@ fn Walk.search(
 }
 
 fn word_change(pair: Pair, offset: Size) -> Change {
-  (:constant(old_index), :constant(new_index)) =
-    (pair.old_place, pair.new_place) else panic("only a constant has a link that differs")
+  (:array(old_index), :array(new_index)) =
+    (pair.old_place, pair.new_place) else panic("only an array has a link that differs")
   :word(old_index, new_index, offset)
 }
 
@@ -144,15 +144,15 @@ fn word_change(pair: Pair, offset: Size) -> Change {
 fn Walk.first_lost_store(self, pair: Pair, touched: ProofOnly<BitSet>, bits: [u64]) -> Size? {
   proved require bits == touched.key()
   claim match result {
-    some(offset) => (pair.old_place, pair.new_place) is (:constant(old_index), :constant(new_index))
+    some(offset) => (pair.old_place, pair.new_place) is (:array(old_index), :array(new_index))
       and has_stored(@old_image, touched, old_index, offset)
       and not @new_image.has(:word(new_index, offset))
     none => keeps_stores(@old_image, @new_image, touched, pair)
   }
 
-  (:constant(old_index), :constant(new_index)) = (pair.old_place, pair.new_place) else return none
-  size = @new_image.constants[new_index].words.size
-  if size >= @old_image.constants[old_index].words.size { return none }
+  (:array(old_index), :array(new_index)) = (pair.old_place, pair.new_place) else return none
+  size = @new_image.arrays[new_index].words.size
+  if size >= @old_image.arrays[old_index].words.size { return none }
   try @words_stored(old_index, bits).first_where(offset => offset >= size)
 }
 
@@ -162,28 +162,27 @@ fn Link.followed_in(self, touched: BitSet) -> u32? {
   if edge is some(unit) and not touched.has(unit) { none } else { pair }
 }
 
-// Returns the offsets that were read in a constant of the old image. `bits` is the record's
-// `key()`.
-fn Walk.words_read(self, constant: u32, bits: [u64]) -> List<Size> {
+// Returns the offsets that were read in an array of the old image. `bits` is the record's `key()`.
+fn Walk.words_read(self, array: u32, bits: [u64]) -> List<Size> {
   claim every offset: Size {
     result.has(offset)
-      == (@old_image.has(:word(constant, offset))
-        and has_bit(bits, @old_image.unit_of(:word(constant, offset))))
+      == (@old_image.has(:word(array, offset))
+        and has_bit(bits, @old_image.unit_of(:word(array, offset))))
   }
 
-  offsets_set(bits, @old_image.first_unit(constant), @old_image.first_unit(constant + 1))
+  offsets_set(bits, @old_image.first_unit(array), @old_image.first_unit(array + 1))
 }
 
 // The same, for the offsets that were stored to.
-fn Walk.words_stored(self, constant: u32, bits: [u64]) -> List<Size> {
+fn Walk.words_stored(self, array: u32, bits: [u64]) -> List<Size> {
   claim every offset: Size {
     result.has(offset)
-      == (@old_image.has(:store(constant, offset))
-        and has_bit(bits, @old_image.unit_of(:store(constant, offset))))
+      == (@old_image.has(:store(array, offset))
+        and has_bit(bits, @old_image.unit_of(:store(array, offset))))
   }
 
-  if not @old_image.constants[constant].is_variable { return [] }
-  offsets_set(bits, @old_image.first_store(constant), @old_image.first_store(constant + 1))
+  if not @old_image.arrays[array].is_variable { return [] }
+  offsets_set(bits, @old_image.first_store(array), @old_image.first_store(array + 1))
 }
 
 // Returns which bits are set in this range, counted from its start.
