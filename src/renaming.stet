@@ -70,33 +70,33 @@ pub fn Poll.new(old_image: Image, new_image: Image) -> Poll {
 // Counts a round's references, each given as the id of the pair that it leads to, and accepts the
 // pairs that have come to lead. Returns those whose words the walk now has to compare.
 pub fn Poll.count_round(edit self, pairs: [Pair], references: [u32]) -> List<u32> {
-  ids = @add_references(references)
+  var ids = @add_references(pairs.size, references)
   for id in ids {
     (old_index, new_index) = indexes_of(pairs[id])
     @old_leads[old_index].challenge(new_index, @counts[id].references)
     @new_leads[new_index].challenge(old_index, @counts[id].references)
   }
 
-  var renamed = List<u32>()
-  for id in ids {
-    (old_index, new_index) = indexes_of(pairs[id])
-    if not @leads(old_index, new_index) or @accepted[old_index] is not none { continue }
-    if @exclusions[@exclusions.size - 1].has(pairs[id]) { continue }
+  ids.retain(id => @accept(pairs[id]) and not keeps_name(@old_image, @new_image, pairs[id]))
+  ids
+}
 
-    @accepted[old_index] = new_index
-    if not keeps_name(@old_image, old_index, @new_image, new_index) { renamed.push(id) }
-  }
+// Returns false if the pair doesn't lead, is excluded, or its old variable already has a partner.
+fn Poll.accept(edit self, pair: Pair) -> Bool {
+  (old_index, new_index) = indexes_of(pair)
+  if not @leads(old_index, new_index) or @accepted[old_index] is not none { return false }
+  if @exclusions[@exclusions.size - 1].has(pair) { return false }
 
-  renamed
+  @accepted[old_index] = new_index
+  true
 }
 
 // Returns the pairs whose counts have risen, each once.
-fn Poll.add_references(edit self, references: [u32]) -> List<u32> {
+fn Poll.add_references(edit self, pair_count: Size, references: [u32]) -> List<u32> {
   @rounds += 1
+  @counts.grow_to(pair_count, Count {})
   var ids = List<u32>()
   for id in references {
-    if id >= @counts.size { @counts.grow_to(id + 1, Count {}) }
-
     edit count = @counts[id]
     if count.last_round != @rounds { ids.push(id) }
     count = Count { references: count.references + 1, last_round: @rounds }
@@ -168,7 +168,8 @@ pub fn indexes_of(variables: Pair) -> (u32, u32) {
 }
 
 // Such a pair can have no rivals, so the walk compares its words without waiting for the count.
-pub fn keeps_name(old_image: Image, old_index: u32, new_image: Image, new_index: u32) -> Bool {
+pub fn keeps_name(old_image: Image, new_image: Image, variables: Pair) -> Bool {
+  (old_index, new_index) = indexes_of(variables)
   old_image.arrays[old_index].name == new_image.arrays[new_index].name
 }
 

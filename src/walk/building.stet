@@ -7,8 +7,7 @@ type Walker {
   matcher: Matcher,
   allowance: Allowance,
   pair_ids: Map<Pair, u32> = Map(),
-  // for each link to variables that the poll hasn't counted, their pair
-  references: List<u32> = [],
+  references: List<u32> = [],  // to pairs of variables, since the poll's last round
 }
   claim @matcher.is_of(@walk.old_image, @walk.new_image)
   claim every pair, id in @pair_ids { @walk.pairs.get(id) == pair }
@@ -19,39 +18,6 @@ pub fn Walk.new(old_image: Image, new_image: Image) -> Walk {
   var walk = settled_walk(old_image, new_image)
   walk.disputed_instructions = walk.find_disputed_instructions()
   walk
-}
-
-fn Walk.find_disputed_instructions(self) -> Map<Size, List<Change>> {
-  claim @are_disputed_instructions(result, @pairs.size)
-
-  var found = Map<Size, List<Change>>()
-  for id, pair in @pairs {
-    if pair.old_place is :code(_) and @links_of(id).any(link => @is_change(link)) {
-      found[id] = @disputed_in_block(pair, @links_of(id))
-    }
-  }
-
-  found
-}
-
-// The links are in the order of the block's addresses, and end early if it has a change.
-fn Walk.disputed_in_block(self, pair: Pair, links: [Link]) -> List<Change> {
-  claim every change in result { change.is_in_block(@old_image, pair) }
-
-  (:code(old_start), :code(new_start)) =
-    (pair.old_place, pair.new_place) else panic("code is only paired with code")
-  var changes = List<Change>(), done = 0
-  for address in old_start..@old_image.block_end(@old_image.block_at[old_start]) {
-    if @old_image.code[address].word is not :address(_) { continue }
-    link = links.get(done) else break
-    if @is_change(link) {
-      changes.push(:instruction(address, address - old_start + new_start))
-    }
-
-    done += 1
-  }
-
-  changes
 }
 
 // Walks the images as many times as the poll needs to settle the renamings, which is usually once.
@@ -95,7 +61,9 @@ fn Walker.explore(edit self, edit poll: Poll) {
     invariant @walk.is_graph_of(old_image, new_image)
 
     @compare_new_pairs()
-    for id in poll.count_round(@walk.pairs, @references.take()) {
+    renamed = poll.count_round(@walk.pairs, @references)
+    @references.clear()
+    for id in renamed {
       (old_index, new_index) = renaming.indexes_of(@walk.pairs[id])
 
       spec earlier = @walk
@@ -146,9 +114,7 @@ fn Walker.compare(edit self, pair: Pair) -> Verdict {
   )
 
   if renaming.variables_of(@walk.old_image, pair) is some((old_index, new_index)) {
-    if not renaming.keeps_name(@walk.old_image, old_index, @walk.new_image, new_index) {
-      return :postponed
-    }
+    if not renaming.keeps_name(@walk.old_image, @walk.new_image, pair) { return :postponed }
 
     @compare_array(old_index, new_index)
     return :compared
@@ -260,4 +226,37 @@ fn Walker.add_link(edit self, was: Word, now: Word, edge: u32?) {
   } else {
     @walk.links.push(:same)
   }
+}
+
+fn Walk.find_disputed_instructions(self) -> Map<Size, List<Change>> {
+  claim @are_disputed_instructions(result, @pairs.size)
+
+  var found = Map<Size, List<Change>>()
+  for id, pair in @pairs {
+    if pair.old_place is :code(_) and @links_of(id).any(link => @is_change(link)) {
+      found[id] = @disputed_in_block(pair, @links_of(id))
+    }
+  }
+
+  found
+}
+
+// The links are in the order of the block's addresses, and end early if it has a change.
+fn Walk.disputed_in_block(self, pair: Pair, links: [Link]) -> List<Change> {
+  claim every change in result { change.is_in_block(@old_image, pair) }
+
+  (:code(old_start), :code(new_start)) =
+    (pair.old_place, pair.new_place) else panic("code is only paired with code")
+  var changes = List<Change>(), done = 0
+  for address in old_start..@old_image.block_end(@old_image.block_at[old_start]) {
+    if @old_image.code[address].word is not :address(_) { continue }
+    link = links.get(done) else break
+    if @is_change(link) {
+      changes.push(:instruction(address, address - old_start + new_start))
+    }
+
+    done += 1
+  }
+
+  changes
 }
