@@ -1,6 +1,5 @@
 import random
-
-const thermostat: Str = embed "../examples/thermostat.s"
+import ./helpers { thermostat }
 
 test "names can be used before they're declared, and local ones belong to the label above" {
   image = assemble("""

@@ -1,5 +1,5 @@
 import codec
-import ./assembler { assemble }
+import ./helpers { history_of, image_of }
 import ./selection
 
 const source = """
@@ -13,21 +13,15 @@ const source = """
   test spins: jump spins
   """
 
-fn recorded() -> History {
-  var history = History(assemble(source))
-  _ = history.run(history.image.tests(), 100)
-  history
-}
-
 test "a run that ends is recorded, and one that's cut short isn't" {
-  history = recorded()
+  history = history_of(source)
   expect history.records.keys() == ["passes", "fails"]
   expect history.records.values().map(record => record.has_passed) == [true, false]
   expect history.records.values().map(record => history.touched(record).list()) == [[0, 5], [1]]
 }
 
 test "a run that's cut short removes the test's earlier record" {
-  var history = History(assemble("test t: jump end\nend: ret"))
+  var history = History(image_of("test t: jump end\nend: ret"))
   expect history.run(history.image.tests(), 1)["t"] == :passed
   expect history.run(history.image.tests(), 0)["t"] == :out_of_steps
   expect history.records.is_empty()
@@ -35,7 +29,7 @@ test "a run that's cut short removes the test's earlier record" {
 
 test "no test sees what another stored, even when they run at the same time" {
   tests = List.filled_by(200, n => "test t{n}: set r2, {n + 1}\njump check\n").join("")
-  var history = History(assemble("""
+  var history = History(image_of("""
     var v: word 0
     check: load r1, r0, v
       expect r1, 0
@@ -54,10 +48,12 @@ test "no test sees what another stored, even when they run at the same time" {
   }
 }
 
-test "decoding undoes encoding" { expect decode(recorded().encode()) == recorded() }
+test "decoding undoes encoding" {
+  expect decode(history_of(source).encode()) == history_of(source)
+}
 
 test "a changed byte or a missing end is noticed" {
-  file = recorded().encode()
+  file = history_of(source).encode()
   for at in 0..file.size {
     var damaged = copy file
     damaged[at] ^= 1
@@ -75,7 +71,7 @@ test "a record that no run could have left is refused, even under a right checks
     ("k", packed.pack(BitSet.of([0]))),
     ("nobody", packed.pack(BitSet.of([0]))),
   )
-  var history = recorded()
+  var history = history_of(source)
   history.records[name] = Record { has_passed: true, packed_units: units, has_edges }
   expect decode(history.encode()) fails :damaged(:history)
 }
@@ -89,27 +85,23 @@ test "a record is carried to where its blocks and words have moved, split or mer
   routine = "f: push 1\n{each("", "middle:")} load r1, r0, k\nret"
   moved =
     "const j: word 0\nconst k: word 5\nret\nf: push 1\n{each("", "half:")} load r1, r0, k\nret"
-  var history = History(assemble("test t: call f\nret\n{routine}\nconst k: word 5"))
-  var fresh = History(assemble("{moved}\ntest t: call f\nret"))
-  _ = history.run(history.image.tests(), 100)
-  _ = fresh.run(fresh.image.tests(), 100)
+  history = history_of("test t: call f\nret\n{routine}\nconst k: word 5")
+  fresh = history_of("{moved}\ntest t: call f\nret")
   expect history.carried_to(fresh.image) == fresh
 }
 
 test "what a test loaded and stored is carried to where its variables have moved" {
   code = "test t: load r1, r0, a\nset r2, 1\nstore r1, r2, b\nload r1, r2, b\njump r1\nf: ret"
-  var history = History(assemble("{code}\nvar a: word f\nvar b: word 1, 2, 3"))
-  var fresh = History(assemble("var b: zeros 2\nvar c: zeros 70\nvar a: word f, 0\n{code}"))
-  _ = history.run(history.image.tests(), 100)
-  _ = fresh.run(fresh.image.tests(), 100)
+  history = history_of("{code}\nvar a: word f\nvar b: word 1, 2, 3")
+  fresh = history_of("var b: zeros 2\nvar c: zeros 70\nvar a: word f, 0\n{code}")
   expect history.carried_to(fresh.image) == fresh and fresh.records.size == 1
 }
 
 test "a record isn't carried past a change, or for a test that's gone" {
-  history = recorded()
-  expect history.carried_to(assemble(source.replace("word 1", "word 3"))).records.keys()
+  history = history_of(source)
+  expect history.carried_to(image_of(source.replace("word 1", "word 3"))).records.keys()
     == ["fails"]
-  expect history.carried_to(assemble(source.replace("test fails", "fails"))).records.keys()
+  expect history.carried_to(image_of(source.replace("test fails", "fails"))).records.keys()
     == ["passes"]
 }
 
@@ -125,7 +117,7 @@ fn older_history() -> History {
 
 test "a record from an older history has every edge that it could have taken, until its test runs" {
   var history = older_history()
-  expect history.image == assemble(two_ways)
+  expect history.image == image_of(two_ways)
   if each(false, true) { history = history.carried_to(history.image) }
 
   _ = history.run(history.image.tests()[..1], 100)
@@ -136,19 +128,17 @@ test "a record from an older history has every edge that it could have taken, un
 
 test "a test from an older history is selected by any way into a block that it ran, until it runs" {
   var history = older_history()
-  if each(false, true) { history = history.carried_to(assemble("ret\n{two_ways}")) }
-  expect selection.select(history, assemble(two_ways)).is_empty()
+  if each(false, true) { history = history.carried_to(image_of("ret\n{two_ways}")) }
+  expect selection.select(history, image_of(two_ways)).is_empty()
 
-  edited = assemble(two_ways.replace("end:", "push 1\nend:"))
+  edited = image_of(two_ways.replace("end:", "push 1\nend:"))
   expect selection.select(history, edited).map(chosen => chosen.name) == ["jumps", "falls"]
   _ = history.run(history.image.tests(), 100)
   expect selection.select(history, edited).map(chosen => chosen.name) == ["falls"]
 }
 
 test "a record is carried only to the copy of a block that its test comes to" {
-  var history = History(assemble(two_ways))
-  var fresh = History(assemble(two_ways.replace("end:", "ret\nend:")))
-  _ = history.run(history.image.tests(), 100)
-  _ = fresh.run(fresh.image.tests(), 100)
+  history = history_of(two_ways)
+  fresh = history_of(two_ways.replace("end:", "ret\nend:"))
   expect history.carried_to(fresh.image) == fresh
 }

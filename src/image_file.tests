@@ -1,6 +1,6 @@
 import ./assembler { assemble }
+import ./helpers { thermostat }
 
-const thermostat: Str = embed "../examples/thermostat.s"
 const small = "test t: push k\nret\nconst k: word 258, t"
 
 test "the format, worked by hand" {

@@ -1,14 +1,12 @@
-import ./assembler { assemble }
-
-const thermostat: Str = embed "../examples/thermostat.s"
+import ./helpers { image_of, thermostat }
 
 // Runs a program from its first instruction. A bar separates its lines.
 fn run(source: Str, max_steps: Size = 1_000_000) -> Run {
-  Flash(assemble(source.replace("|", "\n"))).run(0, max_steps)
+  Flash(image_of(source)).run(0, max_steps)
 }
 
 test "the example's tests pass" {
-  image = assemble(thermostat)
+  image = image_of(thermostat)
   for label in image.tests() {
     expect Flash(image).run(label.address, 1000).outcome == :passed
   }
@@ -144,6 +142,6 @@ test "a run takes an edge by jumping to an address or by going on, and not by ho
     ("push a | push a | pop r1 | jump r1 | a: ret", [1]),
     ("load r1, r0, k | set r2, 1 | load r2, r2, k | jump r2 | a: ret | const k: word a, a", [1]),
   )
-  start = assemble(source.replace("|", "\n")).edges_start()
+  start = image_of(source).edges_start()
   expect run(source).touched.iter_from(start).map(unit => unit - start) == edges
 }

@@ -4,8 +4,7 @@ import server/scenarios {
   CommandResult, check_all_or_nothing, check_concurrent, main_host, read_file, read_file_bytes,
   run_command, write_file,
 }
-
-const thermostat: Str = embed "../examples/thermostat.s"
+import ./helpers { thermostat }
 
 fn with_tool(scene: fn()) {
   scenarios.run(main, autostart: false, files: [("fw.s", thermostat)], scene)

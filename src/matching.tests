@@ -1,9 +1,8 @@
-import ./assembler { assemble }
+import ./helpers { image_of }
 
 // Compares two programs from their first instructions. A bar separates their lines.
 fn difference(old_source: Str, new_source: Str, size: Size = 1) -> Size? {
-  old_image = assemble(old_source.replace("|", "\n"))
-  new_image = assemble(new_source.replace("|", "\n"))
+  (old_image, new_image) = (image_of(old_source), image_of(new_source))
   Matcher(old_image, new_image).first_difference(old_image.code[..size], new_image.code)
 }
 

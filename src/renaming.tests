@@ -1,11 +1,8 @@
 // Renames and edits variables that hold each other's addresses, and checks every line of the
 // reports.
 import random { Rng }
-import ./assembler { assemble }
-import ./histories { History }
+import ./helpers { differences, reasons }
 import ./plain
-import ./report
-import ./selection
 
 const layer_size = 3
 const variable_count = 4 * layer_size
@@ -74,20 +71,16 @@ fn check_reports(original: Build, edited: Build, partners: Map<Int, Int>) {
     }
   }
 
-  (old_image, new_image) = (assemble(original.source(original)), assemble(edited.source(original)))
-  expect report.diff_text(old_image, new_image).lines().map(line => copy line)
-    == lines.values() + words.values()
+  (old_source, new_source) = (original.source(original), edited.source(original))
+  expect differences(old_source, new_source) == lines.values() + words.values()
 
-  var due = List<Text>()
+  var due = List<(Text, Text)>()
   for n in 0..original.starts.size {
     met = original.path(n).filter_map(id => copy words.get((id, n % word_count)))
-    if (lines.get(n) else met.first()) is some(why) { due.push("t{n}: {why}") }
+    if (lines.get(n) else met.first()) is some(why) { due.push(("t{n}", why)) }
   }
 
-  var history = History(old_image)
-  _ = history.run(old_image.tests(), 100)
-  selected = selection.select(history, new_image)
-  expect report.reasons_text(old_image, new_image, selected).lines().map(line => copy line) == due
+  expect reasons(old_source, new_source) == due
 }
 
 fn new_names(edit rng: Rng) -> List<Text> {

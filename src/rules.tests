@@ -1,6 +1,7 @@
 // Tries the rules in NOTES.md on made-up programs and edits, against the plain model.
 import random { Rng }
 import ./assembler { assemble }
+import ./helpers
 import ./histories { History }
 import ./image_file
 import ./images { Image }
@@ -10,11 +11,7 @@ import ./report
 import ./selection
 import ./walk { Change, Walk }
 
-fn recorded(take image: Image) -> History {
-  var history = History(image)
-  _ = history.run(history.image.tests(), plain.max_steps)
-  history
-}
+fn recorded(take image: Image) -> History { helpers.recorded(image, plain.max_steps) }
 
 fn ending(history: History, name: Str) -> Ending {
   record = history.records.get(name) else return :cut_short

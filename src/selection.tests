@@ -1,31 +1,5 @@
 import random { Rng }
-import ./assembler { assemble }
-import ./report
-
-const thermostat: Str = embed "../examples/thermostat.s"
-
-// Records the old program's tests, and returns those to rerun. A bar separates the lines.
-fn reasons(old_source: Str, new_source: Str) -> List<(Text, Text)> {
-  var history = History(assemble(old_source.replace("|", "\n")))
-  _ = history.run(history.image.tests(), 10_000)
-  new_image = assemble(new_source.replace("|", "\n"))
-  text = report.reasons_text(history.image, new_image, select(history, new_image))
-  text.lines().map(line => {
-    (name, some(why)) = line.cut_text(": ") else panic("each line has a reason")
-    (copy name, copy why)
-  })
-}
-
-fn names(old_source: Str, new_source: Str) -> List<Text> {
-  reasons(old_source, new_source).map(((name, _)) => name)
-}
-
-fn differences(old_source: Str, new_source: Str) -> List<Text> {
-  old_image = assemble(old_source.replace("|", "\n"))
-  new_image = assemble(new_source.replace("|", "\n"))
-  text = report.diff_text(old_image, new_image)
-  text.lines().map(line => copy line)
-}
+import ./helpers { differences, names, reasons, ring_of_arrays, thermostat }
 
 fn after_replacing(part: Str, by: Str) -> List<Text> {
   expect thermostat.contains(part)
@@ -143,15 +117,14 @@ test "a routine or a constant may become any number of copies" {
   expect after_copying(use, declaration, each(16, 17, 500)).is_empty()
 }
 
-// The test goes once round a ring of 300 constants.
-fn ring(prefix: Str, size: Size) -> Text {
-  links = List.filled_by(size, n => "const {prefix}{n}: word {prefix}{(n + 1) % size}")
+// A test that follows 300 addresses round a ring of constants.
+fn reader_of_ring(prefix: Str, size: Size) -> Text {
   "test t: set r1, {prefix}0 | set r2, 300 | .next: load r1, r1, 0 | sub r2, r2, 1"
-    + "| bne r2, r0, .next | ret | {links.join("|")}"
+    + "| bne r2, r0, .next | ret | {ring_of_arrays("const", prefix, size)}"
 }
 
 test "a test is selected if it comes to where the walk gave up" {
-  expect reasons(ring("a", 300), ring("b", 301))
+  expect reasons(reader_of_ring("a", 300), reader_of_ring("b", 301))
     == [("t", "a100 now has too many versions to compare")]
 }
 
@@ -159,13 +132,13 @@ test "the size of a variable has no say in where the walk gives up" {
   start = each("", "test other: push spare | ret")
   (old_size, new_size) = each((65_536, 1), (1, 65_536))
   with_spare = reasons(
-    "{start} | {ring("a", 300)} | var spare: zeros {old_size}",
-    "{start} | {ring("b", 301)} | var spare: zeros {new_size}",
+    "{start} | {reader_of_ring("a", 300)} | var spare: zeros {old_size}",
+    "{start} | {reader_of_ring("b", 301)} | var spare: zeros {new_size}",
   )
   expect with_spare.size == 1
     and with_spare == reasons(
-      "{start} | {ring("a", 300)} | var spare:",
-      "{start} | {ring("b", 301)} | var spare:",
+      "{start} | {reader_of_ring("a", 300)} | var spare:",
+      "{start} | {reader_of_ring("b", 301)} | var spare:",
     )
 }
 

@@ -1,13 +1,5 @@
 import random
-import ./assembler { assemble }
-
-// A bar separates the lines of these programs.
-fn image_of(source: Str) -> Image { assemble(source.replace("|", "\n")) }
-
-fn changes(old_source: Str, new_source: Str) -> List<Change> {
-  (old_image, new_image) = (image_of(old_source), image_of(new_source))
-  Walk(old_image, new_image).changes()
-}
+import ./helpers { changes, image_of, ring_of_arrays }
 
 test "routines and constants that move or are renamed aren't changes" {
   original = "test t: call f | ret | f: load r1, r0, k | jump r1 | g: ret | const k: word g"
@@ -126,13 +118,13 @@ test "what no test could reach isn't compared" {
 
 test "two rings of different lengths don't pair every block with every other" {
   // The allowance of 16 * 603 pays for the entry, 16 rounds and 23 more pairs, at 2 each.
-  expect changes(ring("a", 300), ring("b", 301)) == [:split(:code(24))]
+  expect changes(ring_of_jumps("a", 300), ring_of_jumps("b", 301)) == [:split(:code(24))]
 }
 
 test "a constant that's split is listed once, in order among the changes to others" {
   // The allowance runs out with both ways into the ring at a73.
-  was = "const y: word 1 | {ring_of_constants("a", 300)} | const z: word 2, 0, 0"
-  now = "const y: word 3 | const z: word 4, 0, 0 | {ring_of_constants("b", 301)}"
+  was = "const y: word 1 | {ring_of_arrays("const", "a", 300)} | const z: word 2, 0, 0"
+  now = "const y: word 3 | const z: word 4, 0, 0 | {ring_of_arrays("const", "b", 301)}"
   expect changes(
     "test t: push z | push a0 | push a0 | push y | ret | {was}",
     "test t: push z | push b0 | push b9 | push y | ret | {now}",
@@ -175,18 +167,14 @@ test "a renaming that its own words would overturn isn't one" {
 }
 
 test "a ring of renamed variables that gains one has a single changed word" {
-  (was, now) = (ring_of_constants("a", 300), ring_of_constants("b", 301))
+  (was, now) = (ring_of_arrays("var", "a", 300), ring_of_arrays("var", "b", 301))
   expect changes(
-    "test t: push a0 | push a0 | ret | {was.replace("const", "var")}",
-    "test t: push b0 | push b0 | ret | {now.replace("const", "var")}",
+    "test t: push a0 | push a0 | ret | {was}",
+    "test t: push b0 | push b0 | ret | {now}",
   ) == [:word(299, 299, 0)]
 }
 
-fn ring_of_constants(prefix: Str, size: Size) -> Text {
-  List.filled_by(size, i => "const {prefix}{i}: word {prefix}{(i + 1) % size}").join("|")
-}
-
-fn ring(prefix: Str, size: Size) -> Text {
+fn ring_of_jumps(prefix: Str, size: Size) -> Text {
   jumps = List.filled_by(size, i => "{prefix}{i}: jump {prefix}{(i + 1) % size}")
   "test t: jump {prefix}0 | {jumps.join("|")}"
 }
