@@ -149,7 +149,7 @@ second `record` at the same time.
 
 Tested on generated files and sources, and not proved:
 - With renamed variables that hold each other's addresses, `diff` and `select` give exactly the lines
-  that the rule for a renaming does (src/renaming.tests). Where the addresses go in circles, that's
+  that the rule for a renaming does (src/renaming_model.tests). Where the addresses go in circles, that's
   tested only for edits to instructions, with more lines for each renaming than against it.
 - `diff` prints each line once, where it first comes.
 - Thousands of variables or constants, of several shapes, don't use up the limit on comparing.

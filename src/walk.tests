@@ -1,5 +1,5 @@
 import random
-import ./helpers { changes, image_of, ring_of_arrays }
+import ./helpers { changes, image_of }
 
 test "routines and constants that move or are renamed aren't changes" {
   original = "test t: call f | ret | f: load r1, r0, k | jump r1 | g: ret | const k: word g"
@@ -73,62 +73,11 @@ test "the words of variables are listed after those of constants" {
   ) == [:word(2, 2, 0), :word(0, 1, 0), :word(0, 1, 1), :word(1, 0, 1)]
 }
 
-test "a renamed variable is no change, but its changed words are" {
-  original = "test t: push v | push k | ret | const k: word u | var u: word v | var v: word 1, 2"
-  renamed = "test t: push y | push k | ret | var y: word 1, 2 | var x: word y | const k: word x"
-  expect changes(original, renamed).is_empty()
-  expect changes(original, renamed.replace("1, 2", "1, 3")) == [:word(2, 0, 1)]
-}
-
-// Each letter is a variable that a test pushes.
-fn pushes(letters: Str) -> Text {
-  names = letters.char_list()
-  lines = names.map(name => "push {name} |")
-  variables = Set.of(names).keys().map(name => "var {name}: |")
-  "test t: {lines.join("")} ret | {variables.join("")}"
-}
-
-test "of a variable that's parted or joined, all references are listed but to its commonest name" {
-  (parted, lines): (Str, List<u32>) = each(
-    ("bbbb", []),
-    ("cbbb", [0]),
-    ("bbcb", [2]),
-    ("bcdc", [0, 2]),
-    ("bbcc", [0, 1, 2, 3]),
-    ("bcde", [0, 1, 2, 3]),
-  )
-  due = lines.map(line => Change.instruction(line, line))
-  expect changes(pushes("aaaa"), pushes(parted)) == due
-  expect changes(pushes(parted), pushes("aaaa")) == due
-}
-
-test "a variable that's parted is listed in words too, and before a changed instruction" {
-  expect changes(
-    "test t: push 1 | push k | push a | push 2 | ret | const k: word 7, a | var a:",
-    "ret | test t: push 1 | push k | push b | push 3 | ret | const k: word 7, c | var b: | var c:",
-  ) == [:instruction(2, 3), :instruction(3, 4), :word(0, 0, 1)]
-}
-
 test "what no test could reach isn't compared" {
   expect changes(
     "test t: ret | f: ret | const k: word 1",
     "test t: ret | f: jump f | const k: word 2",
   ).is_empty()
-}
-
-test "two rings of different lengths don't pair every block with every other" {
-  // The allowance of 16 * 603 pays for the entry, 16 rounds and 23 more pairs, at 2 each.
-  expect changes(ring_of_jumps("a", 300), ring_of_jumps("b", 301)) == [:split(:code(24))]
-}
-
-test "a constant that's split is listed once, in order among the changes to others" {
-  // The allowance runs out with both ways into the ring at a73.
-  was = "const y: word 1 | {ring_of_arrays("const", "a", 300)} | const z: word 2, 0, 0"
-  now = "const y: word 3 | const z: word 4, 0, 0 | {ring_of_arrays("const", "b", 301)}"
-  expect changes(
-    "test t: push z | push a0 | push a0 | push y | ret | {was}",
-    "test t: push z | push b0 | push b9 | push y | ret | {now}",
-  ) == [:word(0, 0, 0), :split(:array(74)), :word(301, 1, 0)]
 }
 
 test "a large variable isn't compared with any number of others" {
@@ -139,42 +88,4 @@ test "a large variable isn't compared with any number of others" {
     (image_of(was), image_of("test t: {uses} push k | ret | {parts} const k: word 2"))
   walk = Walk(old_image, new_image)
   expect walk.links.size == 101 + 1
-}
-
-test "a variable that's parted many ways is listed by its references alone" {
-  listed = changes(
-    "test t: {"push a |".repeat(20)} push k | ret | var a: zeros 1000 | const k: word 1",
-    "test t: {List.filled_by(20, n => "push b{n} |").join("")} push k | ret | const k: word 2 |"
-      + List.filled_by(20, n => "var b{n}: zeros 1000").join("|"),
-  )
-  expect listed == List.filled_by(20, n => Change.instruction(u32(n), u32(n))) + [:word(1, 0, 0)]
-}
-
-test "a renamed variable's words can overturn a renaming, and then that one's words don't count" {
-  expect changes(
-    "test t: push k | push a | ret | var k: word a, a, b, b | var a: word c | var b: word d"
-      + "| var c: word 1 | var d: word 2",
-    "test t: push k2 | push b2 | ret | var k2: word a2, a2, b2, b2 | var a2: word c2 | var b2: word d2"
-      + "| var c2: word 1 | var d2: word 2",
-  ) == [:instruction(1, 1)]
-}
-
-test "a renaming that its own words would overturn isn't one" {
-  expect changes(
-    "test t: push a | ret | var a: word a, a, 1",
-    "test t: push x | ret | var x: word y, y, 2 | var y:",
-  ) == [:instruction(0, 0)]
-}
-
-test "a ring of renamed variables that gains one has a single changed word" {
-  (was, now) = (ring_of_arrays("var", "a", 300), ring_of_arrays("var", "b", 301))
-  expect changes(
-    "test t: push a0 | push a0 | ret | {was}",
-    "test t: push b0 | push b0 | ret | {now}",
-  ) == [:word(299, 299, 0)]
-}
-
-fn ring_of_jumps(prefix: Str, size: Size) -> Text {
-  jumps = List.filled_by(size, i => "{prefix}{i}: jump {prefix}{(i + 1) % size}")
-  "test t: jump {prefix}0 | {jumps.join("|")}"
 }
