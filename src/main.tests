@@ -6,17 +6,17 @@ import server/scenarios {
 }
 import ./helpers { thermostat }
 
-fn with_tool(scene: fn()) {
+pub fn with_tool(scene: fn()) {
   scenarios.run(main, autostart: false, files: [("fw.s", thermostat)], scene)
 }
 
 // Builds a source as fw.img.
-fn build_image(source: Str) {
+pub fn build_image(source: Str) {
   write_file("fw.s", source)
   expect run_command("build fw.s fw.img") == CommandResult {}
 }
 
-fn printed(lines: [Text], exit_code: u8 = 0) -> CommandResult {
+pub fn printed(lines: [Text], exit_code: u8 = 0) -> CommandResult {
   CommandResult { exit_code, stdout: lines.map(line => "{line}\n").join("") }
 }
 
@@ -309,7 +309,7 @@ test "diff lists the first differences, and the tests that came and went" with s
   })
 }
 
-fn diff_of(old_source: Str, new_source: Str) -> CommandResult {
+pub fn diff_of(old_source: Str, new_source: Str) -> CommandResult {
   build_image(old_source)
   expect run_command("build fw.s old.img") == CommandResult {}
   build_image(new_source)
@@ -455,561 +455,5 @@ test "a selected test stays selected while others are recorded" with scenarios {
     build_image("test a: push 2\nret\ntest b: ret")
     expect run_command("record fw.img runs b").exit_code == 0
     expect run_command("select fw.img runs").stdout == "a: no recorded run\n"
-  })
-}
-
-const search = """
-  const keys: word 5, 7, 0
-  find:
-    set r2, keys
-  .next:
-    load r3, r2, 0
-    beq r3, r0, .done
-    add r2, r2, 1
-    bne r3, r1, .next
-  .done:
-    set r1, r3
-    ret
-  """
-
-const range_check = """
-  accept:
-    set r2, 100
-    bge r1, r2, .error
-  .done:
-    ret
-  .error:
-    set r1, 0
-    jump .done
-  """
-
-const their_tests = """
-  test found:
-    set r1, 7
-    call find
-    expect r1, 7
-    ret
-  test missing:
-    set r1, 9
-    call find
-    expect r1, 0
-    ret
-  test good:
-    set r1, 3
-    call accept
-    expect r1, 3
-    ret
-  test bad:
-    set r1, 200
-    call accept
-    expect r1, 0
-    ret
-  test bad_then_good:
-    set r1, 200
-    call accept
-    expect r1, 0
-    set r1, 3
-    call accept
-    expect r1, 3
-    ret
-  """
-
-test "a line that's added before a label selects only the tests that fall into it" with scenarios {
-  with_tool(() => {
-    original = "{search}\n{range_check}\n{their_tests}"
-    build_image(original)
-    expect run_command("record fw.img runs") == printed([
-      "found: passed",
-      "missing: passed",
-      "good: passed",
-      "bad: passed",
-      "bad_then_good: passed",
-      "ran 5 of 5 tests, 0 failing",
-    ])
-
-    // The records are either fresh, or carried to a build in which everything has moved.
-    if each(false, true) {
-      build_image("{their_tests}\n{range_check}\nconst pad: word 1, 2\n{search}")
-      expect run_command("record fw.img runs") == printed(["ran 0 of 5 tests, 0 failing"])
-    }
-
-    build_image(
-      original
-        .replace("r1, .next", "r1, .next\nstore r3, r0, 16")
-        .replace("r2, .error", "r2, .error\nadd r5, r5, 1")
-    )
-    lines = printed([
-      "found: find.done was `set r1, r3` and is now `store r3, r0, 16`",
-      "good: accept.done was `ret` and is now `add r5, r5, 1`",
-      "bad_then_good: accept.done was `ret` and is now `add r5, r5, 1`",
-    ])
-    expect run_command("select fw.img runs")
-      == CommandResult { ..lines, stderr: "selected 3 of 5 tests\n" }
-    expect run_command("record fw.img runs") == printed([
-      "found: passed",
-      "good: passed",
-      "bad_then_good: passed",
-      "ran 3 of 5 tests, 0 failing",
-    ])
-  })
-}
-
-const sampler = """
-  push_sample:
-    load r2, r0, count
-    store r1, r2, samples
-    add r2, r2, 1
-    store r2, r0, count
-    ret
-  quiet:
-    set r1, 0
-    ret
-  loud:
-    set r1, 1
-    ret
-  alarm:
-    load r2, r0, hook
-    jump r2
-  test default_setpoint:
-    load r1, r0, setpoint
-    expect r1, 20
-    ret
-  test own_setpoint:
-    set r1, 25
-    store r1, r0, setpoint
-    load r2, r0, setpoint
-    expect r2, 25
-    ret
-  test two_samples:
-    load r1, r0, limit
-    call push_sample
-    call push_sample
-    load r1, r0, count
-    expect r1, 2
-    ret
-  test last_sample:
-    set r2, 3
-    store r2, r2, samples
-    ret
-  test default_alarm:
-    call alarm
-    expect r1, 0
-    ret
-  test own_alarm:
-    set r1, loud
-    store r1, r0, hook
-    call alarm
-    expect r1, 1
-    ret
-  test log_start:
-    load r1, r0, log
-    expect r1, 7
-    ret
-  test log_size:
-    set r1, #log
-    expect r1, 3
-    ret
-  test first_mode:
-    load r1, r0, mode
-    ret
-  test plain_ram:
-    set r1, 9
-    store r1, r0, 0
-    load r1, r0, count
-    expect r1, 0
-    ret
-  """
-
-const first_layout = """
-  var setpoint: word 20
-  var samples: zeros 4
-  var count: zeros 1
-  var hook: word quiet
-  var log: word 7
-    zeros 2
-  const limit: word 30
-  const mode: word 1
-  """
-
-const moved_layout = """
-  var spare: zeros 1000
-  const mode: word 1
-  var log: word 7, 0, 0
-  var count: word 0
-  var samples: zeros 64
-  const limit: word 30
-  """
-
-test "variables move without selecting a test, and a change to one selects those that it affects"
-    with scenarios {
-  with_tool(() => {
-    build_image("{first_layout}\n{sampler}")
-    expect run_command("record fw.img runs") == printed([
-      "default_setpoint: passed",
-      "own_setpoint: passed",
-      "two_samples: passed",
-      "last_sample: passed",
-      "default_alarm: passed",
-      "own_alarm: passed",
-      "log_start: passed",
-      "log_size: passed",
-      "first_mode: passed",
-      "plain_ram: passed",
-      "ran 10 of 10 tests, 0 failing",
-    ])
-
-    // The records are either fresh, or carried to a build in which the variables have moved.
-    if each(false, true) {
-      build_image("{moved_layout}\n{sampler}\nvar hook: word quiet\nvar setpoint: word 20")
-      expect run_command("record fw.img runs") == printed(["ran 0 of 10 tests, 0 failing"])
-      expect run_command("show runs two_samples") == printed([
-        "ran push_sample (5 instructions)",
-        "ran two_samples (2 instructions)",
-        "ran two_samples+2 (1 instruction)",
-        "ran two_samples+3 (2 instructions)",
-        "ran two_samples+5 (1 instruction)",
-        "read limit[0]",
-        "read count[0]",
-        "wrote count[0]",
-        "wrote samples[0 to 1]",
-      ])
-    }
-
-    build_image(
-      "{first_layout}\n{sampler}"
-        .replace("word 20", "word 21")
-        .replace("zeros 4", "zeros 3")
-        .replace("zeros 2", "zeros 4")
-        .replace("const mode", "var mode")
-        .replace("set r1, 0", "set r1, 2")
-    )
-    lines = printed([
-      "default_setpoint: setpoint[0] was 20 and is now 21",
-      "last_sample: samples[3] was 0 and is now past the end",
-      "default_alarm: quiet was `set r1, 0` and is now `set r1, 2`",
-      "log_size: log_size was `set r1, 3` and is now `set r1, 5`",
-      "first_mode: first_mode was `load r1, r0, mode` and is now `load r1, r0, mode` (mode was a constant and is now a variable)",
-    ])
-    expect run_command("select fw.img runs")
-      == CommandResult { ..lines, stderr: "selected 5 of 10 tests\n" }
-    expect run_command("record fw.img runs") == printed(
-      [
-        "default_setpoint: failed at default_setpoint+1: expected 20, but found 21",
-        "last_sample: crashed at last_sample+1: it reached outside a variable",
-        "default_alarm: failed at default_alarm+1: expected 0, but found 2",
-        "log_size: failed at log_size+1: expected 3, but found 5",
-        "first_mode: passed",
-        "ran 5 of 10 tests, 4 failing",
-      ],
-      1,
-    )
-  })
-}
-
-const logger = """
-  const channels: word BUFFER
-  log:
-    load r2, r0, COUNT
-    load r3, r0, channels
-    store r1, r3, r2
-    add r2, r2, 1
-    store r2, r0, COUNT
-    ret
-  test default_setpoint:
-    load r1, r0, SETPOINT
-    expect r1, 20
-    ret
-  test new_setpoint:
-    set r1, 25
-    store r1, r0, SETPOINT
-    load r2, r0, SETPOINT
-    expect r2, 25
-    ret
-  test logs_one:
-    set r1, 7
-    call log
-    load r1, r0, BUFFER
-    expect r1, 7
-    ret
-  test starts_empty:
-    load r1, r0, COUNT
-    expect r1, 0
-    ret
-  """
-
-fn logger_using(setpoint: Str, buffer: Str, count: Str) -> Text {
-  logger.replace("SETPOINT", setpoint).replace("BUFFER", buffer).replace("COUNT", count)
-}
-
-test "renamed variables select nothing, and a change to one is given under its old name"
-    with scenarios {
-  with_tool(() => {
-    build_image(
-      "var sp: word 20\nvar buf: zeros 4\nvar n: word 0\nvar spare: word 0\n"
-        + logger_using("sp", "buf", "n")
-    )
-    expect run_command("build fw.s first.img") == CommandResult {}
-    expect run_command("record fw.img runs") == printed([
-      "default_setpoint: passed",
-      "new_setpoint: passed",
-      "logs_one: passed",
-      "starts_empty: passed",
-      "ran 4 of 4 tests, 0 failing",
-    ])
-
-    build_image(
-      "var spare: word 0\nvar count: word 0\nvar samples: zeros 4\nvar setpoint: word 20\n"
-        + logger_using("setpoint", "samples", "count")
-    )
-    expect run_command("build fw.s renamed.img") == CommandResult {}
-    expect run_command("diff first.img renamed.img") == CommandResult {}
-    expect run_command("select fw.img runs") == CommandResult { stderr: "selected 0 of 4 tests\n" }
-    expect run_command("record fw.img runs") == printed(["ran 0 of 4 tests, 0 failing"])
-    expect run_command("show runs logs_one") == printed([
-      "ran log (6 instructions)",
-      "ran logs_one (2 instructions)",
-      "ran logs_one+2 (2 instructions)",
-      "ran logs_one+4 (1 instruction)",
-      "read channels[0]",
-      "read count[0]",
-      "wrote count[0]",
-      "wrote samples[0]",
-    ])
-
-    build_image(
-      "var spare: word 0\nvar count: word 0\nvar readings: zeros 4\nvar target: word 21\n"
-        + logger_using("target", "readings", "count").replace("r1, r0, count", "r1, r0, spare")
-    )
-    word: Text = "setpoint[0] was 20 and is now 21"
-    line: Text = "starts_empty was `load r1, r0, count` and is now `load r1, r0, spare`"
-    lines = printed(["default_setpoint: {word}", "starts_empty: {line}"])
-    expect run_command("select fw.img runs")
-      == CommandResult { ..lines, stderr: "selected 2 of 4 tests\n" }
-    expect run_command("diff renamed.img fw.img") == printed([line, word])
-  })
-}
-
-const before_edits = """
-  var a: word 0
-  var b: word 0
-  var low: word 10
-  var high: word 90
-  var buf: zeros 2
-  var left: word 3
-  var right: word 3
-  const ports: word b
-  f: set r1, 1
-    ret
-  test edited: load r1, r0, a
-    ret
-  test first: load r1, r0, a
-    store r1, r0, a
-    ret
-  test second: load r1, r0, b
-    store r1, r0, b
-    ret
-  test port: load r1, r0, ports
-    ret
-  test limits: load r1, r0, low
-    load r2, r0, low
-    load r3, r0, low
-    ret
-  test top: load r1, r0, high
-    load r2, r0, high
-    ret
-  test receive: store r0, r0, buf
-    ret
-  test send: store r0, r0, buf
-    ret
-  test left_side: load r1, r0, left
-    store r1, r0, left
-    ret
-  test right_side: load r1, r0, right
-    ret
-  test one: call f
-    ret
-  test two: call f
-    ret
-  """
-
-const after_edits = """
-  var y: word 0
-  var x: word 0
-  var min: word 10
-  var max: word 90
-  var rx: zeros 1
-  var tx: zeros 1
-  var both: word 3
-  const ports: word x
-  g: set r1, 2
-    ret
-  h: set r1, 2
-    ret
-  test edited: load r1, r0, y
-    ret
-  test first: load r1, r0, x
-    store r1, r0, x
-    ret
-  test second: load r1, r0, y
-    store r1, r0, y
-    ret
-  test port: load r1, r0, ports
-    ret
-  test limits: load r1, r0, min
-    load r2, r0, min
-    load r3, r0, max
-    ret
-  test top: load r1, r0, max
-    load r2, r0, max
-    ret
-  test receive: store r0, r0, rx
-    ret
-  test send: store r0, r0, tx
-    ret
-  test left_side: load r1, r0, both
-    store r1, r0, both
-    ret
-  test right_side: load r1, r0, both
-    ret
-  test one: call g
-    ret
-  test two: call h
-    ret
-  """
-
-test "edits that are made along with renamings are each selected and listed, as what they are"
-    with scenarios {
-  with_tool(() => {
-    expect diff_of(before_edits, after_edits) == printed([
-      "f was `set r1, 1` and is now `set r1, 2`",
-      "edited was `load r1, r0, a` and is now `load r1, r0, y`",
-      "limits+2 was `load r3, r0, low` and is now `load r3, r0, max`",
-      "receive was `store r0, r0, buf` and is now `store r0, r0, rx`",
-      "send was `store r0, r0, buf` and is now `store r0, r0, tx`",
-      "right_side was `load r1, r0, right` and is now `load r1, r0, both`",
-      "ports[0] was b and is now x",
-    ])
-
-    expect run_command("record old.img runs") == printed([
-      "edited: passed",
-      "first: passed",
-      "second: passed",
-      "port: passed",
-      "limits: passed",
-      "top: passed",
-      "receive: passed",
-      "send: passed",
-      "left_side: passed",
-      "right_side: passed",
-      "one: passed",
-      "two: passed",
-      "ran 12 of 12 tests, 0 failing",
-    ])
-
-    lines = printed([
-      "edited: edited was `load r1, r0, a` and is now `load r1, r0, y`",
-      "port: ports[0] was b and is now x",
-      "limits: limits+2 was `load r3, r0, low` and is now `load r3, r0, max`",
-      "receive: receive was `store r0, r0, buf` and is now `store r0, r0, rx`",
-      "send: send was `store r0, r0, buf` and is now `store r0, r0, tx`",
-      "right_side: right_side was `load r1, r0, right` and is now `load r1, r0, both`",
-      "one: f was `set r1, 1` and is now `set r1, 2`",
-      "two: f was `set r1, 1` and is now `set r1, 2`",
-    ])
-    expect run_command("select fw.img runs")
-      == CommandResult { ..lines, stderr: "selected 8 of 12 tests\n" }
-    expect run_command("record fw.img runs") == printed([
-      "edited: passed",
-      "port: passed",
-      "limits: passed",
-      "receive: passed",
-      "send: passed",
-      "right_side: passed",
-      "one: passed",
-      "two: passed",
-      "ran 8 of 12 tests, 0 failing",
-    ])
-    expect run_command("show runs left_side")
-      == printed(["ran left_side (3 instructions)", "read both[0]", "wrote both[0]"])
-  })
-}
-
-const borderline_old: Str = embed "../test/programs/borderline_old.s"
-const borderline_new: Str = embed "../test/programs/borderline_new.s"
-
-// An added line ties with the renamings of `a` and `b`, and an edited line with the address of `d`
-// in a first value. Two lines that go to a variable which keeps its name leave `c` a renaming.
-test "renamings that tie select their users, who stay selected until they're recorded"
-    with scenarios {
-  with_tool(() => {
-    expect diff_of(borderline_old, borderline_new) == printed([
-      "added was `push a` and is now `push y`",
-      "added+1 was `ret` and is now `push x`",
-      "uses_a was `push a` and is now `push x`",
-      "uses_b was `push b` and is now `push y`",
-      "leaves was `push c` and is now `push spare`",
-      "leaves_too was `push c` and is now `push spare`",
-      "line was `push d` and is now `push v`",
-      "k[1] was past the end and is now 2",
-      "p[0] was d and is now w",
-      "test before is gone",
-      "test after is new",
-    ])
-
-    expect run_command("record old.img runs --max-steps 100") == printed(
-      [
-        "added: passed",
-        "uses_a: passed",
-        "uses_b: passed",
-        "renamed: passed",
-        "leaves: passed",
-        "leaves_too: passed",
-        "holds: passed",
-        "line: passed",
-        "fails: failed at fails: expected 1, but found 0",
-        "spins: didn't end within --max-steps",
-        "before: passed",
-        "table: passed",
-        "ran 12 of 12 tests, 2 failing",
-      ],
-      1,
-    )
-
-    lines = printed([
-      "added: added was `push a` and is now `push y`",
-      "uses_a: uses_a was `push a` and is now `push x`",
-      "uses_b: uses_b was `push b` and is now `push y`",
-      "leaves: leaves was `push c` and is now `push spare`",
-      "leaves_too: leaves_too was `push c` and is now `push spare`",
-      "holds: p[0] was d and is now w",
-      "line: line was `push d` and is now `push v`",
-      "spins: no recorded run",
-      "after: no recorded run",
-    ])
-    left_out = "and left out 1 that would fail as before"
-    expect run_command("select fw.img runs")
-      == CommandResult { ..lines, stderr: "selected 9 of 12 tests, {left_out}\n" }
-
-    expect run_command("record fw.img runs renamed uses_a")
-      == printed(["uses_a: passed", "renamed: passed", "ran 2 of 2 tests, 0 failing"])
-    names = printed(["added", "uses_b", "leaves", "leaves_too", "holds", "line", "spins", "after"])
-    expect run_command("select fw.img runs --names")
-      == CommandResult { ..names, stderr: "selected 8 of 12 tests, {left_out}\n" }
-
-    expect run_command("record fw.img runs --max-steps 100") == printed(
-      [
-        "added: passed",
-        "uses_b: passed",
-        "leaves: passed",
-        "leaves_too: passed",
-        "holds: passed",
-        "line: passed",
-        "fails: failed on its last run, and nothing that it touched has changed",
-        "spins: didn't end within --max-steps",
-        "after: passed",
-        "ran 8 of 12 tests, 2 failing",
-      ],
-      1,
-    )
   })
 }
