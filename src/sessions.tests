@@ -1,6 +1,6 @@
 // Takes the programs in test/programs/ through a series of builds, with the real commands.
 import server/scenarios { CommandResult, run_command }
-import ./main { build_image, diff_of, printed, with_tool }
+import ./main { build_image, diff_of, printed, selected, with_tool }
 
 const search: Str = embed "../test/programs/search.s"
 const range_check: Str = embed "../test/programs/range_check.s"
@@ -30,13 +30,14 @@ test "a line that's added before a label selects only the tests that fall into i
         .replace("r1, .next", "r1, .next\nstore r3, r0, 16")
         .replace("r2, .error", "r2, .error\nadd r5, r5, 1")
     )
-    lines = printed([
-      "found: find.done was `set r1, r3` and is now `store r3, r0, 16`",
-      "good: accept.done was `ret` and is now `add r5, r5, 1`",
-      "bad_then_good: accept.done was `ret` and is now `add r5, r5, 1`",
-    ])
-    expect run_command("select fw.img runs")
-      == CommandResult { ..lines, stderr: "selected 3 of 5 tests\n" }
+    expect run_command("select fw.img runs") == selected(
+      [
+        "found: find.done was `set r1, r3` and is now `store r3, r0, 16`",
+        "good: accept.done was `ret` and is now `add r5, r5, 1`",
+        "bad_then_good: accept.done was `ret` and is now `add r5, r5, 1`",
+      ],
+      "selected 3 of 5 tests",
+    )
     expect run_command("record fw.img runs") == printed([
       "found: passed",
       "good: passed",
@@ -111,15 +112,16 @@ test "variables move without selecting a test, and a change to one selects those
         .replace("const mode", "var mode")
         .replace("set r1, 0", "set r1, 2")
     )
-    lines = printed([
-      "default_setpoint: setpoint[0] was 20 and is now 21",
-      "last_sample: samples[3] was 0 and is now past the end",
-      "default_alarm: quiet was `set r1, 0` and is now `set r1, 2`",
-      "log_size: log_size was `set r1, 3` and is now `set r1, 5`",
-      "first_mode: first_mode was `load r1, r0, mode` and is now `load r1, r0, mode` (mode was a constant and is now a variable)",
-    ])
-    expect run_command("select fw.img runs")
-      == CommandResult { ..lines, stderr: "selected 5 of 10 tests\n" }
+    expect run_command("select fw.img runs") == selected(
+      [
+        "default_setpoint: setpoint[0] was 20 and is now 21",
+        "last_sample: samples[3] was 0 and is now past the end",
+        "default_alarm: quiet was `set r1, 0` and is now `set r1, 2`",
+        "log_size: log_size was `set r1, 3` and is now `set r1, 5`",
+        "first_mode: first_mode was `load r1, r0, mode` and is now `load r1, r0, mode` (mode was a constant and is now a variable)",
+      ],
+      "selected 5 of 10 tests",
+    )
     expect run_command("record fw.img runs") == printed(
       [
         "default_setpoint: failed at default_setpoint+1: expected 20, but found 21",
@@ -143,11 +145,9 @@ fn logger_using(setpoint: Str, buffer: Str, count: Str) -> Text {
 test "renamed variables select nothing, and a change to one is given under its old name"
     with scenarios {
   with_tool(() => {
-    build_image(
-      "var sp: word 20\nvar buf: zeros 4\nvar n: word 0\nvar spare: word 0\n"
-        + logger_using("sp", "buf", "n")
-    )
-    expect run_command("build fw.s first.img") == CommandResult {}
+    first = "var sp: word 20\nvar buf: zeros 4\nvar n: word 0\nvar spare: word 0\n"
+      + logger_using("sp", "buf", "n")
+    build_image(first)
     expect run_command("record fw.img runs") == printed([
       "default_setpoint: passed",
       "new_setpoint: passed",
@@ -156,13 +156,10 @@ test "renamed variables select nothing, and a change to one is given under its o
       "ran 4 of 4 tests, 0 failing",
     ])
 
-    build_image(
-      "var spare: word 0\nvar count: word 0\nvar samples: zeros 4\nvar setpoint: word 20\n"
-        + logger_using("setpoint", "samples", "count")
-    )
-    expect run_command("build fw.s renamed.img") == CommandResult {}
-    expect run_command("diff first.img renamed.img") == CommandResult {}
-    expect run_command("select fw.img runs") == CommandResult { stderr: "selected 0 of 4 tests\n" }
+    renamed = "var spare: word 0\nvar count: word 0\nvar samples: zeros 4\nvar setpoint: word 20\n"
+      + logger_using("setpoint", "samples", "count")
+    expect diff_of(first, renamed) == CommandResult {}
+    expect run_command("select fw.img runs") == selected([], "selected 0 of 4 tests")
     expect run_command("record fw.img runs") == printed(["ran 0 of 4 tests, 0 failing"])
     expect run_command("show runs logs_one") == printed([
       "ran log (6 instructions)",
@@ -175,16 +172,13 @@ test "renamed variables select nothing, and a change to one is given under its o
       "wrote samples[0]",
     ])
 
-    build_image(
-      "var spare: word 0\nvar count: word 0\nvar readings: zeros 4\nvar target: word 21\n"
-        + logger_using("target", "readings", "count").replace("r1, r0, count", "r1, r0, spare")
-    )
+    edited = "var spare: word 0\nvar count: word 0\nvar readings: zeros 4\nvar target: word 21\n"
+      + logger_using("target", "readings", "count").replace("r1, r0, count", "r1, r0, spare")
     word: Text = "setpoint[0] was 20 and is now 21"
     line: Text = "starts_empty was `load r1, r0, count` and is now `load r1, r0, spare`"
-    lines = printed(["default_setpoint: {word}", "starts_empty: {line}"])
+    expect diff_of(renamed, edited) == printed([line, word])
     expect run_command("select fw.img runs")
-      == CommandResult { ..lines, stderr: "selected 2 of 4 tests\n" }
-    expect run_command("diff renamed.img fw.img") == printed([line, word])
+      == selected(["default_setpoint: {word}", "starts_empty: {line}"], "selected 2 of 4 tests")
   })
 }
 
@@ -220,18 +214,19 @@ test "edits that are made along with renamings are each selected and listed, as 
       "ran 12 of 12 tests, 0 failing",
     ])
 
-    lines = printed([
-      "edited: edited was `load r1, r0, a` and is now `load r1, r0, y`",
-      "port: ports[0] was b and is now x",
-      "limits: limits+2 was `load r3, r0, low` and is now `load r3, r0, max`",
-      "receive: receive was `store r0, r0, buf` and is now `store r0, r0, rx`",
-      "send: send was `store r0, r0, buf` and is now `store r0, r0, tx`",
-      "right_side: right_side was `load r1, r0, right` and is now `load r1, r0, both`",
-      "one: f was `set r1, 1` and is now `set r1, 2`",
-      "two: f was `set r1, 1` and is now `set r1, 2`",
-    ])
-    expect run_command("select fw.img runs")
-      == CommandResult { ..lines, stderr: "selected 8 of 12 tests\n" }
+    expect run_command("select fw.img runs") == selected(
+      [
+        "edited: edited was `load r1, r0, a` and is now `load r1, r0, y`",
+        "port: ports[0] was b and is now x",
+        "limits: limits+2 was `load r3, r0, low` and is now `load r3, r0, max`",
+        "receive: receive was `store r0, r0, buf` and is now `store r0, r0, rx`",
+        "send: send was `store r0, r0, buf` and is now `store r0, r0, tx`",
+        "right_side: right_side was `load r1, r0, right` and is now `load r1, r0, both`",
+        "one: f was `set r1, 1` and is now `set r1, 2`",
+        "two: f was `set r1, 1` and is now `set r1, 2`",
+      ],
+      "selected 8 of 12 tests",
+    )
     expect run_command("record fw.img runs") == printed([
       "edited: passed",
       "port: passed",
@@ -289,26 +284,28 @@ test "renamings that tie select their users, who stay selected until they're rec
       1,
     )
 
-    lines = printed([
-      "added: added was `push a` and is now `push y`",
-      "uses_a: uses_a was `push a` and is now `push x`",
-      "uses_b: uses_b was `push b` and is now `push y`",
-      "leaves: leaves was `push c` and is now `push spare`",
-      "leaves_too: leaves_too was `push c` and is now `push spare`",
-      "holds: p[0] was d and is now w",
-      "line: line was `push d` and is now `push v`",
-      "spins: no recorded run",
-      "after: no recorded run",
-    ])
     left_out = "and left out 1 that would fail as before"
-    expect run_command("select fw.img runs")
-      == CommandResult { ..lines, stderr: "selected 9 of 12 tests, {left_out}\n" }
+    expect run_command("select fw.img runs") == selected(
+      [
+        "added: added was `push a` and is now `push y`",
+        "uses_a: uses_a was `push a` and is now `push x`",
+        "uses_b: uses_b was `push b` and is now `push y`",
+        "leaves: leaves was `push c` and is now `push spare`",
+        "leaves_too: leaves_too was `push c` and is now `push spare`",
+        "holds: p[0] was d and is now w",
+        "line: line was `push d` and is now `push v`",
+        "spins: no recorded run",
+        "after: no recorded run",
+      ],
+      "selected 9 of 12 tests, {left_out}",
+    )
 
     expect run_command("record fw.img runs renamed uses_a")
       == printed(["uses_a: passed", "renamed: passed", "ran 2 of 2 tests, 0 failing"])
-    names = printed(["added", "uses_b", "leaves", "leaves_too", "holds", "line", "spins", "after"])
-    expect run_command("select fw.img runs --names")
-      == CommandResult { ..names, stderr: "selected 8 of 12 tests, {left_out}\n" }
+    expect run_command("select fw.img runs --names") == selected(
+      ["added", "uses_b", "leaves", "leaves_too", "holds", "line", "spins", "after"],
+      "selected 8 of 12 tests, {left_out}",
+    )
 
     expect run_command("record fw.img runs --max-steps 100") == printed(
       [
