@@ -6,7 +6,7 @@ import ./histories { History }
 import ./image_file
 import ./images { Image }
 import ./instructions { Op }
-import ./plain { Ending, Operand, Program, Trace }
+import ./plain { ArrayId, Ending, Operand, Program, Trace }
 import ./report
 import ./selection
 import ./walk { Change, Walk }
@@ -68,7 +68,7 @@ test "the made-up runs that end use every operation, and call labels from RAM an
           ("set", some(4), _) => source = "code"
           ("pop", some(4), _) => source = "stack"
           ("load", some(4), some(:number(_))) => source = "RAM"
-          ("load", some(4), some(:constant(7, _))) => source = "variable"
+          ("load", some(4), some(:array(:hooks, _))) => source = "variable"
           ("load", some(4), _) => source = "constant"
           ("call" | "jump", _, some(:register(4))) => sources.push(source)
           else => {}
@@ -95,7 +95,7 @@ test "the change that's named is one that the test ran or read" (seed: u64) {
     trace = original.traces().first_where(trace => trace.name == chosen.name) else panic("no trace")
 
     // This is the part of the trace that the change names.
-    site = site_of(change, history.image)
+    site = site_of(change, original, history.image)
     named = Trace {
       ..trace,
       lines: trace.lines.filter(line => site == Site.line(line.id)),
@@ -107,21 +107,18 @@ test "the change that's named is one that the test ran or read" (seed: u64) {
 }
 
 // A line or a word of the model, by its id.
-type Site = line(Int) | word(Int, offset: Int)
+type Site = line(Int) | word(ArrayId, offset: Int)
 
-fn site_of(change: Change, old_image: Image) -> Site {
+// The old image has to be of this program, with the prefix "a".
+fn site_of(change: Change, original: Program, old_image: Image) -> Site {
   match change {
     :instruction(address, _) => {
-      (label, offset) = report.location(old_image, address).cut('+')
-      :line(number_after("a_line", label) + number_after("", offset else "0"))
+      (label, digits) = report.location(old_image, address).cut('+')
+      offset = (digits else "0").to_int() else panic("an offset is a number")
+      :line(original.line_named(label, offset, "a"))
     }
-    :word(index, _, offset) => {
-      array = old_image.arrays[index]
-      :word(
-        number_after(if array.is_variable { "variable" } else { "a_constant" }, array.name),
-        offset,
-      )
-    }
+    :word(index, _, offset) =>
+      :word(original.array_named(old_image.arrays[index].name, "a"), offset)
     :split(_) => panic("the model's programs aren't that repetitive")
   }
 }
@@ -145,24 +142,21 @@ test "a diff has the first change that each test meets, even one that crashes" (
     var original = Program(edit rng)
     var edited = copy original
     for _ in 0..rng.below(10) { edited.replace_something(edit rng) }
-    original.shorten_constants(edit rng)
-    edited.shorten_constants(edit rng)
+    original.shorten_arrays(edit rng)
+    edited.shorten_arrays(edit rng)
 
     old_image = assemble(original.source(edit rng, "a"))
     new_image = assemble(edited.source(edit rng, "a"))
-    listed = Walk(old_image, new_image).changes().map(change => site_of(change, old_image))
+    listed =
+      Walk(old_image, new_image).changes().map(change => site_of(change, original, old_image))
     for trace in original.traces() {
       var site = first_change_met(trace, original, edited) else continue
 
-      // The first word that's added to a constant stands for the rest.
-      if site is :word(id, offset) { site = :word(id, min(offset, original.constants[id].size)) }
+      // The first word that's added to an array stands for the rest.
+      if site is :word(id, offset) { site = :word(id, min(offset, original.arrays[id].size)) }
       expect listed.has(site)
     }
   }
-}
-
-fn number_after(prefix: Str, text: Str) -> Int {
-  text.trim_prefix(prefix).to_int() else panic("the model's names end with an id")
 }
 
 test "moving and renaming everything selects no recorded test" (seed: u64) {
@@ -253,11 +247,11 @@ fn Project.check(edit self, kind: Edit) -> Int {
       original.traces().map(trace => met_a_change(trace, original, @program))
     }
     :redeclare => {
-      names = @program.redeclare(edit @rng).map(id => Operand.constant(id, offset: 0))
+      names = @program.redeclare(edit @rng).map(plain.address_of)
       original.traces().map(trace => names.any(name => {
         trace.lines.any(line => line.last == name)
           or trace.words.any(
-            it => not it.is_store and original.constants[it.id].get(it.offset) == name
+            it => not it.is_store and original.arrays[it.id].get(it.offset) == name
           )
       }))
     }
@@ -390,15 +384,15 @@ type Meeting = a_renaming | another_variable | another_value
 fn meeting_of(trace: Trace, original: Program, edited: Program) -> Meeting {
   lines = Map.of(edited.routines.flatten(), line => (line.id, line))
   references = original.references(edited)
-  var partners = Map<Int, Int>()
+  var partners = Map<ArrayId, ArrayId>()
   for at, line in trace.lines {
     if not pair_up(edit partners, references, line.last, lines[line.id].last) {
       return :another_variable
     }
 
     for access in trace.words.filter(it => it.line_at == at and not it.is_store) {
-      was = original.constants[access.id][access.offset]
-      now = edited.constants[partners[access.id]][access.offset]
+      was = original.arrays[access.id][access.offset]
+      now = edited.arrays[partners[access.id]][access.offset]
       if was is :number(_) and was != now { return :another_value }
       if not pair_up(edit partners, references, was, now) { return :another_variable }
     }
@@ -409,12 +403,12 @@ fn meeting_of(trace: Trace, original: Program, edited: Program) -> Meeting {
 
 // Returns false if they're variables, and aren't a renaming.
 fn pair_up(
-  edit partners: Map<Int, Int>,
-  references: [(Int, Int)],
+  edit partners: Map<ArrayId, ArrayId>,
+  references: [(ArrayId, ArrayId)],
   was: Operand?,
   now: Operand?,
 ) -> Bool {
-  (some(:constant(from, _)), some(:constant(to, _))) = (was, now) else return true
+  (some(:array(from, _)), some(:array(to, _))) = (was, now) else return true
   partners[from] = to
   not references.has((from, to)) or plain.is_renaming(references, from, to)
 }
@@ -423,7 +417,7 @@ fn pair_up(
 fn check_parting_and_joining(seed: u64) -> List<(Meeting, Bool)> {
   var rng = random.new(seed)
   var original = Program(edit rng)
-  if rng.below(2) == 0 { original.constants[6] = original.constants[5] }
+  if rng.below(2) == 0 { original.arrays[:totals] = original.arrays[:samples] }
   var edited = copy original
   edited.part_and_join(edit rng)
 
