@@ -423,7 +423,10 @@ pub fn Program.source(self, edit rng: Rng, prefix: Str, has_spare_labels: Bool =
     var text = ""
     for line in routine {
       labels = labels_of(index).filter(label => @labels[label] == line.id)
-      if index < test_count and labels.has(start_of(index)) { text.add("test t{index}:\n") }
+      if index < test_count and labels.has(start_of(index)) {
+        text.add("test {test_name(index)}:\n")
+      }
+
       for label in labels { text.add("{label.name(prefix)}: ") }
       if labels.is_empty() and has_spare_labels and rng.below(4) == 0 {
         text.add("{prefix}_spare{line.id}: ")
@@ -503,9 +506,13 @@ pub data Trace {
   labels: List<Label> = [],  // that it started at or jumped to
 }
 
+fn test_name(index: Int) -> Text { "t{index}" }
+
+pub fn test_names() -> List<Text> { List.filled_by(test_count, test_name) }
+
 pub fn Program.traces(self) -> List<Trace> {
   List.filled_by(test_count, index => {
-    var trace = Trace { name: "t{index}", ending: :cut_short }
+    var trace = Trace { name: test_name(index), ending: :cut_short }
     trace.ending = @run(index, edit trace) else :cut_short
     trace
   })

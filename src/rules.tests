@@ -207,8 +207,8 @@ fn Project.new(seed: u64) -> Project {
 }
 
 // Everything moves in each build, and may be renamed.
-fn Project.build(edit self, may_rename: Bool = true) -> Image {
-  if may_rename { @prefix = ["a", "b"][@rng.below(2)] }
+fn Project.build(edit self, may_change_prefix: Bool = true) -> Image {
+  if may_change_prefix { @prefix = ["a", "b"][@rng.below(2)] }
   image = assemble(@program.source(edit @rng, @prefix, has_spare_labels: true))
   expect image_file.decode(image_file.encode(image)) == image
   image
@@ -225,62 +225,112 @@ fn Project.record(edit self, image: Image) -> List<Text> {
 
 type Edit = add_line | remove_line | move_label | edit_words | redeclare
 
-// Makes the edit, and checks that it selects the tests that it should and no others. Returns how
-// many of those had a record.
+// How many variables a build may rename, without changing which tests its edit selects.
+type Renamable = no_variable | one_variable | any_variables
+
+// The tests that an edit should select, and what else the same build may rename.
+data Expected {
+  affected: List<Trace>,
+  renamable: Renamable = :any_variables,
+  may_change_prefix: Bool = true,  // which renames every label and constant
+}
+
+fn make_edit(kind: Edit, edit program: Program, edit rng: Rng) -> Expected {
+  match kind {
+    :add_line => add_line(edit program, edit rng)
+    :remove_line => remove_line(edit program, edit rng)
+    :move_label => move_label(edit program, edit rng)
+    :edit_words => edit_words(edit program, edit rng)
+    :redeclare => redeclare(edit program, edit rng)
+  }
+}
+
+fn has_run(trace: Trace, line_id: Int) -> Bool { trace.lines.any(line => line.id == line_id) }
+
+fn add_line(edit program: Program, edit rng: Rng) -> Expected {
+  added = program.next_id
+  program.add_line(edit rng, is_harmless: rng.below(2) == 0)
+  Expected {
+    affected: program.traces().filter(trace => has_run(trace, added)),
+    // In the place of a line like it, it could tie with the renamings of two variables.
+    renamable: if program.is_like_next(added) { :one_variable } else { :any_variables },
+  }
+}
+
+// README.md makes an exception of labels that are joined or parted, and also renamed.
+fn keeps_labels_at_tests(original: Program, edited: Program) -> Bool {
+  edited.labels_at_tests() == original.labels_at_tests()
+}
+
+fn remove_line(edit program: Program, edit rng: Rng) -> Expected {
+  original = copy program
+  removed = program.remove_line(edit rng)
+  Expected {
+    affected: original.traces().filter(trace => has_run(trace, removed)),
+    may_change_prefix: keeps_labels_at_tests(original, program),
+  }
+}
+
+fn move_label(edit program: Program, edit rng: Rng) -> Expected {
+  original = copy program
+  moved = program.move_label(edit rng)
+  Expected {
+    affected: original.traces().filter(trace => trace.labels.has(moved)),
+    may_change_prefix: keeps_labels_at_tests(original, program),
+  }
+}
+
+fn edit_words(edit program: Program, edit rng: Rng) -> Expected {
+  original = copy program
+  program.edit_words(edit rng)
+  Expected {
+    affected: original.traces().filter(trace => met_a_change(trace, original, program)),
+    // With two, a word that went from one to the other would count for or against a renaming.
+    renamable: :one_variable,
+    // A word that's replaced can't be told from one whose target was renamed.
+    may_change_prefix: false,
+  }
+}
+
+fn redeclare(edit program: Program, edit rng: Rng) -> Expected {
+  original = copy program
+  ids = program.redeclare(edit rng)
+  Expected {
+    affected: original.traces().filter(trace => ids.any(id => has_named(trace, original, id))),
+    // Under new names, two that were swapped would be renamings.
+    renamable: :no_variable,
+  }
+}
+
+// Whether the run came to a line, or read a word, that holds the array's address.
+fn has_named(trace: Trace, program: Program, id: ArrayId) -> Bool {
+  address = plain.address_of(id)
+  trace.lines.any(line => line.last == address)
+    or trace.words.any(it => not it.is_store and program.arrays[it.id].get(it.offset) == address)
+}
+
+fn Project.rename_variables(edit self, renamable: Renamable) {
+  match renamable {
+    :no_variable => {}
+    :one_variable => @program.rename_variables(edit @rng, limit: 1)
+    :any_variables => if @rng.below(2) == 0 { @program.rename_variables(edit @rng) }
+  }
+}
+
+// Makes the edit in a new build, and checks that it selects the tests that it should and no others.
+// Returns how many of those had a record.
 fn Project.check(edit self, kind: Edit) -> Int {
-  original = copy @program
-  affected = match kind {
-    :add_line => {
-      @program.add_line(edit @rng, is_harmless: @rng.below(2) == 0)
-      @program.traces().map(trace => trace.lines.any(line => line.id == original.next_id))
-    }
-    :remove_line => {
-      removed = @program.remove_line(edit @rng)
-      original.traces().map(trace => trace.lines.any(line => line.id == removed))
-    }
-    :move_label => {
-      moved = @program.move_label(edit @rng)
-      original.traces().map(trace => trace.labels.has(moved))
-    }
-    :edit_words => {
-      @program.edit_words(edit @rng)
-      original.traces().map(trace => met_a_change(trace, original, @program))
-    }
-    :redeclare => {
-      names = @program.redeclare(edit @rng).map(plain.address_of)
-      original.traces().map(trace => names.any(name => {
-        trace.lines.any(line => line.last == name)
-          or trace.words.any(
-            it => not it.is_store and original.arrays[it.id].get(it.offset) == name
-          )
-      }))
-    }
-  }
+  expected = make_edit(kind, edit @program, edit @rng)
+  affected = expected.affected.map(trace => trace.name)
+  due = plain.test_names().filter(name => affected.has(name) or not @history.records.has(name))
+  recorded_count = due.count(name => @history.records.has(name))
 
-  var due = List<Text>()
-  for index, trace in original.traces() {
-    if affected[index] or not @history.records.has(trace.name) { due.push(trace.name) }
-  }
-
-  // Variables are renamed in the same build. With two, a word that went from one to the other would
-  // count for or against a renaming, and so would names that were swapped, or a line that's added
-  // in the place of one like it.
-  if kind is :edit_words or (kind is :add_line and @program.is_like_next(original.next_id)) {
-    @program.rename_variables(edit @rng, limit: 1)
-  } else if kind is not :redeclare and @rng.below(2) == 0 {
-    @program.rename_variables(edit @rng)
-  }
-
-  // README.md makes an exception of labels that are joined or parted, and also renamed. A word
-  // that's replaced can't be told from one whose target was renamed.
-  image = @build(
-    may_rename: kind is not :edit_words and @program.labels_at_tests() == original.labels_at_tests()
-  )
-  count = due.count(name => @history.records.has(name))
+  @rename_variables(expected.renamable)
+  image = @build(expected.may_change_prefix)
   expect selected_names(@history, image) == due
   expect @record(image) == due
   for name, fresh in recorded(image).records { expect @history.records.get(name) == fresh }
-  count
+  recorded_count
 }
 
 test "over a series of builds, an added line selects exactly the tests that come to it" (
