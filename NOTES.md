@@ -17,8 +17,8 @@
    by a crash or a second command while it's saved. A record that's carried over a renaming selects
    the same tests afterwards as a fresh one would.
 8. No test sees what another test stored.
-9. A damaged image or history is refused, and never read as "nothing to rerun" or written over by
-   `record`. A command that refuses its input leaves every file as it was.
+9. A damaged image or history is refused, and never read as "nothing to rerun". A command that
+   refuses its input leaves every file as it was, so `record` replaces only a sound history.
 10. `build` never destroys a source or a history. A file that starts like an image, with `RRI1`, and
     doesn't assemble counts as a damaged image, and may be replaced.
 

@@ -285,6 +285,16 @@ test "select lists every test if there's no history, and refuses a damaged one" 
   })
 }
 
+test "select is silent about changed code that no test ran" with scenarios {
+  with_tool(() => {
+    source = "test t: bne r0, r0, f\nret\nf: push 1\nret"
+    build_and_record(source)
+    expect diff_of(source, source.replace("push 1", "push 2"))
+      == printed(["f was `push 1` and is now `push 2`"])
+    expect run_command("select fw.img runs") == selected([], "selected 0 of 1 test")
+  })
+}
+
 test "select mentions the failing tests that it leaves out" with scenarios {
   with_tool(() => {
     build_image("test a: expect r0, 1\nret")
@@ -350,6 +360,15 @@ test "diff lists the first differences, and the tests that came and went" with s
       "test unknown_command is gone",
       "test bad_letter is new",
     ])
+  })
+}
+
+test "diff lists only the changes that a test in both builds could reach" with scenarios {
+  with_tool(() => {
+    (was, now) = ("f: push 1\nret", "f: push 2\nret")
+    expect diff_of(was, now) == CommandResult {}
+    expect diff_of("test a: jump f\n{was}", "test b: jump f\n{now}")
+      == printed(["test a is gone", "test b is new"])
   })
 }
 
