@@ -244,8 +244,6 @@ fn divide(code: [Instruction], is_start: [Bool]) -> (List<u32>, List<u32>) {
 
   var block_starts = List<u32>(), block_at = List<u32>()
   for address, starts_here in is_start {
-    invariant block_at.size == address
-
     if starts_here { block_starts.push(u32(address)) }
     block_at.push(u32(block_starts.size - 1))
   }
@@ -290,14 +288,13 @@ fn number_edges(code: [Instruction], arrays: [Array], first: u32) -> List<u32> {
 
   spec of_code = first_edges
   for index, array in arrays {
-    invariant first_edges.size == code.size + words_before(arrays, index) + 1
-
     for offset, word in array.words {
       invariant first_edges.size == code.size + words_before(arrays, index) + offset + 1
       invariant of_code.is_prefix_of(first_edges)
         and first_edges.last() == next
         and first_edges.is_sorted()
 
+      // Each address of code before `offset` has been given an edge.
       invariant counts_words(arrays, first_edges, code.size, index, offset)
 
       if word is :address(:code(_)) { next += 1 }

@@ -190,6 +190,8 @@ fn Walker.compare_array(edit self, old_index: u32, new_index: u32) {
   old_array = @walk.old_image.arrays[old_index]
   for offset, was in old_array.words {
     invariant @walk.extends(old @walk) and @walk.links.size == first_link + offset
+
+    // Each word before `offset` has a link, which says that it differs or where it leads.
     invariant every at in 0..offset {
       explains_word(
         @walk.old_image,
