@@ -56,9 +56,9 @@ pub type Walk {
   findings: List<Finding> = [],  // for each pair
   links: List<Link> = [],
   disputed: BitSet = BitSet.new(),  // the ids of the pairs of variables that aren't a renaming
-  // The instructions that name such a pair, by the id of each block that has any. Finding them
-  // takes a pass over the block, so it's done once, and not for each test that ran it.
-  disputed_instructions: Map<Size, List<Change>> = Map(),
+  // The first of each block's `disputed_instructions`, by its id, if it has any. Finding that takes
+  // a pass over the block, so it's done once, and not for each test that ran it.
+  first_disputes: Map<Size, Change> = Map(),
 }
 
 fn Walk.links_of(self, id: Size) -> [Link] {
@@ -72,6 +72,28 @@ fn Walk.is_change(self, link: Link) -> Bool {
     :differs => true
     :leads_to(id, _) => @disputed.has(id)
   }
+}
+
+// Returns a block's instructions that lead to a disputed pair. Its links are in the order of its
+// addresses, and end early if the comparison stopped.
+fn Walk.disputed_instructions(self, id: Size) -> List<Change> {
+  claim every change in result { change.is_in_block(@old_image, @pairs[id]) }
+
+  (pair, links) = (@pairs[id], @links_of(id))
+  (:code(old_start), :code(new_start)) =
+    (pair.old_place, pair.new_place) else panic("code is only paired with code")
+  var changes = List<Change>(), done = 0
+  for address in old_start..@old_image.block_end(@old_image.block_at[old_start]) {
+    if @old_image.code[address].word is not :address(_) { continue }
+    link = links.get(done) else break
+    if @is_change(link) {
+      changes.push(:instruction(address, address - old_start + new_start))
+    }
+
+    done += 1
+  }
+
+  changes
 }
 
 // Whether this is a true record of the image's test of that name.

@@ -6,7 +6,7 @@ pub spec fn Walk.is_of(self, old_image: Image, new_image: Image) -> Bool {
   @is_graph_of(old_image, new_image)
     and @findings.size == @pairs.size
     and @has_true_disputes()
-    and @are_disputed_instructions(@disputed_instructions, @pairs.size)
+    and @are_first_disputes(@first_disputes, @pairs.size)
 }
 
 spec fn Walk.is_graph_of(self, old_image: Image, new_image: Image) -> Bool {
@@ -20,11 +20,10 @@ spec fn Walk.has_true_disputes(self) -> Bool {
   renaming.settles_rivals(@disputed, @old_image, @pairs)
 }
 
-// Whether these have instructions of each block that leads to a disputed pair, as far as `end`.
-spec fn Walk.are_disputed_instructions(self, found: Map<Size, List<Change>>, end: Int) -> Bool {
-  every id, changes in found {
-    @pairs.get(id) is some(pair)
-      and every change in changes { change.is_in_block(@old_image, pair) }
+// Whether these have an instruction of each block that leads to a disputed pair, as far as `end`.
+spec fn Walk.are_first_disputes(self, found: Map<Size, Change>, end: Int) -> Bool {
+  every id, change in found {
+    @pairs.get(id) is some(pair) and change.is_in_block(@old_image, pair)
   }
     and every id in 0..end {
       if @pairs.get(id) is some(pair) and pair.old_place is :code(_) and not found.has(id) {

@@ -16,7 +16,7 @@ pub fn Walk.new(old_image: Image, new_image: Image) -> Walk {
   claim result.is_of(old_image, new_image)
 
   var walk = settled_walk(old_image, new_image)
-  walk.disputed_instructions = walk.find_disputed_instructions()
+  walk.first_disputes = walk.find_first_disputes()
   walk
 }
 
@@ -230,35 +230,15 @@ fn Walker.add_link(edit self, was: Word, now: Word, edge: u32?) {
   }
 }
 
-fn Walk.find_disputed_instructions(self) -> Map<Size, List<Change>> {
-  claim @are_disputed_instructions(result, @pairs.size)
+fn Walk.find_first_disputes(self) -> Map<Size, Change> {
+  claim @are_first_disputes(result, @pairs.size)
 
-  var found = Map<Size, List<Change>>()
+  var found = Map<Size, Change>()
   for id, pair in @pairs {
     if pair.old_place is :code(_) and @links_of(id).any(link => @is_change(link)) {
-      found[id] = @disputed_in_block(pair, @links_of(id))
+      found[id] = @disputed_instructions(id)[0]
     }
   }
 
   found
-}
-
-// The links are in the order of the block's addresses, and end early if it has a change.
-fn Walk.disputed_in_block(self, pair: Pair, links: [Link]) -> List<Change> {
-  claim every change in result { change.is_in_block(@old_image, pair) }
-
-  (:code(old_start), :code(new_start)) =
-    (pair.old_place, pair.new_place) else panic("code is only paired with code")
-  var changes = List<Change>(), done = 0
-  for address in old_start..@old_image.block_end(@old_image.block_at[old_start]) {
-    if @old_image.code[address].word is not :address(_) { continue }
-    link = links.get(done) else break
-    if @is_change(link) {
-      changes.push(:instruction(address, address - old_start + new_start))
-    }
-
-    done += 1
-  }
-
-  changes
 }

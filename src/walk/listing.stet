@@ -18,7 +18,7 @@ fn Position.new(section: Section, index: u32, offset: Size) -> Position {
 pub fn Walk.changes(self) -> List<Change> {
   var changes = List<Change>(), split = Set<Place>()
   for id in @reachable_pairs() {
-    if @disputed_instructions.get(id) is some(instructions) { changes.extend(instructions) }
+    if @first_disputes.has(id) { changes.append(@disputed_instructions(id)) }
 
     match @findings[id].verdict {
       :compared => if (@pairs[id].old_place, @pairs[id].new_place) is (:array(from), :array(to)) {

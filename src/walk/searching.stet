@@ -71,8 +71,7 @@ fn Walk.search(
   edit pending: List<u32>,
 ) -> Change? {
   proved require @has_true_findings() and bits == touched.key() and id < @pairs.size
-  proved require @are_disputed_instructions(@disputed_instructions, @pairs.size)
-    and @are_undisputed(pending)
+  proved require @are_first_disputes(@first_disputes, @pairs.size) and @are_undisputed(pending)
   proved require if @pairs[id].old_place is :code(start) {
     touched.has(@old_image.unit_of(:instruction(start)))
   }
@@ -88,12 +87,12 @@ fn Walk.search(
     images.block_goes_on(@old_image, start, address)
   }
 
-  proof if (pair.old_place, @disputed_instructions.get(id)?.first())
+  proof if (pair.old_place, @first_disputes.get(id))
       is (:code(start), some(:instruction(address, _))) {
     images.block_goes_on(@old_image, start, address)
   }
 
-  if @disputed_instructions.get(id) is some(changes) { return changes[0] }
+  if @first_disputes.get(id) is some(change) { return change }
   match finding.verdict {
     :compared => {}
     :stopped(change) => return change
