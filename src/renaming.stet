@@ -40,16 +40,16 @@ fn Lead.challenge(edit self, partner: u32, count: Int) {
   if count > @count { self = Lead { count, partner } } else if count == @count { @partner = none }
 }
 
-// How many references a pair has, and the last round that had one.
-type Count { references: Int = 0, last_round: Int = 0 }
+// How many references a pair has, and whether this round has added any.
+type Count { references: Int = 0, has_risen: Bool = false }
 
 // The count for one attempt. A variable is known by its index in its image, and a pair by its id,
 // which is its position among the walk's pairs.
 pub type Poll {
   pub readonly old_image: read Image,
   new_image: read Image,
-  rounds: Int = 0,
   counts: List<Count> = [],  // for each pair
+  risen: List<u32> = [],     // the pairs whose counts have risen in this round
   old_leads: List<Lead>,
   new_leads: List<Lead>,
   accepted: List<u32?>,  // each old variable's partner, which can't change within an attempt
@@ -67,11 +67,23 @@ pub fn Poll.new(old_image: Image, new_image: Image) -> Poll {
   }
 }
 
-// Counts a round's references, each given as the id of the pair that it leads to, and accepts the
-// pairs that have come to lead. Returns those whose words the walk now has to compare.
-pub fn Poll.count_round(edit self, pairs: [Pair], references: [u32]) -> List<u32> {
-  var ids = @add_references(pairs.size, references)
+// Counts a reference to the pair of variables that has this id.
+pub fn Poll.count(edit self, id: u32) {
+  if id >= @counts.size { @counts.grow_to(id + 1, Count {}) }
+
+  edit count = @counts[id]
+  if not count.has_risen { @risen.push(id) }
+  count = Count { references: count.references + 1, has_risen: true }
+}
+
+pub fn Poll.has_new_counts(self) -> Bool { not @risen.is_empty() }
+
+// Accepts the pairs that have come to lead, and returns those whose words the walk now has to
+// compare.
+pub fn Poll.end_round(edit self, pairs: [Pair]) -> List<u32> {
+  var ids = @risen.take()
   for id in ids {
+    @counts[id].has_risen = false
     (old_index, new_index) = indexes_of(pairs[id])
     @old_leads[old_index].challenge(new_index, @counts[id].references)
     @new_leads[new_index].challenge(old_index, @counts[id].references)
@@ -89,20 +101,6 @@ fn Poll.accept(edit self, pair: Pair) -> Bool {
 
   @accepted[old_index] = new_index
   true
-}
-
-// Returns the pairs whose counts have risen, each once.
-fn Poll.add_references(edit self, pair_count: Size, references: [u32]) -> List<u32> {
-  @rounds += 1
-  @counts.grow_to(pair_count, Count {})
-  var ids = List<u32>()
-  for id in references {
-    edit count = @counts[id]
-    if count.last_round != @rounds { ids.push(id) }
-    count = Count { references: count.references + 1, last_round: @rounds }
-  }
-
-  ids
 }
 
 fn Poll.leads(self, old_index: u32, new_index: u32) -> Bool {

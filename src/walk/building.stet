@@ -6,10 +6,11 @@ type Walker {
   walk: Walk,
   matcher: Matcher,
   allowance: Allowance,
+  poll: Poll,
   pair_ids: Map<Pair, u32> = Map(),
-  references: List<u32> = [],  // to pairs of variables, since the poll's last round
 }
   claim @matcher.is_of(@walk.old_image, @walk.new_image)
+  claim identical(@poll.old_image, @walk.old_image)
   claim every pair, id in @pair_ids { @walk.pairs.get(id) == pair }
 
 pub fn Walk.new(old_image: Image, new_image: Image) -> Walk {
@@ -33,23 +34,24 @@ fn settled_walk(old_image: Image, new_image: Image) -> Walk {
       walk: Walk { old_image, new_image },
       matcher: Matcher(old_image, new_image),
       allowance: Allowance(old_image, new_image),
+      poll,
     }
 
-    walker.explore(edit poll)
+    walker.explore()
+    poll = take walker.poll
     var walk = take walker.walk
     walk.disputed = poll.disputed(walk.pairs)
     if not poll.start_again(walk.pairs, walk.disputed) { return walk }
   }
 }
 
-// Builds the graph in rounds. Each goes as far as it can, and gives the poll the references that it
-// found. The next starts from the words of the renamed variables that the poll accepts.
-fn Walker.explore(edit self, edit poll: Poll) {
+// Builds the graph in rounds. Each goes as far as it can, while the poll counts its references to
+// variables. The next starts from the words of the renamed variables that the poll accepts.
+fn Walker.explore(edit self) {
   spec old_image = (old @walk).old_image
   spec new_image = (old @walk).new_image
   proved require @walk.entries.is_empty() and @walk.findings.is_empty()
   claim @walk.is_graph_of(old_image, new_image) and @walk.findings.size == @walk.pairs.size
-  claim identical(poll.old_image, (old poll).old_image)
 
   for label in @walk.new_image.tests() {
     old_entry = @walk.old_image.test_entry(label.name) else continue
@@ -57,13 +59,11 @@ fn Walker.explore(edit self, edit poll: Poll) {
     @walk.entries[label.name] = id
   }
 
-  while not @references.is_empty() or @walk.findings.size < @walk.pairs.size {
+  while @poll.has_new_counts() or @walk.findings.size < @walk.pairs.size {
     invariant @walk.is_graph_of(old_image, new_image)
 
     @compare_new_pairs()
-    renamed = poll.count_round(@walk.pairs, @references)
-    @references.clear()
-    for id in renamed {
+    for id in @poll.end_round(@walk.pairs) {
       (old_index, new_index) = renaming.indexes_of(@walk.pairs[id])
 
       spec earlier = @walk
@@ -224,7 +224,7 @@ fn Walker.add_link(edit self, was: Word, now: Word, edge: u32?) {
   if (was, now) is (:address(from), :address(to)) {
     id = @pair_id(from, to)
     @walk.links.push(:leads_to(id, edge))
-    if @walk.old_image.is_variable_at(from) { @references.push(id) }
+    if @walk.old_image.is_variable_at(from) { @poll.count(id) }
   } else {
     @walk.links.push(:same)
   }
