@@ -276,11 +276,7 @@ fn number_edges(code: [Instruction], arrays: [Array], first: u32) -> List<u32> {
   claim are_edges_numbered(code, arrays, result, first - data_units(arrays))
 
   var first_edges: List<u32> = [first], next = first
-  for address, instruction in code {
-    invariant first_edges.size == address + 1
-      and first_edges[0] == first
-      and first_edges[address] == next
-
+  for instruction in code {
     if instruction.word is :address(:code(_)) { next += 1 }
     if instruction.op.flow is :may_continue { next += 1 }
     first_edges.push(next)

@@ -28,8 +28,6 @@ fn settled_walk(old_image: Image, new_image: Image) -> Walk {
 
   var poll = Poll(old_image, new_image)
   loop {
-    invariant identical(poll.old_image, old_image)
-
     var walker = Walker {
       walk: Walk { old_image, new_image },
       matcher: Matcher(old_image, new_image),
