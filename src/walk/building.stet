@@ -26,16 +26,17 @@ fn settled_walk(old_image: Image, new_image: Image) -> Walk {
   claim result.is_graph_of(old_image, new_image) and result.findings.size == result.pairs.size
   claim result.has_true_disputes()
 
-  var poll = Poll(old_image, new_image)
+  var matcher = Matcher(old_image, new_image), poll = Poll(old_image, new_image)
   loop {
     var walker = Walker {
       walk: Walk { old_image, new_image },
-      matcher: Matcher(old_image, new_image),
+      matcher,
       allowance: Allowance(old_image, new_image),
       poll,
     }
 
     walker.explore()
+    matcher = take walker.matcher
     poll = take walker.poll
     var walk = take walker.walk
     walk.disputed = poll.disputed(walk.pairs)
